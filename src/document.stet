@@ -1,0 +1,97 @@
+// An XML document as a tree. The tree is a flat list, so nothing that walks it has to recurse.
+import ./parser { Parsed, Parser }
+
+// An element's place in its document, counting the elements in the order that they start.
+pub type Id = Size
+
+pub const root: Id = 0
+
+// All that an element holds apart from its children. As in ElementTree, `text` comes before its
+// first child, and `tail` follows its end tag.
+pub data Content {
+  name: Text,
+  attributes: Map<Text, Text> = Map(),
+  text: Text = "",
+  tail: Text = "",
+}
+
+pub data Element { content: Content, parent: Id?, children: List<Id> }
+
+// Two Documents are `==` just when they're the same tree.
+pub type Document { pub readonly elements: List<Element> }
+
+pub Document is Equal
+
+pub data Row { depth: Size, content: Content }
+
+// Builds a tree from its elements, listed in the order that they start.
+pub fn Document.of_rows(take rows: List<Row>) -> Document {
+  require not rows.is_empty()
+
+  var elements = List<Element>(), ancestors = List<Id>()
+  for id, row in take rows {
+    if row.depth > ancestors.size or (row.depth == 0) != (id == root) {
+      panic("the rows aren't those of one tree")
+    }
+
+    ancestors.truncate(row.depth)
+    parent: Id? = ancestors.last()
+    if parent is some(above) { elements[above].children.push(id) }
+    elements.push(Element { content: take row.content, parent, children: [] })
+    ancestors.push(id)
+  }
+
+  Document { elements }
+}
+
+pub fn load(xml: [u8]) -> Document {
+  var rows = List<Row>()
+  for parsed in take Parser.parse(xml) { rows.push(row_of(parsed)) }
+  var document = Document.of_rows(rows)
+  document.drop_indentation()
+  document
+}
+
+// The attributes are sorted so that their order in the file can't affect any later choice.
+fn row_of(take parsed: Parsed) -> Row {
+  Parsed { depth, name, attributes, text, tail } = take parsed
+  Row {
+    depth,
+    content: Content { name, attributes: Map.of_pairs(attributes.sorted()), text, tail },
+  }
+}
+
+pub fn Document.size(self) -> Size { @elements.size }
+pub fn Document.content(self, id: Id) -> read Content { @elements[id].content }
+pub fn Document.name(self, id: Id) -> Str { @elements[id].content.name }
+pub fn Document.parent(self, id: Id) -> Id? { @elements[id].parent }
+pub fn Document.children(self, id: Id) -> [Id] { @elements[id].children }
+
+const xml_space = `{http://www.w3.org/XML/1998/namespace}space`
+
+// Drops each run of white space that has a line break, unless its element has other text or is
+// covered by xml:space="preserve".
+fn Document.drop_indentation(edit self) {
+  var preserves = List<Bool>()
+  for id in 0..@size() {
+    preserves.push(match @content(id).attributes.get(xml_space) {
+      some(setting) => setting == "preserve"
+      none => @parent(id) is some(parent) and preserves[parent]
+    })
+
+    if preserves[id] or @has_text(id) { continue }
+    drop_if_broken(edit @elements[id].content.text)
+    for child in copy @children(id) { drop_if_broken(edit @elements[child].content.tail) }
+  }
+}
+
+fn Document.has_text(self, id: Id) -> Bool {
+  not is_space(@content(id).text) or @children(id).any(child => not is_space(@content(child).tail))
+}
+
+// Unlike is_blank, this counts a no-break space as text, as XML does.
+fn is_space(text: Str) -> Bool { text.trim().is_empty() }
+
+fn drop_if_broken(edit space: Text) {
+  if space.has('\n') { space = "" }
+}
