@@ -67,6 +67,12 @@ pub fn Document.name(self, id: Id) -> Str { @elements[id].content.name }
 pub fn Document.parent(self, id: Id) -> Id? { @elements[id].parent }
 pub fn Document.children(self, id: Id) -> [Id] { @elements[id].children }
 
+// Returns an element's index among its siblings, whose ids are in increasing order.
+pub fn Document.position(self, id: Id) -> Size {
+  parent = @parent(id) else return 0
+  @children(parent).partition_point(sibling => sibling < id)
+}
+
 const xml_space = `{http://www.w3.org/XML/1998/namespace}space`
 
 // Drops each run of white space that has a line break, unless its element has other text or is

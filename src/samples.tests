@@ -1,0 +1,24 @@
+// Generated documents. They have few names and values, so that two of them have much in common.
+import ./document { Content, Document, Row }
+
+pub type Name = a | b | id
+pub type Value = Int where 0 <= it <= 3
+pub type Climb = Int where 0 <= it <= 2
+
+// An element that's a child of the one before it, or of the ancestor `climb` levels above that.
+pub data Sample { climb: Climb, name: Name, id: Value?, x: Value?, text: Value?, has_tail: Bool }
+
+pub fn tree_of(samples: [Sample]) -> Document {
+  var rows: List<Row> = [Row { depth: 0, content: Content { name: "r" } }], depth = 0
+  for sample in samples {
+    depth = max(depth + 1 - sample.climb, 1)
+    var content = Content { name: sample.name.name }
+    if sample.id is some(value) { content.attributes["id"] = "{value}" }
+    if sample.x is some(value) { content.attributes["x"] = "{value}" }
+    if sample.text is some(value) { content.text = "{value}" }
+    if sample.has_tail { content.tail = "tail" }
+    rows.push(Row { depth, content })
+  }
+
+  Document.of_rows(rows)
+}
