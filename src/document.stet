@@ -15,6 +15,9 @@ pub data Content {
   tail: Text = "",
 }
 
+// Returns a name without its {uri}.
+pub fn local_name(name: Str) -> Str { name.cut_last('}').1 else name }
+
 pub data Element { content: Content, parent: Id?, children: List<Id> }
 
 // Two Documents are `==` just when they're the same tree.

@@ -1,0 +1,165 @@
+// Discovers which field identifies each kind of repeated element.
+import ./document { Document, Id, local_name }
+import ./fields { Cell, Field, Kind, Table, fields_of, has_no_clash, never_repeats, tables_of }
+
+// A record's key. One that isn't certain may be unique only by chance.
+pub data Label { field: Field, value: Text, is_certain: Bool }
+
+// The labels are indexed by Id.
+pub data Discovery { keys: Map<Kind, Field>, old_labels: List<Label?>, new_labels: List<Label?> }
+
+// A key that finds this many records in both documents is no accident, whatever it's named.
+const enough_records = 10
+
+// How far above a record to look for one with a key, as from a line through lines to its order.
+const owner_levels = 4
+
+// What a field's name suggests, from the least promising to the most.
+type Hint = position | nothing | title | reference | identifier
+
+fn hint_for(kind: Kind, field: Field) -> Hint {
+  name = local_name(field.xml_name())
+  word = name.lower_ascii().trim_prefix(local_name(kind.name).lower_ascii()).trim_chars(separators)
+  match word {
+    "id" | "uuid" | "guid" | "key" | "code" | "sku" | "isbn" => :identifier
+    "name" | "title" => :title
+    "row" | "index" | "pos" | "position" | "order" | "rank" | "seq" | "sequence" => :position
+    else => if id_endings.any(ending => name.ends_with(ending)) { :reference } else { :nothing }
+  }
+}
+
+const separators = ascii_set("_-.")
+const id_endings: List<Text> = ["Id", "ID", "_id", "-id"]
+
+// One document's records of a kind.
+data Side { tree: read Document, table: read Table, labels: [Label?] }
+
+// Returns what identifies a cell's record if its field is the key: its value, and the key of the
+// record that holds it, since a key need only be unique among siblings.
+fn Side.identity(self, cell: Cell) -> (Str, Str?) {
+  var above = cell.parent
+  for _ in 0..owner_levels {
+    if @labels[above] is some(owner) { return (owner.value, cell.value) }
+    above = @tree.parent(above) else break
+  }
+
+  ("", cell.value)
+}
+
+fn values_in_common(was: Side, old_id: Id, now: Side, new_id: Id) -> Int {
+  values = Set.of(fields_of(was.tree, old_id))
+  text = was.tree.content(old_id).text
+  has_same_text = not text.is_empty() and text == now.tree.content(new_id).text
+  fields_of(now.tree, new_id).count(value => value.1 is not none and values.has(value))
+    + if has_same_text { 1 } else { 0 }
+}
+
+// What would come of pairing records by a field: how many pairs there'd be, and how many of their
+// other values would agree. A row number is unique too, but it pairs records that don't agree.
+data Candidate { field: Field, hint: Hint, pairs: Int, agreement: Int }
+
+// Most fields pair the same records, so `in_common` remembers each pair's count.
+fn weigh(
+  kind: Kind,
+  field: Field,
+  was: Side,
+  now: Side,
+  edit in_common: Map<(Id, Id), Int>,
+) -> Candidate {
+  var waiting = Map.of(was.table.column(field), cell => (was.identity(cell), cell.record))
+  var pairs = 0, agreement = 0
+  for cell in now.table.column(field) {
+    old_id = waiting.swap_remove(now.identity(cell)) else continue
+    pairs += 1
+    agreement += in_common.get_or_insert_by(
+      (old_id, cell.record),
+      () => values_in_common(was, old_id, now, cell.record),
+    ) - 1
+  }
+
+  Candidate { field, hint: hint_for(kind, field), pairs, agreement }
+}
+
+// A field that's named as an identifier loses only to one with over twice its agreement.
+fn Candidate.rank(self, is_key_elsewhere: Bool) -> (Int, Int, Bool, Int, Bool) {
+  weight = if @hint is :identifier { 2 } else { 1 }
+  (@agreement * weight, @pairs, is_key_elsewhere, Int(@hint), @field is :attribute(_))
+}
+
+fn Candidate.is_certain(self) -> Bool {
+  @hint is :identifier | :reference or @pairs >= enough_records
+}
+
+// A key never repeats in either document, and most of the records have it.
+fn can_be_key(field: Field, was: Table, now: Table) -> Bool {
+  claim if result {
+    has_no_clash(was.column(field)) and has_no_clash(now.column(field))
+  }
+
+  (old_cells, new_cells) = (was.column(field), now.column(field))
+  2 * (old_cells.size + new_cells.size) > was.records.size + now.records.size
+    and [old_cells, new_cells].all(cells => cells.all(cell => cell.value is not none))
+    and never_repeats(old_cells)
+    and never_repeats(new_cells)
+}
+
+// `elsewhere` has the keys of other kinds with this name. A kind that never repeats may only borrow
+// one of those, so that a record is still known when it's alone under a new parent.
+fn choose(kind: Kind, was: Side, now: Side, elsewhere: [Field]) -> Candidate? {
+  claim if result is some(key) {
+    has_no_clash(was.table.column(key.field)) and has_no_clash(now.table.column(key.field))
+  }
+
+  var fields = Set.of(elsewhere)
+  if was.table.has_siblings or now.table.has_siblings {
+    fields.extend(was.table.columns.keys() + now.table.columns.keys())
+  }
+
+  var best: Candidate? = none, in_common = Map<(Id, Id), Int>()
+  for field in fields {
+    if not can_be_key(field, was.table, now.table) { continue }
+    candidate = weigh(kind, field, was, now, edit in_common)
+    rank = candidate.rank(elsewhere.has(field))
+    if best is some(leader) and leader.rank(elsewhere.has(leader.field)) >= rank { continue }
+    best = candidate
+  }
+
+  best
+}
+
+fn label_records(edit labels: [Label?], table: Table, key: Candidate) {
+  for cell in table.column(key.field) {
+    value = cell.value else panic("each cell of a key has a value")
+    labels[cell.record] = Label { field: key.field, value, is_certain: key.is_certain() }
+  }
+}
+
+pub fn discover(before: Document, after: Document) -> Discovery {
+  var old_tables = tables_of(before), new_tables = tables_of(after)
+  for kind, _ in old_tables { _ = new_tables.get_or_insert(kind, Table {}) }
+  for kind, _ in new_tables { _ = old_tables.get_or_insert(kind, Table {}) }
+
+  var found = Discovery {
+    keys: Map(),
+    old_labels: List.filled(before.size(), none),
+    new_labels: List.filled(after.size(), none),
+  }
+
+  // The kinds that repeat go first, so that the others can borrow their keys.
+  kinds = old_tables.keys()
+    .sorted_by(kind => not (old_tables[kind].has_siblings or new_tables[kind].has_siblings))
+
+  var keys_by_name = Map<Text, List<Field>>()
+  for kind in kinds {
+    edit elsewhere = keys_by_name.get_or_insert(kind.name, [])
+    was = Side { tree: before, table: old_tables[kind], labels: found.old_labels }
+    now = Side { tree: after, table: new_tables[kind], labels: found.new_labels }
+    key = choose(kind, was, now, elsewhere) else continue
+    label_records(edit found.old_labels, old_tables[kind], key)
+    label_records(edit found.new_labels, new_tables[kind], key)
+    elsewhere.push_unique(key.field)
+    found.keys[kind] = key.field
+  }
+
+  found
+}

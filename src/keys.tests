@@ -1,0 +1,85 @@
+import ./document { load }
+import ./samples { Sample, tree_of }
+
+fn key_of(before: Str, after: Str) -> Field? {
+  found = discover(load("<r>{before}</r>"), load("<r>{after}</r>"))
+  try found.keys.get(Kind { parent: "r", name: "p" })
+}
+
+test "an attribute or a child can be the key" {
+  attributes = `<p a="x" b="1"/><p a="x" b="2"/>`
+  expect key_of(attributes, attributes) == :attribute("b")
+  children = `<p a="x"><b>1</b></p><p a="x"><b>2</b></p>`
+  expect key_of(children, children) == :child("b")
+}
+
+test "a field that repeats in either document isn't the key, whatever it's named" {
+  (unique, repeated) = (`<p id="1" b="1"/><p id="2" b="2"/>`, `<p id="1" b="1"/><p id="1" b="2"/>`)
+  expect key_of(unique, unique) == :attribute("id")
+  expect key_of(unique, repeated) == :attribute("b") and key_of(repeated, unique) == :attribute("b")
+  twice = `<p><id>1</id><id>2</id></p><p><id>3</id></p>`
+  expect key_of(twice, twice) is none
+}
+
+test "most records have to have the key" {
+  expect key_of(`<p b="1"/><p b="2"/><p/>`, "") == :attribute("b")
+  expect key_of(`<p b="1"/><p/>`, "") is none
+}
+
+test "numbers that were handed out again lose to a field that follows its record" {
+  name = each("row", "id")
+  before = "<p {name}='1' mail='a' age='7'/><p {name}='2' mail='b' age='8'/>"
+  after = "<p {name}='1' mail='b' age='8'/><p {name}='2' mail='a' age='7'/><p {name}='3' mail='c' age='7'/>"
+  expect key_of(before, after) == :attribute("mail")
+}
+
+test "an identifier beats a field that pairs a little better by chance" {
+  before = `<p a="x" cost="5" p_id="1"/><p a="x" cost="6" p_id="2"/>`
+  expect key_of(before, before.replace(`"2"`, `"3"`)) == :attribute("p_id")
+}
+
+test "a name settles a tie" {
+  before = `<p a="1" name="x"/><p a="2" name="y"/>`
+  expect key_of(before, `<p a="2" name="x"/><p a="1" name="y"/>`) == :attribute("name")
+}
+
+test "a key may be unique only within its parent" {
+  first = `<o id="1"><p a="1" b="x" c="0"/><p a="2" b="y" c="1"/><p a="3" b="z" c="1"/></o>`
+  second = `<o id="2"><p a="1" b="y" c="2"/><p a="2" b="x" c="3"/></o>`
+  renumbered = `<o id="2"><p a="1" b="x" c="3"/><p a="2" b="y" c="2"/></o>`
+  found = discover(load("<r>{first}{second}</r>"), load("<r>{renumbered}{first}</r>"))
+  expect found.keys[Kind { parent: "o", name: "p" }] == :attribute("b")
+}
+
+test "an element that never repeats has no key, unless it can borrow one" {
+  expect key_of(`<p id="1"/>`, `<p id="2"/>`) is none
+  expect key_of(`<p b="1"/>`, `<o><p b="1"/><p b="2"/></o>`) == :attribute("b")
+}
+
+// This reads the tree itself, and not the tables that the choice was made from.
+fn values_in(tree: Document, id: Id, field: Field) -> List<Text> {
+  match field {
+    :attribute(name) =>
+      tree.content(id).attributes.filter_map((key, value) => if key == name { value } else { none })
+    :child(name) => tree.children(id)
+      .filter(child => tree.name(child) == name)
+      .map(child => tree.content(child).text)
+  }
+}
+
+test "no key repeats among siblings" (first: List<Sample>, second: List<Sample>) {
+  trees = [tree_of(first), tree_of(second)]
+  for kind, field in discover(trees[0], trees[1]).keys {
+    for tree in trees {
+      for parent in tree.elements {
+        if parent.content.name != kind.parent { continue }
+        var seen = List<Text>()
+        for id in parent.children.filter(child => tree.name(child) == kind.name) {
+          values = values_in(tree, id, field)
+          expect values.size <= 1 and not values.any(value => seen.has(value))
+          seen.extend(values)
+        }
+      }
+    }
+  }
+}
