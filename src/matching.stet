@@ -1,0 +1,105 @@
+// Decides which old element became which new one. The surest evidence goes first, since a pair is
+// never undone.
+import diff
+import ./digests { digests_of }
+import ./document { Document, Id }
+import ./fields { Field }
+import ./keys { Discovery, Label }
+import ./pairing { Pairing }
+
+data Side { tree: read Document, labels: [Label?], digests: List<u64> }
+
+type Matcher { was: Side, now: Side, pairing: Pairing }
+
+pub fn pair_elements(before: Document, after: Document, found: Discovery) -> Pairing {
+  var matcher = Matcher {
+    was: Side { tree: before, labels: found.old_labels, digests: digests_of(before) },
+    now: Side { tree: after, labels: found.new_labels, digests: digests_of(after) },
+    pairing: Pairing(before, after),
+  }
+
+  matcher.descend()
+  take matcher.pairing
+}
+
+// Pairs the children of each pair. A parent's Id is below its children's, so one pass reaches all.
+fn Matcher.descend(edit self) {
+  for old_id in 0..@was.tree.size() {
+    new_id = @pairing.new_of(old_id) else continue
+    (olds, news) = (copy @was.tree.children(old_id), copy @now.tree.children(new_id))
+    if olds.is_empty() or news.is_empty() { continue }
+    @pair_by_key(olds, news)
+    @pair_identical(olds, news)
+    @pair_by_name(olds, news)
+  }
+}
+
+data Identity { name: Str, field: Field, value: Str }
+
+fn Side.identity(self, id: Id) -> Identity? {
+  label = try @labels[id]
+  Identity { name: @tree.name(id), field: label.field, value: label.value }
+}
+
+fn Matcher.pair_by_key(edit self, olds: [Id], news: [Id]) {
+  by_key = Map.of_pairs(olds.filter_map(id => (try @was.identity(id), id)))
+  for new_id in news {
+    identity = @now.identity(new_id) else continue
+    if by_key.get(identity) is some(old_id) { @pairing.offer(old_id, new_id) }
+  }
+}
+
+// How a child looks when two lists of siblings are lined up.
+type Token = paired(old_id: Id) | free(digest: u64)
+
+// Siblings may be exact copies of each other, so this lines the lists up first, to pair the copies
+// that needn't move.
+fn Matcher.pair_identical(edit self, olds: [Id], news: [Id]) {
+  old_tokens =
+    olds.map(id => if @is_old_free(id) { Token.free(@was.digests[id]) } else { :paired(id) })
+  new_tokens = news.map(id => match @pairing.old_of(id) {
+    some(old_id) => Token.paired(old_id)
+    none => :free(@now.digests[id])
+  })
+
+  for item in diff.items(old_tokens, new_tokens) {
+    if item is :same(old_at, new_at) { @pairing.offer(olds[old_at], news[new_at]) }
+  }
+
+  var waiting = Map<u64, List<Id>>()
+  for id in reverse olds {
+    if @is_old_free(id) { waiting.get_or_insert(@was.digests[id], []).push(id) }
+  }
+
+  for new_id in news {
+    if not @is_new_free(new_id) { continue }
+    edit copies = waiting.get(@now.digests[new_id]) else continue
+    if copies.pop() is some(old_id) { @pairing.offer(old_id, new_id) }
+  }
+}
+
+// Pairs a child that's the only one of its name on both sides, however much it has changed.
+fn Matcher.pair_by_name(edit self, olds: [Id], news: [Id]) {
+  if not olds.any(id => @is_old_free(id)) { return }
+  new_groups = news.group_by(id => @now.tree.name(id))
+  for name, old_group in olds.group_by(id => @was.tree.name(id)) {
+    new_group = new_groups.get(name) else continue
+    if old_group is [old_id]
+        and new_group is [new_id]
+        and not @are_known_to_differ(old_id, new_id) {
+      @pairing.offer(old_id, new_id)
+    }
+  }
+}
+
+// Records whose keys differ are different records, unless the key is only a guess.
+fn Matcher.are_known_to_differ(self, old_id: Id, new_id: Id) -> Bool {
+  @was.labels[old_id] is some(was)
+    and @now.labels[new_id] is some(now)
+    and was.is_certain
+    and was.field == now.field
+    and was.value != now.value
+}
+
+fn Matcher.is_old_free(self, id: Id) -> Bool { @pairing.new_of(id) is none }
+fn Matcher.is_new_free(self, id: Id) -> Bool { @pairing.old_of(id) is none }
