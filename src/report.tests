@@ -1,0 +1,38 @@
+import ./document { load }
+
+fn report_of(before: Str, after: Str) -> Text { report(Comparison(load(before), load(after))) }
+
+expect report_of(`<r b="2" a="1"/>`, `<r a="1" b="2"/>`) == "no differences\n"
+
+test "each sort of change has its section" {
+  before = `<r><p id="1"><n>a</n></p><p id="2"/><p id="3" x="1"/><p id="4"><n>d</n></p></r>`
+  after = `<r><p id="2"/><p id="3" y=""/><p id="1"><n>b</n></p><p id="5"><n>e</n></p></r>`
+  expect report_of(before, after) == """
+    key      r/p by @id
+    removed  /r/p[@id="4"]: @id="4" n="d"
+    added    /r/p[@id="5"]: @id="5" n="e"
+    edited   /r/p[@id="3"]/@x: "1" -> (none)
+    edited   /r/p[@id="3"]/@y: (none) -> ""
+    edited   /r/p[@id="1"]/n: "a" -> "b"
+    moved    /r/p[@id="1"]: now after p[@id="3"]
+    1 removed, 1 added, 3 edited, 1 moved
+
+    """
+}
+
+test "a new name for the root, and text between elements, are edits" {
+  expect report_of("<r><b/>x</r>", "<s><b/>y</s>") == """
+    edited   /r/name(): "r" -> "s"
+    edited   /r/b/tail(): "x" -> "y"
+    0 removed, 0 added, 2 edited, 0 moved
+
+    """
+}
+
+test "a document can't break a line or steer the terminal" {
+  expect report_of("<r>a</r>", "<r>&#10;&#x9b;&#x202e;</r>").lines()[0]
+    == `edited   /r: "a" -> "\n\u009b\u202e"`
+
+  expect report_of("<r><a/></r>", "<r><a/><a xmlns='x&#10;y'/></r>").lines()[0]
+    == `added    /r/{x\u000ay}a`
+}
