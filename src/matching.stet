@@ -6,6 +6,7 @@ import ./document { Document, Id }
 import ./fields { Field }
 import ./keys { Discovery, Label }
 import ./pairing { Pairing }
+import ./similarity { Profile, similar_pairs }
 
 data Side { tree: read Document, labels: [Label?], digests: List<u64> }
 
@@ -78,18 +79,33 @@ fn Matcher.pair_identical(edit self, olds: [Id], news: [Id]) {
   }
 }
 
-// Pairs a child that's the only one of its name on both sides, however much it has changed.
+// A child that's the only one of its name on both sides is paired however much it has changed. The
+// rest have to be similar.
 fn Matcher.pair_by_name(edit self, olds: [Id], news: [Id]) {
   if not olds.any(id => @is_old_free(id)) { return }
   new_groups = news.group_by(id => @now.tree.name(id))
   for name, old_group in olds.group_by(id => @was.tree.name(id)) {
     new_group = new_groups.get(name) else continue
-    if old_group is [old_id]
-        and new_group is [new_id]
-        and not @are_known_to_differ(old_id, new_id) {
-      @pairing.offer(old_id, new_id)
+    if old_group is [old_id] and new_group is [new_id] {
+      if not @are_known_to_differ(old_id, new_id) { @pairing.offer(old_id, new_id) }
+    } else {
+      @pair_similar(
+        old_group.filter(id => @is_old_free(id)),
+        new_group.filter(id => @is_new_free(id)),
+      )
     }
   }
+}
+
+fn Matcher.pair_similar(edit self, olds: [Id], news: [Id]) {
+  if olds.is_empty() or news.is_empty() { return }
+  pairs = similar_pairs(
+    olds.map(id => Profile(@was.tree, id)),
+    news.map(id => Profile(@now.tree, id)),
+    (old_at, new_at) => not @are_known_to_differ(olds[old_at], news[new_at]),
+  )
+
+  for (old_at, new_at) in pairs { @pairing.offer(olds[old_at], news[new_at]) }
 }
 
 // Records whose keys differ are different records, unless the key is only a guess.

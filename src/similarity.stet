@@ -1,0 +1,163 @@
+// Pairs records by how much of their content they share, for those that no key has paired.
+import ./digests { with_hash, with_text }
+import ./document { Document, Id }
+
+// A word, hashed along with the path to the value that it's in.
+data Feature { hash: u64, weight: Int }
+
+// A record's features, in order of their hashes.
+pub type Profile { features: List<Feature>, weight: Int }
+
+// A value's words share this weight, so that a long description counts no more than a short name.
+const value_weight = 720_720_000
+
+// Only this many levels of a record count, or a deep document would take quadratic time.
+const levels = 8
+
+pub fn Profile.new(tree: Document, record: Id) -> Profile {
+  var weights = Map<u64, Int>(), pending: List<(Id, u64, Int)> = [(record, 0, 1)]
+  while pending.pop() is some((id, path, level)) {
+    content = tree.content(id)
+    for name, value in content.attributes {
+      add_value(edit weights, with_text(with_hash(path, 1), name), value)
+    }
+
+    is_bare = content.attributes.is_empty() and tree.children(id).is_empty()
+    if is_bare or not content.text.is_empty() { add_value(edit weights, path, content.text) }
+    if level == levels { continue }
+    for child in tree.children(id) {
+      tail = tree.content(child).tail
+      if not tail.is_empty() { add_value(edit weights, path, tail) }
+      pending.push((child, with_text(path, tree.name(child)), level + 1))
+    }
+  }
+
+  features =
+    weights.map((hash, weight) => Feature { hash, weight }).sorted_by(feature => feature.hash)
+  Profile { weight: features.sum(feature => feature.weight), features }
+}
+
+fn add_value(edit weights: Map<u64, Int>, path: u64, value: Str) {
+  var words = value.words().list()
+  if words.is_empty() { words.push("") }
+  for word in words {
+    weights.get_or_insert(with_text(with_hash(path, 2), word), 0) += value_weight.ceil_div(
+      words.size
+    )
+  }
+}
+
+// Returns the share of their weight that two records have in common, from 0 to 1.
+fn likeness(a: Profile, b: Profile) -> F64 {
+  var common = 0, i = 0, j = 0
+  while i < a.features.size and j < b.features.size {
+    (left, right) = (a.features[i], b.features[j])
+    if left.hash == right.hash { common += min(left.weight, right.weight) }
+    if left.hash <= right.hash { i += 1 }
+    if right.hash <= left.hash { j += 1 }
+  }
+
+  if common == 0 { 0.0 } else { F64(2 * common) / F64(a.weight + b.weight) }
+}
+
+const least_likeness = 0.5
+
+// Each record is compared with about this many others in a round, and not with all of them.
+const candidates_per_record = 32
+const rounds = 4
+
+// Lists the records that have each feature, by their indexes.
+type Index = Map<u64, List<Size>>
+
+fn index_of(profiles: [Profile], members: [Size]) -> Index {
+  var index: Index = Map()
+  for at in members {
+    for feature in profiles[at].features { index.get_or_insert(feature.hash, []).push(at) }
+  }
+
+  index
+}
+
+// Hashes just the features that the other side has too. Records that differ only in something like
+// a timestamp get the same signature, even if each of their other values is common.
+fn signature(profile: Profile, other_side: Index) -> u64 {
+  var hash: u64 = 0
+  for feature in profile.features {
+    if other_side.has(feature.hash) { hash = with_hash(hash, feature.hash) }
+  }
+
+  hash
+}
+
+// Finds the new records that share an old one's rarest features. Where many have a feature, it
+// takes those that are about as far along their list as the old record is along its own.
+fn candidates(old_at: Size, hashes: [u64], old_index: Index, new_index: Index) -> Set<Size> {
+  var found = Set<Size>()
+  for hash in hashes.filter(hash => new_index.has(hash)).sorted_by(hash => new_index[hash].size) {
+    (peers, holders) = (old_index[hash], new_index[hash])
+    middle = peers.partition_point(at => at < old_at) * holders.size / peers.size
+    start = max(min(middle - candidates_per_record / 2, holders.size - candidates_per_record), 0)
+    found.extend(holders[start..].first_items(candidates_per_record))
+    if found.size >= candidates_per_record { break }
+  }
+
+  found
+}
+
+data Proposal { likeness: F64, old_at: Size, new_at: Size }
+
+fn proposals(
+  olds: [Profile],
+  free_olds: [Size],
+  news: [Profile],
+  free_news: [Size],
+) -> List<Proposal> {
+  var old_index = index_of(olds, free_olds), new_index = index_of(news, free_news)
+  old_signatures = free_olds.map(at => signature(olds[at], new_index))
+  new_signatures = free_news.map(at => signature(news[at], old_index))
+  for n, at in free_olds { old_index.get_or_insert(old_signatures[n], []).push(at) }
+  for n, at in free_news { new_index.get_or_insert(new_signatures[n], []).push(at) }
+
+  var found = List<Proposal>()
+  for n, old_at in free_olds {
+    var hashes = olds[old_at].features.map(feature => feature.hash)
+    hashes.insert(0, old_signatures[n])
+    for new_at in candidates(old_at, hashes, old_index, new_index) {
+      score = likeness(olds[old_at], news[new_at])
+      if score >= least_likeness { found.push(Proposal { likeness: score, old_at, new_at }) }
+    }
+  }
+
+  found
+}
+
+// Returns pairs of indexes, the most alike first and then the nearest, with no index twice.
+pub fn similar_pairs(
+  olds: [Profile],
+  news: [Profile],
+  may_pair: fn(Size, Size) -> Bool,
+) -> List<(Size, Size)> {
+  var pairs = List<(Size, Size)>()
+  var free_olds = List.filled_by(olds.size, at => Size(at))
+  var free_news = List.filled_by(news.size, at => Size(at))
+  for _ in 0..rounds {
+    var best_first = proposals(olds, free_olds, news, free_news)
+    best_first.sort_by(proposal => (-proposal.likeness, (proposal.old_at - proposal.new_at).abs()))
+    var taken_olds = Set<Size>(), taken_news = Set<Size>()
+    for Proposal { old_at, new_at, .. } in best_first {
+      if taken_olds.has(old_at) or taken_news.has(new_at) or not may_pair(old_at, new_at) {
+        continue
+      }
+
+      taken_olds.add(old_at)
+      taken_news.add(new_at)
+      pairs.push((old_at, new_at))
+    }
+
+    if taken_olds.is_empty() { break }
+    free_olds.retain(at => not taken_olds.has(at))
+    free_news.retain(at => not taken_news.has(at))
+  }
+
+  pairs
+}

@@ -1,0 +1,39 @@
+import random
+import ./document { load, root }
+
+fn profiles(records: Str) -> List<Profile> {
+  tree = load("<r>{records}</r>")
+  tree.children(root).map(id => Profile(tree, id))
+}
+
+fn likeness_of(a: Str, b: Str) -> F64 { likeness(profiles(a)[0], profiles(b)[0]) }
+
+test "each value counts the same, and is split among its words" {
+  expect likeness_of(`<p a="1"><b>x</b><c/></p>`, `<p a="1"><c/><b>x</b></p>`) == 1.0
+  expect likeness_of(`<p a="1">a b c d e</p>`, `<p a="1">z</p>`) == 0.5
+  expect likeness_of(`<p>a b c d</p>`, `<p>a b c e</p>`) == 0.75
+  expect likeness_of(`<p a="1" b="2"/>`, `<p a="2"><b>2</b></p>`) == 0.0
+}
+
+test "the most alike are paired first, and the unlike not at all" {
+  olds = profiles("<p>a b c x</p><p>a b c d</p><p>q r s</p>")
+  news = profiles("<p>q y z</p><p>a b c d e</p><p>a b y z</p>")
+  expect similar_pairs(olds, news, (_, _) => true) == [(1, 1), (0, 2)]
+  expect similar_pairs(olds, news, (old_at, _) => old_at == 0) == [(0, 1)]
+}
+
+test "many copies of one record are paired in order" {
+  olds = profiles(`<p a="1" b="1"/>`.repeat(500))
+  news = profiles(`<p a="1" b="2"/>`.repeat(500))
+  pairs = similar_pairs(olds, news, (_, _) => true)
+  expect pairs.size == 500 and pairs.all(pair => pair.0 == pair.1)
+}
+
+test "records with no rare value are found after a shuffle, though all were stamped again" {
+  cells = List.filled_by(2500, n => "<p x='{n / 50}' y='{n % 50}' at='noon'/>")
+  var order = List.filled_by(cells.size, n => n), rng = random.new(1)
+  rng.shuffle(edit order)
+  news = profiles(order.map(n => cells[n].replace("noon", "night")).join(""))
+  pairs = similar_pairs(profiles(cells.join("")), news, (_, _) => true)
+  expect pairs.size == cells.size and pairs.all(pair => order[pair.1] == pair.0)
+}
