@@ -1,7 +1,7 @@
 import random
 import ./changes { Removal }
 import ./document { load }
-import ./samples { Sample, tree_of }
+import ./samples { Sample, Value, tree_of }
 
 test "the changes replay, and there are none just when the trees are equal" (
   first: List<Sample>,
@@ -94,4 +94,78 @@ test "a key that may be chance can be edited, but one that many records bear out
   before = List.filled_by(count, n => "<p a='x' b='x' mail='{n}'/>").join("")
   expect outline(before, before.replace("'0'", "'new'"))
     == if count == 3 { "update 1" } else { "remove 1, add to 0" }
+}
+
+test "a key follows its record to another parent" {
+  before = `<g id="a"><p id="1">x</p><p id="2"/></g><g id="b"><p id="3"/></g>`
+  after = `<g id="a"><p id="2"/></g><g id="b"><p id="3"/><p id="1">y</p></g>`
+  expect outline(before, after) == "move 2, update 2"
+}
+
+test "a record can leave a removed parent for an added one of another name" {
+  before = `<open><p id="1">x</p><p id="2"/></open>`
+  expect outline(before, `<done><p id="1">y</p></done>`) == "remove 1, add to 0, move 2, update 2"
+}
+
+test "references to a key elsewhere don't hide a move" {
+  orders = `<o><p id="1"/><p id="2"/></o>`
+  before = `<g id="a"><p id="1">x</p><p id="2"/></g><g id="b"/>` + orders
+  after = `<g id="a"><p id="2"/></g><g id="b"><p id="1">y</p></g>` + orders
+  expect outline(before, after) == "move 2, update 2"
+}
+
+test "a key that's only unique among siblings stays with its parent" {
+  lines = `<p id="1"/><p id="2"/>`
+  before = "<g id='a'>{lines}<p id='3'>x</p></g><g id='b'>{lines}</g>"
+  after = "<g id='a'>{lines}</g><g id='b'>{lines}<p id='3'>y</p></g>"
+  expect outline(before, after) == "remove 4, add to 5"
+}
+
+test "records with no key that trade parents are moved, though they're alike" {
+  (first, second, other) = (`<p x="1" y="1"/>`, `<p x="1" y="2"/>`, `<p x="3" y="3"/>`.repeat(2))
+  before = "<a>{first}{other}</a><b>{second}{other}</b>"
+  expect outline(before, "<a>{second}{other}</a><b>{first}{other}</b>") == "move 6, move 2"
+}
+
+test "an element that's put in a wrapper is moved" {
+  expect outline("<a><b>x</b></a>", "<w><a><b>x</b></a></w>") == "add to 0, move 1"
+}
+
+test "values that two records trade or happen to share aren't moves" {
+  before = `<p id="1"><n u="g">5</n></p><p id="2"><n u="g">6</n></p>`
+  traded = `<p id="1"><n u="g">6</n></p><p id="2"><n u="g">5</n></p>`
+  expect outline(before, traded) == "update 2, update 4"
+  expect outline(before, before.replace(`"2"`, `"3"`)) == "remove 3, add to 0, add to 5"
+}
+
+// Deals records out to groups. Record n is in the group at index n of `homes`.
+fn dealt(homes: [Value], has_ids: Bool, edit rng: random.Rng) -> Text {
+  var groups = List.filled(4, List<Text>())
+  for n, home in homes {
+    id = if has_ids { "id='{n}'" } else { "" }
+    groups[home].push("<p {id} x='{n / 3}' y='{n % 3}'/>")
+  }
+
+  var written = List<Text>()
+  for n, edit records in groups {
+    rng.shuffle(edit records)
+    written.push("<g id='{n}'>{records.join("")}</g>")
+  }
+
+  rng.shuffle(edit written)
+  written.join("")
+}
+
+test "records that are dealt to other parents are only moved" (
+  homes: List<(Value, Value)>,
+  has_ids: Bool,
+  seed: u64,
+) {
+  // Two records share a parent. If none did, p wouldn't be a repeated element, but a field of g.
+  all_homes = homes + [(0, 0), (0, 0)]
+  var rng = random.new(seed)
+  before = dealt(all_homes.map(home => home.0), has_ids, edit rng)
+  after = dealt(all_homes.map(home => home.1), has_ids, edit rng)
+  expect Comparison(load("<r>{before}</r>"), load("<r>{after}</r>")).changes
+    .all(change => change is :move(_))
 }

@@ -6,7 +6,12 @@ import ./fields { Cell, Field, Kind, Table, fields_of, has_no_clash, never_repea
 pub data Label { field: Field, value: Text, is_certain: Bool }
 
 // The labels are indexed by Id.
-pub data Discovery { keys: Map<Kind, Field>, old_labels: List<Label?>, new_labels: List<Label?> }
+pub data Discovery {
+  repeated: Set<Kind>,
+  keys: Map<Kind, Field>,
+  old_labels: List<Label?>,
+  new_labels: List<Label?>,
+}
 
 // A key that finds this many records in both documents is no accident, whatever it's named.
 const enough_records = 10
@@ -34,9 +39,15 @@ const id_endings: List<Text> = ["Id", "ID", "_id", "-id"]
 // One document's records of a kind.
 data Side { tree: read Document, table: read Table, labels: [Label?] }
 
-// Returns what identifies a cell's record if its field is the key: its value, and the key of the
-// record that holds it, since a key need only be unique among siblings.
-fn Side.identity(self, cell: Cell) -> (Str, Str?) {
+fn Side.is_unique_throughout(self, field: Field) -> Bool {
+  cells = @table.column(field)
+  Set.of(cells.map(cell => cell.value)).size == cells.size
+}
+
+// Returns what identifies a cell's record if its field is the key. Where that's only unique among
+// siblings, it takes the key of the record that holds it as well as its own value.
+fn Side.identity(self, cell: Cell, is_global: Bool) -> (Str, Str?) {
+  if is_global { return ("", cell.value) }
   var above = cell.parent
   for _ in 0..owner_levels {
     if @labels[above] is some(owner) { return (owner.value, cell.value) }
@@ -66,10 +77,12 @@ fn weigh(
   now: Side,
   edit in_common: Map<(Id, Id), Int>,
 ) -> Candidate {
-  var waiting = Map.of(was.table.column(field), cell => (was.identity(cell), cell.record))
+  is_global = was.is_unique_throughout(field) and now.is_unique_throughout(field)
+  var waiting =
+    Map.of(was.table.column(field), cell => (was.identity(cell, is_global), cell.record))
   var pairs = 0, agreement = 0
   for cell in now.table.column(field) {
-    old_id = waiting.swap_remove(now.identity(cell)) else continue
+    old_id = waiting.swap_remove(now.identity(cell, is_global)) else continue
     pairs += 1
     agreement += in_common.get_or_insert_by(
       (old_id, cell.record),
@@ -139,16 +152,18 @@ pub fn discover(before: Document, after: Document) -> Discovery {
   for kind, _ in old_tables { _ = new_tables.get_or_insert(kind, Table {}) }
   for kind, _ in new_tables { _ = old_tables.get_or_insert(kind, Table {}) }
 
+  repeated = Set.of(
+    old_tables.keys().filter(kind => old_tables[kind].has_siblings or new_tables[kind].has_siblings)
+  )
   var found = Discovery {
+    repeated,
     keys: Map(),
     old_labels: List.filled(before.size(), none),
     new_labels: List.filled(after.size(), none),
   }
 
   // The kinds that repeat go first, so that the others can borrow their keys.
-  kinds = old_tables.keys()
-    .sorted_by(kind => not (old_tables[kind].has_siblings or new_tables[kind].has_siblings))
-
+  kinds = old_tables.keys().sorted_by(kind => not repeated.has(kind))
   var keys_by_name = Map<Text, List<Field>>()
   for kind in kinds {
     edit elsewhere = keys_by_name.get_or_insert(kind.name, [])

@@ -3,30 +3,73 @@
 import diff
 import ./digests { digests_of }
 import ./document { Document, Id }
-import ./fields { Field }
+import ./fields { Field, Kind, kind_of }
 import ./keys { Discovery, Label }
 import ./pairing { Pairing }
+import ./relocation { same_keys, twins }
 import ./similarity { Profile, similar_pairs }
 
 data Side { tree: read Document, labels: [Label?], digests: List<u64> }
 
-type Matcher { was: Side, now: Side, pairing: Pairing }
+type Matcher { was: Side, now: Side, pairing: Pairing, is_visited: List<Bool> }
 
 pub fn pair_elements(before: Document, after: Document, found: Discovery) -> Pairing {
   var matcher = Matcher {
     was: Side { tree: before, labels: found.old_labels, digests: digests_of(before) },
     now: Side { tree: after, labels: found.new_labels, digests: digests_of(after) },
     pairing: Pairing(before, after),
+    is_visited: List.filled(before.size(), false),
   }
 
+  for (old_id, new_id) in same_keys(before, found.old_labels, after, found.new_labels) {
+    matcher.pairing.offer(old_id, new_id)
+  }
+
+  unchanged = twins(matcher.was.digests, matcher.now.digests)
+  matcher.pair_twin_records(unchanged, found.repeated)
+  matcher.descend()
+  matcher.pair_stray_twins(unchanged)
   matcher.descend()
   take matcher.pairing
 }
 
-// Pairs the children of each pair. A parent's Id is below its children's, so one pass reaches all.
+// A record with no certain key is known by its content. Other twins have to wait, since a price
+// that left one book and turned up in another is more likely two edits than a move.
+fn Matcher.pair_twin_records(edit self, unchanged: [(Id, Id)], repeated: Set<Kind>) {
+  for (old_id, new_id) in unchanged {
+    if @was.has_certain_key(old_id) or not @was.has_fields(old_id) { continue }
+    if @was.is_of(repeated, old_id) or @now.is_of(repeated, new_id) {
+      @pairing.offer(old_id, new_id)
+    }
+  }
+}
+
+fn Side.has_certain_key(self, id: Id) -> Bool { @labels[id] is some(label) and label.is_certain }
+
+fn Side.has_fields(self, id: Id) -> Bool {
+  not (@tree.content(id).attributes.is_empty() and @tree.children(id).is_empty())
+}
+
+fn Side.is_of(self, kinds: Set<Kind>, id: Id) -> Bool {
+  kind_of(@tree, id) is some(kind) and kinds.has(kind)
+}
+
+// Turns a removal and an addition of the same thing into a move. That leaves out what a removed
+// record and an added one merely have in common.
+fn Matcher.pair_stray_twins(edit self, unchanged: [(Id, Id)]) {
+  for (old_id, new_id) in unchanged {
+    left_a_pair = @was.tree.parent(old_id) is some(parent) and not @is_old_free(parent)
+    joined_a_pair = @now.tree.parent(new_id) is some(parent) and not @is_new_free(parent)
+    if left_a_pair or joined_a_pair { @pairing.offer(old_id, new_id) }
+  }
+}
+
+// Pairs the children of each new pair. A parent's Id is below its children's, so one pass reaches
+// them all.
 fn Matcher.descend(edit self) {
   for old_id in 0..@was.tree.size() {
     new_id = @pairing.new_of(old_id) else continue
+    if replace(edit @is_visited[old_id], true) { continue }
     (olds, news) = (copy @was.tree.children(old_id), copy @now.tree.children(new_id))
     if olds.is_empty() or news.is_empty() { continue }
     @pair_by_key(olds, news)

@@ -36,3 +36,16 @@ test "a document can't break a line or steer the terminal" {
   expect report_of("<r><a/></r>", "<r><a/><a xmlns='x&#10;y'/></r>").lines()[0]
     == `added    /r/{x\u000ay}a`
 }
+
+test "a move names the new parent, and isn't counted in what was removed or added" {
+  before = `<r><a><p id="1"/><p id="2"/></a></r>`
+  expect report_of(before, `<r><b><c/><p id="1"/></b></r>`) == """
+    key      a/p by @id
+    key      b/p by @id
+    removed  /r/a: p@id="2"
+    added    /r/b: c
+    moved    /r/a/p[@id="1"]: now after c in /r/b
+    1 removed, 1 added, 0 edited, 1 moved
+
+    """
+}

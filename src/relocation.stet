@@ -1,0 +1,68 @@
+// Finds the elements that can be recognized anywhere in a document, and so under a new parent.
+import ./document { Document, Id }
+import ./fields { Field }
+import ./keys { Label }
+
+// Pairs the elements whose value occurs exactly once on each side, in the order of the old ones.
+fn singletons<T: Key + Copy>(olds: [(T, Id)], news: [(T, Id)]) -> List<(Id, Id)> {
+  new_holders = sole_holders(news)
+  sole_holders(olds).filter_map((value, old_id) => (try old_id, try (try new_holders.get(value))))
+}
+
+// Maps each value to the element that has it, or to none if several do.
+fn sole_holders<T: Key + Copy>(items: [(T, Id)]) -> Map<T, Id?> {
+  var holders = Map<T, Id?>()
+  for (value, id) in items {
+    holders[value] = if holders.has(value) { none } else { id }
+  }
+
+  holders
+}
+
+// Pairs the subtrees that are the same in both documents, and have no other copy in either.
+pub fn twins(old_digests: [u64], new_digests: [u64]) -> List<(Id, Id)> {
+  singletons(with_ids(old_digests), with_ids(new_digests))
+}
+
+fn with_ids(digests: [u64]) -> List<(u64, Id)> {
+  List.filled_by(digests.size, id => (digests[id], Id(id)))
+}
+
+// Records whose keys are compared with each other. With no parent, it has all those of one name.
+data Scope { parent: Str?, name: Str, field: Field }
+
+fn keys_by_scope(tree: Document, labels: [Label?]) -> Map<Scope, List<(Str, Id)>> {
+  var scopes = Map<Scope, List<(Str, Id)>>()
+  for id, maybe_label in labels {
+    label = maybe_label else continue
+    parent_name = tree.name(tree.parent(id) else panic("the root has no key"))
+    for parent in [none, some(parent_name)] {
+      scope = Scope { parent, name: tree.name(id), field: label.field }
+      scopes.get_or_insert(scope, []).push((label.value, id))
+    }
+  }
+
+  scopes
+}
+
+// Pairs records by keys that are mostly unique in the whole document. Line numbers aren't, so the
+// only third line in one order isn't taken for the only third line in another.
+pub fn same_keys(
+  before: Document,
+  old_labels: [Label?],
+  after: Document,
+  new_labels: [Label?],
+) -> List<(Id, Id)> {
+  var pairs = List<(Id, Id)>()
+  new_scopes = keys_by_scope(after, new_labels)
+  for scope, olds in keys_by_scope(before, old_labels) {
+    news = new_scopes.get(scope) else continue
+    if is_mostly_unique(olds) and is_mostly_unique(news) { pairs.append(singletons(olds, news)) }
+  }
+
+  pairs
+}
+
+fn is_mostly_unique(keys: [(Str, Id)]) -> Bool {
+  2 * sole_holders(keys).count((_, holder) => holder is not none) > keys.size
+}
