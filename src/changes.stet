@@ -2,6 +2,7 @@
 //
 // A change names an element by its number. The old document's elements keep their Ids, and added
 // ones are numbered on from there, so no change shifts the numbers that another one uses.
+import json { Json }
 import ./document { Content, Document, Id, Row, root }
 
 // One of the values in an element's Content.
@@ -19,6 +20,11 @@ pub data Addition { element: Id, parent: Id, position: Size, content: Content }
 pub data Removal { element: Id }
 
 pub type Change = update(Update) | add(Addition) | remove(Removal) | move(Placement)
+
+pub Change is Json {
+  tag = :member("op")
+  is_saved = true
+}
 
 pub table Problem | message: LogLine {
   unknown         | "isn't in the document"

@@ -11,8 +11,13 @@ pub fn with_hash(hash: u64, other: u64) -> u64 { splitmix.mix(splitmix.mix(hash)
 pub fn digests_of(tree: Document) -> List<u64> {
   var digests = List.filled(tree.size(), u64(0))
   for id, element in reverse tree.elements {
-    var hash = with_text(with_text(0, element.content.name), element.content.text)
-    for name, value in element.content.attributes { hash = with_text(with_text(hash, name), value) }
+    // A sum doesn't depend on the attributes' order, which a replay doesn't keep.
+    var hash: u64 = 0
+    for name, value in element.content.attributes {
+      hash = hash +% with_text(with_text(0, name), value)
+    }
+
+    hash = with_text(with_text(hash, element.content.name), element.content.text)
     for child in element.children {
       hash = with_text(with_hash(hash, digests[child]), tree.content(child).tail)
     }

@@ -4,18 +4,29 @@ import cli
 
 import io
 import system
+import ./change_file
+import ./changes { Change, replay }
 import ./comparison { Comparison }
 import ./document { Document }
 import ./parser { Malformed }
 import ./report { report }
 
 // Compares two XML exports as trees, and reports a move as a move.
-type Command = diff(Diff)  // print what was removed, added, edited and moved
+type Command =
+  | diff(Diff)      // print what was removed, added, edited and moved
+  | replay(Replay)  // check that a change list turns OLD into NEW
 
-data Diff { before: cli.File, after: cli.File }
+data Diff {
+  before: cli.File,
+  after: cli.File,
+  changes: cli.File?,  // also write the change list to FILE
+}
+
+data Replay { before: cli.File, changes: cli.File, after: cli.File }
 
 Command is cli.Cli
-Diff is cli.Cli { before as "OLD", after as "NEW" }
+Diff is cli.Cli { before as "OLD", after as "NEW", changes as "--changes FILE" }
+Replay is cli.Cli { before as "OLD", changes as "CHANGES", after as "NEW" }
 
 type Trouble { message: LogLine }
 
@@ -25,16 +36,62 @@ fn read_document(file: cli.File) -> Document {
   }
 }
 
+fn read_changes(file: cli.File) -> List<Change> {
+  change_file.decode(io.read(file.path())) catch change_file.Damaged(e) {
+    fail Trouble { message: "{file}: line {e.line} isn't a change: {e.reason}" }
+  }
+}
+
+fn save_changes(target: Path, list: [Change], old_export: Path, new_export: Path) {
+  claim before io.save(saved, _) {
+    io.is_same_file(saved, old_export) returned false
+      and io.is_same_file(saved, new_export) returned false
+  }
+
+  if io.is_same_file(target, old_export) or io.is_same_file(target, new_export) {
+    fail Trouble { message: "--changes names one of the documents" }
+  }
+
+  io.save(target, change_file.encode(list))
+}
+
 fn run_diff(options: Diff) -> u8 {
   comparison = Comparison(read_document(options.before), read_document(options.after))
+  if options.changes is some(file) {
+    save_changes(file.path(), comparison.changes, options.before.path(), options.after.path())
+  }
+
   io.write_stdout(report(comparison))
   if comparison.changes.is_empty() { 0 } else { 1 }
+}
+
+fn run_replay(options: Replay) -> u8 {
+  before = read_document(options.before)
+  list = read_changes(options.changes)
+  after = read_document(options.after)
+  replayed = replay(before, list) catch misfit {
+    io.write_stdout(
+      "the changes don't fit OLD: element {misfit.element} {misfit.problem.message}\n"
+    )
+    return 1
+  }
+
+  if replayed == after {
+    io.write_stdout("the changes turn OLD into NEW\n")
+    return 0
+  }
+
+  io.write_stdout(
+    "the changes don't turn OLD into NEW. What remains:\n" + report(Comparison(replayed, after))
+  )
+  1
 }
 
 fn main() -> u8 {
   command = cli.read<Command>("xml-changes") catch e { return cli.report(e) }
   match command {
     :diff(options) => run_diff(options)
+    :replay(options) => run_replay(options)
   } catch e {
     match e {
       Trouble(trouble) => io.report(2, "xml-changes: {trouble.message}")

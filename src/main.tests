@@ -1,5 +1,5 @@
 // These tests run the real main, and the real ElementTree, on a simulated machine.
-import server/scenarios { CommandResult, run_command }
+import server/scenarios { CommandResult, read_file, run_command, write_file }
 
 fn with_tool(scene: fn()) {
   files = [
@@ -31,5 +31,54 @@ test "diff exits with 0, 1 or 2" with scenarios {
     expect run_command("diff old gone") == trouble(`"gone": no such file or folder`)
     expect run_command("diff broken new") == trouble("broken: no element found: line 1, column 3")
     expect run_command("diff old").exit_code == 2
+  })
+}
+
+test "a change list replays, also on another spelling of the old document" with scenarios {
+  with_tool(() => {
+    expect run_command("diff old new --changes list")
+      == CommandResult { exit_code: 1, stdout: old_to_new }
+    passed = CommandResult { stdout: "the changes turn OLD into NEW\n" }
+    expect run_command("replay old list new") == passed
+      and run_command("replay same list new") == passed
+    expect run_command("diff old same --changes list").exit_code == 0 and read_file("list") == ""
+    expect run_command("replay old list same") == passed
+  })
+}
+
+test "a list that's incomplete, misplaced or damaged fails the check" with scenarios {
+  with_tool(() => {
+    _ = run_command("diff old new --changes list")
+    lines = (read_file("list") else panic("it was just written")).lines().map(line => "{line}")
+    write_file("half", lines[0])
+    expect run_command("replay old half new") == CommandResult {
+      exit_code: 1,
+      stdout: """
+        the changes don't turn OLD into NEW. What remains:
+        key      r/p by @id
+        edited   /r/p[@id="1"]/@a: "x" -> "y"
+        0 removed, 0 added, 1 edited, 0 moved
+
+        """,
+    }
+
+    write_file("far", `{"op":"remove","element":3}`)
+    expect run_command("replay old far new") == CommandResult {
+      exit_code: 1,
+      stdout: "the changes don't fit OLD: element 3 isn't in the document\n",
+    }
+
+    expect run_command("replay old broken new")
+      == trouble("broken: line 1 isn't a change: must be JSON, but has a syntax error at byte 0")
+  })
+}
+
+test "the change list never replaces a document" with scenarios {
+  with_tool(() => {
+    name = each("old", "./new")
+    contents = read_file(name)
+    expect run_command("diff old new --changes {name}")
+      == trouble("--changes names one of the documents")
+    expect read_file(name) == contents
   })
 }
