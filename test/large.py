@@ -1,0 +1,71 @@
+#!/usr/bin/env python3
+"""Runs the built program on large and awkward documents, whose differences are known."""
+import os
+import random
+import subprocess
+import time
+from pathlib import Path
+
+RECORDS = int(os.environ.get("RECORDS", 20_000))
+rng = random.Random(1)
+
+
+def run(*args):
+    return subprocess.run([os.environ["PROGRAM"], *args], capture_output=True, text=True)
+
+
+def check(name, old, new, totals):
+    Path("old").write_text(old)
+    Path("new").write_text(new)
+    start = time.monotonic()
+    diff = run("diff", "old", "new", "--changes", "list")
+    print(f"{name}: {len(old) / 1e6:.1f} MB in {time.monotonic() - start:.1f}s", flush=True)
+    assert diff.returncode == 1, diff.stderr
+    last_line = diff.stdout.splitlines()[-1]
+    assert last_line.startswith(totals), last_line
+    assert run("replay", "old", "list", "new").returncode == 0
+
+
+def shuffled(items):
+    return rng.sample(items, len(items))
+
+
+def export(records):
+    return "<export>\n" + "\n".join(records) + "\n</export>"
+
+
+def person(number, row, city="York"):
+    return (
+        f'<person row="{row}"><mail>p{number}@example.org</mail><name>N{number // 2}</name>'
+        f"<age>{number % 70}</age><city>{city}</city></person>"
+    )
+
+
+def cell(number, stamp):
+    return f'<cell x="{number // 300}" y="{number % 300}" at="{stamp}"/>'
+
+
+# Every row number changes, 10 people leave, 10 arrive and 5 change their city.
+numbers = list(range(RECORDS))
+check(
+    "keyed",
+    export(person(n, n) for n in numbers),
+    export(
+        person(n + 10, RECORDS + row, "Hull" if n < 5 else "York")
+        for row, n in enumerate(shuffled(numbers))
+    ),
+    f"10 removed, 10 added, {RECORDS - 10 + 5} edited,",
+)
+check(
+    "no key",
+    export(cell(n, "noon") for n in numbers),
+    export(cell(n, "night") for n in shuffled(numbers)),
+    f"0 removed, 0 added, {RECORDS} edited,",
+)
+
+deep = "<a><a/>" * RECORDS + "{}" + "</a>" * RECORDS
+check("deep", deep.format("x"), deep.format("y"), "0 removed, 0 added, 1 edited, 0 moved")
+
+fields = "".join(f"<f{n}>{{0}}{n}</f{n}>" for n in numbers)
+first, second = (f"<row>{fields.format(letter)}</row>" for letter in "ab")
+check("wide", export([first, second]), export([second, first]), "0 removed, 0 added, 0 edited, 1 moved")
