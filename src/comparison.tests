@@ -169,3 +169,8 @@ test "records that are dealt to other parents are only moved" (
   expect Comparison(load("<r>{before}</r>"), load("<r>{after}</r>")).changes
     .all(change => change is :move(_))
 }
+
+test "records that are only text are moved too" {
+  before = "<a><i>apple</i><i>pear</i></a><b><i>fig</i></b>"
+  expect outline(before, "<a><i>pear</i><i>fig</i></a><b><i>apple</i></b>") == "move 5, move 2"
+}

@@ -37,7 +37,7 @@ pub fn pair_elements(before: Document, after: Document, found: Discovery) -> Pai
 // that left one book and turned up in another is more likely two edits than a move.
 fn Matcher.pair_twin_records(edit self, unchanged: [(Id, Id)], repeated: Set<Kind>) {
   for (old_id, new_id) in unchanged {
-    if @was.has_certain_key(old_id) or not @was.has_fields(old_id) { continue }
+    if @was.has_certain_key(old_id) { continue }
     if @was.is_of(repeated, old_id) or @now.is_of(repeated, new_id) {
       @pairing.offer(old_id, new_id)
     }
@@ -45,10 +45,6 @@ fn Matcher.pair_twin_records(edit self, unchanged: [(Id, Id)], repeated: Set<Kin
 }
 
 fn Side.has_certain_key(self, id: Id) -> Bool { @labels[id] is some(label) and label.is_certain }
-
-fn Side.has_fields(self, id: Id) -> Bool {
-  not (@tree.content(id).attributes.is_empty() and @tree.children(id).is_empty())
-}
 
 fn Side.is_of(self, kinds: Set<Kind>, id: Id) -> Bool {
   kind_of(@tree, id) is some(kind) and kinds.has(kind)
