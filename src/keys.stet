@@ -57,6 +57,11 @@ fn Side.identity(self, cell: Cell, is_global: Bool) -> (Str, Str?) {
   ("", cell.value)
 }
 
+fn value_count(tree: Document, id: Id) -> Int {
+  content = tree.content(id)
+  content.attributes.size + tree.children(id).size + if content.text.is_empty() { 0 } else { 1 }
+}
+
 fn values_in_common(was: Side, old_id: Id, now: Side, new_id: Id) -> Int {
   values = Set.of(fields_of(was.tree, old_id))
   text = was.tree.content(old_id).text
@@ -66,8 +71,9 @@ fn values_in_common(was: Side, old_id: Id, now: Side, new_id: Id) -> Int {
 }
 
 // What would come of pairing records by a field: how many pairs there'd be, and how many of their
-// other values would agree. A row number is unique too, but it pairs records that don't agree.
-data Candidate { field: Field, hint: Hint, pairs: Int, agreement: Int }
+// `compared` other values would agree. A row number is unique too, but it pairs records that don't
+// agree.
+data Candidate { field: Field, hint: Hint, pairs: Int, compared: Int, agreement: Int }
 
 // Most fields pair the same records, so `in_common` remembers each pair's count.
 fn weigh(
@@ -80,17 +86,18 @@ fn weigh(
   is_global = was.is_unique_throughout(field) and now.is_unique_throughout(field)
   var waiting =
     Map.of(was.table.column(field), cell => (was.identity(cell, is_global), cell.record))
-  var pairs = 0, agreement = 0
+  var pairs = 0, compared = 0, agreement = 0
   for cell in now.table.column(field) {
     old_id = waiting.swap_remove(now.identity(cell, is_global)) else continue
     pairs += 1
+    compared += value_count(now.tree, cell.record) - 1
     agreement += in_common.get_or_insert_by(
       (old_id, cell.record),
       () => values_in_common(was, old_id, now, cell.record),
     ) - 1
   }
 
-  Candidate { field, hint: hint_for(kind, field), pairs, agreement }
+  Candidate { field, hint: hint_for(kind, field), pairs, compared, agreement }
 }
 
 // A field that's named as an identifier loses only to one with over twice its agreement.
@@ -98,6 +105,9 @@ fn Candidate.rank(self, is_key_elsewhere: Bool) -> (Int, Int, Bool, Int, Bool) {
   weight = if @hint is :identifier { 2 } else { 1 }
   (@agreement * weight, @pairs, is_key_elsewhere, Int(@hint), @field is :attribute(_))
 }
+
+// Such a field would turn a reordering into edits of every record, so it's worse than no key.
+fn Candidate.is_renumbered(self) -> Bool { @hint is :position and 2 * @agreement < @compared }
 
 fn Candidate.is_certain(self) -> Bool {
   @hint is :identifier | :reference or @pairs >= enough_records
@@ -132,6 +142,7 @@ fn choose(kind: Kind, was: Side, now: Side, elsewhere: [Field]) -> Candidate? {
   for field in fields {
     if not can_be_key(field, was.table, now.table) { continue }
     candidate = weigh(kind, field, was, now, edit in_common)
+    if candidate.is_renumbered() { continue }
     rank = candidate.rank(elsewhere.has(field))
     if best is some(leader) and leader.rank(elsewhere.has(leader.field)) >= rank { continue }
     best = candidate

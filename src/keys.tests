@@ -33,6 +33,12 @@ test "numbers that were handed out again lose to a field that follows its record
   expect key_of(before, after) == :attribute("mail")
 }
 
+test "a row number is no key once the rows are reordered, even if nothing else is unique" {
+  before = `<p row="1" x="a" y="a"/><p row="2" x="a" y="b"/><p row="3" x="b" y="a"/>`
+  after = `<p row="1" x="b" y="a"/><p row="2" x="a" y="a"/><p row="3" x="a" y="b"/>`
+  expect key_of(before, before) == :attribute("row") and key_of(before, after) is none
+}
+
 test "an identifier beats a field that pairs a little better by chance" {
   before = `<p a="x" cost="5" p_id="1"/><p a="x" cost="6" p_id="2"/>`
   expect key_of(before, before.replace(`"2"`, `"3"`)) == :attribute("p_id")
