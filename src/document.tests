@@ -1,5 +1,7 @@
 // These tests call the real ElementTree.
+import random
 import ./parser { Malformed }
+import ./samples { Sample, tree_of }
 
 test "elements are numbered in the order that they start" {
   tree = load(`<a x="1">one<b><c/></b>two<d/></a>`)
@@ -69,4 +71,22 @@ test "an encoding that ElementTree can't read is refused" {
 
 test "an entity can't bring in another file" {
   expect load(`<!DOCTYPE a [<!ENTITY e SYSTEM "other.txt">]><a>&e;</a>`) fails Malformed { .. }
+}
+
+// Writes every name in one namespace, with a prefix and an order of attributes chosen at random.
+fn respelled(tree: Document, id: Id, edit rng: random.Rng) -> Text {
+  (content, prefix) = (tree.content(id), "p{rng.below(3)}")
+  var attributes = content.attributes.map((name, value) => "{prefix}:{name}='{value}'")
+  attributes.push("xmlns:{prefix}='urn:1'")
+  rng.shuffle(edit attributes)
+  var xml = "<{prefix}:{content.name} {attributes.join(" ")}>{content.text}"
+  for child in tree.children(id) { xml.add(respelled(tree, child, edit rng)) }
+  xml + "</{prefix}:{content.name}>{content.tail}"
+}
+
+test "any two spellings of a tree load the same" (samples: List<Sample>, seed: u64) {
+  var rng = random.new(seed)
+  tree = tree_of(samples)
+  loaded = load(respelled(tree, root, edit rng))
+  expect loaded == load(respelled(tree, root, edit rng)) and loaded.size() == tree.size()
 }
