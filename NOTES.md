@@ -15,3 +15,28 @@
 4. A record that only changed its place is reported as a move, and not as a removal and an addition.
 5. Documents that differ are never called the same, and a wrong change list never passes the check.
 6. My exports are never overwritten, and a document can't make the command read any other file.
+
+## Other rules
+- The order of elements counts, so a reordering alone exits with 1. Under each parent, as few of the
+  matched children as possible are said to have moved.
+- Comments, processing instructions, CDATA markers and the encoding don't count.
+- Indentation is white space with a line break, in an element that has no other text and isn't under
+  `xml:space="preserve"`. All other white space counts.
+- An encoding that ElementTree can't read, such as Shift_JIS, is refused, and so is an external entity.
+- Elements are of one kind if their names and their parents' names are the same.
+- A key is an attribute, or a child with no children, that more than half of the kind's records have.
+- Of several possible keys, the one whose pairs agree on the most other values wins. That count is
+  doubled for a name such as `id`, `sku` or `book_id` on a book.
+- A field with a name such as `row` or `index` is no key if its pairs mostly disagree.
+- A kind that never repeats has no key, unless it borrows one from a kind with the same name.
+- Records whose keys differ are different records, if the key is named like an identifier or matched
+  at least 10 records. Any other key may be chance, so its leftovers go on to similarity.
+- Records are similar if they share at least half of their values, word by word, down to 8 levels.
+  In a long list, each is only compared with the few dozen likeliest.
+- A child that's the only one of its name on both sides is edited, however much it changed, unless a
+  key or an exact copy elsewhere says that it's another record.
+- An element is followed to another parent if its key is unique in the whole document, as most of its
+  kind's are, or if it's unchanged and has no copy. Otherwise that's a removal and an addition.
+- The roots always match, so a new name for the root is an edit.
+- A removal or an addition shows its first 8 values, cut at 60 bytes. An edit shows its values whole.
+- A path shows a namespace only where two names would otherwise look the same.
