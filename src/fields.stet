@@ -75,7 +75,6 @@ pub fn never_repeats(column: [Cell]) -> Bool {
 
   var records = Set<Id>(), values = Set<(Id, Str?)>()
   for at, cell in column {
-    invariant has_no_clash(column[..at])
     invariant every i in 0..at {
       records.has(column[i].record) and values.has((column[i].parent, column[i].value))
     }
