@@ -49,3 +49,36 @@ test "a move names the new parent, and isn't counted in what was removed or adde
 
     """
 }
+
+fn servers(first_port: Int, second_port: Int) -> Text {
+  tls = `<param name="tls">off</param>`
+  "<r><server id='a'><param name='port'>{first_port}</param>{tls}</server>"
+    + "<server id='b'><param name='port'>{second_port}</param>{tls}</server></r>"
+}
+
+test "a named field's new value is an edit, even if it turns up in another record" {
+  expect report_of(servers(80, 81), servers(81, 80)) == """
+    key      r/server by @id
+    key      server/param by @name
+    edited   /r/server[@id="a"]/param[@name="port"]: "80" -> "81"
+    edited   /r/server[@id="b"]/param[@name="port"]: "81" -> "80"
+    0 removed, 0 added, 2 edited, 0 moved
+
+    """
+}
+
+test "a named field that its parent no longer has is followed to another" {
+  (no, up) = (`<string name="no">No</string>`, `<string name="up">Up</string>`)
+  before =
+    "<r><group id='a'><string name='ok'>OK</string>{no}</group><group id='b'>{up}</group></r>"
+  after =
+    "<r><group id='a'>{no}</group><group id='b'>{up}<string name='ok'>Okay</string></group></r>"
+  expect report_of(before, after) == """
+    key      r/group by @id
+    key      group/string by @name
+    edited   /r/group[@id="a"]/string[@name="ok"]: "OK" -> "Okay"
+    moved    /r/group[@id="a"]/string[@name="ok"]: now after string[@name="up"] in /r/group[@id="b"]
+    0 removed, 0 added, 1 edited, 1 moved
+
+    """
+}
