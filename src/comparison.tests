@@ -1,7 +1,7 @@
 import random
-import ./changes { Removal }
-import ./document { load }
-import ./samples { Sample, Value, tree_of }
+import ./changes { Removal, Update }
+import ./document { Id, load }
+import ./samples { DumpRow, Sample, Value, as_named_field, dump, tree_of }
 
 test "the changes replay, and there are none just when the trees are equal" (
   first: List<Sample>,
@@ -173,4 +173,27 @@ test "records that are dealt to other parents are only moved" (
 test "records that are only text are moved too" {
   before = "<a><i>apple</i><i>pear</i></a><b><i>fig</i></b>"
   expect outline(before, "<a><i>pear</i><i>fig</i></a><b><i>apple</i></b>") == "move 5, move 2"
+}
+
+fn fields_by_name(tree: Document, row: Id) -> Map<Str, Id> {
+  Map.of(tree.children(row), id => (tree.content(id).attributes["name"][..], id))
+}
+
+test "a named field that a record has in both exports stays, and is edited if its value changed" (
+  first: List<DumpRow>,
+  second: List<DumpRow>,
+) {
+  comparison = Comparison(load(dump(first, as_named_field)), load(dump(second, as_named_field)))
+  (before, after) = (comparison.before, comparison.after)
+  for old_row in 0..before.size() {
+    if before.name(old_row) != "row" { continue }
+    new_fields = fields_by_name(after, comparison.pairing.new_of(old_row) else continue)
+    for name, element in fields_by_name(before, old_row) {
+      new_id = new_fields.get(name) else continue
+      (from, to) = (before.content(element).text, after.content(new_id).text)
+      expect comparison.changes.has(:update(Update { element, part: :text, from, to }))
+        == (from != to)
+      expect comparison.pairing.new_of(element) == new_id
+    }
+  }
 }

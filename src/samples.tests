@@ -22,3 +22,25 @@ pub fn tree_of(samples: [Sample]) -> Document {
 
   Document.of_rows(rows)
 }
+
+// A row of a database dump, in one of two tables. It lacks the columns that are none.
+pub data DumpRow { is_archived: Bool, id: Value?, qty: Value?, index: Value?, mail: Value? }
+
+// Writes a column as <field name="qty">5</field>.
+pub fn as_named_field(name: Str, value: Str) -> Text { "<field name='{name}'>{value}</field>" }
+
+// Each row also has two columns that never change, so that `field` always repeats.
+pub fn dump(rows: [DumpRow], column: fn(Str, Str) -> Text) -> Text {
+  var tables: List<Text> = ["", ""]
+  for row in rows {
+    var columns = ""
+    for (name, value) in [("id", row.id), ("qty", row.qty), ("index", row.index), ("mail", row.mail)] {
+      if value is some(number) { columns.add(column(name, "{number}")) }
+    }
+
+    columns.add(column("unit", "ea") + column("bin", "1"))
+    tables[if row.is_archived { 1 } else { 0 }].add("<row>{columns}</row>")
+  }
+
+  "<db><t id='live'>{tables[0]}</t><t id='archive'>{tables[1]}</t></db>"
+}
