@@ -15,6 +15,8 @@
 4. A record that only changed its place is reported as a move, and not as a removal and an addition.
 5. Documents that differ are never called the same, and a wrong change list never passes the check.
 6. My exports are never overwritten, and a document can't make the command read any other file.
+7. When a record has a named field in both exports, a change to its value is reported as an edit of
+   that field.
 
 ## Other rules
 - The order of elements counts, so a reordering alone exits with 1. Under each parent, as few of the
@@ -37,6 +39,7 @@
   key or an exact copy elsewhere says that it's another record.
 - An element is followed to another parent if its key is unique in the whole document, as most of its
   kind's are, or if it's unchanged and has no copy. Otherwise that's a removal and an addition.
+  A named field is only followed if its parent no longer has it, and its new parent didn't have it.
 - The roots always match, so a new name for the root is an edit.
 - A removal or an addition shows its first 8 values, cut at 60 bytes. An edit shows its values whole.
 - A path shows a namespace only where two names would otherwise look the same.

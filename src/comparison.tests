@@ -197,3 +197,32 @@ test "a named field that a record has in both exports stays, and is edited if it
     }
   }
 }
+
+// Writes a record whose named fields are given as in "x=1 y=2".
+fn record(id: Str, settings: Str) -> Text {
+  fields = settings.words().map(setting => as_named_field(setting[..1], setting[2..]))
+  "<p id='{id}'>{fields.join("")}</p>"
+}
+
+test "a named field that's gone isn't followed to a record that had one already" {
+  (before, after) = (record("a", "k=0 x=1") + record("b", "k=0 x=2"), record("b", "k=0 x=1"))
+  expect outline(before, record("a", "k=0") + after) == "remove 3, update 6"
+  expect outline(record("a", "k=0") + after, before) == "add to 1, update 5"
+
+  // It may still be matched with a sibling, whichever record comes first.
+  expect outline(before, record("a", "k=0 y=1") + after) == "update 3, update 6"
+  expect outline(record("a", "k=0 y=1") + after, before) == "update 3, update 6"
+}
+
+test "unchanged named fields that trade parents are moved, though they're alike" {
+  expect outline(
+    record("a", "k=0 x=1") + record("b", "k=0 y=1"),
+    record("a", "k=0 y=1") + record("b", "k=0 x=1"),
+  ) == "move 6, move 3"
+}
+
+test "a renamed root keeps its named fields, though an element with its old name has them too" {
+  fields = as_named_field("x", "1") + as_named_field("y", "2")
+  comparison = Comparison(load("<r>{fields}</r>"), load("<s>{fields}<r>{fields}</r></s>"))
+  expect comparison.pairing.new_of(1) == 1 and comparison.pairing.new_of(2) == 2
+}

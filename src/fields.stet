@@ -6,6 +6,9 @@ pub data Kind { parent: Text, name: Text }
 
 pub type Field = attribute(Text) | child(Text)
 
+// The key that makes a child with no children a named field, as in <field name="qty">5</field>.
+pub const by_name: Field = :attribute("name")
+
 pub fn Field.xml_name(self) -> Str {
   match self {
     :attribute(name) | :child(name) => name

@@ -1,9 +1,15 @@
 // Discovers which field identifies each kind of repeated element.
 import ./document { Document, Id, local_name }
-import ./fields { Cell, Field, Kind, Table, fields_of, has_no_clash, never_repeats, tables_of }
+import ./fields {
+  Cell, Field, Kind, Table, by_name, fields_of, has_no_clash, never_repeats, tables_of,
+}
 
 // A record's key. One that isn't certain may be unique only by chance.
 pub data Label { field: Field, value: Text, is_certain: Bool }
+
+pub fn is_named_field(tree: Document, labels: [Label?], id: Id) -> Bool {
+  tree.children(id).is_empty() and labels[id] is some(label) and label.field == by_name
+}
 
 // The labels are indexed by Id.
 pub data Discovery {

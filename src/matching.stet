@@ -1,10 +1,10 @@
 // Decides which old element became which new one. The surest evidence goes first, since a pair is
-// never undone.
+// only undone to keep a named field with its record.
 import diff
 import ./digests { digests_of }
 import ./document { Document, Id }
 import ./fields { Field, Kind, kind_of }
-import ./keys { Discovery, Label }
+import ./keys { Discovery, Label, is_named_field }
 import ./pairing { Pairing }
 import ./relocation { same_keys, twins }
 import ./similarity { Profile, similar_pairs }
@@ -85,7 +85,32 @@ fn Matcher.pair_by_key(edit self, olds: [Id], news: [Id]) {
   by_key = Map.of_pairs(olds.filter_map(id => (try @was.identity(id), id)))
   for new_id in news {
     identity = @now.identity(new_id) else continue
-    if by_key.get(identity) is some(old_id) { @pairing.offer(old_id, new_id) }
+    old_id = by_key.get(identity) else continue
+    if @was.is_named_field(old_id) and @now.is_named_field(new_id) {
+      @insist(old_id, new_id)
+    } else {
+      @pairing.offer(old_id, new_id)
+    }
+  }
+}
+
+fn Side.is_named_field(self, id: Id) -> Bool { is_named_field(@tree, @labels, id) }
+
+// Pairs two named fields, even if one was followed elsewhere before their parents were matched.
+fn Matcher.insist(edit self, old_id: Id, new_id: Id) {
+  if @pairing.new_of(old_id) == new_id { return }
+  @take_back(old_id)
+  if @pairing.old_of(new_id) is some(rival) { @take_back(rival) }
+  @pairing.offer(old_id, new_id)
+}
+
+// Undoes a pair, and has its parents visited again, where a sibling may yet match what was freed.
+fn Matcher.take_back(edit self, old_id: Id) {
+  new_id = @pairing.new_of(old_id) else return
+  @pairing.undo(old_id)
+  if @was.tree.parent(old_id) is some(parent) { @is_visited[parent] = false }
+  if @now.tree.parent(new_id) is some(parent) and @pairing.old_of(parent) is some(old_parent) {
+    @is_visited[old_parent] = false
   }
 }
 

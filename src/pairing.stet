@@ -29,5 +29,12 @@ pub fn Pairing.offer(edit self, old_id: Id, new_id: Id) {
   }
 }
 
+// Frees an old element and its partner.
+pub fn Pairing.undo(edit self, old_id: Id) {
+  new_id = @new_by_old[old_id] else return
+  @new_by_old[old_id] = none
+  @old_by_new[new_id] = none
+}
+
 pub fn Pairing.new_of(self, old_id: Id) -> Id? { @new_by_old[old_id] }
 pub fn Pairing.old_of(self, new_id: Id) -> Id? { @old_by_new[new_id] }

@@ -34,7 +34,12 @@ pub fn dump(rows: [DumpRow], column: fn(Str, Str) -> Text) -> Text {
   var tables: List<Text> = ["", ""]
   for row in rows {
     var columns = ""
-    for (name, value) in [("id", row.id), ("qty", row.qty), ("index", row.index), ("mail", row.mail)] {
+    for (name, value) in [
+      ("id", row.id),
+      ("qty", row.qty),
+      ("index", row.index),
+      ("mail", row.mail),
+    ] {
       if value is some(number) { columns.add(column(name, "{number}")) }
     }
 
