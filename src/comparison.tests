@@ -1,7 +1,7 @@
 import random
 import ./changes { Removal, Update }
 import ./document { Id, load }
-import ./samples { DumpRow, Sample, Value, as_named_field, dump, tree_of }
+import ./samples { DumpRow, Sample, Value, as_named_field, dump, named_fields, tree_of }
 
 test "the changes replay, and there are none just when the trees are equal" (
   first: List<Sample>,
@@ -198,11 +198,7 @@ test "a named field that a record has in both exports stays, and is edited if it
   }
 }
 
-// Writes a record whose named fields are given as in "x=1 y=2".
-fn record(id: Str, settings: Str) -> Text {
-  fields = settings.words().map(setting => as_named_field(setting[..1], setting[2..]))
-  "<p id='{id}'>{fields.join("")}</p>"
-}
+fn record(id: Str, settings: Str) -> Text { "<p id='{id}'>{named_fields(settings)}</p>" }
 
 test "a named field that's gone isn't followed to a record that had one already" {
   (before, after) = (record("a", "k=0 x=1") + record("b", "k=0 x=2"), record("b", "k=0 x=1"))
@@ -222,7 +218,7 @@ test "unchanged named fields that trade parents are moved, though they're alike"
 }
 
 test "a renamed root keeps its named fields, though an element with its old name has them too" {
-  fields = as_named_field("x", "1") + as_named_field("y", "2")
+  fields = named_fields("x=1 y=2")
   comparison = Comparison(load("<r>{fields}</r>"), load("<s>{fields}<r>{fields}</r></s>"))
   expect comparison.pairing.new_of(1) == 1 and comparison.pairing.new_of(2) == 2
 }

@@ -1,5 +1,6 @@
 // These tests run the real main, and the real ElementTree, on a simulated machine.
 import server/scenarios { CommandResult, read_file, run_command, write_file }
+import ./samples { table_of }
 
 fn with_tool(scene: fn()) {
   files = [
@@ -80,5 +81,27 @@ test "the change list never replaces a document" with scenarios {
     expect run_command("diff old new --changes {name}")
       == trouble("--changes names one of the documents")
     expect read_file(name) == contents
+  })
+}
+
+test "a reordered dump has its edits and one move, and they replay" with scenarios {
+  with_tool(() => {
+    write_file("old", table_of(["id=1 qty=5", "id=2 qty=5", "id=3 qty=6", "id=4 qty=6"]))
+    write_file("new", table_of(["id=4 qty=5", "id=1 qty=6", "id=2 qty=5", "id=3 qty=6"]))
+    expect run_command("diff old new --changes list") == CommandResult {
+      exit_code: 1,
+      stdout: """
+        key      t/row by field[@name="id"]
+        key      row/field by @name
+        edited   /t/row[field[@name="id"]="4"]/field[@name="qty"]: "6" -> "5"
+        edited   /t/row[field[@name="id"]="1"]/field[@name="qty"]: "5" -> "6"
+        moved    /t/row[field[@name="id"]="4"]: now first
+        0 removed, 0 added, 2 edited, 1 moved
+
+        """,
+    }
+
+    expect run_command("replay old list new")
+      == CommandResult { stdout: "the changes turn OLD into NEW\n" }
   })
 }

@@ -1,4 +1,5 @@
 import ./document { load }
+import ./samples { table_of }
 
 fn report_of(before: Str, after: Str) -> Text { report(Comparison(load(before), load(after))) }
 
@@ -79,6 +80,42 @@ test "a named field that its parent no longer has is followed to another" {
     edited   /r/group[@id="a"]/string[@name="ok"]: "OK" -> "Okay"
     moved    /r/group[@id="a"]/string[@name="ok"]: now after string[@name="up"] in /r/group[@id="b"]
     0 removed, 0 added, 1 edited, 1 moved
+
+    """
+}
+
+test "quantities that are raised to each other's values are edits" {
+  before = table_of(["id=1 qty=5", "id=2 qty=6", "id=3 qty=7"])
+  expect report_of(before, table_of(["id=1 qty=6", "id=2 qty=7", "id=3 qty=8"])) == """
+    key      t/row by field[@name="id"]
+    key      row/field by @name
+    edited   /t/row[field[@name="id"]="1"]/field[@name="qty"]: "5" -> "6"
+    edited   /t/row[field[@name="id"]="2"]/field[@name="qty"]: "6" -> "7"
+    edited   /t/row[field[@name="id"]="3"]/field[@name="qty"]: "7" -> "8"
+    0 removed, 0 added, 3 edited, 0 moved
+
+    """
+}
+
+test "rows whose named ids differ are different, however alike" {
+  before = table_of(["id=1 qty=5 unit=ea", "id=2 qty=5 unit=ea"])
+  expect report_of(before, table_of(["id=2 qty=5 unit=ea", "id=3 qty=5 unit=ea"])) == """
+    key      t/row by field[@name="id"]
+    key      row/field by @name
+    removed  /t/row[field[@name="id"]="1"]: field@name="id" field="1" field@name="qty" field="5" field@name="unit" field="ea"
+    added    /t/row[field[@name="id"]="3"]: field@name="id" field="3" field@name="qty" field="5" field@name="unit" field="ea"
+    1 removed, 1 added, 0 edited, 0 moved
+
+    """
+}
+
+test "a named id that repeats isn't the key" {
+  before = table_of(["id=1 mail=a qty=5", "id=2 mail=b qty=5"])
+  expect report_of(before, table_of(["id=1 mail=a qty=5", "id=1 mail=b qty=5"])) == """
+    key      t/row by field[@name="mail"]
+    key      row/field by @name
+    edited   /t/row[field[@name="mail"]="b"]/field[@name="id"]: "2" -> "1"
+    0 removed, 0 added, 1 edited, 0 moved
 
     """
 }

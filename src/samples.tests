@@ -29,6 +29,16 @@ pub data DumpRow { is_archived: Bool, id: Value?, qty: Value?, index: Value?, ma
 // Writes a column as <field name="qty">5</field>.
 pub fn as_named_field(name: Str, value: Str) -> Text { "<field name='{name}'>{value}</field>" }
 
+// Writes the named fields that are given as in "id=1 qty=5".
+pub fn named_fields(settings: Str) -> Text {
+  settings.words().map(word => as_named_field(word.cut('=').0, word.cut('=').1 else "")).join("")
+}
+
+pub fn table_of(rows: [Str]) -> Text {
+  lines = rows.map(row => "<row>{named_fields(row)}</row>\n")
+  "<t>\n{lines.join("")}</t>\n"
+}
+
 // Each row also has two columns that never change, so that `field` always repeats.
 pub fn dump(rows: [DumpRow], column: fn(Str, Str) -> Text) -> Text {
   var tables: List<Text> = ["", ""]
