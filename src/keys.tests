@@ -1,5 +1,6 @@
 import ./document { load }
-import ./samples { Sample, tree_of }
+import ./naming { Names }
+import ./samples { DumpRow, Sample, as_named_field, dump, tree_of }
 
 fn key_of(before: Str, after: Str) -> Field? {
   found = discover(load("<r>{before}</r>"), load("<r>{after}</r>"))
@@ -88,4 +89,33 @@ test "no key repeats among siblings" (first: List<Sample>, second: List<Sample>)
       }
     }
   }
+}
+
+// Lists each row's key, with its field as the report writes it, for both documents.
+fn row_keys(
+  first: [DumpRow],
+  second: [DumpRow],
+  column: fn(Str, Str) -> Text,
+) -> List<(Text, Text, Bool)?> {
+  (before, after) = (load(dump(first, column)), load(dump(second, column)))
+  (found, names) = (discover(before, after), Names(before, after))
+  var keys = List<(Text, Text, Bool)?>()
+  for (tree, labels) in [(before, found.old_labels), (after, found.new_labels)] {
+    for id, label in labels {
+      if tree.name(id) != "row" { continue }
+      keys.push(label.map(key => (names.field(key.field), key.value, key.is_certain)))
+    }
+  }
+
+  keys
+}
+
+test "a named field fares as a plain child of that name does" (
+  first: List<DumpRow>,
+  second: List<DumpRow>,
+) {
+  plain = row_keys(first, second, (name, value) => "<{name}>{value}</{name}>")
+  expect row_keys(first, second, as_named_field) == plain.map(
+    key => key.map(((name, value, is_certain)) => ("field[@name=\"{name}\"]", value, is_certain))
+  )
 }
