@@ -17,6 +17,7 @@
 6. My exports are never overwritten, and a document can't make the command read any other file.
 7. When a record has a named field in both exports, a change to its value is reported as an edit of
    that field.
+8. A named field that repeats among siblings, in either export, is never their key.
 
 ## Other rules
 - The order of elements counts, so a reordering alone exits with 1. Under each parent, as few of the
@@ -27,6 +28,7 @@
 - An encoding that ElementTree can't read, such as Shift_JIS, is refused, and so is an external entity.
 - Elements are of one kind if their names and their parents' names are the same.
 - A key is an attribute, or a child with no children, that more than half of the kind's records have.
+  A named field is chosen or ruled out just as a plain child of that name would be.
 - Of several possible keys, the one whose pairs agree on the most other values wins. That count is
   doubled for a name such as `id`, `sku` or `book_id` on a book.
 - A field with a name such as `row` or `index` is no key if its pairs mostly disagree.

@@ -1,17 +1,19 @@
 // Lays out each kind of element as a table, with a column for each attribute and child.
-import ./document { Document, Id, root }
+import ./document { Document, Id, local_name, root }
 
 // Elements are of one kind if they have the same name, and so do their parents.
 pub data Kind { parent: Text, name: Text }
 
-pub type Field = attribute(Text) | child(Text)
+pub type Field = attribute(Text) | child(Text) | named(element: Text, name: Text)
 
 // The key that makes a child with no children a named field, as in <field name="qty">5</field>.
 pub const by_name: Field = :attribute("name")
 
-pub fn Field.xml_name(self) -> Str {
+// Returns what a person would call the field.
+pub fn Field.short_name(self) -> Str {
   match self {
-    :attribute(name) | :child(name) => name
+    :attribute(name) | :child(name) => local_name(name)
+    :named(_, name) => name
   }
 }
 
@@ -28,19 +30,29 @@ pub fn kind_of(tree: Document, id: Id) -> Kind? {
   Kind { parent: tree.name(try tree.parent(id)), name: tree.name(id) }
 }
 
-pub fn fields_of(tree: Document, id: Id) -> List<(Field, Str?)> {
+// `named` has the kinds whose key is @name.
+pub fn fields_of(tree: Document, id: Id, named: Set<Kind>) -> List<(Field, Str?)> {
   var fields = List<(Field, Str?)>()
   for name, value in tree.content(id).attributes { fields.push((:attribute(name), value[..])) }
   for child in tree.children(id) {
     value: Str? = if tree.children(child).is_empty() { tree.content(child).text[..] } else { none }
-    fields.push((:child(tree.name(child)), value))
+    element = tree.name(child)
+    if tree.content(child).attributes.get("name") is some(name)
+        and named.has(Kind { parent: tree.name(id), name: element }) {
+      fields.push((:named(element, name), value))
+
+      // One with children is no named field, so it counts as a plain child too.
+      if value is not none { continue }
+    }
+
+    fields.push((:child(element), value))
   }
 
   fields
 }
 
 // A kind is listed after the kind of the element that first holds it.
-pub fn tables_of(tree: Document) -> Map<Kind, Table> {
+pub fn tables_of(tree: Document, named: Set<Kind>) -> Map<Kind, Table> {
   var tables = Map<Kind, Table>()
   for parent in root..tree.size() {
     for record in tree.children(parent) {
@@ -51,7 +63,7 @@ pub fn tables_of(tree: Document) -> Map<Kind, Table> {
       }
 
       table.records.push(record)
-      for (field, value) in fields_of(tree, record) {
+      for (field, value) in fields_of(tree, record, named) {
         table.columns.get_or_insert(field, []).push(Cell { record, parent, value })
       }
     }

@@ -14,6 +14,7 @@ pub fn is_named_field(tree: Document, labels: [Label?], id: Id) -> Bool {
 // The labels are indexed by Id.
 pub data Discovery {
   repeated: Set<Kind>,
+  named: Set<Kind>,  // The kinds that have named fields, which may be their parents' keys.
   keys: Map<Kind, Field>,
   old_labels: List<Label?>,
   new_labels: List<Label?>,
@@ -29,7 +30,7 @@ const owner_levels = 4
 type Hint = position | nothing | title | reference | identifier
 
 fn hint_for(kind: Kind, field: Field) -> Hint {
-  name = local_name(field.xml_name())
+  name = field.short_name()
   word = name.lower_ascii().trim_prefix(local_name(kind.name).lower_ascii()).trim_chars(separators)
   match word {
     "id" | "uuid" | "guid" | "key" | "code" | "sku" | "isbn" => :identifier
@@ -43,7 +44,9 @@ const separators = ascii_set("_-.")
 const id_endings: List<Text> = ["Id", "ID", "_id", "-id"]
 
 // One document's records of a kind.
-data Side { tree: read Document, table: read Table, labels: [Label?] }
+data Side { tree: read Document, table: read Table, labels: [Label?], named: read Set<Kind> }
+
+fn Side.has_leaf(self) -> Bool { @table.records.any(id => @tree.children(id).is_empty()) }
 
 fn Side.is_unique_throughout(self, field: Field) -> Bool {
   cells = @table.column(field)
@@ -69,10 +72,10 @@ fn value_count(tree: Document, id: Id) -> Int {
 }
 
 fn values_in_common(was: Side, old_id: Id, now: Side, new_id: Id) -> Int {
-  values = Set.of(fields_of(was.tree, old_id))
+  values = Set.of(fields_of(was.tree, old_id, was.named))
   text = was.tree.content(old_id).text
   has_same_text = not text.is_empty() and text == now.tree.content(new_id).text
-  fields_of(now.tree, new_id).count(value => value.1 is not none and values.has(value))
+  fields_of(now.tree, new_id, now.named).count(value => value.1 is not none and values.has(value))
     + if has_same_text { 1 } else { 0 }
 }
 
@@ -140,7 +143,9 @@ fn choose(kind: Kind, was: Side, now: Side, elsewhere: [Field]) -> Candidate? {
   }
 
   var fields = Set.of(elsewhere)
-  if was.table.has_siblings or now.table.has_siblings {
+  if was.named.has(kind) {
+    fields = Set.of([by_name])  // Its parent's key may depend on that.
+  } else if was.table.has_siblings or now.table.has_siblings {
     fields.extend(was.table.columns.keys() + now.table.columns.keys())
   }
 
@@ -164,16 +169,29 @@ fn label_records(edit labels: [Label?], table: Table, key: Candidate) {
   }
 }
 
+// A parent's key is chosen before its children's, but it takes their key to tell that they're named
+// fields. So once some turn up, the keys are chosen again.
 pub fn discover(before: Document, after: Document) -> Discovery {
-  var old_tables = tables_of(before), new_tables = tables_of(after)
+  var named = Set<Kind>()
+  loop {
+    found = choose_keys(before, after, named)
+    if named.has_all(found.named) { return found }
+    named.add_all(found.named)
+  }
+}
+
+fn choose_keys(before: Document, after: Document, named: Set<Kind>) -> Discovery {
+  var old_tables = tables_of(before, named), new_tables = tables_of(after, named)
   for kind, _ in old_tables { _ = new_tables.get_or_insert(kind, Table {}) }
   for kind, _ in new_tables { _ = old_tables.get_or_insert(kind, Table {}) }
 
   repeated = Set.of(
     old_tables.keys().filter(kind => old_tables[kind].has_siblings or new_tables[kind].has_siblings)
   )
+  record_names = Set.of(repeated.map(kind => kind.name))
   var found = Discovery {
     repeated,
+    named: Set(),
     keys: Map(),
     old_labels: List.filled(before.size(), none),
     new_labels: List.filled(after.size(), none),
@@ -184,9 +202,15 @@ pub fn discover(before: Document, after: Document) -> Discovery {
   var keys_by_name = Map<Text, List<Field>>()
   for kind in kinds {
     edit elsewhere = keys_by_name.get_or_insert(kind.name, [])
-    was = Side { tree: before, table: old_tables[kind], labels: found.old_labels }
-    now = Side { tree: after, table: new_tables[kind], labels: found.new_labels }
+    was = Side { tree: before, table: old_tables[kind], labels: found.old_labels, named }
+    now = Side { tree: after, table: new_tables[kind], labels: found.new_labels, named }
     key = choose(kind, was, now, elsewhere) else continue
+    if key.field == by_name
+        and record_names.has(kind.parent)
+        and (was.has_leaf() or now.has_leaf()) {
+      found.named.add(kind)
+    }
+
     label_records(edit found.old_labels, old_tables[kind], key)
     label_records(edit found.new_labels, new_tables[kind], key)
     elsewhere.push_unique(key.field)

@@ -1,6 +1,6 @@
 import ./document { load }
 import ./naming { Names }
-import ./samples { DumpRow, Sample, as_named_field, dump, tree_of }
+import ./samples { DumpRow, Sample, as_named_field, dump, named_fields, tree_of }
 
 fn key_of(before: Str, after: Str) -> Field? {
   found = discover(load("<r>{before}</r>"), load("<r>{after}</r>"))
@@ -71,11 +71,16 @@ fn values_in(tree: Document, id: Id, field: Field) -> List<Text> {
     :child(name) => tree.children(id)
       .filter(child => tree.name(child) == name)
       .map(child => tree.content(child).text)
+    :named(element, name) => tree.children(id)
+      .filter(
+        child => tree.name(child) == element
+          and values_in(tree, child, :attribute("name")) == [name]
+      )
+      .map(child => tree.content(child).text)
   }
 }
 
-test "no key repeats among siblings" (first: List<Sample>, second: List<Sample>) {
-  trees = [tree_of(first), tree_of(second)]
+fn expect_no_key_repeats(trees: [Document]) {
   for kind, field in discover(trees[0], trees[1]).keys {
     for tree in trees {
       for parent in tree.elements {
@@ -89,6 +94,51 @@ test "no key repeats among siblings" (first: List<Sample>, second: List<Sample>)
       }
     }
   }
+}
+
+test "no key repeats among siblings" (first: List<Sample>, second: List<Sample>) {
+  expect_no_key_repeats([tree_of(first), tree_of(second)])
+}
+
+test "no named field that repeats among siblings is their key" (
+  first: List<DumpRow>,
+  second: List<DumpRow>,
+) {
+  expect_no_key_repeats([load(dump(first, as_named_field)), load(dump(second, as_named_field))])
+}
+
+test "a named field is ruled out if one record has it twice, or has children in it" {
+  good = "<p>{named_fields("id=1 qty=5")}</p><p>{named_fields("id=2 qty=5")}</p>"
+  expect key_of(good, good) == :named("field", "id")
+  bad = each(
+    good.replace("id'>2", "id'>2</field><field name='id'>3"),
+    good.replace(">2<", "><b/><"),
+  )
+  expect key_of(good, bad) is none and key_of(bad, good) is none
+}
+
+test "only the key @name makes a named field" {
+  attributes = each(("key='id'", "key='qty'"), ("id='1' name='id'", "id='2' name='qty'"))
+  rows = [1, 2].map(n => "<p><f {attributes.0}>{n}</f><f {attributes.1}>5</f></p>").join("")
+  expect key_of(rows, rows) is none
+}
+
+test "a child is there twice unless its namesakes are named fields" {
+  inside = each("x", "<b/>")
+  rows = [1, 2].map(n => "<p><f name='a'>{inside}</f><f name='b'>x</f><f>{n}</f></p>").join("")
+  expect key_of(rows, rows) == if inside == "x" { some(Field.child("f")) } else { none }
+}
+
+test "named fields that only turn up once an outer record has its key can be keys too" {
+  // One f keeps its @at. Until the p's are told apart, that's better evidence than @name has.
+  inner = "<q><f name='id' at='N-old-a'>N</f><f name='x' at='N-old-b'>N</f></q>"
+  rows = [1, 2, 3].map(n => "<p>{named_fields("id={n} qty=5")}{inner.replace("N", "{n}")}</p>")
+  before = "<r>{rows.join("")}<p><q/><q/></p></r>"
+  after = before.replace("old", "new").replace("1-new-a", "1-old-a")
+  (q, f) = (Kind { parent: "p", name: "q" }, Kind { parent: "q", name: "f" })
+  expect choose_keys(load(before), load(after), Set()).keys[f] == :attribute("at")
+  keys = discover(load(before), load(after)).keys
+  expect keys[f] == by_name and keys[q] == :named("f", "id")
 }
 
 // Lists each row's key, with its field as the report writes it, for both documents.
