@@ -1,7 +1,7 @@
 import random
 import ./changes { Removal, Update }
 import ./document { Id, load }
-import ./samples { DumpRow, Sample, Value, as_named_field, dump, named_fields, tree_of }
+import ./samples { DumpRow, Sample, Value, as_named_field, dump, named_fields, table_of, tree_of }
 
 test "the changes replay, and there are none just when the trees are equal" (
   first: List<Sample>,
@@ -221,4 +221,15 @@ test "a renamed root keeps its named fields, though an element with its old name
   fields = named_fields("x=1 y=2")
   comparison = Comparison(load("<r>{fields}</r>"), load("<s>{fields}<r>{fields}</r></s>"))
   expect comparison.pairing.new_of(1) == 1 and comparison.pairing.new_of(2) == 2
+}
+
+test "a named field that a removed row and an added one happen to share isn't a move" {
+  before = table_of(["id=1 qty=7", "id=2 qty=5", "id=3 qty=5"])
+  after = table_of(["id=2 qty=5", "id=3 qty=5", "id=4 qty=7"])
+  expect outline(before, after) == "remove 2, add to 1, add to 11, add to 11"
+}
+
+test "a named field that leaves a row for another is moved" {
+  before = table_of(["id=1 qty=5 x=1", "id=2 qty=5 y=1"])
+  expect outline(before, table_of(["id=1 qty=5 y=1", "id=2 qty=5 x=1"])) == "move 9, move 5"
 }

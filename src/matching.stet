@@ -34,10 +34,12 @@ pub fn pair_elements(before: Document, after: Document, found: Discovery) -> Pai
 }
 
 // A record with no certain key is known by its content. Other twins have to wait, since a price
-// that left one book and turned up in another is more likely two edits than a move.
+// that left one book and turned up in another is more likely two edits than a move. A column of a
+// dump waits too if neither row is matched yet, since one may be removed and the other added.
 fn Matcher.pair_twin_records(edit self, unchanged: [(Id, Id)], repeated: Set<Kind>) {
   for (old_id, new_id) in unchanged {
     if @was.has_certain_key(old_id) { continue }
+    if @was.is_column(old_id) and not @has_paired_parent(old_id, new_id) { continue }
     if @was.is_of(repeated, old_id) or @now.is_of(repeated, new_id) {
       @pairing.offer(old_id, new_id)
     }
@@ -45,6 +47,14 @@ fn Matcher.pair_twin_records(edit self, unchanged: [(Id, Id)], repeated: Set<Kin
 }
 
 fn Side.has_certain_key(self, id: Id) -> Bool { @labels[id] is some(label) and label.is_certain }
+
+// A column is a named field of a record that has a named field for its key.
+fn Side.is_column(self, id: Id) -> Bool {
+  @is_named_field(id)
+    and @tree.parent(id) is some(row)
+    and @labels[row] is some(label)
+    and label.field is :named(_, _)
+}
 
 fn Side.is_of(self, kinds: Set<Kind>, id: Id) -> Bool {
   kind_of(@tree, id) is some(kind) and kinds.has(kind)
@@ -54,10 +64,14 @@ fn Side.is_of(self, kinds: Set<Kind>, id: Id) -> Bool {
 // record and an added one merely have in common.
 fn Matcher.pair_stray_twins(edit self, unchanged: [(Id, Id)]) {
   for (old_id, new_id) in unchanged {
-    left_a_pair = @was.tree.parent(old_id) is some(parent) and not @is_old_free(parent)
-    joined_a_pair = @now.tree.parent(new_id) is some(parent) and not @is_new_free(parent)
-    if left_a_pair or joined_a_pair { @pairing.offer(old_id, new_id) }
+    if @has_paired_parent(old_id, new_id) { @pairing.offer(old_id, new_id) }
   }
+}
+
+fn Matcher.has_paired_parent(self, old_id: Id, new_id: Id) -> Bool {
+  left_a_pair = @was.tree.parent(old_id) is some(parent) and not @is_old_free(parent)
+  joined_a_pair = @now.tree.parent(new_id) is some(parent) and not @is_new_free(parent)
+  left_a_pair or joined_a_pair
 }
 
 // Pairs the children of each new pair. A parent's Id is below its children's, so one pass reaches
