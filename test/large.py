@@ -45,6 +45,11 @@ def cell(number, stamp):
     return f'<cell x="{number // 300}" y="{number % 300}" at="{stamp}"/>'
 
 
+def dump_row(**columns):
+    fields = (f'<field name="{name}">{value}</field>' for name, value in columns.items())
+    return f"<row>{''.join(fields)}</row>"
+
+
 # Every row number changes, 10 people leave, 10 arrive and 5 change their city.
 numbers = list(range(RECORDS))
 check(
@@ -63,9 +68,22 @@ check(
     f"0 removed, 0 added, {RECORDS} edited,",
 )
 
+# Every tenth row takes the next one's quantity, and that one takes a new quantity.
+check(
+    "dump",
+    export(dump_row(id=n, qty=n, unit="ea") for n in numbers),
+    export(
+        dump_row(id=n, qty={0: n + 1, 1: -n}.get(n % 10, n), unit="ea") for n in shuffled(numbers)
+    ),
+    f"0 removed, 0 added, {sum(n % 10 < 2 for n in numbers)} edited,",
+)
+
 deep = "<a><a/>" * RECORDS + "{}" + "</a>" * RECORDS
 check("deep", deep.format("x"), deep.format("y"), "0 removed, 0 added, 1 edited, 0 moved")
 
 fields = "".join(f"<f{n}>{{0}}{n}</f{n}>" for n in numbers)
 first, second = (f"<row>{fields.format(letter)}</row>" for letter in "ab")
 check("wide", export([first, second]), export([second, first]), "0 removed, 0 added, 0 edited, 1 moved")
+
+first, second = (dump_row(**{f"f{n}": f"{letter}{n}" for n in numbers}) for letter in "ab")
+check("wide dump", export([first, second]), export([second, first]), "0 removed, 0 added, 0 edited, 1 moved")
