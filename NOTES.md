@@ -1,12 +1,11 @@
 # Notes
 
 ## Open questions
-- Is indentation a difference? The spec excuses only attribute order and prefixes. It's ignored
-  here, since a tool that reorders an export usually indents it again.
-- Is a prefix inside a value a "namespace prefix"? Only a schema can say, so just `xsi:type` is
-  read as a name. Every other value is compared as it's written.
-- "A field that repeats among siblings" is read both ways: two siblings have the same value in it,
-  or one sibling has that child twice. Either rules it out, in either document.
+- Should one record with two `<field name="tag">` cost all the others their named fields? It does now:
+  `@name` repeats there, so by rule 3 it's the key of no `field` under a parent of that name.
+- Should similarity read a named field as it does a plain child? It counts the name as a value, so
+  rows with the same columns are always similar. Without a sure key, a removed row and an added one
+  can then come out as one row that was edited.
 
 ## Rules that must always hold
 1. Replaying the changes on the first document gives a tree equal to the second.
@@ -23,12 +22,13 @@
 - The order of elements counts, so a reordering alone exits with 1. Under each parent, as few of the
   matched children as possible are said to have moved.
 - Comments, processing instructions, CDATA markers and the encoding don't count.
-- Indentation is white space with a line break, in an element that has no other text and isn't under
-  `xml:space="preserve"`. All other white space counts.
+- Indentation is no difference. It's white space with a line break, in an element that has no other
+  text and isn't under `xml:space="preserve"`. All other white space counts.
+- The prefix in `xsi:type` is the only one that's resolved inside a value.
 - An encoding that ElementTree can't read, such as Shift_JIS, is refused, and so is an external entity.
 - Elements are of one kind if their names and their parents' names are the same.
+- A field repeats if two siblings share its value, or if one of them has it twice, in either document.
 - A key is an attribute, or a child with no children, that more than half of the kind's records have.
-  A named field is chosen or ruled out just as a plain child of that name would be.
 - Of several possible keys, the one whose pairs agree on the most other values wins. That count is
   doubled for a name such as `id`, `sku` or `book_id` on a book.
 - A field with a name such as `row` or `index` is no key if its pairs mostly disagree.

@@ -28,6 +28,19 @@ What was removed, edited or moved is named by its path in the old document. What
 place that something moved to, are named by the new one. A million elements (22 MB) take about 11
 seconds and 1.2 GB.
 
+## Named fields
+A database dump writes each column as `<field name="qty">5</field>`. A child like that, with no
+children of its own and `@name` for its key, is a named field. Only the attribute `name` makes a named
+field, so `<field key="qty">` isn't one.
+
+If two matched elements both have a named field of the same name, a new value in it is an edit, even
+if that value also turns up in another record. A named field can be its parent's key, and is chosen or
+ruled out just as a plain child of that name would be.
+
+    key      t/row by field[@name="id"]
+    key      row/field by @name
+    edited   /t/row[field[@name="id"]="1"]/field[@name="qty"]: "5" -> "6"
+
 ## The change list
 Each line is a JSON object. Elements are numbered from 0 in the order that they start in the old
 document, and added ones are numbered on from there. A `position` is the element's index among its
@@ -49,14 +62,16 @@ it printed or wrote anything. The replay itself is only tested.
 
 **Proved:**
 - The field that's chosen as a key has no value twice among siblings, and no record has it twice, in
-  the values gathered from either document. Gathering those values, and labeling the records with the
-  chosen key, are only tested.
+  the values gathered from either document. That goes for a named field too. Gathering those values,
+  telling which children are named fields, and labeling the records with the chosen key, are only
+  tested.
 - No element is matched with two others.
 - The function that saves the change list does so only after finding that its file is neither of the
   documents that it's told of. That it's told of the right ones is only tested.
 
 **Only tested:** that attribute order and prefixes never count, that reordered records come out as
-moves, which key wins, similarity, the wording of the report, reading the change list back, and that
-entities can't read other files or expand without limit.
+moves, that a named field's new value comes out as an edit, which key wins, similarity, the wording of
+the report, reading the change list back, and that entities can't read other files or expand without
+limit.
 
 NOTES.md has the finer rules, such as which white space counts.
