@@ -1,5 +1,5 @@
 import ./document { load }
-import ./samples { table_of }
+import ./samples { named_fields, rows_of, table_of }
 
 fn report_of(before: Str, after: Str) -> Text { report(Comparison(load(before), load(after))) }
 
@@ -115,6 +115,79 @@ test "a named id that repeats isn't the key" {
     key      t/row by field[@name="mail"]
     key      row/field by @name
     edited   /t/row[field[@name="mail"]="b"]/field[@name="id"]: "2" -> "1"
+    0 removed, 0 added, 1 edited, 0 moved
+
+    """
+}
+
+fn shop(second_customer: Str, second_total: Int) -> Text {
+  customers = rows_of(["customer_id=1 name=Ann city=Oslo", second_customer])
+  orders = rows_of([
+    "order_id=10 customer_id=1 total=30",
+    "order_id=11 customer_id=1 total={second_total}",
+  ])
+  "<db><table name='customers'>{customers}</table><table name='orders'>{orders}</table></db>"
+}
+
+test "a deleted row and an inserted one aren't one edited row, though no column is the key" {
+  before = shop("customer_id=2 name=Bob city=Rome", 45)
+  expect report_of(before, shop("customer_id=3 name=Cy city=Lima", 50)) == """
+    key      db/table by @name
+    key      row/field by @name
+    removed  /db/table[@name="customers"]/row[2]: field@name="customer_id" field="2" field@name="name" field="Bob" field@name="city" field="Rome"
+    added    /db/table[@name="customers"]/row[2]: field@name="customer_id" field="3" field@name="name" field="Cy" field@name="city" field="Lima"
+    edited   /db/table[@name="orders"]/row[2]/field[@name="total"]: "45" -> "50"
+    1 removed, 1 added, 1 edited, 0 moved
+
+    """
+}
+
+fn order_lines(last: Str) -> Text {
+  table_of(["order=1 sku=A qty=5", "order=1 sku=B qty=5", last])
+}
+
+test "the names of a row's fields aren't values that it shares" {
+  expect report_of(order_lines("order=2 sku=A qty=7"), order_lines("order=3 sku=C qty=9")) == """
+    key      row/field by @name
+    removed  /t/row[3]: field@name="order" field="2" field@name="sku" field="A" field@name="qty" field="7"
+    added    /t/row[3]: field@name="order" field="3" field@name="sku" field="C" field@name="qty" field="9"
+    1 removed, 1 added, 0 edited, 0 moved
+
+    """
+}
+
+test "rows that share half of their named fields are one edited row" {
+  before = table_of([
+    "order=1 sku=A qty=5 bin=x",
+    "order=1 sku=B qty=5 bin=x",
+    "order=2 sku=A qty=7 bin=y",
+  ])
+  expect report_of(before, before.replace(">7<", ">9<").replace(">y<", ">z<")) == """
+    key      row/field by @name
+    edited   /t/row[3]/field[@name="qty"]: "7" -> "9"
+    edited   /t/row[3]/field[@name="bin"]: "y" -> "z"
+    0 removed, 0 added, 2 edited, 0 moved
+
+    """
+}
+
+test "equal values under different names aren't shared" {
+  others = rows_of(["from=A to=B", "from=A to=C", "from=D to=C"])
+  (before, after) = (rows_of(["from=E to=F"]), rows_of(["from=F to=E"]))
+  expect report_of("<t>{others}{before}</t>", "<t>{others}{after}</t>") == """
+    key      row/field by @name
+    removed  /t/row[4]: field@name="from" field="E" field@name="to" field="F"
+    added    /t/row[4]: field@name="from" field="F" field@name="to" field="E"
+    1 removed, 1 added, 0 edited, 0 moved
+
+    """
+}
+
+test "a named field that's renamed under its parent is edited" {
+  before = "<settings>{named_fields("size=9 colour=red")}</settings>"
+  expect report_of(before, before.replace("colour", "color")) == """
+    key      settings/field by @name
+    edited   /settings/field[@name="colour"]/@name: "colour" -> "color"
     0 removed, 0 added, 1 edited, 0 moved
 
     """

@@ -34,10 +34,9 @@ pub fn named_fields(settings: Str) -> Text {
   settings.words().map(word => as_named_field(word.cut('=').0, word.cut('=').1 else "")).join("")
 }
 
-pub fn table_of(rows: [Str]) -> Text {
-  lines = rows.map(row => "<row>{named_fields(row)}</row>\n")
-  "<t>\n{lines.join("")}</t>\n"
-}
+pub fn rows_of(rows: [Str]) -> Text { rows.map(row => "<row>{named_fields(row)}</row>\n").join("") }
+
+pub fn table_of(rows: [Str]) -> Text { "<t>\n{rows_of(rows)}</t>\n" }
 
 // Each row also has two columns that never change, so that `field` always repeats.
 pub fn dump(rows: [DumpRow], column: fn(Str, Str) -> Text) -> Text {
