@@ -1,7 +1,10 @@
 import random
 import ./changes { Removal, Update }
 import ./document { Id, load }
-import ./samples { DumpRow, Sample, Value, as_named_field, dump, named_fields, table_of, tree_of }
+import ./samples {
+  DumpRow, Line, Sample, Value, as_named_field, as_plain_child, dump, named_fields, order_lines,
+  table_of, tree_of,
+}
 
 test "the changes replay, and there are none just when the trees are equal" (
   first: List<Sample>,
@@ -232,4 +235,40 @@ test "a named field that a removed row and an added one happen to share isn't a 
 test "a named field that leaves a row for another is moved" {
   before = table_of(["id=1 qty=5 x=1", "id=2 qty=5 y=1"])
   expect outline(before, table_of(["id=1 qty=5 y=1", "id=2 qty=5 x=1"])) == "move 9, move 5"
+}
+
+fn compare_lines(first: [Line], second: [Line], column: fn(Str, Str) -> Text) -> Comparison {
+  Comparison(load(order_lines(first, column)), load(order_lines(second, column)))
+}
+
+// Lists each old row that was matched, with its partner.
+fn matched_rows(comparison: Comparison) -> List<(Id, Id)> {
+  var pairs = List<(Id, Id)>()
+  for id, element in comparison.before.elements {
+    if element.content.name == "row" and comparison.pairing.new_of(id) is some(new_id) {
+      pairs.push((id, new_id))
+    }
+  }
+
+  pairs
+}
+
+test "rows with no key are matched just as they would be with plain children" (
+  first: List<Line>,
+  second: List<Line>,
+) {
+  expect matched_rows(compare_lines(first, second, as_named_field))
+    == matched_rows(compare_lines(first, second, as_plain_child))
+}
+
+test "rows with no key and no value in common are never one edited row" (
+  first: List<Line>,
+  second: List<Line>,
+) {
+  comparison = compare_lines(first, second, as_named_field)
+  (before, after) = (comparison.before, comparison.after)
+  for (old_row, new_row) in matched_rows(comparison) {
+    expect before.children(old_row)
+      .any(old_id => after.children(new_row).any(id => before.content(old_id) == after.content(id)))
+  }
 }

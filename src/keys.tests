@@ -1,6 +1,6 @@
 import ./document { load }
 import ./naming { Names }
-import ./samples { DumpRow, Sample, as_named_field, dump, named_fields, tree_of }
+import ./samples { DumpRow, Sample, as_named_field, as_plain_child, dump, named_fields, tree_of }
 
 fn key_of(before: Str, after: Str) -> Field? {
   found = discover(load("<r>{before}</r>"), load("<r>{after}</r>"))
@@ -164,7 +164,7 @@ test "a named field fares as a plain child of that name does" (
   first: List<DumpRow>,
   second: List<DumpRow>,
 ) {
-  plain = row_keys(first, second, (name, value) => "<{name}>{value}</{name}>")
+  plain = row_keys(first, second, as_plain_child)
   expect row_keys(first, second, as_named_field) == plain.map(
     key => key.map(((name, value, is_certain)) => ("field[@name=\"{name}\"]", value, is_certain))
   )

@@ -142,12 +142,12 @@ test "a deleted row and an inserted one aren't one edited row, though no column 
     """
 }
 
-fn order_lines(last: Str) -> Text {
+fn ending_in(last: Str) -> Text {
   table_of(["order=1 sku=A qty=5", "order=1 sku=B qty=5", last])
 }
 
 test "the names of a row's fields aren't values that it shares" {
-  expect report_of(order_lines("order=2 sku=A qty=7"), order_lines("order=3 sku=C qty=9")) == """
+  expect report_of(ending_in("order=2 sku=A qty=7"), ending_in("order=3 sku=C qty=9")) == """
     key      row/field by @name
     removed  /t/row[3]: field@name="order" field="2" field@name="sku" field="A" field@name="qty" field="7"
     added    /t/row[3]: field@name="order" field="3" field@name="sku" field="C" field@name="qty" field="9"

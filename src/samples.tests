@@ -29,6 +29,8 @@ pub data DumpRow { is_archived: Bool, id: Value?, qty: Value?, index: Value?, ma
 // Writes a column as <field name="qty">5</field>.
 pub fn as_named_field(name: Str, value: Str) -> Text { "<field name='{name}'>{value}</field>" }
 
+pub fn as_plain_child(name: Str, value: Str) -> Text { "<{name}>{value}</{name}>" }
+
 // Writes the named fields that are given as in "id=1 qty=5".
 pub fn named_fields(settings: Str) -> Text {
   settings.words().map(word => as_named_field(word.cut('=').0, word.cut('=').1 else "")).join("")
@@ -54,6 +56,26 @@ pub fn dump(rows: [DumpRow], column: fn(Str, Str) -> Text) -> Text {
 
     columns.add(column("unit", "ea") + column("bin", "1"))
     tables[if row.is_archived { 1 } else { 0 }].add("<row>{columns}</row>")
+  }
+
+  "<db><t id='live'>{tables[0]}</t><t id='archive'>{tables[1]}</t></db>"
+}
+
+// A row in one of two tables. Unlike a DumpRow, it may have no value in common with another.
+pub data Line { is_archived: Bool, order: Value, sku: Value, qty: Value, note: Value? }
+
+// Each table begins with two copies of a row, so no column is a key. A note of 0 is left empty.
+pub fn order_lines(lines: [Line], column: fn(Str, Str) -> Text) -> Text {
+  copies = "<row>{column("order", "x")}{column("sku", "x")}{column("qty", "x")}</row>".repeat(2)
+  var tables: List<Text> = [copies, copies]
+  for line in lines {
+    var columns = column("order", "{line.order}") + column("sku", "{line.sku}")
+    columns.add(column("qty", "{line.qty}"))
+    if line.note is some(note) {
+      columns.add(column("note", if note == 0 { "" } else { "{note}" }))
+    }
+
+    tables[if line.is_archived { 1 } else { 0 }].add("<row>{columns}</row>")
   }
 
   "<db><t id='live'>{tables[0]}</t><t id='archive'>{tables[1]}</t></db>"
