@@ -1,12 +1,5 @@
 # Notes
 
-## Open questions
-- Should one record with two `<field name="tag">` cost all the others their named fields? It does now:
-  `@name` repeats there, so by rule 3 it's the key of no `field` under a parent of that name.
-- Should similarity read a named field as it does a plain child? It counts the name as a value, so
-  rows with the same columns are always similar. Without a sure key, a removed row and an added one
-  can then come out as one row that was edited.
-
 ## Rules that must always hold
 1. Replaying the changes on the first document gives a tree equal to the second.
 2. Attribute order and namespace prefixes never count as differences.
@@ -37,6 +30,7 @@
   at least 10 records. Any other key may be chance, so its leftovers go on to similarity.
 - Records are similar if they share at least half of their values, word by word, down to 8 levels.
   In a long list, each is only compared with the few dozen likeliest.
+- A named field that's renamed is itself compared for similarity, and there its name is a value.
 - A child that's the only one of its name on both sides is edited, however much it changed, unless a
   key or an exact copy elsewhere says that it's another record.
 - An element is followed to another parent if its key is unique in the whole document, as most of its

@@ -31,7 +31,8 @@ seconds and 1.2 GB.
 ## Named fields
 A database dump writes each column as `<field name="qty">5</field>`. A child like that, with no
 children of its own and `@name` for its key, is a named field. Only the attribute `name` makes a named
-field, so `<field key="qty">` isn't one.
+field, so `<field key="qty">` isn't one. And if one row has two `<field name="tag">`, in either
+export, then `@name` repeats, so no `field` in any `row` is a named field.
 
 If two matched elements both have a named field of the same name, a new value in it is an edit, even
 if that value also turns up in another record. A named field can be its parent's key, and is chosen or
@@ -40,6 +41,10 @@ ruled out just as a plain child of that name would be.
     key      t/row by field[@name="id"]
     key      row/field by @name
     edited   /t/row[field[@name="id"]="1"]/field[@name="qty"]: "5" -> "6"
+
+Rows that no key pairs are compared for similarity, and there too a named field counts as a plain
+child of that name would. Its text and its other attributes are values, but its name isn't, and equal
+values under different names aren't shared.
 
 ## The change list
 Each line is a JSON object. Elements are numbered from 0 in the order that they start in the old

@@ -178,8 +178,8 @@ fn Matcher.pair_by_name(edit self, olds: [Id], news: [Id]) {
 fn Matcher.pair_similar(edit self, olds: [Id], news: [Id]) {
   if olds.is_empty() or news.is_empty() { return }
   pairs = similar_pairs(
-    olds.map(id => Profile(@was.tree, id)),
-    news.map(id => Profile(@now.tree, id)),
+    olds.map(id => Profile(@was.tree, @was.labels, id)),
+    news.map(id => Profile(@now.tree, @now.labels, id)),
     (old_at, new_at) => not @are_known_to_differ(olds[old_at], news[new_at]),
   )
 

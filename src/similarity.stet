@@ -1,6 +1,7 @@
 // Pairs records by how much of their content they share, for those that no key has paired.
 import ./digests { with_hash, with_text }
 import ./document { Document, Id }
+import ./keys { Label, is_named_field }
 
 // A word, hashed along with the path to the value that it's in.
 data Feature { hash: u64, weight: Int }
@@ -14,27 +15,35 @@ const value_weight = 720_720_000
 // Only this many levels of a record count, or a deep document would take quadratic time.
 const levels = 8
 
-pub fn Profile.new(tree: Document, record: Id) -> Profile {
+// A named field inside the record is read as a plain child of that name. If the record is itself a
+// named field, its name is one of its values, so that it can be matched after it's renamed.
+pub fn Profile.new(tree: Document, labels: [Label?], record: Id) -> Profile {
   var weights = Map<u64, Int>(), pending: List<(Id, u64, Int)> = [(record, 0, 1)]
   while pending.pop() is some((id, path, level)) {
     content = tree.content(id)
+    var is_bare = tree.children(id).is_empty()
     for name, value in content.attributes {
+      if name == "name" and id != record and is_named_field(tree, labels, id) { continue }
       add_value(edit weights, with_text(with_hash(path, 1), name), value)
+      is_bare = false
     }
 
-    is_bare = content.attributes.is_empty() and tree.children(id).is_empty()
     if is_bare or not content.text.is_empty() { add_value(edit weights, path, content.text) }
     if level == levels { continue }
     for child in tree.children(id) {
       tail = tree.content(child).tail
       if not tail.is_empty() { add_value(edit weights, path, tail) }
-      pending.push((child, with_text(path, tree.name(child)), level + 1))
+      pending.push((child, with_text(path, plain_name(tree, labels, child)), level + 1))
     }
   }
 
   features =
     weights.map((hash, weight) => Feature { hash, weight }).sorted_by(feature => feature.hash)
   Profile { weight: features.sum(feature => feature.weight), features }
+}
+
+fn plain_name(tree: Document, labels: [Label?], id: Id) -> Str {
+  if is_named_field(tree, labels, id) { tree.content(id).attributes["name"] } else { tree.name(id) }
 }
 
 fn add_value(edit weights: Map<u64, Int>, path: u64, value: Str) {

@@ -1,9 +1,11 @@
 import random
 import ./document { load, root }
+import ./keys { discover }
 
 fn profiles(records: Str) -> List<Profile> {
   tree = load("<r>{records}</r>")
-  tree.children(root).map(id => Profile(tree, id))
+  labels = discover(tree, tree).old_labels
+  tree.children(root).map(id => Profile(tree, labels, id))
 }
 
 fn likeness_of(a: Str, b: Str) -> F64 { likeness(profiles(a)[0], profiles(b)[0]) }
@@ -13,6 +15,12 @@ test "each value counts the same, and is split among its words" {
   expect likeness_of(`<p a="1">a b c d e</p>`, `<p a="1">z</p>`) == 0.5
   expect likeness_of(`<p>a b c d</p>`, `<p>a b c e</p>`) == 0.75
   expect likeness_of(`<p a="1" b="2"/>`, `<p a="2"><b>2</b></p>`) == 0.0
+}
+
+test "a named field counts as a plain child does, with its text and its other attributes" {
+  named = profiles(`<p><q><f name="a" u="g">1 2</f><f name="b"/><f name="c" u="g"/></q></p>`)
+  plain = profiles(`<p><q><a u="g">1 2</a><b/><c u="g"/></q></p>`)
+  expect named[0].features == plain[0].features
 }
 
 test "the most alike are paired first, and the unlike not at all" {
