@@ -272,3 +272,38 @@ test "rows with no key and no value in common are never one edited row" (
       .any(old_id => after.children(new_row).any(id => before.content(old_id) == after.content(id)))
   }
 }
+
+fn move_count(before: Str, after: Str) -> Int {
+  Comparison(load("<r>{before}</r>"), load("<r>{after}</r>")).changes
+    .count(change => change is :move(_))
+}
+
+test "a shared value is no move between rows that have an attribute for their key" {
+  kept = record("a", "k=0 qty=5")
+  expect move_count(kept + record("b", "k=0 qty=7"), kept + record("c", "k=0 qty=7")) == 0
+}
+
+test "a shared value is no move in a dump so small that no name comes back" {
+  (customer, order) =
+    (table_of(["customer=2 name=Bob city=Rome"]), table_of(["customer=2 total=5"]))
+  expect move_count("<a>{customer}</a><b/>", "<a/><b>{order}</b>") == 0
+  expect move_count(table_of(["a=1 b=2 c=3", "x=1"]), table_of(["a=4 b=5 c=3", "x=1"])) == 0
+}
+
+test "records that are known by @name are still followed from a removed group to an added one" {
+  kept = record("b", "k=0")
+  expect move_count(kept + record("a", "x=1 y=2 z=3"), kept + record("c", "x=1")) == 1
+  expect move_count(
+    table_of(["a=1 b=2 c=3 d=4", "x=1"]),
+    table_of(["a=1", "b=2", "c=3", "d=4", "x=1"]),
+  ) == 4
+
+  (dev, live) = (named_fields("host=a port=1"), named_fields("host=b port=2"))
+  expect move_count("<dev>{dev}</dev><live>{live}</live>", "<qa>{dev}</qa><live>{live}</live>") == 2
+}
+
+test "settings that are put in a wrapper are still moved, though one was edited" {
+  settings = "<s>{named_fields("x=1 y=2 z=3")}</s>"
+  expect outline(settings, "<w>{settings.replace("3", "4")}</w>")
+    == "remove 1, add to 0, add to 5, move 2, move 3, move 4, update 4"
+}

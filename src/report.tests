@@ -192,3 +192,13 @@ test "a named field that's renamed under its parent is edited" {
 
     """
 }
+
+test "a value that a removed row and an added one share is no move, though they have no key" {
+  expect report_of(ending_in("order=2 sku=A qty=7"), ending_in("order=3 sku=C qty=7")) == """
+    key      row/field by @name
+    removed  /t/row[3]: field@name="order" field="2" field@name="sku" field="A" field@name="qty" field="7"
+    added    /t/row[3]: field@name="order" field="3" field@name="sku" field="C" field@name="qty" field="7"
+    1 removed, 1 added, 0 edited, 0 moved
+
+    """
+}
