@@ -307,3 +307,31 @@ test "settings that are put in a wrapper are still moved, though one was edited"
   expect outline(settings, "<w>{settings.replace("3", "4")}</w>")
     == "remove 1, add to 0, add to 5, move 2, move 3, move 4, update 4"
 }
+
+// Puts `key` at the end of each row's start tag, with a number in place of N.
+fn with_keys(lines: [Line], key: Str, first_number: Int) -> Document {
+  parts = order_lines(lines, as_named_field).split_text("<row").list()
+  var xml: Text = parts[0]
+  for n in 1..parts.size {
+    xml.add("<row{key.replace("N", "{first_number + n}")}{parts[n]}")
+  }
+
+  load(xml)
+}
+
+test "no field goes from a removed row to an added one, whatever the rows are known by" (
+  first: List<Line>,
+  second: List<Line>,
+  shift: Value,
+) {
+  key = each("", " id='N'", "><field name='id'>N</field")
+  comparison = Comparison(with_keys(first, key, 0), with_keys(second, key, shift))
+  (before, after, pairing) = (comparison.before, comparison.after, comparison.pairing)
+  for old_id in 0..before.size() {
+    if before.name(old_id) != "field" { continue }
+    new_id = pairing.new_of(old_id) else continue
+    old_row = before.parent(old_id) else panic("a field is in a row")
+    new_row = after.parent(new_id) else panic("a field is in a row")
+    expect pairing.new_of(old_row) is not none or pairing.old_of(new_row) is not none
+  }
+}
