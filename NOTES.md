@@ -36,8 +36,11 @@
 - An element is followed to another parent if its key is unique in the whole document, as most of its
   kind's are, or if it's unchanged and has no copy. Otherwise that's a removal and an addition.
   A named field is only followed if its parent no longer has it, and its new parent didn't have it.
-- Where a named field is the key, a value that a removed record and an added one happen to share is
-  no move, just as with plain children.
+- A named field that a removed row and an added one happen to share is no move, whether or not they
+  have a key. They count as rows if they have the same name, or if either is of a kind that repeats.
+- Rule 4 makes one exception to that. A named field whose name is unique in the whole document, as
+  most of its kind's are, is a record in its own right if its old parent has an attribute or a plain
+  child for its key, or if most of that parent's children turn up again unchanged.
 - The roots always match, so a new name for the root is an edit.
 - A removal or an addition shows its first 8 values, cut at 60 bytes. An edit shows its values whole.
 - A path shows a namespace only where two names would otherwise look the same.

@@ -44,7 +44,8 @@ ruled out just as a plain child of that name would be.
 
 Rows that no key pairs are compared for similarity, and there too a named field counts as a plain
 child of that name would. Its text and its other attributes are values, but its name isn't, and equal
-values under different names aren't shared.
+values under different names aren't shared. A value that a removed row and an added one happen to share
+is no move, whether or not the rows have a key.
 
 ## The change list
 Each line is a JSON object. Elements are numbered from 0 in the order that they start in the old

@@ -1,5 +1,5 @@
 // Decides which old element became which new one. The surest evidence goes first, since a pair is
-// only undone to keep a named field with its record.
+// only undone to keep a named field with its record, or to remove it along with its row.
 import diff
 import ./digests { digests_of }
 import ./document { Document, Id }
@@ -21,25 +21,23 @@ pub fn pair_elements(before: Document, after: Document, found: Discovery) -> Pai
     is_visited: List.filled(before.size(), false),
   }
 
-  for (old_id, new_id) in same_keys(before, found.old_labels, after, found.new_labels) {
-    matcher.pairing.offer(old_id, new_id)
-  }
+  keyed = same_keys(before, found.old_labels, after, found.new_labels)
+  for (old_id, new_id) in keyed { matcher.pairing.offer(old_id, new_id) }
 
   unchanged = twins(matcher.was.digests, matcher.now.digests)
   matcher.pair_twin_records(unchanged, found.repeated)
   matcher.descend()
   matcher.pair_stray_twins(unchanged)
   matcher.descend()
+  matcher.undo_chance_moves(Set.of(keyed.map(pair => pair.0)), found.repeated)
   take matcher.pairing
 }
 
 // A record with no certain key is known by its content. Other twins have to wait, since a price
-// that left one book and turned up in another is more likely two edits than a move. A column of a
-// dump waits too if neither row is matched yet, since one may be removed and the other added.
+// that left one book and turned up in another is more likely two edits than a move.
 fn Matcher.pair_twin_records(edit self, unchanged: [(Id, Id)], repeated: Set<Kind>) {
   for (old_id, new_id) in unchanged {
     if @was.has_certain_key(old_id) { continue }
-    if @was.is_column(old_id) and not @has_paired_parent(old_id, new_id) { continue }
     if @was.is_of(repeated, old_id) or @now.is_of(repeated, new_id) {
       @pairing.offer(old_id, new_id)
     }
@@ -47,14 +45,6 @@ fn Matcher.pair_twin_records(edit self, unchanged: [(Id, Id)], repeated: Set<Kin
 }
 
 fn Side.has_certain_key(self, id: Id) -> Bool { @labels[id] is some(label) and label.is_certain }
-
-// A column is a named field of a record that has a named field for its key.
-fn Side.is_column(self, id: Id) -> Bool {
-  @is_named_field(id)
-    and @tree.parent(id) is some(row)
-    and @labels[row] is some(label)
-    and label.field is :named(_, _)
-}
 
 fn Side.is_of(self, kinds: Set<Kind>, id: Id) -> Bool {
   kind_of(@tree, id) is some(kind) and kinds.has(kind)
@@ -72,6 +62,40 @@ fn Matcher.has_paired_parent(self, old_id: Id, new_id: Id) -> Bool {
   left_a_pair = @was.tree.parent(old_id) is some(parent) and not @is_old_free(parent)
   joined_a_pair = @now.tree.parent(new_id) is some(parent) and not @is_new_free(parent)
   left_a_pair or joined_a_pair
+}
+
+// A named field that a removed row and an added one happen to share is no move. Which rows those
+// are is only known at the end. `keyed` has the old elements whose key is unique in the whole
+// document.
+fn Matcher.undo_chance_moves(edit self, keyed: Set<Id>, repeated: Set<Kind>) {
+  for old_row in 0..@was.tree.size() {
+    if not @is_old_free(old_row) { continue }
+    is_group = @is_group(old_row)
+    for old_id in copy @was.tree.children(old_row) {
+      if not @was.is_named_field(old_id) or (is_group and keyed.has(old_id)) { continue }
+      new_id = @pairing.new_of(old_id) else continue
+      new_row = @now.tree.parent(new_id) else panic("the roots are a pair")
+      if @is_new_free(new_row) and @are_rows(old_row, new_row, repeated) { @pairing.undo(old_id) }
+    }
+  }
+}
+
+// Tells a group of records that are known by @name, which have to be followed, from a row of
+// columns. A group has a key that isn't one of them, or most of them turn up again unchanged.
+fn Matcher.is_group(self, old_id: Id) -> Bool {
+  if @was.labels[old_id] is some(label) and label.field is not :named(_, _) { return true }
+  children = @was.tree.children(old_id)
+  unchanged = children.count(
+    id => @pairing.new_of(id) is some(new_id) and @was.digests[id] == @now.digests[new_id]
+  )
+  2 * unchanged > children.size
+}
+
+// An element that was only given another name, such as <dev> for <test>, isn't a row.
+fn Matcher.are_rows(self, old_id: Id, new_id: Id, repeated: Set<Kind>) -> Bool {
+  @was.tree.name(old_id) == @now.tree.name(new_id)
+    or @was.is_of(repeated, old_id)
+    or @now.is_of(repeated, new_id)
 }
 
 // Pairs the children of each new pair. A parent's Id is below its children's, so one pass reaches
