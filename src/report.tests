@@ -202,3 +202,37 @@ test "a value that a removed row and an added one share is no move, though they 
 
     """
 }
+
+// Rewrites each named field as <field name='qty' value='5'/>.
+fn with_value_attributes(xml: Str) -> Text {
+  xml.replace("'>", "' value='").replace("</field>", "'/>")
+}
+
+test "columns that are written with @value are keyed by @name" {
+  before = with_value_attributes(table_of([
+    "host=alpha port=80 user=ann timeout=5",
+    "host=beta port=81 user=bob timeout=6",
+    "host=gamma port=82 user=cy timeout=7",
+  ]))
+  expect report_of(before, before.replace("'6'", "'60'")) == """
+    key      row/field by @name
+    edited   /t/row[2]/field[@name="timeout"]/@value: "6" -> "60"
+    0 removed, 0 added, 1 edited, 0 moved
+
+    """
+}
+
+test "a named field's @value counts for its row's similarity" {
+  after = table_of(["order=1 sku=A qty=5", "order=1 sku=B qty=6", "order=3 sku=C qty=9"])
+  expect report_of(
+    with_value_attributes(ending_in("order=2 sku=A qty=7")),
+    with_value_attributes(after),
+  ) == """
+    key      row/field by @name
+    removed  /t/row[3]: field@name="order" field@value="2" field@name="sku" field@value="A" field@name="qty" field@value="7"
+    added    /t/row[3]: field@name="order" field@value="3" field@name="sku" field@value="C" field@name="qty" field@value="9"
+    edited   /t/row[2]/field[@name="qty"]/@value: "5" -> "6"
+    1 removed, 1 added, 1 edited, 0 moved
+
+    """
+}
