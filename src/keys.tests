@@ -1,6 +1,8 @@
 import ./document { load }
 import ./naming { Names }
-import ./samples { DumpRow, Sample, as_named_field, as_plain_child, dump, named_fields, tree_of }
+import ./samples {
+  DumpRow, Sample, as_named_field, as_plain_child, as_value_attribute, dump, named_fields, tree_of,
+}
 
 fn key_of(before: Str, after: Str) -> Field? {
   found = discover(load("<r>{before}</r>"), load("<r>{after}</r>"))
@@ -168,4 +170,51 @@ test "a named field fares as a plain child of that name does" (
   expect row_keys(first, second, as_named_field) == plain.map(
     key => key.map(((name, value, is_certain)) => ("field[@name=\"{name}\"]", value, is_certain))
   )
+}
+
+test "a dump's columns are keyed by @name once a name comes back" (
+  first: List<DumpRow>,
+  second: List<DumpRow>,
+) {
+  // No row has a value twice, so @value could be the key too.
+  trees = [first, second].map(
+    rows => load(dump(rows, (name, value) => as_value_attribute(name, name + value)))
+  )
+  if first.size > 1 or second.size > 1 {
+    expect discover(trees[0], trees[1]).keys[Kind { parent: "row", name: "field" }] == by_name
+  }
+}
+
+// Lists the keys of `p/f` and `q/f`.
+fn keys_of_f(before: Str, after: Str) -> List<Field?> {
+  keys = discover(load("<r>{before}</r>"), load("<r>{after}</r>")).keys
+  ["p", "q"].map(parent => keys.get(Kind { parent, name: "f" }).map(field => field))
+}
+
+const by_value_attribute: Field = :attribute("value")
+
+// Both of these are renamed by `renamed`, so @value pairs more of them than @name does.
+const options = "<p><f name='a' value='1'/><f name='b' value='2'/></p>"
+fn renamed(xml: Str) -> Text { xml.replace("name='", "name='new-") }
+
+test "@value may be the key unless a name comes back among elements with no children" {
+  expect keys_of_f(options, renamed(options))[0] == by_value_attribute
+  twice = options + options.replace("value='", "value='0")
+  expect keys_of_f(twice, renamed(options))[0] == by_name
+  expect keys_of_f(options, renamed(twice))[0] == by_name
+
+  parents = twice.replace("/>", "><b/></f>")
+  expect keys_of_f(parents, renamed(parents))[0] == by_value_attribute
+  one_parent = twice.replace("'1'/>", "'1'><b/></f>")
+  expect keys_of_f(one_parent, renamed(one_parent))[0] == by_name
+}
+
+test "@value may be the key if @name can't" {
+  tags = options.replace("'b'", "'a'") + options.replace("value='", "value='0")
+  expect keys_of_f(tags, tags)[0] == by_value_attribute
+}
+
+test "@value isn't borrowed from another kind if a name comes back" {
+  rows = "<q><f name='a' value='3'/></q><q><f name='a' value='4'/></q>"
+  expect keys_of_f(options + rows, renamed(options) + rows) == [some(by_value_attribute), none]
 }
