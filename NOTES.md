@@ -10,6 +10,8 @@
 7. When a record has a named field in both exports, a change to its value is reported as an edit of
    that field.
 8. A named field that repeats among siblings, in either export, is never their key.
+9. A dump's columns are never keyed by `@value` when `@name` could be their key and a name comes back
+   from row to row.
 
 ## Other rules
 - The order of elements counts, so a reordering alone exits with 1. Under each parent, as few of the
@@ -25,6 +27,8 @@
 - Of several possible keys, the one whose pairs agree on the most other values wins. That count is
   doubled for a name such as `id`, `sku` or `book_id` on a book.
 - A field with a name such as `row` or `index` is no key if its pairs mostly disagree.
+- For rule 9, a name comes back if two elements of the kind that have no children share it, in one
+  export. Only the attribute `value` is ruled out, even as a borrowed key.
 - A kind that never repeats has no key, unless it borrows one from a kind with the same name.
 - Records whose keys differ are different records, if the key is named like an identifier or matched
   at least 10 records. Any other key may be chance, so its leftovers go on to similarity.

@@ -42,6 +42,9 @@ ruled out just as a plain child of that name would be.
     key      row/field by @name
     edited   /t/row[field[@name="id"]="1"]/field[@name="qty"]: "5" -> "6"
 
+Columns may also be written `<field name="qty" value="5"/>`. If `@name` could be their key, and one
+name turns up under two parents in the same export, then `@value` is never their key.
+
 Rows that no key pairs are compared for similarity, and there too a named field counts as a plain
 child of that name would. Its text and its other attributes are values, but its name isn't, and equal
 values under different names aren't shared. A value that a removed row and an added one happen to share

@@ -53,6 +53,12 @@ fn Side.is_unique_throughout(self, field: Field) -> Bool {
   Set.of(cells.map(cell => cell.value)).size == cells.size
 }
 
+// Says whether two of the records that have no children have the same @name.
+fn Side.reuses_a_name(self) -> Bool {
+  cells = @table.column(by_name).filter(cell => @tree.children(cell.record).is_empty())
+  Set.of(cells.map(cell => cell.value)).size < cells.size
+}
+
 // Returns what identifies a cell's record if its field is the key. Where that's only unique among
 // siblings, it takes the key of the record that holds it as well as its own value.
 fn Side.identity(self, cell: Cell, is_global: Bool) -> (Str, Str?) {
@@ -135,6 +141,14 @@ fn can_be_key(field: Field, was: Table, now: Table) -> Bool {
     and never_repeats(new_cells)
 }
 
+const by_value: Field = :attribute("value")
+
+// In columns such as <field name="qty" value="5"/>, @value may well pair more of them than @name
+// does, but it would turn each edit into a removal and an addition.
+fn are_columns(was: Side, now: Side) -> Bool {
+  can_be_key(by_name, was.table, now.table) and (was.reuses_a_name() or now.reuses_a_name())
+}
+
 // `elsewhere` has the keys of other kinds with this name. A kind that never repeats may only borrow
 // one of those, so that a record is still known when it's alone under a new parent.
 fn choose(kind: Kind, was: Side, now: Side, elsewhere: [Field]) -> Candidate? {
@@ -152,6 +166,7 @@ fn choose(kind: Kind, was: Side, now: Side, elsewhere: [Field]) -> Candidate? {
   var best: Candidate? = none, in_common = Map<(Id, Id), Int>()
   for field in fields {
     if not can_be_key(field, was.table, now.table) { continue }
+    if field == by_value and are_columns(was, now) { continue }
     candidate = weigh(kind, field, was, now, edit in_common)
     if candidate.is_renumbered() { continue }
     rank = candidate.rank(elsewhere.has(field))

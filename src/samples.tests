@@ -29,7 +29,9 @@ pub data DumpRow { is_archived: Bool, id: Value?, qty: Value?, index: Value?, ma
 // Writes a column as <field name="qty">5</field>.
 pub fn as_named_field(name: Str, value: Str) -> Text { "<field name='{name}'>{value}</field>" }
 
-pub fn as_value_attribute(name: Str, value: Str) -> Text { "<field name='{name}' value='{value}'/>" }
+pub fn as_value_attribute(name: Str, value: Str) -> Text {
+  "<field name='{name}' value='{value}'/>"
+}
 
 pub fn as_plain_child(name: Str, value: Str) -> Text { "<{name}>{value}</{name}>" }
 
