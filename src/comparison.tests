@@ -3,7 +3,7 @@ import ./changes { Removal, Update }
 import ./document { Id, load }
 import ./samples {
   DumpRow, Line, Sample, Value, as_named_field, as_plain_child, dump, named_fields, order_lines,
-  table_of, tree_of,
+  rows_of, table_of, tree_of,
 }
 
 test "the changes replay, and there are none just when the trees are equal" (
@@ -334,4 +334,26 @@ test "no field goes from a removed row to an added one, whatever the rows are kn
     new_row = after.parent(new_id) else panic("a field is in a row")
     expect pairing.new_of(old_row) is not none or pairing.old_of(new_row) is not none
   }
+}
+
+test "rows that share only words, or the spaces between their fields, aren't one edited row" {
+  (old_row, new_row) = each(
+    (
+      as_named_field("name", "Ann Lee") + as_named_field("city", "New York"),
+      as_named_field("name", "Bob Lee") + as_named_field("city", "New Delhi"),
+    ),
+    (
+      " {named_fields("name=Ann")} {named_fields("city=Oslo")} ",
+      " {named_fields("name=Bob")} {named_fields("city=Rome")} ",
+    ),
+  )
+  others = rows_of(["name=Cy city=Lima", "name=Cy city=Lima"])
+  expect outline("<row>{old_row}</row>{others}", "<row>{new_row}</row>{others}")
+    == "remove 1, add to 0, add to 10, add to 10"
+}
+
+test "words still count once rows have a value in common" {
+  row = "<row>{named_fields("a=1")}{as_named_field("b", "w x")}{as_named_field("c", "y x")}</row>"
+  others = rows_of(["a=1 b=2 c=3", "a=1 b=2 c=3"])
+  expect outline(row + others, row.replace(" x", " z") + others) == "update 3, update 4"
 }
