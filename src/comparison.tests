@@ -2,8 +2,8 @@ import random
 import ./changes { Removal, Update }
 import ./document { Id, load }
 import ./samples {
-  DumpRow, Line, Sample, Value, as_named_field, as_plain_child, dump, named_fields, order_lines,
-  rows_of, table_of, tree_of,
+  DumpRow, Line, Sample, Value, as_named_field, as_plain_child, as_value_attribute, dump,
+  named_fields, order_lines, rows_of, table_of, tree_of,
 }
 
 test "the changes replay, and there are none just when the trees are equal" (
@@ -265,7 +265,13 @@ test "rows with no key and no value in common are never one edited row" (
   first: List<Line>,
   second: List<Line>,
 ) {
-  comparison = compare_lines(first, second, as_named_field)
+  (words, space, has_attribute) =
+    each(("", "", false), ("", "", true), (" and so on", "", false), ("", " ", false))
+  comparison = compare_lines(first, second, (name, value) => {
+    if has_attribute { return as_value_attribute(name, value) }
+    as_named_field(name, value + words) + space
+  })
+
   (before, after) = (comparison.before, comparison.after)
   for (old_row, new_row) in matched_rows(comparison) {
     expect before.children(old_row)
