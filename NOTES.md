@@ -12,6 +12,8 @@
 8. A named field that repeats among siblings, in either export, is never their key.
 9. A dump's columns are never keyed by `@value` when `@name` could be their key and a name comes back
    from row to row.
+10. Two rows of named fields that no key pairs, and that share no value, are never reported as one
+    edited row, unless each is the only row in its table.
 
 ## Other rules
 - The order of elements counts, so a reordering alone exits with 1. Under each parent, as few of the
@@ -34,6 +36,8 @@
   at least 10 records. Any other key may be chance, so its leftovers go on to similarity.
 - Records are similar if they share at least half of their values, word by word, down to 8 levels.
   In a long list, each is only compared with the few dozen likeliest.
+- For rule 10, a shared value is a whole one, under the same name. Common words or white space alone
+  aren't enough, though with plain children they are. Two empty fields do share a value.
 - A named field that's renamed is itself compared for similarity, and there its name is a value.
 - A child that's the only one of its name on both sides is edited, however much it changed, unless a
   key or an exact copy elsewhere says that it's another record.

@@ -6,8 +6,8 @@ import ./keys { Label, is_named_field }
 // A word, hashed along with the path to the value that it's in.
 data Feature { hash: u64, weight: Int }
 
-// A record's features, in order of their hashes.
-pub type Profile { features: List<Feature>, weight: Int }
+// A record's features, in order of their hashes. Only a row of named fields has `whole_values`.
+pub type Profile { features: List<Feature>, weight: Int, whole_values: Set<u64>? }
 
 // A value's words share this weight, so that a long description counts no more than a short name.
 const value_weight = 720_720_000
@@ -15,31 +15,44 @@ const value_weight = 720_720_000
 // Only this many levels of a record count, or a deep document would take quadratic time.
 const levels = 8
 
+pub fn Profile.new(tree: Document, labels: [Label?], record: Id) -> Profile {
+  var weights = Map<u64, Int>()
+  values = values_in(tree, labels, record)
+  for (path, value) in values { add_value(edit weights, path, value) }
+  features =
+    weights.map((hash, weight) => Feature { hash, weight }).sorted_by(feature => feature.hash)
+  is_row = tree.children(record).any(id => is_named_field(tree, labels, id))
+  Profile {
+    weight: features.sum(feature => feature.weight),
+    features,
+    whole_values: if is_row { whole_values(values) } else { none },
+  }
+}
+
+// Lists a record's values, each with a hash of the path to it.
 // A named field inside the record is read as a plain child of that name. If the record is itself a
 // named field, its name is one of its values, so that it can be matched after it's renamed.
-pub fn Profile.new(tree: Document, labels: [Label?], record: Id) -> Profile {
-  var weights = Map<u64, Int>(), pending: List<(Id, u64, Int)> = [(record, 0, 1)]
+fn values_in(tree: Document, labels: [Label?], record: Id) -> List<(u64, Str)> {
+  var values = List<(u64, Str)>(), pending: List<(Id, u64, Int)> = [(record, 0, 1)]
   while pending.pop() is some((id, path, level)) {
     content = tree.content(id)
     var is_bare = tree.children(id).is_empty()
     for name, value in content.attributes {
       if name == "name" and id != record and is_named_field(tree, labels, id) { continue }
-      add_value(edit weights, with_text(with_hash(path, 1), name), value)
+      values.push((with_text(with_hash(path, 1), name), value[..]))
       is_bare = false
     }
 
-    if is_bare or not content.text.is_empty() { add_value(edit weights, path, content.text) }
+    if is_bare or not content.text.is_empty() { values.push((path, content.text[..])) }
     if level == levels { continue }
     for child in tree.children(id) {
       tail = tree.content(child).tail
-      if not tail.is_empty() { add_value(edit weights, path, tail) }
+      if not tail.is_empty() { values.push((path, tail[..])) }
       pending.push((child, with_text(path, plain_name(tree, labels, child)), level + 1))
     }
   }
 
-  features =
-    weights.map((hash, weight) => Feature { hash, weight }).sorted_by(feature => feature.hash)
-  Profile { weight: features.sum(feature => feature.weight), features }
+  values
 }
 
 fn plain_name(tree: Document, labels: [Label?], id: Id) -> Str {
@@ -54,6 +67,21 @@ fn add_value(edit weights: Map<u64, Int>, path: u64, value: Str) {
       words.size
     )
   }
+}
+
+// An empty value counts, but a run of white space is likelier to be the layout between two fields.
+fn whole_values(values: [(u64, Str)]) -> Set<u64> {
+  var hashes = Set<u64>()
+  for (path, value) in values {
+    if value.is_empty() or not value.is_blank() { hashes.add(with_text(path, value)) }
+  }
+
+  hashes
+}
+
+// Two rows with no value in common are different rows, however many words they share.
+fn are_unrelated_rows(a: Profile, b: Profile) -> Bool {
+  a.whole_values is some(left) and b.whole_values is some(right) and not left.has_any(right)
 }
 
 // Returns the share of their weight that two records have in common, from 0 to 1.
@@ -133,7 +161,8 @@ fn proposals(
     hashes.insert(0, old_signatures[n])
     for new_at in candidates(old_at, hashes, old_index, new_index) {
       score = likeness(olds[old_at], news[new_at])
-      if score >= least_likeness { found.push(Proposal { likeness: score, old_at, new_at }) }
+      if score < least_likeness or are_unrelated_rows(olds[old_at], news[new_at]) { continue }
+      found.push(Proposal { likeness: score, old_at, new_at })
     }
   }
 
