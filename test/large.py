@@ -50,6 +50,22 @@ def dump_row(**columns):
     return f"<row>{''.join(fields)}</row>"
 
 
+def value_row(**columns):
+    fields = (f'<field name="{name}" value="{value}"/>' for name, value in columns.items())
+    return f"<row>{''.join(fields)}</row>"
+
+
+def two_tables(row, ids, raised):
+    customers = (row(customer_id=n, name=f"N{n}", city=f"C{n % 50}") for n in ids)
+    orders = (
+        row(order_id=n, customer_id=n // 2, total=n % 97 + (1000 if n in raised else 0)) for n in ids
+    )
+    return export(
+        f'<table name="{name}">{"".join(rows)}</table>'
+        for name, rows in [("customers", customers), ("orders", orders)]
+    )
+
+
 # Every row number changes, 10 people leave, 10 arrive and 5 change their city.
 numbers = list(range(RECORDS))
 check(
@@ -77,6 +93,16 @@ check(
     ),
     f"0 removed, 0 added, {sum(n % 10 < 2 for n in numbers)} edited,",
 )
+
+# No column is the key of both tables. In each, 10 rows leave and 10 arrive, and 200 totals change.
+half = RECORDS // 2
+for row in dump_row, value_row:
+    check(
+        f"two tables of {row.__name__}",
+        two_tables(row, range(half), raised=[]),
+        two_tables(row, range(10, half + 10), raised=range(100, 300)),
+        "20 removed, 20 added, 200 edited, 0 moved",
+    )
 
 deep = "<a><a/>" * RECORDS + "{}" + "</a>" * RECORDS
 check("deep", deep.format("x"), deep.format("y"), "0 removed, 0 added, 1 edited, 0 moved")
