@@ -1,5 +1,13 @@
 # Notes
 
+## Open questions
+- Should two rows of named fields be one edited row if they share half of their words, but no whole
+  value? With plain children they are. Here they aren't, since rule 10 is taken to mean whole values.
+- Should a dump whose rows all have just one column have named fields? It doesn't: `field` never
+  repeats, so it has no key. Its name still counts as a value, and a removed row and an added one can
+  come out as one edited row.
+- Should rule 9 cover other attributes, as in `<field name="qty" val="5"/>`? `@val` can still be the key.
+
 ## Rules that must always hold
 1. Replaying the changes on the first document gives a tree equal to the second.
 2. Attribute order and namespace prefixes never count as differences.

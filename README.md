@@ -47,8 +47,12 @@ name turns up under two parents in the same export, then `@value` is never their
 
 Rows that no key pairs are compared for similarity, and there too a named field counts as a plain
 child of that name would. Its text and its other attributes are values, but its name isn't, and equal
-values under different names aren't shared. A value that a removed row and an added one happen to share
-is no move, whether or not the rows have a key.
+values under different names aren't shared. Two such rows with no whole value in common are a removal
+and an addition, unless each is the only row in its table.
+
+A value that a removed row and an added one happen to share is no move, whether or not the rows have a
+key. Records with names of their own, such as the strings of a string table, are still followed from a
+removed group to an added one. NOTES.md says how they're told from columns.
 
 ## The change list
 Each line is a JSON object. Elements are numbered from 0 in the order that they start in the old
@@ -79,8 +83,9 @@ it printed or wrote anything. The replay itself is only tested.
   documents that it's told of. That it's told of the right ones is only tested.
 
 **Only tested:** that attribute order and prefixes never count, that reordered records come out as
-moves, that a named field's new value comes out as an edit, which key wins, similarity, the wording of
-the report, reading the change list back, and that entities can't read other files or expand without
-limit.
+moves, that a named field's new value comes out as an edit, that rows of named fields with no value in
+common aren't matched by similarity, that a value shared by a removed row and an added one is no move,
+that a dump's columns aren't keyed by `@value`, which key wins, similarity, the wording of the report,
+reading the change list back, and that entities can't read other files or expand without limit.
 
 NOTES.md has the finer rules, such as which white space counts.
