@@ -1,5 +1,6 @@
 import ./changes { replay }
 import ./document { load }
+import ./plain_replay { nested, plain_replay }
 import ./samples { Sample, tree_of }
 
 test "any pairing at all gives changes that replay" (
@@ -13,7 +14,8 @@ test "any pairing at all gives changes that replay" (
     pairing.offer(Int(left) % before.size(), Int(right) % after.size())
   }
 
-  expect replay(before, changes_for(before, after, pairing)) == after
+  changes = changes_for(before, after, pairing)
+  expect replay(before, changes) == after and plain_replay(before, changes) == nested(after)
 }
 
 test "the first element going last is one move" {
