@@ -1,7 +1,7 @@
 // These tests call the real ElementTree.
 import random
 import ./parser { Malformed }
-import ./samples { Sample, tree_of }
+import ./samples { Climb, Sample, Value, tree_of }
 
 test "elements are numbered in the order that they start" {
   tree = load(`<a x="1">one<b><c/></b>two<d/></a>`)
@@ -89,4 +89,146 @@ test "any two spellings of a tree load the same" (samples: List<Sample>, seed: u
   tree = tree_of(samples)
   loaded = load(respelled(tree, root, edit rng))
   expect loaded == load(respelled(tree, root, edit rng)) and loaded.size() == tree.size()
+}
+
+// Each list has values that a careless loader would take for one another.
+const names: List<Text> = ["a", "A", "a.b", `{urn:1}a`, `{urn:2}a`, `{urn:1/}a`]
+
+const pieces: List<Text> = [
+  " ",
+  "\n",
+  "\t",
+  "\r",
+  "\u{a0}",
+  "\u{2028}",
+  "e",
+  "E",
+  "é",
+  "e\u{301}",
+  "😀",
+  "0",
+  "p0:e",
+  "<",
+  "&amp;",
+  "'",
+]
+
+// The names and pieces are chosen by their indexes, which wrap around.
+data Drawn {
+  climb: Climb,
+  name: u8,
+  attributes: List<(u8, List<u8>)>,
+  space: Value,
+  text: List<u8>,
+  tail: List<u8>,
+}
+
+// At most two pieces, so that it's often just white space.
+fn text_of(indexes: [u8]) -> Text {
+  indexes.first_items(2).map(at => pieces[Int(at) % pieces.size]).join("")
+}
+
+fn name_of(index: u8) -> Text { names[Int(index) % names.size] }
+
+const space_setting = `{http://www.w3.org/XML/1998/namespace}space`
+
+fn drawn_tree(elements: [Drawn]) -> Document {
+  var rows: List<Row> = [Row { depth: 0, content: Content { name: "r" } }], depth = 0
+  for drawn in elements {
+    depth = max(depth + 1 - drawn.climb, 1)
+    var attributes = Map.of(drawn.attributes, ((name, value)) => (name_of(name), text_of(value)))
+    if drawn.space == 1 { attributes[space_setting] = "preserve" }
+    if drawn.space == 2 { attributes[space_setting] = "default" }
+    (name, text, tail) = (name_of(drawn.name), text_of(drawn.text), text_of(drawn.tail))
+    rows.push(Row { depth, content: Content { name, attributes, text, tail } })
+  }
+
+  Document.of_rows(rows)
+}
+
+// Writes each character as itself or by its number, and always so where XML needs that.
+fn escaped(text: Str, edit rng: random.Rng) -> Text {
+  var xml = ""
+  for char in text.chars {
+    must_escape = char is '<' | '&' | '\'' | '\n' | '\t' | '\r'
+    xml.add(if must_escape or rng.below(2) == 0 { "&#{Int(char)};" } else { "{char}" })
+  }
+
+  xml
+}
+
+// Returns a name with its prefix. The same prefixes mean something else in each element.
+fn prefixed(name: Str, uris: [Text]) -> Text {
+  if name == space_setting { return "xml:space" }
+  (uri, some(local)) = name.trim_prefix("\{").cut('}') else return name
+  "p{uris.find(uri) else panic("each namespace is declared")}:{local}"
+}
+
+fn written(tree: Document, id: Id, edit rng: random.Rng) -> Text {
+  var uris: List<Text> = ["urn:1", "urn:2", "urn:1/"], attributes = List<Text>()
+  rng.shuffle(edit uris)
+  content = tree.content(id)
+  for at, uri in uris { attributes.push("xmlns:p{at}='{uri}'") }
+  for name, value in content.attributes {
+    attributes.push("{prefixed(name, uris)}='{escaped(value, edit rng)}'")
+  }
+
+  rng.shuffle(edit attributes)
+  tag = prefixed(content.name, uris)
+  var xml = "<{tag} {attributes.join(" ")}>{escaped(content.text, edit rng)}"
+  for child in tree.children(id) { xml.add(written(tree, child, edit rng)) }
+  xml + "</{tag}>" + escaped(content.tail, edit rng)
+}
+
+fn is_preserved(tree: Document, id: Id) -> Bool {
+  if tree.content(id).attributes.get(space_setting) is some(setting) {
+    return setting == "preserve"
+  }
+
+  tree.parent(id) is some(parent) and is_preserved(tree, parent)
+}
+
+// NOTES.md's rule on indentation, for a run of text that's directly in `owner`.
+fn as_loaded(run: Str, tree: Document, owner: Id) -> Text {
+  all_text =
+    tree.content(owner).text + tree.children(owner).map(id => tree.content(id).tail).join("")
+  has_only_space = all_text.chars.all(char => char is ' ' | '\t' | '\r' | '\n')
+  if run.contains("\n") and has_only_space and not is_preserved(tree, owner) { "" } else { run }
+}
+
+// So two documents load as the same tree only if they differ in nothing but indentation.
+test "any tree that's written out loads as itself, less its indentation" (
+  elements: List<Drawn>,
+  seed: u64,
+) {
+  var rng = random.new(seed)
+  tree = drawn_tree(elements)
+  loaded = load(written(tree, root, edit rng))
+  expect loaded.size() == tree.size()
+  for id, element in tree.elements {
+    text = as_loaded(element.content.text, tree, id)
+    tail = as_loaded(element.content.tail, tree, element.parent else root)
+    expect loaded.elements[id]
+      == Element { ..element, content: Content { ..element.content, text, tail } }
+  }
+}
+
+// Where a value goes in a document. The x keeps white space from being indentation.
+const slots: List<Text> = [
+  "<a b='V'/>",
+  "<a>xV</a>",
+  "<a><b/>Vx</a>",
+  "<a xml:space='preserve'>V</a>",
+]
+
+test "documents that differ in one value load as different trees" (
+  first: List<u8>,
+  second: List<u8>,
+  seed: u64,
+) {
+  var rng = random.new(seed)
+  for slot in slots {
+    trees = [first, second].map(value => load(slot.replace("V", escaped(text_of(value), edit rng))))
+    expect (trees[0] == trees[1]) == (text_of(first) == text_of(second))
+  }
 }
