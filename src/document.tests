@@ -73,6 +73,25 @@ test "an entity can't bring in another file" {
   expect load(`<!DOCTYPE a [<!ENTITY e SYSTEM "other.txt">]><a>&e;</a>`) fails Malformed { .. }
 }
 
+test "an entity that only an unread DTD could define is refused, and not dropped" {
+  xml = each(
+    `<!DOCTYPE a SYSTEM "a.dtd"><a x="caf&e;"/>`,
+    `<!DOCTYPE a [<!ENTITY % e "<!ENTITY e '1'>">%e;]><a x="&e;"/>`,
+    `<!DOCTYPE a SYSTEM "a.dtd" [<!ENTITY outer "&e;">]><a x="&outer;"/>`,
+    `<!DOCTYPE a SYSTEM "a.dtd" [<!ENTITY tag "<b x='&e;'/>">]><a>&tag;</a>`,
+    `<!DOCTYPE a SYSTEM "a.dtd" [<!ATTLIST a x CDATA "&e;">]><a/>`,
+    `<!DOCTYPE a SYSTEM "a.dtd"><a xmlns="urn:&e;"/>`,
+  )
+  expect load(xml) fails Malformed { message: "undefined entity &e; in an attribute" }
+  expect load(`<!DOCTYPE a SYSTEM "a.dtd"><a>&e;</a>`) fails Malformed { .. }
+}
+
+test "a document with an unread DTD is loaded if it needs nothing from it" {
+  doctype = `<!DOCTYPE a SYSTEM "a.dtd?&e;" [<!ENTITY and "&amp;"><!ENTITY unused "&e;">]>`
+  expect load(doctype + `<a x="&and;&lt;&#38;e;"><!-- &e; --><?pi &e;?><![CDATA[&e;]]></a>`)
+    == load(`<a x="&amp;&lt;&amp;e;">&amp;e;</a>`)
+}
+
 // Writes every name in one namespace, with a prefix and an order of attributes chosen at random.
 fn respelled(tree: Document, id: Id, edit rng: random.Rng) -> Text {
   (content, prefix) = (tree.content(id), "p{rng.below(3)}")

@@ -1,11 +1,14 @@
 """The Python side of parser.stet."""
 import io
+import re
 from collections import defaultdict
 from xml.etree import ElementTree
+from xml.parsers import expat
 
 from stet import Malformed, Parsed
 
 XSI_TYPE = "{http://www.w3.org/2001/XMLSchema-instance}type"
+ENTITY_REFERENCE = re.compile(r"&([^#&;\s][^&;\s]*);")
 
 
 def expanded(name, uris_by_prefix):
@@ -38,10 +41,58 @@ def elements_with_depths(xml):
     return found
 
 
+class NoDoctype(Exception):
+    """Stops a scan at the root element."""
+
+
+def markup_and_entities(xml):
+    """Returns a document's tags as they're written, and the text of each entity that it defines."""
+    markup, entities = [], dict.fromkeys(["amp", "apos", "gt", "lt", "quot"], "")
+    scanner = expat.ParserCreate()
+
+    def stop(*_):
+        raise NoDoctype
+
+    def go_on_to_the_end(*_):
+        scanner.StartElementHandler = None
+
+    def define(name, is_parameter, text, *_):
+        if not is_parameter:
+            entities[name] = text or ""
+
+    scanner.StartElementHandler = stop
+    scanner.StartDoctypeDeclHandler = go_on_to_the_end
+    scanner.EntityDeclHandler = define
+    # The default handler is given all that no other one takes.
+    scanner.DefaultHandlerExpand = markup.append
+    for other in "CharacterData", "Comment", "ProcessingInstruction", "NotationDecl":
+        setattr(scanner, f"{other}Handler", lambda *_: None)
+    scanner.Parse(xml, True)
+    return "".join(markup), entities
+
+
+def refuse_undefined_entities(xml):
+    """ElementTree drops one from an attribute without a word, if a DTD that it hasn't read might
+    define it. Then "caf&eacute;" and "caf&egrave;" would be the same."""
+    try:
+        markup, entities = markup_and_entities(xml)
+    except NoDoctype:
+        return
+    pending, seen = ENTITY_REFERENCE.findall(markup), set()
+    while pending:
+        name = pending.pop()
+        if name not in entities:
+            raise Malformed(f"undefined entity &{name}; in an attribute")
+        if name not in seen:
+            seen.add(name)
+            pending += ENTITY_REFERENCE.findall(entities[name])
+
+
 def parse(xml: bytes) -> list[Parsed]:
     try:
         found = elements_with_depths(xml)
-    except (ElementTree.ParseError, LookupError, ValueError) as error:
+        refuse_undefined_entities(xml)
+    except (ElementTree.ParseError, expat.ExpatError, LookupError, ValueError) as error:
         # The last two are how ElementTree refuses an encoding.
         raise Malformed(str(error)) from error
     return [
