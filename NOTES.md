@@ -29,7 +29,8 @@
 - Comments, processing instructions, CDATA markers and the encoding don't count.
 - Indentation is no difference. It's white space with a line break, in an element that has no other
   text and isn't under `xml:space="preserve"`. All other white space counts.
-- The prefix in `xsi:type` is the only one that's resolved inside a value.
+- The prefix in `xsi:type` is the only one that's resolved inside a value. An `xsi:type` that has a
+  `{` of its own is shown with `{}` before it, so that it can't pass for a resolved name.
 - An encoding that ElementTree can't read, such as Shift_JIS, is refused, and so is an external entity.
 - A DTD in another file or in a parameter entity isn't read, so its default attributes don't count. A
   document that uses an entity from it is refused, even in an attribute.

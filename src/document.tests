@@ -38,6 +38,14 @@ test "the prefix in an xsi:type doesn't count either" {
   expect typed("", "p:Cat") != typed("", "q:Cat")
 }
 
+test "nothing but the prefix is lost from an xsi:type" {
+  declarations = each(`xmlns:p="urn:1"`, `xmlns:p="u"`, `xmlns="u"`)
+  values = ["Cat", "p:Cat", ":Cat", "p:Cat ", "Cat\u{a0}", `{urn:1}Cat`, `{u}Cat`, `{}{u}Cat`, ""]
+  trees = values.map(value => typed(declarations, value))
+  for tree in trees { expect trees.count(other => other == tree) == 1 }
+  expect typed(`xmlns:p="urn:1"`, " p:Cat ") == typed(`xmlns:q="urn:1"`, " q:Cat ")
+}
+
 test "other ways to write the same tree don't count" {
   expect load("<?xml version='1.0'?><a><!-- c -->&#120;<?pi?><![CDATA[<]]><b></b></a>")
     == load("<a>x&lt;<b/></a>")

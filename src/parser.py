@@ -8,14 +8,19 @@ from xml.parsers import expat
 from stet import Malformed, Parsed
 
 XSI_TYPE = "{http://www.w3.org/2001/XMLSchema-instance}type"
+QUALIFIED_NAME = re.compile(r"(\s*)(?:([^\s:{}]+):)?([^\s:{}]+)(\s*)")
 ENTITY_REFERENCE = re.compile(r"&([^#&;\s][^&;\s]*);")
 
 
-def expanded(name, uris_by_prefix):
+def expanded(value, uris_by_prefix):
     """Rewrites prefix:local as {uri}local. A name whose prefix isn't declared is left alone."""
-    prefix, _, local = name.strip().rpartition(":")
+    name = QUALIFIED_NAME.fullmatch(value)
+    if name is None:
+        # It's put in no namespace if it could pass for a name that was rewritten.
+        return "{}" + value if "{" in value else value
+    before, prefix, local, after = name.groups("")
     uris = uris_by_prefix.get(prefix)
-    return f"{{{uris[-1]}}}{local}" if uris and uris[-1] else name
+    return f"{before}{{{uris[-1]}}}{local}{after}" if uris and uris[-1] else value
 
 
 def elements_with_depths(xml):
