@@ -53,8 +53,11 @@
 - A child that's the only one of its name on both sides is edited, however much it changed, unless a
   key or an exact copy elsewhere says that it's another record.
 - An element is followed to another parent if its key is unique in the whole document, as most of its
-  kind's are, or if it's unchanged and has no copy. Otherwise that's a removal and an addition.
-  A named field is only followed if its parent no longer has it, and its new parent didn't have it.
+  kind's are, or if it's unchanged and has no copy. A named field is only followed if its parent no
+  longer has it, and its new parent didn't have it.
+- An unchanged record is followed even if it has copies, once nothing else has matched it, but not
+  from inside a removed record to inside an added one. A record has the name of a kind that repeats. A
+  named field is only one if most elements like it have an `@name` that's unique in the document.
 - A named field that a removed row and an added one happen to share is no move, whether or not they
   have a key. They count as rows if they have the same name, or if either is of a kind that repeats.
 - Rule 4 makes one exception to that. A named field whose name is unique in the whole document, as

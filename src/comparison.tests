@@ -1,8 +1,9 @@
 import random
 import ./changes { Removal, Update }
-import ./document { Id, load }
+import ./document { Content, Id, load }
+import ./plain_replay { Tree, nested }
 import ./samples {
-  DumpRow, Line, Sample, Value, as_named_field, as_plain_child, as_value_attribute, dump,
+  DumpRow, Line, Name, Sample, Value, as_named_field, as_plain_child, as_value_attribute, dump,
   named_fields, order_lines, rows_of, table_of, tree_of,
 }
 
@@ -176,6 +177,89 @@ test "records that are dealt to other parents are only moved" (
 test "records that are only text are moved too" {
   before = "<a><i>apple</i><i>pear</i></a><b><i>fig</i></b>"
   expect outline(before, "<a><i>pear</i><i>fig</i></a><b><i>apple</i></b>") == "move 5, move 2"
+}
+
+test "a record that has a copy elsewhere is moved, along with all that's in it" {
+  p = each("<p>x</p>", "<p id='1'/>", "<p><i>1</i><i>1</i></p>")
+  before = "<a>{p}<p id='2'/></a><b>{p}</b><c/>"
+  expect outline(before, "<a><p id='2'/></a><b>{p}</b><c>{p}</c>") == "move 2"
+  expect outline(before, "<a><p id='2'/></a><b>{p}</b><c/><w>{p}</w>") == "add to 0, move 2"
+}
+
+test "copies are followed out of a removed record, but not from there into an added one" {
+  (lines, kept) = ("<i>x</i><i>x</i>", "<g id='k'><j/></g>")
+  expect outline("<g id='a'>{lines}</g>{kept}", kept.replace("<j/>", lines + "<j/>"))
+    == "remove 1, move 2, move 3"
+  expect outline("<g id='a'>{lines}</g>{kept}", "<g id='b'>{lines}</g>{kept}")
+    == "remove 1, add to 0, add to 6, add to 6"
+  expect outline("<open>{lines}</open>", "<done>{lines}</done>")
+    == "remove 1, add to 0, move 2, move 3"
+}
+
+test "a copy that left on its own is the one that moved, and not one inside a removed record" {
+  before = "<g id='a'><i>x</i></g><g id='b'><i>x</i><i>y</i></g><g id='c'/>"
+  expect outline(before, "<g id='b'><i>y</i></g><g id='c'><i>x</i></g>") == "remove 1, move 4"
+}
+
+test "a copy isn't taken out of a larger one that moved" {
+  (small, large, rest) = ("<i>x</i>", "<p><i>x</i><i>x</i></p>", "<p/><p/>")
+  expect outline(
+    "<a>{small}{large}{rest}</a><b>{large}</b><c/>",
+    "<a>{rest}</a><b>{large}</b><c>{large}</c>",
+  ) == "remove 2, move 3"
+}
+
+test "a record that's edited into a copy of another is still edited" {
+  (one, two, rest) = ("<p x='1' y='1'/>", "<p x='1' y='2'/>", "<p x='3' y='3'/>".repeat(2))
+  expect outline(
+    "<a>{one}{rest}</a><b>{one}{two}</b><c>{rest}</c>",
+    "<a>{two}{rest}</a><b>{one}{two}</b><c>{rest}{one}</c>",
+  ) == "update 2, add to 8"
+}
+
+test "a column that one row loses and another gains is no move if other rows have it too" {
+  (plain, flagged) = ("qty=5", "qty=5 flag=1")
+  expect outline(
+    table_of(["id=1 {flagged}", "id=2 {plain}", "id=3 {flagged}"]),
+    table_of(["id=1 {plain}", "id=2 {flagged}", "id=3 {flagged}"]),
+  ) == "remove 5, add to 6"
+}
+
+test "a record that's known by @name is moved, though it has a copy" {
+  (first, last) = (record("a", "u=1 v=1"), record("d", "ok=1"))
+  expect outline(
+    first + record("b", "w=1 ok=1") + record("c", "x=1") + last,
+    first + record("b", "w=1") + record("c", "x=1 ok=1") + last,
+  ) == "move 6"
+}
+
+// Lists the records with no partner whose parents have one. The report gives each a line.
+fn left_over(tree: Document, is_free: fn(Id) -> Bool) -> List<Tree> {
+  var records = List<Tree>()
+  for id, element in tree.elements {
+    if is_free(id) and element.parent is some(parent) and not is_free(parent) {
+      records.push(Tree { ..nested(tree, id), content: Content { ..element.content, tail: "" } })
+    }
+  }
+
+  records
+}
+
+test "no record is both removed and added" (first: List<Sample>, second: List<Sample>) {
+  // With few values there are many copies. Each name comes twice at the end, so all are records.
+  trees = [first, second].map(
+    samples => tree_of(
+      samples.map(sample => Sample { ..sample, x: none, text: none })
+        + Name.all.flat_map(name => List.filled(2, bare(name)))
+    )
+  )
+  pairing = Comparison(trees[0], trees[1]).pairing
+  added = left_over(trees[1], id => pairing.old_of(id) is none)
+  expect not left_over(trees[0], id => pairing.new_of(id) is none).any(gone => added.has(gone))
+}
+
+fn bare(name: Name) -> Sample {
+  Sample { climb: 1, name, id: none, x: none, text: none, has_tail: false }
 }
 
 fn fields_by_name(tree: Document, row: Id) -> Map<Str, Id> {

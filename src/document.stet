@@ -76,6 +76,16 @@ pub fn Document.position(self, id: Id) -> Size {
   @children(parent).partition_point(sibling => sibling < id)
 }
 
+// Counts the elements in each subtree. Their Ids run on from that of its top.
+pub fn Document.subtree_sizes(self) -> List<Size> {
+  var sizes = List.filled(@size(), Size(1))
+  for id, element in reverse @elements {
+    if element.parent is some(parent) { sizes[parent] += sizes[id] }
+  }
+
+  sizes
+}
+
 const xml_space = `{http://www.w3.org/XML/1998/namespace}space`
 
 // Drops each run of white space that has a line break, unless its element has other text or is

@@ -6,10 +6,14 @@ import ./document { Document, Id }
 import ./fields { Field, Kind, kind_of }
 import ./keys { Discovery, Label, is_named_field }
 import ./pairing { Pairing }
-import ./relocation { same_keys, twins }
+import ./relocation { Stray, same_keys, stray_copies, twins }
 import ./similarity { Profile, similar_pairs }
 
 data Side { tree: read Document, labels: [Label?], digests: List<u64> }
+
+// A record has the name of a kind that repeats. A named field is only a column, unless it has the
+// name of those that are known by their keys throughout the document.
+data Records { names: Set<Str>, keyed_names: Set<Str> }
 
 type Matcher { was: Side, now: Side, pairing: Pairing, is_visited: List<Bool> }
 
@@ -28,6 +32,12 @@ pub fn pair_elements(before: Document, after: Document, found: Discovery) -> Pai
   matcher.pair_twin_records(unchanged, found.repeated)
   matcher.descend()
   matcher.pair_stray_twins(unchanged)
+  matcher.descend()
+  matcher.pair_stray_copies(Records {
+    names: Set.of(found.repeated.map(kind => kind.name[..])),
+    keyed_names: Set.of(keyed.map(pair => before.name(pair.0))),
+  })
+
   matcher.descend()
   matcher.undo_chance_moves(Set.of(keyed.map(pair => pair.0)), found.repeated)
   take matcher.pairing
@@ -62,6 +72,36 @@ fn Matcher.has_paired_parent(self, old_id: Id, new_id: Id) -> Bool {
   left_a_pair = @was.tree.parent(old_id) is some(parent) and not @is_old_free(parent)
   joined_a_pair = @now.tree.parent(new_id) is some(parent) and not @is_new_free(parent)
   left_a_pair or joined_a_pair
+}
+
+// Does the same for records that have copies. They come last, since a record that's edited in place
+// may well turn into a copy of another.
+fn Matcher.pair_stray_copies(edit self, records: Records) {
+  olds = @was.strays(records, id => @is_old_free(id))
+  news = @now.strays(records, id => @is_new_free(id))
+  for (old_id, new_id) in stray_copies(olds, news) { @pairing.offer(old_id, new_id) }
+}
+
+fn Side.is_record(self, records: Records, id: Id) -> Bool {
+  name = @tree.name(id)
+  records.names.has(name) and (records.keyed_names.has(name) or not @is_named_field(id))
+}
+
+fn Side.strays(self, records: Records, is_free: fn(Id) -> Bool) -> List<Stray> {
+  sizes = @tree.subtree_sizes()
+  var strays = List<Stray>(), goes_with_a_record = List.filled(@tree.size(), false)
+  for id in 0..@tree.size() {
+    if not is_free(id) { continue }
+    is_loose = not goes_with_a_record[@tree.parent(id) else panic("the roots are a pair")]
+    is_record = @is_record(records, id)
+    if is_record {
+      strays.push(Stray { id, digest: @digests[id], size: sizes[id], is_loose })
+    }
+
+    goes_with_a_record[id] = is_record or not is_loose
+  }
+
+  strays
 }
 
 // A named field that a removed row and an added one happen to share is no move. Which rows those

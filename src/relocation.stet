@@ -66,3 +66,30 @@ pub fn same_keys(
 fn is_mostly_unique(keys: [(Str, Id)]) -> Bool {
   2 * sole_holders(keys).count((_, holder) => holder is not none) > keys.size
 }
+
+// A record that has no partner yet. It's loose unless it's inside another that has none.
+pub data Stray { id: Id, digest: u64, size: Size, is_loose: Bool }
+
+// Pairs the strays that are exact copies, if either is loose. The largest go first and take all
+// that's inside them, so the pairs are whole subtrees.
+pub fn stray_copies(olds: [Stray], news: [Stray]) -> List<(Id, Id)> {
+  var pairs = List<(Id, Id)>(), old_taken = Set<Id>(), new_taken = Set<Id>()
+  new_groups = news.group_by(stray => stray.digest)
+  for digest, old_group in olds.sorted_by(stray => -stray.size).group_by(stray => stray.digest) {
+    new_group = new_groups.get(digest) else continue
+    (leavers, joiners) = (loose_first(old_group, old_taken), loose_first(new_group, new_taken))
+    for at, was in leavers {
+      now = joiners.get(at) else break
+      if not was.is_loose and not now.is_loose { break }
+      pairs.push((was.id, now.id))
+      for id in was.id..was.id + was.size { old_taken.add(id) }
+      for id in now.id..now.id + now.size { new_taken.add(id) }
+    }
+  }
+
+  pairs
+}
+
+fn loose_first(strays: [Stray], taken: Set<Id>) -> List<Stray> {
+  strays.filter(stray => not taken.has(stray.id)).sorted_by(stray => not stray.is_loose)
+}
