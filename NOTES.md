@@ -58,6 +58,8 @@
 - An unchanged record is followed even if it has copies, once nothing else has matched it, but not
   from inside a removed record to inside an added one. A record has the name of a kind that repeats. A
   named field is only one if most elements like it have an `@name` that's unique in the document.
+- If both exports hold the very same records of a name, none is taken for an edit of another, unless a
+  key says so that isn't chance. Otherwise a record with a copy may be edited into one that took its place.
 - A named field that a removed row and an added one happen to share is no move, whether or not they
   have a key. They count as rows if they have the same name, or if either is of a kind that repeats.
 - Rule 4 makes one exception to that. A named field whose name is unique in the whole document, as

@@ -143,21 +143,26 @@ test "values that two records trade or happen to share aren't moves" {
 }
 
 // Deals records out to groups. Record n is in the group at index n of `homes`.
-fn dealt(homes: [Value], has_ids: Bool, edit rng: random.Rng) -> Text {
+fn dealt(records: [Text], homes: [Value], edit rng: random.Rng) -> Text {
   var groups = List.filled(4, List<Text>())
-  for n, home in homes {
-    id = if has_ids { "id='{n}'" } else { "" }
-    groups[home].push("<p {id} x='{n / 3}' y='{n % 3}'/>")
-  }
+  for n, home in homes { groups[home].push(records[n]) }
 
   var written = List<Text>()
-  for n, edit records in groups {
-    rng.shuffle(edit records)
-    written.push("<g id='{n}'>{records.join("")}</g>")
+  for n, edit group in groups {
+    rng.shuffle(edit group)
+    written.push("<g id='{n}'>{group.join("")}</g>")
   }
 
   rng.shuffle(edit written)
   written.join("")
+}
+
+fn expect_only_moves(records: [Text], homes: [(Value, Value)], seed: u64) {
+  var rng = random.new(seed)
+  before = dealt(records, homes.map(home => home.0), edit rng)
+  after = dealt(records, homes.map(home => home.1), edit rng)
+  expect Comparison(load("<r>{before}</r>"), load("<r>{after}</r>")).changes
+    .all(change => change is :move(_))
 }
 
 test "records that are dealt to other parents are only moved" (
@@ -167,11 +172,34 @@ test "records that are dealt to other parents are only moved" (
 ) {
   // Two records share a parent. If none did, p wouldn't be a repeated element, but a field of g.
   all_homes = homes + [(0, 0), (0, 0)]
-  var rng = random.new(seed)
-  before = dealt(all_homes.map(home => home.0), has_ids, edit rng)
-  after = dealt(all_homes.map(home => home.1), has_ids, edit rng)
-  expect Comparison(load("<r>{before}</r>"), load("<r>{after}</r>")).changes
-    .all(change => change is :move(_))
+  records = List.filled_by(all_homes.size, n => {
+    id = if has_ids { "id='{n}'" } else { "" }
+    "<p {id} x='{n / 3}' y='{n % 3}'/>"
+  })
+
+  expect_only_moves(records, all_homes, seed)
+}
+
+// A record, and the groups that it's in before and after.
+data Deal { x: Value, y: Value, from: Value, to: Value }
+
+test "records that are dealt to other parents are only moved, though they have copies" (
+  deals: List<Deal>,
+  seed: u64,
+) {
+  form = each("<p x='X' y='Y'/>", "<p><x>X</x><y>Y</y></p>", "<p>{named_fields("x=X y=Y")}</p>")
+  all = deals + [Deal { x: 0, y: 0, from: 0, to: 0 }, Deal { x: 1, y: 1, from: 0, to: 0 }]
+  records = all.map(deal => form.replace("X", "{deal.x}").replace("Y", "{deal.y}"))
+  expect_only_moves(records, all.map(deal => (deal.from, deal.to)), seed)
+}
+
+test "a record that only moved isn't edited into a like one that came in its place" {
+  (one, two, rest) = ("<p x='1' y='1'/>", "<p x='1' y='2'/>", "<p x='3' y='3'/>".repeat(2))
+  copies = "<d>{one}{two}</d>"
+  expect outline(
+    "<a>{one}{rest}</a><b>{rest}</b><c>{two}{rest}</c>{copies}",
+    "<a>{two}{rest}</a><b>{one}{rest}</b><c>{rest}</c>{copies}",
+  ) == "move 9, move 2"
 }
 
 test "records that are only text are moved too" {

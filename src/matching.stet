@@ -6,26 +6,29 @@ import ./document { Document, Id }
 import ./fields { Field, Kind, kind_of }
 import ./keys { Discovery, Label, is_named_field }
 import ./pairing { Pairing }
-import ./relocation { Stray, same_keys, stray_copies, twins }
+import ./relocation { Stray, intact_names, same_keys, stray_copies, twins }
 import ./similarity { Profile, similar_pairs }
 
 data Side { tree: read Document, labels: [Label?], digests: List<u64> }
 
 // A record has the name of a kind that repeats. A named field is only a column, unless it has the
 // name of those that are known by their keys throughout the document.
-data Records { names: Set<Str>, keyed_names: Set<Str> }
+data Records { names: Set<Text>, keyed_names: Set<Text>, intact_names: Set<Text> }
 
-type Matcher { was: Side, now: Side, pairing: Pairing, is_visited: List<Bool> }
+type Matcher { was: Side, now: Side, records: Records, pairing: Pairing, is_visited: List<Bool> }
 
 pub fn pair_elements(before: Document, after: Document, found: Discovery) -> Pairing {
-  var matcher = Matcher {
-    was: Side { tree: before, labels: found.old_labels, digests: digests_of(before) },
-    now: Side { tree: after, labels: found.new_labels, digests: digests_of(after) },
-    pairing: Pairing(before, after),
-    is_visited: List.filled(before.size(), false),
+  was = Side { tree: before, labels: found.old_labels, digests: digests_of(before) }
+  now = Side { tree: after, labels: found.new_labels, digests: digests_of(after) }
+  keyed = same_keys(before, found.old_labels, after, found.new_labels)
+  records = Records {
+    names: Set.of(found.repeated.map(kind => kind.name)),
+    keyed_names: Set.of(keyed.map(pair => before.content(pair.0).name)),
+    intact_names: intact_names(before, was.digests, after, now.digests),
   }
 
-  keyed = same_keys(before, found.old_labels, after, found.new_labels)
+  is_visited = List.filled(before.size(), false)
+  var matcher = Matcher { was, now, records, pairing: Pairing(before, after), is_visited }
   for (old_id, new_id) in keyed { matcher.pairing.offer(old_id, new_id) }
 
   unchanged = twins(matcher.was.digests, matcher.now.digests)
@@ -33,11 +36,7 @@ pub fn pair_elements(before: Document, after: Document, found: Discovery) -> Pai
   matcher.descend()
   matcher.pair_stray_twins(unchanged)
   matcher.descend()
-  matcher.pair_stray_copies(Records {
-    names: Set.of(found.repeated.map(kind => kind.name[..])),
-    keyed_names: Set.of(keyed.map(pair => before.name(pair.0))),
-  })
-
+  matcher.pair_stray_copies()
   matcher.descend()
   matcher.undo_chance_moves(Set.of(keyed.map(pair => pair.0)), found.repeated)
   take matcher.pairing
@@ -76,9 +75,9 @@ fn Matcher.has_paired_parent(self, old_id: Id, new_id: Id) -> Bool {
 
 // Does the same for records that have copies. They come last, since a record that's edited in place
 // may well turn into a copy of another.
-fn Matcher.pair_stray_copies(edit self, records: Records) {
-  olds = @was.strays(records, id => @is_old_free(id))
-  news = @now.strays(records, id => @is_new_free(id))
+fn Matcher.pair_stray_copies(edit self) {
+  olds = @was.strays(@records, id => @is_old_free(id))
+  news = @now.strays(@records, id => @is_new_free(id))
   for (old_id, new_id) in stray_copies(olds, news) { @pairing.offer(old_id, new_id) }
 }
 
@@ -166,7 +165,7 @@ fn Matcher.pair_by_key(edit self, olds: [Id], news: [Id]) {
     old_id = by_key.get(identity) else continue
     if @was.is_named_field(old_id) and @now.is_named_field(new_id) {
       @insist(old_id, new_id)
-    } else {
+    } else if @was.digests[old_id] == @now.digests[new_id] or not @awaits_its_copy(old_id) {
       @pairing.offer(old_id, new_id)
     }
   }
@@ -250,8 +249,17 @@ fn Matcher.pair_similar(edit self, olds: [Id], news: [Id]) {
   for (old_at, new_at) in pairs { @pairing.offer(olds[old_at], news[new_at]) }
 }
 
+// Where records were only rearranged, one with no certain key has an exact copy to go to. So it
+// isn't taken for another that came in its place.
+fn Matcher.awaits_its_copy(self, old_id: Id) -> Bool {
+  @records.intact_names.has(@was.tree.name(old_id))
+    and @was.is_record(@records, old_id)
+    and not @was.has_certain_key(old_id)
+}
+
 // Records whose keys differ are different records, unless the key is only a guess.
 fn Matcher.are_known_to_differ(self, old_id: Id, new_id: Id) -> Bool {
+  if @awaits_its_copy(old_id) { return true }
   @was.labels[old_id] is some(was)
     and @now.labels[new_id] is some(now)
     and was.is_certain

@@ -28,6 +28,24 @@ fn with_ids(digests: [u64]) -> List<(u64, Id)> {
   List.filled_by(digests.size, id => (digests[id], Id(id)))
 }
 
+// Returns the names whose elements are all in both documents, unchanged and as many times.
+pub fn intact_names(
+  before: Document,
+  old_digests: [u64],
+  after: Document,
+  new_digests: [u64],
+) -> Set<Text> {
+  var balances = Map<Text, u64>()
+  for (tree, digests, is_old) in [(before, old_digests, true), (after, new_digests, false)] {
+    for id, digest in digests {
+      edit balance = balances.get_or_insert(tree.name(id), 0)
+      balance = if is_old { balance +% digest } else { balance -% digest }
+    }
+  }
+
+  Set.of(balances.filter((_, balance) => balance == 0).keys())
+}
+
 // Records whose keys are compared with each other. With no parent, it has all those of one name.
 data Scope { parent: Str?, name: Str, field: Field }
 
