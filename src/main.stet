@@ -28,6 +28,34 @@ Command is cli.Cli
 Diff is cli.Cli { before as "OLD", after as "NEW", changes as "--changes FILE" }
 Replay is cli.Cli { before as "OLD", changes as "CHANGES", after as "NEW" }
 
+// Neither export on the command line is ever overwritten, and no file is changed in any other way.
+claim before io.save(saved, _) {
+  any cli.read<Command>(_, _, _, _, _) returned command {
+    command is :diff(options)
+      and options.changes is some(target)
+      and saved == target.path()
+      and io.is_same_file(saved, options.before.path()) returned false
+      and io.is_same_file(saved, options.after.path()) returned false
+  }
+}
+
+// Only the files on the command line are read.
+claim before io.read(path, _) {
+  any cli.read<Command>(_, _, _, _, _) returned command { is_input(command, path) }
+}
+
+claim never uses files except [io.read, io.is_same_file, io.save]
+claim never uses programs
+
+spec fn is_input(command: Command, path: Path) -> Bool {
+  match command {
+    :diff(options) => path == options.before.path() or path == options.after.path()
+    :replay(options) => path == options.before.path()
+      or path == options.changes.path()
+      or path == options.after.path()
+  }
+}
+
 type Trouble { message: LogLine }
 
 fn read_document(file: cli.File) -> Document {
