@@ -15,8 +15,10 @@ pub type Comparison {
   pub readonly changes: List<Change>,
 }
   claim leads_to(@before, @changes, @after)
+  // This holds even if the replay is wrong.
+  claim @changes.is_empty() == (@before == @after)
 
-fn leads_to(before: Document, changes: [Change], after: Document) -> Bool {
+pub fn leads_to(before: Document, changes: [Change], after: Document) -> Bool {
   (replay(before, changes) catch Misfit(_) { return false }) == after
 }
 
@@ -27,5 +29,6 @@ pub fn Comparison.new(take before: Document, take after: Document) -> Comparison
   pairing = pair_elements(before, after, found)
   changes = changes_for(before, after, pairing)
   if not leads_to(before, changes, after) { panic("the changes don't lead to the second document") }
+  if changes.is_empty() != (before == after) { panic("only equal documents have no changes") }
   Comparison { before, after, found, pairing, changes }
 }

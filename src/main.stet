@@ -6,7 +6,7 @@ import io
 import system
 import ./change_file
 import ./changes { Change, replay }
-import ./comparison { Comparison }
+import ./comparison { Comparison, leads_to }
 import ./document { Document }
 import ./parser { Malformed }
 import ./report { report }
@@ -59,6 +59,14 @@ spec fn is_input(command: Command, path: Path) -> Bool {
 type Trouble { message: LogLine }
 
 fn read_document(file: cli.File) -> Document {
+  claim if succeeds {
+    any io.read(path, _) returned bytes {
+      any document.load(xml) returned tree {
+        path == file.path() and xml == bytes and identical(tree, result)
+      }
+    }
+  }
+
   document.load(io.read(file.path())) catch Malformed(e) {
     fail Trouble { message: "{file}: {system.unquoted_line(e.message)}" }
   }
@@ -84,6 +92,15 @@ fn save_changes(target: Path, list: [Change], old_export: Path, new_export: Path
 }
 
 fn run_diff(options: Diff) -> u8 {
+  claim if succeeds {
+    any read_document(old_file) returned was {
+      any read_document(new_file) returned now {
+        (old_file, new_file) == (options.before, options.after)
+          and result == if was == now { 0 } else { 1 }
+      }
+    }
+  }
+
   comparison = Comparison(read_document(options.before), read_document(options.after))
   if options.changes is some(file) {
     save_changes(file.path(), comparison.changes, options.before.path(), options.after.path())
@@ -94,6 +111,17 @@ fn run_diff(options: Diff) -> u8 {
 }
 
 fn run_replay(options: Replay) -> u8 {
+  claim if succeeds {
+    any read_document(old_file) returned was {
+      any read_changes(list_file) returned list {
+        any read_document(new_file) returned now {
+          (old_file, list_file, new_file) == (options.before, options.changes, options.after)
+            and result == if leads_to(was, list, now) { 0 } else { 1 }
+        }
+      }
+    }
+  }
+
   before = read_document(options.before)
   list = read_changes(options.changes)
   after = read_document(options.after)
@@ -116,6 +144,15 @@ fn run_replay(options: Replay) -> u8 {
 }
 
 fn main() -> u8 {
+  claim if result == 0 and cli.read<Command> never failed {
+    any cli.read<Command>(_, _, _, _, _) returned command {
+      match command {
+        :diff(options) => run_diff(options) returned 0
+        :replay(options) => run_replay(options) returned 0
+      }
+    }
+  }
+
   command = cli.read<Command>("xml-changes") catch e { return cli.report(e) }
   match command {
     :diff(options) => run_diff(options)

@@ -1,9 +1,24 @@
 import ./document { load }
-import ./samples { named_fields, rows_of, table_of }
+import ./samples { Sample, named_fields, rows_of, table_of, tree_of }
 
 fn report_of(before: Str, after: Str) -> Text { report(Comparison(load(before), load(after))) }
 
 expect report_of(`<r b="2" a="1"/>`, `<r a="1" b="2"/>`) == "no differences\n"
+
+test "documents that differ get a line that says how" (first: List<Sample>, second: List<Sample>) {
+  (before, after) = (tree_of(first), tree_of(second))
+  text = report(Comparison(before, after))
+  if before == after {
+    expect text == "no differences\n"
+    return
+  }
+
+  counts = ["removed", "added", "edited", "moved"].map(
+    word => (text.lines().count(line => line.starts_with(word)), word)
+  )
+  expect counts.any(count => count.0 > 0)
+  expect text.lines().last() == counts.map(count => "{count.0} {count.1}").join(", ")
+}
 
 test "each sort of change has its section" {
   before = `<r><p id="1"><n>a</n></p><p id="2"/><p id="3" x="1"/><p id="4"><n>d</n></p></r>`
