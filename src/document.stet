@@ -22,6 +22,20 @@ pub data Element { content: Content, parent: Id?, children: List<Id> }
 
 // Two Documents are `==` just when they're the same tree.
 pub type Document { pub readonly elements: List<Element> }
+  claim is_tree(@elements)
+
+// Parents and children name each other, and a child comes after its parent and its elder siblings.
+pub spec fn is_tree(elements: [Element]) -> Bool {
+  every id, element in elements {
+    (element.parent is none) == (id == root)
+      and if element.parent is some(parent) { parent < id and elements[parent].children.has(id) }
+      and every at, child in element.children {
+        child < elements.size
+          and elements[child].parent == id
+          and every elder in 0..at { element.children[elder] < child }
+      }
+  }
+}
 
 pub Document is Equal
 
@@ -33,6 +47,9 @@ pub fn Document.of_rows(take rows: List<Row>) -> Document {
 
   var elements = List<Element>(), ancestors = List<Id>()
   for id, row in take rows {
+    invariant elements.size == id and is_tree(elements)
+    invariant every ancestor in ancestors { ancestor < id }
+
     if row.depth > ancestors.size or (row.depth == 0) != (id == root) {
       panic("the rows aren't those of one tree")
     }
