@@ -30,11 +30,77 @@ pub fn kind_of(tree: Document, id: Id) -> Kind? {
   Kind { parent: tree.name(try tree.parent(id)), name: tree.name(id) }
 }
 
+pub spec fn is_of_kind(tree: Document, id: Id, kind: Kind) -> Bool {
+  id < tree.size()
+    and tree.parent(id) is some(parent)
+    and tree.name(parent) == kind.parent
+    and tree.name(id) == kind.name
+}
+
+// Says whether a record has this value in this field, by looking at the tree alone.
+pub spec fn holds(tree: Document, id: Id, field: Field, value: Str, named: Set<Kind>) -> Bool {
+  id < tree.size() and match field {
+    :attribute(name) => tree.content(id).attributes.get(name) == value
+    :child(_) | :named(_, _) => any child in tree.children(id) {
+      gives(tree, id, child, field, value, named)
+    }
+  }
+}
+
+spec fn gives(
+  tree: Document,
+  id: Id,
+  child: Id,
+  field: Field,
+  value: Str,
+  named: Set<Kind>,
+) -> Bool {
+  if id >= tree.size() or child >= tree.size() { return false }
+  content = tree.content(child)
+  is_named =
+    content.attributes.has("name") and named.has(Kind { parent: tree.name(id), name: content.name })
+  tree.children(child).is_empty() and content.text == value and match field {
+    :attribute(_) => false
+    :child(element) => content.name == element and not is_named
+    :named(element, name) =>
+      content.name == element and is_named and content.attributes.get("name") == name
+  }
+}
+
 // `named` has the kinds whose key is @name.
 pub fn fields_of(tree: Document, id: Id, named: Set<Kind>) -> List<(Field, Str?)> {
-  var fields = List<(Field, Str?)>()
-  for name, value in tree.content(id).attributes { fields.push((:attribute(name), value[..])) }
-  for child in tree.children(id) {
+  from tree
+  claim every (field, value) in result {
+    if value is some(text) { holds(tree, id, field, text, named) }
+  }
+
+  claim every field: Field {
+    every value: Str {
+      if holds(tree, id, field, value, named) { result.has((field, value)) }
+    }
+  }
+
+  var fields: List<(Field, Str?)> =
+    tree.content(id).attributes.map((name, value) => (Field.attribute(name), some(value[..])))
+  for at, child in tree.children(id) {
+    invariant every (field, held) in fields {
+      if held is some(text) { holds(tree, id, field, text, named) }
+    }
+
+    invariant every key, text in tree.content(id).attributes {
+      fields.has((:attribute(key), text[..]))
+    }
+
+    invariant every done in 0..at {
+      every field: Field {
+        every text: Str {
+          if gives(tree, id, tree.children(id)[done], field, text, named) {
+            fields.has((field, text))
+          }
+        }
+      }
+    }
+
     value: Str? = if tree.children(child).is_empty() { tree.content(child).text[..] } else { none }
     element = tree.name(child)
     if tree.content(child).attributes.get("name") is some(name)
@@ -51,25 +117,109 @@ pub fn fields_of(tree: Document, id: Id, named: Set<Kind>) -> List<(Field, Str?)
   fields
 }
 
+// Each cell is a real value of a record of this kind.
+pub spec fn is_true_to(table: Table, tree: Document, kind: Kind, named: Set<Kind>) -> Bool {
+  opaque
+  every field: Field {
+    every cell in table.column(field) {
+      is_of_kind(tree, cell.record, kind)
+        and tree.parent(cell.record) == cell.parent
+        and if cell.value is some(value) { holds(tree, cell.record, field, value, named) }
+    }
+  }
+}
+
+// None of the record's values is left out.
+pub spec fn lists(table: Table, tree: Document, record: Id, named: Set<Kind>) -> Bool {
+  opaque
+  every field: Field {
+    every value: Str {
+      if holds(tree, record, field, value, named) and tree.parent(record) is some(parent) {
+        table.column(field).has(Cell { record, parent, value })
+      }
+    }
+  }
+}
+
+pub spec fn is_table_of(table: Table, tree: Document, kind: Kind, named: Set<Kind>) -> Bool {
+  is_true_to(table, tree, kind, named) and every id in 0..tree.size() {
+    if is_of_kind(tree, id, kind) { lists(table, tree, id, named) }
+  }
+}
+
+pub spec fn table_in(tables: Map<Kind, Table>, kind: Kind) -> Table {
+  tables.get(kind) else Table {}
+}
+
 // A kind is listed after the kind of the element that first holds it.
 pub fn tables_of(tree: Document, named: Set<Kind>) -> Map<Kind, Table> {
+  claim every kind: Kind { is_table_of(table_in(result, kind), tree, kind, named) }
+
   var tables = Map<Kind, Table>()
   for parent in root..tree.size() {
-    for record in tree.children(parent) {
+    invariant every kind: Kind { is_true_to(table_in(tables, kind), tree, kind, named) }
+    invariant every kind: Kind {
+      every id in 0..tree.size() {
+        if is_of_kind(tree, id, kind) and tree.parent(id) is some(above) and above < parent {
+          lists(table_in(tables, kind), tree, id, named)
+        }
+      }
+    }
+
+    for at, record in tree.children(parent) {
+      invariant every kind: Kind { is_true_to(table_in(tables, kind), tree, kind, named) }
+      invariant every kind: Kind {
+        every id in 0..tree.size() {
+          if is_of_kind(tree, id, kind)
+              and tree.parent(id) is some(above)
+              and (above < parent or tree.children(parent)[..at].has(id)) {
+            lists(table_in(tables, kind), tree, id, named)
+          }
+        }
+      }
+
       kind = Kind { parent: tree.name(parent), name: tree.name(record) }
       edit table = tables.get_or_insert(kind, Table {})
       if table.records.last() is some(last) and tree.parent(last) == parent {
         table.has_siblings = true
       }
 
-      table.records.push(record)
-      for (field, value) in fields_of(tree, record, named) {
-        table.columns.get_or_insert(field, []).push(Cell { record, parent, value })
-      }
+      table.add(tree, record, parent, named)
     }
   }
 
   tables
+}
+
+fn Table.add(edit self, tree: Document, record: Id, parent: Id, named: Set<Kind>) {
+  from tree
+  proved require record < tree.size() and tree.parent(record) == parent
+  claim lists(self, tree, record, named)
+  claim every id in 0..tree.size() {
+    if lists(old self, tree, id, named) { lists(self, tree, id, named) }
+  }
+
+  claim every kind: Kind {
+    if is_of_kind(tree, record, kind) and is_true_to(old self, tree, kind, named) {
+      is_true_to(self, tree, kind, named)
+    }
+  }
+
+  fields = fields_of(tree, record, named)
+  @records.push(record)
+  for at, (field, value) in fields {
+    invariant every other: Field {
+      every cell: Cell {
+        @column(other).has(cell)
+          == ((old self).column(other).has(cell)
+            or (cell.record == record
+              and cell.parent == parent
+              and fields[..at].has((other, cell.value))))
+      }
+    }
+
+    @columns.get_or_insert(field, []).push(Cell { record, parent, value })
+  }
 }
 
 pub fn Table.column(self, field: Field) -> [Cell] { @columns.get(field) else return [] }
