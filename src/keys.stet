@@ -1,7 +1,10 @@
 // Discovers which field identifies each kind of repeated element.
+part proofs/keys
+
 import ./document { Document, Id, local_name }
 import ./fields {
-  Cell, Field, Kind, Table, by_name, fields_of, has_no_clash, never_repeats, tables_of,
+  Cell, Field, Kind, Table, by_name, fields_of, has_no_clash, holds, is_of_kind, is_table_of,
+  never_repeats, table_in, tables_of,
 }
 
 // A record's key. One that isn't certain may be unique only by chance.
@@ -18,6 +21,65 @@ pub data Discovery {
   keys: Map<Kind, Field>,
   old_labels: List<Label?>,
   new_labels: List<Label?>,
+}
+
+// No two siblings of this kind have the same value in the field, and none has two values in it.
+pub spec fn is_key_in(tree: Document, kind: Kind, field: Field, named: Set<Kind>) -> Bool {
+  opaque
+  every a in 0..tree.size() {
+    every b in 0..tree.size() {
+      if is_of_kind(tree, a, kind)
+          and is_of_kind(tree, b, kind)
+          and tree.parent(a) == tree.parent(b) {
+        every x: Str {
+          every y: Str {
+            if holds(tree, a, field, x, named) and holds(tree, b, field, y, named) {
+              (x == y) == (a == b)
+            }
+          }
+        }
+      }
+    }
+  }
+}
+
+// A record has a label just if it has a value in its kind's key, and the label is that value.
+pub spec fn are_labels_of(
+  tree: Document,
+  labels: [Label?],
+  keys: Map<Kind, Field>,
+  named: Set<Kind>,
+) -> Bool {
+  opaque
+  labels.size == tree.size() and every id in 0..tree.size() {
+    key = key_for(tree, id, keys)
+    match labels[id] {
+      some(label) => key == label.field and holds(tree, id, label.field, label.value, named)
+      none => if key is some(field) {
+        every value: Str { not holds(tree, id, field, value, named) }
+      }
+    }
+  }
+}
+
+pub spec fn tell_siblings_apart(tree: Document, labels: [Label?]) -> Bool {
+  opaque
+  labels.size == tree.size() and every a in 0..tree.size() {
+    every b in 0..tree.size() {
+      if tree.parent(a) == tree.parent(b)
+          and tree.name(a) == tree.name(b)
+          and labels[a] is some(first)
+          and labels[b] is some(second) {
+        (first.value == second.value) == (a == b)
+      }
+    }
+  }
+}
+
+spec fn key_for(tree: Document, id: Id, keys: Map<Kind, Field>) -> Field? {
+  if id >= tree.size() { return none }
+  parent = try tree.parent(id)
+  try keys.get(Kind { parent: tree.name(parent), name: tree.name(id) })
 }
 
 // A key that finds this many records in both documents is no accident, whatever it's named.
@@ -177,8 +239,25 @@ fn choose(kind: Kind, was: Side, now: Side, elsewhere: [Field]) -> Candidate? {
   best
 }
 
+// The records that have these cells were labeled with their values, and no others were touched.
+spec fn are_relabeled(was: [Label?], now: [Label?], cells: [Cell], field: Field) -> Bool {
+  now.size == was.size and every id in 0..now.size {
+    if cells.any(cell => cell.record == id) {
+      now[id] is some(label)
+        and label.field == field
+        and any cell in cells { cell.record == id and cell.value == label.value }
+    } else {
+      now[id] == was[id]
+    }
+  }
+}
+
 fn label_records(edit labels: [Label?], table: Table, key: Candidate) {
-  for cell in table.column(key.field) {
+  claim are_relabeled(old labels, labels, table.column(key.field), key.field)
+
+  for at, cell in table.column(key.field) {
+    invariant are_relabeled(old labels, labels, table.column(key.field)[..at], key.field)
+
     value = cell.value else panic("each cell of a key has a value")
     labels[cell.record] = Label { field: key.field, value, is_certain: key.is_certain() }
   }
@@ -187,18 +266,36 @@ fn label_records(edit labels: [Label?], table: Table, key: Candidate) {
 // A parent's key is chosen before its children's, but it takes their key to tell that they're named
 // fields. So once some turn up, the keys are chosen again.
 pub fn discover(before: Document, after: Document) -> Discovery {
+  claim every kind, field in result.keys {
+    is_key_in(before, kind, field, result.named) and is_key_in(after, kind, field, result.named)
+  }
+
+  claim are_labels_of(before, result.old_labels, result.keys, result.named)
+  claim are_labels_of(after, result.new_labels, result.keys, result.named)
+  claim tell_siblings_apart(before, result.old_labels)
+  claim tell_siblings_apart(after, result.new_labels)
+
   var named = Set<Kind>()
   loop {
     found = choose_keys(before, after, named)
-    if named.has_all(found.named) { return found }
+    proof labels_differ(before, found.old_labels, found.keys, named)
+    proof labels_differ(after, found.new_labels, found.keys, named)
+    if named.has_all(found.named) { return Discovery { ..found, named } }
     named.add_all(found.named)
   }
 }
 
 fn choose_keys(before: Document, after: Document, named: Set<Kind>) -> Discovery {
+  claim every kind, field in result.keys {
+    is_key_in(before, kind, field, named) and is_key_in(after, kind, field, named)
+  }
+
+  claim are_labels_of(before, result.old_labels, result.keys, named)
+  claim are_labels_of(after, result.new_labels, result.keys, named)
+
   var old_tables = tables_of(before, named), new_tables = tables_of(after, named)
-  for kind, _ in old_tables { _ = new_tables.get_or_insert(kind, Table {}) }
-  for kind, _ in new_tables { _ = old_tables.get_or_insert(kind, Table {}) }
+  add_kinds(edit new_tables, old_tables.keys())
+  add_kinds(edit old_tables, new_tables.keys())
 
   repeated = Set.of(
     old_tables.keys().filter(kind => old_tables[kind].has_siblings or new_tables[kind].has_siblings)
@@ -215,7 +312,15 @@ fn choose_keys(before: Document, after: Document, named: Set<Kind>) -> Discovery
   // The kinds that repeat go first, so that the others can borrow their keys.
   kinds = old_tables.keys().sorted_by(kind => not repeated.has(kind))
   var keys_by_name = Map<Text, List<Field>>()
-  for kind in kinds {
+  for at, kind in kinds {
+    invariant every later in at..kinds.size { not found.keys.has(kinds[later]) }
+    invariant every keyed, field in found.keys {
+      is_key_in(before, keyed, field, named) and is_key_in(after, keyed, field, named)
+    }
+
+    invariant are_labels_of(before, found.old_labels, found.keys, named)
+    invariant are_labels_of(after, found.new_labels, found.keys, named)
+
     edit elsewhere = keys_by_name.get_or_insert(kind.name, [])
     was = Side { tree: before, table: old_tables[kind], labels: found.old_labels, named }
     now = Side { tree: after, table: new_tables[kind], labels: found.new_labels, named }
@@ -226,11 +331,50 @@ fn choose_keys(before: Document, after: Document, named: Set<Kind>) -> Discovery
       found.named.add(kind)
     }
 
+    spec earlier = found
+    spec field = key.field
     label_records(edit found.old_labels, old_tables[kind], key)
     label_records(edit found.new_labels, new_tables[kind], key)
     elsewhere.push_unique(key.field)
     found.keys[kind] = key.field
+    proof one_more_key(
+      before,
+      kind,
+      old_tables[kind],
+      field,
+      named,
+      earlier.keys,
+      found.keys,
+      earlier.old_labels,
+      found.old_labels,
+    )
+    proof one_more_key(
+      after,
+      kind,
+      new_tables[kind],
+      field,
+      named,
+      earlier.keys,
+      found.keys,
+      earlier.new_labels,
+      found.new_labels,
+    )
   }
 
   found
+}
+
+// Gives each of these kinds a table, even if it's empty.
+fn add_kinds(edit tables: Map<Kind, Table>, kinds: [Kind]) {
+  claim every kind: Kind {
+    identical(table_in(tables, kind), table_in(old tables, kind))
+  }
+
+  for kind in kinds {
+    invariant every other: Kind {
+      identical(table_in(tables, other), table_in(old tables, other))
+    }
+
+    _ = tables.get_or_insert(kind, Table {})
+  }
 }
