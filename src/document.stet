@@ -87,6 +87,10 @@ pub fn Document.name(self, id: Id) -> Str { @elements[id].content.name }
 pub fn Document.parent(self, id: Id) -> Id? { @elements[id].parent }
 pub fn Document.children(self, id: Id) -> [Id] { @elements[id].children }
 
+pub spec fn Document.is_child(self, id: Id, parent: Id) -> Bool {
+  id < @size() and @parent(id) == parent
+}
+
 // Returns an element's index among its siblings, whose ids are in increasing order.
 pub fn Document.position(self, id: Id) -> Size {
   parent = @parent(id) else return 0

@@ -10,7 +10,16 @@ import ./fields {
 // A record's key. One that isn't certain may be unique only by chance.
 pub data Label { field: Field, value: Text, is_certain: Bool }
 
+pub spec fn is_named(tree: Document, labels: [Label?], id: Id) -> Bool {
+  id < min(tree.size(), labels.size)
+    and tree.children(id).is_empty()
+    and labels[id] is some(label)
+    and label.field == by_name
+}
+
 pub fn is_named_field(tree: Document, labels: [Label?], id: Id) -> Bool {
+  claim result == is_named(tree, labels, id)
+
   tree.children(id).is_empty() and labels[id] is some(label) and label.field == by_name
 }
 

@@ -4,7 +4,7 @@ import diff
 import ./digests { digests_of }
 import ./document { Document, Id }
 import ./fields { Field, Kind, kind_of }
-import ./keys { Discovery, Label, is_named_field }
+import ./keys { Discovery, Label, is_named, is_named_field }
 import ./pairing { Pairing }
 import ./relocation { Stray, intact_names, same_keys, stray_copies, twins }
 import ./similarity { Profile, similar_pairs }
@@ -107,14 +107,37 @@ fn Side.strays(self, records: Records, is_free: fn(Id) -> Bool) -> List<Stray> {
 // are is only known at the end. `keyed` has the old elements whose key is unique in the whole
 // document.
 fn Matcher.undo_chance_moves(edit self, keyed: Set<Id>, repeated: Set<Kind>) {
+  claim lost_only_orphans(@was, @now, old @pairing, @pairing)
+
   for old_row in 0..@was.tree.size() {
+    invariant lost_only_orphans(@was, @now, old @pairing, @pairing)
+
     if not @is_old_free(old_row) { continue }
     is_group = @is_group(old_row)
     for old_id in copy @was.tree.children(old_row) {
+      invariant lost_only_orphans(@was, @now, old @pairing, @pairing)
+      invariant @pairing.partner(old_row) is none
+
       if not @was.is_named_field(old_id) or (is_group and keyed.has(old_id)) { continue }
       new_id = @pairing.new_of(old_id) else continue
       new_row = @now.tree.parent(new_id) else panic("the roots are a pair")
       if @is_new_free(new_row) and @are_rows(old_row, new_row, repeated) { @pairing.undo(old_id) }
+    }
+  }
+}
+
+// No pair is new, and each that's gone is a named field's, where neither parent has a partner.
+spec fn lost_only_orphans(was: Side, now: Side, earlier: Pairing, later: Pairing) -> Bool {
+  every old_id: Id {
+    if later.partner(old_id) != earlier.partner(old_id) {
+      later.partner(old_id) is none
+        and earlier.partner(old_id) is some(new_id)
+        and is_named(was.tree, was.labels, old_id)
+        and every old_row: Id {
+          if later.partner(old_row) is some(new_row) {
+            not was.tree.is_child(old_id, old_row) and not now.tree.is_child(new_id, new_row)
+          }
+        }
     }
   }
 }
@@ -175,6 +198,14 @@ fn Side.is_named_field(self, id: Id) -> Bool { is_named_field(@tree, @labels, id
 
 // Pairs two named fields, even if one was followed elsewhere before their parents were matched.
 fn Matcher.insist(edit self, old_id: Id, new_id: Id) {
+  claim @pairing.partner(old_id) == new_id
+
+  // Only the pairs that stood in the way are lost.
+  claim every id: Id {
+    had = (old @pairing).partner(id)
+    id == old_id or @pairing.partner(id) == if had == new_id { none } else { had }
+  }
+
   if @pairing.new_of(old_id) == new_id { return }
   @take_back(old_id)
   if @pairing.old_of(new_id) is some(rival) { @take_back(rival) }
@@ -183,6 +214,10 @@ fn Matcher.insist(edit self, old_id: Id, new_id: Id) {
 
 // Undoes a pair, and has its parents visited again, where a sibling may yet match what was freed.
 fn Matcher.take_back(edit self, old_id: Id) {
+  claim every id: Id {
+    @pairing.partner(id) == if id == old_id { none } else { (old @pairing).partner(id) }
+  }
+
   new_id = @pairing.new_of(old_id) else return
   @pairing.undo(old_id)
   if @was.tree.parent(old_id) is some(parent) { @is_visited[parent] = false }
