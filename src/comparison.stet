@@ -1,11 +1,12 @@
 // Two documents and the changes between them. The matching is all heuristics, so its answer is
 // replayed here, and the claim says that no Comparison can skip that check.
 import ./changes { Change, Misfit, replay }
-import ./derive { changes_for }
-import ./document { Document }
-import ./keys { Discovery, discover }
+import ./derive { changes_for, edits_all, is_called_for }
+import ./document { Document, Id }
+import ./keys { Discovery, are_labels_of, discover, is_key_in }
 import ./matching { pair_elements }
 import ./pairing { Pairing }
+import ./pairing_rules { Exports, exports }
 
 pub type Comparison {
   pub readonly before: Document,
@@ -17,6 +18,29 @@ pub type Comparison {
   claim leads_to(@before, @changes, @after)
   // This holds even if the replay is wrong.
   claim @changes.is_empty() == (@before == @after)
+  // Rules 3 and 8.
+  claim every kind, field in @found.keys {
+    is_key_in(@before, kind, field, @found.named) and is_key_in(@after, kind, field, @found.named)
+  }
+  claim are_labels_of(@before, @found.old_labels, @found.keys, @found.named)
+  claim are_labels_of(@after, @found.new_labels, @found.keys, @found.named)
+  claim every change in @changes { is_called_for(change, @before, @after, @pairing) }
+  // Rule 7.
+  claim edits_named_fields(exports(@before, @after, @found), @pairing, @changes)
+
+pub spec fn edits_named_fields(both: Exports, pairing: Pairing, changes: [Change]) -> Bool {
+  every old_row: Id {
+    every old_id: Id {
+      every new_id: Id {
+        if pairing.partner(old_row) is some(new_row)
+            and both.are_namesakes(old_row, new_row, old_id, new_id) {
+          pairing.partner(old_id) == new_id
+            and edits_all(changes, old_id, both.before.content(old_id), both.after.content(new_id))
+        }
+      }
+    }
+  }
+}
 
 pub fn leads_to(before: Document, changes: [Change], after: Document) -> Bool {
   (replay(before, changes) catch Misfit(_) { return false }) == after

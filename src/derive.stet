@@ -4,9 +4,53 @@ import ./changes { Addition, Change, Part, Placement, Removal, Update, value_of 
 import ./document { Content, Document, Id }
 import ./pairing { Pairing }
 
+// The list edits each value in which these two differ.
+pub spec fn edits_all(list: [Change], element: Id, was: Content, now: Content) -> Bool {
+  every part: Part {
+    if value_of(was, part) != value_of(now, part) {
+      any change in list {
+        change is :update(update) and update.part == part and is_edit(update, element, was, now)
+      }
+    }
+  }
+}
+
+spec fn is_edit(update: Update, element: Id, was: Content, now: Content) -> Bool {
+  update.element == element
+    and value_of(was, update.part) == update.from
+    and value_of(now, update.part) == update.to
+    and update.from != update.to
+}
+
+// An element with a partner is never removed, and it's only edited where the two differ.
+pub spec fn is_called_for(
+  change: Change,
+  before: Document,
+  after: Document,
+  pairing: Pairing,
+) -> Bool {
+  match change {
+    :remove(removal) => pairing.partner(removal.element) is none
+    :update(update) => update.element < before.size()
+      and pairing.partner(update.element) is some(new_id)
+      and new_id < after.size()
+      and is_edit(update, update.element, before.content(update.element), after.content(new_id))
+    :add(_) | :move(_) => true
+  }
+}
+
 pub fn changes_for(before: Document, after: Document, pairing: Pairing) -> List<Change> {
+  claim every change in result { is_called_for(change, before, after, pairing) }
+  claim every old_id in 0..before.size() {
+    if pairing.partner(old_id) is some(new_id) and new_id < after.size() {
+      edits_all(result, old_id, before.content(old_id), after.content(new_id))
+    }
+  }
+
   var list = List<Change>()
   for id, element in before.elements {
+    invariant every change in list { is_called_for(change, before, after, pairing) }
+
     parent = element.parent else continue
     if pairing.new_of(id) is none and pairing.new_of(parent) is not none {
       list.push(:remove(Removal { element: id }))
@@ -16,6 +60,13 @@ pub fn changes_for(before: Document, after: Document, pairing: Pairing) -> List<
   numbers = numbers_in_changes(before, after, pairing)
   stays = staying(before, after, pairing)
   for id, new in after.elements {
+    invariant every change in list { is_called_for(change, before, after, pairing) }
+    invariant every old_id in 0..before.size() {
+      if pairing.partner(old_id) is some(new_id) and new_id < id {
+        edits_all(list, old_id, before.content(old_id), after.content(new_id))
+      }
+    }
+
     element = numbers[id]
     is_added = pairing.old_of(id) is none
     if new.parent is some(above) and not stays[id] {
@@ -30,9 +81,9 @@ pub fn changes_for(before: Document, after: Document, pairing: Pairing) -> List<
     }
 
     if is_added { continue }
-    for update in updates(element, before.content(element), new.content) {
-      list.push(:update(update))
-    }
+    edits = updates(element, before.content(element), new.content)
+    proof edits_add_up(list, edits)
+    list.append(edits)
   }
 
   list
@@ -40,8 +91,17 @@ pub fn changes_for(before: Document, after: Document, pairing: Pairing) -> List<
 
 // Returns the number that the change list uses for each element of the new document.
 pub fn numbers_in_changes(before: Document, after: Document, pairing: Pairing) -> List<Id> {
+  claim result.size == after.size()
+  claim every old_id: Id {
+    if pairing.partner(old_id) is some(id) and id < after.size() { result[id] == old_id }
+  }
+
   var numbers = List<Id>(), added = 0
   for id in 0..after.size() {
+    invariant numbers.size == id and every old_id: Id {
+      if pairing.partner(old_id) is some(done) and done < id { numbers[done] == old_id }
+    }
+
     numbers.push(pairing.old_of(id) else before.size() + added)
     if pairing.old_of(id) is none { added += 1 }
   }
@@ -49,19 +109,55 @@ pub fn numbers_in_changes(before: Document, after: Document, pairing: Pairing) -
   numbers
 }
 
-fn updates(element: Id, was: Content, now: Content) -> List<Update> {
+fn updates(element: Id, was: Content, now: Content) -> List<Change> {
+  claim every change in result {
+    change is :update(update) and is_edit(update, element, was, now)
+  }
+
+  claim edits_all(result, element, was, now)
+
   if was == now { return [] }
   var parts: List<Part> = [:name]
-  for name, _ in was.attributes { parts.push(:attribute(name)) }
+  for name, _ in was.attributes {
+    invariant parts.has(:name)
+    invariant every key, _ in was.attributes { _rest.has(key) or parts.has(:attribute(key)) }
+
+    parts.push(:attribute(name))
+  }
+
   for name, _ in now.attributes {
+    invariant parts.has(:name) and every key, _ in was.attributes { parts.has(:attribute(key)) }
+    invariant every key, _ in now.attributes { _rest.has(key) or parts.has(:attribute(key)) }
+
     if not was.attributes.has(name) { parts.push(:attribute(name)) }
   }
 
   parts.push(:text)
   parts.push(:tail)
+  prove every part: Part {
+    value_of(was, part) == value_of(now, part) or parts.has(part)
+  }
+
   parts
     .filter(part => value_of(was, part) != value_of(now, part))
-    .map(part => Update { element, part, from: value_of(was, part), to: value_of(now, part) })
+    .map(part => Change.update(Update {
+      element,
+      part,
+      from: value_of(was, part),
+      to: value_of(now, part),
+    }))
+}
+
+proof fn edits_add_up(first: [Change], second: [Change]) {
+  claim every id: Id {
+    every was: Content {
+      every now: Content {
+        if edits_all(first, id, was, now) or edits_all(second, id, was, now) {
+          edits_all(first + second, id, was, now)
+        }
+      }
+    }
+  }
 }
 
 // Says which elements of the new document need no move. Under each parent, those are as many of its

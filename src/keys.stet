@@ -126,7 +126,19 @@ fn Side.is_unique_throughout(self, field: Field) -> Bool {
 
 // Says whether two of the records that have no children have the same @name.
 fn Side.reuses_a_name(self) -> Bool {
+  claim every kind: Kind {
+    if is_table_of(@table, @tree, kind, @named) and name_comes_back(@tree, kind) { result }
+  }
+
   cells = @table.column(by_name).filter(cell => @tree.children(cell.record).is_empty())
+  prove every kind: Kind {
+    if is_table_of(@table, @tree, kind, @named) and cells.all_distinct(cell => cell.value) {
+      not name_comes_back(@tree, kind)
+    }
+  } by {
+    names_differ(@tree, kind, @table, @named, cells)
+  }
+
   Set.of(cells.map(cell => cell.value)).size < cells.size
 }
 
@@ -200,10 +212,18 @@ fn Candidate.is_certain(self) -> Bool {
 }
 
 // A key never repeats in either document, and most of the records have it.
+pub spec fn is_eligible(field: Field, was: Table, now: Table) -> Bool {
+  (old_cells, new_cells) = (was.column(field), now.column(field))
+  holders = old_cells.size + new_cells.size
+  holders > was.records.size + now.records.size - holders
+    and has_no_clash(old_cells)
+    and has_no_clash(new_cells)
+    and (every cell in old_cells { cell.value is not none })
+    and (every cell in new_cells { cell.value is not none })
+}
+
 fn can_be_key(field: Field, was: Table, now: Table) -> Bool {
-  claim if result {
-    has_no_clash(was.column(field)) and has_no_clash(now.column(field))
-  }
+  claim result == is_eligible(field, was, now)
 
   (old_cells, new_cells) = (was.column(field), now.column(field))
   2 * (old_cells.size + new_cells.size) > was.records.size + now.records.size
@@ -213,6 +233,21 @@ fn can_be_key(field: Field, was: Table, now: Table) -> Bool {
 }
 
 const by_value: Field = :attribute("value")
+
+// Two elements of this kind that have no children have the same @name.
+pub spec fn name_comes_back(tree: Document, kind: Kind) -> Bool {
+  opaque
+  any a in 0..tree.size() {
+    any b in 0..a {
+      is_of_kind(tree, a, kind)
+        and is_of_kind(tree, b, kind)
+        and tree.children(a).is_empty()
+        and tree.children(b).is_empty()
+        and tree.content(a).attributes.get("name") is some(name)
+        and tree.content(b).attributes.get("name") == name
+    }
+  }
+}
 
 // In columns such as <field name="qty" value="5"/>, @value may well pair more of them than @name
 // does, but it would turn each edit into a removal and an addition.
@@ -225,6 +260,14 @@ fn are_columns(was: Side, now: Side) -> Bool {
 fn choose(kind: Kind, was: Side, now: Side, elsewhere: [Field]) -> Candidate? {
   claim if result is some(key) {
     has_no_clash(was.table.column(key.field)) and has_no_clash(now.table.column(key.field))
+  }
+
+  // Rule 9.
+  claim if is_table_of(was.table, was.tree, kind, was.named)
+      and is_table_of(now.table, now.tree, kind, now.named)
+      and is_eligible(by_name, was.table, now.table)
+      and (name_comes_back(was.tree, kind) or name_comes_back(now.tree, kind)) {
+    result?.field != by_value
   }
 
   var fields = Set.of(elsewhere)
@@ -284,6 +327,17 @@ pub fn discover(before: Document, after: Document) -> Discovery {
   claim tell_siblings_apart(before, result.old_labels)
   claim tell_siblings_apart(after, result.new_labels)
 
+  // Rule 9.
+  claim every kind, field in result.keys {
+    if field == by_value and (name_comes_back(before, kind) or name_comes_back(after, kind)) {
+      not is_eligible(
+        by_name,
+        table_in(tables_of(before, result.named), kind),
+        table_in(tables_of(after, result.named), kind),
+      )
+    }
+  }
+
   var named = Set<Kind>()
   loop {
     found = choose_keys(before, after, named)
@@ -301,6 +355,15 @@ fn choose_keys(before: Document, after: Document, named: Set<Kind>) -> Discovery
 
   claim are_labels_of(before, result.old_labels, result.keys, named)
   claim are_labels_of(after, result.new_labels, result.keys, named)
+  claim every kind, field in result.keys {
+    if field == by_value and (name_comes_back(before, kind) or name_comes_back(after, kind)) {
+      not is_eligible(
+        by_name,
+        table_in(tables_of(before, named), kind),
+        table_in(tables_of(after, named), kind),
+      )
+    }
+  }
 
   var old_tables = tables_of(before, named), new_tables = tables_of(after, named)
   add_kinds(edit new_tables, old_tables.keys())
@@ -329,6 +392,11 @@ fn choose_keys(before: Document, after: Document, named: Set<Kind>) -> Discovery
 
     invariant are_labels_of(before, found.old_labels, found.keys, named)
     invariant are_labels_of(after, found.new_labels, found.keys, named)
+    invariant every keyed, field in found.keys {
+      if field == by_value and (name_comes_back(before, keyed) or name_comes_back(after, keyed)) {
+        not is_eligible(by_name, table_in(old_tables, keyed), table_in(new_tables, keyed))
+      }
+    }
 
     edit elsewhere = keys_by_name.get_or_insert(kind.name, [])
     was = Side { tree: before, table: old_tables[kind], labels: found.old_labels, named }

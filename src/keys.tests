@@ -1,7 +1,8 @@
 import ./document { load }
 import ./naming { Names }
 import ./samples {
-  DumpRow, Sample, as_named_field, as_plain_child, as_value_attribute, dump, named_fields, tree_of,
+  DumpRow, Sample, Value, as_named_field, as_plain_child, as_value_attribute, dump, named_fields,
+  tree_of,
 }
 
 fn key_of(before: Str, after: Str) -> Field? {
@@ -217,4 +218,35 @@ test "@value may be the key if @name can't" {
 test "@value isn't borrowed from another kind if a name comes back" {
   rows = "<q><f name='a' value='3'/></q><q><f name='a' value='4'/></q>"
   expect keys_of_f(options + rows, renamed(options) + rows) == [some(by_value_attribute), none]
+}
+
+// A column that may have no name, or its neighbor's.
+data Column { name: Value?, value: u8 }
+type ShortDump = List<(Column, Column)> where it.size <= 3
+
+// This counts the names in what was drawn. The proof of rule 9 takes its counts from the tables.
+test "columns with missing or repeated names are keyed by @name if they can be, once one comes back" (
+  first: ShortDump,
+  second: ShortDump,
+) {
+  trees = [first, second].map(
+    rows => load("<r>{rows.map(row => "<p>{written(row.0)}{written(row.1)}</p>").join("")}</r>")
+  )
+  names = [first, second].map(
+    rows => rows.flat_map(row => [row.0, row.1].filter_map(column => column.name))
+  )
+  rows = first + second
+  could_be_key = names[0].size + names[1].size > rows.size
+    and rows.all(row => row.0.name is none or row.0.name != row.1.name)
+  key = discover(trees[0], trees[1]).keys.get(Kind { parent: "p", name: "f" })
+  if not could_be_key {
+    expect key != by_name
+  } else if names.any(used => Set.of(used).size < used.size) {
+    expect key == by_name
+  }
+}
+
+fn written(column: Column) -> Text {
+  name = column.name else return "<f value='{column.value}'/>"
+  "<f name='{name}' value='{column.value}'/>"
 }

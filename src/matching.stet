@@ -1,11 +1,14 @@
 // Decides which old element became which new one. The surest evidence goes first, since a pair is
 // only undone to keep a named field with its record, or to remove it along with its row.
+part proofs/matching
+
 import diff
 import ./digests { digests_of }
 import ./document { Document, Id }
 import ./fields { Field, Kind, kind_of }
-import ./keys { Discovery, Label, is_named, is_named_field }
+import ./keys { Discovery, Label, is_named, is_named_field, tell_siblings_apart }
 import ./pairing { Pairing }
+import ./pairing_rules { Exports, exports }
 import ./relocation { Stray, intact_names, same_keys, stray_copies, twins }
 import ./similarity { Profile, similar_pairs }
 
@@ -18,6 +21,9 @@ data Records { names: Set<Text>, keyed_names: Set<Text>, intact_names: Set<Text>
 type Matcher { was: Side, now: Side, records: Records, pairing: Pairing, is_visited: List<Bool> }
 
 pub fn pair_elements(before: Document, after: Document, found: Discovery) -> Pairing {
+  proved require exports(before, after, found).have_distinct_keys()
+  claim exports(before, after, found).keeps_fields(result)
+
   was = Side { tree: before, labels: found.old_labels, digests: digests_of(before) }
   now = Side { tree: after, labels: found.new_labels, digests: digests_of(after) }
   keyed = same_keys(before, found.old_labels, after, found.new_labels)
@@ -45,6 +51,11 @@ pub fn pair_elements(before: Document, after: Document, found: Discovery) -> Pai
 // A record with no certain key is known by its content. Other twins have to wait, since a price
 // that left one book and turned up in another is more likely two edits than a move.
 fn Matcher.pair_twin_records(edit self, unchanged: [(Id, Id)], repeated: Set<Kind>) {
+  claim loses_none(old @pairing, @pairing)
+  claim if (old self).visits_hold() { @visits_hold() } by {
+    gains_keep_fields(@exports(), old @pairing, @pairing)
+  }
+
   for (old_id, new_id) in unchanged {
     if @was.has_certain_key(old_id) { continue }
     if @was.is_of(repeated, old_id) or @now.is_of(repeated, new_id) {
@@ -62,6 +73,11 @@ fn Side.is_of(self, kinds: Set<Kind>, id: Id) -> Bool {
 // Turns a removal and an addition of the same thing into a move. That leaves out what a removed
 // record and an added one merely have in common.
 fn Matcher.pair_stray_twins(edit self, unchanged: [(Id, Id)]) {
+  claim loses_none(old @pairing, @pairing)
+  claim if (old self).visits_hold() { @visits_hold() } by {
+    gains_keep_fields(@exports(), old @pairing, @pairing)
+  }
+
   for (old_id, new_id) in unchanged {
     if @has_paired_parent(old_id, new_id) { @pairing.offer(old_id, new_id) }
   }
@@ -76,6 +92,11 @@ fn Matcher.has_paired_parent(self, old_id: Id, new_id: Id) -> Bool {
 // Does the same for records that have copies. They come last, since a record that's edited in place
 // may well turn into a copy of another.
 fn Matcher.pair_stray_copies(edit self) {
+  claim loses_none(old @pairing, @pairing)
+  claim if (old self).visits_hold() { @visits_hold() } by {
+    gains_keep_fields(@exports(), old @pairing, @pairing)
+  }
+
   olds = @was.strays(@records, id => @is_old_free(id))
   news = @now.strays(@records, id => @is_new_free(id))
   for (old_id, new_id) in stray_copies(olds, news) { @pairing.offer(old_id, new_id) }
@@ -163,33 +184,91 @@ fn Matcher.are_rows(self, old_id: Id, new_id: Id, repeated: Set<Kind>) -> Bool {
 // Pairs the children of each new pair. A parent's Id is below its children's, so one pass reaches
 // them all.
 fn Matcher.descend(edit self) {
+  proved require @exports().have_distinct_keys() and @visits_hold()
+  claim @visits_hold() and @exports().keeps_fields(@pairing)
+
   for old_id in 0..@was.tree.size() {
+    invariant @visits_hold()
+    invariant every done in 0..old_id { @exports().keeps_fields_of(@pairing, done) }
+
     new_id = @pairing.new_of(old_id) else continue
     if replace(edit @is_visited[old_id], true) { continue }
-    (olds, news) = (copy @was.tree.children(old_id), copy @now.tree.children(new_id))
-    if olds.is_empty() or news.is_empty() { continue }
-    @pair_by_key(olds, news)
-    @pair_identical(olds, news)
-    @pair_by_name(olds, news)
+    @pair_children(old_id, new_id)
   }
+}
+
+fn Matcher.pair_children(edit self, old_row: Id, new_row: Id) {
+  proved require @exports().have_distinct_keys() and @is_visiting(old_row, new_row)
+  claim @is_visiting(old_row, new_row) and @exports().keeps_fields_of(@pairing, old_row)
+
+  (olds, news) = (copy @was.tree.children(old_row), copy @now.tree.children(new_row))
+  if olds.is_empty() or news.is_empty() { return }
+  @pair_by_key(old_row, new_row)
+  spec keyed = @pairing
+  @pair_identical(olds, news)
+  @pair_by_name(olds, news)
+  proof gains_keep_fields(@exports(), keyed, @pairing)
 }
 
 data Identity { name: Str, field: Field, value: Str }
 
 fn Side.identity(self, id: Id) -> Identity? {
+  claim every key: Identity { (result == key) == @has_identity(id, key) }
+
   label = try @labels[id]
   Identity { name: @tree.name(id), field: label.field, value: label.value }
 }
 
-fn Matcher.pair_by_key(edit self, olds: [Id], news: [Id]) {
-  by_key = Map.of_pairs(olds.filter_map(id => (try @was.identity(id), id)))
-  for new_id in news {
-    identity = @now.identity(new_id) else continue
-    old_id = by_key.get(identity) else continue
+fn Side.children_by_key(self, row: Id) -> Map<Identity, Id> {
+  proved require tell_siblings_apart(@tree, @labels)
+  claim every key, id in result { @tree.is_child(id, row) and @has_identity(id, key) }
+  claim every id in @tree.children(row) {
+    every key: Identity {
+      if @has_identity(id, key) { result.get(key) == id }
+    }
+  }
+
+  Map.of_pairs(@tree.children(row).filter_map(id => (try @identity(id), id)))
+}
+
+fn Matcher.children_with_same_keys(self, old_row: Id, new_row: Id) -> List<(Id, Id)> {
+  proved require @exports().have_distinct_keys()
+  claim every (a, b) in result { @exports().are_keyed_alike(old_row, new_row, a, b) }
+  claim every a: Id {
+    every b: Id {
+      if @exports().are_keyed_alike(old_row, new_row, a, b) { result.has((a, b)) }
+    }
+  }
+
+  by_key = @was.children_by_key(old_row)
+  @now.tree.children(new_row).filter_map(id => (try by_key.get(try @now.identity(id)), id))
+}
+
+fn Matcher.pair_by_key(edit self, old_row: Id, new_row: Id) {
+  proved require @exports().have_distinct_keys() and @is_visiting(old_row, new_row)
+  claim @is_visiting(old_row, new_row) and @exports().keeps_fields_of(@pairing, old_row)
+
+  pairs = @children_with_same_keys(old_row, new_row)
+  for at, (old_id, new_id) in pairs {
+    invariant @is_visiting(old_row, new_row)
+    invariant every done in 0..at {
+      (a, b) = pairs[done]
+      if @exports().are_namesakes(old_row, new_row, a, b) { @pairing.partner(a) == b }
+    }
+
+    spec earlier = @pairing
     if @was.is_named_field(old_id) and @now.is_named_field(new_id) {
       @insist(old_id, new_id)
+      proof insisting_keeps_fields(
+        @exports(),
+        earlier,
+        @pairing,
+        (old_row, new_row),
+        (old_id, new_id),
+      )
     } else if @was.digests[old_id] == @now.digests[new_id] or not @awaits_its_copy(old_id) {
       @pairing.offer(old_id, new_id)
+      proof gains_keep_fields(@exports(), earlier, @pairing)
     }
   }
 }
@@ -199,6 +278,13 @@ fn Side.is_named_field(self, id: Id) -> Bool { is_named_field(@tree, @labels, id
 // Pairs two named fields, even if one was followed elsewhere before their parents were matched.
 fn Matcher.insist(edit self, old_id: Id, new_id: Id) {
   claim @pairing.partner(old_id) == new_id
+  claim every id: Id {
+    if @has_visited(id) {
+      (old self).has_visited(id)
+        and ((old @pairing).partner(id) is none
+          or @pairing.partner(id) == (old @pairing).partner(id))
+    }
+  }
 
   // Only the pairs that stood in the way are lost.
   claim every id: Id {
@@ -215,11 +301,20 @@ fn Matcher.insist(edit self, old_id: Id, new_id: Id) {
 // Undoes a pair, and has its parents visited again, where a sibling may yet match what was freed.
 fn Matcher.take_back(edit self, old_id: Id) {
   claim every id: Id {
+    if @has_visited(id) {
+      (old self).has_visited(id)
+        and ((old @pairing).partner(id) is none
+          or @pairing.partner(id) == (old @pairing).partner(id))
+    }
+  }
+
+  claim every id: Id {
     @pairing.partner(id) == if id == old_id { none } else { (old @pairing).partner(id) }
   }
 
   new_id = @pairing.new_of(old_id) else return
   @pairing.undo(old_id)
+  @is_visited[old_id] = false
   if @was.tree.parent(old_id) is some(parent) { @is_visited[parent] = false }
   if @now.tree.parent(new_id) is some(parent) and @pairing.old_of(parent) is some(old_parent) {
     @is_visited[old_parent] = false
@@ -232,6 +327,8 @@ type Token = paired(old_id: Id) | free(digest: u64)
 // Siblings may be exact copies of each other, so this lines the lists up first, to pair the copies
 // that needn't move.
 fn Matcher.pair_identical(edit self, olds: [Id], news: [Id]) {
+  claim only_pairs(olds, old @pairing, @pairing)
+
   old_tokens =
     olds.map(id => if @is_old_free(id) { Token.free(@was.digests[id]) } else { :paired(id) })
   new_tokens = news.map(id => match @pairing.old_of(id) {
@@ -240,15 +337,26 @@ fn Matcher.pair_identical(edit self, olds: [Id], news: [Id]) {
   })
 
   for item in diff.items(old_tokens, new_tokens) {
+    invariant only_pairs(olds, old @pairing, @pairing)
+
     if item is :same(old_at, new_at) { @pairing.offer(olds[old_at], news[new_at]) }
   }
 
   var waiting = Map<u64, List<Id>>()
   for id in reverse olds {
+    invariant every _, ids in waiting {
+      every waiter in ids { olds.has(waiter) }
+    }
+
     if @is_old_free(id) { waiting.get_or_insert(@was.digests[id], []).push(id) }
   }
 
   for new_id in news {
+    invariant only_pairs(olds, old @pairing, @pairing)
+    invariant every _, ids in waiting {
+      every waiter in ids { olds.has(waiter) }
+    }
+
     if not @is_new_free(new_id) { continue }
     edit copies = waiting.get(@now.digests[new_id]) else continue
     if copies.pop() is some(old_id) { @pairing.offer(old_id, new_id) }
@@ -258,6 +366,8 @@ fn Matcher.pair_identical(edit self, olds: [Id], news: [Id]) {
 // A child that's the only one of its name on both sides is paired however much it has changed. The
 // rest have to be similar.
 fn Matcher.pair_by_name(edit self, olds: [Id], news: [Id]) {
+  claim only_pairs(olds, old @pairing, @pairing)
+
   if not olds.any(id => @is_old_free(id)) { return }
   new_groups = news.group_by(id => @now.tree.name(id))
   for name, old_group in olds.group_by(id => @was.tree.name(id)) {
@@ -274,6 +384,8 @@ fn Matcher.pair_by_name(edit self, olds: [Id], news: [Id]) {
 }
 
 fn Matcher.pair_similar(edit self, olds: [Id], news: [Id]) {
+  claim only_pairs(olds, old @pairing, @pairing)
+
   if olds.is_empty() or news.is_empty() { return }
   pairs = similar_pairs(
     olds.map(id => Profile(@was.tree, @was.labels, id)),

@@ -47,3 +47,21 @@ proof fn labels_differ(tree: Document, labels: [Label?], keys: Map<Kind, Field>,
   require every kind, field in keys { is_key_in(tree, kind, field, named) }
   claim tell_siblings_apart(tree, labels)
 }
+
+proof fn names_differ(tree: Document, kind: Kind, table: Table, named: Set<Kind>, cells: [Cell]) {
+  require is_table_of(table, tree, kind, named), cells.all_distinct(cell => cell.value)
+  require every cell in table.column(by_name) {
+    if cell.record < tree.size() and tree.children(cell.record).is_empty() { cells.has(cell) }
+  }
+
+  claim not name_comes_back(tree, kind)
+
+  prove every id in 0..tree.size() {
+    if is_of_kind(tree, id, kind)
+        and tree.children(id).is_empty()
+        and tree.content(id).attributes.get("name") is some(name) {
+      holds(tree, id, by_name, name, named)
+        and any cell in cells { cell.record == id and cell.value == name }
+    }
+  }
+}

@@ -1,0 +1,63 @@
+// What NOTES.md asks of a pairing, for claims to use. Nothing here runs.
+import ./document { Document, Id }
+import ./keys { Discovery, Label, is_named, tell_siblings_apart }
+import ./pairing { Pairing }
+
+pub spec data Exports {
+  before: Document,
+  after: Document,
+  old_labels: [Label?],
+  new_labels: [Label?],
+}
+
+pub spec fn exports(before: Document, after: Document, found: Discovery) -> Exports {
+  Exports { before, after, old_labels: found.old_labels, new_labels: found.new_labels }
+}
+
+pub spec fn Exports.have_distinct_keys(self) -> Bool {
+  tell_siblings_apart(@before, @old_labels) and tell_siblings_apart(@after, @new_labels)
+}
+
+pub spec fn Exports.have_same_key(self, old_id: Id, new_id: Id) -> Bool {
+  old_id < min(@before.size(), @old_labels.size)
+    and new_id < min(@after.size(), @new_labels.size)
+    and @before.name(old_id) == @after.name(new_id)
+    and @old_labels[old_id] is some(was)
+    and @new_labels[new_id] is some(now)
+    and was.field == now.field
+    and was.value == now.value
+}
+
+pub spec fn Exports.are_keyed_alike(
+  self,
+  old_row: Id,
+  new_row: Id,
+  old_id: Id,
+  new_id: Id,
+) -> Bool {
+  @before.is_child(old_id, old_row)
+    and @after.is_child(new_id, new_row)
+    and @have_same_key(old_id, new_id)
+}
+
+// Two rows have these for named fields of the same name.
+pub spec fn Exports.are_namesakes(self, old_row: Id, new_row: Id, old_id: Id, new_id: Id) -> Bool {
+  @are_keyed_alike(old_row, new_row, old_id, new_id)
+    and is_named(@before, @old_labels, old_id)
+    and is_named(@after, @new_labels, new_id)
+}
+
+// Each named field that a row and its partner both have is paired with its namesake.
+pub spec fn Exports.keeps_fields_of(self, pairing: Pairing, old_row: Id) -> Bool {
+  opaque
+  new_row = pairing.partner(old_row) else return true
+  every old_id: Id {
+    every new_id: Id {
+      if @are_namesakes(old_row, new_row, old_id, new_id) { pairing.partner(old_id) == new_id }
+    }
+  }
+}
+
+pub spec fn Exports.keeps_fields(self, pairing: Pairing) -> Bool {
+  every old_row: Id { @keeps_fields_of(pairing, old_row) }
+}
