@@ -91,6 +91,12 @@ pub spec fn Document.is_child(self, id: Id, parent: Id) -> Bool {
   id < @size() and @parent(id) == parent
 }
 
+pub spec fn Document.is_within(self, id: Id, top: Id) -> Bool {
+  decreases id
+
+  id == top or (id < @size() and @elements[id].parent is some(parent) and @is_within(parent, top))
+}
+
 // Returns an element's index among its siblings, whose ids are in increasing order.
 pub fn Document.position(self, id: Id) -> Size {
   parent = @parent(id) else return 0

@@ -61,3 +61,39 @@ pub spec fn Exports.keeps_fields_of(self, pairing: Pairing, old_row: Id) -> Bool
 pub spec fn Exports.keeps_fields(self, pairing: Pairing) -> Bool {
   every old_row: Id { @keeps_fields_of(pairing, old_row) }
 }
+
+pub spec fn is_row(tree: Document, labels: [Label?], id: Id) -> Bool {
+  id < tree.size() and any child in tree.children(id) { is_named(tree, labels, child) }
+}
+
+// An element of a record has this value. A named field's name is no value, and nor is an empty text
+// unless its element has nothing else.
+spec fn has_own_value(tree: Document, labels: [Label?], record: Id, id: Id, value: Str) -> Bool {
+  if id >= tree.size() { return false }
+  content = tree.content(id)
+  is_column = id != record and is_named(tree, labels, id)
+  is_bare = tree.children(id).is_empty()
+    and every name, _ in content.attributes { is_column and name == "name" }
+  (value == content.text and (value != "" or is_bare))
+    or (value == content.tail and value != "" and id != record)
+    or any name, held in content.attributes { held == value and not (is_column and name == "name") }
+}
+
+pub spec fn has_value(tree: Document, labels: [Label?], record: Id, value: Str) -> Bool {
+  any id in 0..tree.size() {
+    tree.is_within(id, record) and has_own_value(tree, labels, record, id, value)
+  }
+}
+
+// Two rows of named fields that have no value in common, apart from white space.
+pub spec fn Exports.are_strangers(self, old_id: Id, new_id: Id) -> Bool {
+  opaque
+  is_row(@before, @old_labels, old_id)
+    and is_row(@after, @new_labels, new_id)
+    and every value: Str {
+      if has_value(@before, @old_labels, old_id, value)
+          and has_value(@after, @new_labels, new_id, value) {
+        value != "" and value.is_blank()
+      }
+    }
+}

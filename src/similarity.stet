@@ -1,13 +1,27 @@
 // Pairs records by how much of their content they share, for those that no key has paired.
 import ./digests { with_hash, with_text }
 import ./document { Document, Id }
-import ./keys { Label, is_named_field }
+import ./keys { Label, is_named, is_named_field }
+import ./pairing_rules { has_value, is_row }
 
 // A word, hashed along with the path to the value that it's in.
 data Feature { hash: u64, weight: Int }
 
 // A record's features, in order of their hashes. Only a row of named fields has `whole_values`.
-pub type Profile { features: List<Feature>, weight: Int, whole_values: Set<u64>? }
+pub type Profile { features: List<Feature>, weight: Int, whole_values: Set<(u64, Str)>? }
+
+pub spec fn Profile.describes(self, tree: Document, labels: [Label?], record: Id) -> Bool {
+  values = @whole_values else return not is_row(tree, labels, record)
+  every (_, value) in values {
+    has_value(tree, labels, record, value) and (value == "" or not value.is_blank())
+  }
+}
+
+pub spec fn may_be_related(a: Profile, b: Profile) -> Bool {
+  if a.whole_values is some(left) and b.whole_values is some(right) {
+    any value in right { left.has(value) }
+  }
+}
 
 // A value's words share this weight, so that a long description counts no more than a short name.
 const value_weight = 720_720_000
@@ -16,16 +30,19 @@ const value_weight = 720_720_000
 const levels = 8
 
 pub fn Profile.new(tree: Document, labels: [Label?], record: Id) -> Profile {
+  from tree
+  claim result.describes(tree, labels, record)
+
   var weights = Map<u64, Int>()
   values = values_in(tree, labels, record)
   for (path, value) in values { add_value(edit weights, path, value) }
   features =
     weights.map((hash, weight) => Feature { hash, weight }).sorted_by(feature => feature.hash)
-  is_row = tree.children(record).any(id => is_named_field(tree, labels, id))
+  has_columns = tree.children(record).any(id => is_named_field(tree, labels, id))
   Profile {
     weight: features.sum(feature => feature.weight),
     features,
-    whole_values: if is_row { whole_values(values) } else { none },
+    whole_values: if has_columns { whole_values(values) } else { none },
   }
 }
 
@@ -33,11 +50,24 @@ pub fn Profile.new(tree: Document, labels: [Label?], record: Id) -> Profile {
 // A named field inside the record is read as a plain child of that name. If the record is itself a
 // named field, its name is one of its values, so that it can be matched after it's renamed.
 fn values_in(tree: Document, labels: [Label?], record: Id) -> List<(u64, Str)> {
+  from tree
+  claim every (_, value) in result { has_value(tree, labels, record, value) }
+
   var values = List<(u64, Str)>(), pending: List<(Id, u64, Int)> = [(record, 0, 1)]
   while pending.pop() is some((id, path, level)) {
+    invariant every (_, held) in values { has_value(tree, labels, record, held) }
+    invariant every (next, _, _) in pending { tree.is_within(next, record) and next >= record }
+
     content = tree.content(id)
     var is_bare = tree.children(id).is_empty()
     for name, value in content.attributes {
+      invariant every (_, held) in values { has_value(tree, labels, record, held) }
+      invariant if is_bare {
+        tree.children(id).is_empty() and every key, _ in content.attributes {
+          _rest.has(key) or (key == "name" and id != record and is_named(tree, labels, id))
+        }
+      }
+
       if name == "name" and id != record and is_named_field(tree, labels, id) { continue }
       values.push((with_text(with_hash(path, 1), name), value[..]))
       is_bare = false
@@ -46,6 +76,10 @@ fn values_in(tree: Document, labels: [Label?], record: Id) -> List<(u64, Str)> {
     if is_bare or not content.text.is_empty() { values.push((path, content.text[..])) }
     if level == levels { continue }
     for child in tree.children(id) {
+      invariant every (_, held) in values { has_value(tree, labels, record, held) }
+      invariant every (next, _, _) in pending { tree.is_within(next, record) and next >= record }
+
+      prove tree.is_within(child, record)
       tail = tree.content(child).tail
       if not tail.is_empty() { values.push((path, tail[..])) }
       pending.push((child, with_text(path, plain_name(tree, labels, child)), level + 1))
@@ -70,13 +104,8 @@ fn add_value(edit weights: Map<u64, Int>, path: u64, value: Str) {
 }
 
 // An empty value counts, but a run of white space is likelier to be the layout between two fields.
-fn whole_values(values: [(u64, Str)]) -> Set<u64> {
-  var hashes = Set<u64>()
-  for (path, value) in values {
-    if value.is_empty() or not value.is_blank() { hashes.add(with_text(path, value)) }
-  }
-
-  hashes
+fn whole_values(values: [(u64, Str)]) -> Set<(u64, Str)> {
+  Set.of(values.filter(((_, value)) => value.is_empty() or not value.is_blank()))
 }
 
 // Two rows with no value in common are different rows, however many words they share.
@@ -149,6 +178,12 @@ fn proposals(
   news: [Profile],
   free_news: [Size],
 ) -> List<Proposal> {
+  claim every each in result {
+    each.old_at < olds.size
+      and each.new_at < news.size
+      and may_be_related(olds[each.old_at], news[each.new_at])
+  }
+
   var old_index = index_of(olds, free_olds), new_index = index_of(news, free_news)
   old_signatures = free_olds.map(at => signature(olds[at], new_index))
   new_signatures = free_news.map(at => signature(news[at], old_index))
@@ -175,6 +210,10 @@ pub fn similar_pairs(
   news: [Profile],
   may_pair: fn(Size, Size) -> Bool,
 ) -> List<(Size, Size)> {
+  claim every (a, b) in result {
+    a < olds.size and b < news.size and may_be_related(olds[a], news[b])
+  }
+
   var pairs = List<(Size, Size)>()
   var free_olds = List.filled_by(olds.size, at => Size(at))
   var free_news = List.filled_by(news.size, at => Size(at))

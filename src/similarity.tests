@@ -1,14 +1,15 @@
 import random
-import ./document { load, root }
+import ./document { Document, load, root }
 import ./keys { discover }
 
-fn profiles(records: Str) -> List<Profile> {
-  tree = load("<r>{records}</r>")
+fn export(records: Str) -> Document { load("<r>{records}</r>") }
+
+fn profiles(tree: Document) -> List<Profile> {
   labels = discover(tree, tree).old_labels
   tree.children(root).map(id => Profile(tree, labels, id))
 }
 
-fn likeness_of(a: Str, b: Str) -> F64 { likeness(profiles(a)[0], profiles(b)[0]) }
+fn likeness_of(a: Str, b: Str) -> F64 { likeness(profiles(export(a))[0], profiles(export(b))[0]) }
 
 test "each value counts the same, and is split among its words" {
   expect likeness_of(`<p a="1"><b>x</b><c/></p>`, `<p a="1"><c/><b>x</b></p>`) == 1.0
@@ -18,21 +19,22 @@ test "each value counts the same, and is split among its words" {
 }
 
 test "a named field counts as a plain child does, with its text and its other attributes" {
-  named = profiles(`<p><q><f name="a" u="g">1 2</f><f name="b"/><f name="c" u="g"/></q></p>`)
-  plain = profiles(`<p><q><a u="g">1 2</a><b/><c u="g"/></q></p>`)
+  named =
+    profiles(export(`<p><q><f name="a" u="g">1 2</f><f name="b"/><f name="c" u="g"/></q></p>`))
+  plain = profiles(export(`<p><q><a u="g">1 2</a><b/><c u="g"/></q></p>`))
   expect named[0].features == plain[0].features
 }
 
 test "the most alike are paired first, and the unlike not at all" {
-  olds = profiles("<p>a b c x</p><p>a b c d</p><p>q r s</p>")
-  news = profiles("<p>q y z</p><p>a b c d e</p><p>a b y z</p>")
+  olds = profiles(export("<p>a b c x</p><p>a b c d</p><p>q r s</p>"))
+  news = profiles(export("<p>q y z</p><p>a b c d e</p><p>a b y z</p>"))
   expect similar_pairs(olds, news, (_, _) => true) == [(1, 1), (0, 2)]
   expect similar_pairs(olds, news, (old_at, _) => old_at == 0) == [(0, 1)]
 }
 
 test "many copies of one record are paired in order" {
-  olds = profiles(`<p a="1" b="1"/>`.repeat(500))
-  news = profiles(`<p a="1" b="2"/>`.repeat(500))
+  olds = profiles(export(`<p a="1" b="1"/>`.repeat(500)))
+  news = profiles(export(`<p a="1" b="2"/>`.repeat(500)))
   pairs = similar_pairs(olds, news, (_, _) => true)
   expect pairs.size == 500 and pairs.all(pair => pair.0 == pair.1)
 }
@@ -41,7 +43,7 @@ test "records with no rare value are found after a shuffle, though all were stam
   cells = List.filled_by(2500, n => "<p x='{n / 50}' y='{n % 50}' at='noon'/>")
   var order = List.filled_by(cells.size, n => n), rng = random.new(1)
   rng.shuffle(edit order)
-  news = profiles(order.map(n => cells[n].replace("noon", "night")).join(""))
-  pairs = similar_pairs(profiles(cells.join("")), news, (_, _) => true)
+  news = profiles(export(order.map(n => cells[n].replace("noon", "night")).join("")))
+  pairs = similar_pairs(profiles(export(cells.join(""))), news, (_, _) => true)
   expect pairs.size == cells.size and pairs.all(pair => order[pair.1] == pair.0)
 }
