@@ -27,6 +27,9 @@ pub type Comparison {
   claim every change in @changes { is_called_for(change, @before, @after, @pairing) }
   // Rule 7.
   claim edits_named_fields(exports(@before, @after, @found), @pairing, @changes)
+  // Rules 9 and 10 are claimed of these two functions.
+  claim identical(@found, discover(@before, @after))
+    and identical(@pairing, pair_elements(@before, @after, @found))
 
 pub spec fn edits_named_fields(both: Exports, pairing: Pairing, changes: [Change]) -> Bool {
   every old_row: Id {

@@ -8,7 +8,7 @@ import ./document { Document, Id }
 import ./fields { Field, Kind, kind_of }
 import ./keys { Discovery, Label, is_named, is_named_field, tell_siblings_apart }
 import ./pairing { Pairing }
-import ./pairing_rules { Exports, exports }
+import ./pairing_rules { Exports, exports, is_only_one }
 import ./relocation { Stray, intact_names, same_keys, stray_copies, twins }
 import ./similarity { Profile, similar_pairs }
 
@@ -19,10 +19,23 @@ data Side { tree: read Document, labels: [Label?], digests: List<u64> }
 data Records { names: Set<Text>, keyed_names: Set<Text>, intact_names: Set<Text> }
 
 type Matcher { was: Side, now: Side, records: Records, pairing: Pairing, is_visited: List<Bool> }
+  // Rule 10 holds after every pass, including any that's added later.
+  claim every old_id: Id {
+    if @pairing.partner(old_id) is some(new_id) {
+      exports_of(@was, @now).may_pair(@was.digests, @now.digests, old_id, new_id)
+    }
+  }
 
 pub fn pair_elements(before: Document, after: Document, found: Discovery) -> Pairing {
   proved require exports(before, after, found).have_distinct_keys()
   claim exports(before, after, found).keeps_fields(result)
+
+  // Rule 10.
+  claim every old_id: Id {
+    if result.partner(old_id) is some(new_id) {
+      exports(before, after, found).may_pair(digests_of(before), digests_of(after), old_id, new_id)
+    }
+  }
 
   was = Side { tree: before, labels: found.old_labels, digests: digests_of(before) }
   now = Side { tree: after, labels: found.new_labels, digests: digests_of(after) }
@@ -58,10 +71,14 @@ fn Matcher.pair_twin_records(edit self, unchanged: [(Id, Id)], repeated: Set<Kin
 
   for (old_id, new_id) in unchanged {
     if @was.has_certain_key(old_id) { continue }
-    if @was.is_of(repeated, old_id) or @now.is_of(repeated, new_id) {
-      @pairing.offer(old_id, new_id)
-    }
+    if @was.is_of(repeated, old_id) or @now.is_of(repeated, new_id) { @offer_copy(old_id, new_id) }
   }
+}
+
+fn Matcher.offer_copy(edit self, old_id: Id, new_id: Id) {
+  require @was.digests[old_id] == @now.digests[new_id]
+
+  @pairing.offer(old_id, new_id)
 }
 
 fn Side.has_certain_key(self, id: Id) -> Bool { @labels[id] is some(label) and label.is_certain }
@@ -79,7 +96,7 @@ fn Matcher.pair_stray_twins(edit self, unchanged: [(Id, Id)]) {
   }
 
   for (old_id, new_id) in unchanged {
-    if @has_paired_parent(old_id, new_id) { @pairing.offer(old_id, new_id) }
+    if @has_paired_parent(old_id, new_id) { @offer_copy(old_id, new_id) }
   }
 }
 
@@ -99,7 +116,7 @@ fn Matcher.pair_stray_copies(edit self) {
 
   olds = @was.strays(@records, id => @is_old_free(id))
   news = @now.strays(@records, id => @is_new_free(id))
-  for (old_id, new_id) in stray_copies(olds, news) { @pairing.offer(old_id, new_id) }
+  for (old_id, new_id) in stray_copies(olds, news) { @offer_copy(old_id, new_id) }
 }
 
 fn Side.is_record(self, records: Records, id: Id) -> Bool {
@@ -277,6 +294,7 @@ fn Side.is_named_field(self, id: Id) -> Bool { is_named_field(@tree, @labels, id
 
 // Pairs two named fields, even if one was followed elsewhere before their parents were matched.
 fn Matcher.insist(edit self, old_id: Id, new_id: Id) {
+  proved require @exports().have_same_key(old_id, new_id)
   claim @pairing.partner(old_id) == new_id
   claim every id: Id {
     if @has_visited(id) {
@@ -339,7 +357,9 @@ fn Matcher.pair_identical(edit self, olds: [Id], news: [Id]) {
   for item in diff.items(old_tokens, new_tokens) {
     invariant only_pairs(olds, old @pairing, @pairing)
 
-    if item is :same(old_at, new_at) { @pairing.offer(olds[old_at], news[new_at]) }
+    if item is :same(old_at, new_at) and old_tokens[old_at] is :free(_) {
+      @offer_copy(olds[old_at], news[new_at])
+    }
   }
 
   var waiting = Map<u64, List<Id>>()
@@ -359,18 +379,21 @@ fn Matcher.pair_identical(edit self, olds: [Id], news: [Id]) {
 
     if not @is_new_free(new_id) { continue }
     edit copies = waiting.get(@now.digests[new_id]) else continue
-    if copies.pop() is some(old_id) { @pairing.offer(old_id, new_id) }
+    if copies.pop() is some(old_id) { @offer_copy(old_id, new_id) }
   }
 }
 
 // A child that's the only one of its name on both sides is paired however much it has changed. The
 // rest have to be similar.
 fn Matcher.pair_by_name(edit self, olds: [Id], news: [Id]) {
+  proved require has_all_siblings(@was.tree, olds) and has_all_siblings(@now.tree, news)
   claim only_pairs(olds, old @pairing, @pairing)
 
   if not olds.any(id => @is_old_free(id)) { return }
-  new_groups = news.group_by(id => @now.tree.name(id))
-  for name, old_group in olds.group_by(id => @was.tree.name(id)) {
+  new_groups = groups_by_name(@now.tree, news)
+  for name, old_group in groups_by_name(@was.tree, olds) {
+    invariant only_pairs(olds, old @pairing, @pairing)
+
     new_group = new_groups.get(name) else continue
     if old_group is [old_id] and new_group is [new_id] {
       if not @are_known_to_differ(old_id, new_id) { @pairing.offer(old_id, new_id) }
@@ -381,6 +404,20 @@ fn Matcher.pair_by_name(edit self, olds: [Id], news: [Id]) {
       )
     }
   }
+}
+
+fn groups_by_name(tree: Document, ids: [Id]) -> Map<Str, List<Id>> {
+  from tree
+  proved require has_all_siblings(tree, ids)
+  claim every _, group in result {
+    every id in group { ids.has(id) }
+  }
+
+  claim every _, group in result {
+    if group.size == 1 { is_only_one(tree, group[0]) }
+  }
+
+  ids.group_by(id => tree.name(id))
 }
 
 fn Matcher.pair_similar(edit self, olds: [Id], news: [Id]) {

@@ -97,3 +97,23 @@ pub spec fn Exports.are_strangers(self, old_id: Id, new_id: Id) -> Bool {
       }
     }
 }
+
+pub spec fn is_only_one(tree: Document, id: Id) -> Bool {
+  id < tree.size() and every other in 0..tree.size() {
+    if tree.parent(other) == tree.parent(id) and tree.name(other) == tree.name(id) { other == id }
+  }
+}
+
+// Strangers are only paired by a key, as exact copies, or if each is the only row in its table.
+pub spec fn Exports.may_pair(
+  self,
+  old_digests: [u64],
+  new_digests: [u64],
+  old_id: Id,
+  new_id: Id,
+) -> Bool {
+  not @are_strangers(old_id, new_id)
+    or @have_same_key(old_id, new_id)
+    or (old_digests.get(old_id) is some(digest) and new_digests.get(new_id) == digest)
+    or (is_only_one(@before, old_id) and is_only_one(@after, new_id))
+}

@@ -2,15 +2,26 @@
 import ./document { Document, Id }
 import ./fields { Field }
 import ./keys { Label }
+import ./pairing_rules { Exports }
 
 // Pairs the elements whose value occurs exactly once on each side, in the order of the old ones.
 fn singletons<T: Key + Copy>(olds: [(T, Id)], news: [(T, Id)]) -> List<(Id, Id)> {
+  claim every (old_id, new_id) in result {
+    any was in olds {
+      any now in news { was.0 == now.0 and was.1 == old_id and now.1 == new_id }
+    }
+  }
+
   new_holders = sole_holders(news)
   sole_holders(olds).filter_map((value, old_id) => (try old_id, try (try new_holders.get(value))))
 }
 
 // Maps each value to the element that has it, or to none if several do.
 fn sole_holders<T: Key + Copy>(items: [(T, Id)]) -> Map<T, Id?> {
+  claim every value, holder in result {
+    if holder is some(id) { items.has((value, id)) }
+  }
+
   var holders = Map<T, Id?>()
   for (value, id) in items {
     holders[value] = if holders.has(value) { none } else { id }
@@ -49,12 +60,30 @@ pub fn intact_names(
 // Records whose keys are compared with each other. With no parent, it has all those of one name.
 data Scope { parent: Str?, name: Str, field: Field }
 
+spec fn are_keys_of(tree: Document, labels: [Label?], scopes: Map<Scope, List<(Str, Id)>>) -> Bool {
+  every scope, keys in scopes {
+    every (value, id) in keys {
+      id < min(tree.size(), labels.size)
+        and tree.name(id) == scope.name
+        and labels[id] is some(label)
+        and label.field == scope.field
+        and label.value == value
+    }
+  }
+}
+
 fn keys_by_scope(tree: Document, labels: [Label?]) -> Map<Scope, List<(Str, Id)>> {
+  claim are_keys_of(tree, labels, result)
+
   var scopes = Map<Scope, List<(Str, Id)>>()
   for id, maybe_label in labels {
+    invariant are_keys_of(tree, labels, scopes)
+
     label = maybe_label else continue
     parent_name = tree.name(tree.parent(id) else panic("the root has no key"))
     for parent in [none, some(parent_name)] {
+      invariant are_keys_of(tree, labels, scopes)
+
       scope = Scope { parent, name: tree.name(id), field: label.field }
       scopes.get_or_insert(scope, []).push((label.value, id))
     }
@@ -71,9 +100,14 @@ pub fn same_keys(
   after: Document,
   new_labels: [Label?],
 ) -> List<(Id, Id)> {
+  spec both = Exports { before, after, old_labels, new_labels }
+  claim every (old_id, new_id) in result { both.have_same_key(old_id, new_id) }
+
   var pairs = List<(Id, Id)>()
   new_scopes = keys_by_scope(after, new_labels)
   for scope, olds in keys_by_scope(before, old_labels) {
+    invariant every (old_id, new_id) in pairs { both.have_same_key(old_id, new_id) }
+
     news = new_scopes.get(scope) else continue
     if is_mostly_unique(olds) and is_mostly_unique(news) { pairs.append(singletons(olds, news)) }
   }

@@ -1,8 +1,10 @@
 part of matching
 
-spec fn Matcher.exports(self) -> Exports {
-  Exports { before: @was.tree, after: @now.tree, old_labels: @was.labels, new_labels: @now.labels }
+spec fn exports_of(was: Side, now: Side) -> Exports {
+  Exports { before: was.tree, after: now.tree, old_labels: was.labels, new_labels: now.labels }
 }
+
+spec fn Matcher.exports(self) -> Exports { exports_of(@was, @now) }
 
 spec fn Side.has_identity(self, id: Id, key: Identity) -> Bool {
   id < min(@tree.size(), @labels.size)
@@ -30,6 +32,14 @@ spec fn Matcher.is_visiting(self, old_row: Id, new_row: Id) -> Bool {
       and if id < old_row or (id > old_row and @has_visited(id)) {
         @exports().keeps_fields_of(@pairing, id)
       }
+  }
+}
+
+spec fn has_all_siblings(tree: Document, ids: [Id]) -> Bool {
+  every id in ids {
+    id < tree.size() and every other in 0..tree.size() {
+      if tree.parent(other) == tree.parent(id) { ids.has(other) }
+    }
   }
 }
 
