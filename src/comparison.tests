@@ -313,6 +313,65 @@ test "a named field that a record has in both exports stays, and is edited if it
   }
 }
 
+// A row as one export has it. It lacks the columns that are none.
+data Version { is_archived: Bool, qty: Value?, mail: Value? }
+
+// Row n has the id n. Each table begins with two rows that leave no other column fit to be the key.
+fn numbered_dump(versions: [Version?], edit rng: random.Rng) -> Document {
+  var tables = ["a", "b"].map(table => List.filled_by(2, n => "id={table}{n} qty=x mail=x"))
+  for n, maybe_version in versions {
+    version = maybe_version else continue
+    var columns: List<Text> = ["id={n}"]
+    if version.qty is some(qty) { columns.push("qty={qty}") }
+    if version.mail is some(mail) { columns.push("mail={mail}") }
+    rng.shuffle(edit columns)
+    tables[if version.is_archived { 1 } else { 0 }].push(columns.join(" "))
+  }
+
+  var xml = ""
+  for n, edit rows in tables {
+    rng.shuffle(edit rows)
+    xml.add("<t id='{n}'>{rows_of(rows.map(row => row[..]))}</t>")
+  }
+
+  load("<db>{xml}</db>")
+}
+
+// Finds each field by its row's id and its own name.
+fn fields_by_row(tree: Document) -> Map<(Str, Str), Id> {
+  var found = Map<(Str, Str), Id>()
+  for row in 0..tree.size() {
+    if tree.name(row) != "row" { continue }
+    fields = fields_by_name(tree, row)
+    for name, id in fields { found[(tree.content(fields["id"]).text[..], name)] = id }
+  }
+
+  found
+}
+
+// The proof of rule 7 starts from the rows that were matched. This starts from their ids.
+test "a dump's edits are just the changed values of rows with the same id, wherever they went" (
+  rows: List<(Version?, Version?)>,
+  seed: u64,
+) {
+  var rng = random.new(seed)
+  before = numbered_dump(rows.map(row => row.0), edit rng)
+  after = numbered_dump(rows.map(row => row.1), edit rng)
+  new_fields = fields_by_row(after)
+  var expected = List<Change>()
+  for place, element in fields_by_row(before) {
+    new_id = new_fields.get(place) else continue
+    (from, to) = (before.content(element).text, after.content(new_id).text)
+    if from != to {
+      expected.push(:update(Update { element, part: :text, from, to }))
+    }
+  }
+
+  edits = Comparison(before, after).changes
+    .filter(change => change is :update(update) and update.part is :text)
+  expect edits.size == expected.size and expected.all(change => edits.has(change))
+}
+
 fn record(id: Str, settings: Str) -> Text { "<p id='{id}'>{named_fields(settings)}</p>" }
 
 test "a named field that's gone isn't followed to a record that had one already" {
