@@ -49,8 +49,6 @@ pub fn changes_for(before: Document, after: Document, pairing: Pairing) -> List<
 
   var list = List<Change>()
   for id, element in before.elements {
-    invariant every change in list { is_called_for(change, before, after, pairing) }
-
     parent = element.parent else continue
     if pairing.new_of(id) is none and pairing.new_of(parent) is not none {
       list.push(:remove(Removal { element: id }))
@@ -60,7 +58,6 @@ pub fn changes_for(before: Document, after: Document, pairing: Pairing) -> List<
   numbers = numbers_in_changes(before, after, pairing)
   stays = staying(before, after, pairing)
   for id, new in after.elements {
-    invariant every change in list { is_called_for(change, before, after, pairing) }
     invariant every old_id in 0..before.size() {
       if pairing.partner(old_id) is some(new_id) and new_id < id {
         edits_all(list, old_id, before.content(old_id), after.content(new_id))
@@ -81,9 +78,7 @@ pub fn changes_for(before: Document, after: Document, pairing: Pairing) -> List<
     }
 
     if is_added { continue }
-    edits = updates(element, before.content(element), new.content)
-    proof edits_add_up(list, edits)
-    list.append(edits)
+    list.append(updates(element, before.content(element), new.content))
   }
 
   list
@@ -98,10 +93,6 @@ pub fn numbers_in_changes(before: Document, after: Document, pairing: Pairing) -
 
   var numbers = List<Id>(), added = 0
   for id in 0..after.size() {
-    invariant numbers.size == id and every old_id: Id {
-      if pairing.partner(old_id) is some(done) and done < id { numbers[done] == old_id }
-    }
-
     numbers.push(pairing.old_of(id) else before.size() + added)
     if pairing.old_of(id) is none { added += 1 }
   }
@@ -146,18 +137,6 @@ fn updates(element: Id, was: Content, now: Content) -> List<Change> {
       from: value_of(was, part),
       to: value_of(now, part),
     }))
-}
-
-proof fn edits_add_up(first: [Change], second: [Change]) {
-  claim every id: Id {
-    every was: Content {
-      every now: Content {
-        if edits_all(first, id, was, now) or edits_all(second, id, was, now) {
-          edits_all(first + second, id, was, now)
-        }
-      }
-    }
-  }
 }
 
 // Says which elements of the new document need no move. Under each parent, those are as many of its

@@ -83,14 +83,6 @@ pub fn fields_of(tree: Document, id: Id, named: Set<Kind>) -> List<(Field, Str?)
   var fields: List<(Field, Str?)> =
     tree.content(id).attributes.map((name, value) => (Field.attribute(name), some(value[..])))
   for at, child in tree.children(id) {
-    invariant every (field, held) in fields {
-      if held is some(text) { holds(tree, id, field, text, named) }
-    }
-
-    invariant every key, text in tree.content(id).attributes {
-      fields.has((:attribute(key), text[..]))
-    }
-
     invariant every done in 0..at {
       every field: Field {
         every text: Str {
@@ -240,10 +232,6 @@ pub fn never_repeats(column: [Cell]) -> Bool {
 
   var records = Set<Id>(), values = Set<(Id, Str?)>()
   for at, cell in column {
-    invariant every i in 0..at {
-      records.has(column[i].record) and values.has((column[i].parent, column[i].value))
-    }
-
     invariant every record in records {
       any i in 0..at { column[i].record == record }
     }

@@ -307,9 +307,7 @@ spec fn are_relabeled(was: [Label?], now: [Label?], cells: [Cell], field: Field)
 fn label_records(edit labels: [Label?], table: Table, key: Candidate) {
   claim are_relabeled(old labels, labels, table.column(key.field), key.field)
 
-  for at, cell in table.column(key.field) {
-    invariant are_relabeled(old labels, labels, table.column(key.field)[..at], key.field)
-
+  for cell in table.column(key.field) {
     value = cell.value else panic("each cell of a key has a value")
     labels[cell.record] = Label { field: key.field, value, is_certain: key.is_certain() }
   }
@@ -341,6 +339,8 @@ pub fn discover(before: Document, after: Document) -> Discovery {
   var named = Set<Kind>()
   loop {
     found = choose_keys(before, after, named)
+
+    // True labels of a key that never repeats can't be the same for two siblings.
     proof labels_differ(before, found.old_labels, found.keys, named)
     proof labels_differ(after, found.new_labels, found.keys, named)
     if named.has_all(found.named) { return Discovery { ..found, named } }
@@ -447,11 +447,5 @@ fn add_kinds(edit tables: Map<Kind, Table>, kinds: [Kind]) {
     identical(table_in(tables, kind), table_in(old tables, kind))
   }
 
-  for kind in kinds {
-    invariant every other: Kind {
-      identical(table_in(tables, other), table_in(old tables, other))
-    }
-
-    _ = tables.get_or_insert(kind, Table {})
-  }
+  for kind in kinds { _ = tables.get_or_insert(kind, Table {}) }
 }

@@ -148,14 +148,9 @@ fn Matcher.undo_chance_moves(edit self, keyed: Set<Id>, repeated: Set<Kind>) {
   claim lost_only_orphans(@was, @now, old @pairing, @pairing)
 
   for old_row in 0..@was.tree.size() {
-    invariant lost_only_orphans(@was, @now, old @pairing, @pairing)
-
     if not @is_old_free(old_row) { continue }
     is_group = @is_group(old_row)
     for old_id in copy @was.tree.children(old_row) {
-      invariant lost_only_orphans(@was, @now, old @pairing, @pairing)
-      invariant @pairing.partner(old_row) is none
-
       if not @was.is_named_field(old_id) or (is_group and keyed.has(old_id)) { continue }
       new_id = @pairing.new_of(old_id) else continue
       new_row = @now.tree.parent(new_id) else panic("the roots are a pair")
@@ -258,6 +253,19 @@ fn Matcher.children_with_same_keys(self, old_row: Id, new_row: Id) -> List<(Id, 
   }
 
   by_key = @was.children_by_key(old_row)
+
+  // A new child's own key finds its old namesake.
+  prove every a: Id {
+    every b: Id {
+      if @exports().are_keyed_alike(old_row, new_row, a, b) {
+        @now.tree.children(new_row).has(b)
+          and @now.identity(b) is some(key)
+          and @was.has_identity(a, key)
+          and by_key.get(key) == a
+      }
+    }
+  }
+
   @now.tree.children(new_row).filter_map(id => (try by_key.get(try @now.identity(id)), id))
 }
 

@@ -106,8 +106,6 @@ pub fn same_keys(
   var pairs = List<(Id, Id)>()
   new_scopes = keys_by_scope(after, new_labels)
   for scope, olds in keys_by_scope(before, old_labels) {
-    invariant every (old_id, new_id) in pairs { both.have_same_key(old_id, new_id) }
-
     news = new_scopes.get(scope) else continue
     if is_mostly_unique(olds) and is_mostly_unique(news) { pairs.append(singletons(olds, news)) }
   }

@@ -61,7 +61,6 @@ fn values_in(tree: Document, labels: [Label?], record: Id) -> List<(u64, Str)> {
     content = tree.content(id)
     var is_bare = tree.children(id).is_empty()
     for name, value in content.attributes {
-      invariant every (_, held) in values { has_value(tree, labels, record, held) }
       invariant if is_bare {
         tree.children(id).is_empty() and every key, _ in content.attributes {
           _rest.has(key) or (key == "name" and id != record and is_named(tree, labels, id))
@@ -76,10 +75,6 @@ fn values_in(tree: Document, labels: [Label?], record: Id) -> List<(u64, Str)> {
     if is_bare or not content.text.is_empty() { values.push((path, content.text[..])) }
     if level == levels { continue }
     for child in tree.children(id) {
-      invariant every (_, held) in values { has_value(tree, labels, record, held) }
-      invariant every (next, _, _) in pending { tree.is_within(next, record) and next >= record }
-
-      prove tree.is_within(child, record)
       tail = tree.content(child).tail
       if not tail.is_empty() { values.push((path, tail[..])) }
       pending.push((child, with_text(path, plain_name(tree, labels, child)), level + 1))

@@ -21,11 +21,6 @@ proof fn one_more_key(
   claim are_labels_of(tree, now, keys, named)
 
   prove every id in 0..tree.size() {
-    key_for(tree, id, keys)
-      == if is_of_kind(tree, id, kind) { some(field) } else { key_for(tree, id, old_keys) }
-  }
-
-  prove every id in 0..tree.size() {
     if is_of_kind(tree, id, kind) { was[id] is none } else { now[id] == was[id] }
   }
 
