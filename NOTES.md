@@ -1,6 +1,9 @@
 # Notes
 
 ## Open questions
+- Does rule 4 cover a record with copies that was in a removed record, and is now in an added one? Here
+  it goes with them, since two orders may well have the same line by chance. Nor is an element with
+  copies followed if its name never repeats among siblings, since it's taken for a field.
 - Should two rows of named fields be one edited row if they share half of their words, but no whole
   value? With plain children they are. Here they aren't, since rule 10 is taken to mean whole values.
 - Should a dump whose rows all have just one column have named fields? It doesn't: `field` never

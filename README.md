@@ -70,22 +70,39 @@ where an attribute is absent. A removal takes with it all that hasn't moved out 
 
 ## How sure it is
 **Checked on every run:** replaying the changes on the first document gives a tree equal to the
-second. It's proved that no comparison skips that check. If it failed, the command would panic before
-it printed or wrote anything. The replay itself is only tested.
+second, and there are no changes just if the trees are equal. It's proved that no comparison skips
+those checks. If one failed, the command would panic before it printed or wrote anything. The replay
+itself is only tested, against two others that share no logic with it. One is in Python, and replays
+the saved file on ElementTree's own trees.
 
-**Proved:**
-- The field that's chosen as a key has no value twice among siblings, and no record has it twice, in
-  the values gathered from either document. That goes for a named field too. Gathering those values,
-  telling which children are named fields, and labeling the records with the chosen key, are only
+**Proved,** of the trees as they were loaded, and up to the change list:
+- `diff` only exits with 0 if the trees are equal, and `replay` only if replaying the list that it read
+  gives NEW.
+- No two siblings have the same value in their key, in either document, and no record has two values
+  in it. Each record is known by its own value in the key, if it has one. That goes for a named field
+  too. That a key is found at all, which one wins, and so which children are named fields, are only
   tested.
-- No element is matched with two others.
-- The function that saves the change list does so only after finding that its file is neither of the
-  documents that it's told of. That it's told of the right ones is only tested.
+- No element is matched with two others. No removal names a matched element, and its edits are just
+  the values in which it differs from its partner.
+- If two matched elements both have a named field of the same name, those are matched too, and a new
+  value is an edit. That the right rows are matched is only tested.
+- Keeping a named field with its row undoes no match but those of the two fields. The last pass only
+  unmatches named fields that went from a removed parent to an added one.
+- `@value` is never the key if a name comes back and `@name` could be the key. Whether it could is
+  judged on tables that are proved to hold each record's values and no others. That they count each
+  record and value just once is only tested.
+- Two rows of named fields with no whole value in common are only matched if they have the same key or
+  the same hash, or each is the only one of its name under its parent. That the common value has to be
+  under the same name, and that only copies have the same hash, are only tested. Where copies are
+  matched, their hashes are checked at run time.
+- The only file that's saved is the one after `--changes`, and only after finding that it's neither
+  OLD nor NEW. That doesn't cover another program swapping the files in between. The Stet code reads
+  only the files on the command line. No proof covers the Python, whose sandbox is granted no folder.
 
-**Only tested:** that attribute order and prefixes never count, that reordered records come out as
-moves, that a named field's new value comes out as an edit, that rows of named fields with no value in
-common aren't matched by similarity, that a value shared by a removed row and an added one is no move,
-that a dump's columns aren't keyed by `@value`, which key wins, similarity, the wording of the report,
-reading the change list back, and that entities can't read other files or expand without limit.
+**Only tested:** that loading loses nothing that counts, that attribute order and prefixes never count,
+that records which only changed place come out as moves, that a value shared by a removed row and an
+added one is no move, which records are similar enough, the wording of the report, writing the change
+list and reading it back, and that entities can't read other files or expand without limit. Nothing
+proves that a comparison ends, or never panics.
 
 NOTES.md has the finer rules, such as which white space counts.
