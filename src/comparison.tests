@@ -534,3 +534,11 @@ test "words still count once rows have a value in common" {
   others = rows_of(["a=1 b=2 c=3", "a=1 b=2 c=3"])
   expect outline(row + others, row.replace(" x", " z") + others) == "update 3, update 4"
 }
+
+test "a deleted row isn't moved to another table that has just reached its id" {
+  (ann, bob) = ("id=1 name=Ann active=1", "id=2 name=Bob active=1")
+  orders = [1, 2, 3, 4, 5, 6].map(id => rows_of(["id={id} total=5 active=1"]))
+  before = "<t id='users'>{rows_of([ann])}</t><t id='orders'>{orders.join("")}</t>"
+  after = before.replace(orders[1], "").replace(rows_of([ann]), rows_of([ann, bob]))
+  expect outline(before, after) == "remove 11, add to 1, add to 31, add to 31, add to 31"
+}
