@@ -542,3 +542,37 @@ test "a deleted row isn't moved to another table that has just reached its id" {
   after = before.replace(orders[1], "").replace(rows_of([ann]), rows_of([ann, bob]))
   expect outline(before, after) == "remove 11, add to 1, add to 31, add to 31, add to 31"
 }
+
+// The ids that a table has, once its oldest rows are purged.
+data Span { purged: Value, size: Value }
+
+// Both tables have the id 0, and the second is much the longer.
+fn counted_tables(spans: (Span, Span), column: fn(Str, Str) -> Text) -> Document {
+  var xml = ""
+  for (table, span, step) in [("users", spans.0, 1), ("products", spans.1, 9)] {
+    rows = List.filled_by(span.size * step + 1, n => {
+      id = if n == 0 { 0 } else { span.purged + n }
+      "<row>{column("id", "{id}")}{column("name", "{table}{id / 2}")}{column("on", "1")}</row>"
+    })
+
+    xml.add("<t id='{table}'>{rows.join("")}</t>")
+  }
+
+  load("<db>{xml}</db>")
+}
+
+test "tables that each count their own ids never trade rows" (
+  first: (Span, Span),
+  second: (Span, Span),
+) {
+  is_named = each(true, false)
+  trees = [first, second].map(spans => counted_tables(spans, (name, value) => {
+    if is_named { as_named_field(name, value) } else { as_plain_child(name, value) }
+  }))
+
+  comparison = Comparison(trees[0], trees[1])
+  for (old_row, new_row) in matched_rows(comparison) {
+    old_table = trees[0].parent(old_row) else panic("a row is in a table")
+    expect comparison.pairing.new_of(old_table) == trees[1].parent(new_row)
+  }
+}
