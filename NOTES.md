@@ -58,6 +58,8 @@
 - An element is followed to another parent if its key is unique in the whole document, as most of its
   kind's are, or if it's unchanged and has no copy. A named field is only followed if its parent no
   longer has it, and its new parent didn't have it.
+- If some of its kind's keys do repeat, as when each table counts its own ids, a record is only followed
+  by its key if more than half of its other values agree too. That isn't asked of a named field.
 - An unchanged record is followed even if it has copies, once nothing else has matched it, but not
   from inside a removed record to inside an added one. A record has the name of a kind that repeats. A
   named field is only one if most elements like it have an `@name` that's unique in the document.

@@ -576,3 +576,11 @@ test "tables that each count their own ids never trade rows" (
     expect comparison.pairing.new_of(old_table) == trees[1].parent(new_row)
   }
 }
+
+test "where some ids repeat, a record is still followed if most of its other values agree" {
+  (same, record) = ("<p id='0'/>", "<p id='1' a='x' b='x' c='x'/>")
+  rest = [2, 3, 4].map(id => record.replace("1", "{id}")).join("")
+  before = "<g id='a'>{record}{same}</g><g id='b'>{same}{rest}</g>"
+  after = "<g id='a'>{same}</g><g id='b'>{record.replace("c='x'", "c='y'")}{same}{rest}</g>"
+  expect outline(before, after) == "move 2, update 2"
+}

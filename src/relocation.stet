@@ -1,8 +1,9 @@
 // Finds the elements that can be recognized anywhere in a document, and so under a new parent.
 import ./document { Document, Id }
 import ./fields { Field }
-import ./keys { Label }
+import ./keys { Label, is_named_field }
 import ./pairing_rules { Exports }
+import ./similarity { Profile, agree_beyond_key }
 
 // Pairs the elements whose value occurs exactly once on each side, in the order of the old ones.
 fn singletons<T: Key + Copy>(olds: [(T, Id)], news: [(T, Id)]) -> List<(Id, Id)> {
@@ -94,6 +95,9 @@ fn keys_by_scope(tree: Document, labels: [Label?]) -> Map<Scope, List<(Str, Id)>
 
 // Pairs records by keys that are mostly unique in the whole document. Line numbers aren't, so the
 // only third line in one order isn't taken for the only third line in another.
+//
+// Ids that each table counts for itself are mostly unique too, if one table is long. So once a key
+// is seen to repeat, the records have to bear it out. A named field's name is never such a count.
 pub fn same_keys(
   before: Document,
   old_labels: [Label?],
@@ -107,14 +111,22 @@ pub fn same_keys(
   new_scopes = keys_by_scope(after, new_labels)
   for scope, olds in keys_by_scope(before, old_labels) {
     news = new_scopes.get(scope) else continue
-    if is_mostly_unique(olds) and is_mostly_unique(news) { pairs.append(singletons(olds, news)) }
+    (old_unique, new_unique) = (unique_count(olds), unique_count(news))
+    if 2 * old_unique <= olds.size or 2 * new_unique <= news.size { continue }
+    never_repeats = old_unique == olds.size and new_unique == news.size
+    for (old_id, new_id) in singletons(olds, news) {
+      is_one_record = never_repeats
+        or is_named_field(before, old_labels, old_id)
+        or agree_beyond_key(Profile(before, old_labels, old_id), Profile(after, new_labels, new_id))
+      if is_one_record { pairs.push((old_id, new_id)) }
+    }
   }
 
   pairs
 }
 
-fn is_mostly_unique(keys: [(Str, Id)]) -> Bool {
-  2 * sole_holders(keys).count((_, holder) => holder is not none) > keys.size
+fn unique_count(keys: [(Str, Id)]) -> Size {
+  sole_holders(keys).count((_, holder) => holder is not none)
 }
 
 // A record that has no partner yet. It's loose unless it's inside another that has none.

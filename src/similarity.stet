@@ -108,8 +108,7 @@ fn are_unrelated_rows(a: Profile, b: Profile) -> Bool {
   a.whole_values is some(left) and b.whole_values is some(right) and not left.has_any(right)
 }
 
-// Returns the share of their weight that two records have in common, from 0 to 1.
-fn likeness(a: Profile, b: Profile) -> F64 {
+fn common_weight(a: Profile, b: Profile) -> Int {
   var common = 0, i = 0, j = 0
   while i < a.features.size and j < b.features.size {
     (left, right) = (a.features[i], b.features[j])
@@ -118,7 +117,20 @@ fn likeness(a: Profile, b: Profile) -> F64 {
     if right.hash <= left.hash { j += 1 }
   }
 
+  common
+}
+
+// Returns the share of their weight that two records have in common, from 0 to 1.
+fn likeness(a: Profile, b: Profile) -> F64 {
+  common = common_weight(a, b)
   if common == 0 { 0.0 } else { F64(2 * common) / F64(a.weight + b.weight) }
+}
+
+// Says whether two records with the same key share most of their other values, if they have any.
+pub fn agree_beyond_key(a: Profile, b: Profile) -> Bool {
+  common = common_weight(a, b)
+  unshared = a.weight + b.weight - 2 * common
+  unshared == 0 or unshared < 2 * (common - value_weight)
 }
 
 const least_likeness = 0.5
