@@ -584,3 +584,9 @@ test "where some ids repeat, a record is still followed if most of its other val
   after = "<g id='a'>{same}</g><g id='b'>{record.replace("c='x'", "c='y'")}{same}{rest}</g>"
   expect outline(before, after) == "move 2, update 2"
 }
+
+test "records that trade parents are moved, though each parent's have another key by chance" {
+  (one, two, three) = ("<p x='0' y='2'/>", "<p x='1' y='0'/>", "<p x='2' y='2'/>")
+  expect outline("<a>{two}{one}</a><b>{three}</b><c/>", "<a/><b>{two}{one}</b><c>{three}</c>")
+    == "move 2, move 3, move 5"
+}
