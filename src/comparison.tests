@@ -143,14 +143,14 @@ test "values that two records trade or happen to share aren't moves" {
 }
 
 // Deals records out to groups. Record n is in the group at index n of `homes`.
-fn dealt(records: [Text], homes: [Value], edit rng: random.Rng) -> Text {
+fn dealt(records: [Text], homes: [Value], group_names: [Str], edit rng: random.Rng) -> Text {
   var groups = List.filled(4, List<Text>())
   for n, home in homes { groups[home].push(records[n]) }
 
   var written = List<Text>()
   for n, edit group in groups {
     rng.shuffle(edit group)
-    written.push("<g id='{n}'>{group.join("")}</g>")
+    written.push("<{group_names[n]} id='{n}'>{group.join("")}</{group_names[n]}>")
   }
 
   rng.shuffle(edit written)
@@ -159,8 +159,9 @@ fn dealt(records: [Text], homes: [Value], edit rng: random.Rng) -> Text {
 
 fn expect_only_moves(records: [Text], homes: [(Value, Value)], seed: u64) {
   var rng = random.new(seed)
-  before = dealt(records, homes.map(home => home.0), edit rng)
-  after = dealt(records, homes.map(home => home.1), edit rng)
+  group_names = each("g g g g", "g g h h", "a b c d").words().list()
+  before = dealt(records, homes.map(home => home.0), group_names, edit rng)
+  after = dealt(records, homes.map(home => home.1), group_names, edit rng)
   expect Comparison(load("<r>{before}</r>"), load("<r>{after}</r>")).changes
     .all(change => change is :move(_))
 }
