@@ -48,7 +48,9 @@ pub fn pair_elements(before: Document, after: Document, found: Discovery) -> Pai
 
   is_visited = List.filled(before.size(), false)
   var matcher = Matcher { was, now, records, pairing: Pairing(before, after), is_visited }
-  for (old_id, new_id) in keyed { matcher.pairing.offer(old_id, new_id) }
+  for (old_id, new_id) in keyed {
+    if matcher.trusts_key(old_id, new_id) { matcher.pairing.offer(old_id, new_id) }
+  }
 
   unchanged = twins(matcher.was.digests, matcher.now.digests)
   matcher.pair_twin_records(unchanged, found.repeated)
@@ -291,7 +293,7 @@ fn Matcher.pair_by_key(edit self, old_row: Id, new_row: Id) {
         (old_row, new_row),
         (old_id, new_id),
       )
-    } else if @was.digests[old_id] == @now.digests[new_id] or not @awaits_its_copy(old_id) {
+    } else if @trusts_key(old_id, new_id) {
       @pairing.offer(old_id, new_id)
       proof gains_keep_fields(@exports(), earlier, @pairing)
     }
@@ -447,6 +449,11 @@ fn Matcher.awaits_its_copy(self, old_id: Id) -> Bool {
   @records.intact_names.has(@was.tree.name(old_id))
     and @was.is_record(@records, old_id)
     and not @was.has_certain_key(old_id)
+}
+
+// Says whether two records that have the same key are to be paired for it.
+fn Matcher.trusts_key(self, old_id: Id, new_id: Id) -> Bool {
+  @was.digests[old_id] == @now.digests[new_id] or not @awaits_its_copy(old_id)
 }
 
 // Records whose keys differ are different records, unless the key is only a guess.
