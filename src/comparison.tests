@@ -591,3 +591,8 @@ test "records that trade parents are moved, though each parent's have another ke
   expect outline("<a>{two}{one}</a><b>{three}</b><c/>", "<a/><b>{two}{one}</b><c>{three}</c>")
     == "move 2, move 3, move 5"
 }
+
+test "records with different ids are different, though their own name begins the id's" {
+  expect outline(`<i id="1" a="x" b="x"/><i id="2"/>`, `<i id="3" a="x" b="x"/><i id="2"/>`)
+    == "remove 1, add to 0"
+}
