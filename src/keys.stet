@@ -100,15 +100,21 @@ const owner_levels = 4
 // What a field's name suggests, from the least promising to the most.
 type Hint = position | nothing | title | reference | identifier
 
+fn hint_in(word: Str) -> Hint? {
+  match word.trim_chars(separators) {
+    "id" | "uuid" | "guid" | "key" | "code" | "sku" | "isbn" => Hint.identifier
+    "name" | "title" => Hint.title
+    "row" | "index" | "pos" | "position" | "order" | "rank" | "seq" | "sequence" => Hint.position
+    else => none
+  }
+}
+
+// The word may come after the record's own name, as in book_id.
 fn hint_for(kind: Kind, field: Field) -> Hint {
   name = field.short_name()
-  word = name.lower_ascii().trim_prefix(local_name(kind.name).lower_ascii()).trim_chars(separators)
-  match word {
-    "id" | "uuid" | "guid" | "key" | "code" | "sku" | "isbn" => :identifier
-    "name" | "title" => :title
-    "row" | "index" | "pos" | "position" | "order" | "rank" | "seq" | "sequence" => :position
-    else => if id_endings.any(ending => name.ends_with(ending)) { :reference } else { :nothing }
-  }
+  word = name.lower_ascii()
+  hint = hint_in(word) else hint_in(word.trim_prefix(local_name(kind.name).lower_ascii()))
+  hint else if id_endings.any(ending => name.ends_with(ending)) { :reference } else { :nothing }
 }
 
 const separators = ascii_set("_-.")
