@@ -11,7 +11,9 @@ rng = random.Random(1)
 
 
 def run(*args):
-    return subprocess.run([os.environ["PROGRAM"], *args], capture_output=True, text=True)
+    # Each run takes seconds. The limit is for work that grows with the square of the input.
+    command = [os.environ["PROGRAM"], *args]
+    return subprocess.run(command, capture_output=True, text=True, timeout=60 * RECORDS / 20_000)
 
 
 def check(name, old, new, totals):
@@ -113,3 +115,8 @@ check("wide", export([first, second]), export([second, first]), "0 removed, 0 ad
 
 first, second = (dump_row(**{f"f{n}": f"{letter}{n}" for n in numbers}) for letter in "ab")
 check("wide dump", export([first, second]), export([second, first]), "0 removed, 0 added, 0 edited, 1 moved")
+
+# A file that's embedded in an export makes one very long token, unless it's text.
+blob = "x" * 2000 * RECORDS
+for name, form in [("attribute", '<part data="{}"/>'), ("comment", "<part><!--{}--></part>")]:
+    check(f"long {name}", export([form.format(blob)]), export([]), "1 removed, 0 added, 0 edited")
