@@ -1,5 +1,4 @@
 """The Python side of parser.stet."""
-import io
 import re
 from collections import defaultdict
 from xml.etree import ElementTree
@@ -23,12 +22,21 @@ def expanded(value, uris_by_prefix):
     return f"{before}{{{uris[-1]}}}{local}{after}" if uris and uris[-1] else value
 
 
+def events_in(xml):
+    """Feeds the document whole. With iterparse's small pieces, a long tag would be scanned again
+    from its start for each of them."""
+    parser = ElementTree.XMLPullParser(("start", "end", "start-ns", "end-ns"))
+    parser.feed(xml)
+    yield from parser.read_events()
+    parser.close()
+    yield from parser.read_events()
+
+
 def elements_with_depths(xml):
     """Walks the document without recursion, so that it may nest to any depth."""
     found, depth = [], 0
     uris_by_prefix, open_prefixes = defaultdict(list), []
-    events = ("start", "end", "start-ns", "end-ns")
-    for event, item in ElementTree.iterparse(io.BytesIO(xml), events):
+    for event, item in events_in(xml):
         if event == "start":
             # ElementTree expands the prefixes in names, but this value is a name too.
             if (type_name := item.get(XSI_TYPE)) is not None:
