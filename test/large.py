@@ -120,3 +120,12 @@ check("wide dump", export([first, second]), export([second, first]), "0 removed,
 blob = "x" * 2000 * RECORDS
 for name, form in [("attribute", '<part data="{}"/>'), ("comment", "<part><!--{}--></part>")]:
     check(f"long {name}", export([form.format(blob)]), export([]), "1 removed, 0 added, 0 edited")
+
+# Many groups with no key are merged, so each of them is compared with one very large record.
+items = [f"<item>{n}</item>" for n in range(10 * RECORDS)]
+check(
+    "merged groups",
+    export(f"<group>{item}<item/></group>" for item in items),
+    export([f"<group>{''.join(items)}</group>"]),
+    f"{len(items)} removed, 1 added, 0 edited, {len(items)} moved",
+)
