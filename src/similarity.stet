@@ -108,13 +108,13 @@ fn are_unrelated_rows(a: Profile, b: Profile) -> Bool {
   a.whole_values is some(left) and b.whole_values is some(right) and not left.has_any(right)
 }
 
+// This only walks the smaller record, since a very large one may be compared with many others.
 fn common_weight(a: Profile, b: Profile) -> Int {
-  var common = 0, i = 0, j = 0
-  while i < a.features.size and j < b.features.size {
-    (left, right) = (a.features[i], b.features[j])
-    if left.hash == right.hash { common += min(left.weight, right.weight) }
-    if left.hash <= right.hash { i += 1 }
-    if right.hash <= left.hash { j += 1 }
+  var few = a.features[..], many = b.features[..], common = 0
+  if few.size > many.size { swap(edit few, edit many) }
+  for feature in few {
+    other = many.get(many.partition_point(each => each.hash < feature.hash)) else break
+    if other.hash == feature.hash { common += min(feature.weight, other.weight) }
   }
 
   common

@@ -1,6 +1,7 @@
 import random
 import ./document { Document, load, root }
 import ./keys { discover }
+import ./samples { Sample, tree_of }
 
 fn export(records: Str) -> Document { load("<r>{records}</r>") }
 
@@ -46,4 +47,19 @@ test "records with no rare value are found after a shuffle, though all were stam
   news = profiles(export(order.map(n => cells[n].replace("noon", "night")).join("")))
   pairs = similar_pairs(profiles(export(cells.join(""))), news, (_, _) => true)
   expect pairs.size == cells.size and pairs.all(pair => order[pair.1] == pair.0)
+}
+
+test "what two records have in common is each feature that both have, at its lesser weight" (
+  first: List<Sample>,
+  second: List<Sample>,
+) {
+  (before, after) = (tree_of(first), tree_of(second))
+  found = discover(before, after)
+  (a, b) = (Profile(before, found.old_labels, root), Profile(after, found.new_labels, root))
+  expect common_weight(a, b)
+    == a.features.sum(left => b.features.sum(right => if left.hash == right.hash {
+      min(left.weight, right.weight)
+    } else {
+      0
+    }))
 }
