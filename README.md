@@ -78,31 +78,30 @@ the saved file on ElementTree's own trees.
 **Proved,** of the trees as they were loaded, and up to the change list:
 - `diff` only exits with 0 if the trees are equal, and `replay` only if replaying the list that it read
   gives NEW.
-- No two siblings have the same value in their key, in either document, and no record has two values
-  in it. Each record is known by its own value in the key, if it has one. That goes for a named field
-  too. That a key is found at all, which one wins, and so which children are named fields, are only
-  tested.
-- No element is matched with two others. No removal names a matched element, and its edits are just
-  the values in which it differs from its partner.
-- If two matched elements both have a named field of the same name, those are matched too, and a new
-  value is an edit. That the right rows are matched is only tested.
-- Keeping a named field with its row undoes no match but those of the two fields. The last pass only
-  unmatches named fields that went from a removed parent to an added one.
-- `@value` is never the key if a name comes back and `@name` could be the key. Whether it could is
-  judged on tables that are proved to hold each record's values and no others. That they count each
-  record and value just once is only tested.
+- A key never repeats: no two siblings have the same value in it, in either document, and no record has
+  two values in it. Each record that has a value in the key is known by that value.
+- No element is matched with two others. A matched element is never listed as removed, and its edits
+  are just the values that differ.
+- If two matched rows both have a named field of the same name, a new value in it is an edit.
+- `@value` is never the key if a name comes back and `@name` could be the key. The counting that says
+  whether it could is only tested.
 - Two rows of named fields with no whole value in common are only matched if they have the same key or
-  the same hash, or each is the only one of its name under its parent. That the common value has to be
-  under the same name, and that only copies have the same hash, are only tested. Where copies are
-  matched, their hashes are checked at run time.
+  the same hash, or each is the only row in its table. An empty field counts as a value, and so does an
+  attribute that every row has, such as `type="text"`. That the value has to be under the same name,
+  and that only copies have the same hash, are only tested.
 - The only file that's saved is the one after `--changes`, and only after finding that it's neither
   OLD nor NEW. That doesn't cover another program swapping the files in between. The Stet code reads
   only the files on the command line. No proof covers the Python, whose sandbox is granted no folder.
 
-**Only tested:** that loading loses nothing that counts, that attribute order and prefixes never count,
-that records which only changed place come out as moves, that a value shared by a removed row and an
-added one is no move, which records are similar enough, the wording of the report, writing the change
-list and reading it back, and that entities can't read other files or expand without limit. Nothing
-proves that a comparison ends, or never panics.
+**Only tested:**
+- That a key is found, which one wins, and so which children are named fields.
+- That the right records are matched. No proof says that a record which only changed place comes out as
+  a move, or that a deleted row isn't taken for another table's row with the same key.
+- That a value shared by a removed row and an added one is no move.
+- That loading loses nothing that counts, that attribute order and prefixes never count, and that
+  entities can't read other files or expand without limit.
+- The wording of the report, and writing the change list and reading it back.
+
+Nothing proves that a comparison ends, or never panics.
 
 NOTES.md has the finer rules, such as which white space counts.
