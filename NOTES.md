@@ -1,9 +1,17 @@
 # Notes
 
 ## Open questions
+REVIEWS.md has an example of each.
+- Should an attribute that's the same in every row, as in `<field name="city" type="text">`, count as a
+  shared value? It does, so a deleted row and an inserted one with no key can come out as one edited row.
+- If no id repeats in either export, is a row that leaves one table the row with its id that joins
+  another, even with nothing else in common? Here it is, and it's reported as a move.
+- Does rule 4 outweigh an id that's only unique among siblings? Here it doesn't: if a parent has that id
+  in both exports, it's one edited record, even if the old one turns up unchanged elsewhere.
 - Does rule 4 cover a record with copies that was in a removed record, and is now in an added one? Here
-  it goes with them, since two orders may well have the same line by chance. Nor is an element with
-  copies followed if its name never repeats among siblings, since it's taken for a field.
+  it goes with them, since two orders may well have the same line by chance. So does one with no
+  copy, if its id is only unique among siblings. Nor is an element with copies followed if its name never
+  repeats among siblings, since it's taken for a field.
 - Should two rows of named fields be one edited row if they share half of their words, but no whole
   value? With plain children they are. Here they aren't, since rule 10 is taken to mean whole values.
 - Should a dump whose rows all have just one column have named fields? It doesn't: `field` never
@@ -58,6 +66,8 @@
 - An element is followed to another parent if its key is unique in the whole document, as most of its
   kind's are, or if it's unchanged and has no copy. A named field is only followed if its parent no
   longer has it, and its new parent didn't have it.
+- From inside a removed element to inside an added one, being unchanged and having no copy is only
+  enough for a record that has no key, or one that may be chance.
 - If some of its kind's keys do repeat, as when each table counts its own ids, a record is only followed
   by its key if more than half of its other values agree too. That isn't asked of a named field.
 - An unchanged record is followed even if it has copies, once nothing else has matched it, but not
