@@ -44,6 +44,21 @@ pub fn rows_of(rows: [Str]) -> Text { rows.map(row => "<row>{named_fields(row)}<
 
 pub fn table_of(rows: [Str]) -> Text { "<t>\n{rows_of(rows)}</t>\n" }
 
+// Like table_of, but each column is written as `form` is, with its name for N and its value for V.
+pub fn table_spelled(form: Str, rows: [Str]) -> Text {
+  var xml = "<t>"
+  for row in rows {
+    cells = row.words().map(word => spelled(form, word.cut('=').0, word.cut('=').1 else ""))
+    xml.add("<row>{cells.join("")}</row>")
+  }
+
+  xml + "</t>"
+}
+
+pub fn spelled(form: Str, name: Str, value: Str) -> Text {
+  form.replace("N", name).replace("V", value)
+}
+
 // Each row also has two columns that never change, so that `field` always repeats.
 pub fn dump(rows: [DumpRow], column: fn(Str, Str) -> Text) -> Text {
   var tables: List<Text> = ["", ""]
