@@ -4,7 +4,7 @@ import ./document { Content, Id, load }
 import ./plain_replay { Tree, nested }
 import ./samples {
   DumpRow, Line, Name, Sample, Value, as_named_field, as_plain_child, as_value_attribute, dump,
-  named_fields, order_lines, rows_of, table_of, tree_of,
+  named_fields, order_lines, rows_of, spelled, table_of, tree_of,
 }
 
 test "the changes replay, and there are none just when the trees are equal" (
@@ -566,11 +566,9 @@ test "tables that each count their own ids never trade rows" (
   first: (Span, Span),
   second: (Span, Span),
 ) {
-  is_named = each(true, false)
-  trees = [first, second].map(spans => counted_tables(spans, (name, value) => {
-    if is_named { as_named_field(name, value) } else { as_plain_child(name, value) }
-  }))
-
+  form = each("<field name='N' T>V</field>", "<N T>V</N>").replace("T", each("", "type='text'"))
+  trees =
+    [first, second].map(spans => counted_tables(spans, (name, value) => spelled(form, name, value)))
   comparison = Comparison(trees[0], trees[1])
   for (old_row, new_row) in matched_rows(comparison) {
     old_table = trees[0].parent(old_row) else panic("a row is in a table")
