@@ -2,8 +2,9 @@
 
 ## Open questions
 REVIEWS.md has an example of each.
-- Should an attribute that's the same in every row, as in `<field name="city" type="text">`, count as a
-  shared value? It does, so a deleted row and an inserted one with no key can come out as one edited row.
+- Does rule 11 cover a record that's only attributes, when it's itself compared? Here `<p a="x" mail="1"/>`
+  may still be edited into `<p a="x" mail="2"/>`, though every `p` has `a="x"`. A cell's value is taken to be
+  its text, `@value`, `@val`, `@v` or `@content`, and these two have none.
 - If no id repeats in either export, is a row that leaves one table the row with its id that joins
   another, even with nothing else in common? Here it is, and it's reported as a move.
 - Does rule 4 outweigh an id that's only unique among siblings? Here it doesn't: if a parent has that id
@@ -33,6 +34,8 @@ REVIEWS.md has an example of each.
    from row to row.
 10. Two rows of named fields that no key pairs, and that share no value, are never reported as one
     edited row, unless each is the only row in its table.
+11. An attribute that's the same all down its column, such as a type beside each value, never makes
+    cells with different values count as alike.
 
 ## Other rules
 - The order of elements counts, so a reordering alone exits with 1. Under each parent, as few of the
@@ -60,6 +63,8 @@ REVIEWS.md has an example of each.
   In a long list, each is only compared with the few dozen likeliest.
 - For rule 10, a shared value is a whole one, under the same name. Common words or white space alone
   aren't enough, though with plain children they are. Two empty fields do share a value.
+- When two cells are themselves compared, their constant attributes count, unless their values differ.
+- Tables whose rows have one name share their columns, so `type` varies if their `id`s differ in it.
 - A named field that's renamed is itself compared for similarity, and there its name is a value.
 - A child that's the only one of its name on both sides is edited, however much it changed, unless a
   key or an exact copy elsewhere says that it's another record.

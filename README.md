@@ -46,13 +46,21 @@ Columns may also be written `<field name="qty" value="5"/>`. If `@name` could be
 name turns up under two parents in the same export, then `@value` is never their key.
 
 Rows that no key pairs are compared for similarity, and there too a named field counts as a plain
-child of that name would. Its text and its other attributes are values, but its name isn't, and equal
+child of that name would. Its text and its attributes that vary are values, but its name isn't, and equal
 values under different names aren't shared. Two such rows with no whole value in common are a removal
 and an addition, unless each is the only row in its table.
 
 A value that a removed row and an added one happen to share is no move, whether or not the rows have a
 key. Records with names of their own, such as the strings of a string table, are still followed from a
 removed group to an added one. NOTES.md says how they're told from columns.
+
+## Types beside values
+A column is the elements of one name, under parents of one name, that have no children. Named fields
+have a column for each name. An attribute that has just one value wherever it's written in its column,
+in both exports, such as `type="text"`, is left out when the records that hold the column are compared
+for similarity. That includes deciding whether to follow a record to another parent. A cell that's left
+with nothing counts as an empty field. An attribute that varies still counts, and both sorts are shown,
+saved and replayed.
 
 ## The change list
 Each line is a JSON object. Elements are numbered from 0 in the order that they start in the old

@@ -9,6 +9,9 @@ pub type Field = attribute(Text) | child(Text) | named(element: Text, name: Text
 // The key that makes a child with no children a named field, as in <field name="qty">5</field>.
 pub const by_name: Field = :attribute("name")
 
+// The attributes that can hold a cell's value in place of its text.
+pub const value_attributes: List<Text> = ["value", "val", "v", "content"]
+
 // Returns what a person would call the field.
 pub fn Field.short_name(self) -> Str {
   match self {

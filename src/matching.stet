@@ -3,6 +3,7 @@
 part proofs/matching
 
 import diff
+import ./columns { Varying, varying_attributes }
 import ./digests { digests_of }
 import ./document { Document, Id }
 import ./fields { Field, Kind, kind_of }
@@ -18,11 +19,18 @@ data Side { tree: read Document, labels: [Label?], digests: List<u64> }
 // name of those that are known by their keys throughout the document.
 data Records { names: Set<Text>, keyed_names: Set<Text>, intact_names: Set<Text> }
 
-type Matcher { was: Side, now: Side, records: Records, pairing: Pairing, is_visited: List<Bool> }
+type Matcher {
+  was: Side,
+  now: Side,
+  varying: Varying,
+  records: Records,
+  pairing: Pairing,
+  is_visited: List<Bool>,
+}
   // Rule 10 holds after every pass, including any that's added later.
   claim every old_id: Id {
     if @pairing.partner(old_id) is some(new_id) {
-      exports_of(@was, @now).may_pair(@was.digests, @now.digests, old_id, new_id)
+      exports_of(@was, @now).may_pair(@varying, @was.digests, @now.digests, old_id, new_id)
     }
   }
 
@@ -33,13 +41,20 @@ pub fn pair_elements(before: Document, after: Document, found: Discovery) -> Pai
   // Rule 10.
   claim every old_id: Id {
     if result.partner(old_id) is some(new_id) {
-      exports(before, after, found).may_pair(digests_of(before), digests_of(after), old_id, new_id)
+      exports(before, after, found).may_pair(
+        varying_attributes(before, found.old_labels, after, found.new_labels),
+        digests_of(before),
+        digests_of(after),
+        old_id,
+        new_id,
+      )
     }
   }
 
   was = Side { tree: before, labels: found.old_labels, digests: digests_of(before) }
   now = Side { tree: after, labels: found.new_labels, digests: digests_of(after) }
-  keyed = same_keys(before, found.old_labels, after, found.new_labels)
+  varying = varying_attributes(before, found.old_labels, after, found.new_labels)
+  keyed = same_keys(before, found.old_labels, after, found.new_labels, varying)
   records = Records {
     names: Set.of(found.repeated.map(kind => kind.name)),
     keyed_names: Set.of(keyed.map(pair => before.content(pair.0).name)),
@@ -47,7 +62,7 @@ pub fn pair_elements(before: Document, after: Document, found: Discovery) -> Pai
   }
 
   is_visited = List.filled(before.size(), false)
-  var matcher = Matcher { was, now, records, pairing: Pairing(before, after), is_visited }
+  var matcher = Matcher { was, now, varying, records, pairing: Pairing(before, after), is_visited }
   for (old_id, new_id) in keyed {
     if matcher.trusts_key(old_id, new_id) { matcher.pairing.offer(old_id, new_id) }
   }
@@ -435,8 +450,8 @@ fn Matcher.pair_similar(edit self, olds: [Id], news: [Id]) {
 
   if olds.is_empty() or news.is_empty() { return }
   pairs = similar_pairs(
-    olds.map(id => Profile(@was.tree, @was.labels, id)),
-    news.map(id => Profile(@now.tree, @now.labels, id)),
+    olds.map(id => Profile(@was.tree, @was.labels, @varying, id)),
+    news.map(id => Profile(@now.tree, @now.labels, @varying, id)),
     (old_at, new_at) => not @are_known_to_differ(olds[old_at], news[new_at]),
   )
 

@@ -1,4 +1,5 @@
 // What NOTES.md asks of a pairing, for claims to use. Nothing here runs.
+import ./columns { Varying, is_constant }
 import ./document { Document, Id }
 import ./keys { Discovery, Label, is_named, tell_siblings_apart }
 import ./pairing { Pairing }
@@ -66,33 +67,49 @@ pub spec fn is_row(tree: Document, labels: [Label?], id: Id) -> Bool {
   id < tree.size() and any child in tree.children(id) { is_named(tree, labels, child) }
 }
 
-// An element of a record has this value. A named field's name is no value, and nor is an empty text
-// unless its element has nothing else.
-spec fn has_own_value(tree: Document, labels: [Label?], record: Id, id: Id, value: Str) -> Bool {
+// An element of a record has this value. An attribute that's the same all down its column, such as
+// a named field's name, is no value. Nor is an empty text, unless its element has nothing else.
+spec fn has_own_value(
+  tree: Document,
+  labels: [Label?],
+  varying: Varying,
+  record: Id,
+  id: Id,
+  value: Str,
+) -> Bool {
   if id >= tree.size() { return false }
   content = tree.content(id)
-  is_column = id != record and is_named(tree, labels, id)
-  is_bare = tree.children(id).is_empty()
-    and every name, _ in content.attributes { is_column and name == "name" }
+  is_bare = tree.children(id).is_empty() and every name, _ in content.attributes {
+    id != record and is_constant(tree, labels, varying, id, name)
+  }
+
   (value == content.text and (value != "" or is_bare))
     or (value == content.tail and value != "" and id != record)
-    or any name, held in content.attributes { held == value and not (is_column and name == "name") }
+    or any name, held in content.attributes {
+      held == value and not (id != record and is_constant(tree, labels, varying, id, name))
+    }
 }
 
-pub spec fn has_value(tree: Document, labels: [Label?], record: Id, value: Str) -> Bool {
+pub spec fn has_value(
+  tree: Document,
+  labels: [Label?],
+  varying: Varying,
+  record: Id,
+  value: Str,
+) -> Bool {
   any id in 0..tree.size() {
-    tree.is_within(id, record) and has_own_value(tree, labels, record, id, value)
+    tree.is_within(id, record) and has_own_value(tree, labels, varying, record, id, value)
   }
 }
 
 // Two rows of named fields that have no value in common, apart from white space.
-pub spec fn Exports.are_strangers(self, old_id: Id, new_id: Id) -> Bool {
+pub spec fn Exports.are_strangers(self, varying: Varying, old_id: Id, new_id: Id) -> Bool {
   opaque
   is_row(@before, @old_labels, old_id)
     and is_row(@after, @new_labels, new_id)
     and every value: Str {
-      if has_value(@before, @old_labels, old_id, value)
-          and has_value(@after, @new_labels, new_id, value) {
+      if has_value(@before, @old_labels, varying, old_id, value)
+          and has_value(@after, @new_labels, varying, new_id, value) {
         value != "" and value.is_blank()
       }
     }
@@ -107,12 +124,13 @@ pub spec fn is_only_one(tree: Document, id: Id) -> Bool {
 // Strangers are only paired by a key, as exact copies, or if each is the only row in its table.
 pub spec fn Exports.may_pair(
   self,
+  varying: Varying,
   old_digests: [u64],
   new_digests: [u64],
   old_id: Id,
   new_id: Id,
 ) -> Bool {
-  not @are_strangers(old_id, new_id)
+  not @are_strangers(varying, old_id, new_id)
     or @have_same_key(old_id, new_id)
     or (old_digests.get(old_id) is some(digest) and new_digests.get(new_id) == digest)
     or (is_only_one(@before, old_id) and is_only_one(@after, new_id))

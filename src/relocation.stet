@@ -1,4 +1,5 @@
 // Finds the elements that can be recognized anywhere in a document, and so under a new parent.
+import ./columns { Varying }
 import ./document { Document, Id }
 import ./fields { Field }
 import ./keys { Label, is_named_field }
@@ -103,6 +104,7 @@ pub fn same_keys(
   old_labels: [Label?],
   after: Document,
   new_labels: [Label?],
+  varying: Varying,
 ) -> List<(Id, Id)> {
   spec both = Exports { before, after, old_labels, new_labels }
   claim every (old_id, new_id) in result { both.have_same_key(old_id, new_id) }
@@ -117,7 +119,10 @@ pub fn same_keys(
     for (old_id, new_id) in singletons(olds, news) {
       is_one_record = never_repeats
         or is_named_field(before, old_labels, old_id)
-        or agree_beyond_key(Profile(before, old_labels, old_id), Profile(after, new_labels, new_id))
+        or agree_beyond_key(
+          Profile(before, old_labels, varying, old_id),
+          Profile(after, new_labels, varying, new_id),
+        )
       if is_one_record { pairs.push((old_id, new_id)) }
     }
   }

@@ -1,19 +1,35 @@
 // Pairs records by how much of their content they share, for those that no key has paired.
+import ./columns { Varying, is_constant, is_constant_attribute }
 import ./digests { with_hash, with_text }
 import ./document { Document, Id }
-import ./keys { Label, is_named, is_named_field }
+import ./fields { value_attributes }
+import ./keys { Label, is_named_field }
 import ./pairing_rules { has_value, is_row }
 
 // A word, hashed along with the path to the value that it's in.
 data Feature { hash: u64, weight: Int }
 
 // A record's features, in order of their hashes. Only a row of named fields has `whole_values`.
-pub type Profile { features: List<Feature>, weight: Int, whole_values: Set<(u64, Str)>? }
+pub type Profile {
+  features: List<Feature>,
+  weight: Int,
+  whole_values: Set<(u64, Str)>?,
+  cell: Cell?,
+}
 
-pub spec fn Profile.describes(self, tree: Document, labels: [Label?], record: Id) -> Bool {
+// A record that's itself a cell: a hash of its value, and the features of its constant attributes.
+data Cell { value: u64, constants: List<Feature> }
+
+pub spec fn Profile.describes(
+  self,
+  tree: Document,
+  labels: [Label?],
+  varying: Varying,
+  record: Id,
+) -> Bool {
   values = @whole_values else return not is_row(tree, labels, record)
   every (_, value) in values {
-    has_value(tree, labels, record, value) and (value == "" or not value.is_blank())
+    has_value(tree, labels, varying, record, value) and (value == "" or not value.is_blank())
   }
 }
 
@@ -29,33 +45,52 @@ const value_weight = 720_720_000
 // Only this many levels of a record count, or a deep document would take quadratic time.
 const levels = 8
 
-pub fn Profile.new(tree: Document, labels: [Label?], record: Id) -> Profile {
+pub fn Profile.new(tree: Document, labels: [Label?], varying: Varying, record: Id) -> Profile {
   from tree
-  claim result.describes(tree, labels, record)
+  claim result.describes(tree, labels, varying, record)
 
-  var weights = Map<u64, Int>()
-  values = values_in(tree, labels, record)
-  for (path, value) in values { add_value(edit weights, path, value) }
-  features =
-    weights.map((hash, weight) => Feature { hash, weight }).sorted_by(feature => feature.hash)
+  values = values_in(tree, labels, varying, record)
+  features = features_of(values)
   has_columns = tree.children(record).any(id => is_named_field(tree, labels, id))
   Profile {
     weight: features.sum(feature => feature.weight),
     features,
     whole_values: if has_columns { whole_values(values) } else { none },
+    cell: as_cell(tree, labels, varying, record),
   }
 }
 
-// Lists a record's values, each with a hash of the path to it.
+// Returns none if the record has no constant attribute, apart from its key.
+fn as_cell(tree: Document, labels: [Label?], varying: Varying, record: Id) -> Cell? {
+  content = tree.content(record)
+  var constants = List<(u64, Str)>()
+  for name, value in content.attributes {
+    if labels[record] is some(label) and label.field is :attribute(key) and key == name { continue }
+    if is_constant_attribute(tree, labels, varying, record, name) {
+      constants.push((attribute_path(0, name), value[..]))
+    }
+  }
+
+  if constants.is_empty() { return none }
+  var value = with_text(0, content.text)
+  for name in value_attributes {
+    if content.attributes.get(name) is some(held) { value = with_text(value, held) }
+  }
+
+  Cell { value, constants: features_of(constants) }
+}
+
+// Lists a record's values, each with a hash of the path to it. It leaves out the constant
+// attributes of the cells that the record holds.
 // A named field inside the record is read as a plain child of that name. If the record is itself a
 // named field, its name is one of its values, so that it can be matched after it's renamed.
-fn values_in(tree: Document, labels: [Label?], record: Id) -> List<(u64, Str)> {
+fn values_in(tree: Document, labels: [Label?], varying: Varying, record: Id) -> List<(u64, Str)> {
   from tree
-  claim every (_, value) in result { has_value(tree, labels, record, value) }
+  claim every (_, value) in result { has_value(tree, labels, varying, record, value) }
 
   var values = List<(u64, Str)>(), pending: List<(Id, u64, Int)> = [(record, 0, 1)]
   while pending.pop() is some((id, path, level)) {
-    invariant every (_, held) in values { has_value(tree, labels, record, held) }
+    invariant every (_, held) in values { has_value(tree, labels, varying, record, held) }
     invariant every (next, _, _) in pending { tree.is_within(next, record) and next >= record }
 
     content = tree.content(id)
@@ -63,12 +98,12 @@ fn values_in(tree: Document, labels: [Label?], record: Id) -> List<(u64, Str)> {
     for name, value in content.attributes {
       invariant if is_bare {
         tree.children(id).is_empty() and every key, _ in content.attributes {
-          _rest.has(key) or (key == "name" and id != record and is_named(tree, labels, id))
+          _rest.has(key) or (id != record and is_constant(tree, labels, varying, id, key))
         }
       }
 
-      if name == "name" and id != record and is_named_field(tree, labels, id) { continue }
-      values.push((with_text(with_hash(path, 1), name), value[..]))
+      if id != record and is_constant_attribute(tree, labels, varying, id, name) { continue }
+      values.push((attribute_path(path, name), value[..]))
       is_bare = false
     }
 
@@ -84,18 +119,24 @@ fn values_in(tree: Document, labels: [Label?], record: Id) -> List<(u64, Str)> {
   values
 }
 
+fn attribute_path(path: u64, name: Str) -> u64 { with_text(with_hash(path, 1), name) }
+
 fn plain_name(tree: Document, labels: [Label?], id: Id) -> Str {
   if is_named_field(tree, labels, id) { tree.content(id).attributes["name"] } else { tree.name(id) }
 }
 
-fn add_value(edit weights: Map<u64, Int>, path: u64, value: Str) {
-  var words = value.words().list()
-  if words.is_empty() { words.push("") }
-  for word in words {
-    weights.get_or_insert(with_text(with_hash(path, 2), word), 0) += value_weight.ceil_div(
-      words.size
-    )
+fn features_of(values: [(u64, Str)]) -> List<Feature> {
+  var weights = Map<u64, Int>()
+  for (path, value) in values {
+    var words = value.words().list()
+    if words.is_empty() { words.push("") }
+    for word in words {
+      hash = with_text(with_hash(path, 2), word)
+      weights.get_or_insert(hash, 0) += value_weight.ceil_div(words.size)
+    }
   }
+
+  weights.map((hash, weight) => Feature { hash, weight }).sorted_by(feature => feature.hash)
 }
 
 // An empty value counts, but a run of white space is likelier to be the layout between two fields.
@@ -109,8 +150,8 @@ fn are_unrelated_rows(a: Profile, b: Profile) -> Bool {
 }
 
 // This only walks the smaller record, since a very large one may be compared with many others.
-fn common_weight(a: Profile, b: Profile) -> Int {
-  var few = a.features[..], many = b.features[..], common = 0
+fn common_weight(a: [Feature], b: [Feature]) -> Int {
+  var few = a, many = b, common = 0
   if few.size > many.size { swap(edit few, edit many) }
   for feature in few {
     other = many.get(many.partition_point(each => each.hash < feature.hash)) else break
@@ -120,16 +161,27 @@ fn common_weight(a: Profile, b: Profile) -> Int {
   common
 }
 
+// Returns the weight that two records have in common, and the weight that only one of them has. A
+// constant attribute doesn't make cells with different values alike.
+fn overlap(a: Profile, b: Profile) -> (Int, Int) {
+  var common = common_weight(a.features, b.features)
+  unshared = a.weight + b.weight - 2 * common
+  if a.cell is some(left) and b.cell is some(right) and left.value != right.value {
+    common -= common_weight(left.constants, right.constants)
+  }
+
+  (common, unshared)
+}
+
 // Returns the share of their weight that two records have in common, from 0 to 1.
 fn likeness(a: Profile, b: Profile) -> F64 {
-  common = common_weight(a, b)
-  if common == 0 { 0.0 } else { F64(2 * common) / F64(a.weight + b.weight) }
+  (common, unshared) = overlap(a, b)
+  if common == 0 { 0.0 } else { F64(2 * common) / F64(2 * common + unshared) }
 }
 
 // Says whether two records with the same key share most of their other values, if they have any.
 pub fn agree_beyond_key(a: Profile, b: Profile) -> Bool {
-  common = common_weight(a, b)
-  unshared = a.weight + b.weight - 2 * common
+  (common, unshared) = overlap(a, b)
   unshared == 0 or unshared < 2 * (common - value_weight)
 }
 

@@ -1,4 +1,5 @@
 import random
+import ./columns { varying_attributes }
 import ./document { Document, load, root }
 import ./keys { discover }
 import ./samples { Sample, tree_of }
@@ -7,23 +8,68 @@ fn export(records: Str) -> Document { load("<r>{records}</r>") }
 
 fn profiles(tree: Document) -> List<Profile> {
   labels = discover(tree, tree).old_labels
-  tree.children(root).map(id => Profile(tree, labels, id))
+  varying = varying_attributes(tree, labels, tree, labels)
+  tree.children(root).map(id => Profile(tree, labels, varying, id))
 }
 
-fn likeness_of(a: Str, b: Str) -> F64 { likeness(profiles(export(a))[0], profiles(export(b))[0]) }
+// Compares the first record of each export.
+fn likeness_of(old_records: Str, new_records: Str) -> F64 {
+  (before, after) = (export(old_records), export(new_records))
+  found = discover(before, after)
+  varying = varying_attributes(before, found.old_labels, after, found.new_labels)
+  likeness(
+    Profile(before, found.old_labels, varying, 1),
+    Profile(after, found.new_labels, varying, 1),
+  )
+}
 
 test "each value counts the same, and is split among its words" {
   expect likeness_of(`<p a="1"><b>x</b><c/></p>`, `<p a="1"><c/><b>x</b></p>`) == 1.0
-  expect likeness_of(`<p a="1">a b c d e</p>`, `<p a="1">z</p>`) == 0.5
+  expect likeness_of(`<p a="1"><b>a b c d e</b></p>`, `<p a="1"><b>z</b></p>`) == 0.5
   expect likeness_of(`<p>a b c d</p>`, `<p>a b c e</p>`) == 0.75
   expect likeness_of(`<p a="1" b="2"/>`, `<p a="2"><b>2</b></p>`) == 0.0
 }
 
+test "an attribute counts if it has two values in its column, in either export or between them" {
+  (one, two) = ("<p><a u='g'>1</a></p>", "<p><a u='g'>2</a></p>")
+  other = "<p><a u='kg'/></p>"
+  expect likeness_of(one + other, two) == 0.5 and likeness_of(one, two + other) == 0.5
+  expect likeness_of(one, one.replace("'g'", "'kg'")) == 0.5
+
+  // The first lacks the attribute, and the rest aren't in the column.
+  outsider =
+    each("<p><a/></p>", "<p><b u='kg'/></p>", "<q><a u='kg'/></q>", "<p><a u='kg'><b/></a></p>")
+  expect likeness_of(one + outsider, two) == 0.0
+}
+
+test "named fields have a column for each name" {
+  row = "<p><f name='a' u='g'>1</f><f name='b' u='kg'>1</f></p>"
+  expect likeness_of(row, row.replace("1", "2")) == 0.0
+}
+
+test "an element with children is no cell, so its attributes always count" {
+  record = "<p><q u='g'><a u='g'>1</a></q></p>"
+  expect likeness_of(record, record.replace("1", "2")) == 0.5
+}
+
+test "a cell that's left with nothing is an empty field" {
+  expect likeness_of("<p><a nil='1'/><b>1</b></p>", "<p><a/><b>2</b></p>") == 0.5
+}
+
+test "a record with no children keeps its constant attributes, unless its value differs" {
+  expect likeness_of(`<p a="1" b="1"/>`, `<p a="1" b="2"/>`) == 0.5
+  expect likeness_of(`<p name="a" v="1"/>`, `<p name="b" v="1"/>`) == 0.5
+  expect likeness_of(`<p a="1">a b c d e</p>`, `<p a="1">z</p>`) == 0.0
+  expect likeness_of(`<p a="1" v="1"/>`, `<p a="1" v="2"/>`) == 0.0
+}
+
 test "a named field counts as a plain child does, with its text and its other attributes" {
-  named =
-    profiles(export(`<p><q><f name="a" u="g">1 2</f><f name="b"/><f name="c" u="g"/></q></p>`))
-  plain = profiles(export(`<p><q><a u="g">1 2</a><b/><c u="g"/></q></p>`))
-  expect named[0].features == plain[0].features
+  other_unit = each("'g'", "'kg'")
+  features = [
+    "<p><q><f name='a' u='g'>1 2</f><f name='b'/><f name='c' u='g'/></q></p>",
+    "<p><q><a u='g'>1 2</a><b/><c u='g'/></q></p>",
+  ].map(row => profiles(export(row + row.replace("'g'", other_unit)))[0].features)
+  expect features[0] == features[1]
 }
 
 test "the most alike are paired first, and the unlike not at all" {
@@ -55,8 +101,10 @@ test "what two records have in common is each feature that both have, at its les
 ) {
   (before, after) = (tree_of(first), tree_of(second))
   found = discover(before, after)
-  (a, b) = (Profile(before, found.old_labels, root), Profile(after, found.new_labels, root))
-  expect common_weight(a, b)
+  varying = varying_attributes(before, found.old_labels, after, found.new_labels)
+  a = Profile(before, found.old_labels, varying, root)
+  b = Profile(after, found.new_labels, varying, root)
+  expect common_weight(a.features, b.features)
     == a.features.sum(left => b.features.sum(right => if left.hash == right.hash {
       min(left.weight, right.weight)
     } else {
