@@ -1,6 +1,6 @@
 // These tests run the real main, and the real ElementTree, on a simulated machine.
 import server/scenarios { CommandResult, read_file, run_command, write_file }
-import ./samples { table_of }
+import ./samples { table_of, table_spelled }
 
 fn with_tool(scene: fn()) {
   files = [
@@ -97,6 +97,30 @@ test "a reordered dump has its edits and one move, and they replay" with scenari
         edited   /t/row[field[@name="id"]="1"]/field[@name="qty"]: "5" -> "6"
         moved    /t/row[field[@name="id"]="4"]: now first
         0 removed, 0 added, 2 edited, 1 moved
+
+        """,
+    }
+
+    expect run_command("replay old list new")
+      == CommandResult { stdout: "the changes turn OLD into NEW\n" }
+  })
+}
+
+test "a field that's named by @key can be its row's key, and the changes replay" with scenarios {
+  with_tool(() => {
+    form = "<entry key='N'>V</entry>"
+    write_file("old", table_spelled(form, ["id=1 qty=5", "id=2 qty=5", "id=3 qty=6"]))
+    write_file("new", table_spelled(form, ["id=2 qty=6", "id=3 qty=5", "id=4 qty=5"]))
+    expect run_command("diff old new --changes list") == CommandResult {
+      exit_code: 1,
+      stdout: """
+        key      t/row by entry[@key="id"]
+        key      row/entry by @key
+        removed  /t/row[entry[@key="id"]="1"]: entry@key="id" entry="1" entry@key="qty" entry="5"
+        added    /t/row[entry[@key="id"]="4"]: entry@key="id" entry="4" entry@key="qty" entry="5"
+        edited   /t/row[entry[@key="id"]="2"]/entry[@key="qty"]: "5" -> "6"
+        edited   /t/row[entry[@key="id"]="3"]/entry[@key="qty"]: "6" -> "5"
+        1 removed, 1 added, 2 edited, 0 moved
 
         """,
     }
