@@ -1,7 +1,7 @@
 // The way that a column is written mustn't change the answer.
 import ./comparison { Comparison }
 import ./document { Id, load }
-import ./samples { DumpRow, Line, Value, dump, order_lines, spelled }
+import ./samples { DumpRow, Line, Value, dump, order_lines, spelled, table_spelled }
 
 // Lists what each old element became, which settles the removals, additions, edits and moves.
 fn partners(exports: [Text]) -> List<Id?> {
@@ -41,4 +41,34 @@ test "a type changes nothing when the cells are themselves compared" (
   form = each("<tag T>V</tag>", "<tag v='V' T/>")
   expect partners([first, second].map(tags => tag_list(form.replace("T", types), tags)))
     == partners([first, second].map(tags => tag_list(form.replace("T", ""), tags)))
+}
+
+type NameAttribute = name | key | k
+type ValueAttribute = value | val | v | content
+
+// With no attribute for the value, it's the text.
+fn form_of(name: NameAttribute, value: ValueAttribute?) -> Text {
+  holder = value else return "<f {name.name}='N'>V</f>"
+  "<f {name.name}='N' {holder.name}='V'/>"
+}
+
+test "each spelling of a dump gives the same answer, if its names come back" (
+  rows: Rows,
+  name: NameAttribute,
+  value: ValueAttribute?,
+) {
+  if rows is :dumped(first, second) and first.size < 2 and second.size < 2 { return }
+
+  // A caption could key the columns just as well as their names do.
+  start = each("<f ", "<f caption='N' ")
+  usual = form_of(:name, value.map(_ => ValueAttribute.value))
+  expect rows.partners(form_of(name, value).replace("<f ", start))
+    == rows.partners(usual.replace("<f ", start))
+}
+
+test "a column that's renamed is edited in each spelling" {
+  form = form_of(each(NameAttribute.all), each(none, some(each(ValueAttribute.all))))
+  before = table_spelled(form, ["size=1 fit=a colour=red", "size=2 fit=b colour=tan"])
+  expect partners([before, before.replace("colour", "color")])
+    == List.filled_by(9, id => some(Id(id)))
 }
