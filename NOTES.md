@@ -18,7 +18,8 @@ REVIEWS.md has an example of each.
 - Should a dump whose rows all have just one column have named fields? It doesn't: `field` never
   repeats, so it has no key. Its name still counts as a value, and a removed row and an added one can
   come out as one edited row.
-- Should rule 9 cover other attributes, as in `<field name="qty" val="5"/>`? `@val` can still be the key.
+- Does a name come back if its two parents have different names, as with `<entry key="host">` once in
+  `<dev>` and once in `<live>`? Here it doesn't, since those are two kinds.
 
 ## Rules that must always hold
 1. Replaying the changes on the first document gives a tree equal to the second.
@@ -30,12 +31,14 @@ REVIEWS.md has an example of each.
 7. When a record has a named field in both exports, a change to its value is reported as an edit of
    that field.
 8. A named field that repeats among siblings, in either export, is never their key.
-9. A dump's columns are never keyed by `@value` when `@name` could be their key and a name comes back
-   from row to row.
+9. A dump's columns are never keyed by `@value`, `@val`, `@v` or `@content` when `@name`, `@key` or `@k`
+   could be their key and one of its names comes back from row to row.
 10. Two rows of named fields that no key pairs, and that share no value, are never reported as one
     edited row, unless each is the only row in its table.
 11. An attribute that's the same all down its column, such as a type beside each value, never makes
     cells with different values count as alike.
+12. Where the columns' names come back, a dump gives the same removals, additions, edits and moves in
+    each of rule 9's spellings of the attribute that keys its columns and the one that holds their values.
 
 ## Other rules
 - The order of elements counts, so a reordering alone exits with 1. Under each parent, as few of the
@@ -54,8 +57,10 @@ REVIEWS.md has an example of each.
 - Of several possible keys, the one whose pairs agree on the most other values wins. That count is
   doubled for a name such as `id`, `sku` or `book_id` on a book.
 - A field with a name such as `row` or `index` is no key if its pairs mostly disagree.
-- For rule 9, a name comes back if two elements of the kind that have no children share it, in one
-  export. Only the attribute `value` is ruled out, even as a borrowed key.
+- A name comes back if two elements of the kind that have no children share it, in one export. Rule 9
+  covers borrowed keys too.
+- A `@key` or `@k` whose names come back ranks as `@name` does, and like it may be chance, so its columns
+  can be renamed. If columns have two of the three, `@key` is favored, and then `@name`.
 - A kind that never repeats has no key, unless it borrows one from a kind with the same name.
 - Records whose keys differ are different records, if the key is named like an identifier or matched
   at least 10 records. Any other key may be chance, so its leftovers go on to similarity.
@@ -77,7 +82,7 @@ REVIEWS.md has an example of each.
   by its key if more than half of its other values agree too. That isn't asked of a named field.
 - An unchanged record is followed even if it has copies, once nothing else has matched it, but not
   from inside a removed record to inside an added one. A record has the name of a kind that repeats. A
-  named field is only one if most elements like it have an `@name` that's unique in the document.
+  named field is only one if most elements like it have a key that's unique in the document.
 - If both exports hold the very same records of a name, none is taken for an edit of another, unless a
   key says so that isn't chance. Otherwise a record with a copy may be edited into one that took its place.
 - A named field that a removed row and an added one happen to share is no move, whether or not they

@@ -30,9 +30,10 @@ seconds and 1.2 GB.
 
 ## Named fields
 A database dump writes each column as `<field name="qty">5</field>`. A child like that, with no
-children of its own and `@name` for its key, is a named field. Only the attribute `name` makes a named
-field, so `<field key="qty">` isn't one. And if one row has two `<field name="tag">`, in either
-export, then `@name` repeats, so no `field` in any `row` is a named field.
+children of its own and `@name` for its key, is a named field. So is one whose key is `@key` or `@k`,
+if one of those names turns up in two rows of the same export. Paths spell its own attribute, as in
+`entry[@key="id"]`. If one row has two `<field name="tag">`, in either export, then `@name` repeats, so
+no `field` in any `row` is a named field.
 
 If two matched elements both have a named field of the same name, a new value in it is an edit, even
 if that value also turns up in another record. A named field can be its parent's key, and is chosen or
@@ -42,8 +43,10 @@ ruled out just as a plain child of that name would be.
     key      row/field by @name
     edited   /t/row[field[@name="id"]="1"]/field[@name="qty"]: "5" -> "6"
 
-Columns may also be written `<field name="qty" value="5"/>`. If `@name` could be their key, and one
-name turns up under two parents in the same export, then `@value` is never their key.
+Columns may also be written `<field name="qty" value="5"/>`, or `<tag k="qty" v="5"/>`. If `@name`, `@key`
+or `@k` could be their key, and one of its names comes back in that way, then none of `@value`, `@val`,
+`@v` and `@content` is their key. Each of those spellings then gives the same removals, additions, edits
+and moves.
 
 Rows that no key pairs are compared for similarity, and there too a named field counts as a plain
 child of that name would. Its text and its attributes that vary are values, but its name isn't, and equal

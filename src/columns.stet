@@ -1,7 +1,7 @@
 // Finds the attributes that vary down their columns. The others, such as a type beside each value,
 // say nothing about which record a cell belongs to.
 import ./document { Document, Id }
-import ./keys { Label, is_named, is_named_field }
+import ./keys { Label, field_name, is_named }
 
 // The elements of one kind that have no children. Named fields have a column for each name.
 pub data Column { parent: Str, element: Str, name: Str? }
@@ -27,12 +27,8 @@ fn column_of(tree: Document, labels: [Label?], id: Id) -> Column? {
   claim every column: Column { (result == column) == is_in(tree, labels, id, column) }
 
   if not tree.children(id).is_empty() { return none }
-  var column = Column { parent: tree.name(try tree.parent(id)), element: tree.name(id), name: none }
-  if is_named_field(tree, labels, id) and labels[id] is some(label) {
-    column.name = label.value[..]
-  }
-
-  column
+  parent = tree.name(try tree.parent(id))
+  Column { parent, element: tree.name(id), name: field_name(tree, labels, id) }
 }
 
 // An attribute has this value wherever it's written in its column.

@@ -4,19 +4,29 @@ import ./document { Document, Id, local_name, root }
 // Elements are of one kind if they have the same name, and so do their parents.
 pub data Kind { parent: Text, name: Text }
 
-pub type Field = attribute(Text) | child(Text) | named(element: Text, name: Text)
+pub type Field = attribute(Text) | child(Text) | named(element: Text, by: Text, name: Text)
 
 // The key that makes a child with no children a named field, as in <field name="qty">5</field>.
 pub const by_name: Field = :attribute("name")
 
+// @key and @k do the same, if one of their names comes back under another parent.
+pub const name_attributes: List<Text> = ["name", "key", "k"]
+
+// The kinds that have named fields, each with the attribute that holds their names.
+pub type Named = Map<Kind, Text>
+
 // The attributes that can hold a cell's value in place of its text.
 pub const value_attributes: List<Text> = ["value", "val", "v", "content"]
+
+pub fn Field.is_value_attribute(self) -> Bool {
+  self is :attribute(name) and value_attributes.has(name)
+}
 
 // Returns what a person would call the field.
 pub fn Field.short_name(self) -> Str {
   match self {
     :attribute(name) | :child(name) => local_name(name)
-    :named(_, name) => name
+    :named(_, _, name) => name
   }
 }
 
@@ -41,37 +51,29 @@ pub spec fn is_of_kind(tree: Document, id: Id, kind: Kind) -> Bool {
 }
 
 // Says whether a record has this value in this field, by looking at the tree alone.
-pub spec fn holds(tree: Document, id: Id, field: Field, value: Str, named: Set<Kind>) -> Bool {
+pub spec fn holds(tree: Document, id: Id, field: Field, value: Str, named: Named) -> Bool {
   id < tree.size() and match field {
     :attribute(name) => tree.content(id).attributes.get(name) == value
-    :child(_) | :named(_, _) => any child in tree.children(id) {
+    :child(_) | :named(_, _, _) => any child in tree.children(id) {
       gives(tree, id, child, field, value, named)
     }
   }
 }
 
-spec fn gives(
-  tree: Document,
-  id: Id,
-  child: Id,
-  field: Field,
-  value: Str,
-  named: Set<Kind>,
-) -> Bool {
+spec fn gives(tree: Document, id: Id, child: Id, field: Field, value: Str, named: Named) -> Bool {
   if id >= tree.size() or child >= tree.size() { return false }
   content = tree.content(child)
-  is_named =
-    content.attributes.has("name") and named.has(Kind { parent: tree.name(id), name: content.name })
+  naming = named.get(Kind { parent: tree.name(id), name: content.name })
+  is_named = naming is some(attribute) and content.attributes.has(attribute)
   tree.children(child).is_empty() and content.text == value and match field {
     :attribute(_) => false
     :child(element) => content.name == element and not is_named
-    :named(element, name) =>
-      content.name == element and is_named and content.attributes.get("name") == name
+    :named(element, by, name) =>
+      content.name == element and naming == by and content.attributes.get(by) == name
   }
 }
 
-// `named` has the kinds whose key is @name.
-pub fn fields_of(tree: Document, id: Id, named: Set<Kind>) -> List<(Field, Str?)> {
+pub fn fields_of(tree: Document, id: Id, named: Named) -> List<(Field, Str?)> {
   from tree
   claim every (field, value) in result {
     if value is some(text) { holds(tree, id, field, text, named) }
@@ -98,9 +100,9 @@ pub fn fields_of(tree: Document, id: Id, named: Set<Kind>) -> List<(Field, Str?)
 
     value: Str? = if tree.children(child).is_empty() { tree.content(child).text[..] } else { none }
     element = tree.name(child)
-    if tree.content(child).attributes.get("name") is some(name)
-        and named.has(Kind { parent: tree.name(id), name: element }) {
-      fields.push((:named(element, name), value))
+    if named.get(Kind { parent: tree.name(id), name: element }) is some(by)
+        and tree.content(child).attributes.get(by) is some(name) {
+      fields.push((:named(element, by, name), value))
 
       // One with children is no named field, so it counts as a plain child too.
       if value is not none { continue }
@@ -113,7 +115,7 @@ pub fn fields_of(tree: Document, id: Id, named: Set<Kind>) -> List<(Field, Str?)
 }
 
 // Each cell is a real value of a record of this kind.
-pub spec fn is_true_to(table: Table, tree: Document, kind: Kind, named: Set<Kind>) -> Bool {
+pub spec fn is_true_to(table: Table, tree: Document, kind: Kind, named: Named) -> Bool {
   opaque
   every field: Field {
     every cell in table.column(field) {
@@ -125,7 +127,7 @@ pub spec fn is_true_to(table: Table, tree: Document, kind: Kind, named: Set<Kind
 }
 
 // None of the record's values is left out.
-pub spec fn lists(table: Table, tree: Document, record: Id, named: Set<Kind>) -> Bool {
+pub spec fn lists(table: Table, tree: Document, record: Id, named: Named) -> Bool {
   opaque
   every field: Field {
     every value: Str {
@@ -136,7 +138,7 @@ pub spec fn lists(table: Table, tree: Document, record: Id, named: Set<Kind>) ->
   }
 }
 
-pub spec fn is_table_of(table: Table, tree: Document, kind: Kind, named: Set<Kind>) -> Bool {
+pub spec fn is_table_of(table: Table, tree: Document, kind: Kind, named: Named) -> Bool {
   is_true_to(table, tree, kind, named) and every id in 0..tree.size() {
     if is_of_kind(tree, id, kind) { lists(table, tree, id, named) }
   }
@@ -147,7 +149,7 @@ pub spec fn table_in(tables: Map<Kind, Table>, kind: Kind) -> Table {
 }
 
 // A kind is listed after the kind of the element that first holds it.
-pub fn tables_of(tree: Document, named: Set<Kind>) -> Map<Kind, Table> {
+pub fn tables_of(tree: Document, named: Named) -> Map<Kind, Table> {
   claim every kind: Kind { is_table_of(table_in(result, kind), tree, kind, named) }
 
   var tables = Map<Kind, Table>()
@@ -186,7 +188,7 @@ pub fn tables_of(tree: Document, named: Set<Kind>) -> Map<Kind, Table> {
   tables
 }
 
-fn Table.add(edit self, tree: Document, record: Id, parent: Id, named: Set<Kind>) {
+fn Table.add(edit self, tree: Document, record: Id, parent: Id, named: Named) {
   from tree
   proved require record < tree.size() and tree.parent(record) == parent
   claim lists(self, tree, record, named)

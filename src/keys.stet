@@ -3,37 +3,45 @@ part proofs/keys
 
 import ./document { Document, Id, local_name }
 import ./fields {
-  Cell, Field, Kind, Table, by_name, fields_of, has_no_clash, holds, is_of_kind, is_table_of,
-  never_repeats, table_in, tables_of,
+  Cell, Field, Kind, Named, Table, by_name, fields_of, has_no_clash, holds, is_of_kind, is_table_of,
+  name_attributes, never_repeats, table_in, tables_of,
 }
 
 // A record's key. One that isn't certain may be unique only by chance.
-pub data Label { field: Field, value: Text, is_certain: Bool }
+pub data Label { field: Field, value: Text, is_certain: Bool, names_a_column: Bool }
 
 pub spec fn is_named(tree: Document, labels: [Label?], id: Id) -> Bool {
   id < min(tree.size(), labels.size)
     and tree.children(id).is_empty()
     and labels[id] is some(label)
-    and label.field == by_name
+    and (label.field == by_name or label.names_a_column)
 }
 
 pub fn is_named_field(tree: Document, labels: [Label?], id: Id) -> Bool {
   claim result == is_named(tree, labels, id)
 
-  tree.children(id).is_empty() and labels[id] is some(label) and label.field == by_name
+  tree.children(id).is_empty()
+    and labels[id] is some(label)
+    and (label.field == by_name or label.names_a_column)
+}
+
+// Returns a named field's name, or none for any other element.
+pub fn field_name(tree: Document, labels: [Label?], id: Id) -> Str? {
+  if not is_named_field(tree, labels, id) { return none }
+  (try labels[id]).value[..]
 }
 
 // The labels are indexed by Id.
 pub data Discovery {
   repeated: Set<Kind>,
-  named: Set<Kind>,  // The kinds that have named fields, which may be their parents' keys.
+  named: Named,  // Only those whose named fields may be their parents' keys.
   keys: Map<Kind, Field>,
   old_labels: List<Label?>,
   new_labels: List<Label?>,
 }
 
 // No two siblings of this kind have the same value in the field, and none has two values in it.
-pub spec fn is_key_in(tree: Document, kind: Kind, field: Field, named: Set<Kind>) -> Bool {
+pub spec fn is_key_in(tree: Document, kind: Kind, field: Field, named: Named) -> Bool {
   opaque
   every a in 0..tree.size() {
     every b in 0..tree.size() {
@@ -57,7 +65,7 @@ pub spec fn are_labels_of(
   tree: Document,
   labels: [Label?],
   keys: Map<Kind, Field>,
-  named: Set<Kind>,
+  named: Named,
 ) -> Bool {
   opaque
   labels.size == tree.size() and every id in 0..tree.size() {
@@ -121,7 +129,7 @@ const separators = ascii_set("_-.")
 const id_endings: List<Text> = ["Id", "ID", "_id", "-id"]
 
 // One document's records of a kind.
-data Side { tree: read Document, table: read Table, labels: [Label?], named: read Set<Kind> }
+data Side { tree: read Document, table: read Table, labels: [Label?], named: read Named }
 
 fn Side.has_leaf(self) -> Bool { @table.records.any(id => @tree.children(id).is_empty()) }
 
@@ -130,19 +138,19 @@ fn Side.is_unique_throughout(self, field: Field) -> Bool {
   Set.of(cells.map(cell => cell.value)).size == cells.size
 }
 
-// Says whether two of the records that have no children have the same @name.
-fn Side.reuses_a_name(self) -> Bool {
+// Says whether two of the records that have no children have the same name in this attribute.
+fn Side.reuses_a_name(self, by: Text) -> Bool {
   claim every kind: Kind {
-    if is_table_of(@table, @tree, kind, @named) and name_comes_back(@tree, kind) { result }
+    if is_table_of(@table, @tree, kind, @named) and name_comes_back(@tree, kind, by) { result }
   }
 
-  cells = @table.column(by_name).filter(cell => @tree.children(cell.record).is_empty())
+  cells = @table.column(:attribute(by)).filter(cell => @tree.children(cell.record).is_empty())
   prove every kind: Kind {
     if is_table_of(@table, @tree, kind, @named) and cells.all_distinct(cell => cell.value) {
-      not name_comes_back(@tree, kind)
+      not name_comes_back(@tree, kind, by)
     }
   } by {
-    names_differ(@tree, kind, @table, @named, cells)
+    names_differ(@tree, kind, by, @table, @named, cells)
   }
 
   Set.of(cells.map(cell => cell.value)).size < cells.size
@@ -177,12 +185,20 @@ fn values_in_common(was: Side, old_id: Id, now: Side, new_id: Id) -> Int {
 // What would come of pairing records by a field: how many pairs there'd be, and how many of their
 // `compared` other values would agree. A row number is unique too, but it pairs records that don't
 // agree.
-data Candidate { field: Field, hint: Hint, pairs: Int, compared: Int, agreement: Int }
+data Candidate {
+  field: Field,
+  hint: Hint,
+  names_columns: Bool,
+  pairs: Int,
+  compared: Int,
+  agreement: Int,
+}
 
 // Most fields pair the same records, so `in_common` remembers each pair's count.
 fn weigh(
   kind: Kind,
   field: Field,
+  namers: [Text],
   was: Side,
   now: Side,
   edit in_common: Map<(Id, Id), Int>,
@@ -201,7 +217,10 @@ fn weigh(
     ) - 1
   }
 
-  Candidate { field, hint: hint_for(kind, field), pairs, compared, agreement }
+  // However the columns' names are spelled, they rank as @name does, except against each other.
+  names_columns = field is :attribute(name) and namers.has(name)
+  hint = hint_for(kind, if names_columns and namers.size == 1 { by_name } else { field })
+  Candidate { field, hint, names_columns, pairs, compared, agreement }
 }
 
 // A field that's named as an identifier loses only to one with over twice its agreement.
@@ -214,7 +233,7 @@ fn Candidate.rank(self, is_key_elsewhere: Bool) -> (Int, Int, Bool, Int, Bool) {
 fn Candidate.is_renumbered(self) -> Bool { @hint is :position and 2 * @agreement < @compared }
 
 fn Candidate.is_certain(self) -> Bool {
-  @hint is :identifier | :reference or @pairs >= enough_records
+  (@hint is :identifier | :reference and not @names_columns) or @pairs >= enough_records
 }
 
 // A key never repeats in either document, and most of the records have it.
@@ -238,10 +257,8 @@ fn can_be_key(field: Field, was: Table, now: Table) -> Bool {
     and never_repeats(new_cells)
 }
 
-const by_value: Field = :attribute("value")
-
-// Two elements of this kind that have no children have the same @name.
-pub spec fn name_comes_back(tree: Document, kind: Kind) -> Bool {
+// Two elements of this kind that have no children have the same name in this attribute.
+pub spec fn name_comes_back(tree: Document, kind: Kind, by: Text) -> Bool {
   opaque
   any a in 0..tree.size() {
     any b in 0..a {
@@ -249,16 +266,32 @@ pub spec fn name_comes_back(tree: Document, kind: Kind) -> Bool {
         and is_of_kind(tree, b, kind)
         and tree.children(a).is_empty()
         and tree.children(b).is_empty()
-        and tree.content(a).attributes.get("name") is some(name)
-        and tree.content(b).attributes.get("name") == name
+        and tree.content(a).attributes.get(by) is some(name)
+        and tree.content(b).attributes.get(by) == name
     }
   }
 }
 
-// In columns such as <field name="qty" value="5"/>, @value may well pair more of them than @name
-// does, but it would turn each edit into a removal and an addition.
-fn are_columns(was: Side, now: Side) -> Bool {
-  can_be_key(by_name, was.table, now.table) and (was.reuses_a_name() or now.reuses_a_name())
+// @name, @key or @k could be this kind's key, and one of its names comes back.
+pub spec fn are_columns(
+  kind: Kind,
+  before: Document,
+  was: Table,
+  after: Document,
+  now: Table,
+) -> Bool {
+  any by in name_attributes {
+    is_eligible(:attribute(by), was, now)
+      and (name_comes_back(before, kind, by) or name_comes_back(after, kind, by))
+  }
+}
+
+// Lists the attributes that name a dump's columns.
+fn column_namers(was: Side, now: Side) -> List<Text> {
+  name_attributes.filter(
+    by => can_be_key(:attribute(by), was.table, now.table)
+      and (was.reuses_a_name(by) or now.reuses_a_name(by))
+  )
 }
 
 // `elsewhere` has the keys of other kinds with this name. A kind that never repeats may only borrow
@@ -271,23 +304,27 @@ fn choose(kind: Kind, was: Side, now: Side, elsewhere: [Field]) -> Candidate? {
   // Rule 9.
   claim if is_table_of(was.table, was.tree, kind, was.named)
       and is_table_of(now.table, now.tree, kind, now.named)
-      and is_eligible(by_name, was.table, now.table)
-      and (name_comes_back(was.tree, kind) or name_comes_back(now.tree, kind)) {
-    result?.field != by_value
+      and are_columns(kind, was.tree, was.table, now.tree, now.table)
+      and result is some(key) {
+    not key.field.is_value_attribute()
   }
 
   var fields = Set.of(elsewhere)
-  if was.named.has(kind) {
-    fields = Set.of([by_name])  // Its parent's key may depend on that.
+  if was.named.get(kind) is some(by) {
+    fields = Set.of([Field.attribute(by)])  // Its parent's key may depend on that.
   } else if was.table.has_siblings or now.table.has_siblings {
     fields.extend(was.table.columns.keys() + now.table.columns.keys())
   }
 
+  namers = column_namers(was, now)
   var best: Candidate? = none, in_common = Map<(Id, Id), Int>()
   for field in fields {
     if not can_be_key(field, was.table, now.table) { continue }
-    if field == by_value and are_columns(was, now) { continue }
-    candidate = weigh(kind, field, was, now, edit in_common)
+
+    // In columns such as <field name="qty" value="5"/>, @value may well pair more of them than
+    // @name does, but it would turn each edit into a removal and an addition.
+    if field.is_value_attribute() and not namers.is_empty() { continue }
+    candidate = weigh(kind, field, namers, was, now, edit in_common)
     if candidate.is_renumbered() { continue }
     rank = candidate.rank(elsewhere.has(field))
     if best is some(leader) and leader.rank(elsewhere.has(leader.field)) >= rank { continue }
@@ -315,7 +352,12 @@ fn label_records(edit labels: [Label?], table: Table, key: Candidate) {
 
   for cell in table.column(key.field) {
     value = cell.value else panic("each cell of a key has a value")
-    labels[cell.record] = Label { field: key.field, value, is_certain: key.is_certain() }
+    labels[cell.record] = Label {
+      field: key.field,
+      value,
+      is_certain: key.is_certain(),
+      names_a_column: key.names_columns,
+    }
   }
 }
 
@@ -333,28 +375,30 @@ pub fn discover(before: Document, after: Document) -> Discovery {
 
   // Rule 9.
   claim every kind, field in result.keys {
-    if field == by_value and (name_comes_back(before, kind) or name_comes_back(after, kind)) {
-      not is_eligible(
-        by_name,
+    if field.is_value_attribute() {
+      not are_columns(
+        kind,
+        before,
         table_in(tables_of(before, result.named), kind),
+        after,
         table_in(tables_of(after, result.named), kind),
       )
     }
   }
 
-  var named = Set<Kind>()
+  var named: Named = Map()
   loop {
     found = choose_keys(before, after, named)
 
     // True labels of a key that never repeats can't be the same for two siblings.
     proof labels_differ(before, found.old_labels, found.keys, named)
     proof labels_differ(after, found.new_labels, found.keys, named)
-    if named.has_all(found.named) { return Discovery { ..found, named } }
-    named.add_all(found.named)
+    if found.named.all((kind, _) => named.has(kind)) { return Discovery { ..found, named } }
+    for kind, by in found.named { named[kind] = by }
   }
 }
 
-fn choose_keys(before: Document, after: Document, named: Set<Kind>) -> Discovery {
+fn choose_keys(before: Document, after: Document, named: Named) -> Discovery {
   claim every kind, field in result.keys {
     is_key_in(before, kind, field, named) and is_key_in(after, kind, field, named)
   }
@@ -362,10 +406,12 @@ fn choose_keys(before: Document, after: Document, named: Set<Kind>) -> Discovery
   claim are_labels_of(before, result.old_labels, result.keys, named)
   claim are_labels_of(after, result.new_labels, result.keys, named)
   claim every kind, field in result.keys {
-    if field == by_value and (name_comes_back(before, kind) or name_comes_back(after, kind)) {
-      not is_eligible(
-        by_name,
+    if field.is_value_attribute() {
+      not are_columns(
+        kind,
+        before,
         table_in(tables_of(before, named), kind),
+        after,
         table_in(tables_of(after, named), kind),
       )
     }
@@ -381,7 +427,7 @@ fn choose_keys(before: Document, after: Document, named: Set<Kind>) -> Discovery
   record_names = Set.of(repeated.map(kind => kind.name))
   var found = Discovery {
     repeated,
-    named: Set(),
+    named: Map(),
     keys: Map(),
     old_labels: List.filled(before.size(), none),
     new_labels: List.filled(after.size(), none),
@@ -399,8 +445,14 @@ fn choose_keys(before: Document, after: Document, named: Set<Kind>) -> Discovery
     invariant are_labels_of(before, found.old_labels, found.keys, named)
     invariant are_labels_of(after, found.new_labels, found.keys, named)
     invariant every keyed, field in found.keys {
-      if field == by_value and (name_comes_back(before, keyed) or name_comes_back(after, keyed)) {
-        not is_eligible(by_name, table_in(old_tables, keyed), table_in(new_tables, keyed))
+      if field.is_value_attribute() {
+        not are_columns(
+          keyed,
+          before,
+          table_in(old_tables, keyed),
+          after,
+          table_in(new_tables, keyed),
+        )
       }
     }
 
@@ -408,10 +460,11 @@ fn choose_keys(before: Document, after: Document, named: Set<Kind>) -> Discovery
     was = Side { tree: before, table: old_tables[kind], labels: found.old_labels, named }
     now = Side { tree: after, table: new_tables[kind], labels: found.new_labels, named }
     key = choose(kind, was, now, elsewhere) else continue
-    if key.field == by_name
+    if key.field is :attribute(by)
+        and (key.field == by_name or key.names_columns)
         and record_names.has(kind.parent)
         and (was.has_leaf() or now.has_leaf()) {
-      found.named.add(kind)
+      found.named[kind] = by
     }
 
     spec earlier = found

@@ -74,10 +74,9 @@ fn values_in(tree: Document, id: Id, field: Field) -> List<Text> {
     :child(name) => tree.children(id)
       .filter(child => tree.name(child) == name)
       .map(child => tree.content(child).text)
-    :named(element, name) => tree.children(id)
+    :named(element, by, name) => tree.children(id)
       .filter(
-        child => tree.name(child) == element
-          and values_in(tree, child, :attribute("name")) == [name]
+        child => tree.name(child) == element and values_in(tree, child, :attribute(by)) == [name]
       )
       .map(child => tree.content(child).text)
   }
@@ -112,7 +111,7 @@ test "no named field that repeats among siblings is their key" (
 
 test "a named field is ruled out if one record has it twice, or has children in it" {
   good = "<p>{named_fields("id=1 qty=5")}</p><p>{named_fields("id=2 qty=5")}</p>"
-  expect key_of(good, good) == :named("field", "id")
+  expect key_of(good, good) == :named("field", "name", "id")
   bad = each(
     good.replace("id'>2", "id'>2</field><field name='id'>3"),
     good.replace(">2<", "><b/><"),
@@ -120,8 +119,20 @@ test "a named field is ruled out if one record has it twice, or has children in 
   expect key_of(good, bad) is none and key_of(bad, good) is none
 }
 
-test "only the key @name makes a named field" {
-  attributes = each(("key='id'", "key='qty'"), ("id='1' name='id'", "id='2' name='qty'"))
+test "a field that's named by @name, @key or @k can be its row's key" {
+  by = each("name", "key", "k")
+  rows = [1, 2].map(n => "<p><f {by}='id'>{n}</f><f {by}='qty'>5</f></p>").join("")
+  expect key_of(rows, rows) == :named("f", by, "id")
+}
+
+test "columns that have two names are keyed by the more promising" {
+  (first, second, key) = each(("k", "name", "name"), ("key", "name", "key"), ("k", "key", "key"))
+  rows = "<p><f {first}='a' {second}='A'/><f {first}='b' {second}='B'/></p>".repeat(2)
+  expect keys_of_f(rows, rows)[0] == :attribute(key)
+}
+
+test "no other key makes a named field" {
+  attributes = each(("col='id'", "col='qty'"), ("id='1' name='id'", "id='2' name='qty'"))
   rows = [1, 2].map(n => "<p><f {attributes.0}>{n}</f><f {attributes.1}>5</f></p>").join("")
   expect key_of(rows, rows) is none
 }
@@ -139,9 +150,9 @@ test "named fields that only turn up once an outer record has its key can be key
   before = "<r>{rows.join("")}<p><q/><q/></p></r>"
   after = before.replace("old", "new").replace("1-new-a", "1-old-a")
   (q, f) = (Kind { parent: "p", name: "q" }, Kind { parent: "q", name: "f" })
-  expect choose_keys(load(before), load(after), Set()).keys[f] == :attribute("at")
+  expect choose_keys(load(before), load(after), Map()).keys[f] == :attribute("at")
   keys = discover(load(before), load(after)).keys
-  expect keys[f] == by_name and keys[q] == :named("f", "id")
+  expect keys[f] == by_name and keys[q] == :named("f", "name", "id")
 }
 
 // Lists each row's key, with its field as the report writes it, for both documents.
@@ -263,7 +274,11 @@ test "a field's name suggests the same, whatever its record is named" {
   for name in List.filled_by(word.size, last => "{word[..last + 1]}") + ["book"] {
     kind = Kind { parent: "r", name }
     for spelling in ["{word}", "{name}{word}", "{name}_{word}"] {
-      fields: List<Field> = [:attribute(spelling), :child(spelling), :named("field", spelling)]
+      fields: List<Field> = [
+        :attribute(spelling),
+        :child(spelling),
+        :named("field", "name", spelling),
+      ]
       expect fields.all(field => hint_for(kind, field) == hint)
     }
   }

@@ -1,7 +1,7 @@
 // Names elements for a reader, with paths such as /catalog/book[@id="b1"]/price.
 import json
 import ./document { Document, Id, local_name }
-import ./fields { Field, by_name }
+import ./fields { Field }
 import ./keys { Label }
 
 // A namespace is only shown where two names would otherwise look the same.
@@ -39,7 +39,7 @@ pub fn Names.field(self, field: Field) -> Text {
   match field {
     :attribute(name) => @attribute(name)
     :child(name) => @element(name)
-    :named(element, name) => "{@element(element)}[{@field(by_name)}={json.quote(name)}]"
+    :named(element, by, name) => "{@element(element)}[{@attribute(by)}={json.quote(name)}]"
   }
 }
 

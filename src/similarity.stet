@@ -3,7 +3,7 @@ import ./columns { Varying, is_constant, is_constant_attribute }
 import ./digests { with_hash, with_text }
 import ./document { Document, Id }
 import ./fields { value_attributes }
-import ./keys { Label, is_named_field }
+import ./keys { Label, field_name, is_named_field }
 import ./pairing_rules { has_value, is_row }
 
 // A word, hashed along with the path to the value that it's in.
@@ -112,7 +112,8 @@ fn values_in(tree: Document, labels: [Label?], varying: Varying, record: Id) -> 
     for child in tree.children(id) {
       tail = tree.content(child).tail
       if not tail.is_empty() { values.push((path, tail[..])) }
-      pending.push((child, with_text(path, plain_name(tree, labels, child)), level + 1))
+      name = field_name(tree, labels, child) else tree.name(child)
+      pending.push((child, with_text(path, name), level + 1))
     }
   }
 
@@ -120,10 +121,6 @@ fn values_in(tree: Document, labels: [Label?], varying: Varying, record: Id) -> 
 }
 
 fn attribute_path(path: u64, name: Str) -> u64 { with_text(with_hash(path, 1), name) }
-
-fn plain_name(tree: Document, labels: [Label?], id: Id) -> Str {
-  if is_named_field(tree, labels, id) { tree.content(id).attributes["name"] } else { tree.name(id) }
-}
 
 fn features_of(values: [(u64, Str)]) -> List<Feature> {
   var weights = Map<u64, Int>()

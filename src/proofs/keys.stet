@@ -6,7 +6,7 @@ proof fn one_more_key(
   kind: Kind,
   table: Table,
   field: Field,
-  named: Set<Kind>,
+  named: Named,
   old_keys: Map<Kind, Field>,
   keys: Map<Kind, Field>,
   was: [Label?],
@@ -37,25 +37,32 @@ proof fn one_more_key(
   }
 }
 
-proof fn labels_differ(tree: Document, labels: [Label?], keys: Map<Kind, Field>, named: Set<Kind>) {
+proof fn labels_differ(tree: Document, labels: [Label?], keys: Map<Kind, Field>, named: Named) {
   require are_labels_of(tree, labels, keys, named)
   require every kind, field in keys { is_key_in(tree, kind, field, named) }
   claim tell_siblings_apart(tree, labels)
 }
 
-proof fn names_differ(tree: Document, kind: Kind, table: Table, named: Set<Kind>, cells: [Cell]) {
+proof fn names_differ(
+  tree: Document,
+  kind: Kind,
+  by: Text,
+  table: Table,
+  named: Named,
+  cells: [Cell],
+) {
   require is_table_of(table, tree, kind, named), cells.all_distinct(cell => cell.value)
-  require every cell in table.column(by_name) {
+  require every cell in table.column(:attribute(by)) {
     if cell.record < tree.size() and tree.children(cell.record).is_empty() { cells.has(cell) }
   }
 
-  claim not name_comes_back(tree, kind)
+  claim not name_comes_back(tree, kind, by)
 
   prove every id in 0..tree.size() {
     if is_of_kind(tree, id, kind)
         and tree.children(id).is_empty()
-        and tree.content(id).attributes.get("name") is some(name) {
-      holds(tree, id, by_name, name, named)
+        and tree.content(id).attributes.get(by) is some(name) {
+      holds(tree, id, :attribute(by), name, named)
         and any cell in cells { cell.record == id and cell.value == name }
     }
   }
