@@ -1,4 +1,5 @@
 // The way that a column is written mustn't change the answer.
+import random
 import ./comparison { Comparison }
 import ./document { Id, load }
 import ./samples { DumpRow, Line, Value, dump, order_lines, spelled, table_spelled }
@@ -71,4 +72,29 @@ test "a column that's renamed is edited in each spelling" {
   before = table_spelled(form, ["size=1 fit=a colour=red", "size=2 fit=b colour=tan"])
   expect partners([before, before.replace("colour", "color")])
     == List.filled_by(9, id => some(Id(id)))
+}
+
+// The values are so few that each row has far more likely partners than it's compared with.
+fn crowded_rows(edit rng: random.Rng) -> List<Text> {
+  var rows: List<Text> = List.filled(120, "")
+  for column in 0..8 {
+    var values = List.filled_by(rows.size, n => n % 3)
+    rng.shuffle(edit values)
+    for n, value in values { rows[n].add("c{column}={value} ") }
+  }
+
+  rows
+}
+
+test "each spelling of a long dump gives the same answer, though its values are equally rare" (
+  name: NameAttribute,
+  value: ValueAttribute,
+  seed: Value,
+) {
+  var rng = random.new(u64(seed))
+  tables = [crowded_rows(edit rng), crowded_rows(edit rng)]
+  answers = [form_of(name, value), form_of(:name, :value)].map(
+    form => partners(tables.map(rows => table_spelled(form, rows.map(row => row[..]))))
+  )
+  expect answers[0] == answers[1]
 }
