@@ -2,18 +2,22 @@
 import ./columns { Varying, is_constant, is_constant_attribute }
 import ./digests { with_hash, with_text }
 import ./document { Document, Id }
-import ./fields { value_attributes }
+import ./fields { name_attributes, value_attributes }
 import ./keys { Label, field_name, is_named_field }
 import ./pairing_rules { has_value, is_row }
 
-// A word, hashed along with the path to the value that it's in.
+// Where a value is in its record. `path` is a hash of the way to it, in which an attribute such as
+// @val has its usual spelling. `spelling` says which one it really has.
+data Place { path: u64, spelling: Size = 0 }
+
+// A word, hashed along with the place of the value that it's in.
 data Feature { hash: u64, weight: Int }
 
 // A record's features, in order of their hashes. Only a row of named fields has `whole_values`.
 pub type Profile {
   features: List<Feature>,
   weight: Int,
-  whole_values: Set<(u64, Str)>?,
+  whole_values: Set<(Place, Str)>?,
   cell: Cell?,
 }
 
@@ -63,11 +67,11 @@ pub fn Profile.new(tree: Document, labels: [Label?], varying: Varying, record: I
 // Returns none if the record has no constant attribute, apart from its key.
 fn as_cell(tree: Document, labels: [Label?], varying: Varying, record: Id) -> Cell? {
   content = tree.content(record)
-  var constants = List<(u64, Str)>()
+  var constants = List<(Place, Str)>()
   for name, value in content.attributes {
     if labels[record] is some(label) and label.field is :attribute(key) and key == name { continue }
     if is_constant_attribute(tree, labels, varying, record, name) {
-      constants.push((attribute_path(0, name), value[..]))
+      constants.push((attribute_place(0, name), value[..]))
     }
   }
 
@@ -80,15 +84,14 @@ fn as_cell(tree: Document, labels: [Label?], varying: Varying, record: Id) -> Ce
   Cell { value, constants: features_of(constants) }
 }
 
-// Lists a record's values, each with a hash of the path to it. It leaves out the constant
-// attributes of the cells that the record holds.
+// Lists a record's values, apart from the constant attributes of the cells that it holds.
 // A named field inside the record is read as a plain child of that name. If the record is itself a
 // named field, its name is one of its values, so that it can be matched after it's renamed.
-fn values_in(tree: Document, labels: [Label?], varying: Varying, record: Id) -> List<(u64, Str)> {
+fn values_in(tree: Document, labels: [Label?], varying: Varying, record: Id) -> List<(Place, Str)> {
   from tree
   claim every (_, value) in result { has_value(tree, labels, varying, record, value) }
 
-  var values = List<(u64, Str)>(), pending: List<(Id, u64, Int)> = [(record, 0, 1)]
+  var values = List<(Place, Str)>(), pending: List<(Id, u64, Int)> = [(record, 0, 1)]
   while pending.pop() is some((id, path, level)) {
     invariant every (_, held) in values { has_value(tree, labels, varying, record, held) }
     invariant every (next, _, _) in pending { tree.is_within(next, record) and next >= record }
@@ -103,15 +106,15 @@ fn values_in(tree: Document, labels: [Label?], varying: Varying, record: Id) -> 
       }
 
       if id != record and is_constant_attribute(tree, labels, varying, id, name) { continue }
-      values.push((attribute_path(path, name), value[..]))
+      values.push((attribute_place(path, name), value[..]))
       is_bare = false
     }
 
-    if is_bare or not content.text.is_empty() { values.push((path, content.text[..])) }
+    if is_bare or not content.text.is_empty() { values.push((Place { path }, content.text[..])) }
     if level == levels { continue }
     for child in tree.children(id) {
       tail = tree.content(child).tail
-      if not tail.is_empty() { values.push((path, tail[..])) }
+      if not tail.is_empty() { values.push((Place { path }, tail[..])) }
       name = field_name(tree, labels, child) else tree.name(child)
       pending.push((child, with_text(path, name), level + 1))
     }
@@ -120,15 +123,25 @@ fn values_in(tree: Document, labels: [Label?], varying: Varying, record: Id) -> 
   values
 }
 
-fn attribute_path(path: u64, name: Str) -> u64 { with_text(with_hash(path, 1), name) }
+fn attribute_place(element_path: u64, name: Str) -> Place {
+  path = with_hash(element_path, 1)
+  for spellings in [name_attributes[..], value_attributes[..]] {
+    spelling = spellings.find(name) else continue
+    return Place { path: with_text(path, spellings[0]), spelling }
+  }
 
-fn features_of(values: [(u64, Str)]) -> List<Feature> {
+  Place { path: with_text(path, name) }
+}
+
+fn features_of(values: [(Place, Str)]) -> List<Feature> {
   var weights = Map<u64, Int>()
-  for (path, value) in values {
+  for (place, value) in values {
     var words = value.words().list()
     if words.is_empty() { words.push("") }
     for word in words {
-      hash = with_text(with_hash(path, 2), word)
+      // The order of the hashes breaks ties in `candidates`. So the spelling is added, and not
+      // mixed in, which tells spellings apart without changing that order.
+      hash = with_text(with_hash(place.path, 2), word) +% u64(place.spelling)
       weights.get_or_insert(hash, 0) += value_weight.ceil_div(words.size)
     }
   }
@@ -137,7 +150,7 @@ fn features_of(values: [(u64, Str)]) -> List<Feature> {
 }
 
 // An empty value counts, but a run of white space is likelier to be the layout between two fields.
-fn whole_values(values: [(u64, Str)]) -> Set<(u64, Str)> {
+fn whole_values(values: [(Place, Str)]) -> Set<(Place, Str)> {
   Set.of(values.filter(((_, value)) => value.is_empty() or not value.is_blank()))
 }
 
