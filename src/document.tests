@@ -94,6 +94,12 @@ test "an entity that only an unread DTD could define is refused, and not dropped
   expect load(`<!DOCTYPE a SYSTEM "a.dtd"><a>&e;</a>`) fails Malformed { .. }
 }
 
+test "an undefined entity in a skipped declaration isn't said to be in an attribute" {
+  expect load(`<!DOCTYPE r [<!ENTITY a "1"><!ENTITY a "&b;">]><r x="1"/>`) fails Malformed {
+    message: "undefined entity &b; in the DTD",
+  }
+}
+
 test "a document with an unread DTD is loaded if it needs nothing from it" {
   doctype = `<!DOCTYPE a SYSTEM "a.dtd?&e;" [<!ENTITY and "&amp;"><!ENTITY unused "&e;">]>`
   expect load(doctype + `<a x="&and;&lt;&#38;e;"><!-- &e; --><?pi &e;?><![CDATA[&e;]]></a>`)
