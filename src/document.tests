@@ -100,6 +100,28 @@ test "an undefined entity in a skipped declaration isn't said to be in an attrib
   }
 }
 
+test "an undefined entity is said to be in an attribute just if an element's tag uses it" {
+  declarations = each(
+    `<!ENTITY a "1"><!ENTITY a SYSTEM "a?&e;">`,
+    `<!ENTITY a "1"><!ENTITY b "&e;"><!ENTITY a "&b;">`,
+    `<!ENTITY % a "1"><!ENTITY % a "&e;">`,
+    `<!ENTITY lt "&e;">`,
+    `%unread;<!ENTITY a "&e;">`,
+    `%unread;<!ATTLIST r y CDATA "&e;">`,
+    `<!ATTLIST r y CDATA "1"><!ATTLIST r y CDATA "&e;">`,
+    `<!ATTLIST unused y CDATA "&e;">`,
+  )
+  (value, place) = each(("1", "the DTD"), ("&e;", "an attribute"))
+  _ = load(
+    "<!DOCTYPE r SYSTEM 'r.dtd' [{declarations}]><r x='{value}'/>"
+  ) catch Malformed(refusal) {
+    expect refusal.message == "undefined entity &e; in {place}"
+    return
+  }
+
+  panic("the document was loaded")
+}
+
 test "a document with an unread DTD is loaded if it needs nothing from it" {
   doctype = `<!DOCTYPE a SYSTEM "a.dtd?&e;" [<!ENTITY and "&amp;"><!ENTITY unused "&e;">]>`
   expect load(doctype + `<a x="&and;&lt;&#38;e;"><!-- &e; --><?pi &e;?><![CDATA[&e;]]></a>`)
