@@ -51,6 +51,8 @@ REVIEWS.md has an example of each.
 - An encoding that ElementTree can't read, such as Shift_JIS, is refused, and so is an external entity.
 - A DTD in another file or in a parameter entity isn't read, so its default attributes don't count. A
   document that uses an entity from it is refused, even in an attribute.
+- An undefined entity in an attribute's default, or in a declaration that's skipped, such as a second one
+  of the same name, is refused even if nothing uses it. The message says that it's in the DTD.
 - Elements are of one kind if their names and their parents' names are the same.
 - A field repeats if two siblings share its value, or if one of them has it twice, in either document.
 - A key is an attribute, or a child with no children, that more than half of the kind's records have.

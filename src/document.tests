@@ -87,10 +87,13 @@ test "an entity that only an unread DTD could define is refused, and not dropped
     `<!DOCTYPE a [<!ENTITY % e "<!ENTITY e '1'>">%e;]><a x="&e;"/>`,
     `<!DOCTYPE a SYSTEM "a.dtd" [<!ENTITY outer "&e;">]><a x="&outer;"/>`,
     `<!DOCTYPE a SYSTEM "a.dtd" [<!ENTITY tag "<b x='&e;'/>">]><a>&tag;</a>`,
-    `<!DOCTYPE a SYSTEM "a.dtd" [<!ATTLIST a x CDATA "&e;">]><a/>`,
     `<!DOCTYPE a SYSTEM "a.dtd"><a xmlns="urn:&e;"/>`,
   )
   expect load(xml) fails Malformed { message: "undefined entity &e; in an attribute" }
+  expect load(`<!DOCTYPE a SYSTEM "a.dtd" [<!ATTLIST a x CDATA "&e;">]><a/>`) fails Malformed {
+    message: "undefined entity &e; in the DTD",
+  }
+
   expect load(`<!DOCTYPE a SYSTEM "a.dtd"><a>&e;</a>`) fails Malformed { .. }
 }
 

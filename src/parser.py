@@ -59,8 +59,10 @@ class NoDoctype(Exception):
 
 
 def markup_and_entities(xml):
-    """Returns a document's tags as they're written, and the text of each entity that it defines."""
-    markup, entities = [], dict.fromkeys(["amp", "apos", "gt", "lt", "quot"], "")
+    """Returns a document's tags and its DTD's markup as they're written, and the text of each entity
+    that it defines. That markup is the attribute lists, and the declarations that expat skips."""
+    tags, dtd = [], []
+    entities = dict.fromkeys(["amp", "apos", "gt", "lt", "quot"], "")
     scanner = expat.ParserCreate()
 
     def stop(*_):
@@ -69,36 +71,41 @@ def markup_and_entities(xml):
     def go_on_to_the_end(*_):
         scanner.StartElementHandler = None
 
+    def start_on_the_tags():
+        scanner.DefaultHandlerExpand = tags.append
+
     def define(name, is_parameter, text, *_):
         if not is_parameter:
             entities[name] = text or ""
 
     scanner.StartElementHandler = stop
     scanner.StartDoctypeDeclHandler = go_on_to_the_end
+    scanner.EndDoctypeDeclHandler = start_on_the_tags
     scanner.EntityDeclHandler = define
     # The default handler is given all that no other one takes.
-    scanner.DefaultHandlerExpand = markup.append
+    scanner.DefaultHandlerExpand = dtd.append
     for other in "CharacterData", "Comment", "ProcessingInstruction", "NotationDecl":
         setattr(scanner, f"{other}Handler", lambda *_: None)
     scanner.Parse(xml, True)
-    return "".join(markup), entities
+    return "".join(tags), "".join(dtd), entities
 
 
 def refuse_undefined_entities(xml):
     """ElementTree drops one from an attribute without a word, if a DTD that it hasn't read might
     define it. Then "caf&eacute;" and "caf&egrave;" would be the same."""
     try:
-        markup, entities = markup_and_entities(xml)
+        tags, dtd, entities = markup_and_entities(xml)
     except NoDoctype:
         return
-    pending, seen = ENTITY_REFERENCE.findall(markup), set()
-    while pending:
-        name = pending.pop()
-        if name not in entities:
-            raise Malformed(f"undefined entity &{name}; in an attribute")
-        if name not in seen:
-            seen.add(name)
-            pending += ENTITY_REFERENCE.findall(entities[name])
+    for markup, place in (tags, "an attribute"), (dtd, "the DTD"):
+        pending, seen = ENTITY_REFERENCE.findall(markup), set()
+        while pending:
+            name = pending.pop()
+            if name not in entities:
+                raise Malformed(f"undefined entity &{name}; in {place}")
+            if name not in seen:
+                seen.add(name)
+                pending += ENTITY_REFERENCE.findall(entities[name])
 
 
 def parse(xml: bytes) -> list[Parsed]:
