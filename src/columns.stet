@@ -1,7 +1,8 @@
 // Finds the attributes that vary down their columns. The others, such as a type beside each value,
 // say nothing about which record a cell belongs to.
 import ./document { Document, Id }
-import ./keys { Label, field_name, is_named }
+import ./fields { Kind }
+import ./keys { Discovery, Label, are_labels_of, field_name, is_named }
 
 // The elements of one kind that have no children. Named fields have a column for each name.
 pub data Column { parent: Str, element: Str, name: Str? }
@@ -33,11 +34,13 @@ fn column_of(tree: Document, labels: [Label?], id: Id) -> Column? {
 
 // An attribute has this value wherever it's written in its column.
 spec fn is_always(tree: Document, labels: [Label?], attribute: Attribute, value: Str) -> Bool {
-  every id in 0..tree.size() {
-    if is_in(tree, labels, id, attribute.column)
-        and tree.content(id).attributes.get(attribute.name) is some(held) {
-      held == value
-    }
+  every id in 0..tree.size() { agrees(tree, labels, id, attribute, value) }
+}
+
+spec fn agrees(tree: Document, labels: [Label?], id: Id, attribute: Attribute, value: Str) -> Bool {
+  if is_in(tree, labels, id, attribute.column)
+      and tree.content(id).attributes.get(attribute.name) is some(held) {
+    held == value
   }
 }
 
@@ -57,6 +60,13 @@ pub fn varying_attributes(
   var seen: SoleValues = Map()
   add_values(edit seen, before, old_labels)
   add_values(edit seen, after, new_labels)
+  prove every attribute: Attribute {
+    only = (seen.get(attribute) else none) else ""
+    has_only(seen, attribute, only)
+      == (is_always(before, old_labels, attribute, only)
+        and is_always(after, new_labels, attribute, only))
+  }
+
   Set.of(seen.filter((_, value) => value is none).keys())
 }
 
@@ -77,8 +87,26 @@ fn add_values(edit seen: SoleValues, tree: Document, labels: [Label?]) {
   }
 
   for id in 0..tree.size() {
+    invariant every attribute: Attribute {
+      every only: Str {
+        has_only(seen, attribute, only)
+          == (has_only(old seen, attribute, only)
+            and every done in 0..id { agrees(tree, labels, done, attribute, only) })
+      }
+    }
+
     column = column_of(tree, labels, id) else continue
-    for name, value in tree.content(id).attributes {
+    spec earlier = seen
+    content = tree.content(id)
+    for name, value in content.attributes {
+      invariant every attribute: Attribute {
+        every only: Str {
+          has_only(seen, attribute, only)
+            == (has_only(earlier, attribute, only)
+              and (_rest.has(attribute.name) or agrees(tree, labels, id, attribute, only)))
+        }
+      }
+
       edit sole = seen.get_or_insert(Attribute { column, name }, value[..])
       if sole != value[..] { sole = none }
     }
@@ -108,4 +136,26 @@ pub fn is_constant_attribute(
   claim result == is_constant(tree, labels, varying, id, name)
 
   column_of(tree, labels, id) is some(column) and not varying.has(Attribute { column, name })
+}
+
+// A named field's name never varies, so rule 10 never takes it for a value.
+pub proof fn names_are_constant(
+  before: Document,
+  after: Document,
+  found: Discovery,
+  attribute: Attribute,
+) {
+  require are_labels_of(before, found.old_labels, found.keys, found.named)
+  require are_labels_of(after, found.new_labels, found.keys, found.named)
+  require attribute.column.name is not none
+  require found.keys.get(Kind { parent: attribute.column.parent, name: attribute.column.element })
+      is some(:attribute(by))
+    and by == attribute.name
+  claim if varying_attributes(before, found.old_labels, after, found.new_labels) returns varying {
+    not varying.has(attribute)
+  }
+
+  name = attribute.column.name else ""
+  prove is_always(before, found.old_labels, attribute, name)
+  prove is_always(after, found.new_labels, attribute, name)
 }
