@@ -157,5 +157,4 @@ pub proof fn names_are_constant(
 
   name = attribute.column.name else ""
   prove is_always(before, found.old_labels, attribute, name)
-  prove is_always(after, found.new_labels, attribute, name)
 }

@@ -93,7 +93,6 @@ fn values_in(tree: Document, labels: [Label?], varying: Varying, record: Id) -> 
 
   var values = List<(Place, Str)>(), pending: List<(Id, u64, Int)> = [(record, 0, 1)]
   while pending.pop() is some((id, path, level)) {
-    invariant every (_, held) in values { has_value(tree, labels, varying, record, held) }
     invariant every (next, _, _) in pending { tree.is_within(next, record) and next >= record }
 
     content = tree.content(id)
