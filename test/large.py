@@ -106,6 +106,29 @@ for row in dump_row, value_row:
         "20 removed, 20 added, 200 edited, 0 moved",
     )
 
+
+def spelled_row(form, number, is_raised=False):
+    columns = {"who": number // 2, "city": (number + 1) // 2, "qty": number % 7 + 10 * is_raised}
+    return f"<row>{''.join(form.format(*column) for column in columns.items())}</row>"
+
+
+# Of 1,000 rows with no key, 10 leave, 10 arrive and 50 are edited.
+for form in [
+    "<{0}>{1}</{0}>",
+    '<{0} type="text">{1}</{0}>',
+    '<field name="{}" type="text">{}</field>',
+    '<field name="{}" val="{}"/>',
+    '<field name="{}" content="{}"/>',
+    '<field key="{}" value="{}"/>',
+    '<field k="{}" v="{}" type="text"/>',
+]:
+    check(
+        form,
+        export(spelled_row(form, n) for n in range(1000)),
+        export(spelled_row(form, n, is_raised=100 <= n < 150) for n in range(10, 1010)),
+        "10 removed, 10 added, 50 edited, 0 moved",
+    )
+
 deep = "<a><a/>" * RECORDS + "{}" + "</a>" * RECORDS
 check("deep", deep.format("x"), deep.format("y"), "0 removed, 0 added, 1 edited, 0 moved")
 
