@@ -1,23 +1,9 @@
 # Notes
 
 ## Open questions
-REVIEWS.md has an example of each.
 - Does rule 11 cover a record that's only attributes, when it's itself compared? Here `<p a="x" mail="1"/>`
   may still be edited into `<p a="x" mail="2"/>`, though every `p` has `a="x"`. A cell's value is taken to be
   its text, `@value`, `@val`, `@v` or `@content`, and these two have none.
-- If no id repeats in either export, is a row that leaves one table the row with its id that joins
-  another, even with nothing else in common? Here it is, and it's reported as a move.
-- Does rule 4 outweigh an id that's only unique among siblings? Here it doesn't: if a parent has that id
-  in both exports, it's one edited record, even if the old one turns up unchanged elsewhere.
-- Does rule 4 cover a record with copies that was in a removed record, and is now in an added one? Here
-  it goes with them, since two orders may well have the same line by chance. So does one with no
-  copy, if its id is only unique among siblings. Nor is an element with copies followed if its name never
-  repeats among siblings, since it's taken for a field.
-- Should two rows of named fields be one edited row if they share half of their words, but no whole
-  value? With plain children they are. Here they aren't, since rule 10 is taken to mean whole values.
-- Should a dump whose rows all have just one column have named fields? It doesn't: `field` never
-  repeats, so it has no key. Its name still counts as a value, and a removed row and an added one can
-  come out as one edited row.
 - Does a name come back if its two parents have different names, as with `<entry key="host">` once in
   `<dev>` and once in `<live>`? Here it doesn't, since those are two kinds.
 
@@ -26,6 +12,12 @@ REVIEWS.md has an example of each.
 2. Attribute order and namespace prefixes never count as differences.
 3. A field that repeats among siblings is never chosen as their key.
 4. A record that only changed its place is reported as a move, and not as a removal and an addition.
+   There are three limits:
+   - An id that a parent has in both exports is one record, even if the old one turns up unchanged
+     elsewhere.
+   - A record isn't followed from inside a removed record to inside an added one if it has copies, or if
+     its id is only unique among siblings.
+   - An element with copies isn't followed if its name never repeats among siblings.
 5. Documents that differ are never called the same, and a wrong change list never passes the check.
 6. My exports are never overwritten, and a document can't make the command read any other file.
 7. When a record has a named field in both exports, a change to its value is reported as an edit of
@@ -71,7 +63,8 @@ REVIEWS.md has an example of each.
 - For rule 10, a shared value is a whole one, under the same name. Common words or white space alone
   aren't enough, though with plain children they are. Two empty fields do share a value.
 - When two cells are themselves compared, their constant attributes count, unless their values differ.
-- Tables whose rows have one name share their columns, so `type` varies if their `id`s differ in it.
+- Tables whose rows have the same name share their columns. So `type` varies, and counts, if `id` is
+  `type="int"` in one table and `type="text"` in another.
 - A named field that's renamed is itself compared for similarity, and there its name is a value.
 - A child that's the only one of its name on both sides is edited, however much it changed, unless a
   key or an exact copy elsewhere says that it's another record.

@@ -65,6 +65,19 @@ for similarity. That includes deciding whether to follow a record to another par
 with nothing counts as an empty field. An attribute that varies still counts, and both sorts are shown,
 saved and replayed.
 
+## Limits
+- The lists of spellings are complete. `<field col="qty">` is no named field. In
+  `<field name="qty" data="5"/>`, `@data` can become the key, and an edit is then a removal and an addition.
+- If no id repeats anywhere, a row that leaves one table is the row with that id that joins another,
+  even if they have nothing else in common.
+- An id that a parent has in both exports is one record, even if the old one turns up unchanged elsewhere.
+- An unchanged record isn't followed from inside a removed record to inside an added one if it has copies,
+  or if its id is only unique among siblings. It's removed and added with them.
+- An unchanged element with copies isn't followed if its name never repeats among siblings, since it's
+  taken for a field.
+- Rows of named fields that no key pairs need a whole value in common. Shared words aren't enough.
+- Rows that all have just one column have no named fields.
+
 ## The change list
 Each line is a JSON object. Elements are numbered from 0 in the order that they start in the old
 document, and added ones are numbered on from there. A `position` is the element's index among its
@@ -94,12 +107,12 @@ the saved file on ElementTree's own trees.
 - No element is matched with two others. A matched element is never listed as removed, and its edits
   are just the values that differ.
 - If two matched rows both have a named field of the same name, a new value in it is an edit.
-- `@value` is never the key if a name comes back and `@name` could be the key. The counting that says
-  whether it could is only tested.
+- None of `@value`, `@val`, `@v` and `@content` is the key if `@name`, `@key` or `@k` could be, and one of
+  its names comes back. The counting that says whether it could is only tested.
 - Two rows of named fields with no whole value in common are only matched if they have the same key or
-  the same hash, or each is the only row in its table. An empty field counts as a value, and so does an
-  attribute that every row has, such as `type="text"`. That the value has to be under the same name,
-  and that only copies have the same hash, are only tested.
+  the same hash, or each is the only row in its table. An empty field counts as a value. A field's name
+  doesn't, and nor does any attribute that's the same all down its column. That the value has to be under
+  the same name, and that only copies have the same hash, are only tested.
 - The only file that's saved is the one after `--changes`, and only after finding that it's neither
   OLD nor NEW. That doesn't cover another program swapping the files in between. The Stet code reads
   only the files on the command line. No proof covers the Python, whose sandbox is granted no folder.
@@ -108,6 +121,8 @@ the saved file on ElementTree's own trees.
 - That a key is found, which one wins, and so which children are named fields.
 - That the right records are matched. No proof says that a record which only changed place comes out as
   a move, or that a deleted row isn't taken for another table's row with the same key.
+- That each listed spelling of a dump gives the same answer.
+- That a type beside each value adds nothing to how alike two records or cells are.
 - That a value shared by a removed row and an added one is no move.
 - That loading loses nothing that counts, that attribute order and prefixes never count, and that
   entities can't read other files or expand without limit.

@@ -21,6 +21,8 @@ All are fixed, and the commits have their causes.
 5. **Merging many groups with no key took quadratic time.** 100,000 groups took 25 s, and now take 4 s.
 
 ### For the owner to decide
+The owner has since had 1 and 5 changed, and the message below mended. README.md gives the rest as limits.
+
 Each of these was seen, and follows the rules as they're written. The first four can hide a deleted row.
 1. **Typed columns.** In rows with no key, written `<field name="city" type="text">`, deleting Bob of Rome and
    inserting Cy of Lima gives two edits. A field's other attributes count, and the types are half of the
