@@ -122,7 +122,8 @@ the saved file on ElementTree's own trees.
 - That the right records are matched. No proof says that a record which only changed place comes out as
   a move, or that a deleted row isn't taken for another table's row with the same key.
 - That each listed spelling of a dump gives the same answer.
-- That a type beside each value adds nothing to how alike two records or cells are.
+- That a type beside each value is left out of the score for similarity, and so never makes cells with
+  different values alike.
 - That a value shared by a removed row and an added one is no move.
 - That loading loses nothing that counts, that attribute order and prefixes never count, and that
   entities can't read other files or expand without limit.
