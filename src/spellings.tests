@@ -35,13 +35,22 @@ fn tag_list(form: Str, tags: [(Value, Value)]) -> Text {
   "<tags>{values.map(value => form.replace("V", value)).join("")}</tags>"
 }
 
+fn expect_types_change_nothing(first: [(Value, Value)], second: [(Value, Value)]) {
+  form = each("<tag T>V</tag>", "<tag v='V' T/>")
+  expect partners([first, second].map(tags => tag_list(form.replace("T", types), tags)))
+    == partners([first, second].map(tags => tag_list(form.replace("T", ""), tags)))
+}
+
 test "a type changes nothing when the cells are themselves compared" (
   first: List<(Value, Value)>,
   second: List<(Value, Value)>,
 ) {
-  form = each("<tag T>V</tag>", "<tag v='V' T/>")
-  expect partners([first, second].map(tags => tag_list(form.replace("T", types), tags)))
-    == partners([first, second].map(tags => tag_list(form.replace("T", ""), tags)))
+  expect_types_change_nothing(first, second)
+}
+
+test "a type doesn't decide which cells of a long list are compared" {
+  second = List.filled_by(36, n => (Value(if n == 1 or n >= 32 { 2 } else { 1 }), Value(1)))
+  expect_types_change_nothing([(0, 2), (1, 0)], second)
 }
 
 type NameAttribute = name | key | k
