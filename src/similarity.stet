@@ -223,6 +223,14 @@ fn signature(profile: Profile, other_side: Index) -> u64 {
   hash
 }
 
+// Lists the hashes of a record's features. A cell's constant attributes come last, to lose any tie.
+fn search_order(profile: Profile) -> List<u64> {
+  hashes = profile.features.map(feature => feature.hash)
+  cell = profile.cell else return hashes
+  constants = Set.of(cell.constants.map(feature => feature.hash))
+  hashes.sorted_by(hash => constants.has(hash))
+}
+
 // Finds the new records that share an old one's rarest features. Where many have a feature, it
 // takes those that are about as far along their list as the old record is along its own.
 fn candidates(old_at: Size, hashes: [u64], old_index: Index, new_index: Index) -> Set<Size> {
@@ -260,7 +268,7 @@ fn proposals(
 
   var found = List<Proposal>()
   for n, old_at in free_olds {
-    var hashes = olds[old_at].features.map(feature => feature.hash)
+    var hashes = search_order(olds[old_at])
     hashes.insert(0, old_signatures[n])
     for new_at in candidates(old_at, hashes, old_index, new_index) {
       score = likeness(olds[old_at], news[new_at])
