@@ -1,14 +1,13 @@
 # Notes
 
 ## Open questions
-- Does rule 11 cover a record that's only attributes, when it's itself compared? Here `<p a="x" mail="1"/>`
-  may still be edited into `<p a="x" mail="2"/>`, though every `p` has `a="x"`. A cell's value is taken to be
-  its text, `@value`, `@val`, `@v` or `@content`, and these two have none.
-- Does a name come back if its two parents have different names, as with `<entry key="host">` once in
-  `<dev>` and once in `<live>`? Here it doesn't, since those are two kinds.
+- Does a record that goes to a key with a test still vouch for the parts of the key that's beaten? Here it
+  doesn't, so `table/row by id` is refused if it's left with some rows, and none of those has an `id`.
+- If a `--key` with a test names `@key` or `@k`, where does a name have to come back, to make named fields?
+  Here it's anywhere in the kind, even among records that the key doesn't cover.
 
 ## Rules that must always hold
-1. Replaying the changes on the first document gives a tree equal to the second.
+1. Replaying the changes on the first document gives a tree equal to the second, whatever keys are named.
 2. Attribute order and namespace prefixes never count as differences.
 3. A field that repeats among siblings is never chosen as their key.
 4. A record that only changed its place is reported as a move, and not as a removal and an addition.
@@ -24,13 +23,17 @@
    that field.
 8. A named field that repeats among siblings, in either export, is never their key.
 9. A dump's columns are never keyed by `@value`, `@val`, `@v` or `@content` when `@name`, `@key` or `@k`
-   could be their key and one of its names comes back from row to row.
+   could be their key and one of its names comes back from row to row. This doesn't bind a `--key`.
 10. Two rows of named fields that no key pairs, and that share no value, are never reported as one
     edited row, unless each is the only row in its table.
 11. An attribute that's the same all down its column, such as a type beside each value, never makes
     cells with different values count as alike.
 12. Where the columns' names come back, a dump gives the same removals, additions, edits and moves in
     each of rule 9's spellings of the attribute that keys its columns and the one that holds their values.
+13. Two records that have keys under the same `--key` are never matched if those differ, and always matched
+    if they're equal and their parents are matched. Rule 7 comes first where they clash, which takes a named
+    field with one counterpart under its `--key` in another namespace, and one in its own under another key.
+14. No report rests on a key that two siblings share, whether it's named or discovered.
 
 ## Other rules
 - The order of elements counts, so a reordering alone exits with 1. Under each parent, as few of the
@@ -88,3 +91,19 @@
 - The roots always match, so a new name for the root is an edit.
 - A removal or an addition shows its first 8 values, cut at 60 bytes. An edit shows its values whole.
 - A path shows a namespace only where two names would otherwise look the same.
+
+## Other rules for `--key`
+- Spaces around a key and around `+` are optional. `{}id` is the `id` that's in no namespace.
+- A bare name covers its records in every namespace as one list. So siblings in two namespaces can't share
+  a key, and a record that keeps its key and its parent but changes its namespace is edited.
+- A bare `@id` finds two things in a record that has it in two namespaces. A path may pass through several
+  children, so long as it finds one thing in all.
+- Two keys with no test that cover one record are refused even if a third beats both.
+- A key whose parents are in neither export is refused.
+- No other kind borrows a named key.
+- An unchanged record with no copy that moves into or out of what a key covers is followed as one with no key
+  is. But if its key, on either side, isn't chance and is in both exports, that key is tried first.
+- Where a record is only followed if most of its other values agree, none of its key's parts is one of those.
+- A parent whose key has a named field for a part is a row, so that key doesn't make its named fields records.
+- A path spells a key's parts as it does other names, with a namespace only where it's needed.
+- A refusal names a record by its position, as in `/prices/p[2]`. Only the first fault is reported.
