@@ -1,4 +1,5 @@
 // A key that the user named with --key. The code calls it given, since "named" is for named fields.
+import ./document { Content, Document, Id }
 
 // With no uri, it matches in any namespace. An empty one stands for no namespace.
 pub data Name { uri: Text? = none, local: Text }
@@ -12,3 +13,54 @@ pub data Step { element: Name, test: Test? = none }
 pub data Part { steps: List<Step> = [], attribute: Name? = none }
 
 pub data GivenKey { written: Text, parent: Step, record: Name, parts: List<Part> }
+
+pub fn Name.matches(self, name: Str) -> Bool {
+  namespace = name.strip_suffix(@local) else return false
+  if namespace.is_empty() { return @uri is none or @uri == "" }
+  uri = namespace.trim_prefix(`{`).strip_suffix(`}`) else return false
+  @uri is none or @uri == uri
+}
+
+pub fn Step.matches(self, content: Content) -> Bool {
+  if not @element.matches(content.name) { return false }
+  wanted = @test else return true
+  content.attributes.any((name, value) => value == wanted.value and wanted.attribute.matches(name))
+}
+
+pub fn GivenKey.covers(self, parent: Content, name: Str) -> Bool {
+  @record.matches(name) and @parent.matches(parent)
+}
+
+pub fn GivenKey.has_test(self) -> Bool { @parent.test is not none }
+
+// What a part finds: an attribute, or else the element itself.
+pub data Spot { element: Id, attribute: Str? = none }
+
+// An element with children has no value.
+pub fn Spot.value(self, tree: Document) -> Str? {
+  from tree
+
+  content = tree.content(@element)
+  if @attribute is some(name) { return (try content.attributes.get(name))[..] }
+  if tree.children(@element).is_empty() { content.text[..] } else { none }
+}
+
+pub fn Part.find(self, tree: Document, record: Id) -> List<Spot> {
+  from tree
+
+  var reached: List<Id> = [record]
+  for step in @steps {
+    reached =
+      reached.flat_map(id => tree.children(id).filter(child => step.matches(tree.content(child))))
+  }
+
+  wanted = @attribute else return reached.map(element => Spot { element })
+  var spots = List<Spot>()
+  for element in reached {
+    for name, _ in tree.content(element).attributes {
+      if wanted.matches(name) { spots.push(Spot { element, attribute: name[..] }) }
+    }
+  }
+
+  spots
+}
