@@ -1,4 +1,5 @@
 // A key that the user named with --key. The code calls it given, since "named" is for named fields.
+import json
 import ./document { Content, Document, Id }
 
 // With no uri, it matches in any namespace. An empty one stands for no namespace.
@@ -19,6 +20,11 @@ pub fn Name.matches(self, name: Str) -> Bool {
   if namespace.is_empty() { return @uri is none or @uri == "" }
   uri = namespace.trim_prefix(`{`).strip_suffix(`}`) else return false
   @uri is none or @uri == uri
+}
+
+// Spells a name as a document does.
+pub fn Name.full(self) -> Text {
+  if @uri is some(uri) and not uri.is_empty() { "\{{uri}}{@local}" } else { @local }
 }
 
 pub fn Step.matches(self, content: Content) -> Bool {
@@ -63,4 +69,23 @@ pub fn Part.find(self, tree: Document, record: Id) -> List<Spot> {
   }
 
   spots
+}
+
+// A missing part is none. A record in which a part finds two things is refused before this is used.
+pub fn GivenKey.values(self, tree: Document, record: Id) -> List<Text?> {
+  @parts.map(part => copy (try (try part.find(tree, record).first()).value(tree)))
+}
+
+// Writes a record's values as one text, so that they can be compared as a discovered key's are. A
+// record that lacks every part has no key.
+pub fn whole_key(values: List<Text?>) -> Text? {
+  if values.all(value => value is none) { return none }
+  if values is [only] { only } else { json.encode(values) }
+}
+
+// Keys are compared exactly, part by part.
+pub proof fn parts_stay_apart(a: List<Text?>, b: List<Text?>) {
+  require a.size == b.size
+  claim (whole_key(a) is none) == every value in a { value is none }
+  claim (whole_key(a) == whole_key(b)) == (a == b)
 }

@@ -35,3 +35,13 @@ test "a part finds all that's at the end of its path" {
   expect found("refs/@n", record) == ["4"] and found("refs", record) == ["children", ""]
   expect found("@a", `<p xmlns:n="urn:n" a="1" n:a="2"/>`) == ["1", "2"]
 }
+
+fn whole_key_of(attributes: Str) -> Text? {
+  whole_key(parse_key("r/p by @a + @b").values(load("<p {attributes}/>"), root))
+}
+
+test "whole keys differ if any part does, and a missing part isn't an empty one" {
+  records = [`a="1" b="2"`, `a="12" b=""`, `a="12"`, `b="12"`, `a="" b=""`, `a=""`, `a='1","2'`]
+  expect Set.of(records.map(record => whole_key_of(record) else panic("it has a part"))).size == 7
+  expect whole_key_of(`c="1"`) is none
+}

@@ -2,6 +2,7 @@
 import json
 import ./document { Document, Id, local_name }
 import ./fields { Field }
+import ./given_key { GivenKey, Part, Step }
 import ./keys { Label }
 
 // A namespace is only shown where two names would otherwise look the same.
@@ -41,6 +42,29 @@ pub fn Names.field(self, field: Field) -> Text {
     :child(name) => @element(name)
     :named(element, by, name) => "{@element(element)}[{@attribute(by)}={json.quote(name)}]"
   }
+}
+
+fn Names.step(self, step: Step) -> Text {
+  element = @element(step.element.full())
+  wanted = step.test else return element
+  "{element}[{@attribute(wanted.attribute.full())}={json.quote(wanted.value)}]"
+}
+
+pub fn Names.part(self, part: Part) -> Text {
+  var steps = part.steps.map(step => @step(step))
+  if part.attribute is some(name) { steps.push(@attribute(name.full())) }
+  steps.join("/")
+}
+
+// Gives a bracket for each part of a record's key, as in [@sku="A"][not(@cur)].
+pub fn Names.brackets(self, key: GivenKey, tree: Document, record: Id) -> Text {
+  var text = ""
+  for at, value in key.values(tree, record) {
+    part = @part(key.parts[at])
+    text.add(if value is some(held) { "[{part}={json.quote(held)}]" } else { "[not({part})]" })
+  }
+
+  text
 }
 
 pub type Paths {

@@ -1,4 +1,5 @@
 import ./document { load, root }
+import ./key_syntax { parse_key }
 import ./keys { discover }
 
 fn with_paths(xml: Str, check: fn(Paths)) {
@@ -32,4 +33,20 @@ test "a preview has the first few values" {
   with_paths("<r>{"x".repeat(61)}{"<b/>".repeat(8)}</r>", paths => {
     expect paths.preview(root, _ => true) == "text()=\"{"x".repeat(60)}\"... b b b b b b b ..."
   })
+}
+
+fn brackets_of(parts: Str, record: Str) -> Text {
+  tree = load(record)
+  Names(tree, tree).brackets(parse_key("r/p by {parts}"), tree, root)
+}
+
+test "a given key has a bracket for each part, in order" {
+  record = `<p a='"' b=""><f k="x" v="1"/><refs><id>2</id></refs></p>`
+  expect brackets_of(`@b + @c + @a`, record) == `[@b=""][not(@c)][@a="\""]`
+  expect brackets_of(`refs/id + f[@k="x"]/@v`, record) == `[refs/id="2"][f[@k="x"]/@v="1"]`
+}
+
+test "a part shows its namespace only where it's needed" {
+  record = `<p xmlns="urn:1"><a>1</a><a xmlns="urn:2">2</a><b>3</b></p>`
+  expect brackets_of(`{urn:2}a + {urn:1}b`, record) == `[{urn:2}a="2"][b="3"]`
 }
