@@ -1,0 +1,94 @@
+// Applies the given keys to two exports, and refuses one that can't identify its records.
+import ./document { Document, Id }
+import ./given_key { GivenKey, whole_key }
+import ./naming { Names, Paths }
+
+// A record goes to the given key with this index. It has no value if it lacks every part.
+pub data Cover { key: Size, value: Text? }
+
+pub type Covers = Map<Id, Cover>
+
+pub data Given { keys: List<GivenKey> = [], old_covers: Covers = Map(), new_covers: Covers = Map() }
+
+pub type Export = before | after
+
+pub data Refusal { key: Text, export: Export?, reason: Text }
+
+pub fn apply_keys(keys: List<GivenKey>, before: Document, after: Document) -> Given {
+  if keys.is_empty() { return Given {} }
+  old_covers = Source { tree: before, export: :before }.covers(keys)
+  new_covers = Source { tree: after, export: :after }.covers(keys)
+  Given { keys, old_covers, new_covers }
+}
+
+data Source { tree: read Document, export: Export }
+
+fn Source.covers(self, keys: [GivenKey]) -> Covers {
+  var covers: Covers = Map()
+  indexes = List.filled_by(keys.size, at => Size(at))
+  for element in @tree.elements {
+    if element.children.is_empty() { continue }
+    nearby = indexes.filter(at => keys[at].parent.matches(element.content))
+    for id in element.children {
+      key = @key_for(id, keys, nearby) else continue
+      @check_parts(id, keys[key])
+      covers[id] = Cover { key, value: whole_key(keys[key].values(@tree, id)) }
+    }
+  }
+
+  @check_distinct(covers, keys)
+  covers
+}
+
+// `nearby` has the keys that name this record's parent. One with a test beats one with none.
+fn Source.key_for(self, id: Id, keys: [GivenKey], nearby: [Size]) -> Size? {
+  var tested: Size? = none, untested: Size? = none
+  for at in nearby {
+    if not keys[at].record.matches(@tree.name(id)) { continue }
+    edit holder = if keys[at].has_test() { tested } else { untested }
+    if holder is some(rival) {
+      fail @refusal(
+        keys[at],
+        "{@place(id)} is also covered by '{keys[rival].written}', and neither key beats the other",
+      )
+    }
+
+    holder = at
+  }
+
+  tested else untested
+}
+
+fn Source.check_parts(self, id: Id, key: GivenKey) {
+  for part in key.parts {
+    problem = match part.find(@tree, id) {
+      [_, _, ..] => "more than one thing"
+      [spot] if spot.value(@tree) is none => "an element with children"
+      else => continue
+    }
+
+    fail @refusal(key, "{@names().part(part)} finds {problem} in {@place(id)}")
+  }
+}
+
+fn Source.check_distinct(self, covers: Covers, keys: [GivenKey]) {
+  var holders = Map<(Id?, Size, Str), Id>()
+  for id, cover in covers {
+    value = cover.value else continue
+    first = holders.get_or_insert((@tree.parent(id), cover.key, value[..]), id)
+    if first == id { continue }
+    values = @names().brackets(keys[cover.key], @tree, id)
+    fail @refusal(keys[cover.key], "{@place(first)} and {@place(id)} both have {values}")
+  }
+}
+
+fn Source.refusal(self, key: GivenKey, reason: Str) -> Refusal {
+  Refusal { key: key.written, export: @export, reason }
+}
+
+fn Source.names(self) -> Names { Names(@tree, @tree) }
+
+// Names a record by its position, as in /prices/p[2], since its key is what's at fault.
+fn Source.place(self, id: Id) -> Text {
+  Paths(@tree, List.filled(@tree.size(), none), @names()).path(id)
+}
