@@ -18,7 +18,46 @@ pub fn apply_keys(keys: List<GivenKey>, before: Document, after: Document) -> Gi
   if keys.is_empty() { return Given {} }
   old_covers = Source { tree: before, export: :before }.covers(keys)
   new_covers = Source { tree: after, export: :after }.covers(keys)
+  for at, key in keys {
+    check_spelling(key, at, [(before, old_covers), (after, new_covers)])
+  }
+
   Given { keys, old_covers, new_covers }
+}
+
+// A key that finds nothing is probably misspelt.
+fn check_spelling(key: GivenKey, at: Size, sides: [(read Document, read Covers)]) {
+  if not sides.any(((_, covers)) => covers.any((_, cover) => cover.key == at)) {
+    if has_nothing_to_do(key, sides.map(side => side.0)) { return }
+    fail Refusal { key: key.written, export: none, reason: "it covers no record in either export" }
+  }
+
+  for part in key.parts {
+    is_found = sides.any(
+      ((tree, covers)) => covers.any(
+        (id, cover) => cover.key == at and not part.find(tree, id).is_empty()
+      )
+    )
+    if is_found { continue }
+    name = Names(sides[0].0, sides[1].0).part(part)
+    reason = "none of its records has {name}, in either export"
+    fail Refusal { key: key.written, export: none, reason }
+  }
+}
+
+// Excuses a key that got no records, if they went to keys that beat it, or its tables are empty.
+fn has_nothing_to_do(key: GivenKey, trees: [read Document]) -> Bool {
+  var has_parents = false, are_empty = true
+  for tree in trees {
+    for parent in tree.elements {
+      if not key.parent.matches(parent.content) { continue }
+      if parent.children.any(id => key.record.matches(tree.name(id))) { return true }
+      has_parents = true
+      if not parent.children.is_empty() { are_empty = false }
+    }
+  }
+
+  has_parents and are_empty
 }
 
 data Source { tree: read Document, export: Export }

@@ -74,3 +74,28 @@ test "a beaten key isn't held to the records that it lost" {
   xml = `<db><t><p x="1"/></t><t n="b"><p x="1" y="1"/><p x="1" y="2"><x/><x/></p></t></db>`
   expect refusal_of(["t/p by @x", `t[@n="b"]/p by @y`], xml, xml) == "accepted"
 }
+
+test "a part that no covered record has in either export is refused" {
+  expect refusal_of(["t/p by @x + @z"], tables, tables)
+    == "t/p by @x + @z: none of its records has @z, in either export"
+
+  // One record is enough, but it has to be this key's.
+  with_z = tables.replace(`y="3"`, `z=""`)
+  expect refusal_of(["t/p by @x + @z"], tables, with_z) == "accepted"
+  expect refusal_of(["t/p by @x + @z"], with_z, "<db/>") == "accepted"
+  expect refusal_of([`t[@n="a"]/p by @z`], with_z, with_z).ends_with("has @z, in either export")
+  expect refusal_of(["t/p by @z", `t[@n="b"]/p by @z`], with_z, with_z).starts_with("t/p by @z: ")
+}
+
+test "a key whose parent or record is misspelt is refused" {
+  key = each("u/p by @x", "t/q by @x", `t[@n="z"]/p by @x`, `{urn:x}t/p by @x`)
+  expect refusal_of([key], tables, "<db><t/></db>") == "{key}: it covers no record in either export"
+}
+
+test "a key is accepted if its tables are empty, or all its records go to keys that beat it" {
+  with_empty = tables.replace("</db>", `<t n="z"/></db>`)
+  expect refusal_of([`t[@n="z"]/p by @z`], tables, with_empty) == "accepted"
+  expect refusal_of(["t/p by @z"], "<t/>", "<db><t>\n</t><t/></db>") == "accepted"
+  expect refusal_of(["t/p by @z", `t[@n="a"]/p by @x`, `t[@n="b"]/p by @x`], tables, with_empty)
+    == "accepted"
+}
