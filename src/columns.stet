@@ -1,5 +1,6 @@
 // Finds the attributes that vary down their columns. The others, such as a type beside each value,
 // say nothing about which record a cell belongs to.
+import ./coverage { Given }
 import ./document { Document, Id }
 import ./fields { Kind }
 import ./keys { Discovery, Label, are_labels_of, field_name, is_named }
@@ -142,11 +143,12 @@ pub fn is_constant_attribute(
 pub proof fn names_are_constant(
   before: Document,
   after: Document,
+  given: Given,
   found: Discovery,
   attribute: Attribute,
 ) {
-  require are_labels_of(before, found.old_labels, found.keys, found.named)
-  require are_labels_of(after, found.new_labels, found.keys, found.named)
+  require are_labels_of(before, found.old_labels, found.keys, found.layout(given.old_covers))
+  require are_labels_of(after, found.new_labels, found.keys, found.layout(given.new_covers))
   require attribute.column.name is not none
   require found.keys.get(Kind { parent: attribute.column.parent, name: attribute.column.element })
       is some(:attribute(by))

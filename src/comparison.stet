@@ -1,8 +1,10 @@
 // Two documents and the changes between them. The matching is all heuristics, so its answer is
 // replayed here, and the claim says that no Comparison can skip that check.
 import ./changes { Change, Misfit, replay }
+import ./coverage { Given, Refusal, apply_keys }
 import ./derive { changes_for, edits_all, is_called_for }
 import ./document { Document, Id }
+import ./given_key { GivenKey }
 import ./keys { Discovery, are_labels_of, discover, is_key_in }
 import ./matching { pair_elements }
 import ./pairing { Pairing }
@@ -11,6 +13,7 @@ import ./pairing_rules { Exports, exports }
 pub type Comparison {
   pub readonly before: Document,
   pub readonly after: Document,
+  pub readonly given: Given,
   pub readonly found: Discovery,
   pub readonly pairing: Pairing,
   pub readonly changes: List<Change>,
@@ -20,15 +23,16 @@ pub type Comparison {
   claim @changes.is_empty() == (@before == @after)
   // Rules 3 and 8.
   claim every kind, field in @found.keys {
-    is_key_in(@before, kind, field, @found.named) and is_key_in(@after, kind, field, @found.named)
+    is_key_in(@before, kind, field, @found.layout(@given.old_covers))
+      and is_key_in(@after, kind, field, @found.layout(@given.new_covers))
   }
-  claim are_labels_of(@before, @found.old_labels, @found.keys, @found.named)
-  claim are_labels_of(@after, @found.new_labels, @found.keys, @found.named)
+  claim are_labels_of(@before, @found.old_labels, @found.keys, @found.layout(@given.old_covers))
+  claim are_labels_of(@after, @found.new_labels, @found.keys, @found.layout(@given.new_covers))
   claim every change in @changes { is_called_for(change, @before, @after, @pairing) }
   // Rule 7.
   claim edits_named_fields(exports(@before, @after, @found), @pairing, @changes)
   // Rules 9 and 10 are claimed of these two functions.
-  claim identical(@found, discover(@before, @after))
+  claim identical(@found, discover(@before, @after, @given))
     and identical(@pairing, pair_elements(@before, @after, @found))
 
 pub spec fn edits_named_fields(both: Exports, pairing: Pairing, changes: [Change]) -> Bool {
@@ -52,10 +56,21 @@ pub fn leads_to(before: Document, changes: [Change], after: Document) -> Bool {
 pub fn Comparison.new(take before: Document, take after: Document) -> Comparison {
   claim result.before == old before and result.after == old after
 
-  found = discover(before, after)
+  Comparison.with_keys(before, after, []) catch Refusal(_) { panic("only a key can be refused") }
+}
+
+pub fn Comparison.with_keys(
+  take before: Document,
+  take after: Document,
+  keys: List<GivenKey>,
+) -> Comparison {
+  claim if succeeds { result.before == old before and result.after == old after }
+
+  given = apply_keys(keys, before, after)
+  found = discover(before, after, given)
   pairing = pair_elements(before, after, found)
   changes = changes_for(before, after, pairing)
   if not leads_to(before, changes, after) { panic("the changes don't lead to the second document") }
   if changes.is_empty() != (before == after) { panic("only equal documents have no changes") }
-  Comparison { before, after, found, pairing, changes }
+  Comparison { before, after, given, found, pairing, changes }
 }

@@ -14,6 +14,23 @@ pub type Export = before | after
 
 pub data Refusal { key: Text, export: Export?, reason: Text }
 
+// Siblings of one name go to the same key, and no two siblings have the same value in one.
+pub spec fn are_distinct(tree: Document, covers: Covers) -> Bool {
+  opaque
+  every a in 0..tree.size() {
+    every b in 0..tree.size() {
+      if tree.parent(a) == tree.parent(b) and covers.get(a) is some(first) {
+        (tree.name(a) != tree.name(b) or covers.get(b)?.key == first.key)
+          and if covers.get(b) is some(second)
+              and second.key == first.key
+              and first.value is not none {
+                (first.value == second.value) == (a == b)
+              }
+      }
+    }
+  }
+}
+
 pub fn apply_keys(keys: List<GivenKey>, before: Document, after: Document) -> Given {
   if keys.is_empty() { return Given {} }
   old_covers = Source { tree: before, export: :before }.covers(keys)
@@ -129,5 +146,5 @@ fn Source.names(self) -> Names { Names(@tree, @tree) }
 
 // Names a record by its position, as in /prices/p[2], since its key is what's at fault.
 fn Source.place(self, id: Id) -> Text {
-  Paths(@tree, List.filled(@tree.size(), none), @names()).path(id)
+  Paths(@tree, List.filled(@tree.size(), none), [], @names()).path(id)
 }

@@ -1,4 +1,5 @@
 // Lays out each kind of element as a table, with a column for each attribute and child.
+import ./coverage { Covers }
 import ./document { Document, Id, local_name, root }
 
 // Elements are of one kind if they have the same name, and so do their parents.
@@ -14,6 +15,10 @@ pub const name_attributes: List<Text> = ["name", "key", "k"]
 
 // The kinds that have named fields, each with the attribute that holds their names.
 pub type Named = Map<Kind, Text>
+
+// What's settled about a document before its tables are laid out. They leave out the records that a
+// given key covers.
+pub data Layout { named: read Named, covers: read Covers }
 
 // The attributes that can hold a cell's value in place of its text.
 pub const value_attributes: List<Text> = ["value", "val", "v", "content"]
@@ -37,33 +42,39 @@ pub data Table {
   records: List<Id> = [],
   has_siblings: Bool = false,
   columns: Map<Field, List<Cell>> = Map(),
+
+  // These two also count the records that are left out.
+  kind_repeats: Bool = false,
+  last_parent: Id? = none,
 }
 
 pub fn kind_of(tree: Document, id: Id) -> Kind? {
   Kind { parent: tree.name(try tree.parent(id)), name: tree.name(id) }
 }
 
-pub spec fn is_of_kind(tree: Document, id: Id, kind: Kind) -> Bool {
+// An element is of this kind, and no given key covers it.
+pub spec fn is_of_kind(tree: Document, id: Id, kind: Kind, covers: Covers) -> Bool {
   id < tree.size()
+    and not covers.has(id)
     and tree.parent(id) is some(parent)
     and tree.name(parent) == kind.parent
     and tree.name(id) == kind.name
 }
 
 // Says whether a record has this value in this field, by looking at the tree alone.
-pub spec fn holds(tree: Document, id: Id, field: Field, value: Str, named: Named) -> Bool {
+pub spec fn holds(tree: Document, id: Id, field: Field, value: Str, layout: Layout) -> Bool {
   id < tree.size() and match field {
     :attribute(name) => tree.content(id).attributes.get(name) == value
     :child(_) | :named(_, _, _) => any child in tree.children(id) {
-      gives(tree, id, child, field, value, named)
+      gives(tree, id, child, field, value, layout)
     }
   }
 }
 
-spec fn gives(tree: Document, id: Id, child: Id, field: Field, value: Str, named: Named) -> Bool {
+spec fn gives(tree: Document, id: Id, child: Id, field: Field, value: Str, layout: Layout) -> Bool {
   if id >= tree.size() or child >= tree.size() { return false }
   content = tree.content(child)
-  naming = named.get(Kind { parent: tree.name(id), name: content.name })
+  naming = layout.named.get(Kind { parent: tree.name(id), name: content.name })
   is_named = naming is some(attribute) and content.attributes.has(attribute)
   tree.children(child).is_empty() and content.text == value and match field {
     :attribute(_) => false
@@ -73,15 +84,15 @@ spec fn gives(tree: Document, id: Id, child: Id, field: Field, value: Str, named
   }
 }
 
-pub fn fields_of(tree: Document, id: Id, named: Named) -> List<(Field, Str?)> {
+pub fn fields_of(tree: Document, id: Id, layout: Layout) -> List<(Field, Str?)> {
   from tree
   claim every (field, value) in result {
-    if value is some(text) { holds(tree, id, field, text, named) }
+    if value is some(text) { holds(tree, id, field, text, layout) }
   }
 
   claim every field: Field {
     every value: Str {
-      if holds(tree, id, field, value, named) { result.has((field, value)) }
+      if holds(tree, id, field, value, layout) { result.has((field, value)) }
     }
   }
 
@@ -91,7 +102,7 @@ pub fn fields_of(tree: Document, id: Id, named: Named) -> List<(Field, Str?)> {
     invariant every done in 0..at {
       every field: Field {
         every text: Str {
-          if gives(tree, id, tree.children(id)[done], field, text, named) {
+          if gives(tree, id, tree.children(id)[done], field, text, layout) {
             fields.has((field, text))
           }
         }
@@ -100,7 +111,7 @@ pub fn fields_of(tree: Document, id: Id, named: Named) -> List<(Field, Str?)> {
 
     value: Str? = if tree.children(child).is_empty() { tree.content(child).text[..] } else { none }
     element = tree.name(child)
-    if named.get(Kind { parent: tree.name(id), name: element }) is some(by)
+    if layout.named.get(Kind { parent: tree.name(id), name: element }) is some(by)
         and tree.content(child).attributes.get(by) is some(name) {
       fields.push((:named(element, by, name), value))
 
@@ -115,32 +126,32 @@ pub fn fields_of(tree: Document, id: Id, named: Named) -> List<(Field, Str?)> {
 }
 
 // Each cell is a real value of a record of this kind.
-pub spec fn is_true_to(table: Table, tree: Document, kind: Kind, named: Named) -> Bool {
+pub spec fn is_true_to(table: Table, tree: Document, kind: Kind, layout: Layout) -> Bool {
   opaque
   every field: Field {
     every cell in table.column(field) {
-      is_of_kind(tree, cell.record, kind)
+      is_of_kind(tree, cell.record, kind, layout.covers)
         and tree.parent(cell.record) == cell.parent
-        and if cell.value is some(value) { holds(tree, cell.record, field, value, named) }
+        and if cell.value is some(value) { holds(tree, cell.record, field, value, layout) }
     }
   }
 }
 
 // None of the record's values is left out.
-pub spec fn lists(table: Table, tree: Document, record: Id, named: Named) -> Bool {
+pub spec fn lists(table: Table, tree: Document, record: Id, layout: Layout) -> Bool {
   opaque
   every field: Field {
     every value: Str {
-      if holds(tree, record, field, value, named) and tree.parent(record) is some(parent) {
+      if holds(tree, record, field, value, layout) and tree.parent(record) is some(parent) {
         table.column(field).has(Cell { record, parent, value })
       }
     }
   }
 }
 
-pub spec fn is_table_of(table: Table, tree: Document, kind: Kind, named: Named) -> Bool {
-  is_true_to(table, tree, kind, named) and every id in 0..tree.size() {
-    if is_of_kind(tree, id, kind) { lists(table, tree, id, named) }
+pub spec fn is_table_of(table: Table, tree: Document, kind: Kind, layout: Layout) -> Bool {
+  is_true_to(table, tree, kind, layout) and every id in 0..tree.size() {
+    if is_of_kind(tree, id, kind, layout.covers) { lists(table, tree, id, layout) }
   }
 }
 
@@ -149,60 +160,62 @@ pub spec fn table_in(tables: Map<Kind, Table>, kind: Kind) -> Table {
 }
 
 // A kind is listed after the kind of the element that first holds it.
-pub fn tables_of(tree: Document, named: Named) -> Map<Kind, Table> {
-  claim every kind: Kind { is_table_of(table_in(result, kind), tree, kind, named) }
+pub fn tables_of(tree: Document, layout: Layout) -> Map<Kind, Table> {
+  claim every kind: Kind { is_table_of(table_in(result, kind), tree, kind, layout) }
 
   var tables = Map<Kind, Table>()
   for parent in root..tree.size() {
-    invariant every kind: Kind { is_true_to(table_in(tables, kind), tree, kind, named) }
+    invariant every kind: Kind { is_true_to(table_in(tables, kind), tree, kind, layout) }
     invariant every kind: Kind {
       every id in 0..tree.size() {
-        if is_of_kind(tree, id, kind) and tree.parent(id) is some(above) and above < parent {
-          lists(table_in(tables, kind), tree, id, named)
+        if is_of_kind(tree, id, kind, layout.covers)
+            and tree.parent(id) is some(above)
+            and above < parent {
+          lists(table_in(tables, kind), tree, id, layout)
         }
       }
     }
 
     for at, record in tree.children(parent) {
-      invariant every kind: Kind { is_true_to(table_in(tables, kind), tree, kind, named) }
+      invariant every kind: Kind { is_true_to(table_in(tables, kind), tree, kind, layout) }
       invariant every kind: Kind {
         every id in 0..tree.size() {
-          if is_of_kind(tree, id, kind)
+          if is_of_kind(tree, id, kind, layout.covers)
               and tree.parent(id) is some(above)
               and (above < parent or tree.children(parent)[..at].has(id)) {
-            lists(table_in(tables, kind), tree, id, named)
+            lists(table_in(tables, kind), tree, id, layout)
           }
         }
       }
 
       kind = Kind { parent: tree.name(parent), name: tree.name(record) }
       edit table = tables.get_or_insert(kind, Table {})
-      if table.records.last() is some(last) and tree.parent(last) == parent {
-        table.has_siblings = true
-      }
-
-      table.add(tree, record, parent, named)
+      has_sibling = replace(edit table.last_parent, parent) == parent
+      if has_sibling { table.kind_repeats = true }
+      if layout.covers.has(record) { continue }
+      if has_sibling { table.has_siblings = true }
+      table.add(tree, record, parent, layout)
     }
   }
 
   tables
 }
 
-fn Table.add(edit self, tree: Document, record: Id, parent: Id, named: Named) {
+fn Table.add(edit self, tree: Document, record: Id, parent: Id, layout: Layout) {
   from tree
   proved require record < tree.size() and tree.parent(record) == parent
-  claim lists(self, tree, record, named)
+  claim lists(self, tree, record, layout)
   claim every id in 0..tree.size() {
-    if lists(old self, tree, id, named) { lists(self, tree, id, named) }
+    if lists(old self, tree, id, layout) { lists(self, tree, id, layout) }
   }
 
   claim every kind: Kind {
-    if is_of_kind(tree, record, kind) and is_true_to(old self, tree, kind, named) {
-      is_true_to(self, tree, kind, named)
+    if is_of_kind(tree, record, kind, layout.covers) and is_true_to(old self, tree, kind, layout) {
+      is_true_to(self, tree, kind, layout)
     }
   }
 
-  fields = fields_of(tree, record, named)
+  fields = fields_of(tree, record, layout)
   @records.push(record)
   for at, (field, value) in fields {
     invariant every other: Field {

@@ -1,14 +1,41 @@
-// Discovers which field identifies each kind of repeated element.
+// Discovers which field identifies each kind of repeated element, where no given key does.
 part proofs/keys
 
+import ./coverage { Cover, Covers, Given, are_distinct }
 import ./document { Document, Id, local_name }
 import ./fields {
-  Cell, Field, Kind, Named, Table, by_name, fields_of, has_no_clash, holds, is_of_kind, is_table_of,
-  name_attributes, never_repeats, table_in, tables_of,
+  Cell, Field, Kind, Layout, Named, Table, by_name, fields_of, has_no_clash, holds, is_of_kind,
+  is_table_of, name_attributes, never_repeats, table_in, tables_of,
 }
 
 // A record's key. One that isn't certain may be unique only by chance.
-pub data Label { field: Field, value: Text, is_certain: Bool, names_a_column: Bool }
+pub data Label {
+  field: Field?,
+  given: Size? = none,  // A given key has its index here, in place of a field.
+  value: Text,
+  is_certain: Bool,
+  names_a_column: Bool,
+}
+
+pub fn Label.has_given_key_of(self, other: Label) -> Bool {
+  @given is not none and @given == other.given
+}
+
+fn given_label(cover: Cover) -> Label? {
+  Label {
+    field: none,
+    given: cover.key,
+    value: try cover.value,
+    is_certain: true,
+    names_a_column: false,
+  }
+}
+
+fn given_labels(tree: Document, covers: Covers) -> List<Label?> {
+  var labels: List<Label?> = List.filled(tree.size(), none)
+  for id, cover in covers { labels[id] = given_label(cover) }
+  labels
+}
 
 pub spec fn is_named(tree: Document, labels: [Label?], id: Id) -> Bool {
   id < min(tree.size(), labels.size)
@@ -40,17 +67,19 @@ pub data Discovery {
   new_labels: List<Label?>,
 }
 
+pub spec fn Discovery.layout(self, covers: Covers) -> Layout { Layout { named: @named, covers } }
+
 // No two siblings of this kind have the same value in the field, and none has two values in it.
-pub spec fn is_key_in(tree: Document, kind: Kind, field: Field, named: Named) -> Bool {
+pub spec fn is_key_in(tree: Document, kind: Kind, field: Field, layout: Layout) -> Bool {
   opaque
   every a in 0..tree.size() {
     every b in 0..tree.size() {
-      if is_of_kind(tree, a, kind)
-          and is_of_kind(tree, b, kind)
+      if is_of_kind(tree, a, kind, layout.covers)
+          and is_of_kind(tree, b, kind, layout.covers)
           and tree.parent(a) == tree.parent(b) {
         every x: Str {
           every y: Str {
-            if holds(tree, a, field, x, named) and holds(tree, b, field, y, named) {
+            if holds(tree, a, field, x, layout) and holds(tree, b, field, y, layout) {
               (x == y) == (a == b)
             }
           }
@@ -60,21 +89,26 @@ pub spec fn is_key_in(tree: Document, kind: Kind, field: Field, named: Named) ->
   }
 }
 
-// A record has a label just if it has a value in its kind's key, and the label is that value.
+// A record that no given key covers has a label just if it has a value in its kind's key, and the
+// label is that value.
 pub spec fn are_labels_of(
   tree: Document,
   labels: [Label?],
   keys: Map<Kind, Field>,
-  named: Named,
+  layout: Layout,
 ) -> Bool {
   opaque
   labels.size == tree.size() and every id in 0..tree.size() {
     key = key_for(tree, id, keys)
-    match labels[id] {
-      some(label) => key == label.field and holds(tree, id, label.field, label.value, named)
-      none => if key is some(field) {
-        every value: Str { not holds(tree, id, field, value, named) }
-      }
+    if layout.covers.get(id) is some(cover) {
+      labels[id] == given_label(cover)
+    } else if labels[id] is some(label) {
+      key is some(field)
+        and label.field == field
+        and label.given is none
+        and holds(tree, id, field, label.value, layout)
+    } else if key is some(field) {
+      every value: Str { not holds(tree, id, field, value, layout) }
     }
   }
 }
@@ -84,9 +118,9 @@ pub spec fn tell_siblings_apart(tree: Document, labels: [Label?]) -> Bool {
   labels.size == tree.size() and every a in 0..tree.size() {
     every b in 0..tree.size() {
       if tree.parent(a) == tree.parent(b)
-          and tree.name(a) == tree.name(b)
           and labels[a] is some(first)
-          and labels[b] is some(second) {
+          and labels[b] is some(second)
+          and (tree.name(a) == tree.name(b) or first.has_given_key_of(second)) {
         (first.value == second.value) == (a == b)
       }
     }
@@ -129,7 +163,7 @@ const separators = ascii_set("_-.")
 const id_endings: List<Text> = ["Id", "ID", "_id", "-id"]
 
 // One document's records of a kind.
-data Side { tree: read Document, table: read Table, labels: [Label?], named: read Named }
+data Side { tree: read Document, table: read Table, labels: [Label?], layout: Layout }
 
 fn Side.has_leaf(self) -> Bool { @table.records.any(id => @tree.children(id).is_empty()) }
 
@@ -141,16 +175,19 @@ fn Side.is_unique_throughout(self, field: Field) -> Bool {
 // Says whether two of the records that have no children have the same name in this attribute.
 fn Side.reuses_a_name(self, by: Text) -> Bool {
   claim every kind: Kind {
-    if is_table_of(@table, @tree, kind, @named) and name_comes_back(@tree, kind, by) { result }
+    if is_table_of(@table, @tree, kind, @layout)
+        and name_comes_back(@tree, kind, by, @layout.covers) {
+      result
+    }
   }
 
   cells = @table.column(:attribute(by)).filter(cell => @tree.children(cell.record).is_empty())
   prove every kind: Kind {
-    if is_table_of(@table, @tree, kind, @named) and cells.all_distinct(cell => cell.value) {
-      not name_comes_back(@tree, kind, by)
+    if is_table_of(@table, @tree, kind, @layout) and cells.all_distinct(cell => cell.value) {
+      not name_comes_back(@tree, kind, by, @layout.covers)
     }
   } by {
-    names_differ(@tree, kind, by, @table, @named, cells)
+    names_differ(@tree, kind, by, @table, @layout, cells)
   }
 
   Set.of(cells.map(cell => cell.value)).size < cells.size
@@ -175,10 +212,10 @@ fn value_count(tree: Document, id: Id) -> Int {
 }
 
 fn values_in_common(was: Side, old_id: Id, now: Side, new_id: Id) -> Int {
-  values = Set.of(fields_of(was.tree, old_id, was.named))
+  values = Set.of(fields_of(was.tree, old_id, was.layout))
   text = was.tree.content(old_id).text
   has_same_text = not text.is_empty() and text == now.tree.content(new_id).text
-  fields_of(now.tree, new_id, now.named).count(value => value.1 is not none and values.has(value))
+  fields_of(now.tree, new_id, now.layout).count(value => value.1 is not none and values.has(value))
     + if has_same_text { 1 } else { 0 }
 }
 
@@ -258,12 +295,12 @@ fn can_be_key(field: Field, was: Table, now: Table) -> Bool {
 }
 
 // Two elements of this kind that have no children have the same name in this attribute.
-pub spec fn name_comes_back(tree: Document, kind: Kind, by: Text) -> Bool {
+pub spec fn name_comes_back(tree: Document, kind: Kind, by: Text, covers: Covers) -> Bool {
   opaque
   any a in 0..tree.size() {
     any b in 0..a {
-      is_of_kind(tree, a, kind)
-        and is_of_kind(tree, b, kind)
+      is_of_kind(tree, a, kind, covers)
+        and is_of_kind(tree, b, kind, covers)
         and tree.children(a).is_empty()
         and tree.children(b).is_empty()
         and tree.content(a).attributes.get(by) is some(name)
@@ -279,10 +316,13 @@ pub spec fn are_columns(
   was: Table,
   after: Document,
   now: Table,
+  old_covers: Covers,
+  new_covers: Covers,
 ) -> Bool {
   any by in name_attributes {
     is_eligible(:attribute(by), was, now)
-      and (name_comes_back(before, kind, by) or name_comes_back(after, kind, by))
+      and (name_comes_back(before, kind, by, old_covers)
+        or name_comes_back(after, kind, by, new_covers))
   }
 }
 
@@ -302,15 +342,17 @@ fn choose(kind: Kind, was: Side, now: Side, elsewhere: [Field]) -> Candidate? {
   }
 
   // Rule 9.
-  claim if is_table_of(was.table, was.tree, kind, was.named)
-      and is_table_of(now.table, now.tree, kind, now.named)
-      and are_columns(kind, was.tree, was.table, now.tree, now.table)
+  claim if is_table_of(was.table, was.tree, kind, was.layout)
+      and is_table_of(now.table, now.tree, kind, now.layout)
+      and are_columns(
+        kind, was.tree, was.table, now.tree, now.table, was.layout.covers, now.layout.covers,
+      )
       and result is some(key) {
     not key.field.is_value_attribute()
   }
 
   var fields = Set.of(elsewhere)
-  if was.named.get(kind) is some(by) {
+  if was.layout.named.get(kind) is some(by) {
     fields = Set.of([Field.attribute(by)])  // Its parent's key may depend on that.
   } else if was.table.has_siblings or now.table.has_siblings {
     fields.extend(was.table.columns.keys() + now.table.columns.keys())
@@ -340,6 +382,7 @@ spec fn are_relabeled(was: [Label?], now: [Label?], cells: [Cell], field: Field)
     if cells.any(cell => cell.record == id) {
       now[id] is some(label)
         and label.field == field
+        and label.given is none
         and any cell in cells { cell.record == id and cell.value == label.value }
     } else {
       now[id] == was[id]
@@ -363,13 +406,15 @@ fn label_records(edit labels: [Label?], table: Table, key: Candidate) {
 
 // A parent's key is chosen before its children's, but it takes their key to tell that they're named
 // fields. So once some turn up, the keys are chosen again.
-pub fn discover(before: Document, after: Document) -> Discovery {
+pub fn discover(before: Document, after: Document, given: Given = Given {}) -> Discovery {
+  proved require are_distinct(before, given.old_covers) and are_distinct(after, given.new_covers)
   claim every kind, field in result.keys {
-    is_key_in(before, kind, field, result.named) and is_key_in(after, kind, field, result.named)
+    is_key_in(before, kind, field, result.layout(given.old_covers))
+      and is_key_in(after, kind, field, result.layout(given.new_covers))
   }
 
-  claim are_labels_of(before, result.old_labels, result.keys, result.named)
-  claim are_labels_of(after, result.new_labels, result.keys, result.named)
+  claim are_labels_of(before, result.old_labels, result.keys, result.layout(given.old_covers))
+  claim are_labels_of(after, result.new_labels, result.keys, result.layout(given.new_covers))
   claim tell_siblings_apart(before, result.old_labels)
   claim tell_siblings_apart(after, result.new_labels)
 
@@ -379,45 +424,56 @@ pub fn discover(before: Document, after: Document) -> Discovery {
       not are_columns(
         kind,
         before,
-        table_in(tables_of(before, result.named), kind),
+        table_in(tables_of(before, result.layout(given.old_covers)), kind),
         after,
-        table_in(tables_of(after, result.named), kind),
+        table_in(tables_of(after, result.layout(given.new_covers)), kind),
+        given.old_covers,
+        given.new_covers,
       )
     }
   }
 
   var named: Named = Map()
   loop {
-    found = choose_keys(before, after, named)
+    old_layout = Layout { named, covers: given.old_covers }
+    new_layout = Layout { named, covers: given.new_covers }
+    found = choose_keys(before, after, old_layout, new_layout)
 
     // True labels of a key that never repeats can't be the same for two siblings.
-    proof labels_differ(before, found.old_labels, found.keys, named)
-    proof labels_differ(after, found.new_labels, found.keys, named)
+    proof labels_differ(before, found.old_labels, found.keys, old_layout)
+    proof labels_differ(after, found.new_labels, found.keys, new_layout)
     if found.named.all((kind, _) => named.has(kind)) { return Discovery { ..found, named } }
     for kind, by in found.named { named[kind] = by }
   }
 }
 
-fn choose_keys(before: Document, after: Document, named: Named) -> Discovery {
+fn choose_keys(
+  before: Document,
+  after: Document,
+  old_layout: Layout,
+  new_layout: Layout,
+) -> Discovery {
   claim every kind, field in result.keys {
-    is_key_in(before, kind, field, named) and is_key_in(after, kind, field, named)
+    is_key_in(before, kind, field, old_layout) and is_key_in(after, kind, field, new_layout)
   }
 
-  claim are_labels_of(before, result.old_labels, result.keys, named)
-  claim are_labels_of(after, result.new_labels, result.keys, named)
+  claim are_labels_of(before, result.old_labels, result.keys, old_layout)
+  claim are_labels_of(after, result.new_labels, result.keys, new_layout)
   claim every kind, field in result.keys {
     if field.is_value_attribute() {
       not are_columns(
         kind,
         before,
-        table_in(tables_of(before, named), kind),
+        table_in(tables_of(before, old_layout), kind),
         after,
-        table_in(tables_of(after, named), kind),
+        table_in(tables_of(after, new_layout), kind),
+        old_layout.covers,
+        new_layout.covers,
       )
     }
   }
 
-  var old_tables = tables_of(before, named), new_tables = tables_of(after, named)
+  var old_tables = tables_of(before, old_layout), new_tables = tables_of(after, new_layout)
   add_kinds(edit new_tables, old_tables.keys())
   add_kinds(edit old_tables, new_tables.keys())
 
@@ -426,11 +482,14 @@ fn choose_keys(before: Document, after: Document, named: Named) -> Discovery {
   )
   record_names = Set.of(repeated.map(kind => kind.name))
   var found = Discovery {
-    repeated,
+    repeated: Set.of(
+      old_tables.keys()
+        .filter(kind => old_tables[kind].kind_repeats or new_tables[kind].kind_repeats)
+    ),
     named: Map(),
     keys: Map(),
-    old_labels: List.filled(before.size(), none),
-    new_labels: List.filled(after.size(), none),
+    old_labels: given_labels(before, old_layout.covers),
+    new_labels: given_labels(after, new_layout.covers),
   }
 
   // The kinds that repeat go first, so that the others can borrow their keys.
@@ -439,11 +498,11 @@ fn choose_keys(before: Document, after: Document, named: Named) -> Discovery {
   for at, kind in kinds {
     invariant every later in at..kinds.size { not found.keys.has(kinds[later]) }
     invariant every keyed, field in found.keys {
-      is_key_in(before, keyed, field, named) and is_key_in(after, keyed, field, named)
+      is_key_in(before, keyed, field, old_layout) and is_key_in(after, keyed, field, new_layout)
     }
 
-    invariant are_labels_of(before, found.old_labels, found.keys, named)
-    invariant are_labels_of(after, found.new_labels, found.keys, named)
+    invariant are_labels_of(before, found.old_labels, found.keys, old_layout)
+    invariant are_labels_of(after, found.new_labels, found.keys, new_layout)
     invariant every keyed, field in found.keys {
       if field.is_value_attribute() {
         not are_columns(
@@ -452,13 +511,27 @@ fn choose_keys(before: Document, after: Document, named: Named) -> Discovery {
           table_in(old_tables, keyed),
           after,
           table_in(new_tables, keyed),
+          old_layout.covers,
+          new_layout.covers,
         )
       }
     }
 
     edit elsewhere = keys_by_name.get_or_insert(kind.name, [])
-    was = Side { tree: before, table: old_tables[kind], labels: found.old_labels, named }
-    now = Side { tree: after, table: new_tables[kind], labels: found.new_labels, named }
+    was = Side {
+      tree: before,
+      table: old_tables[kind],
+      labels: found.old_labels,
+      layout: old_layout,
+    }
+
+    now = Side {
+      tree: after,
+      table: new_tables[kind],
+      labels: found.new_labels,
+      layout: new_layout,
+    }
+
     key = choose(kind, was, now, elsewhere) else continue
     if key.field is :attribute(by)
         and (key.field == by_name or key.names_columns)
@@ -478,7 +551,7 @@ fn choose_keys(before: Document, after: Document, named: Named) -> Discovery {
       kind,
       old_tables[kind],
       field,
-      named,
+      old_layout,
       earlier.keys,
       found.keys,
       earlier.old_labels,
@@ -489,7 +562,7 @@ fn choose_keys(before: Document, after: Document, named: Named) -> Discovery {
       kind,
       new_tables[kind],
       field,
-      named,
+      new_layout,
       earlier.keys,
       found.keys,
       earlier.new_labels,

@@ -1,4 +1,6 @@
+import ./coverage { apply_keys }
 import ./document { load }
+import ./key_syntax { parse_key }
 import ./naming { Names }
 import ./samples {
   DumpRow, Sample, Value, as_named_field, as_plain_child, as_value_attribute, dump, named_fields,
@@ -150,7 +152,8 @@ test "named fields that only turn up once an outer record has its key can be key
   before = "<r>{rows.join("")}<p><q/><q/></p></r>"
   after = before.replace("old", "new").replace("1-new-a", "1-old-a")
   (q, f) = (Kind { parent: "p", name: "q" }, Kind { parent: "q", name: "f" })
-  expect choose_keys(load(before), load(after), Map()).keys[f] == :attribute("at")
+  layout = Layout { named: Map(), covers: Map() }
+  expect choose_keys(load(before), load(after), layout, layout).keys[f] == :attribute("at")
   keys = discover(load(before), load(after)).keys
   expect keys[f] == by_name and keys[q] == :named("f", "name", "id")
 }
@@ -167,7 +170,11 @@ fn row_keys(
   for (tree, labels) in [(before, found.old_labels), (after, found.new_labels)] {
     for id, label in labels {
       if tree.name(id) != "row" { continue }
-      keys.push(label.map(key => (names.field(key.field), key.value, key.is_certain)))
+      keys.push(
+        label.map(
+          key => (names.field(key.field else panic("no key is given")), key.value, key.is_certain)
+        )
+      )
     }
   }
 
@@ -282,4 +289,39 @@ test "a field's name suggests the same, whatever its record is named" {
       expect fields.all(field => hint_for(kind, field) == hint)
     }
   }
+}
+
+fn discover_beside(key: Str, before: Str, after: Str) -> Discovery {
+  (was, now) = (load("<r>{before}</r>"), load("<r>{after}</r>"))
+  discover(was, now, apply_keys([parse_key(key)], was, now))
+}
+
+const listed = Kind { parent: "t", name: "p" }
+
+test "a given key replaces discovery, and is never taken for chance" {
+  rows = `<t><p id="1" row="2"/><p id="2" row="1"/><p id="3"/></t>`
+  found = discover_beside("t/p by @row", rows, rows)
+  expect found.keys.is_empty() and found.repeated.has(listed)
+  expect found.old_labels[2..].map(
+    label => label.map(key => (key.given, key.value, key.is_certain))
+  ) == [(0, "2", true), (0, "1", true), none]
+}
+
+test "a kind's other records have their key discovered among themselves" {
+  (key, covered) =
+    (`t[@n="a"]/p by @x`, `<t n="a"><p id="1" x="1"/><p id="1" x="2"/><p/><p/><p/></t>`)
+  two = covered + `<t n="b"><p id="1"/><p id="2"/></t>`
+  expect discover_beside(key, two, two).keys[listed] == :attribute("id")
+
+  // They don't repeat among themselves, and they don't borrow a given key.
+  one = covered + `<t n="b"><p x="1"/></t><u><p x="1"/></u>`
+  expect discover_beside(key, one, one).keys.keys() == [Kind { parent: "r", name: "t" }]
+}
+
+test "a key that's only unique within its parent is weighed under the parent's given key" {
+  first = `<o id="1"><p a="1" b="x" c="0"/><p a="2" b="y" c="1"/><p a="3" b="z" c="1"/></o>`
+  second = `<o id="2"><p a="1" b="y" c="2"/><p a="2" b="x" c="3"/></o>`
+  renumbered = `<o id="2"><p a="1" b="x" c="3"/><p a="2" b="y" c="2"/></o>`
+  found = discover_beside("r/o by @id + p[@c=\"0\"]/@b", first + second, renumbered + first)
+  expect found.keys[Kind { parent: "o", name: "p" }] == :attribute("b")
 }

@@ -195,7 +195,7 @@ spec fn lost_only_orphans(was: Side, now: Side, earlier: Pairing, later: Pairing
 // Tells a group of records that are known by name, which have to be followed, from a row of
 // columns. A group has a key that isn't one of them, or most of them turn up again unchanged.
 fn Matcher.is_group(self, old_id: Id) -> Bool {
-  if @was.labels[old_id] is some(label) and label.field is not :named(_, _, _) { return true }
+  if @was.labels[old_id] is some(label) and label.field is not some(:named(_, _, _)) { return true }
   children = @was.tree.children(old_id)
   unchanged = children.count(
     id => @pairing.new_of(id) is some(new_id) and @was.digests[id] == @now.digests[new_id]
@@ -245,7 +245,7 @@ fn Side.identity(self, id: Id) -> Identity? {
   claim every key: Identity { (result == key) == @has_identity(id, key) }
 
   label = try @labels[id]
-  Identity { name: @tree.name(id), field: label.field, value: label.value }
+  Identity { name: @tree.name(id), field: try label.field, value: label.value }
 }
 
 fn Side.children_by_key(self, row: Id) -> Map<Identity, Id> {

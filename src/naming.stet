@@ -70,11 +70,12 @@ pub fn Names.brackets(self, key: GivenKey, tree: Document, record: Id) -> Text {
 pub type Paths {
   pub readonly tree: read Document,
   labels: [Label?],
+  keys: [GivenKey],
   names: read Names,
   ordinals: List<Int?>,  // Counts from 1 among siblings of one name, if there are several.
 }
 
-pub fn Paths.new(tree: Document, labels: [Label?], names: Names) -> Paths {
+pub fn Paths.new(tree: Document, labels: [Label?], keys: [GivenKey], names: Names) -> Paths {
   var ordinals: List<Int?> = List.filled(tree.size(), none)
   for element in tree.elements {
     if element.children.size < 2 { continue }
@@ -84,14 +85,16 @@ pub fn Paths.new(tree: Document, labels: [Label?], names: Names) -> Paths {
     }
   }
 
-  Paths { tree, labels, names, ordinals }
+  Paths { tree, labels, keys, names, ordinals }
 }
 
 // Tells an element from its siblings, by its key if it has one.
 pub fn Paths.step(self, id: Id) -> Text {
   name = @names.element(@tree.name(id))
   if @labels[id] is some(key) {
-    return "{name}[{@names.field(key.field)}={json.quote(key.value)}]"
+    if key.given is some(at) { return name + @names.brackets(@keys[at], @tree, id) }
+    field = key.field else panic("a key that isn't given has a field")
+    return "{name}[{@names.field(field)}={json.quote(key.value)}]"
   }
 
   if @ordinals[id] is some(ordinal) { "{name}[{ordinal}]" } else { name }

@@ -5,7 +5,7 @@ import ./keys { discover }
 fn with_paths(xml: Str, check: fn(Paths)) {
   tree = load(xml)
   (labels, names) = (discover(tree, tree).old_labels, Names(tree, tree))
-  check(Paths(tree, labels, names))
+  check(Paths(tree, labels, [], names))
 }
 
 test "a step has a key, or else a number if it needs one" {

@@ -25,6 +25,7 @@ pub spec fn Exports.have_same_key(self, old_id: Id, new_id: Id) -> Bool {
     and @before.name(old_id) == @after.name(new_id)
     and @old_labels[old_id] is some(was)
     and @new_labels[new_id] is some(now)
+    and was.field is not none
     and was.field == now.field
     and was.value == now.value
 }

@@ -82,11 +82,12 @@ fn keys_by_scope(tree: Document, labels: [Label?]) -> Map<Scope, List<(Str, Id)>
     invariant are_keys_of(tree, labels, scopes)
 
     label = maybe_label else continue
+    field = label.field else continue
     parent_name = tree.name(tree.parent(id) else panic("the root has no key"))
     for parent in [none, some(parent_name)] {
       invariant are_keys_of(tree, labels, scopes)
 
-      scope = Scope { parent, name: tree.name(id), field: label.field }
+      scope = Scope { parent, name: tree.name(id), field }
       scopes.get_or_insert(scope, []).push((label.value, id))
     }
   }

@@ -26,8 +26,8 @@ pub fn report(comparison: Comparison) -> Text {
   writer = Writer {
     comparison,
     names,
-    was: Paths(before, comparison.found.old_labels, names),
-    now: Paths(after, comparison.found.new_labels, names),
+    was: Paths(before, comparison.found.old_labels, comparison.given.keys, names),
+    now: Paths(after, comparison.found.new_labels, comparison.given.keys, names),
     new_ids,
   }
 

@@ -69,7 +69,10 @@ fn as_cell(tree: Document, labels: [Label?], varying: Varying, record: Id) -> Ce
   content = tree.content(record)
   var constants = List<(Place, Str)>()
   for name, value in content.attributes {
-    if labels[record] is some(label) and label.field is :attribute(key) and key == name { continue }
+    if labels[record] is some(label) and label.field is some(:attribute(key)) and key == name {
+      continue
+    }
+
     if is_constant_attribute(tree, labels, varying, record, name) {
       constants.push((attribute_place(0, name), value[..]))
     }

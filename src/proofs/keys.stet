@@ -6,40 +6,41 @@ proof fn one_more_key(
   kind: Kind,
   table: Table,
   field: Field,
-  named: Named,
+  layout: Layout,
   old_keys: Map<Kind, Field>,
   keys: Map<Kind, Field>,
   was: [Label?],
   now: [Label?],
 ) {
-  require is_table_of(table, tree, kind, named), has_no_clash(table.column(field))
+  require is_table_of(table, tree, kind, layout), has_no_clash(table.column(field))
   require not old_keys.has(kind), keys.get(kind) == field
   require every other: Kind { other == kind or keys.get(other) == old_keys.get(other) }
-  require are_labels_of(tree, was, old_keys, named),
+  require are_labels_of(tree, was, old_keys, layout),
     are_relabeled(was, now, table.column(field), field)
-  claim is_key_in(tree, kind, field, named)
-  claim are_labels_of(tree, now, keys, named)
+  claim is_key_in(tree, kind, field, layout)
+  claim are_labels_of(tree, now, keys, layout)
 
   prove every id in 0..tree.size() {
-    if is_of_kind(tree, id, kind) { was[id] is none } else { now[id] == was[id] }
+    if is_of_kind(tree, id, kind, layout.covers) { was[id] is none } else { now[id] == was[id] }
   }
 
   prove every id in 0..tree.size() {
-    if is_of_kind(tree, id, kind) and now[id] is some(label) {
-      label.field == field and holds(tree, id, field, label.value, named)
+    if is_of_kind(tree, id, kind, layout.covers) and now[id] is some(label) {
+      label.field == field and label.given is none and holds(tree, id, field, label.value, layout)
     }
   }
 
   prove every id in 0..tree.size() {
-    if is_of_kind(tree, id, kind) and now[id] is none {
-      every value: Str { not holds(tree, id, field, value, named) }
+    if is_of_kind(tree, id, kind, layout.covers) and now[id] is none {
+      every value: Str { not holds(tree, id, field, value, layout) }
     }
   }
 }
 
-proof fn labels_differ(tree: Document, labels: [Label?], keys: Map<Kind, Field>, named: Named) {
-  require are_labels_of(tree, labels, keys, named)
-  require every kind, field in keys { is_key_in(tree, kind, field, named) }
+proof fn labels_differ(tree: Document, labels: [Label?], keys: Map<Kind, Field>, layout: Layout) {
+  require are_labels_of(tree, labels, keys, layout)
+  require every kind, field in keys { is_key_in(tree, kind, field, layout) }
+  require are_distinct(tree, layout.covers)
   claim tell_siblings_apart(tree, labels)
 }
 
@@ -48,21 +49,21 @@ proof fn names_differ(
   kind: Kind,
   by: Text,
   table: Table,
-  named: Named,
+  layout: Layout,
   cells: [Cell],
 ) {
-  require is_table_of(table, tree, kind, named), cells.all_distinct(cell => cell.value)
+  require is_table_of(table, tree, kind, layout), cells.all_distinct(cell => cell.value)
   require every cell in table.column(:attribute(by)) {
     if cell.record < tree.size() and tree.children(cell.record).is_empty() { cells.has(cell) }
   }
 
-  claim not name_comes_back(tree, kind, by)
+  claim not name_comes_back(tree, kind, by, layout.covers)
 
   prove every id in 0..tree.size() {
-    if is_of_kind(tree, id, kind)
+    if is_of_kind(tree, id, kind, layout.covers)
         and tree.children(id).is_empty()
         and tree.content(id).attributes.get(by) is some(name) {
-      holds(tree, id, :attribute(by), name, named)
+      holds(tree, id, :attribute(by), name, layout)
         and any cell in cells { cell.record == id and cell.value == name }
     }
   }

@@ -10,7 +10,7 @@ spec fn Side.has_identity(self, id: Id, key: Identity) -> Bool {
   id < min(@tree.size(), @labels.size)
     and @labels[id] is some(label)
     and key.name == @tree.name(id)
-    and key.field == label.field
+    and label.field == key.field
     and key.value == label.value
 }
 
