@@ -1,6 +1,7 @@
 import random
 import ./changes { Removal, Update }
 import ./document { Content, Id, load }
+import ./key_syntax { parse_key }
 import ./plain_replay { Tree, nested }
 import ./samples {
   DumpRow, Line, Name, Sample, Value, as_named_field, as_plain_child, as_value_attribute, dump,
@@ -43,8 +44,9 @@ test "the check rejects a list that's incomplete or doesn't fit" {
 }
 
 // Names each change and the old element that it's about, or the parent for an addition.
-fn outline(before: Str, after: Str) -> Text {
-  lines = Comparison(load("<r>{before}</r>"), load("<r>{after}</r>")).changes
+fn outline(before: Str, after: Str, keys: [Str] = []) -> Text {
+  given = keys.map(key => parse_key(key))
+  lines = Comparison.with_keys(load("<r>{before}</r>"), load("<r>{after}</r>"), given).changes
     .map(change => match change {
       :update(update) => "update {update.element}"
       :add(addition) => "add to {addition.parent}"
@@ -593,4 +595,30 @@ test "records that trade parents are moved, though each parent's have another ke
 test "records with different ids are different, though their own name begins the id's" {
   expect outline(`<i id="1" a="x" b="x"/><i id="2"/>`, `<i id="3" a="x" b="x"/><i id="2"/>`)
     == "remove 1, add to 0"
+}
+
+test "records with the same given key are one, however little else they share" {
+  before = `<p a="1" b="1" x="u" y="u"/><p a="1" b="2" x="v" y="v"/>`
+  after = `<p a="1" b="1" x="v" y="v"/><p a="1" b="2" x="u" y="u"/>`
+  expect outline(before, after, ["r/p by @a + @b"]) == "update 1, update 1, update 2, update 2"
+  expect outline(`<p a="1"/><p/>`, `<p xmlns="urn:x" a="1"/><p/>`, ["r/p by @a"]) == "update 1"
+}
+
+test "records whose given keys differ are different, though they're alike or the only ones" {
+  (record, others) = (`<p a="1" b="" x="u" y="u" z="u"/>`, each("", `<p a="2"/>`))
+  changed = record.replace(`b=""`, each(`b=" "`, ""))
+  expect outline(record + others, changed + others, ["r/p by @a + @b"]) == "remove 1, add to 0"
+}
+
+test "a record that lacks every part is matched by its likeness" {
+  (keyless, keyed, others) = (`<p x="u" y="u"/>`, `<p a="1" x="u" y="u"/>`, each("", `<p a="2"/>`))
+  expect outline(keyless + others, keyed + others, ["r/p by @a"]) == "update 1"
+  expect outline(keyed + others, keyless + others, ["r/p by @a"]) == "update 1"
+}
+
+test "a given key that a parent has in both exports is one record, whatever came from elsewhere" {
+  (spare, rest) = (`<p a="1" x="new"/>`, "<p/><p/>")
+  expect outline("<s>{spare}{rest}</s><t><p a='1' x='old'/></t>", "<s>{rest}</s><t>{spare}</t>", [
+    "t/p by @a",
+  ]) == "remove 2, update 6"
 }

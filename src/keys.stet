@@ -17,6 +17,9 @@ pub data Label {
   names_a_column: Bool,
 }
 
+// The two ways in which labels are compared.
+pub type Basis = given_key | field
+
 pub fn Label.has_given_key_of(self, other: Label) -> Bool {
   @given is not none and @given == other.given
 }

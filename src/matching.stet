@@ -1,5 +1,6 @@
 // Decides which old element became which new one. The surest evidence goes first, since a pair is
-// only undone to keep a named field with its record, or to remove it along with its row.
+// only undone to keep a named field or a given key with its parent, or to remove a named field
+// along with its row.
 part proofs/matching
 
 import diff
@@ -7,7 +8,7 @@ import ./columns { Varying, varying_attributes }
 import ./digests { digests_of }
 import ./document { Document, Id }
 import ./fields { Field, Kind, kind_of }
-import ./keys { Discovery, Label, is_named, is_named_field, tell_siblings_apart }
+import ./keys { Basis, Discovery, Label, is_named, is_named_field, tell_siblings_apart }
 import ./pairing { Pairing }
 import ./pairing_rules { Exports, exports, is_only_one }
 import ./relocation { Stray, intact_names, same_keys, stray_copies, twins }
@@ -95,7 +96,8 @@ fn Matcher.pair_twin_records(edit self, unchanged: [(Id, Id)], repeated: Set<Kin
 fn Matcher.offer_copy(edit self, old_id: Id, new_id: Id) {
   require @was.digests[old_id] == @now.digests[new_id]
 
-  @pairing.offer(old_id, new_id)
+  // The same hash doesn't prove that they're copies.
+  if not @given_keys_differ(old_id, new_id) { @pairing.offer(old_id, new_id) }
 }
 
 fn Side.has_certain_key(self, id: Id) -> Bool { @labels[id] is some(label) and label.is_certain }
@@ -232,65 +234,69 @@ fn Matcher.pair_children(edit self, old_row: Id, new_row: Id) {
 
   (olds, news) = (copy @was.tree.children(old_row), copy @now.tree.children(new_row))
   if olds.is_empty() or news.is_empty() { return }
-  @pair_by_key(old_row, new_row)
+  @pair_by_key(:given_key, old_row, new_row)
+  @pair_by_key(:field, old_row, new_row)  // This comes second, since rule 7 outranks rule 13.
   spec keyed = @pairing
   @pair_identical(olds, news)
   @pair_by_name(olds, news)
   proof gains_keep_fields(@exports(), keyed, @pairing)
 }
 
-data Identity { name: Str, field: Field, value: Str }
+type Identity = given(key: Size, value: Str) | found(name: Str, field: Field, value: Str)
 
-fn Side.identity(self, id: Id) -> Identity? {
-  claim every key: Identity { (result == key) == @has_identity(id, key) }
+fn Side.identity(self, basis: Basis, id: Id) -> Identity? {
+  claim every key: Identity { (result == key) == @has_identity(basis, id, key) }
 
   label = try @labels[id]
-  Identity { name: @tree.name(id), field: try label.field, value: label.value }
+  match basis {
+    :given_key => :given(try label.given, label.value)
+    :field => :found(@tree.name(id), try label.field, label.value)
+  }
 }
 
-fn Side.children_by_key(self, row: Id) -> Map<Identity, Id> {
+fn Side.children_by_key(self, basis: Basis, row: Id) -> Map<Identity, Id> {
   proved require tell_siblings_apart(@tree, @labels)
-  claim every key, id in result { @tree.is_child(id, row) and @has_identity(id, key) }
+  claim every key, id in result { @tree.is_child(id, row) and @has_identity(basis, id, key) }
   claim every id in @tree.children(row) {
     every key: Identity {
-      if @has_identity(id, key) { result.get(key) == id }
+      if @has_identity(basis, id, key) { result.get(key) == id }
     }
   }
 
-  Map.of_pairs(@tree.children(row).filter_map(id => (try @identity(id), id)))
+  Map.of_pairs(@tree.children(row).filter_map(id => (try @identity(basis, id), id)))
 }
 
-fn Matcher.children_with_same_keys(self, old_row: Id, new_row: Id) -> List<(Id, Id)> {
+fn Matcher.children_with_same_keys(self, basis: Basis, old_row: Id, new_row: Id) -> List<(Id, Id)> {
   proved require @exports().have_distinct_keys()
-  claim every (a, b) in result { @exports().are_keyed_alike(old_row, new_row, a, b) }
+  claim every (a, b) in result { @exports().are_keyed_alike(basis, old_row, new_row, a, b) }
   claim every a: Id {
     every b: Id {
-      if @exports().are_keyed_alike(old_row, new_row, a, b) { result.has((a, b)) }
+      if @exports().are_keyed_alike(basis, old_row, new_row, a, b) { result.has((a, b)) }
     }
   }
 
-  by_key = @was.children_by_key(old_row)
+  by_key = @was.children_by_key(basis, old_row)
 
   // A new child's own key finds its old namesake.
   prove every a: Id {
     every b: Id {
-      if @exports().are_keyed_alike(old_row, new_row, a, b) {
+      if @exports().are_keyed_alike(basis, old_row, new_row, a, b) {
         @now.tree.children(new_row).has(b)
-          and @now.identity(b) is some(key)
-          and @was.has_identity(a, key)
+          and @now.identity(basis, b) is some(key)
+          and @was.has_identity(basis, a, key)
           and by_key.get(key) == a
       }
     }
   }
 
-  @now.tree.children(new_row).filter_map(id => (try by_key.get(try @now.identity(id)), id))
+  @now.tree.children(new_row).filter_map(id => (try by_key.get(try @now.identity(basis, id)), id))
 }
 
-fn Matcher.pair_by_key(edit self, old_row: Id, new_row: Id) {
+fn Matcher.pair_by_key(edit self, basis: Basis, old_row: Id, new_row: Id) {
   proved require @exports().have_distinct_keys() and @is_visiting(old_row, new_row)
   claim @is_visiting(old_row, new_row) and @exports().keeps_fields_of(@pairing, old_row)
 
-  pairs = @children_with_same_keys(old_row, new_row)
+  pairs = @children_with_same_keys(basis, old_row, new_row)
   for at, (old_id, new_id) in pairs {
     invariant @is_visiting(old_row, new_row)
     invariant every done in 0..at {
@@ -299,7 +305,7 @@ fn Matcher.pair_by_key(edit self, old_row: Id, new_row: Id) {
     }
 
     spec earlier = @pairing
-    if @was.is_named_field(old_id) and @now.is_named_field(new_id) {
+    if basis is :given_key or (@was.is_named_field(old_id) and @now.is_named_field(new_id)) {
       @insist(old_id, new_id)
       proof insisting_keeps_fields(
         @exports(),
@@ -317,9 +323,9 @@ fn Matcher.pair_by_key(edit self, old_row: Id, new_row: Id) {
 
 fn Side.is_named_field(self, id: Id) -> Bool { is_named_field(@tree, @labels, id) }
 
-// Pairs two named fields, even if one was followed elsewhere before their parents were matched.
+// Pairs two children by their key, even if one was followed elsewhere before their parents matched.
 fn Matcher.insist(edit self, old_id: Id, new_id: Id) {
-  proved require @exports().have_same_key(old_id, new_id)
+  proved require @exports().have_a_key_in_common(old_id, new_id)
   claim @pairing.partner(old_id) == new_id
   claim every id: Id {
     if @has_visited(id) {
@@ -473,11 +479,19 @@ fn Matcher.trusts_key(self, old_id: Id, new_id: Id) -> Bool {
 
 // Records whose keys differ are different records, unless the key is only a guess.
 fn Matcher.are_known_to_differ(self, old_id: Id, new_id: Id) -> Bool {
-  if @awaits_its_copy(old_id) { return true }
+  if @awaits_its_copy(old_id) or @given_keys_differ(old_id, new_id) { return true }
   @was.labels[old_id] is some(was)
     and @now.labels[new_id] is some(now)
     and was.is_certain
+    and was.field is not none
     and was.field == now.field
+    and was.value != now.value
+}
+
+fn Matcher.given_keys_differ(self, old_id: Id, new_id: Id) -> Bool {
+  @was.labels[old_id] is some(was)
+    and @now.labels[new_id] is some(now)
+    and was.has_given_key_of(now)
     and was.value != now.value
 }
 

@@ -1,7 +1,7 @@
 // What NOTES.md asks of a pairing, for claims to use. Nothing here runs.
 import ./columns { Varying, is_constant }
 import ./document { Document, Id }
-import ./keys { Discovery, Label, is_named, tell_siblings_apart }
+import ./keys { Basis, Discovery, Label, is_named, tell_siblings_apart }
 import ./pairing { Pairing }
 
 pub spec data Exports {
@@ -19,19 +19,27 @@ pub spec fn Exports.have_distinct_keys(self) -> Bool {
   tell_siblings_apart(@before, @old_labels) and tell_siblings_apart(@after, @new_labels)
 }
 
-pub spec fn Exports.have_same_key(self, old_id: Id, new_id: Id) -> Bool {
+pub spec fn Exports.have_same_key(self, basis: Basis, old_id: Id, new_id: Id) -> Bool {
   old_id < min(@before.size(), @old_labels.size)
     and new_id < min(@after.size(), @new_labels.size)
-    and @before.name(old_id) == @after.name(new_id)
     and @old_labels[old_id] is some(was)
     and @new_labels[new_id] is some(now)
-    and was.field is not none
-    and was.field == now.field
     and was.value == now.value
+    and match basis {
+      :given_key => was.has_given_key_of(now)
+      :field => @before.name(old_id) == @after.name(new_id)
+        and was.field is not none
+        and was.field == now.field
+    }
+}
+
+pub spec fn Exports.have_a_key_in_common(self, old_id: Id, new_id: Id) -> Bool {
+  @have_same_key(:given_key, old_id, new_id) or @have_same_key(:field, old_id, new_id)
 }
 
 pub spec fn Exports.are_keyed_alike(
   self,
+  basis: Basis,
   old_row: Id,
   new_row: Id,
   old_id: Id,
@@ -39,12 +47,12 @@ pub spec fn Exports.are_keyed_alike(
 ) -> Bool {
   @before.is_child(old_id, old_row)
     and @after.is_child(new_id, new_row)
-    and @have_same_key(old_id, new_id)
+    and @have_same_key(basis, old_id, new_id)
 }
 
 // Two rows have these for named fields of the same name.
 pub spec fn Exports.are_namesakes(self, old_row: Id, new_row: Id, old_id: Id, new_id: Id) -> Bool {
-  @are_keyed_alike(old_row, new_row, old_id, new_id)
+  @are_keyed_alike(:field, old_row, new_row, old_id, new_id)
     and is_named(@before, @old_labels, old_id)
     and is_named(@after, @new_labels, new_id)
 }
@@ -132,7 +140,7 @@ pub spec fn Exports.may_pair(
   new_id: Id,
 ) -> Bool {
   not @are_strangers(varying, old_id, new_id)
-    or @have_same_key(old_id, new_id)
+    or @have_a_key_in_common(old_id, new_id)
     or (old_digests.get(old_id) is some(digest) and new_digests.get(new_id) == digest)
     or (is_only_one(@before, old_id) and is_only_one(@after, new_id))
 }

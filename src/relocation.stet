@@ -108,7 +108,7 @@ pub fn same_keys(
   varying: Varying,
 ) -> List<(Id, Id)> {
   spec both = Exports { before, after, old_labels, new_labels }
-  claim every (old_id, new_id) in result { both.have_same_key(old_id, new_id) }
+  claim every (old_id, new_id) in result { both.have_a_key_in_common(old_id, new_id) }
 
   var pairs = List<(Id, Id)>()
   new_scopes = keys_by_scope(after, new_labels)
