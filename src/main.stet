@@ -7,7 +7,10 @@ import system
 import ./change_file
 import ./changes { Change, replay }
 import ./comparison { Comparison, leads_to }
+import ./coverage { Refusal }
 import ./document { Document }
+import ./given_key { GivenKey }
+import ./key_syntax { parse_key }
 import ./parser { Malformed }
 import ./report { report }
 
@@ -20,12 +23,17 @@ data Diff {
   before: cli.File,
   after: cli.File,
   changes: cli.File?,  // also write the change list to FILE
+  keys: List<Text>,    // know records by KEY, as in 'prices/p by @sku + @cur'
 }
 
 data Replay { before: cli.File, changes: cli.File, after: cli.File }
 
 Command is cli.Cli
-Diff is cli.Cli { before as "OLD", after as "NEW", changes as "--changes FILE" }
+
+Diff is cli.Cli {
+  before as "OLD", after as "NEW", changes as "--changes FILE", keys as "--key KEY"
+}
+
 Replay is cli.Cli { before as "OLD", changes as "CHANGES", after as "NEW" }
 
 // Neither export on the command line is ever overwritten, and no file is changed in any other way.
@@ -78,6 +86,25 @@ fn read_changes(file: cli.File) -> List<Change> {
   }
 }
 
+fn key_trouble(key: Str, problem: LogLine) -> Trouble {
+  Trouble { message: "--key '{system.unquoted_line(key)}': {problem}" }
+}
+
+fn read_key(written: Str) -> GivenKey {
+  parse_key(written) catch e {
+    fail key_trouble(written, "column {e.column}: {system.unquoted_line(e.message)}")
+  }
+}
+
+fn refused(refusal: Refusal, options: Diff) -> Trouble {
+  reason = system.unquoted_line(refusal.reason)
+  key_trouble(refusal.key, match refusal.export {
+    some(:before) => "{options.before}: {reason}"
+    some(:after) => "{options.after}: {reason}"
+    none => reason
+  })
+}
+
 fn save_changes(target: Path, list: [Change], old_export: Path, new_export: Path) {
   claim before io.save(saved, _) {
     io.is_same_file(saved, old_export) returned false
@@ -101,7 +128,10 @@ fn run_diff(options: Diff) -> u8 {
     }
   }
 
-  comparison = Comparison(read_document(options.before), read_document(options.after))
+  keys = options.keys.map(written => read_key(written))
+  before = read_document(options.before)
+  after = read_document(options.after)
+  comparison = Comparison.with_keys(before, after, keys) catch e { fail refused(e, options) }
   if options.changes is some(file) {
     save_changes(file.path(), comparison.changes, options.before.path(), options.after.path())
   }

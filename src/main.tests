@@ -129,3 +129,57 @@ test "a field that's named by @key can be its row's key, and the changes replay"
       == CommandResult { stdout: "the changes turn OLD into NEW\n" }
   })
 }
+
+const prices = `<prices><p sku="A" cur="EUR" amt="5"/><p sku="A" cur="USD" amt="6"/><p sku="B" cur="EUR" amt="7"/></prices>`
+
+test "a key may have several parts, and its changes replay without it" with scenarios {
+  with_tool(() => {
+    write_file("old", prices)
+    write_file(
+      "new",
+      `<prices><p sku="A" cur="EUR" amt="6"/><p sku="A" cur="USD" amt="5"/><p sku="B" cur="USD" amt="7"/></prices>`,
+    )
+    expect run_command("diff old new --key 'prices/p by @sku + @cur' --changes list")
+      == CommandResult {
+        exit_code: 1,
+        stdout: """
+          key      prices/p by @sku + @cur
+          removed  /prices/p[@sku="B"][@cur="EUR"]: @amt="7" @cur="EUR" @sku="B"
+          added    /prices/p[@sku="B"][@cur="USD"]: @amt="7" @cur="USD" @sku="B"
+          edited   /prices/p[@sku="A"][@cur="EUR"]/@amt: "5" -> "6"
+          edited   /prices/p[@sku="A"][@cur="USD"]/@amt: "6" -> "5"
+          1 removed, 1 added, 2 edited, 0 moved
+
+          """,
+      }
+
+    expect run_command("replay old list new")
+      == CommandResult { stdout: "the changes turn OLD into NEW\n" }
+    expect run_command("diff old old --key 'prices/p by @sku + @cur'")
+      == CommandResult { stdout: "no differences\n" }
+  })
+}
+
+test "a refusal quotes the key, and leaves no report or list, even of equal exports"
+    with scenarios {
+  with_tool(() => {
+    write_file("prices", prices)
+    write_file("twice", prices.replace(`"B" cur="EUR"`, `"A" cur="USD"`))
+    repeat = `twice: /prices/p[2] and /prices/p[3] both have [@sku="A"][@cur="USD"]`
+    (files, parts, problem) = each(
+      ("prices prices", "@sku +", "column 19: expected a name"),
+      ("prices twice", "@sku + @cur", repeat[..]),
+      ("twice prices", "@sku + @cur", repeat[..]),
+      ("twice twice", "@sku + @cur", repeat[..]),
+      ("prices prices", "@amt + @currency", "none of its records has @currency, in either export"),
+      (
+        "prices prices --key 'prices/p by @amt'",
+        "@sku + @cur",
+        "prices: /prices/p[1] is also covered by 'prices/p by @amt', and neither key beats the other",
+      ),
+    )
+    expect run_command("diff {files} --key 'prices/p by {parts}' --changes list")
+      == trouble("--key 'prices/p by {parts}': {problem}")
+    expect read_file("list") is none
+  })
+}

@@ -32,6 +32,7 @@ pub fn report(comparison: Comparison) -> Text {
   }
 
   var text = ""
+  for key in comparison.given.keys { text.add(line("key", key.written)) }
   for kind, field in comparison.found.keys {
     kind_name = "{names.element(kind.parent)}/{names.element(kind.name)}"
     text.add(line("key", "{kind_name} by {names.field(field)}"))

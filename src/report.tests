@@ -1,7 +1,10 @@
 import ./document { load }
+import ./key_syntax { parse_key }
 import ./samples { Sample, named_fields, rows_of, table_of, table_spelled, tree_of }
 
-fn report_of(before: Str, after: Str) -> Text { report(Comparison(load(before), load(after))) }
+fn report_of(before: Str, after: Str, keys: [Str] = []) -> Text {
+  report(Comparison.with_keys(load(before), load(after), keys.map(key => parse_key(key))))
+}
 
 expect report_of(`<r b="2" a="1"/>`, `<r a="1" b="2"/>`) == "no differences\n"
 
@@ -339,6 +342,76 @@ test "records whose @key never comes back aren't named fields" {
     added    /r/g[2]: item@key="x" item="X" item@key="y" item="Y"
     moved    /r/g[2]/item[@key="c"]: now first in /r/g[2]
     1 removed, 1 added, 0 edited, 1 moved
+
+    """
+}
+
+// Writes a table whose rows are given as in "id=1 who=Ann", with each column as `form` is.
+fn named_table(name: Str, form: Str, rows: [Str]) -> Text {
+  table_spelled(form, rows).replace("<t>", "<table name='{name}'>").replace("</t>", "</table>")
+}
+
+test "given keys head the key lines, and one with a test beats one with none" {
+  form = "<field name='N' value='V'/>"
+  before = named_table("users", form, ["id=1 who=Ann", "id=2 who=Bob"])
+    + named_table("stock", form, ["sku=A site=N qty=10", "sku=A site=S qty=20"])
+  after = named_table("users", form, ["id=1 who=Ann", "id=2 who=Rob"])
+    + named_table("stock", form, ["sku=A site=N qty=20", "sku=A site=S qty=10"])
+  keys: List<Str> = [
+    `table/row by field[@name="id"]/@value`,
+    `table[@name="stock"]/row by field[@name="sku"]/@value + field[@name="site"]/@value`,
+  ]
+  expect report_of("<db>{before}</db>", "<db>{after}</db>", keys) == """
+    key      table/row by field[@name="id"]/@value
+    key      table[@name="stock"]/row by field[@name="sku"]/@value + field[@name="site"]/@value
+    key      db/table by @name
+    key      row/field by @name
+    edited   /db/table[@name="users"]/row[field[@name="id"]/@value="2"]/field[@name="who"]/@value: "Bob" -> "Rob"
+    edited   /db/table[@name="stock"]/row[field[@name="sku"]/@value="A"][field[@name="site"]/@value="N"]/field[@name="qty"]/@value: "10" -> "20"
+    edited   /db/table[@name="stock"]/row[field[@name="sku"]/@value="A"][field[@name="site"]/@value="S"]/field[@name="qty"]/@value: "20" -> "10"
+    0 removed, 0 added, 3 edited, 0 moved
+
+    """
+}
+
+test "a row isn't followed by its given key to a table that the key doesn't cover" {
+  (users, orders) = (
+    ["id=1 who=Ann", "id=2 who=Bob", "id=3 who=Cy"],
+    ["id=3 total=30", "id=4 total=40", "id=5 total=50"],
+  )
+  before = named_table("users", "<N>V</N>", users[..2]) + named_table("orders", "<N>V</N>", orders)
+  after = named_table("users", "<N>V</N>", users) + named_table("orders", "<N>V</N>", orders[1..])
+  expect report_of("<db>{before}</db>", "<db>{after}</db>", [`table[@name="orders"]/row by id`])
+    == """
+      key      table[@name="orders"]/row by id
+      key      db/table by @name
+      key      table/row by id
+      removed  /db/table[@name="orders"]/row[id="3"]: id="3" total="30"
+      added    /db/table[@name="users"]/row[id="3"]: id="3" who="Cy"
+      1 removed, 1 added, 0 edited, 0 moved
+
+      """
+}
+
+test "a bare name matches in a namespace, and a missing part is a value of its own" {
+  before = `<deps xmlns="urn:pom"><dep><artifact>core</artifact><version>1</version></dep>`
+    + "<dep><artifact>core</artifact><classifier>tests</classifier><version>2</version></dep></deps>"
+  prefixed = before.replace("<", "<m:").replace("<m:/", "</m:").replace("xmlns", "xmlns:m")
+  after = prefixed.replace(">2<", ">3<").replace(">1<", ">2<")
+  expect report_of(before, after, ["deps/dep by artifact + classifier"]) == """
+    key      deps/dep by artifact + classifier
+    edited   /deps/dep[artifact="core"][not(classifier)]/version: "1" -> "2"
+    edited   /deps/dep[artifact="core"][classifier="tests"]/version: "2" -> "3"
+    0 removed, 0 added, 2 edited, 0 moved
+
+    """
+}
+
+test "a key line is as it was written, and a record with no key has its number" {
+  expect report_of(`<r><p a="1"/><p>x</p></r>`, `<r><p a="1"/></r>`, [`{}r/p  by @a+@a`]) == """
+    key      \{}r/p  by @a+@a
+    removed  /r/p[2]: text()="x"
+    1 removed, 0 added, 0 edited, 0 moved
 
     """
 }
