@@ -33,7 +33,7 @@ pub type Comparison {
   claim edits_named_fields(exports(@before, @after, @found), @pairing, @changes)
   // Rules 9 and 10 are claimed of these two functions.
   claim identical(@found, discover(@before, @after, @given))
-    and identical(@pairing, pair_elements(@before, @after, @found))
+    and identical(@pairing, pair_elements(@before, @after, @given, @found))
 
 pub spec fn edits_named_fields(both: Exports, pairing: Pairing, changes: [Change]) -> Bool {
   every old_row: Id {
@@ -68,7 +68,7 @@ pub fn Comparison.with_keys(
 
   given = apply_keys(keys, before, after)
   found = discover(before, after, given)
-  pairing = pair_elements(before, after, found)
+  pairing = pair_elements(before, after, given, found)
   changes = changes_for(before, after, pairing)
   if not leads_to(before, changes, after) { panic("the changes don't lead to the second document") }
   if changes.is_empty() != (before == after) { panic("only equal documents have no changes") }

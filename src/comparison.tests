@@ -622,3 +622,51 @@ test "a given key that a parent has in both exports is one record, whatever came
     "t/p by @a",
   ]) == "remove 2, update 6"
 }
+
+test "a given key is only followed among the records that it covers" {
+  (one, two) = (`<p a="2"/>`, `<p a="3"/>`)
+  before = "<t n='x'><p a='1'>u</p>{one}</t><t n='y'>{two}</t>"
+  after = "<t n='x'>{one}</t><t n='y'>{two}<p a='1'>v</p></t>"
+  expect outline(before, after, ["t/p by @a"]) == "move 2, update 2"
+  expect outline(before, after, [`t[@n="x"]/p by @a`]) == "remove 2, add to 4"
+  expect outline(before, after, [`t[@n="x"]/p by @a`, "t/p by @a"]) == "remove 2, add to 4"
+}
+
+test "where some given keys repeat, a record is followed if most of its values beside them agree" {
+  form = each("<N>V</N>", "<f name='N' value='V'/>")
+  parts = if form == "<N>V</N>" { "a + b" } else { `f[@name="a"]/@value + f[@name="b"]/@value` }
+  (same, record) = (p_of(form, "a=0 b=0"), p_of(form, "a=1 b=0 x=1 y=1 z=1"))
+  rest = [2, 3, 4].map(n => p_of(form, "a={n} b=0 x=2 y=2 z=2")).join("")
+  (values, is_followed) = each(("x=1 y=1 z=3", true), ("x=1 y=3 z=3", false))
+  changes = outline(
+    "<g id='a'>{record}{same}</g><g id='b'>{same}{rest}</g>",
+    "<g id='a'>{same}</g><g id='b'>{p_of(form, "a=1 b=0 {values}")}{same}{rest}</g>",
+    ["g/p by {parts}"],
+  )
+  expect changes.starts_with(if is_followed { "move 2" } else { "remove 2" })
+}
+
+fn p_of(form: Str, values: Str) -> Text {
+  "<p>{values.words().map(word => spelled(form, word[..1], word[2..])).join("")}</p>"
+}
+
+// Deals records to four groups, whose ids may overlap. A fifth leaves only @id fit to be the key.
+fn grouped(deals: [(Value, Value, Sample)]) -> Text {
+  var groups = List.filled(4, Map<Int, Text>())
+  for (group, id, sample) in deals {
+    number = 4 * id + (sample.id else 0)
+    groups[group][number] = "<p id='{number}' x='{sample.x else 0}'>{sample.text else 0}</p>"
+  }
+
+  var xml = "<g id='fixed'><p id='a' x='0'/><p id='b' x='0'/></g>"
+  for n, group in groups { xml.add("<g id='{n}'>{group.values().join("")}</g>") }
+  xml
+}
+
+test "naming the @id that would be discovered changes nothing" (
+  first: List<(Value, Value, Sample)>,
+  second: List<(Value, Value, Sample)>,
+) {
+  (before, after) = (grouped(first), grouped(second))
+  expect outline(before, after, ["g/p by @id"]) == outline(before, after)
+}

@@ -71,6 +71,12 @@ pub fn Part.find(self, tree: Document, record: Id) -> List<Spot> {
   spots
 }
 
+pub fn GivenKey.spots(self, tree: Document, record: Id) -> List<Spot> {
+  from tree
+
+  @parts.flat_map(part => part.find(tree, record))
+}
+
 // A missing part is none. A record in which a part finds two things is refused before this is used.
 pub fn GivenKey.values(self, tree: Document, record: Id) -> List<Text?> {
   @parts.map(part => copy (try (try part.find(tree, record).first()).value(tree)))

@@ -5,6 +5,7 @@ part proofs/matching
 
 import diff
 import ./columns { Varying, varying_attributes }
+import ./coverage { Given }
 import ./digests { digests_of }
 import ./document { Document, Id }
 import ./fields { Field, Kind, kind_of }
@@ -35,7 +36,7 @@ type Matcher {
     }
   }
 
-pub fn pair_elements(before: Document, after: Document, found: Discovery) -> Pairing {
+pub fn pair_elements(before: Document, after: Document, given: Given, found: Discovery) -> Pairing {
   proved require exports(before, after, found).have_distinct_keys()
   claim exports(before, after, found).keeps_fields(result)
 
@@ -55,7 +56,7 @@ pub fn pair_elements(before: Document, after: Document, found: Discovery) -> Pai
   was = Side { tree: before, labels: found.old_labels, digests: digests_of(before) }
   now = Side { tree: after, labels: found.new_labels, digests: digests_of(after) }
   varying = varying_attributes(before, found.old_labels, after, found.new_labels)
-  keyed = same_keys(before, found.old_labels, after, found.new_labels, varying)
+  keyed = same_keys(before, found.old_labels, after, found.new_labels, varying, given.keys)
   records = Records {
     names: Set.of(found.repeated.map(kind => kind.name)),
     keyed_names: Set.of(keyed.map(pair => before.content(pair.0).name)),

@@ -2,9 +2,10 @@
 import ./columns { Varying }
 import ./document { Document, Id }
 import ./fields { Field }
+import ./given_key { GivenKey }
 import ./keys { Label, is_named_field }
 import ./pairing_rules { Exports }
-import ./similarity { Profile, agree_beyond_key }
+import ./similarity { Profile, agree_beyond_key, mostly_agree }
 
 // Pairs the elements whose value occurs exactly once on each side, in the order of the old ones.
 fn singletons<T: Key + Copy>(olds: [(T, Id)], news: [(T, Id)]) -> List<(Id, Id)> {
@@ -59,17 +60,20 @@ pub fn intact_names(
   Set.of(balances.filter((_, balance) => balance == 0).keys())
 }
 
-// Records whose keys are compared with each other. With no parent, it has all those of one name.
-data Scope { parent: Str?, name: Str, field: Field }
+// Records whose keys are compared with each other. With no parent, it has all those of one name
+// whose key was discovered.
+type Scope = given(key: Size) | found(parent: Str?, name: Str, field: Field)
 
 spec fn are_keys_of(tree: Document, labels: [Label?], scopes: Map<Scope, List<(Str, Id)>>) -> Bool {
   every scope, keys in scopes {
     every (value, id) in keys {
       id < min(tree.size(), labels.size)
-        and tree.name(id) == scope.name
         and labels[id] is some(label)
-        and label.field == scope.field
         and label.value == value
+        and match scope {
+          :given(key) => label.given == key
+          :found(_, name, field) => tree.name(id) == name and label.field == field
+        }
     }
   }
 }
@@ -82,12 +86,17 @@ fn keys_by_scope(tree: Document, labels: [Label?]) -> Map<Scope, List<(Str, Id)>
     invariant are_keys_of(tree, labels, scopes)
 
     label = maybe_label else continue
-    field = label.field else continue
+    if label.given is some(key) {
+      scopes.get_or_insert(:given(key), []).push((label.value, id))
+      continue
+    }
+
+    field = label.field else panic("a key that isn't given has a field")
     parent_name = tree.name(tree.parent(id) else panic("the root has no key"))
     for parent in [none, some(parent_name)] {
       invariant are_keys_of(tree, labels, scopes)
 
-      scope = Scope { parent, name: tree.name(id), field }
+      scope = Scope.found(parent, tree.name(id), field)
       scopes.get_or_insert(scope, []).push((label.value, id))
     }
   }
@@ -106,6 +115,7 @@ pub fn same_keys(
   after: Document,
   new_labels: [Label?],
   varying: Varying,
+  given_keys: [GivenKey],
 ) -> List<(Id, Id)> {
   spec both = Exports { before, after, old_labels, new_labels }
   claim every (old_id, new_id) in result { both.have_a_key_in_common(old_id, new_id) }
@@ -118,12 +128,17 @@ pub fn same_keys(
     if 2 * old_unique <= olds.size or 2 * new_unique <= news.size { continue }
     never_repeats = old_unique == olds.size and new_unique == news.size
     for (old_id, new_id) in singletons(olds, news) {
-      is_one_record = never_repeats
-        or is_named_field(before, old_labels, old_id)
-        or agree_beyond_key(
+      is_one_record = never_repeats or is_named_field(before, old_labels, old_id) or match scope {
+        :given(at) => mostly_agree(
+          Profile(before, old_labels, varying, old_id, given_keys[at].spots(before, old_id)),
+          Profile(after, new_labels, varying, new_id, given_keys[at].spots(after, new_id)),
+        )
+        :found(_, _, _) => agree_beyond_key(
           Profile(before, old_labels, varying, old_id),
           Profile(after, new_labels, varying, new_id),
         )
+      }
+
       if is_one_record { pairs.push((old_id, new_id)) }
     }
   }

@@ -415,3 +415,21 @@ test "a key line is as it was written, and a record with no key has its number" 
 
     """
 }
+
+test "a key further down follows its record to another parent" {
+  (e1, e2, e3) = (entry(5, "E1"), entry(6, "E2"), entry(7, "E3"))
+  expect report_of(
+    "<bank><day id='1'>{e1}{e2}</day><day id='2'>{e3}</day></bank>",
+    "<bank><day id='1'>{e1}</day><day id='2'>{e3}{entry(9, "E2")}</day></bank>",
+    ["day/e by refs/id"],
+  ) == """
+    key      day/e by refs/id
+    key      bank/day by @id
+    edited   /bank/day[@id="1"]/e[refs/id="E2"]/amt: "6" -> "9"
+    moved    /bank/day[@id="1"]/e[refs/id="E2"]: now after e[refs/id="E3"] in /bank/day[@id="2"]
+    0 removed, 0 added, 1 edited, 1 moved
+
+    """
+}
+
+fn entry(amount: Int, id: Str) -> Text { "<e><amt>{amount}</amt><refs><id>{id}</id></refs></e>" }

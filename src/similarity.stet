@@ -3,6 +3,7 @@ import ./columns { Varying, is_constant, is_constant_attribute }
 import ./digests { with_hash, with_text }
 import ./document { Document, Id }
 import ./fields { name_attributes, value_attributes }
+import ./given_key { Spot }
 import ./keys { Label, field_name, is_named_field }
 import ./pairing_rules { has_value, is_row }
 
@@ -49,23 +50,35 @@ const value_weight = 720_720_000
 // Only this many levels of a record count, or a deep document would take quadratic time.
 const levels = 8
 
-pub fn Profile.new(tree: Document, labels: [Label?], varying: Varying, record: Id) -> Profile {
+pub fn Profile.new(
+  tree: Document,
+  labels: [Label?],
+  varying: Varying,
+  record: Id,
+  left_out: [Spot] = [],
+) -> Profile {
   from tree
   claim result.describes(tree, labels, varying, record)
 
-  values = values_in(tree, labels, varying, record)
+  values = values_in(tree, labels, varying, record, left_out)
   features = features_of(values)
   has_columns = tree.children(record).any(id => is_named_field(tree, labels, id))
   Profile {
     weight: features.sum(feature => feature.weight),
     features,
     whole_values: if has_columns { whole_values(values) } else { none },
-    cell: as_cell(tree, labels, varying, record),
+    cell: as_cell(tree, labels, varying, record, left_out),
   }
 }
 
 // Returns none if the record has no constant attribute, apart from its key.
-fn as_cell(tree: Document, labels: [Label?], varying: Varying, record: Id) -> Cell? {
+fn as_cell(
+  tree: Document,
+  labels: [Label?],
+  varying: Varying,
+  record: Id,
+  left_out: [Spot],
+) -> Cell? {
   content = tree.content(record)
   var constants = List<(Place, Str)>()
   for name, value in content.attributes {
@@ -73,6 +86,7 @@ fn as_cell(tree: Document, labels: [Label?], varying: Varying, record: Id) -> Ce
       continue
     }
 
+    if left_out.has(Spot { element: record, attribute: name[..] }) { continue }
     if is_constant_attribute(tree, labels, varying, record, name) {
       constants.push((attribute_place(0, name), value[..]))
     }
@@ -90,7 +104,13 @@ fn as_cell(tree: Document, labels: [Label?], varying: Varying, record: Id) -> Ce
 // Lists a record's values, apart from the constant attributes of the cells that it holds.
 // A named field inside the record is read as a plain child of that name. If the record is itself a
 // named field, its name is one of its values, so that it can be matched after it's renamed.
-fn values_in(tree: Document, labels: [Label?], varying: Varying, record: Id) -> List<(Place, Str)> {
+fn values_in(
+  tree: Document,
+  labels: [Label?],
+  varying: Varying,
+  record: Id,
+  left_out: [Spot],
+) -> List<(Place, Str)> {
   from tree
   claim every (_, value) in result { has_value(tree, labels, varying, record, value) }
 
@@ -107,12 +127,21 @@ fn values_in(tree: Document, labels: [Label?], varying: Varying, record: Id) -> 
         }
       }
 
+      if left_out.has(Spot { element: id, attribute: name[..] }) {
+        is_bare = false
+        continue
+      }
+
       if id != record and is_constant_attribute(tree, labels, varying, id, name) { continue }
       values.push((attribute_place(path, name), value[..]))
       is_bare = false
     }
 
-    if is_bare or not content.text.is_empty() { values.push((Place { path }, content.text[..])) }
+    has_text = is_bare or not content.text.is_empty()
+    if has_text and not left_out.has(Spot { element: id }) {
+      values.push((Place { path }, content.text[..]))
+    }
+
     if level == levels { continue }
     for child in tree.children(id) {
       tail = tree.content(child).tail
@@ -195,6 +224,12 @@ fn likeness(a: Profile, b: Profile) -> F64 {
 pub fn agree_beyond_key(a: Profile, b: Profile) -> Bool {
   (common, unshared) = overlap(a, b)
   unshared == 0 or unshared < 2 * (common - value_weight)
+}
+
+// Says the same of two profiles that leave the key out.
+pub fn mostly_agree(a: Profile, b: Profile) -> Bool {
+  (common, unshared) = overlap(a, b)
+  unshared == 0 or unshared < 2 * common
 }
 
 const least_likeness = 0.5
