@@ -670,3 +670,52 @@ test "naming the @id that would be discovered changes nothing" (
   (before, after) = (grouped(first), grouped(second))
   expect outline(before, after, ["g/p by @id"]) == outline(before, after)
 }
+
+test "an unchanged record is followed into or out of what a given key covers" {
+  keys: List<Str> =
+    each([`t[@id="x"]/p by @id`], [`t[@id="y"]/p by @id`], [`t[@id="x"]/p by @id`, "t/p by @id"])
+  (record, kept) = (`<p id="1" a="1"/>`, `<t id="k"><p id="7"/><p id="8"/></t>`)
+  expect outline("<t id='x'>{record}</t>{kept}", "<t id='y'>{record}</t>{kept}", keys)
+    == "remove 1, add to 0, move 2"
+
+  // Nor is it edited into one with no key that took its place.
+  expect outline(
+    "<t id='x'>{record}</t><t id='y'/>{kept}",
+    "<t id='x'><p a='1'/></t><t id='y'>{record}</t>{kept}",
+    keys,
+  ) == "add to 1, move 2"
+}
+
+test "a record that loses its copy to a given key keeps its own children" {
+  (spare, rest) = ("<p a='1'><x>new</x></p>", "<p/><p/>")
+  expect outline(
+    "<s>{spare}{rest}</s><t><p a='1'><x>old</x></p></t><t/>",
+    "<s>{rest}</s><t>{spare}</t><t/>",
+    ["t/p by @a"],
+  ) == "remove 2, update 8"
+
+  // Here the key repeats, so it's only tried once the parents are matched.
+  other = "<t id='y'><p a='1'/></t>"
+  expect outline(
+    "<s>{spare}{rest}</s><t id='x'><p a='1'><x>old</x></p></t>{other}",
+    "<s>{rest}</s><t id='x'>{spare}</t>{other}",
+    ["t/p by @a"],
+  ) == "remove 2, update 8"
+}
+
+test "records that are dealt to other parents are only moved, whichever a given key covers" (
+  homes: List<(Value, Value)>,
+  seed: u64,
+) {
+  all_homes = homes + [(0, 0), (0, 0)]
+  records = List.filled_by(all_homes.size, n => "<p x='{n / 3}' y='{n % 3}'/>")
+  var rng = random.new(seed)
+  names: List<Str> = ["g", "g", "g", "g"]
+  before = dealt(records, all_homes.map(home => home.0), names, edit rng)
+  after = dealt(records, all_homes.map(home => home.1), names, edit rng)
+  (plain, tested) = ("g/p by @y + @x", `g[@id="0"]/p by @x + @y`)
+  keys: List<Str> = each([plain], [tested], [plain, tested])
+  expect outline(before, after, keys)
+    .split(',')
+    .all(change => change.is_empty() or change.trim().starts_with("move"))
+}

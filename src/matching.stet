@@ -5,7 +5,7 @@ part proofs/matching
 
 import diff
 import ./columns { Varying, varying_attributes }
-import ./coverage { Given }
+import ./coverage { Covers, Given }
 import ./digests { digests_of }
 import ./document { Document, Id }
 import ./fields { Field, Kind, kind_of }
@@ -15,7 +15,7 @@ import ./pairing_rules { Exports, exports, is_only_one }
 import ./relocation { Stray, intact_names, same_keys, stray_copies, twins }
 import ./similarity { Profile, similar_pairs }
 
-data Side { tree: read Document, labels: [Label?], digests: List<u64> }
+data Side { tree: read Document, covers: read Covers, labels: [Label?], digests: List<u64> }
 
 // A record has the name of a kind that repeats. A named field is only a column, unless it has the
 // name of those that are known by their keys throughout the document.
@@ -53,8 +53,20 @@ pub fn pair_elements(before: Document, after: Document, given: Given, found: Dis
     }
   }
 
-  was = Side { tree: before, labels: found.old_labels, digests: digests_of(before) }
-  now = Side { tree: after, labels: found.new_labels, digests: digests_of(after) }
+  was = Side {
+    tree: before,
+    covers: given.old_covers,
+    labels: found.old_labels,
+    digests: digests_of(before),
+  }
+
+  now = Side {
+    tree: after,
+    covers: given.new_covers,
+    labels: found.new_labels,
+    digests: digests_of(after),
+  }
+
   varying = varying_attributes(before, found.old_labels, after, found.new_labels)
   keyed = same_keys(before, found.old_labels, after, found.new_labels, varying, given.keys)
   records = Records {
@@ -88,10 +100,41 @@ fn Matcher.pair_twin_records(edit self, unchanged: [(Id, Id)], repeated: Set<Kin
     gains_keep_fields(@exports(), old @pairing, @pairing)
   }
 
-  for (old_id, new_id) in unchanged {
-    if @was.has_certain_key(old_id) { continue }
+  for (old_id, new_id) in @without_keys_to_try(unchanged) {
     if @was.is_of(repeated, old_id) or @now.is_of(repeated, new_id) { @offer_copy(old_id, new_id) }
   }
+}
+
+// No key can follow a record into or out of what a given key covers. So such a twin only waits if
+// its key, on either side, may be another record's in the other export.
+fn Matcher.without_keys_to_try(self, unchanged: [(Id, Id)]) -> List<(Id, Id)> {
+  var old_keys = Set<Identity>(), new_keys = Set<Identity>()
+  if unchanged.any(pair => @changes_cover(pair.0, pair.1)) {
+    old_keys = @was.certain_keys()
+    new_keys = @now.certain_keys()
+  }
+
+  unchanged.filter(((old_id, new_id)) => if @changes_cover(old_id, new_id) {
+    not @was.has_key_among(new_keys, old_id) and not @now.has_key_among(old_keys, new_id)
+  } else {
+    not @was.has_certain_key(old_id)
+  })
+}
+
+fn Matcher.changes_cover(self, old_id: Id, new_id: Id) -> Bool {
+  @was.covers.get(old_id)?.key != @now.covers.get(new_id)?.key
+}
+
+fn Side.certain_key(self, id: Id) -> Identity? {
+  if @has_certain_key(id) { @identity(:given_key, id) else @identity(:field, id) } else { none }
+}
+
+fn Side.certain_keys(self) -> Set<Identity> {
+  Set.of(List.filled_by(@tree.size(), id => @certain_key(id)).filter_map(key => key))
+}
+
+fn Side.has_key_among(self, keys: Set<Identity>, id: Id) -> Bool {
+  @certain_key(id) is some(key) and keys.has(key)
 }
 
 fn Matcher.offer_copy(edit self, old_id: Id, new_id: Id) {
