@@ -719,3 +719,31 @@ test "records that are dealt to other parents are only moved, whichever a given 
     .split(',')
     .all(change => change.is_empty() or change.trim().starts_with("move"))
 }
+
+test "a named field stays with its row, though the row's fields go to another key" {
+  rest = [2, 3].map(n => "<p id='{n}' t='b'>{named_fields("x=0 y=0")}</p>").join("")
+  expect outline(
+    "<p id='1' t='a'>{named_fields("x=1 y=2")}</p>{rest}",
+    "<p id='1' t='b'>{named_fields("x=2 y=1")}</p>{rest}",
+    [`p[@t="a"]/field by @name`],
+  ) == "update 1, update 2, update 3"
+}
+
+test "a field that a given key names is never renamed" {
+  before = named_fields("size=9 colour=red")
+  after = before.replace("colour", "color")
+  expect outline(before, after) == "update 2"
+  expect outline(before, after, ["r/field by @name"]) == "remove 2, add to 0"
+}
+
+test "a shared value is no move between rows whose given key is one of their named fields" {
+  (before, after) = (rows_of(["a=1 b=2 c=3", "x=1"]), rows_of(["a=4 b=5 c=3", "x=1"]))
+  expect not outline(before, after, [`r/row by field[@name="a"]`])
+    .split(',')
+    .any(change => change.trim().starts_with("move"))
+
+  // With an attribute for its key, it's a group of records.
+  kept = record("b", "k=0")
+  expect outline(kept + record("a", "x=1 y=2 z=3"), kept + record("c", "x=1"), ["r/p by @id"])
+    == "remove 3, add to 0, move 4"
+}

@@ -1,10 +1,15 @@
 // Applies the given keys to two exports, and refuses one that can't identify its records.
 import ./document { Document, Id }
+import ./fields { Kind, kind_of }
 import ./given_key { GivenKey, whole_key }
 import ./naming { Names, Paths }
 
 // A record goes to the given key with this index. It has no value if it lacks every part.
-pub data Cover { key: Size, value: Text? }
+pub data Cover {
+  key: Size,
+  value: Text?,
+  named_by: Text?,  // The attribute that makes it a named field, if it has no children.
+}
 
 pub type Covers = Map<Id, Cover>
 
@@ -33,8 +38,9 @@ pub spec fn are_distinct(tree: Document, covers: Covers) -> Bool {
 
 pub fn apply_keys(keys: List<GivenKey>, before: Document, after: Document) -> Given {
   if keys.is_empty() { return Given {} }
-  old_covers = Source { tree: before, export: :before }.covers(keys)
-  new_covers = Source { tree: after, export: :after }.covers(keys)
+  reused = reused_names(keys, [before, after])
+  old_covers = Source { tree: before, export: :before }.covers(keys, reused)
+  new_covers = Source { tree: after, export: :after }.covers(keys, reused)
   for at, key in keys {
     check_spelling(key, at, [(before, old_covers), (after, new_covers)])
   }
@@ -77,9 +83,30 @@ fn has_nothing_to_do(key: GivenKey, trees: [read Document]) -> Bool {
   has_parents and are_empty
 }
 
+// Two elements of a kind that have no children have the same name in an attribute, in one export.
+type Reused = Set<(Kind, Text)>
+
+fn reused_names(keys: [GivenKey], trees: [read Document]) -> Reused {
+  var reused: Reused = Set()
+  for by in Set.of(keys.filter_map(key => key.name_attribute())) {
+    if by == "name" { continue }
+    for tree in trees {
+      var seen = Set<(Kind, Str)>()
+      for id, element in tree.elements {
+        if not element.children.is_empty() { continue }
+        name = element.content.attributes.get(by) else continue
+        kind = kind_of(tree, id) else continue
+        if seen.has((kind, name[..])) { reused.add((kind, by)) } else { seen.add((kind, name[..])) }
+      }
+    }
+  }
+
+  reused
+}
+
 data Source { tree: read Document, export: Export }
 
-fn Source.covers(self, keys: [GivenKey]) -> Covers {
+fn Source.covers(self, keys: [GivenKey], reused: Reused) -> Covers {
   var covers: Covers = Map()
   indexes = List.filled_by(keys.size, at => Size(at))
   for element in @tree.elements {
@@ -88,7 +115,8 @@ fn Source.covers(self, keys: [GivenKey]) -> Covers {
     for id in element.children {
       key = @key_for(id, keys, nearby) else continue
       @check_parts(id, keys[key])
-      covers[id] = Cover { key, value: whole_key(keys[key].values(@tree, id)) }
+      value = whole_key(keys[key].values(@tree, id))
+      covers[id] = Cover { key, value, named_by: @named_by(id, keys[key], reused) }
     }
   }
 
@@ -125,6 +153,13 @@ fn Source.check_parts(self, id: Id, key: GivenKey) {
 
     fail @refusal(key, "{@names().part(part)} finds {problem} in {@place(id)}")
   }
+}
+
+// As in discovery, @key and @k only make named fields if one of their names comes back.
+fn Source.named_by(self, id: Id, key: GivenKey, reused: Reused) -> Text? {
+  by = try key.name_attribute()
+  if not @tree.content(id).attributes.has(by) { return none }
+  if by == "name" or reused.has((try kind_of(@tree, id), by)) { by } else { none }
 }
 
 fn Source.check_distinct(self, covers: Covers, keys: [GivenKey]) {

@@ -20,6 +20,12 @@ pub type Named = Map<Kind, Text>
 // given key covers.
 pub data Layout { named: read Named, covers: read Covers }
 
+// Returns the attribute that would hold a child's name, if it were a named field.
+fn Layout.naming(self, tree: Document, parent: Id, child: Id) -> Str? {
+  if @covers.get(child) is some(cover) { return (try cover.named_by)[..] }
+  (try @named.get(Kind { parent: tree.name(parent), name: tree.name(child) }))[..]
+}
+
 // The attributes that can hold a cell's value in place of its text.
 pub const value_attributes: List<Text> = ["value", "val", "v", "content"]
 
@@ -74,7 +80,7 @@ pub spec fn holds(tree: Document, id: Id, field: Field, value: Str, layout: Layo
 spec fn gives(tree: Document, id: Id, child: Id, field: Field, value: Str, layout: Layout) -> Bool {
   if id >= tree.size() or child >= tree.size() { return false }
   content = tree.content(child)
-  naming = layout.named.get(Kind { parent: tree.name(id), name: content.name })
+  naming = layout.naming(tree, id, child)
   is_named = naming is some(attribute) and content.attributes.has(attribute)
   tree.children(child).is_empty() and content.text == value and match field {
     :attribute(_) => false
@@ -111,7 +117,7 @@ pub fn fields_of(tree: Document, id: Id, layout: Layout) -> List<(Field, Str?)> 
 
     value: Str? = if tree.children(child).is_empty() { tree.content(child).text[..] } else { none }
     element = tree.name(child)
-    if layout.named.get(Kind { parent: tree.name(id), name: element }) is some(by)
+    if layout.naming(tree, id, child) is some(by)
         and tree.content(child).attributes.get(by) is some(name) {
       fields.push((:named(element, by, name), value))
 

@@ -1,6 +1,7 @@
 // A key that the user named with --key. The code calls it given, since "named" is for named fields.
 import json
 import ./document { Content, Document, Id }
+import ./fields { name_attributes }
 
 // With no uri, it matches in any namespace. An empty one stands for no namespace.
 pub data Name { uri: Text? = none, local: Text }
@@ -38,6 +39,14 @@ pub fn GivenKey.covers(self, parent: Content, name: Str) -> Bool {
 }
 
 pub fn GivenKey.has_test(self) -> Bool { @parent.test is not none }
+
+// Returns "name", "key" or "k" if that attribute is the whole key.
+pub fn GivenKey.name_attribute(self) -> Str? {
+  [part] = @parts else return none
+  name = try part.attribute
+  is_plain = part.steps.is_empty() and name.matches(name.local)
+  if is_plain and name_attributes.has(name.local) { name.local[..] } else { none }
+}
 
 // What a part finds: an attribute, or else the element itself.
 pub data Spot { element: Id, attribute: Str? = none }

@@ -10,8 +10,8 @@ import ./fields {
 
 // A record's key. One that isn't certain may be unique only by chance.
 pub data Label {
-  field: Field?,
-  given: Size? = none,  // A given key has its index here, in place of a field.
+  field: Field?,        // A given key only has one if it makes named fields.
+  given: Size? = none,  // The index of the given key.
   value: Text,
   is_certain: Bool,
   names_a_column: Bool,
@@ -26,11 +26,11 @@ pub fn Label.has_given_key_of(self, other: Label) -> Bool {
 
 fn given_label(cover: Cover) -> Label? {
   Label {
-    field: none,
+    field: cover.named_by.map(by => Field.attribute(by)),
     given: cover.key,
     value: try cover.value,
     is_certain: true,
-    names_a_column: false,
+    names_a_column: cover.named_by is not none,
   }
 }
 

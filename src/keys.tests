@@ -325,3 +325,36 @@ test "a key that's only unique within its parent is weighed under the parent's g
   found = discover_beside("r/o by @id + p[@c=\"0\"]/@b", first + second, renumbered + first)
   expect found.keys[Kind { parent: "o", name: "p" }] == :attribute("b")
 }
+
+test "naming @name, @key or @k alone makes named fields, which can be their rows' key" {
+  by = each("name", "key", "k")
+  rows = [1, 2].map(n => "<p><f {by}='id'>{n}</f><f {by}='qty'>5</f></p>").join("")
+  expect discover_beside("p/f by @{by}", rows, rows).keys.values() == [:named("f", by, "id")]
+  expect discover_beside("p/f by @{by} + @{by}", rows, rows).keys.is_empty()
+}
+
+fn makes_a_named_field(key: Str, before: Str, after: Str) -> Bool {
+  is_named_field(load("<r>{before}</r>"), discover_beside(key, before, after).old_labels, 2)
+}
+
+test "a given key makes no named field where discovering it wouldn't" {
+  row = "<p><f name='a' k='a' col='a'/><f name='b' k='b' col='b'/></p>"
+  expect makes_a_named_field("p/f by @name", row, row)
+  expect not makes_a_named_field("p/f by @k", row, row)
+  expect makes_a_named_field("p/f by @k", row, row + row)
+  expect not makes_a_named_field("p/f by @k", row, row + row.replace("/>", "><b/></f>"))
+  expect not makes_a_named_field("p/f by @col", row, row + row)
+
+  spaced = row.replace("name=", "xmlns:n='urn:n' n:name=")
+  expect not makes_a_named_field(each("p/f by @name", `p/f by @{urn:n}name`), spaced, spaced)
+}
+
+test "rule 9 doesn't bind a given key, and its records aren't named fields like the others" {
+  rows = [1, 2, 3]
+    .map(n => "<p n='{n / 3}'><f name='id' value='{n}'>{n}</f><f name='b' value='x'/></p>")
+    .join("")
+  found = discover_beside(`p[@n="1"]/f by @value`, rows, rows)
+  expect found.keys[Kind { parent: "p", name: "f" }] == by_name
+  expect found.old_labels[4]?.value == "2" and found.old_labels[7] is none
+  expect found.old_labels[8]?.value == "3"
+}

@@ -9,6 +9,7 @@ import ./coverage { Covers, Given }
 import ./digests { digests_of }
 import ./document { Document, Id }
 import ./fields { Field, Kind, kind_of }
+import ./given_key { GivenKey }
 import ./keys { Basis, Discovery, Label, is_named, is_named_field, tell_siblings_apart }
 import ./pairing { Pairing }
 import ./pairing_rules { Exports, exports, is_only_one }
@@ -88,7 +89,7 @@ pub fn pair_elements(before: Document, after: Document, given: Given, found: Dis
   matcher.descend()
   matcher.pair_stray_copies()
   matcher.descend()
-  matcher.undo_chance_moves(Set.of(keyed.map(pair => pair.0)), found.repeated)
+  matcher.undo_chance_moves(Set.of(keyed.map(pair => pair.0)), found.repeated, given.keys)
   take matcher.pairing
 }
 
@@ -207,12 +208,12 @@ fn Side.strays(self, records: Records, is_free: fn(Id) -> Bool) -> List<Stray> {
 // A named field that a removed row and an added one happen to share is no move. Which rows those
 // are is only known at the end. `keyed` has the old elements whose key is unique in the whole
 // document.
-fn Matcher.undo_chance_moves(edit self, keyed: Set<Id>, repeated: Set<Kind>) {
+fn Matcher.undo_chance_moves(edit self, keyed: Set<Id>, repeated: Set<Kind>, keys: [GivenKey]) {
   claim lost_only_orphans(@was, @now, old @pairing, @pairing)
 
   for old_row in 0..@was.tree.size() {
     if not @is_old_free(old_row) { continue }
-    is_group = @is_group(old_row)
+    is_group = @is_group(old_row, keys)
     for old_id in copy @was.tree.children(old_row) {
       if not @was.is_named_field(old_id) or (is_group and keyed.has(old_id)) { continue }
       new_id = @pairing.new_of(old_id) else continue
@@ -240,13 +241,21 @@ spec fn lost_only_orphans(was: Side, now: Side, earlier: Pairing, later: Pairing
 
 // Tells a group of records that are known by name, which have to be followed, from a row of
 // columns. A group has a key that isn't one of them, or most of them turn up again unchanged.
-fn Matcher.is_group(self, old_id: Id) -> Bool {
-  if @was.labels[old_id] is some(label) and label.field is not some(:named(_, _, _)) { return true }
+fn Matcher.is_group(self, old_id: Id, keys: [GivenKey]) -> Bool {
+  if @was.has_plain_key(old_id, keys) { return true }
   children = @was.tree.children(old_id)
   unchanged = children.count(
     id => @pairing.new_of(id) is some(new_id) and @was.digests[id] == @now.digests[new_id]
   )
   2 * unchanged > children.size
+}
+
+// Says whether a record has a key that none of its named fields is a part of.
+fn Side.has_plain_key(self, id: Id, keys: [GivenKey]) -> Bool {
+  label = @labels[id] else return false
+  at = label.given else return label.field is not some(:named(_, _, _))
+  not keys[at].spots(@tree, id)
+    .any(spot => @tree.parent(spot.element) == id and @is_named_field(spot.element))
 }
 
 // An element that was only given another name, such as <dev> for <test>, isn't a row.
