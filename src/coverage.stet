@@ -112,10 +112,10 @@ fn Source.covers(self, keys: [GivenKey], reused: Reused) -> Covers {
   for element in @tree.elements {
     if element.children.is_empty() { continue }
     nearby = indexes.filter(at => keys[at].parent.matches(element.content))
+    if nearby.is_empty() { continue }
     for id in element.children {
       key = @key_for(id, keys, nearby) else continue
-      @check_parts(id, keys[key])
-      value = whole_key(keys[key].values(@tree, id))
+      value = @value(id, keys[key])
       covers[id] = Cover { key, value, named_by: @named_by(id, keys[key], reused) }
     }
   }
@@ -143,15 +143,9 @@ fn Source.key_for(self, id: Id, keys: [GivenKey], nearby: [Size]) -> Size? {
   tested else untested
 }
 
-fn Source.check_parts(self, id: Id, key: GivenKey) {
-  for part in key.parts {
-    problem = match part.find(@tree, id) {
-      [_, _, ..] => "more than one thing"
-      [spot] if spot.value(@tree) is none => "an element with children"
-      else => continue
-    }
-
-    fail @refusal(key, "{@names().part(part)} finds {problem} in {@place(id)}")
+fn Source.value(self, id: Id, key: GivenKey) -> Text? {
+  whole_key(key.values(@tree, id)) catch e {
+    fail @refusal(key, "{@names().part(e.part)} finds {e.finds} in {@place(id)}")
   }
 }
 

@@ -63,21 +63,25 @@ pub fn Spot.value(self, tree: Document) -> Str? {
 pub fn Part.find(self, tree: Document, record: Id) -> List<Spot> {
   from tree
 
-  var reached: List<Id> = [record]
-  for step in @steps {
-    reached =
-      reached.flat_map(id => tree.children(id).filter(child => step.matches(tree.content(child))))
-  }
-
-  wanted = @attribute else return reached.map(element => Spot { element })
   var spots = List<Spot>()
-  for element in reached {
+  @add_spots(edit spots, tree, record, 0)
+  spots
+}
+
+fn Part.add_spots(self, edit spots: List<Spot>, tree: Document, element: Id, depth: Size) {
+  from tree
+
+  if @steps.get(depth) is some(step) {
+    for child in tree.children(element) {
+      if step.matches(tree.content(child)) { @add_spots(edit spots, tree, child, depth + 1) }
+    }
+  } else if @attribute is some(wanted) {
     for name, _ in tree.content(element).attributes {
       if wanted.matches(name) { spots.push(Spot { element, attribute: name[..] }) }
     }
+  } else {
+    spots.push(Spot { element })
   }
-
-  spots
 }
 
 pub fn GivenKey.spots(self, tree: Document, record: Id) -> List<Spot> {
@@ -86,20 +90,28 @@ pub fn GivenKey.spots(self, tree: Document, record: Id) -> List<Spot> {
   @parts.flat_map(part => part.find(tree, record))
 }
 
-// A missing part is none. A record in which a part finds two things is refused before this is used.
-pub fn GivenKey.values(self, tree: Document, record: Id) -> List<Text?> {
-  @parts.map(part => copy (try (try part.find(tree, record).first()).value(tree)))
+pub data Unfit { part: Part, finds: Text }
+
+// A missing part is none.
+pub fn GivenKey.values(self, tree: Document, record: Id) -> List<Str?> {
+  from tree
+
+  @parts.map(part => match part.find(tree, record) {
+    [] => none
+    [spot] => some(spot.value(tree) else fail Unfit { part, finds: "an element with children" })
+    else => fail Unfit { part, finds: "more than one thing" }
+  })
 }
 
 // Writes a record's values as one text, so that they can be compared as a discovered key's are. A
 // record that lacks every part has no key.
-pub fn whole_key(values: List<Text?>) -> Text? {
+pub fn whole_key(values: List<Str?>) -> Text? {
   if values.all(value => value is none) { return none }
   if values is [only] { only } else { json.encode(values) }
 }
 
 // Keys are compared exactly, part by part.
-pub proof fn parts_stay_apart(a: List<Text?>, b: List<Text?>) {
+pub proof fn parts_stay_apart(a: List<Str?>, b: List<Str?>) {
   require a.size == b.size
   claim (whole_key(a) is none) == every value in a { value is none }
   claim (whole_key(a) == whole_key(b)) == (a == b)

@@ -110,12 +110,13 @@ fn Matcher.pair_twin_records(edit self, unchanged: [(Id, Id)], repeated: Set<Kin
 // its key, on either side, may be another record's in the other export.
 fn Matcher.without_keys_to_try(self, unchanged: [(Id, Id)]) -> List<(Id, Id)> {
   var old_keys = Set<Identity>(), new_keys = Set<Identity>()
-  if unchanged.any(pair => @changes_cover(pair.0, pair.1)) {
+  free = unchanged.filter(pair => @is_old_free(pair.0))
+  if free.any(pair => @changes_cover(pair.0, pair.1)) {
     old_keys = @was.certain_keys()
     new_keys = @now.certain_keys()
   }
 
-  unchanged.filter(((old_id, new_id)) => if @changes_cover(old_id, new_id) {
+  free.filter(((old_id, new_id)) => if @changes_cover(old_id, new_id) {
     not @was.has_key_among(new_keys, old_id) and not @now.has_key_among(old_keys, new_id)
   } else {
     not @was.has_certain_key(old_id)

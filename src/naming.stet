@@ -59,7 +59,8 @@ pub fn Names.part(self, part: Part) -> Text {
 // Gives a bracket for each part of a record's key, as in [@sku="A"][not(@cur)].
 pub fn Names.brackets(self, key: GivenKey, tree: Document, record: Id) -> Text {
   var text = ""
-  for at, value in key.values(tree, record) {
+  values = key.values(tree, record) catch _ { panic("such a key was refused") }
+  for at, value in values {
     part = @part(key.parts[at])
     text.add(if value is some(held) { "[{part}={json.quote(held)}]" } else { "[not({part})]" })
   }

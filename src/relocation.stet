@@ -8,15 +8,12 @@ import ./pairing_rules { Exports }
 import ./similarity { Profile, agree_beyond_key, mostly_agree }
 
 // Pairs the elements whose value occurs exactly once on each side, in the order of the old ones.
-fn singletons<T: Key + Copy>(olds: [(T, Id)], news: [(T, Id)]) -> List<(Id, Id)> {
+fn singletons<T: Key + Copy>(olds: Map<T, Id?>, news: Map<T, Id?>) -> List<(Id, Id)> {
   claim every (old_id, new_id) in result {
-    any was in olds {
-      any now in news { was.0 == now.0 and was.1 == old_id and now.1 == new_id }
-    }
+    any value, holder in olds { holder == old_id and (news.get(value) else none) == new_id }
   }
 
-  new_holders = sole_holders(news)
-  sole_holders(olds).filter_map((value, old_id) => (try old_id, try (try new_holders.get(value))))
+  olds.filter_map((value, old_id) => (try old_id, try (try news.get(value))))
 }
 
 // Maps each value to the element that has it, or to none if several do.
@@ -35,7 +32,7 @@ fn sole_holders<T: Key + Copy>(items: [(T, Id)]) -> Map<T, Id?> {
 
 // Pairs the subtrees that are the same in both documents, and have no other copy in either.
 pub fn twins(old_digests: [u64], new_digests: [u64]) -> List<(Id, Id)> {
-  singletons(with_ids(old_digests), with_ids(new_digests))
+  singletons(sole_holders(with_ids(old_digests)), sole_holders(with_ids(new_digests)))
 }
 
 fn with_ids(digests: [u64]) -> List<(u64, Id)> {
@@ -124,10 +121,11 @@ pub fn same_keys(
   new_scopes = keys_by_scope(after, new_labels)
   for scope, olds in keys_by_scope(before, old_labels) {
     news = new_scopes.get(scope) else continue
-    (old_unique, new_unique) = (unique_count(olds), unique_count(news))
+    (old_holders, new_holders) = (sole_holders(olds), sole_holders(news))
+    (old_unique, new_unique) = (unique_count(old_holders), unique_count(new_holders))
     if 2 * old_unique <= olds.size or 2 * new_unique <= news.size { continue }
     never_repeats = old_unique == olds.size and new_unique == news.size
-    for (old_id, new_id) in singletons(olds, news) {
+    for (old_id, new_id) in singletons(old_holders, new_holders) {
       is_one_record = never_repeats or is_named_field(before, old_labels, old_id) or match scope {
         :given(at) => mostly_agree(
           Profile(before, old_labels, varying, old_id, given_keys[at].spots(before, old_id)),
@@ -146,9 +144,7 @@ pub fn same_keys(
   pairs
 }
 
-fn unique_count(keys: [(Str, Id)]) -> Size {
-  sole_holders(keys).count((_, holder) => holder is not none)
-}
+fn unique_count(holders: Map<Str, Id?>) -> Size { holders.count((_, holder) => holder is not none) }
 
 // A record that has no partner yet. It's loose unless it's inside another that has none.
 pub data Stray { id: Id, digest: u64, size: Size, is_loose: Bool }
