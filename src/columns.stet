@@ -1,12 +1,12 @@
 // Finds the attributes that vary down their columns. The others, such as a type beside each value,
 // say nothing about which record a cell belongs to.
-import ./coverage { Given }
+import ./coverage { Given, are_covers_of }
 import ./document { Document, Id }
-import ./fields { Kind }
 import ./keys { Discovery, Label, are_labels_of, field_name, is_named }
 
 // The elements of one kind that have no children. Named fields have a column for each name.
-pub data Column { parent: Str, element: Str, name: Str? }
+// Given keys can leave a kind with names in two attributes, so `named_by` tells those apart.
+pub data Column { parent: Str, element: Str, name: Str? = none, named_by: Str? = none }
 
 pub data Attribute { column: Column, name: Str }
 
@@ -19,9 +19,9 @@ pub spec fn is_in(tree: Document, labels: [Label?], id: Id, column: Column) -> B
     and column.parent == tree.name(parent)
     and column.element == tree.name(id)
     and if is_named(tree, labels, id) and labels[id] is some(label) {
-      column.name == label.value
+      column.name == label.value and column.named_by == label.attribute()
     } else {
-      column.name is none
+      column.name is none and column.named_by is none
     }
 }
 
@@ -30,7 +30,8 @@ fn column_of(tree: Document, labels: [Label?], id: Id) -> Column? {
 
   if not tree.children(id).is_empty() { return none }
   parent = tree.name(try tree.parent(id))
-  Column { parent, element: tree.name(id), name: field_name(tree, labels, id) }
+  name = field_name(tree, labels, id) else return Column { parent, element: tree.name(id) }
+  Column { parent, element: tree.name(id), name, named_by: (try labels[id]).attribute() }
 }
 
 // An attribute has this value wherever it's written in its column.
@@ -149,10 +150,9 @@ pub proof fn names_are_constant(
 ) {
   require are_labels_of(before, found.old_labels, found.keys, found.layout(given.old_covers))
   require are_labels_of(after, found.new_labels, found.keys, found.layout(given.new_covers))
-  require attribute.column.name is not none
-  require found.keys.get(Kind { parent: attribute.column.parent, name: attribute.column.element })
-      is some(:attribute(by))
-    and by == attribute.name
+  require are_covers_of(before, given.keys, given.old_covers)
+  require are_covers_of(after, given.keys, given.new_covers)
+  require attribute.column.named_by == attribute.name
   claim if varying_attributes(before, found.old_labels, after, found.new_labels) returns varying {
     not varying.has(attribute)
   }

@@ -1,7 +1,7 @@
 // Two documents and the changes between them. The matching is all heuristics, so its answer is
 // replayed here, and the claim says that no Comparison can skip that check.
 import ./changes { Change, Misfit, replay }
-import ./coverage { Given, Refusal, apply_keys }
+import ./coverage { Given, Refusal, apply_keys, are_covers_of }
 import ./derive { changes_for, edits_all, is_called_for }
 import ./document { Document, Id }
 import ./given_key { GivenKey }
@@ -31,6 +31,13 @@ pub type Comparison {
   claim every change in @changes { is_called_for(change, @before, @after, @pairing) }
   // Rule 7.
   claim edits_named_fields(exports(@before, @after, @found), @pairing, @changes)
+  // Rule 13.
+  claim exports(@before, @after, @found).keeps_given_keys_apart(@pairing)
+  claim exports(@before, @after, @found).keeps_children(@pairing)
+  // Rule 14.
+  claim exports(@before, @after, @found).have_distinct_keys()
+  claim are_covers_of(@before, @given.keys, @given.old_covers)
+  claim are_covers_of(@after, @given.keys, @given.new_covers)
   // Rules 9 and 10 are claimed of these two functions.
   claim identical(@found, discover(@before, @after, @given))
     and identical(@pairing, pair_elements(@before, @after, @given, @found))
@@ -64,7 +71,9 @@ pub fn Comparison.with_keys(
   take after: Document,
   keys: List<GivenKey>,
 ) -> Comparison {
-  claim if succeeds { result.before == old before and result.after == old after }
+  claim if succeeds {
+    result.before == old before and result.after == old after and result.given.keys == keys
+  }
 
   given = apply_keys(keys, before, after)
   found = discover(before, after, given)

@@ -747,3 +747,18 @@ test "a shared value is no move between rows whose given key is one of their nam
   expect outline(kept + record("a", "x=1 y=2 z=3"), kept + record("c", "x=1"), ["r/p by @id"])
     == "remove 3, add to 0, move 4"
 }
+
+test "a given field's name is no value, though fields that are named by @k have it too" {
+  others = "<p><field k='x' name='z'/><field k='y' name='z'/></p>".repeat(2)
+  (copies, row) = ("<p t='a'/>", "<p t='a'>{named_fields("x=1 y=1")}</p>")
+  expect outline(row + copies + others, row.replace("1", "2") + copies + others, [
+    `p[@t="a"]/field by @name`,
+  ]) == "remove 1, add to 0, add to 11, add to 11"
+}
+
+test "a named field stays with its namesake, though its given key turns up in another namespace" {
+  (plain, spaced) = ("<f name='x'>1</f>", "<f xmlns='urn:n' name='x'>1</f>")
+  keys: List<Str> = ["p/f by @name", `p[@t="b"]/{}f by @name`]
+  expect outline("<p t='a'>{plain}</p>", "<p t='b'>{spaced}{plain.replace("1", "2")}</p>", keys)
+    == "update 1, add to 1, update 2"
+}

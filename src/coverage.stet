@@ -19,6 +19,35 @@ pub type Export = before | after
 
 pub data Refusal { key: Text, export: Export?, reason: Text }
 
+spec fn is_covered_by(tree: Document, id: Id, key: GivenKey) -> Bool {
+  id < tree.size()
+    and tree.parent(id) is some(parent)
+    and key.covers(tree.content(parent), tree.name(id))
+}
+
+// This key covers a record, and beats any other that does.
+spec fn goes_to(tree: Document, id: Id, keys: [GivenKey], at: Size) -> Bool {
+  at < keys.size and is_covered_by(tree, id, keys[at]) and every other, key in keys {
+    if other != at and is_covered_by(tree, id, key) { keys[at].has_test() and not key.has_test() }
+  }
+}
+
+spec fn is_cover_of(tree: Document, id: Id, keys: [GivenKey], cover: Cover?) -> Bool {
+  match cover {
+    some(it) => goes_to(tree, id, keys, it.key)
+      and keys[it.key].values(tree, id) returns values
+      and whole_key(values) == it.value
+      and if it.named_by is some(by) { tree.content(id).attributes.get(by) == it.value }
+    none => every key in keys { not is_covered_by(tree, id, key) }
+  }
+}
+
+// Each record that a key covers goes to the key that wins it, and is known by all of its parts.
+pub spec fn are_covers_of(tree: Document, keys: [GivenKey], covers: Covers) -> Bool {
+  opaque
+  every id: Id { is_cover_of(tree, id, keys, covers.get(id)) }
+}
+
 // Siblings of one name go to the same key, and no two siblings have the same value in one.
 pub spec fn are_distinct(tree: Document, covers: Covers) -> Bool {
   opaque
@@ -37,6 +66,14 @@ pub spec fn are_distinct(tree: Document, covers: Covers) -> Bool {
 }
 
 pub fn apply_keys(keys: List<GivenKey>, before: Document, after: Document) -> Given {
+  claim if succeeds {
+    result.keys == keys
+      and are_covers_of(before, keys, result.old_covers)
+      and are_covers_of(after, keys, result.new_covers)
+      and are_distinct(before, result.old_covers)
+      and are_distinct(after, result.new_covers)
+  }
+
   if keys.is_empty() { return Given {} }
   reused = reused_names(keys, [before, after])
   old_covers = Source { tree: before, export: :before }.covers(keys, reused)
@@ -107,16 +144,38 @@ fn reused_names(keys: [GivenKey], trees: [read Document]) -> Reused {
 data Source { tree: read Document, export: Export }
 
 fn Source.covers(self, keys: [GivenKey], reused: Reused) -> Covers {
+  claim if succeeds {
+    are_covers_of(@tree, keys, result) and are_distinct(@tree, result)
+  }
+
   var covers: Covers = Map()
   indexes = List.filled_by(keys.size, at => Size(at))
-  for element in @tree.elements {
+  for parent, element in @tree.elements {
+    invariant every id: Id {
+      if id < @tree.size() and @tree.parent(id) is some(above) and above < parent {
+        is_cover_of(@tree, id, keys, covers.get(id))
+      } else {
+        not covers.has(id)
+      }
+    }
+
     if element.children.is_empty() { continue }
     nearby = indexes.filter(at => keys[at].parent.matches(element.content))
     if nearby.is_empty() { continue }
-    for id in element.children {
+    for done, id in element.children {
+      invariant every other: Id {
+        if other < @tree.size()
+            and @tree.parent(other) is some(above)
+            and (above < parent or element.children[..done].has(other)) {
+          is_cover_of(@tree, other, keys, covers.get(other))
+        } else {
+          not covers.has(other)
+        }
+      }
+
       key = @key_for(id, keys, nearby) else continue
       value = @value(id, keys[key])
-      covers[id] = Cover { key, value, named_by: @named_by(id, keys[key], reused) }
+      covers[id] = Cover { key, value, named_by: @named_by(id, keys[key], value, reused) }
     }
   }
 
@@ -126,8 +185,27 @@ fn Source.covers(self, keys: [GivenKey], reused: Reused) -> Covers {
 
 // `nearby` has the keys that name this record's parent. One with a test beats one with none.
 fn Source.key_for(self, id: Id, keys: [GivenKey], nearby: [Size]) -> Size? {
+  proved require id < @tree.size() and @tree.parent(id) is some(parent) and every at: Size {
+    nearby.has(at) == (at < keys.size and keys[at].parent.matches(@tree.content(parent)))
+  }
+
+  claim if succeeds {
+    match result {
+      some(at) => goes_to(@tree, id, keys, at)
+      none => every key in keys { not is_covered_by(@tree, id, key) }
+    }
+  }
+
   var tested: Size? = none, untested: Size? = none
-  for at in nearby {
+  for done, at in nearby {
+    invariant every other in 0..keys.size {
+      (nearby[..done].has(other) and is_covered_by(@tree, id, keys[other]))
+        == (other == if keys[other].has_test() { tested } else { untested })
+    }
+
+    invariant if tested is some(it) { it < keys.size and keys[it].has_test() }
+    invariant if untested is some(it) { it < keys.size and not keys[it].has_test() }
+
     if not keys[at].record.matches(@tree.name(id)) { continue }
     edit holder = if keys[at].has_test() { tested } else { untested }
     if holder is some(rival) {
@@ -150,15 +228,33 @@ fn Source.value(self, id: Id, key: GivenKey) -> Text? {
 }
 
 // As in discovery, @key and @k only make named fields if one of their names comes back.
-fn Source.named_by(self, id: Id, key: GivenKey, reused: Reused) -> Text? {
+fn Source.named_by(self, id: Id, key: GivenKey, value: Text?, reused: Reused) -> Text? {
   by = try key.name_attribute()
-  if not @tree.content(id).attributes.has(by) { return none }
+  if value is none or @tree.content(id).attributes.get(by) != value { return none }
   if by == "name" or reused.has((try kind_of(@tree, id), by)) { by } else { none }
 }
 
 fn Source.check_distinct(self, covers: Covers, keys: [GivenKey]) {
+  claim if succeeds {
+    every a, first in covers {
+      every b, second in covers {
+        if first.value is not none
+            and (first.key, first.value) == (second.key, second.value)
+            and @tree.parent(a) == @tree.parent(b) {
+          a == b
+        }
+      }
+    }
+  }
+
   var holders = Map<(Id?, Size, Str), Id>()
   for id, cover in covers {
+    invariant every done, it in covers {
+      if not _rest.has(done) and it.value is some(held) {
+        done < @tree.size() and holders.get((@tree.parent(done), it.key, held[..])) == done
+      }
+    }
+
     value = cover.value else continue
     first = holders.get_or_insert((@tree.parent(id), cover.key, value[..]), id)
     if first == id { continue }

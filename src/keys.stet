@@ -20,6 +20,10 @@ pub data Label {
 // The two ways in which labels are compared.
 pub type Basis = given_key | field
 
+pub fn Label.attribute(self) -> Str? {
+  if @field is some(:attribute(name)) { name[..] } else { none }
+}
+
 pub fn Label.has_given_key_of(self, other: Label) -> Bool {
   @given is not none and @given == other.given
 }
@@ -35,8 +39,20 @@ fn given_label(cover: Cover) -> Label? {
 }
 
 fn given_labels(tree: Document, covers: Covers) -> List<Label?> {
+  claim result.size == tree.size() and every id in 0..tree.size() {
+    result[id] == if covers.get(id) is some(cover) { given_label(cover) } else { none }
+  }
+
   var labels: List<Label?> = List.filled(tree.size(), none)
-  for id, cover in covers { labels[id] = given_label(cover) }
+  for id, cover in covers {
+    invariant labels.size == tree.size() and every done in 0..tree.size() {
+      labels[done]
+        == if not _rest.has(done) and covers.get(done) is some(it) { given_label(it) } else { none }
+    }
+
+    labels[id] = given_label(cover)
+  }
+
   labels
 }
 

@@ -36,10 +36,13 @@ type Matcher {
       exports_of(@was, @now).may_pair(@varying, @was.digests, @now.digests, old_id, new_id)
     }
   }
+  // So does the half of rule 13 that keeps records apart.
+  claim exports_of(@was, @now).keeps_given_keys_apart(@pairing)
 
 pub fn pair_elements(before: Document, after: Document, given: Given, found: Discovery) -> Pairing {
   proved require exports(before, after, found).have_distinct_keys()
-  claim exports(before, after, found).keeps_fields(result)
+  claim exports(before, after, found).keeps_children(result)
+  claim exports(before, after, found).keeps_given_keys_apart(result)
 
   // Rule 10.
   claim every old_id: Id {
@@ -98,7 +101,7 @@ pub fn pair_elements(before: Document, after: Document, given: Given, found: Dis
 fn Matcher.pair_twin_records(edit self, unchanged: [(Id, Id)], repeated: Set<Kind>) {
   claim loses_none(old @pairing, @pairing)
   claim if (old self).visits_hold() { @visits_hold() } by {
-    gains_keep_fields(@exports(), old @pairing, @pairing)
+    gains_keep_children(@exports(), old @pairing, @pairing)
   }
 
   for (old_id, new_id) in @without_keys_to_try(unchanged) {
@@ -157,7 +160,7 @@ fn Side.is_of(self, kinds: Set<Kind>, id: Id) -> Bool {
 fn Matcher.pair_stray_twins(edit self, unchanged: [(Id, Id)]) {
   claim loses_none(old @pairing, @pairing)
   claim if (old self).visits_hold() { @visits_hold() } by {
-    gains_keep_fields(@exports(), old @pairing, @pairing)
+    gains_keep_children(@exports(), old @pairing, @pairing)
   }
 
   for (old_id, new_id) in unchanged {
@@ -176,7 +179,7 @@ fn Matcher.has_paired_parent(self, old_id: Id, new_id: Id) -> Bool {
 fn Matcher.pair_stray_copies(edit self) {
   claim loses_none(old @pairing, @pairing)
   claim if (old self).visits_hold() { @visits_hold() } by {
-    gains_keep_fields(@exports(), old @pairing, @pairing)
+    gains_keep_children(@exports(), old @pairing, @pairing)
   }
 
   olds = @was.strays(@records, id => @is_old_free(id))
@@ -270,11 +273,11 @@ fn Matcher.are_rows(self, old_id: Id, new_id: Id, repeated: Set<Kind>) -> Bool {
 // them all.
 fn Matcher.descend(edit self) {
   proved require @exports().have_distinct_keys() and @visits_hold()
-  claim @visits_hold() and @exports().keeps_fields(@pairing)
+  claim @visits_hold() and @exports().keeps_children(@pairing)
 
   for old_id in 0..@was.tree.size() {
     invariant @visits_hold()
-    invariant every done in 0..old_id { @exports().keeps_fields_of(@pairing, done) }
+    invariant every done in 0..old_id { @exports().keeps_children_of(@pairing, done) }
 
     new_id = @pairing.new_of(old_id) else continue
     if replace(edit @is_visited[old_id], true) { continue }
@@ -284,7 +287,7 @@ fn Matcher.descend(edit self) {
 
 fn Matcher.pair_children(edit self, old_row: Id, new_row: Id) {
   proved require @exports().have_distinct_keys() and @is_visiting(old_row, new_row)
-  claim @is_visiting(old_row, new_row) and @exports().keeps_fields_of(@pairing, old_row)
+  claim @is_visiting(old_row, new_row) and @exports().keeps_children_of(@pairing, old_row)
 
   (olds, news) = (copy @was.tree.children(old_row), copy @now.tree.children(new_row))
   if olds.is_empty() or news.is_empty() { return }
@@ -293,7 +296,7 @@ fn Matcher.pair_children(edit self, old_row: Id, new_row: Id) {
   spec keyed = @pairing
   @pair_identical(olds, news)
   @pair_by_name(olds, news)
-  proof gains_keep_fields(@exports(), keyed, @pairing)
+  proof gains_keep_children(@exports(), keyed, @pairing)
 }
 
 type Identity = given(key: Size, value: Str) | found(name: Str, field: Field, value: Str)
@@ -301,10 +304,10 @@ type Identity = given(key: Size, value: Str) | found(name: Str, field: Field, va
 fn Side.identity(self, basis: Basis, id: Id) -> Identity? {
   claim every key: Identity { (result == key) == @has_identity(basis, id, key) }
 
-  label = try @labels[id]
+  (name, label) = (@tree.name(id), try @labels[id])
   match basis {
     :given_key => :given(try label.given, label.value)
-    :field => :found(@tree.name(id), try label.field, label.value)
+    :field => :found(name, try label.field, label.value)
   }
 }
 
@@ -348,20 +351,29 @@ fn Matcher.children_with_same_keys(self, basis: Basis, old_row: Id, new_row: Id)
 
 fn Matcher.pair_by_key(edit self, basis: Basis, old_row: Id, new_row: Id) {
   proved require @exports().have_distinct_keys() and @is_visiting(old_row, new_row)
-  claim @is_visiting(old_row, new_row) and @exports().keeps_fields_of(@pairing, old_row)
+  claim @is_visiting(old_row, new_row)
+  claim every a: Id {
+    every b: Id {
+      if @are_bound(basis, old_row, new_row, a, b) { @pairing.partner(a) == b }
+    }
+  }
+
+  claim @only_parts_bound(basis, old_row, new_row, old @pairing)
 
   pairs = @children_with_same_keys(basis, old_row, new_row)
   for at, (old_id, new_id) in pairs {
     invariant @is_visiting(old_row, new_row)
     invariant every done in 0..at {
       (a, b) = pairs[done]
-      if @exports().are_namesakes(old_row, new_row, a, b) { @pairing.partner(a) == b }
+      if @are_bound(basis, old_row, new_row, a, b) { @pairing.partner(a) == b }
     }
+
+    invariant @only_parts_bound(basis, old_row, new_row, old @pairing)
 
     spec earlier = @pairing
     if basis is :given_key or (@was.is_named_field(old_id) and @now.is_named_field(new_id)) {
       @insist(old_id, new_id)
-      proof insisting_keeps_fields(
+      proof insisting_keeps_children(
         @exports(),
         earlier,
         @pairing,
@@ -370,7 +382,7 @@ fn Matcher.pair_by_key(edit self, basis: Basis, old_row: Id, new_row: Id) {
       )
     } else if @trusts_key(old_id, new_id) {
       @pairing.offer(old_id, new_id)
-      proof gains_keep_fields(@exports(), earlier, @pairing)
+      proof gains_keep_children(@exports(), earlier, @pairing)
     }
   }
 }

@@ -1,6 +1,6 @@
 // What NOTES.md asks of a pairing, for claims to use. Nothing here runs.
 import ./columns { Varying, is_constant }
-import ./document { Document, Id }
+import ./document { Document, Id, root }
 import ./keys { Basis, Discovery, Label, is_named, tell_siblings_apart }
 import ./pairing { Pairing }
 
@@ -26,7 +26,7 @@ pub spec fn Exports.have_same_key(self, basis: Basis, old_id: Id, new_id: Id) ->
     and @new_labels[new_id] is some(now)
     and was.value == now.value
     and match basis {
-      :given_key => was.has_given_key_of(now)
+      :given_key => was.given is not none and was.given == now.given
       :field => @before.name(old_id) == @after.name(new_id)
         and was.field is not none
         and was.field == now.field
@@ -57,19 +57,63 @@ pub spec fn Exports.are_namesakes(self, old_row: Id, new_row: Id, old_id: Id, ne
     and is_named(@after, @new_labels, new_id)
 }
 
-// Each named field that a row and its partner both have is paired with its namesake.
-pub spec fn Exports.keeps_fields_of(self, pairing: Pairing, old_row: Id) -> Bool {
+// Rule 7 has a partner for one of these two.
+pub spec fn Exports.either_has_a_namesake(
+  self,
+  old_row: Id,
+  new_row: Id,
+  old_id: Id,
+  new_id: Id,
+) -> Bool {
+  any other: Id {
+    @are_namesakes(old_row, new_row, old_id, other)
+      or @are_namesakes(old_row, new_row, other, new_id)
+  }
+}
+
+// Rules 7 and 13 say that these children are one if their parents are.
+pub spec fn Exports.belong_together(
+  self,
+  old_row: Id,
+  new_row: Id,
+  old_id: Id,
+  new_id: Id,
+) -> Bool {
+  @are_namesakes(old_row, new_row, old_id, new_id)
+    or (@are_keyed_alike(:given_key, old_row, new_row, old_id, new_id)
+      and not @either_has_a_namesake(old_row, new_row, old_id, new_id))
+}
+
+// Two records have keys under the same given key, and those differ.
+pub spec fn Exports.given_keys_differ(self, old_id: Id, new_id: Id) -> Bool {
+  root < old_id < @old_labels.size
+    and new_id < @new_labels.size
+    and @old_labels[old_id] is some(was)
+    and @new_labels[new_id] is some(now)
+    and was.given is not none
+    and was.given == now.given
+    and was.value != now.value
+}
+
+pub spec fn Exports.keeps_given_keys_apart(self, pairing: Pairing) -> Bool {
+  every old_id: Id {
+    if pairing.partner(old_id) is some(new_id) { not @given_keys_differ(old_id, new_id) }
+  }
+}
+
+// Each named field or given key that a row and its partner both have is paired with the other's.
+pub spec fn Exports.keeps_children_of(self, pairing: Pairing, old_row: Id) -> Bool {
   opaque
   new_row = pairing.partner(old_row) else return true
   every old_id: Id {
     every new_id: Id {
-      if @are_namesakes(old_row, new_row, old_id, new_id) { pairing.partner(old_id) == new_id }
+      if @belong_together(old_row, new_row, old_id, new_id) { pairing.partner(old_id) == new_id }
     }
   }
 }
 
-pub spec fn Exports.keeps_fields(self, pairing: Pairing) -> Bool {
-  every old_row: Id { @keeps_fields_of(pairing, old_row) }
+pub spec fn Exports.keeps_children(self, pairing: Pairing) -> Bool {
+  every old_row: Id { @keeps_children_of(pairing, old_row) }
 }
 
 pub spec fn is_row(tree: Document, labels: [Label?], id: Id) -> Bool {

@@ -83,13 +83,13 @@ fn keys_by_scope(tree: Document, labels: [Label?]) -> Map<Scope, List<(Str, Id)>
     invariant are_keys_of(tree, labels, scopes)
 
     label = maybe_label else continue
+    parent_name = tree.name(tree.parent(id) else panic("the root has no key"))
     if label.given is some(key) {
       scopes.get_or_insert(:given(key), []).push((label.value, id))
       continue
     }
 
     field = label.field else panic("a key that isn't given has a field")
-    parent_name = tree.name(tree.parent(id) else panic("the root has no key"))
     for parent in [none, some(parent_name)] {
       invariant are_keys_of(tree, labels, scopes)
 

@@ -82,10 +82,7 @@ fn as_cell(
   content = tree.content(record)
   var constants = List<(Place, Str)>()
   for name, value in content.attributes {
-    if labels[record] is some(label) and label.field is some(:attribute(key)) and key == name {
-      continue
-    }
-
+    if labels[record] is some(label) and label.attribute() == name { continue }
     if left_out.has(Spot { element: record, attribute: name[..] }) { continue }
     if is_constant_attribute(tree, labels, varying, record, name) {
       constants.push((attribute_place(0, name), value[..]))
@@ -325,7 +322,7 @@ pub fn similar_pairs(
   may_pair: fn(Size, Size) -> Bool,
 ) -> List<(Size, Size)> {
   claim every (a, b) in result {
-    a < olds.size and b < news.size and may_be_related(olds[a], news[b])
+    a < olds.size and b < news.size and may_be_related(olds[a], news[b]) and may_pair(a, b)
   }
 
   var pairs = List<(Size, Size)>()

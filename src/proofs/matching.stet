@@ -20,7 +20,7 @@ spec fn Matcher.has_visited(self, id: Id) -> Bool { id < @is_visited.size and @i
 spec fn Matcher.visits_hold(self) -> Bool {
   every id: Id {
     if @has_visited(id) {
-      @pairing.partner(id) is not none and @exports().keeps_fields_of(@pairing, id)
+      @pairing.partner(id) is not none and @exports().keeps_children_of(@pairing, id)
     }
   }
 }
@@ -30,8 +30,34 @@ spec fn Matcher.is_visiting(self, old_row: Id, new_row: Id) -> Bool {
   @pairing.partner(old_row) == new_row and every id: Id {
     (not @has_visited(id) or @pairing.partner(id) is not none)
       and if id < old_row or (id > old_row and @has_visited(id)) {
-        @exports().keeps_fields_of(@pairing, id)
+        @exports().keeps_children_of(@pairing, id)
       }
+  }
+}
+
+// `pair_by_key` insists on these two.
+spec fn Matcher.are_bound(self, basis: Basis, old_row: Id, new_row: Id, a: Id, b: Id) -> Bool {
+  match basis {
+    :given_key => @exports().are_keyed_alike(:given_key, old_row, new_row, a, b)
+    :field => @exports().are_namesakes(old_row, new_row, a, b)
+  }
+}
+
+// An earlier pair still stands, unless one of the two is bound to another.
+spec fn Matcher.only_parts_bound(
+  self,
+  basis: Basis,
+  old_row: Id,
+  new_row: Id,
+  earlier: Pairing,
+) -> Bool {
+  every a: Id {
+    if earlier.partner(a) is some(b) and @pairing.partner(a) != b {
+      any other: Id {
+        @are_bound(basis, old_row, new_row, a, other)
+          or @are_bound(basis, old_row, new_row, other, b)
+      }
+    }
   }
 }
 
@@ -55,34 +81,38 @@ spec fn only_pairs(olds: [Id], earlier: Pairing, later: Pairing) -> Bool {
   }
 }
 
-proof fn gains_keep_fields(both: Exports, earlier: Pairing, later: Pairing) {
+proof fn gains_keep_children(both: Exports, earlier: Pairing, later: Pairing) {
   require loses_none(earlier, later)
   claim every row: Id {
-    if earlier.partner(row) == later.partner(row) and both.keeps_fields_of(earlier, row) {
-      both.keeps_fields_of(later, row)
+    if earlier.partner(row) == later.partner(row) and both.keeps_children_of(earlier, row) {
+      both.keeps_children_of(later, row)
     }
   }
 }
 
-// A named field has just one namesake, so no other row needs the pairs that `insist` takes back.
-proof fn insisting_keeps_fields(
+// A child has just one parent, so no other row needs the pairs that `insist` takes back.
+proof fn insisting_keeps_children(
   both: Exports,
   earlier: Pairing,
   later: Pairing,
   rows: (Id, Id),
-  fields: (Id, Id),
+  children: (Id, Id),
 ) {
-  require both.have_distinct_keys(), earlier.partner(rows.0) == rows.1
-  require both.are_namesakes(rows.0, rows.1, fields.0, fields.1)
-  require later.partner(fields.0) == fields.1
+  require earlier.partner(rows.0) == rows.1
+  require both.before.is_child(children.0, rows.0), both.after.is_child(children.1, rows.1)
+  require later.partner(children.0) == children.1
   require every id: Id {
-    id == fields.0 or earlier.partner(id) == fields.1 or later.partner(id) == earlier.partner(id)
+    id == children.0
+      or earlier.partner(id) == children.1
+      or later.partner(id) == earlier.partner(id)
   }
 
   claim every row: Id {
     if later.partner(row) is none
-        or (earlier.partner(row) == later.partner(row) and both.keeps_fields_of(earlier, row)) {
-      both.keeps_fields_of(later, row)
+        or (row != rows.0
+          and earlier.partner(row) == later.partner(row)
+          and both.keeps_children_of(earlier, row)) {
+      both.keeps_children_of(later, row)
     }
   }
 }
