@@ -258,7 +258,7 @@ fn Source.check_distinct(self, covers: Covers, keys: [GivenKey]) {
     value = cover.value else continue
     first = holders.get_or_insert((@tree.parent(id), cover.key, value[..]), id)
     if first == id { continue }
-    values = @names().brackets(keys[cover.key], @tree, id)
+    values = @names().brackets(keys[cover.key], value)
     fail @refusal(keys[cover.key], "{@place(first)} and {@place(id)} both have {values}")
   }
 }

@@ -110,6 +110,12 @@ pub fn whole_key(values: List<Str?>) -> Text? {
   if values is [only] { only } else { json.encode(values) }
 }
 
+// Undoes whole_key.
+pub fn GivenKey.split(self, whole: Str) -> List<Text?> {
+  if @parts.size == 1 { return [whole] }
+  json.try_decode<List<Text?>>(whole) else panic("whole_key wrote it")
+}
+
 // Keys are compared exactly, part by part.
 pub proof fn parts_stay_apart(a: List<Str?>, b: List<Str?>) {
   require a.size == b.size

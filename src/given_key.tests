@@ -45,3 +45,9 @@ test "whole keys differ if any part does, and a missing part isn't an empty one"
   expect Set.of(records.map(record => whole_key_of(record) else panic("it has a part"))).size == 7
   expect whole_key_of(`c="1"`) is none
 }
+
+test "a whole key splits into the values that it was made of" (values: List<Text?>) {
+  whole = whole_key(values.map(value => if value is some(text) { some(text[..]) } else { none }))
+    else return
+  expect parse_key("r/p by {values.map(_ => "@a").join(" + ")}").split(whole) == values
+}

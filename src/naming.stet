@@ -57,10 +57,9 @@ pub fn Names.part(self, part: Part) -> Text {
 }
 
 // Gives a bracket for each part of a record's key, as in [@sku="A"][not(@cur)].
-pub fn Names.brackets(self, key: GivenKey, tree: Document, record: Id) -> Text {
+pub fn Names.brackets(self, key: GivenKey, whole: Str) -> Text {
   var text = ""
-  values = key.values(tree, record) catch _ { panic("such a key was refused") }
-  for at, value in values {
+  for at, value in key.split(whole) {
     part = @part(key.parts[at])
     text.add(if value is some(held) { "[{part}={json.quote(held)}]" } else { "[not({part})]" })
   }
@@ -93,7 +92,7 @@ pub fn Paths.new(tree: Document, labels: [Label?], keys: [GivenKey], names: Name
 pub fn Paths.step(self, id: Id) -> Text {
   name = @names.element(@tree.name(id))
   if @labels[id] is some(key) {
-    if key.given is some(at) { return name + @names.brackets(@keys[at], @tree, id) }
+    if key.given is some(at) { return name + @names.brackets(@keys[at], key.value) }
     field = key.field else panic("a key that isn't given has a field")
     return "{name}[{@names.field(field)}={json.quote(key.value)}]"
   }

@@ -1,4 +1,5 @@
 import ./document { load, root }
+import ./given_key { whole_key }
 import ./key_syntax { parse_key }
 import ./keys { discover }
 
@@ -37,7 +38,8 @@ test "a preview has the first few values" {
 
 fn brackets_of(parts: Str, record: Str) -> Text {
   tree = load(record)
-  Names(tree, tree).brackets(parse_key("r/p by {parts}"), tree, root)
+  key = parse_key("r/p by {parts}")
+  Names(tree, tree).brackets(key, whole_key(key.values(tree, root)) else panic("it has a part"))
 }
 
 test "a given key has a bracket for each part, in order" {

@@ -16,11 +16,11 @@ def run(*args):
     return subprocess.run(command, capture_output=True, text=True, timeout=60 * RECORDS / 20_000)
 
 
-def check(name, old, new, totals):
+def check(name, old, new, totals, keys=()):
     Path("old").write_text(old)
     Path("new").write_text(new)
     start = time.monotonic()
-    diff = run("diff", "old", "new", "--changes", "list")
+    diff = run("diff", "old", "new", "--changes", "list", *(f"--key={key}" for key in keys))
     print(f"{name}: {len(old) / 1e6:.1f} MB in {time.monotonic() - start:.1f}s", flush=True)
     assert diff.returncode == 1, diff.stderr
     last_line = diff.stdout.splitlines()[-1]
@@ -151,4 +151,23 @@ check(
     export(f"<group>{item}<item/></group>" for item in items),
     export([f"<group>{''.join(items)}</group>"]),
     f"{len(items)} removed, 1 added, 0 edited, {len(items)} moved",
+)
+
+
+def stock(numbers, raised=()):
+    rows = (
+        f'<row sku="S{n // 20}" site="W{n % 20}" qty="{n * 7 % 50 + (n in raised)}"/>' for n in numbers
+    )
+    return export([f"<table><name>stock</name><year>1</year>{''.join(rows)}</table>"])
+
+
+# The rows are known by sku and site. Five leave, and nearly all the rest are edited, so there are
+# many paths through one large table that has a key of its own.
+rows = range(5 * RECORDS)
+check(
+    "given keys",
+    stock(rows),
+    stock((n for n in rows if n % RECORDS), raised=rows[10:]),
+    f"5 removed, 0 added, {len(rows) - 14} edited, 0 moved",
+    keys=["table/row by @sku + @site", "export/table by name + year"],
 )
