@@ -23,7 +23,8 @@
    that field.
 8. A named field that repeats among siblings, in either export, is never their key.
 9. A dump's columns are never keyed by `@value`, `@val`, `@v` or `@content` when `@name`, `@key` or `@k`
-   could be their key and one of its names comes back from row to row. This doesn't bind a `--key`.
+   could be their key and one of its names comes back from row to row. This doesn't bind a `--key`,
+   and the rows that one covers don't count toward it.
 10. Two rows of named fields that no key pairs, and that share no value, are never reported as one
     edited row, unless each is the only row in its table.
 11. An attribute that's the same all down its column, such as a type beside each value, never makes
@@ -50,7 +51,7 @@
   of the same name, is refused even if nothing uses it. The message says that it's in the DTD.
 - Elements are of one kind if their names and their parents' names are the same.
 - A field repeats if two siblings share its value, or if one of them has it twice, in either document.
-- A key is an attribute, or a child with no children, that more than half of the kind's records have.
+- A discovered key is an attribute, or a child with no children, that more than half of the kind's records have.
 - Of several possible keys, the one whose pairs agree on the most other values wins. That count is
   doubled for a name such as `id`, `sku` or `book_id` on a book.
 - A field with a name such as `row` or `index` is no key if its pairs mostly disagree.
@@ -58,7 +59,7 @@
   covers borrowed keys too.
 - A `@key` or `@k` whose names come back ranks as `@name` does, and like it may be chance, so its columns
   can be renamed. If columns have two of the three, `@key` is favored, and then `@name`.
-- A kind that never repeats has no key, unless it borrows one from a kind with the same name.
+- A kind that never repeats has no discovered key, unless it borrows one from a kind with the same name.
 - Records whose keys differ are different records, if the key is named like an identifier or matched
   at least 10 records. Any other key may be chance, so its leftovers go on to similarity.
 - Records are similar if they share at least half of their values, word by word, down to 8 levels.
@@ -105,5 +106,6 @@
   is. But if its key, on either side, isn't chance and is in both exports, that key is tried first.
 - Where a record is only followed if most of its other values agree, none of its key's parts is one of those.
 - A parent whose key has a named field for a part is a row, so that key doesn't make its named fields records.
+- Named fields of one name are two columns if a key leaves some named by `@name` and others by `@key` or `@k`.
 - A path spells a key's parts as it does other names, with a namespace only where it's needed.
 - A refusal names a record by its position, as in `/prices/p[2]`. Only the first fault is reported.

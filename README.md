@@ -28,6 +28,35 @@ What was removed, edited or moved is named by its path in the old document. What
 place that something moved to, are named by the new one. A million elements (22 MB) take about 11
 seconds and 1.2 GB.
 
+## Naming your keys
+`diff` takes `--key` any number of times, written like the report's key lines.
+
+    --key 'prices/p by @sku + @cur'
+    --key 'day/e by refs/id'
+    --key 'table[@name="stock"]/row by field[@name="sku"]/@value'
+
+A part is the record's attribute, or a path down through children to an attribute or to a childless
+element's text. The parent and each child step may have one test on an attribute, with its value quoted as
+in reports. A bare name matches in any namespace, and `{uri}local` in just that one. Prefixes aren't accepted.
+
+Keys are compared exactly, part by part, and a missing part isn't an empty one. A record that lacks every
+part has no key, and is matched by similarity. A path has a bracket for each part, as in
+`p[@sku="A"][not(@cur)]`.
+
+A key covers its kind, even one that never repeats. With a test on the parent it covers only the records of
+such parents, and there it beats a key with no test. The kind's other records have their key discovered among
+themselves. A key is never taken for chance, and it follows a record to another parent as a discovered `@id`
+would, among the records that it covers. Naming `@name`, `@key` or `@k` alone makes named fields where
+discovering it would. `replay` needs no keys.
+
+These are refused with exit code 2, with no report and no change list, even if the exports are equal:
+- A key that's malformed.
+- Two keys that cover one record, where neither beats the other.
+- Two siblings with the same whole key, in either export.
+- A record in which a part finds two things, or an element with children.
+- A part that none of the key's records has in either export. A key is still accepted if its parents exist
+  and all have no children, or if its records all go to keys that beat it.
+
 ## Named fields
 A database dump writes each column as `<field name="qty">5</field>`. A child like that, with no
 children of its own and `@name` for its key, is a named field. So is one whose key is `@key` or `@k`,
@@ -76,7 +105,11 @@ saved and replayed.
 - An unchanged element with copies isn't followed if its name never repeats among siblings, since it's
   taken for a field.
 - Rows of named fields that no key pairs need a whole value in common. Shared words aren't enough.
-- Rows that all have just one column have no named fields.
+- Rows that all have just one column have no named fields, unless a `--key` makes them.
+- A record that's only attributes may be matched on a constant one. `<p a="x" mail="1"/>` can be edited into
+  `<p a="x" mail="2"/>`, though every `p` has `a="x"`.
+- A name only comes back within one kind. With `<entry key="host">` once in `<dev>` and once in `<live>`,
+  those aren't named fields.
 
 ## The change list
 Each line is a JSON object. Elements are numbered from 0 in the order that they start in the old
@@ -93,22 +126,30 @@ A `part` may also be `"name"`, or `"tail"` for the text after the end tag. `from
 where an attribute is absent. A removal takes with it all that hasn't moved out of the element.
 
 ## How sure it is
-**Checked on every run:** replaying the changes on the first document gives a tree equal to the
-second, and there are no changes just if the trees are equal. It's proved that no comparison skips
-those checks. If one failed, the command would panic before it printed or wrote anything. The replay
-itself is only tested, against two others that share no logic with it. One is in Python, and replays
-the saved file on ElementTree's own trees.
+**Checked on every run:** whatever keys are named, replaying the changes on the first document gives a
+tree equal to the second, and there are no changes just if the trees are equal. It's proved that no
+comparison skips those checks. If one failed, the command would panic before it printed or wrote anything.
+The replay itself is only tested, against two others that share no logic with it. One is in Python, and
+replays the saved file on ElementTree's own trees.
 
 **Proved,** of the trees as they were loaded, and up to the change list:
 - `diff` only exits with 0 if the trees are equal, and `replay` only if replaying the list that it read
   gives NEW.
-- A key never repeats: no two siblings have the same value in it, in either document, and no record has
-  two values in it. Each record that has a value in the key is known by that value.
+- A discovered key never repeats: no two siblings have the same value in it, in either document, and no
+  record has two values in it. Each record that has a value in the key, and that no `--key` covers, is known
+  by that value.
+- A record that a `--key` covers goes to the one key that beats the others, and is known by all of its parts.
+  No comparison is made if two siblings share a whole key, and then nothing is saved and no report is
+  printed. Which names a key matches, and what its parts find, are only tested.
+- Two records that have keys under the same `--key` are never matched if those differ. They're always matched
+  if the keys are equal and their parents are matched, unless one is a named field that has another
+  counterpart there, of its own name. That takes one name in two namespaces, under two keys.
 - No element is matched with two others. A matched element is never listed as removed, and its edits
   are just the values that differ.
 - If two matched rows both have a named field of the same name, a new value in it is an edit.
-- None of `@value`, `@val`, `@v` and `@content` is the key if `@name`, `@key` or `@k` could be, and one of
-  its names comes back. The counting that says whether it could is only tested.
+- None of `@value`, `@val`, `@v` and `@content` is discovered as the key if `@name`, `@key` or `@k` could be,
+  and one of its names comes back among the records that no `--key` covers. The counting that says whether
+  it could is only tested.
 - Two rows of named fields with no whole value in common are only matched if they have the same key or
   the same hash, or each is the only row in its table. An empty field counts as a value. A field's name
   doesn't, and nor does any attribute that's the same all down its column. That the value has to be under
@@ -119,8 +160,10 @@ the saved file on ElementTree's own trees.
 
 **Only tested:**
 - That a key is found, which one wins, and so which children are named fields.
-- That the right records are matched. No proof says that a record which only changed place comes out as
-  a move, or that a deleted row isn't taken for another table's row with the same key.
+- That a `--key` is read as it's written, that a good one is never refused, that a misspelt one is, and that
+  it follows a record to another parent.
+- That the right records are matched where no `--key` settles it. No proof says that a record which only
+  changed place comes out as a move, or that a deleted row isn't taken for another table's row with the same key.
 - That each listed spelling of a dump gives the same answer.
 - That a type beside each value is left out of the score for similarity, and so never makes cells with
   different values alike.
