@@ -19,7 +19,10 @@ pub spec fn is_in(tree: Document, labels: [Label?], id: Id, column: Column) -> B
     and column.parent == tree.name(parent)
     and column.element == tree.name(id)
     and if is_named(tree, labels, id) and labels[id] is some(label) {
-      column.name == label.value and column.named_by == label.attribute()
+      column.name == label.value and match label.field {
+        some(:attribute(by)) => column.named_by == by
+        else => column.named_by is none
+      }
     } else {
       column.name is none and column.named_by is none
     }

@@ -80,7 +80,11 @@ pub spec fn holds(tree: Document, id: Id, field: Field, value: Str, layout: Layo
 spec fn gives(tree: Document, id: Id, child: Id, field: Field, value: Str, layout: Layout) -> Bool {
   if id >= tree.size() or child >= tree.size() { return false }
   content = tree.content(child)
-  naming = layout.naming(tree, id, child)
+  naming: Text? = match layout.covers.get(child) {
+    some(cover) => cover.named_by
+    none => layout.named.get(Kind { parent: tree.name(id), name: content.name })
+  }
+
   is_named = naming is some(attribute) and content.attributes.has(attribute)
   tree.children(child).is_empty() and content.text == value and match field {
     :attribute(_) => false

@@ -24,11 +24,12 @@ pub fn Label.attribute(self) -> Str? {
   if @field is some(:attribute(name)) { name[..] } else { none }
 }
 
-pub fn Label.has_given_key_of(self, other: Label) -> Bool {
-  @given is not none and @given == other.given
-}
-
 fn given_label(cover: Cover) -> Label? {
+  claim match result {
+    some(label) => label.given == cover.key and cover.value == label.value and label.is_certain
+    none => cover.value is none
+  }
+
   Label {
     field: cover.named_by.map(by => Field.attribute(by)),
     given: cover.key,
@@ -139,7 +140,8 @@ pub spec fn tell_siblings_apart(tree: Document, labels: [Label?]) -> Bool {
       if tree.parent(a) == tree.parent(b)
           and labels[a] is some(first)
           and labels[b] is some(second)
-          and (tree.name(a) == tree.name(b) or first.has_given_key_of(second)) {
+          and (tree.name(a) == tree.name(b)
+            or (first.given is not none and first.given == second.given)) {
         (first.value == second.value) == (a == b)
       }
     }

@@ -557,7 +557,8 @@ fn Matcher.are_known_to_differ(self, old_id: Id, new_id: Id) -> Bool {
 fn Matcher.given_keys_differ(self, old_id: Id, new_id: Id) -> Bool {
   @was.labels[old_id] is some(was)
     and @now.labels[new_id] is some(now)
-    and was.has_given_key_of(now)
+    and was.given is not none
+    and was.given == now.given
     and was.value != now.value
 }
 
