@@ -1,13 +1,14 @@
 # Notes
 
 ## Open questions
-- Does a record that goes to a key with a test still vouch for the parts of the key that's beaten? Here it
-  doesn't, so `table/row by id` is refused if it's left with some rows, and none of those has an `id`.
-- If a `--key` with a test names `@key` or `@k`, where does a name have to come back, to make named fields?
-  Here it's anywhere in the kind, even among records that the key doesn't cover.
+- Should exports that differ only in ignored fields exit with 0? Rule 5 forbids calling them the same, and the
+  ticket for `--ignore` doesn't lift it. So here `diff` prints `only ignored fields differ`, and exits with 1.
+- Should `--changes` leave out ignored fields? By rule 1 the list has to give the second document, so here it
+  has their changes too.
 
 ## Rules that must always hold
-1. Replaying the changes on the first document gives a tree equal to the second, whatever keys are named.
+1. Replaying the changes on the first document gives a tree equal to the second, whatever keys are named
+   and whatever fields are ignored.
 2. Attribute order and namespace prefixes never count as differences.
 3. A field that repeats among siblings is never chosen as their key.
 4. A record that only changed its place is reported as a move, and not as a removal and an addition.
@@ -20,7 +21,7 @@
 5. Documents that differ are never called the same, and a wrong change list never passes the check.
 6. My exports are never overwritten, and a document can't make the command read any other file.
 7. When a record has a named field in both exports, a change to its value is reported as an edit of
-   that field.
+   that field, unless it's ignored.
 8. A named field that repeats among siblings, in either export, is never their key.
 9. A dump's columns are never keyed by `@value`, `@val`, `@v` or `@content` when `@name`, `@key` or `@k`
    could be their key and one of its names comes back from row to row. This doesn't bind a `--key`,
@@ -35,6 +36,8 @@
     if they're equal and their parents are matched. Rule 7 comes first where they clash, which takes a named
     field with one counterpart under its `--key` in another namespace, and one in its own under another key.
 14. No report rests on a key that two siblings share, whether it's named or discovered.
+15. A difference outside the fields that I ignore is never hidden.
+16. What an ignored field holds never decides which records the report matches.
 
 ## Other rules
 - The order of elements counts, so a reordering alone exits with 1. Under each parent, as few of the
@@ -109,3 +112,12 @@
 - Named fields of one name are two columns if a key leaves some named by `@name` and others by `@key` or `@k`.
 - A path spells a key's parts as it does other names, with a namespace only where it's needed.
 - A refusal names a record by its position, as in `/prices/p[2]`. Only the first fault is reported.
+
+## Other rules for `--ignore`
+- Spaces around one are optional. A test on the element before the slash is malformed, and so is a longer path.
+- A child's test sees the export as it's written, even if another `--ignore` names the attribute that it tests.
+- Text is joined before indentation is told from other white space, and an ignored `xml:space` preserves nothing.
+  Even so, exports that are equal without `--ignore` have no differences with it.
+- A position, as in `/log/e[3]` or `now first`, doesn't count ignored siblings, in a report or in a refusal.
+- The change list pairs the elements that the report does. Under those, it pairs the ignored children of each
+  name in order. It counts them as siblings, so it may word a reordering with other moves than the report's.

@@ -110,6 +110,10 @@ saved and replayed.
   `<p a="x" mail="2"/>`, though every `p` has `a="x"`.
 - A name only comes back within one kind. With `<entry key="host">` once in `<dev>` and once in `<live>`,
   those aren't named fields.
+- For a `--key` that names `@key` or `@k`, a name may come back anywhere in the kind, even among records that
+  the key doesn't cover.
+- A record that goes to a key with a test doesn't vouch for the key that's beaten. So `table/row by id` is
+  refused if it's left with some rows, and none of those has an `id`.
 
 ## The change list
 Each line is a JSON object. Elements are numbered from 0 in the order that they start in the old
