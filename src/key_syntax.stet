@@ -1,7 +1,9 @@
-// Reads a --key, such as table[@name="stock"]/row by @sku + refs/id.
+// Reads a --key, such as table[@name="stock"]/row by @sku + refs/id, and an --ignore, whose
+// names and tests are written in the same way.
 import json
 import scan { Scanner }
 import ./given_key { GivenKey, Name, Part, Step, Test }
+import ./ignoring { Ignore, Target }
 
 pub fn parse_key(written: Str) -> GivenKey {
   var input = scan.new(written)
@@ -20,6 +22,25 @@ pub fn parse_key(written: Str) -> GivenKey {
     if input.is_at_end() { return GivenKey { written, parent, record, parts } }
     read_mark(edit input, "+")
   }
+}
+
+pub fn parse_ignore(written: Str) -> Ignore {
+  var input = scan.new(written)
+  input.skip_while(" ")
+  owner = read_name(edit input)
+  read_mark(edit input, "/")
+  target: Target = if input.eat("@") {
+    :attribute(read_name(edit input))
+  } else {
+    :child(read_step(edit input))
+  }
+
+  input.skip_while(" ")
+  if not input.is_at_end() {
+    fail input.error("expected nothing after the attribute or child")
+  }
+
+  Ignore { written, owner, target }
 }
 
 fn read_mark(edit input: Scanner, mark: Str) {

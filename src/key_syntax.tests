@@ -52,3 +52,37 @@ test "a malformed key is refused, with what's wrong and where" {
   expect fault_in("r/p by @xml:id")
     == `12: prefixes aren't accepted, so write a bare name or {uri}local`
 }
+
+test "an ignore has an element, and one attribute or child" {
+  expect parse_ignore(" export/@at ")
+    == Ignore { written: " export/@at ", owner: bare("export"), target: :attribute(bare("at")) }
+  expect parse_ignore(`{urn:a/b}c/{}exported`) == Ignore {
+    written: `{urn:a/b}c/{}exported`,
+    owner: Name { uri: "urn:a/b", local: "c" },
+    target: :child(Step { element: Name { uri: "", local: "exported" } }),
+  }
+
+  expect parse_ignore(`row/field[@name="a/\"b"]`).target == :child(Step {
+    element: bare("field"),
+    test: Test { attribute: bare("name"), value: `a/"b` },
+  })
+}
+
+fn fault_in_ignore(written: Str) -> Text {
+  _ = parse_ignore(written) catch e { return "{e.column}: {e.message}" }
+  "none"
+}
+
+test "a malformed ignore is refused, with what's wrong and where" {
+  expect fault_in_ignore(each("", "@at", "/c/at", "*/at")) == "1: expected a name"
+  expect fault_in_ignore(each("c", `c[@a="1"]/at`, "c /at")) == `2: expected "/"`
+  expect fault_in_ignore(each("ab/", "ab/*", "a/@", "ab/ c")) == "4: expected a name"
+  expect fault_in_ignore(each("c/ab/d", "c/ab/@d", `c/@a[@b="1"]`, "c/ab+d", "c/a by @id"))
+    == "5: expected nothing after the attribute or child"
+  expect fault_in_ignore(`c/f[@a="1"][@b="2"]`)
+    == "12: expected nothing after the attribute or child"
+  expect fault_in_ignore("c/f[@a=1]")
+    == "8: expected a value in double quotes, escaped as in a report"
+  expect fault_in_ignore("c/x:at")
+    == `4: prefixes aren't accepted, so write a bare name or {uri}local`
+}
