@@ -64,12 +64,27 @@ pub fn Document.of_rows(take rows: List<Row>) -> Document {
   Document { elements }
 }
 
-pub fn load(xml: [u8]) -> Document {
+// Builds the tree of just these elements, each with new content. They have to be in order, and to
+// include each one's parent.
+pub fn Document.subset(self, ids: [Id], content_of: fn(Id) -> Content) -> Document {
+  var elements = List<Element>(), places: List<Id?> = List.filled(@size(), none)
+  for at, id in ids {
+    parent = @parent(id).map(above => places[above] else panic("its parent is kept too"))
+    if parent is some(above) { elements[above].children.push(at) }
+    elements.push(Element { content: content_of(id), parent, children: [] })
+    places[id] = at
+  }
+
+  Document { elements }
+}
+
+pub fn load(xml: [u8]) -> Document { load_indented(xml).unindented() }
+
+// Keeps all of the white space.
+pub fn load_indented(xml: [u8]) -> Document {
   var rows = List<Row>()
   for parsed in take Parser.parse(xml) { rows.push(row_of(parsed)) }
-  var document = Document.of_rows(rows)
-  document.drop_indentation()
-  document
+  Document.of_rows(rows)
 }
 
 // The attributes are sorted so that their order in the file can't affect any later choice.
@@ -117,7 +132,7 @@ const xml_space = `{http://www.w3.org/XML/1998/namespace}space`
 
 // Drops each run of white space that has a line break, unless its element has other text or is
 // covered by xml:space="preserve".
-fn Document.drop_indentation(edit self) {
+pub fn Document.unindented(take self) -> Document {
   var preserves = List<Bool>()
   for id in 0..@size() {
     preserves.push(match @content(id).attributes.get(xml_space) {
@@ -129,6 +144,8 @@ fn Document.drop_indentation(edit self) {
     drop_if_broken(edit @elements[id].content.text)
     for child in copy @children(id) { drop_if_broken(edit @elements[child].content.tail) }
   }
+
+  self
 }
 
 fn Document.has_text(self, id: Id) -> Bool {
