@@ -78,8 +78,13 @@ pub fn Comparison.with_keys(
   given = apply_keys(keys, before, after)
   found = discover(before, after, given)
   pairing = pair_elements(before, after, given, found)
+  changes = checked_changes(before, after, pairing)
+  Comparison { before, after, given, found, pairing, changes }
+}
+
+pub fn checked_changes(before: Document, after: Document, pairing: Pairing) -> List<Change> {
   changes = changes_for(before, after, pairing)
   if not leads_to(before, changes, after) { panic("the changes don't lead to the second document") }
   if changes.is_empty() != (before == after) { panic("only equal documents have no changes") }
-  Comparison { before, after, given, found, pairing, changes }
+  changes
 }

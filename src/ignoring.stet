@@ -15,8 +15,12 @@ fn Ignore.is_child(self, owner: Str, child: Content) -> Bool {
   @target is :child(step) and @owner.matches(owner) and step.matches(child)
 }
 
-// What's left of an export. `origins` has the Id that each element had in the whole of it.
-pub data Pruned { tree: Document, origins: List<Id> }
+// What's left of an export.
+pub data Pruned {
+  tree: Document,
+  origins: List<Id>,    // The Id that each element had in the whole export.
+  is_gone: List<Bool>,  // By those Ids.
+}
 
 pub fn prune(whole: Document, ignores: [Ignore]) -> Pruned {
   var is_gone = List<Bool>(), origins = List<Id>()
@@ -28,7 +32,8 @@ pub fn prune(whole: Document, ignores: [Ignore]) -> Pruned {
     if not is_gone[id] { origins.push(id) }
   }
 
-  Pruned { tree: whole.subset(origins, id => content_left(whole, id, ignores, is_gone)), origins }
+  tree = whole.subset(origins, id => content_left(whole, id, ignores, is_gone))
+  Pruned { tree, origins, is_gone }
 }
 
 fn content_left(whole: Document, id: Id, ignores: [Ignore], is_gone: [Bool]) -> Content {

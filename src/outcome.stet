@@ -1,0 +1,73 @@
+// What `diff` finds. The report's comparison never sees an ignored field, but the change list has
+// to give the second export (rule 1), so it covers those fields too.
+import ./changes { Change }
+import ./comparison { Comparison, checked_changes }
+import ./document { Document, Id }
+import ./given_key { GivenKey }
+import ./ignoring { Ignore, Pruned, prune }
+import ./pairing { Pairing }
+
+pub type Outcome {
+  pub readonly ignores: List<Ignore>,
+  pub readonly shown: Comparison,
+  whole_changes: List<Change>?,  // With nothing ignored, those that are shown are all of them.
+}
+
+// The exports still have their indentation, which can only be told once their text is joined.
+pub fn Outcome.new(
+  take before: Document,
+  take after: Document,
+  keys: List<GivenKey>,
+  take ignores: List<Ignore>,
+) -> Outcome {
+  if ignores.is_empty() {
+    shown = Comparison.with_keys(before.unindented(), after.unindented(), keys)
+    return Outcome { ignores, shown, whole_changes: none }
+  }
+
+  was = prune(before, ignores)
+  now = prune(after, ignores)
+  shown = Comparison.with_keys(was.tree.unindented(), now.tree.unindented(), keys)
+  old_side = Side { whole: before.unindented(), origins: was.origins, is_gone: was.is_gone }
+  new_side = Side { whole: after.unindented(), origins: now.origins, is_gone: now.is_gone }
+  whole_changes = changes_between(old_side, new_side, shown.pairing)
+  Outcome { ignores, shown, whole_changes }
+}
+
+// The changes between the whole exports. There are none just if those are equal.
+pub fn Outcome.changes(self) -> [Change] {
+  if @whole_changes is some(list) { list } else { @shown.changes }
+}
+
+data Side { whole: Document, origins: [Id], is_gone: [Bool] }
+
+fn Side.gone_children(self, id: Id) -> Map<Str, List<Id>> {
+  @whole.children(id).filter(child => @is_gone[child]).group_by(child => @whole.name(child))
+}
+
+fn changes_between(before: Side, after: Side, shown: Pairing) -> List<Change> {
+  // Joining can turn white space into indentation, so `shown` may not pair equal exports in full.
+  if before.whole == after.whole { return [] }
+  checked_changes(before.whole, after.whole, widened(shown, before, after))
+}
+
+// Keeps the report's pairs. Under each pair, the ignored children of one name are paired in order.
+fn widened(shown: Pairing, before: Side, after: Side) -> Pairing {
+  var pairing = Pairing(before.whole, after.whole)
+  for id, origin in before.origins {
+    if shown.new_of(id) is some(partner) { pairing.offer(origin, after.origins[partner]) }
+  }
+
+  for old_id in 0..before.whole.size() {
+    new_id = pairing.new_of(old_id) else continue
+    candidates = after.gone_children(new_id)
+    for name, old_children in before.gone_children(old_id) {
+      new_children = candidates.get(name) else continue
+      for at, child in old_children.first_items(new_children.size) {
+        pairing.offer(child, new_children[at])
+      }
+    }
+  }
+
+  pairing
+}
