@@ -3,16 +3,17 @@
 import cli
 
 import io
+import scan
 import system
 import ./change_file
 import ./changes { Change, replay }
 import ./comparison { Comparison, leads_to }
 import ./coverage { Refusal }
 import ./document { Document }
-import ./given_key { GivenKey }
-import ./key_syntax { parse_key }
+import ./key_syntax { parse_ignore, parse_key }
+import ./outcome { Outcome }
 import ./parser { Malformed }
-import ./report { report }
+import ./report { diff_report, report }
 
 // Compares two XML exports as trees, and reports a move as a move.
 type Command =
@@ -22,8 +23,9 @@ type Command =
 data Diff {
   before: cli.File,
   after: cli.File,
-  changes: cli.File?,  // also write the change list to FILE
-  keys: List<Text>,    // know records by KEY, as in 'prices/p by @sku + @cur'
+  changes: cli.File?,   // also write the change list to FILE
+  keys: List<Text>,     // know records by KEY, as in 'prices/p by @sku + @cur'
+  ignores: List<Text>,  // leave FIELD out of the report, as in 'c/exported' or 'export/@at'
 }
 
 data Replay { before: cli.File, changes: cli.File, after: cli.File }
@@ -31,7 +33,11 @@ data Replay { before: cli.File, changes: cli.File, after: cli.File }
 Command is cli.Cli
 
 Diff is cli.Cli {
-  before as "OLD", after as "NEW", changes as "--changes FILE", keys as "--key KEY"
+  before as "OLD",
+  after as "NEW",
+  changes as "--changes FILE",
+  keys as "--key KEY",
+  ignores as "--ignore FIELD"
 }
 
 Replay is cli.Cli { before as "OLD", changes as "CHANGES", after as "NEW" }
@@ -66,16 +72,17 @@ spec fn is_input(command: Command, path: Path) -> Bool {
 
 type Trouble { message: LogLine }
 
+// The document still has its indentation.
 fn read_document(file: cli.File) -> Document {
   claim if succeeds {
     any io.read(path, _) returned bytes {
-      any document.load(xml) returned tree {
+      any document.load_indented(xml) returned tree {
         path == file.path() and xml == bytes and identical(tree, result)
       }
     }
   }
 
-  document.load(io.read(file.path())) catch Malformed(e) {
+  document.load_indented(io.read(file.path())) catch Malformed(e) {
     fail Trouble { message: "{file}: {system.unquoted_line(e.message)}" }
   }
 }
@@ -86,19 +93,17 @@ fn read_changes(file: cli.File) -> List<Change> {
   }
 }
 
-fn key_trouble(key: Str, problem: LogLine) -> Trouble {
-  Trouble { message: "--key '{system.unquoted_line(key)}': {problem}" }
+fn option_trouble(option: LogLine, written: Str, problem: LogLine) -> Trouble {
+  Trouble { message: "{option} '{system.unquoted_line(written)}': {problem}" }
 }
 
-fn read_key(written: Str) -> GivenKey {
-  parse_key(written) catch e {
-    fail key_trouble(written, "column {e.column}: {system.unquoted_line(e.message)}")
-  }
+fn malformed(option: LogLine, written: Str, fault: scan.ParseError) -> Trouble {
+  option_trouble(option, written, "column {fault.column}: {system.unquoted_line(fault.message)}")
 }
 
 fn refused(refusal: Refusal, options: Diff) -> Trouble {
   reason = system.unquoted_line(refusal.reason)
-  key_trouble(refusal.key, match refusal.export {
+  option_trouble("--key", refusal.key, match refusal.export {
     some(:before) => "{options.before}: {reason}"
     some(:after) => "{options.after}: {reason}"
     none => reason
@@ -120,27 +125,29 @@ fn save_changes(target: Path, list: [Change], old_export: Path, new_export: Path
 
 fn run_diff(options: Diff) -> u8 {
   // A key that's refused leaves no report and no change list.
-  claim before io.write_stdout(_) { Comparison.with_keys returned _ }
-  claim before io.save(_, _) { Comparison.with_keys returned _ }
+  claim before io.write_stdout(_) { Outcome.new returned _ }
+  claim before io.save(_, _) { Outcome.new returned _ }
   claim if succeeds {
     any read_document(old_file) returned was {
       any read_document(new_file) returned now {
         (old_file, new_file) == (options.before, options.after)
-          and result == if was == now { 0 } else { 1 }
+          and result == if was.unindented() == now.unindented() { 0 } else { 1 }
       }
     }
   }
 
-  keys = options.keys.map(written => read_key(written))
+  keys = options.keys.map(it => parse_key(it) catch e { fail malformed("--key", it, e) })
+  ignores =
+    options.ignores.map(it => parse_ignore(it) catch e { fail malformed("--ignore", it, e) })
   before = read_document(options.before)
   after = read_document(options.after)
-  comparison = Comparison.with_keys(before, after, keys) catch e { fail refused(e, options) }
+  outcome = Outcome(before, after, keys, ignores) catch e { fail refused(e, options) }
   if options.changes is some(file) {
-    save_changes(file.path(), comparison.changes, options.before.path(), options.after.path())
+    save_changes(file.path(), outcome.changes(), options.before.path(), options.after.path())
   }
 
-  io.write_stdout(report(comparison))
-  if comparison.changes.is_empty() { 0 } else { 1 }
+  io.write_stdout(diff_report(outcome))
+  if outcome.changes().is_empty() { 0 } else { 1 }
 }
 
 fn run_replay(options: Replay) -> u8 {
@@ -149,15 +156,15 @@ fn run_replay(options: Replay) -> u8 {
       any read_changes(list_file) returned list {
         any read_document(new_file) returned now {
           (old_file, list_file, new_file) == (options.before, options.changes, options.after)
-            and result == if leads_to(was, list, now) { 0 } else { 1 }
+            and result == if leads_to(was.unindented(), list, now.unindented()) { 0 } else { 1 }
         }
       }
     }
   }
 
-  before = read_document(options.before)
+  before = read_document(options.before).unindented()
   list = read_changes(options.changes)
-  after = read_document(options.after)
+  after = read_document(options.after).unindented()
   replayed = replay(before, list) catch misfit {
     io.write_stdout(
       "the changes don't fit OLD: element {misfit.element} {misfit.problem.message}\n"

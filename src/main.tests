@@ -183,3 +183,154 @@ test "a refusal quotes the key, and leaves no report or list, even of equal expo
     expect read_file("list") is none
   })
 }
+
+// Whatever the report leaves out, the change list has to give the new export.
+fn expect_report(before: Str, after: Str, options: Str, stdout: Str) {
+  with_tool(() => {
+    write_file("old", before)
+    write_file("new", after)
+    expect run_command("diff old new {options}") == CommandResult { exit_code: 1, stdout }
+    expect run_command("diff old new {options} --changes list")
+      == CommandResult { exit_code: 1, stdout }
+    expect run_command("replay old list new")
+      == CommandResult { stdout: "the changes turn OLD into NEW\n" }
+  })
+}
+
+const stamped = `<export><c id="1"><v>5</v><exported>Mon</exported></c><c id="2"><v>6</v><exported>Mon</exported></c></export>`
+
+test "an ignored child's edits aren't reported" with scenarios {
+  expect_report(
+    stamped,
+    `<export><c id="1"><v>5</v><exported>Tue</exported></c><c id="2"><v>7</v><exported>Tue</exported></c></export>`,
+    `--ignore c/exported`,
+    """
+      ignored  c/exported
+      key      export/c by @id
+      edited   /export/c[@id="2"]/v: "6" -> "7"
+      0 removed, 0 added, 1 edited, 0 moved
+
+      """,
+  )
+}
+
+test "an ignored attribute isn't compared or shown, and one that's absent is accepted"
+    with scenarios {
+  expect_report(
+    `<export at="Mon"><c id="1" at="Rome" rev="4"/><c id="2" at="Oslo"/><c id="3" at="Bern" rev="9"/></export>`,
+    `<export at="Tue"><c id="1" at="Lima"/><c id="2" at="Oslo" rev="1"/></export>`,
+    `--ignore export/@at --ignore c/@rev --ignore c/@absent`,
+    """
+      ignored  export/@at
+      ignored  c/@rev
+      ignored  c/@absent
+      key      export/c by @id
+      removed  /export/c[@id="3"]: @at="Bern" @id="3"
+      edited   /export/c[@id="1"]/@at: "Rome" -> "Lima"
+      1 removed, 0 added, 1 edited, 0 moved
+
+      """,
+  )
+}
+
+test "a dump's named field can be ignored" with scenarios {
+  expect_report(
+    `<t><row><field name="id">1</field><field name="qty">5</field><field name="updated">Mon</field></row><row><field name="id">2</field><field name="qty">8</field><field name="updated">Mon</field></row></t>`,
+    `<t><row><field name="id">1</field><field name="qty">6</field><field name="updated">Tue</field></row><row><field name="id">2</field><field name="qty">8</field><field name="updated">Tue</field></row></t>`,
+    `--ignore 'row/field[@name="updated"]'`,
+    """
+      ignored  row/field[@name="updated"]
+      key      t/row by field[@name="id"]
+      key      row/field by @name
+      edited   /t/row[field[@name="id"]="1"]/field[@name="qty"]: "5" -> "6"
+      0 removed, 0 added, 1 edited, 0 moved
+
+      """,
+  )
+}
+
+test "an ignored child goes with all that's inside it" with scenarios {
+  expect_report(
+    `<log><e><what>tea</what><audit><at>Mon</at><by>job1</by></audit></e><e><what>tea</what><audit><at>Mon</at><by>job1</by></audit></e></log>`,
+    `<log><e><what>tea</what><audit><at>Tue</at><by>job2</by></audit></e><e><what>tea</what><audit><at>Tue</at><by>job2</by></audit></e><e><what>jam</what><audit><at>Tue</at><by>job2</by></audit></e></log>`,
+    `--ignore e/audit`,
+    """
+      ignored  e/audit
+      added    /log/e[3]: what="jam"
+      0 removed, 1 added, 0 edited, 0 moved
+
+      """,
+  )
+}
+
+test "the text around an ignored child is joined, in any namespace" with scenarios {
+  expect_report(
+    `<p xmlns="urn:a">Due <stamp>Mon</stamp>in May</p>`,
+    `<x:p xmlns:x="urn:a">Due <x:stamp>Tue</x:stamp>in June</x:p>`,
+    `--ignore p/stamp`,
+    """
+      ignored  p/stamp
+      edited   /p: "Due in May" -> "Due in June"
+      0 removed, 0 added, 1 edited, 0 moved
+
+      """,
+  )
+}
+
+test "the ignored lines come above the key lines" with scenarios {
+  expect_report(
+    `<prices><p sku="A" cur="EUR" amt="5" at="1"/><p sku="A" cur="USD" amt="6" at="2"/></prices>`,
+    `<prices><p sku="A" cur="EUR" amt="5" at="3"/><p sku="A" cur="USD" amt="7" at="4"/></prices>`,
+    `--ignore p/@at --key 'prices/p by @sku + @cur'`,
+    """
+      ignored  p/@at
+      key      prices/p by @sku + @cur
+      edited   /prices/p[@sku="A"][@cur="USD"]/@amt: "6" -> "7"
+      0 removed, 0 added, 1 edited, 0 moved
+
+      """,
+  )
+}
+
+test "exports that differ only in ignored fields aren't called the same" with scenarios {
+  restamped = stamped.replace("Mon", "Tue")
+  expect_report(stamped, restamped, "--ignore c/exported", "only ignored fields differ\n")
+}
+
+test "equal exports have no differences, and no ignored lines" with scenarios {
+  with_tool(() => {
+    write_file("old", stamped)
+    write_file("new", each(stamped[..], stamped.replace("<c ", "\n  <c ")))
+    expect run_command("diff old new --ignore c/exported --changes list")
+      == CommandResult { stdout: "no differences\n" }
+    expect read_file("list") == ""
+  })
+}
+
+test "a malformed ignore is refused, and so is a key that names an ignored field" with scenarios {
+  with_tool(() => {
+    write_file("old", stamped)
+    write_file("new", stamped.replace("Mon", each("Mon", "Tue")))
+    expect run_command("diff old new --ignore exported --changes list")
+      == trouble(`--ignore 'exported': column 9: expected "/"`)
+    key = "--key 'export/c by @id + exported'"
+    expect run_command("diff old new --ignore c/exported {key} --changes list")
+      == trouble("{key}: none of its records has exported, in either export")
+    expect read_file("list") is none
+  })
+}
+
+test "an ignore is shown as it's written, but can't forge a line" with scenarios {
+  expect_report(
+    "<r>1</r>",
+    "<r>2</r>",
+    "--ignore ' r/a ' --ignore '\{\n}r/a'",
+    """
+      ignored   r/a\u{20}
+      ignored  \{\\u000a}r/a
+      edited   /r: "1" -> "2"
+      0 removed, 0 added, 1 edited, 0 moved
+
+      """,
+  )
+}

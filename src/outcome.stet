@@ -4,7 +4,7 @@ import ./changes { Change }
 import ./comparison { Comparison, checked_changes }
 import ./document { Document, Id }
 import ./given_key { GivenKey }
-import ./ignoring { Ignore, Pruned, prune }
+import ./ignoring { Ignore, prune }
 import ./pairing { Pairing }
 
 pub type Outcome {

@@ -5,6 +5,7 @@ import ./comparison { Comparison }
 import ./derive { numbers_in_changes }
 import ./document { Id }
 import ./naming { Names, Paths }
+import ./outcome { Outcome }
 
 // Moves come last, since a reordered export has so many that they'd bury the rest.
 type Section = removed | added | edited | moved
@@ -17,8 +18,18 @@ type Writer {
   new_ids: Map<Id, Id>,  // By the numbers in the change list.
 }
 
+const no_differences = "no differences\n"
+
+pub fn diff_report(outcome: Outcome) -> Text {
+  if outcome.changes().is_empty() { return no_differences }
+
+  // Rule 5 forbids calling these exports the same.
+  if outcome.shown.changes.is_empty() { return "only ignored fields differ\n" }
+  outcome.ignores.map(ignore => line("ignored", ignore.written)).join("") + report(outcome.shown)
+}
+
 pub fn report(comparison: Comparison) -> Text {
-  if comparison.changes.is_empty() { return "no differences\n" }
+  if comparison.changes.is_empty() { return no_differences }
   (before, after) = (comparison.before, comparison.after)
   names = Names(before, after)
   var new_ids = Map<Id, Id>()
