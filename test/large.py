@@ -1,39 +1,14 @@
 #!/usr/bin/env python3
 """Runs the built program on large and awkward documents, whose differences are known."""
-import os
 import random
-import subprocess
-import time
-from pathlib import Path
 
-RECORDS = int(os.environ.get("RECORDS", 20_000))
+from known_totals import RECORDS, check, export
+
 rng = random.Random(1)
-
-
-def run(*args):
-    # Each run takes seconds. The limit is for work that grows with the square of the input.
-    command = [os.environ["PROGRAM"], *args]
-    return subprocess.run(command, capture_output=True, text=True, timeout=60 * RECORDS / 20_000)
-
-
-def check(name, old, new, totals, keys=()):
-    Path("old").write_text(old)
-    Path("new").write_text(new)
-    start = time.monotonic()
-    diff = run("diff", "old", "new", "--changes", "list", *(f"--key={key}" for key in keys))
-    print(f"{name}: {len(old) / 1e6:.1f} MB in {time.monotonic() - start:.1f}s", flush=True)
-    assert diff.returncode == 1, diff.stderr
-    last_line = diff.stdout.splitlines()[-1]
-    assert last_line.startswith(totals), last_line
-    assert run("replay", "old", "list", "new").returncode == 0
 
 
 def shuffled(items):
     return rng.sample(items, len(items))
-
-
-def export(records):
-    return "<export>\n" + "\n".join(records) + "\n</export>"
 
 
 def person(number, row, city="York"):

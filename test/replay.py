@@ -14,7 +14,8 @@ from xml.etree import ElementTree
 NAMES = ["a", "b", "{urn:1}a"]
 ATTRIBUTES = ["id", "name", "{urn:1}id"]
 VALUES = ["", "1", "2", "3", " ", "é <\"&\\"]
-rng = random.Random(1)
+IGNORES = ["r/b", "a/a", "b/{urn:1}a", 'a/b[@id="1"]', "a/@id", "b/@name"]
+rng, ignoring = random.Random(1), random.Random(2)
 
 
 def new_element():
@@ -112,10 +113,11 @@ for _ in range(60):
         change_something(tree)
     Path("new").write_bytes(ElementTree.tostring(tree))
 
-    command = [os.environ["PROGRAM"], "diff", "old", "new", "--changes", "list"]
-    diff = subprocess.run(command, capture_output=True, text=True)
-    case = f"{Path('old').read_text()}\n{Path('new').read_text()}\n{diff.stdout}{diff.stderr}"
     expected = as_value(read("new"))
-    assert diff.returncode == (0 if as_value(read("old")) == expected else 1), case
-    changes = [json.loads(line) for line in Path("list").read_bytes().splitlines()]
-    assert as_value(replay(read("old"), changes)) == expected, case
+    for options in [], [f"--ignore={field}" for field in ignoring.sample(IGNORES, 2)]:
+        command = [os.environ["PROGRAM"], "diff", "old", "new", "--changes", "list", *options]
+        diff = subprocess.run(command, capture_output=True, text=True)
+        case = f"{options}\n{Path('old').read_text()}\n{Path('new').read_text()}\n{diff.stdout}{diff.stderr}"
+        assert diff.returncode == (0 if as_value(read("old")) == expected else 1), case
+        changes = [json.loads(line) for line in Path("list").read_bytes().splitlines()]
+        assert as_value(replay(read("old"), changes)) == expected, case
