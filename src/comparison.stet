@@ -78,13 +78,12 @@ pub fn Comparison.with_keys(
   given = apply_keys(keys, before, after)
   found = discover(before, after, given)
   pairing = pair_elements(before, after, given, found)
-  changes = checked_changes(before, after, pairing)
+  changes = changes_for(before, after, pairing)
+  check_changes(before, changes, after)
   Comparison { before, after, given, found, pairing, changes }
 }
 
-pub fn checked_changes(before: Document, after: Document, pairing: Pairing) -> List<Change> {
-  changes = changes_for(before, after, pairing)
+pub fn check_changes(before: Document, changes: [Change], after: Document) {
   if not leads_to(before, changes, after) { panic("the changes don't lead to the second document") }
   if changes.is_empty() != (before == after) { panic("only equal documents have no changes") }
-  changes
 }

@@ -64,11 +64,32 @@ pub fn Document.of_rows(take rows: List<Row>) -> Document {
   Document { elements }
 }
 
-// Builds the tree of just these elements, each with new content. They have to be in order, and to
-// include each one's parent.
+// Builds the tree of just these elements, each with new content.
 pub fn Document.subset(self, ids: [Id], content_of: fn(Id) -> Content) -> Document {
+  proved require every at, id in ids {
+    id < @size()
+      and every earlier in 0..at { ids[earlier] < id }
+      and if @parent(id) is some(parent) { ids.has(parent) }
+  }
+
+  claim result.size() == ids.size
+  claim every at, id in ids {
+    identical(result.content(at), content_of(id))
+      and result.parent(at).map(above => ids[above]) == @parent(id)
+  }
+
   var elements = List<Element>(), places: List<Id?> = List.filled(@size(), none)
   for at, id in ids {
+    invariant elements.size == at and places.size == @size() and is_tree(elements)
+    invariant every origin, place in places {
+      if place is some(it) { it < at and ids[it] == origin }
+    }
+
+    invariant every done in 0..at {
+      identical(elements[done].content, content_of(ids[done]))
+        and elements[done].parent.map(above => ids[above]) == @parent(ids[done])
+    }
+
     parent = @parent(id).map(above => places[above] else panic("its parent is kept too"))
     if parent is some(above) { elements[above].children.push(at) }
     elements.push(Element { content: content_of(id), parent, children: [] })

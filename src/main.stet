@@ -125,8 +125,8 @@ fn save_changes(target: Path, list: [Change], old_export: Path, new_export: Path
 
 fn run_diff(options: Diff) -> u8 {
   // A key that's refused leaves no report and no change list.
-  claim before io.write_stdout(_) { Outcome.new returned _ }
-  claim before io.save(_, _) { Outcome.new returned _ }
+  claim before io.write_stdout(_) { Comparison.with_keys returned _ }
+  claim before io.save(_, _) { Comparison.with_keys returned _ }
   claim if succeeds {
     any read_document(old_file) returned was {
       any read_document(new_file) returned now {

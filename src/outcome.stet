@@ -1,7 +1,8 @@
 // What `diff` finds. The report's comparison never sees an ignored field, but the change list has
 // to give the second export (rule 1), so it covers those fields too.
 import ./changes { Change }
-import ./comparison { Comparison, checked_changes }
+import ./comparison { Comparison, check_changes, leads_to }
+import ./derive { changes_for }
 import ./document { Document, Id }
 import ./given_key { GivenKey }
 import ./ignoring { Ignore, prune }
@@ -13,6 +14,10 @@ pub type Outcome {
   whole_changes: List<Change>?,  // With nothing ignored, those that are shown are all of them.
 }
 
+spec fn visible(whole: Document, ignores: [Ignore]) -> Document {
+  if ignores.is_empty() { whole.unindented() } else { prune(whole, ignores).tree.unindented() }
+}
+
 // The exports still have their indentation, which can only be told once their text is joined.
 pub fn Outcome.new(
   take before: Document,
@@ -20,6 +25,21 @@ pub fn Outcome.new(
   keys: List<GivenKey>,
   take ignores: List<Ignore>,
 ) -> Outcome {
+  // Rules 1 and 5, of the whole exports.
+  claim if succeeds {
+    leads_to((old before).unindented(), result.changes(), (old after).unindented())
+      and result.changes().is_empty() == ((old before).unindented() == (old after).unindented())
+  }
+
+  // Rules 15 and 16: what's shown comes from the keys and from what's left, and from nothing else.
+  claim if succeeds {
+    Comparison.with_keys(
+      visible(old before, old ignores),
+      visible(old after, old ignores),
+      keys,
+    ) returns shown and identical(result.shown, shown)
+  }
+
   if ignores.is_empty() {
     shown = Comparison.with_keys(before.unindented(), after.unindented(), keys)
     return Outcome { ignores, shown, whole_changes: none }
@@ -46,9 +66,18 @@ fn Side.gone_children(self, id: Id) -> Map<Str, List<Id>> {
 }
 
 fn changes_between(before: Side, after: Side, shown: Pairing) -> List<Change> {
+  claim leads_to(before.whole, result, after.whole)
+  claim result.is_empty() == (before.whole == after.whole)
+
   // Joining can turn white space into indentation, so `shown` may not pair equal exports in full.
-  if before.whole == after.whole { return [] }
-  checked_changes(before.whole, after.whole, widened(shown, before, after))
+  changes: List<Change> = if before.whole == after.whole {
+    []
+  } else {
+    changes_for(before.whole, after.whole, widened(shown, before, after))
+  }
+
+  check_changes(before.whole, changes, after.whole)
+  changes
 }
 
 // Keeps the report's pairs. Under each pair, the ignored children of one name are paired in order.
