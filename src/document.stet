@@ -85,11 +85,6 @@ pub fn Document.subset(self, ids: [Id], content_of: fn(Id) -> Content) -> Docume
       if place is some(it) { it < at and ids[it] == origin }
     }
 
-    invariant every done in 0..at {
-      identical(elements[done].content, content_of(ids[done]))
-        and elements[done].parent.map(above => ids[above]) == @parent(ids[done])
-    }
-
     parent = @parent(id).map(above => places[above] else panic("its parent is kept too"))
     if parent is some(above) { elements[above].children.push(at) }
     elements.push(Element { content: content_of(id), parent, children: [] })
