@@ -57,6 +57,32 @@ These are refused with exit code 2, with no report and no change list, even if t
 - A part that none of the key's records has in either export. A key is still accepted if its parents exist
   and all have no children, or if its records all go to keys that beat it.
 
+## Ignoring fields
+`diff` takes `--ignore` any number of times, for fields such as the time of the export.
+
+    --ignore 'c/exported'
+    --ignore 'export/@at'
+    --ignore 'row/field[@name="updated"]'
+
+Each gives an element's name, a slash, and one attribute or child. It applies to every element of that name,
+the root included. A child may have one test on an attribute. Names and tests are written as in `--key`.
+
+The report reads as if neither export had those fields. That goes for finding keys, for matching, and for the
+values shown with a removal or an addition. An ignored child goes with all that's inside it, and the text
+around it is joined. A report that lists changes begins with a line for each `--ignore`.
+
+    ignored  c/exported
+    key      export/c by @id
+    edited   /export/c[@id="2"]/v: "6" -> "7"
+    0 removed, 0 added, 1 edited, 0 moved
+
+One that finds nothing, or overlaps another, is accepted. One that's malformed is refused with exit code 2.
+A `--key` doesn't see ignored fields, so a part that names one is refused as if it were misspelt.
+
+Ignoring a field doesn't make two exports the same. If nothing else differs, `diff` prints
+`only ignored fields differ`, and exits with 1. The list that `--changes` writes has the changes to ignored
+fields too, so that it turns OLD into NEW, and `replay` takes no `--ignore`.
+
 ## Named fields
 A database dump writes each column as `<field name="qty">5</field>`. A child like that, with no
 children of its own and `@name` for its key, is a named field. So is one whose key is `@key` or `@k`,
@@ -66,7 +92,7 @@ no `field` in any `row` is a named field.
 
 If two matched elements both have a named field of the same name, a new value in it is an edit, even
 if that value also turns up in another record. A named field can be its parent's key, and is chosen or
-ruled out just as a plain child of that name would be.
+ruled out just as a plain child of that name would be. It can be ignored too, and then its edits aren't reported.
 
     key      t/row by field[@name="id"]
     key      row/field by @name
@@ -130,15 +156,21 @@ A `part` may also be `"name"`, or `"tail"` for the text after the end tag. `from
 where an attribute is absent. A removal takes with it all that hasn't moved out of the element.
 
 ## How sure it is
-**Checked on every run:** whatever keys are named, replaying the changes on the first document gives a
-tree equal to the second, and there are no changes just if the trees are equal. It's proved that no
-comparison skips those checks. If one failed, the command would panic before it printed or wrote anything.
+**Checked on every run:** whatever keys are named and whatever fields are ignored, replaying the changes on
+the first document gives a tree equal to the second, and there are no changes just if the trees are equal.
+With `--ignore`, the report's changes are checked in the same way, on what's left of the exports. It's proved
+that no comparison skips those checks. If one failed, the command would panic before it printed or wrote anything.
 The replay itself is only tested, against two others that share no logic with it. One is in Python, and
 replays the saved file on ElementTree's own trees.
 
-**Proved,** of the trees as they were loaded, and up to the change list:
-- `diff` only exits with 0 if the trees are equal, and `replay` only if replaying the list that it read
+**Proved,** of the trees as they were loaded, and up to the change list. With `--ignore`, what's said of keys,
+matches and edits is about the report's comparison, of what's left of the exports.
+- `diff` only exits with 0 if the whole trees are equal, and `replay` only if replaying the list that it read
   gives NEW.
+- `--ignore` takes out just the attributes and children that it names, with all that's inside those. Every other
+  element keeps its name, its parent, its order and its other attributes, and the text around what's gone is
+  joined. The report's comparison is made from the keys and what's left, less its indentation, and from nothing
+  else. Which names and tests match, and telling indentation from other text, are only tested.
 - A discovered key never repeats: no two siblings have the same value in it, in either document, and no
   record has two values in it. Each record that has a value in the key, and that no `--key` covers, is known
   by that value.
@@ -166,6 +198,8 @@ replays the saved file on ElementTree's own trees.
 - That a key is found, which one wins, and so which children are named fields.
 - That a `--key` is read as it's written, that a good one is never refused, that a misspelt one is, and that
   it follows a record to another parent.
+- That an `--ignore` is read as it's written, that the report then reads as if neither export had those fields,
+  and that the change list pairs the records that the report does.
 - That the right records are matched where no `--key` settles it. No proof says that a record which only
   changed place comes out as a move, or that a deleted row isn't taken for another table's row with the same key.
 - That each listed spelling of a dump gives the same answer.
