@@ -1,5 +1,61 @@
 # Reviews
 
+## 2027-01-07: review after `--key` and `--ignore`
+I read the code and its claims, and ran the built program. On 4,000 random pairs, `--ignore` gave the same
+answer as taking the fields out beforehand, with and without `--key`, and every list replayed. Another 4,000
+moved and edited records under named keys, and all came out right. I also tried malformed options, namespaces,
+mixed text, renamed parents, row numbers, 500 keys and ignores at once, 100,000 levels, 5 million elements, links,
+pipes, a cut file and a full disk. No run panicked or overwrote an export. Both bugs are in choosing a key, and
+neither needs an option.
+
+### Bugs, worst first
+1. **A row number beats a real id, and deleted rows are hidden as edits.** Each export has 1,000 records like
+   `<c row="1"><customer_id>0</customer_id><name>N0</name><city>C0</city></c>`, with `row` counting from 1, and
+   50 cities. The last five customers are deleted, and customers 2000 to 2004 are appended.
+   - The right answer is 5 removed and 5 added, as `--key 'r/c by customer_id'` gives. `customer_id` is unique, and
+     pairs all 995 that stayed. The deleted and the new share nothing but a place in the file.
+   - It said `key r/c by @row` and "0 removed, 0 added, 15 edited", so the owner would conclude that nothing was lost.
+   - The deleted rows needn't be last. With just `row`, `customer_id` and `<status>active</status>`, deleting
+     customers 0 to 9 and appending 1000 to 1009 gave "0 removed, 0 added, 1000 edited", one for each `customer_id`.
+     With the column named `id`, it gives 10 removed, 10 added, and the 990 new row numbers.
+   - Oracle's `<ROW num="1"><EMPNO>` goes wrong as the first case does. NOTES.md's rule for which key wins allows
+     these answers, so it has to change too.
+2. **If the records' parent has another name in NEW, the wrong key is chosen and the wrong record is removed.**
+
+       <jan><p row="1" sku="A" site="X"/><p row="2" sku="B" site="Y"/><p row="3" sku="A" site="Z"/><p row="4" sku="C" site="X"/></jan>
+       <feb><p row="1" sku="B" site="Y"/><p row="2" sku="A" site="Z"/><p row="3" sku="C" site="X"/></feb>
+
+   - The right answer is that A at X is removed, and the root's name and three row numbers are edited. With both
+     roots named `jan`, it finds just those records. By NOTES.md, a new name for the root is an edit, and `row` is no
+     key if its pairs mostly disagree.
+   - It keyed by `@row`, though every pair disagrees on both other values. It said that C at X was removed, which is
+     still there, and edited every `sku` and `site`. With 1,000 records that's 1,999 edits.
+   - A plain value can win too. Under `<jan>` and then `<feb>`, `<p qty="5"><mail>ann</mail><tel>1</tel></p>` and
+     `<p qty="6"><mail>bob</mail><tel>2</tel></p>` each have their quantity raised by 1. That's two edits and the
+     root's name. It keyed by `@qty`, removed ann, added bob, and edited bob into ann.
+   - It needn't be the root. If `<in>` is emptied of three records with `row` 1 to 3, and `<out>`, which was empty,
+     gets three unrelated ones, and only `row` is unique, it says "0 removed, 0 added, 6 edited, 3 moved".
+
+### For the owner to decide
+Each of these was seen, and follows the rules as they're written.
+1. **A value that's unique by chance can hide a deleted row.** Rows have `customer_id`, `name`, `city` and `age`.
+   Beside Ann, who is 41, customer 2, Bob of Rome, is replaced by customer 3, Cy of Lima. Both are 30. That gives
+   `key r/row by age` and three edits. The alternative, which I'd choose, is that a pair which agrees on nothing
+   else doesn't count in a key's favor.
+2. **`--ignore` can hide white space outside the ignored fields,** against rule 15. With `--ignore 'v/@space'`,
+   `<v xml:space="preserve">` going from one line break to two gives `only ignored fields differ`, though no
+   ignored field does. So does losing the space in `<p><b>a</b> <s>1</s>&#10;<b>c</b></p>` with `--ignore p/s`.
+   Both are edits without `--ignore`. The alternative is to tell indentation before the fields are taken out.
+3. **An ignored attribute can still change the report,** against rule 16, if another `--ignore` tests it. With
+   `c/n[@t="x"]` and `n/@t` both ignored, changing only `t` from `x` to `y` reports `n` as added. The alternative is
+   that a test doesn't see an ignored attribute, but then the first `--ignore` would find nothing.
+4. **A new stamp alone exits with 1,** so a nightly script can't tell it from a real change by the exit code. This is
+   the first open question in NOTES.md.
+
+### Seen and left
+- A million elements (17.5 MB) took 17 s and 1.3 GB on this machine, where README.md says about 11 s. With `--ignore`
+  they took 17 s and 1.6 GB, and five million took 84 s and 7.9 GB.
+
 ## 2027-01-06: independent review
 I read the code and its claims, and ran the built program on dumps of several tables, 3,000 random
 rearrangements, odd names, encodings and DTDs, very long values, and long, deep and lopsided trees. I also
