@@ -156,50 +156,58 @@ A `part` may also be `"name"`, or `"tail"` for the text after the end tag. `from
 where an attribute is absent. A removal takes with it all that hasn't moved out of the element.
 
 ## How sure it is
-**Checked on every run:** whatever keys are named and whatever fields are ignored, replaying the changes on
-the first document gives a tree equal to the second, and there are no changes just if the trees are equal.
+All of this is about the trees as they're loaded, less their indentation. That's white space with a line break, in
+an element that has no other text and isn't under `xml:space="preserve"`. So a value that's only a line break
+equals an empty one. Loading, and telling indentation from other text, are only tested.
+
+**Checked on every run,** whatever keys are named and whatever fields are ignored:
+- Replaying the changes on OLD gives a tree equal to NEW.
+- The list of changes is empty when the trees are equal, and only then.
+
 With `--ignore`, the report's changes are checked in the same way, on what's left of the exports. It's proved
 that no comparison skips those checks. If one failed, the command would panic before it printed or wrote anything.
 The replay itself is only tested, against two others that share no logic with it. One is in Python, and
 replays the saved file on ElementTree's own trees.
 
-**Proved,** of the trees as they were loaded, and up to the change list. With `--ignore`, what's said of keys,
-matches and edits is about the report's comparison, of what's left of the exports.
-- `diff` only exits with 0 if the whole trees are equal, and `replay` only if replaying the list that it read
-  gives NEW.
-- `--ignore` takes out just the attributes and children that it names, with all that's inside those. Every other
-  element keeps its name, its parent, its order and its other attributes, and the text around what's gone is
-  joined. The report's comparison is made from the keys and what's left, less its indentation, and from nothing
-  else. Which names and tests match, and telling indentation from other text, are only tested.
-- A discovered key never repeats: no two siblings have the same value in it, in either document, and no
+**Proved.** The proofs cover the changes that are found, and not how they're printed or saved. With `--ignore`,
+the rules on keys, matches and edits are about the report, and not about the list that `--changes` writes.
+- `diff` only exits with 0 if the trees are equal, ignored fields included. `replay` only exits with 0 if the list
+  that it read turns OLD into NEW.
+- `--ignore` takes out just the attributes and children that it names, with all that's inside those. Everything else
+  stays in its place, and the text around what's gone is joined. The report's changes are found from what's left
+  and your keys, and from nothing else. Indentation is dropped after the fields, so ignoring `xml:space`, or a child
+  with a line break beside it, can hide a change in white space.
+- A discovered key never repeats: no two siblings of one name have the same value in it, in either document, and no
   record has two values in it. Each record that has a value in the key, and that no `--key` covers, is known
   by that value.
 - A record that a `--key` covers goes to the one key that beats the others, and is known by all of its parts.
-  No comparison is made if two siblings share a whole key, and then nothing is saved and no report is
-  printed. Which names a key matches, and what its parts find, are only tested.
+  If two siblings share a whole key, nothing is saved and no report is printed.
 - Two records that have keys under the same `--key` are never matched if those differ. They're always matched
-  if the keys are equal and their parents are matched, unless one is a named field that has another
-  counterpart there, of its own name. That takes one name in two namespaces, under two keys.
+  if the keys are equal and their parents are matched. The one exception is a named field whose name is used in two
+  namespaces, under two keys: it goes to the field of that name in its own namespace.
 - No element is matched with two others. A matched element is never listed as removed, and its edits
   are just the values that differ.
 - If two matched rows both have a named field of the same name, a new value in it is an edit.
 - None of `@value`, `@val`, `@v` and `@content` is discovered as the key if `@name`, `@key` or `@k` could be,
   and one of its names comes back among the records that no `--key` covers. The counting that says whether
   it could is only tested.
-- Two rows of named fields with no whole value in common are only matched if they have the same key or
-  the same hash, or each is the only row in its table. An empty field counts as a value. A field's name
+- Two rows of named fields with no whole value in common are only matched if they have the same key, or are
+  exact copies, or each is the only row in its table. An empty field counts as a value. A field's name
   doesn't, and nor does any attribute that's the same all down its column. That the value has to be under
-  the same name, and that only copies have the same hash, are only tested.
+  the same name is only tested, and so is the hash that finds copies.
 - The only file that's saved is the one after `--changes`, and only after finding that it's neither
   OLD nor NEW. That doesn't cover another program swapping the files in between. The Stet code reads
   only the files on the command line. No proof covers the Python, whose sandbox is granted no folder.
 
 **Only tested:**
-- That a key is found, which one wins, and so which children are named fields.
-- That a `--key` is read as it's written, that a good one is never refused, that a misspelt one is, and that
-  it follows a record to another parent.
-- That an `--ignore` is read as it's written, that the report then reads as if neither export had those fields,
-  and that the change list pairs the records that the report does.
+- That a key is found, which one wins, and so which children are named fields. A field that's unique by chance,
+  such as a row number, can win, and a deleted row can then be shown as edits. REVIEWS.md has examples. Naming the
+  key with `--key` avoids that.
+- That each `--key` and `--ignore` is read as it's written and handed to the comparison, and which elements and
+  attributes its names and tests find.
+- That a good `--key` is never refused, that a misspelt one is, and that it follows a record to another parent.
+- That with `--ignore` the report reads as if neither export had those fields, and that the change list pairs the
+  records that the report does.
 - That the right records are matched where no `--key` settles it. No proof says that a record which only
   changed place comes out as a move, or that a deleted row isn't taken for another table's row with the same key.
 - That each listed spelling of a dump gives the same answer.
@@ -208,7 +216,9 @@ matches and edits is about the report's comparison, of what's left of the export
 - That a value shared by a removed row and an added one is no move.
 - That loading loses nothing that counts, that attribute order and prefixes never count, and that
   entities can't read other files or expand without limit.
-- The wording of the report, and writing the change list and reading it back.
+- That the report shows each change that was found, and words it rightly. That goes for
+  `only ignored fields differ` too.
+- Writing the change list and reading it back.
 
 Nothing proves that a comparison ends, or never panics.
 
