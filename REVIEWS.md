@@ -1,5 +1,84 @@
 # Reviews
 
+## 2027-01-07: second review, of nested exports and long lists with no key
+I read the code, and ran the built program where the review below didn't look: values in children's attributes, ids
+that start again under each parent, sections in either order, and long lists with no key. Of 3,557 random nested
+pairs with one known change, 20 came out wrong, each as a removal and an addition in place of an edit. The two that
+I looked into are bug 2. I also tried a dozen encodings, odd characters, a document inside another, a 70 MB value through
+`replay`, overwriting an export by way of `/dev/stdin` and `/dev/fd`, and a dozen large shapes, none of which took 10 s.
+No run panicked or overwrote an export. No bug here needs an option, and that review's two are still open.
+
+### Bugs, worst first
+1. **If a record's values are in its children's attributes, or deeper, a row number becomes the key and hides a
+   deleted row.**
+
+       <r><row index="1"><id value="7"/><who value="Ann"/></row><row index="2"><id value="8"/><who value="Bob"/></row></r>
+       <r><row index="1"><id value="8"/><who value="Bob"/></row><row index="2"><id value="9"/><who value="Cy"/></row></r>
+
+   - The right answer is that Ann is removed, Cy is added, and Bob's `index` is edited, as it says when the values
+     are written `<id>7</id>`. By NOTES.md, `index` is no key if its pairs mostly disagree, and these agree on nothing.
+   - It said `key r/row by @index` and "0 removed, 0 added, 4 edited". `<field name="id" value="7"/>` does the same.
+     With 1,000 rows of three such columns, deleting the first named the last as removed, with 2,997 edits.
+   - Nested values go wrong too. Take 1,000 records like
+     `<c num="1"><email>e0</email><address><street>S0</street><city>C0</city></address></c>`, reverse them, and count
+     `num` from 1 again. It keyed by `@num`, and gave 3,000 edits and no move, though `email` pairs records that agree
+     on their whole address. Without the `<address>` tags it keys by `email`, and finds the 999 moves.
+2. **If the parents' ids start again in each group, an amount beats the real key.** Stores 1 to 3 each have
+   departments 1 and 2, and each of those has items A, B and C. All 18 `sales` differ.
+
+       <r><store id="1"><dept id="1"><item sku="A" sales="111"/><item sku="B" sales="112"/>...
+
+   - One `sales` goes from 111 to 5. That's one edit, as it says if the departments' ids are unique throughout. `sku`
+     pairs all 18 items and 17 of them agree, so by NOTES.md it wins, even before its count is doubled.
+   - It said `key dept/item by @sales`, and "1 removed, 1 added, 0 edited". When items in two stores traded their
+     `sales`, it said that each had moved to the other store and had its `sku` edited.
+   - Parents with no key do it too. In the ECB's layout of rates,
+     `<Cube><Cube time="2026-12-01"><Cube currency="USD" rate="1.1097"/>...`, with 20 days of 5 currencies, it keyed
+     by `@rate`, and a corrected rate was a removal and an addition. With the days named `<Day>`, it's one edit.
+3. **In a long list with no key, records that kept 19 of their 20 values are reported as removed.** There are 1,000
+   answers to a survey, `<p q0="3" q1="0" ... q19="4"/>`, with each value drawn from 0 to 4. In NEW each `q0` is
+   another value, and the list is reversed.
+   - The right answer is 1,000 edits and 999 moves. No old record shares more than 14 values with any new one but its
+     own. NOTES.md compares each with only "the few dozen likeliest", but its own is the likeliest by far.
+   - It said "471 removed, 471 added, 2560 edited, 474 moved", and 2,160 of those edits are of values that nobody
+     changed. Without the reversal it finds just the 1,000 edits.
+   - It needn't be reordered. Of 10,000 such records, the first 1,000 are deleted, and every fifth of the rest has a
+     new `q0`. That's 1,000 removed and 1,800 edited. It said "1194 removed, 194 added, 8197 edited, 765 moved".
+4. **A record that's moved and edited is lost if the shorter section comes first.** OLD is below. In NEW, ticket 3
+   is last in `<closed>`, with `state="done"`.
+
+       <r><closed><t number="1" title="A" state="done"/><t number="2" title="B" state="done"/></closed>
+       <open><t number="3" title="C" state="new"/><t number="4" title="D" state="new"/><t number="5" title="D" state="new"/></open></r>
+
+   - The right answer is one move and one edit, as it says with `<open>` first in both exports. `number` is the
+     ticket's key and is unique in the whole document, so by NOTES.md the ticket is followed.
+   - It keyed `open/t` by `@number` but `closed/t` by `@title`, and said "1 removed, 1 added, 0 edited, 0 moved".
+     With 5 closed tickets and 95 open ones it does the same.
+
+### For the owner to decide
+Each of these was seen, and follows the rules as they're written.
+1. **Values that differ only in line breaks give `no differences`, and exit with 0.** `<eol>&#10;</eol>` equals
+   `<eol>&#13;&#10;</eol>`, and a line break in CDATA equals `<eol/>`. `<p><b>now</b>`, a line break and
+   `<i>here</i></p>` equals the same with no break, though that reads "nowhere". The alternative, which I'd choose for
+   the first two, is that an element with no children has no indentation. Then an emptied list could show an edit.
+2. **A prefix inside a value hides a new namespace.** With `<e type="t:A"/>`, as in a schema, changing `xmlns:t` from
+   `urn:v1` to `urn:v2` gives `no differences`. Renaming the prefix to `u` is an edit. Only `xsi:type` is resolved.
+   The alternative is to resolve every value that looks like a name, which would catch some plain text.
+3. **Where the real key is ruled out, a value that changes takes its place, and is trusted.** An edit of that value is
+   then a removal and an addition, however alike the two are. The alternative, which I'd choose, is to send the
+   leftovers of a key that isn't named like an identifier on to similarity, with a higher bar.
+   - 1,000 rows are known by `store` and `sku` together, and each has a unique `modified`. Editing 20 quantities, and
+     so their stamps, gives "20 removed, 20 added, 0 edited".
+   - In a dump of users and orders, `user_id` repeats among the orders, so the users are keyed by `email`. A user
+     with a new address is removed and added. With the orders table empty, it's one edit.
+   - One repeated `id` among 1,000 records does the same.
+
+### Seen and left
+- `--changes` refuses a pipe such as `>(gzip)`, with exit code 2 and a clear message.
+- If records have both `id` and `x:id`, the report's line `key r/a by @id` is refused as a `--key`, since a bare `@id`
+  finds both.
+- A document that declares `encoding="utf8"`, with no hyphen, is called "not well-formed" at its first accented letter.
+
 ## 2027-01-07: review after `--key` and `--ignore`
 I read the code and its claims, and ran the built program. On 4,000 random pairs, `--ignore` gave the same
 answer as taking the fields out beforehand, with and without `--key`, and every list replayed. Another 4,000
