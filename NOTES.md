@@ -57,6 +57,8 @@
 - A discovered key is an attribute, or a child with no children, that more than half of the kind's records have.
 - Of several possible keys, the one whose pairs agree on the most other values wins. That count is
   doubled for a name such as `id`, `sku` or `book_id` on a book.
+- A field that's only unique among siblings pairs the records of parents that have the same keys above them, as
+  many as it takes to tell those apart, up to 8. Parents that no key tells apart are lined up by their records' values.
 - A field with a name such as `row` or `index` is no key if its pairs mostly disagree.
 - A name comes back if two elements of the kind that have no children share it, in one export. Rule 9
   covers borrowed keys too.
@@ -64,7 +66,8 @@
   can be renamed. If columns have two of the three, `@key` is favored, and then `@name`.
 - A kind that never repeats has no discovered key, unless it borrows one from a kind with the same name.
 - Records whose keys differ are different records, if the key is named like an identifier or matched
-  at least 10 records. Any other key may be chance, so its leftovers go on to similarity.
+  at least 10 records. Any other key may be chance, so its leftovers go on to similarity. A value that comes
+  back under parents with no key counts once toward the 10.
 - Records are similar if they share at least half of their values, word by word, down to 8 levels.
   In a long list, each is only compared with the few dozen likeliest.
 - For rule 10, a shared value is a whole one, under the same name. Common words or white space alone

@@ -762,3 +762,10 @@ test "a named field stays with its namesake, though its given key turns up in an
   expect outline("<p t='a'>{plain}</p>", "<p t='b'>{spaced}{plain.replace("1", "2")}</p>", keys)
     == "update 1, add to 1, update 2"
 }
+
+test "a column can still be renamed, however many rows with no key have it" {
+  before = rows_of(["size=9 fit=a colour=red"]).repeat(12)
+  expect outline(before, before.replace("colour", "color"))
+    .split(',')
+    .all(change => change.trim().starts_with("update"))
+}

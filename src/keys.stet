@@ -7,6 +7,7 @@ import ./fields {
   Cell, Field, Kind, Layout, Named, Table, by_name, fields_of, has_no_clash, holds, is_of_kind,
   is_table_of, name_attributes, never_repeats, table_in, tables_of,
 }
+import ./trial { Matches, Trial }
 
 // A record's key. One that isn't certain may be unique only by chance.
 pub data Label {
@@ -157,9 +158,6 @@ spec fn key_for(tree: Document, id: Id, keys: Map<Kind, Field>) -> Field? {
 // A key that finds this many records in both documents is no accident, whatever it's named.
 const enough_records = 10
 
-// How far above a record to look for one with a key, as from a line through lines to its order.
-const owner_levels = 4
-
 // What a field's name suggests, from the least promising to the most.
 type Hint = position | nothing | title | reference | identifier
 
@@ -184,14 +182,9 @@ const separators = ascii_set("_-.")
 const id_endings: List<Text> = ["Id", "ID", "_id", "-id"]
 
 // One document's records of a kind.
-data Side { tree: read Document, table: read Table, labels: [Label?], layout: Layout }
+pub data Side { tree: read Document, table: read Table, labels: [Label?], layout: Layout }
 
 fn Side.has_leaf(self) -> Bool { @table.records.any(id => @tree.children(id).is_empty()) }
-
-fn Side.is_unique_throughout(self, field: Field) -> Bool {
-  cells = @table.column(field)
-  Set.of(cells.map(cell => cell.value)).size == cells.size
-}
 
 // Says whether two of the records that have no children have the same name in this attribute.
 fn Side.reuses_a_name(self, by: Text) -> Bool {
@@ -214,19 +207,6 @@ fn Side.reuses_a_name(self, by: Text) -> Bool {
   Set.of(cells.map(cell => cell.value)).size < cells.size
 }
 
-// Returns what identifies a cell's record if its field is the key. Where that's only unique among
-// siblings, it takes the key of the record that holds it as well as its own value.
-fn Side.identity(self, cell: Cell, is_global: Bool) -> (Str, Str?) {
-  if is_global { return ("", cell.value) }
-  var above = cell.parent
-  for _ in 0..owner_levels {
-    if @labels[above] is some(owner) { return (owner.value, cell.value) }
-    above = @tree.parent(above) else break
-  }
-
-  ("", cell.value)
-}
-
 fn value_count(tree: Document, id: Id) -> Int {
   content = tree.content(id)
   content.attributes.size + tree.children(id).size + if content.text.is_empty() { 0 } else { 1 }
@@ -247,6 +227,7 @@ data Candidate {
   field: Field,
   hint: Hint,
   names_columns: Bool,
+  values: Int,
   pairs: Int,
   compared: Int,
   agreement: Int,
@@ -259,26 +240,30 @@ fn weigh(
   namers: [Text],
   was: Side,
   now: Side,
+  matches: Matches,
   edit in_common: Map<(Id, Id), Int>,
 ) -> Candidate {
-  is_global = was.is_unique_throughout(field) and now.is_unique_throughout(field)
-  var waiting =
-    Map.of(was.table.column(field), cell => (was.identity(cell, is_global), cell.record))
-  var pairs = 0, compared = 0, agreement = 0
-  for cell in now.table.column(field) {
-    old_id = waiting.swap_remove(now.identity(cell, is_global)) else continue
-    pairs += 1
-    compared += value_count(now.tree, cell.record) - 1
+  var compared = 0, agreement = 0
+  for (old_id, new_id) in matches.pairs {
+    compared += value_count(now.tree, new_id) - 1
     agreement += in_common.get_or_insert_by(
-      (old_id, cell.record),
-      () => values_in_common(was, old_id, now, cell.record),
+      (old_id, new_id),
+      () => values_in_common(was, old_id, now, new_id),
     ) - 1
   }
 
   // However the columns' names are spelled, they rank as @name does, except against each other.
   names_columns = field is :attribute(name) and namers.has(name)
   hint = hint_for(kind, if names_columns and namers.size == 1 { by_name } else { field })
-  Candidate { field, hint, names_columns, pairs, compared, agreement }
+  Candidate {
+    field,
+    hint,
+    names_columns,
+    values: matches.values,
+    pairs: matches.pairs.size,
+    compared,
+    agreement,
+  }
 }
 
 // A field that's named as an identifier loses only to one with over twice its agreement.
@@ -291,7 +276,7 @@ fn Candidate.rank(self, is_key_elsewhere: Bool) -> (Int, Int, Bool, Int, Bool) {
 fn Candidate.is_renumbered(self) -> Bool { @hint is :position and 2 * @agreement < @compared }
 
 fn Candidate.is_certain(self) -> Bool {
-  (@hint is :identifier | :reference and not @names_columns) or @pairs >= enough_records
+  (@hint is :identifier | :reference and not @names_columns) or @values >= enough_records
 }
 
 // A key never repeats in either document, and most of the records have it.
@@ -380,6 +365,8 @@ fn choose(kind: Kind, was: Side, now: Side, elsewhere: [Field]) -> Candidate? {
   }
 
   namers = column_namers(was, now)
+  if fields.is_empty() { return none }
+  var trial = Trial(was, now)
   var best: Candidate? = none, in_common = Map<(Id, Id), Int>()
   for field in fields {
     if not can_be_key(field, was.table, now.table) { continue }
@@ -387,7 +374,7 @@ fn choose(kind: Kind, was: Side, now: Side, elsewhere: [Field]) -> Candidate? {
     // In columns such as <field name="qty" value="5"/>, @value may well pair more of them than
     // @name does, but it would turn each edit into a removal and an addition.
     if field.is_value_attribute() and not namers.is_empty() { continue }
-    candidate = weigh(kind, field, namers, was, now, edit in_common)
+    candidate = weigh(kind, field, namers, was, now, trial.matches(field), edit in_common)
     if candidate.is_renumbered() { continue }
     rank = candidate.rank(elsewhere.has(field))
     if best is some(leader) and leader.rank(elsewhere.has(leader.field)) >= rank { continue }

@@ -146,11 +146,17 @@ test "a child is there twice unless its namesakes are named fields" {
 }
 
 test "named fields that only turn up once an outer record has its key can be keys too" {
-  // One f keeps its @at. Until the p's are told apart, that's better evidence than @name has.
-  inner = "<q><f name='id' at='N-old-a'>N</f><f name='x' at='N-old-b'>N</f></q>"
-  rows = [1, 2, 3].map(n => "<p>{named_fields("id={n} qty=5")}{inner.replace("N", "{n}")}</p>")
+  // Two f's take their @at from others. Until the p's are told apart, nothing says which q is
+  // which, so that's better evidence than @name has.
+  inner = "<q><f name='id' at='N-old-a'>N</f><f name='x' at='N-old-b'>M</f></q>"
+  rows = [1, 2, 3].map(
+    n => "<p>{named_fields("id={n} qty=5")}{inner.replace("N", "{n}").replace("M", "{n % 3 + 1}")}</p>"
+  )
   before = "<r>{rows.join("")}<p><q/><q/></p></r>"
-  after = before.replace("old", "new").replace("1-new-a", "1-old-a")
+  after = "<r>{rows[1]}{rows[2]}{rows[0]}<p><q/><q/></p></r>"
+    .replace("old", "new")
+    .replace("2-new-a", "1-old-a")
+    .replace("3-new-b", "1-old-b")
   (q, f) = (Kind { parent: "p", name: "q" }, Kind { parent: "q", name: "f" })
   layout = Layout { named: Map(), covers: Map() }
   expect choose_keys(load(before), load(after), layout, layout).keys[f] == :attribute("at")
