@@ -471,3 +471,54 @@ test "a corrected rate is one edit, under days that have no key" {
 
     """
 }
+
+// Writes a list whose records are given as in "part=A qty=5", and are numbered from 1 in @row.
+fn numbered(root_name: Str, records: [Str]) -> Text {
+  var xml = "<{root_name}>"
+  for at, record in records {
+    xml.add("<p row='{at + 1}' {record.replace("=", "='").replace(" ", "' ")}'/>")
+  }
+
+  xml + "</{root_name}>"
+}
+
+test "a row number doesn't beat an id that pairs most of the records" {
+  people = [(17, "Ann", "Oslo"), (23, "Di", "Oslo"), (31, "Ed", "Rome"), (40, "Bob", "Rome")]
+  var before = "<r>"
+  for at, (id, name, city) in people {
+    values = "<customer_id>{id}</customer_id><name>{name}</name><city>{city}</city>"
+    before.add("<c row='{at + 1}'>{values}</c>")
+  }
+
+  before.add("</r>")
+  expect report_of(before, before.replace("40", "52").replace("Bob", "Cy")) == """
+    key      r/c by customer_id
+    removed  /r/c[customer_id="40"]: @row="4" customer_id="40" name="Bob" city="Rome"
+    added    /r/c[customer_id="52"]: @row="4" customer_id="52" name="Cy" city="Rome"
+    1 removed, 1 added, 0 edited, 0 moved
+
+    """
+}
+
+test "a row number that's the key names records, but doesn't match them" {
+  kept: List<Str> = [
+    "part=A site=X qty=5",
+    "part=A site=Y qty=6",
+    "part=B site=X qty=5",
+    "part=B site=Y qty=7",
+    "part=C site=X qty=5",
+    "part=C site=Y qty=6",
+  ]
+  before = numbered("r", kept + ["part=D site=Z qty=8", "part=E site=W qty=9"])
+  after = numbered("r", kept + ["part=E site=W qty=9", "part=F site=V qty=3"])
+    .replace("'A' site='Y' qty='6'", "'A' site='Y' qty='60'")
+  expect report_of(before, after) == """
+    key      r/p by @row
+    removed  /r/p[@row="7"]: @part="D" @qty="8" @row="7" @site="Z"
+    added    /r/p[@row="8"]: @part="F" @qty="3" @row="8" @site="V"
+    edited   /r/p[@row="2"]/@qty: "6" -> "60"
+    edited   /r/p[@row="8"]/@row: "8" -> "7"
+    1 removed, 1 added, 2 edited, 0 moved
+
+    """
+}
