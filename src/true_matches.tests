@@ -69,3 +69,66 @@ test "a corrected amount is an edit, however its parents are known and wherever 
     if new_items.get(amount) is some(new_id) { expect comparison.pairing.new_of(old_id) == new_id }
   }
 }
+
+// A row number is written as `form` is, with its value for V.
+fn counter() -> Str {
+  each("<p row='V'>", "<p n='V'>", "<p><line>V</line>", "<p><f name='n'>V</f><f name='unit'/>")
+}
+
+fn counted(form: Str, start: Int, records: [Text]) -> Text {
+  List
+    .filled_by(records.size, at => form.replace("V", "{start + at}") + records[at] + "</p>")
+    .join("")
+}
+
+// Lists what each old p became, by their places among the p's.
+fn matched_places(before: Str, after: Str) -> List<Int?> {
+  comparison = Comparison(load(before), load(after))
+  places = [comparison.before, comparison.after].map(
+    tree => List.filled_by(tree.size(), id => Id(id)).filter(id => tree.name(id) == "p")
+  )
+  places[0].map(id => places[1].find(try comparison.pairing.new_of(id)))
+}
+
+data Row { a: Value, b: Value, c: Value }
+
+fn Row.values(self) -> Text { "<a>{@a}</a><b>{@b}</b><c>{@c}</c>" }
+
+test "records with a row number are matched as they are when no field can be the key" (
+  kept: List<Row>,
+  first: List<Row>,
+  second: List<Row>,
+  starts_at_one: Bool,
+) {
+  // The copies rule out each field but the row number. The spoilers rule out that too.
+  (form, plain) = (counter(), "<a>x</a><b>x</b><c>x</c>")
+  copies: List<Text> = [plain, plain]
+  spoilers = counted(form, 999, [plain]).repeat(2)
+  lists = [first, second].map(
+    rest => counted(
+      form,
+      if starts_at_one { 1 } else { 0 },
+      copies + (kept + rest).map(row => row.values()),
+    )
+  )
+  without_key = matched_places("<r>{lists[0]}{spoilers}</r>", "<r>{lists[1]}{spoilers}</r>")
+  expect matched_places("<r>{lists[0]}</r>", "<r>{lists[1]}</r>")
+    == without_key[..without_key.size - 2]
+}
+
+test "customers are matched by their ids if most are still there, whatever their row numbers" (
+  gone: List<u8>,
+  added: Value,
+  has_names: Bool,
+) {
+  old_ids = List.filled_by(9, n => 10 * n)
+  new_ids = old_ids.filter(id => not gone.first_items(4).any(n => n % 9 == id / 10))
+    + List.filled_by(added, n => 100 + n)
+  form = counter()
+  lists = [old_ids, new_ids].map(ids => counted(form, 1, ids.map(id => {
+    "<customer_id>{id}</customer_id><on>1</on>" + if has_names { "<who>N{id}</who>" } else { "" }
+  })))
+
+  expect matched_places("<r>{lists[0]}</r>", "<r>{lists[1]}</r>")
+    == old_ids.map(id => new_ids.find(id))
+}
