@@ -38,6 +38,8 @@
 14. No report rests on a key that two siblings share, whether it's named or discovered.
 15. A difference outside the fields that I ignore is never hidden.
 16. What an ignored field holds never decides which records the report matches.
+17. A discovered row number never pairs records that wouldn't be paired without a key. Rule 7 comes first
+    where they clash, which takes named fields whose names are 1, 2, 3 and so on.
 
 ## Other rules
 - The order of elements counts, so a reordering alone exits with 1. Under each parent, as few of the
@@ -60,6 +62,10 @@
 - A field that's only unique among siblings pairs the records of parents that have the same keys above them, as
   many as it takes to tell those apart, up to 8. Parents that no key tells apart are lined up by their records' values.
 - A field with a name such as `row` or `index` is no key if its pairs mostly disagree.
+- A row number counts all the records of its name, apart from those that a `--key` covers. Each parent may start
+  from 0 or from 1, and a number may have leading zeros or spaces around it. It's still a value, for similarity.
+- A field is named like an identifier if it's `id`, `uuid`, `guid`, `key`, `code`, `sku` or `isbn`, perhaps after
+  its record's name, or if it ends in `Id`, `ID`, `_id` or `-id`.
 - A name comes back if two elements of the kind that have no children share it, in one export. Rule 9
   covers borrowed keys too.
 - A `@key` or `@k` whose names come back ranks as `@name` does, and like it may be chance, so its columns

@@ -38,9 +38,12 @@ pub type Comparison {
   claim exports(@before, @after, @found).have_distinct_keys()
   claim are_covers_of(@before, @given.keys, @given.old_covers)
   claim are_covers_of(@after, @given.keys, @given.new_covers)
-  // Rules 9 and 10 are claimed of these two functions.
+  // Rule 17. Rules 9 and 10 are claimed of these two functions.
   claim identical(@found, discover(@before, @after, @given))
-    and identical(@pairing, pair_elements(@before, @after, @given, @found))
+    and identical(
+      @pairing,
+      pair_elements(@before, @after, @given, @found.without_row_numbers(@before, @after)),
+    )
 
 pub spec fn edits_named_fields(both: Exports, pairing: Pairing, changes: [Change]) -> Bool {
   every old_row: Id {
@@ -77,7 +80,7 @@ pub fn Comparison.with_keys(
 
   given = apply_keys(keys, before, after)
   found = discover(before, after, given)
-  pairing = pair_elements(before, after, given, found)
+  pairing = pair_elements(before, after, given, found.without_row_numbers(before, after))
   changes = changes_for(before, after, pairing)
   check_changes(before, changes, after)
   Comparison { before, after, given, found, pairing, changes }

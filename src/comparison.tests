@@ -769,3 +769,9 @@ test "a column can still be renamed, however many rows with no key have it" {
     .split(',')
     .all(change => change.trim().starts_with("update"))
 }
+
+test "named fields whose names are row numbers are still edited in place" {
+  expect outline(named_fields("1=a 2=b"), named_fields("1=b 2=a")) == "update 1, update 2"
+  expect outline("<p name='1'><a/><b/></p><p name='2'><c/><d/></p>", "<p name='1'><c/><d/></p>")
+    == "remove 1, update 4"
+}

@@ -1,6 +1,7 @@
 // Discovers which field identifies each kind of repeated element, where no given key does.
 part proofs/keys
 
+import ./counters { counters }
 import ./coverage { Cover, Covers, Given, are_distinct }
 import ./document { Document, Id, local_name }
 import ./fields {
@@ -16,6 +17,7 @@ pub data Label {
   value: Text,
   is_certain: Bool,
   names_a_column: Bool,
+  is_row_number: Bool = false,
 }
 
 // The two ways in which labels are compared.
@@ -89,6 +91,25 @@ pub data Discovery {
 }
 
 pub spec fn Discovery.layout(self, covers: Covers) -> Layout { Layout { named: @named, covers } }
+
+// A row number only names its record, so this is all that the matching gets to see. A named field
+// keeps its name even if that's a row number, since rule 7 comes first.
+pub fn Discovery.without_row_numbers(self, before: Document, after: Document) -> Discovery {
+  Discovery {
+    repeated: @repeated,
+    named: @named,
+    keys: @keys,
+    old_labels: trusted_labels(before, @old_labels),
+    new_labels: trusted_labels(after, @new_labels),
+  }
+}
+
+fn trusted_labels(tree: Document, labels: [Label?]) -> List<Label?> {
+  List.filled_by(labels.size, id => {
+    is_row_number = labels[id] is some(label) and label.is_row_number
+    if is_row_number and not is_named_field(tree, labels, id) { none } else { labels[id] }
+  })
+}
 
 // No two siblings of this kind have the same value in the field, and none has two values in it.
 pub spec fn is_key_in(tree: Document, kind: Kind, field: Field, layout: Layout) -> Bool {
@@ -227,6 +248,7 @@ data Candidate {
   field: Field,
   hint: Hint,
   names_columns: Bool,
+  is_counter: Bool,
   values: Int,
   pairs: Int,
   compared: Int,
@@ -238,6 +260,7 @@ fn weigh(
   kind: Kind,
   field: Field,
   namers: [Text],
+  is_counter: Bool,
   was: Side,
   now: Side,
   matches: Matches,
@@ -259,6 +282,7 @@ fn weigh(
     field,
     hint,
     names_columns,
+    is_counter,
     values: matches.values,
     pairs: matches.pairs.size,
     compared,
@@ -275,9 +299,12 @@ fn Candidate.rank(self, is_key_elsewhere: Bool) -> (Int, Int, Bool, Int, Bool) {
 // Such a field would turn a reordering into edits of every record, so it's worse than no key.
 fn Candidate.is_renumbered(self) -> Bool { @hint is :position and 2 * @agreement < @compared }
 
-fn Candidate.is_certain(self) -> Bool {
-  (@hint is :identifier | :reference and not @names_columns) or @values >= enough_records
+fn Candidate.is_named_like_an_id(self) -> Bool {
+  @hint is :identifier | :reference and not @names_columns
 }
+
+fn Candidate.is_row_number(self) -> Bool { @is_counter and not @is_named_like_an_id() }
+fn Candidate.is_certain(self) -> Bool { @is_named_like_an_id() or @values >= enough_records }
 
 // A key never repeats in either document, and most of the records have it.
 pub spec fn is_eligible(field: Field, was: Table, now: Table) -> Bool {
@@ -340,9 +367,12 @@ fn column_namers(was: Side, now: Side) -> List<Text> {
   )
 }
 
-// `elsewhere` has the keys of other kinds with this name. A kind that never repeats may only borrow
-// one of those, so that a record is still known when it's alone under a new parent.
-fn choose(kind: Kind, was: Side, now: Side, elsewhere: [Field]) -> Candidate? {
+// What's known of all the kinds whose records have one name. `keys` has those chosen so far.
+data Namesakes { counters: Set<Field> = Set(), keys: List<Field> = [] }
+
+// A kind that never repeats may only borrow the key of a namesake, so that a record is still known
+// when it's alone under a new parent.
+fn choose(kind: Kind, was: Side, now: Side, namesakes: Namesakes) -> Candidate? {
   claim if result is some(key) {
     has_no_clash(was.table.column(key.field)) and has_no_clash(now.table.column(key.field))
   }
@@ -357,7 +387,7 @@ fn choose(kind: Kind, was: Side, now: Side, elsewhere: [Field]) -> Candidate? {
     not key.field.is_value_attribute()
   }
 
-  var fields = Set.of(elsewhere)
+  var fields = Set.of(namesakes.keys)
   if was.layout.named.get(kind) is some(by) {
     fields = Set.of([Field.attribute(by)])  // Its parent's key may depend on that.
   } else if was.table.has_siblings or now.table.has_siblings {
@@ -367,21 +397,25 @@ fn choose(kind: Kind, was: Side, now: Side, elsewhere: [Field]) -> Candidate? {
   namers = column_namers(was, now)
   if fields.is_empty() { return none }
   var trial = Trial(was, now)
-  var best: Candidate? = none, in_common = Map<(Id, Id), Int>()
+  var candidates = List<Candidate>(), in_common = Map<(Id, Id), Int>()
   for field in fields {
     if not can_be_key(field, was.table, now.table) { continue }
 
     // In columns such as <field name="qty" value="5"/>, @value may well pair more of them than
     // @name does, but it would turn each edit into a removal and an addition.
     if field.is_value_attribute() and not namers.is_empty() { continue }
-    candidate = weigh(kind, field, namers, was, now, trial.matches(field), edit in_common)
-    if candidate.is_renumbered() { continue }
-    rank = candidate.rank(elsewhere.has(field))
-    if best is some(leader) and leader.rank(elsewhere.has(leader.field)) >= rank { continue }
-    best = candidate
+    is_counter = namesakes.counters.has(field)
+    candidate =
+      weigh(kind, field, namers, is_counter, was, now, trial.matches(field), edit in_common)
+    if not candidate.is_renumbered() { candidates.push(candidate) }
   }
 
-  best
+  // A row number pairs each deleted row with whichever took its place, so it may well agree more.
+  if candidates.any(it => it.is_named_like_an_id() and 2 * it.pairs > was.table.records.size) {
+    candidates.retain(it => not it.is_row_number())
+  }
+
+  try candidates.max_by(it => it.rank(namesakes.keys.has(it.field)))
 }
 
 // The records that have these cells were labeled with their values, and no others were touched.
@@ -408,6 +442,7 @@ fn label_records(edit labels: [Label?], table: Table, key: Candidate) {
       value,
       is_certain: key.is_certain(),
       names_a_column: key.names_columns,
+      is_row_number: key.is_row_number(),
     }
   }
 }
@@ -502,7 +537,9 @@ fn choose_keys(
 
   // The kinds that repeat go first, so that the others can borrow their keys.
   kinds = old_tables.keys().sorted_by(kind => not repeated.has(kind))
-  var keys_by_name = Map<Text, List<Field>>()
+  var by_record_name = Map.of_pairs(
+    counters(old_tables, new_tables).map((name, fields) => (name, Namesakes { counters: fields }))
+  )
   for at, kind in kinds {
     invariant every later in at..kinds.size { not found.keys.has(kinds[later]) }
     invariant every keyed, field in found.keys {
@@ -525,7 +562,7 @@ fn choose_keys(
       }
     }
 
-    edit elsewhere = keys_by_name.get_or_insert(kind.name, [])
+    edit namesakes = by_record_name.get_or_insert(kind.name, Namesakes {})
     was = Side {
       tree: before,
       table: old_tables[kind],
@@ -540,7 +577,7 @@ fn choose_keys(
       layout: new_layout,
     }
 
-    key = choose(kind, was, now, elsewhere) else continue
+    key = choose(kind, was, now, namesakes) else continue
     if key.field is :attribute(by)
         and (key.field == by_name or key.names_columns)
         and record_names.has(kind.parent)
@@ -552,7 +589,7 @@ fn choose_keys(
     spec field = key.field
     label_records(edit found.old_labels, old_tables[kind], key)
     label_records(edit found.new_labels, new_tables[kind], key)
-    elsewhere.push_unique(key.field)
+    namesakes.keys.push_unique(key.field)
     found.keys[kind] = key.field
     proof one_more_key(
       before,

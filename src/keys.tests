@@ -364,3 +364,40 @@ test "rule 9 doesn't bind a given key, and its records aren't named fields like 
   expect found.old_labels[4]?.value == "2" and found.old_labels[7] is none
   expect found.old_labels[8]?.value == "3"
 }
+
+fn is_row_number(before: Str, after: Str) -> Bool {
+  labels = discover(load("<r>{before}</r>"), load("<r>{after}</r>")).old_labels
+  labels.any(label => label is some(key) and key.is_row_number)
+}
+
+// Writes a section's records, given their numbers.
+fn section(name: Str, numbers: Str) -> Text {
+  "<{name}>{numbers.words().map(n => if n == "-" { "<p/>" } else { "<p n='{n}'/>" }).join("")}</{name}>"
+}
+
+test "a row number counts from 0 or 1 under every parent, in both exports" {
+  counted = section("a", "1 2 3")
+  (numbers, is_count) = each(
+    ("1 2", true),
+    ("0 1", true),
+    ("001 002", true),
+    ("", true),
+    ("4 5", false),
+    ("2 1", false),
+    ("1 3", false),
+    ("1 -", false),
+  )
+  both = counted + section(each("a", "b"), numbers)
+  expect is_row_number(both, counted) == is_count and is_row_number(counted, both) == is_count
+}
+
+test "a field that's named like an identifier is no row number" {
+  counted = section("a", "1 2 3").replace("n=", each("id=", "p_id=", "customer_id="))
+  expect not is_row_number(counted, counted)
+}
+
+test "a row number can still beat an id that pairs only half of the old records" {
+  before = "<p n='1' to_id='a' x=''/><p n='2' to_id='b' x=''/><p n='3' to_id='c' x=''/><p n='4' to_id='d' x=''/>"
+  expect key_of(before, before.replace("'a'", "'y'")) == :attribute("to_id")
+  expect key_of(before, before.replace("'a'", "'y'").replace("'b'", "'z'")) == :attribute("n")
+}

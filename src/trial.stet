@@ -54,7 +54,7 @@ fn with_owner(side: Side, parent: Parent, start: Id?) -> Parent {
   var above = start
   for _ in 0..owner_levels {
     id = above else break
-    if side.labels[id] is some(key) {
+    if side.labels[id] is some(key) and not key.is_row_number {
       return Parent { ..parent, owner: id, scope: with_text(parent.scope, key.value) }
     }
 
