@@ -522,3 +522,20 @@ test "a row number that's the key names records, but doesn't match them" {
 
     """
 }
+
+test "a closed ticket is followed, though the shorter section comes first" {
+  closed = "<t number='1' title='A' state='done'/><t number='2' title='B' state='done'/>"
+  open = "<t number='4' title='D' state='new'/><t number='5' title='D' state='new'/>"
+  ticket = "<t number='3' title='C' state='new'/>"
+  expect report_of(
+    "<r><closed>{closed}</closed><open>{ticket}{open}</open></r>",
+    "<r><closed>{closed}{ticket.replace("new", "done")}</closed><open>{open}</open></r>",
+  ) == """
+    key      closed/t by @number
+    key      open/t by @number
+    edited   /r/open/t[@number="3"]/@state: "new" -> "done"
+    moved    /r/open/t[@number="3"]: now after t[@number="2"] in /r/closed
+    0 removed, 0 added, 1 edited, 1 moved
+
+    """
+}
