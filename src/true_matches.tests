@@ -132,3 +132,45 @@ test "customers are matched by their ids if most are still there, whatever their
   expect matched_places("<r>{lists[0]}</r>", "<r>{lists[1]}</r>")
     == old_ids.map(id => new_ids.find(id))
 }
+
+// What keeps a section's titles from being as good a key as its numbers.
+type Titles = unique | repeated | corrected | absent
+
+data Section { titles: Titles, size: Value }
+
+// Each section has two tickets more than its size. The one numbered 7 is in the section at `home`.
+fn tracker(sections: [Section], home: Int, is_new: Bool) -> List<Text> {
+  List.filled_by(sections.size, at => {
+    var tickets = List.filled_by(sections[at].size + 2, n => {
+      title = match sections[at].titles {
+        :repeated => "title='same'"
+        :corrected if is_new and n == 0 => "title='corrected {at}'"
+        :unique | :corrected => "title='{at} {n}'"
+        :absent => ""
+      }
+
+      "<p number='{at + 1}0{n}' {title} state='{at}' by='me'/>"
+    })
+
+    if at == home {
+      tickets.push("<p number='7' title='mine' state='{at}' by='me'/>")
+    }
+
+    "<s{at}>{tickets.join("")}</s{at}>"
+  })
+}
+
+test "a ticket is followed to another section, in whichever order the sections come" (
+  sections: (Section, Section, Section),
+) {
+  listed = [sections.0, sections.1, sections.2]
+  order = each([0, 1, 2], [0, 2, 1], [1, 0, 2], [1, 2, 0], [2, 0, 1], [2, 1, 0])
+  trees = [tracker(listed, 0, false), tracker(listed, 1, true)].map(
+    written => load("<r>{order.map(at => written[at]).join("")}</r>")
+  )
+  ids = trees.map(
+    tree => tree.elements.find_where(it => it.content.attributes.get("number") == "7")
+      else panic("each export has the ticket")
+  )
+  expect Comparison(trees[0], trees[1]).pairing.new_of(ids[0]) == ids[1]
+}
