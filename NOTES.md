@@ -59,6 +59,8 @@
 - A discovered key is an attribute, or a child with no children, that more than half of the kind's records have.
 - Of several possible keys, the one whose pairs agree on the most other values wins. That count is
   doubled for a name such as `id`, `sku` or `book_id` on a book.
+- A section is a kind, seen among those whose records have the same name. A tie goes to the field that pairs more
+  records, then to the one that could be the key of more sections, and then to the one that's the best in more.
 - A field that's only unique among siblings pairs the records of parents that have the same keys above them, as
   many as it takes to tell those apart, up to 8. Parents that no key tells apart are lined up by their records' values.
 - A field with a name such as `row` or `index` is no key if its pairs mostly disagree.

@@ -291,9 +291,14 @@ fn weigh(
 }
 
 // A field that's named as an identifier loses only to one with over twice its agreement.
-fn Candidate.rank(self, is_key_elsewhere: Bool) -> (Int, Int, Bool, Int, Bool) {
-  weight = if @hint is :identifier { 2 } else { 1 }
-  (@agreement * weight, @pairs, is_key_elsewhere, Int(@hint), @field is :attribute(_))
+fn Candidate.score(self) -> (Int, Int) {
+  (@agreement * if @hint is :identifier { 2 } else { 1 }, @pairs)
+}
+
+// A record is only followed to another section if both have the same key, so that settles a tie.
+fn Candidate.rank(self, namesakes: Namesakes) -> ((Int, Int), Support, Bool, Int, Bool) {
+  support = namesakes.support.get(@field) else Support {}
+  (@score(), support, namesakes.keys.has(@field), Int(@hint), @field is :attribute(_))
 }
 
 // Such a field would turn a reordering into edits of every record, so it's worse than no key.
@@ -368,7 +373,59 @@ fn column_namers(was: Side, now: Side) -> List<Text> {
 }
 
 // What's known of all the kinds whose records have one name. `keys` has those chosen so far.
-data Namesakes { counters: Set<Field> = Set(), keys: List<Field> = [] }
+data Namesakes {
+  counters: Set<Field> = Set(),
+  support: Map<Field, Support> = Map(),
+  keys: List<Field> = [],
+}
+
+// How many of those kinds a field could be the key of, and in how many no other scores better.
+data Support { serves: Int = 0, leads: Int = 0 }
+
+Support is Ordered
+
+fn Namesakes.add_support(edit self, candidates: [Candidate]) {
+  best = candidates.map(candidate => candidate.score()).max()
+  for candidate in candidates {
+    edit support = @support.get_or_insert(candidate.field, Support {})
+    support.serves += 1
+    if candidate.score() == best { support.leads += 1 }
+  }
+}
+
+// Weighs those of the fields that could be the key.
+fn candidates_among(
+  fields: Set<Field>,
+  kind: Kind,
+  was: Side,
+  now: Side,
+  counters: Set<Field>,
+) -> List<Candidate> {
+  if fields.is_empty() { return [] }
+  namers = column_namers(was, now)
+  var trial = Trial(was, now), candidates = List<Candidate>(), in_common = Map<(Id, Id), Int>()
+  for field in fields {
+    if not can_be_key(field, was.table, now.table) { continue }
+
+    // In columns such as <field name="qty" value="5"/>, @value may well pair more of them than
+    // @name does, but it would turn each edit into a removal and an addition.
+    if field.is_value_attribute() and not namers.is_empty() { continue }
+    matches = trial.matches(field)
+    candidate = weigh(kind, field, namers, counters.has(field), was, now, matches, edit in_common)
+    if not candidate.is_renumbered() { candidates.push(candidate) }
+  }
+
+  // A row number pairs each deleted row with whichever took its place, so it may well agree more.
+  if candidates.any(it => it.is_named_like_an_id() and 2 * it.pairs > was.table.records.size) {
+    candidates.retain(it => not it.is_row_number())
+  }
+
+  candidates
+}
+
+fn all_fields(was: Side, now: Side) -> List<Field> {
+  was.table.columns.keys() + now.table.columns.keys()
+}
 
 // A kind that never repeats may only borrow the key of a namesake, so that a record is still known
 // when it's alone under a new parent.
@@ -391,31 +448,11 @@ fn choose(kind: Kind, was: Side, now: Side, namesakes: Namesakes) -> Candidate? 
   if was.layout.named.get(kind) is some(by) {
     fields = Set.of([Field.attribute(by)])  // Its parent's key may depend on that.
   } else if was.table.has_siblings or now.table.has_siblings {
-    fields.extend(was.table.columns.keys() + now.table.columns.keys())
+    fields.extend(all_fields(was, now))
   }
 
-  namers = column_namers(was, now)
-  if fields.is_empty() { return none }
-  var trial = Trial(was, now)
-  var candidates = List<Candidate>(), in_common = Map<(Id, Id), Int>()
-  for field in fields {
-    if not can_be_key(field, was.table, now.table) { continue }
-
-    // In columns such as <field name="qty" value="5"/>, @value may well pair more of them than
-    // @name does, but it would turn each edit into a removal and an addition.
-    if field.is_value_attribute() and not namers.is_empty() { continue }
-    is_counter = namesakes.counters.has(field)
-    candidate =
-      weigh(kind, field, namers, is_counter, was, now, trial.matches(field), edit in_common)
-    if not candidate.is_renumbered() { candidates.push(candidate) }
-  }
-
-  // A row number pairs each deleted row with whichever took its place, so it may well agree more.
-  if candidates.any(it => it.is_named_like_an_id() and 2 * it.pairs > was.table.records.size) {
-    candidates.retain(it => not it.is_row_number())
-  }
-
-  try candidates.max_by(it => it.rank(namesakes.keys.has(it.field)))
+  candidates = candidates_among(fields, kind, was, now, namesakes.counters)
+  try candidates.max_by(candidate => candidate.rank(namesakes))
 }
 
 // The records that have these cells were labeled with their values, and no others were touched.
@@ -540,6 +577,31 @@ fn choose_keys(
   var by_record_name = Map.of_pairs(
     counters(old_tables, new_tables).map((name, fields) => (name, Namesakes { counters: fields }))
   )
+
+  // Each section has its say before any has its key, so that their order doesn't matter.
+  for name, sections in kinds.group_by(kind => kind.name) {
+    if sections.size < 2 or not record_names.has(name) { continue }
+    edit namesakes = by_record_name.get_or_insert(name, Namesakes {})
+    for kind in sections {
+      was = Side {
+        tree: before,
+        table: old_tables[kind],
+        labels: found.old_labels,
+        layout: old_layout,
+      }
+
+      now = Side {
+        tree: after,
+        table: new_tables[kind],
+        labels: found.new_labels,
+        layout: new_layout,
+      }
+
+      fields = Set.of(all_fields(was, now))
+      namesakes.add_support(candidates_among(fields, kind, was, now, namesakes.counters))
+    }
+  }
+
   for at, kind in kinds {
     invariant every later in at..kinds.size { not found.keys.has(kinds[later]) }
     invariant every keyed, field in found.keys {
