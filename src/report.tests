@@ -539,3 +539,48 @@ test "a closed ticket is followed, though the shorter section comes first" {
 
     """
 }
+
+test "a new name for the root is just one more edit" {
+  rest: List<Str> = ["sku=B site=Y", "sku=A site=Z", "sku=C site=X"]
+  expect report_of(numbered("jan", ["sku=A site=X"] + rest), numbered("feb", rest)) == """
+    removed  /jan/p[1]: @row="1" @site="X" @sku="A"
+    edited   /jan/name(): "jan" -> "feb"
+    edited   /jan/p[2]/@row: "2" -> "1"
+    edited   /jan/p[3]/@row: "3" -> "2"
+    edited   /jan/p[4]/@row: "4" -> "3"
+    1 removed, 0 added, 4 edited, 0 moved
+
+    """
+}
+
+fn orders(parent: Str, first_qty: Int) -> Text {
+  ann = "<p qty='{first_qty}'><mail>ann</mail><tel>1</tel></p>"
+  "<{parent}>{ann}<p qty='{first_qty + 1}'><mail>bob</mail><tel>2</tel></p></{parent}>"
+}
+
+test "a key has a line for each name of the root" {
+  expect report_of(orders("jan", 5), orders("feb", 6)) == """
+    key      jan/p by mail
+    key      feb/p by mail
+    edited   /jan/name(): "jan" -> "feb"
+    edited   /jan/p[mail="ann"]/@qty: "5" -> "6"
+    edited   /jan/p[mail="bob"]/@qty: "6" -> "7"
+    0 removed, 0 added, 3 edited, 0 moved
+
+    """
+}
+
+test "a parent's new name doesn't change the key" {
+  expect report_of("<r>{orders("jan", 5)}</r>", "<r>{orders("feb", 6)}</r>") == """
+    key      jan/p by mail
+    key      feb/p by mail
+    removed  /r/jan
+    added    /r/feb
+    edited   /r/jan/p[mail="ann"]/@qty: "5" -> "6"
+    edited   /r/jan/p[mail="bob"]/@qty: "6" -> "7"
+    moved    /r/jan/p[mail="ann"]: now first in /r/feb
+    moved    /r/jan/p[mail="bob"]: now after p[mail="ann"] in /r/feb
+    1 removed, 1 added, 2 edited, 2 moved
+
+    """
+}
