@@ -8,8 +8,8 @@ pub type Climb = Int where 0 <= it <= 2
 // An element that's a child of the one before it, or of the ancestor `climb` levels above that.
 pub data Sample { climb: Climb, name: Name, id: Value?, x: Value?, text: Value?, has_tail: Bool }
 
-pub fn tree_of(samples: [Sample]) -> Document {
-  var rows: List<Row> = [Row { depth: 0, content: Content { name: "r" } }], depth = 0
+pub fn tree_of(samples: [Sample], root_name: Str = "r") -> Document {
+  var rows: List<Row> = [Row { depth: 0, content: Content { name: root_name } }], depth = 0
   for sample in samples {
     depth = max(depth + 1 - sample.climb, 1)
     var content = Content { name: sample.name.name }

@@ -2,7 +2,8 @@
 import random
 import ./comparison { Comparison }
 import ./document { Document, Id, load }
-import ./samples { Value }
+import ./fields { Kind }
+import ./samples { Sample, Value, tree_of }
 
 // How a store or a department is told from the others.
 type Naming = unique_id | restarted_id | no_key
@@ -173,4 +174,41 @@ test "a ticket is followed to another section, in whichever order the sections c
       else panic("each export has the ticket")
   )
   expect Comparison(trees[0], trees[1]).pairing.new_of(ids[0]) == ids[1]
+}
+
+fn partners(before: Document, after: Document) -> List<Id?> {
+  pairing = Comparison(before, after).pairing
+  List.filled_by(before.size(), id => pairing.new_of(id))
+}
+
+test "another name for NEW's root never changes which elements are matched" (
+  first: List<Sample>,
+  second: List<Sample>,
+) {
+  // Other elements are named a and b too.
+  (old_name, new_name) = each(("r", "s"), ("r", "a"), ("a", "b"), ("a", "s"))
+  before = tree_of(first, old_name)
+  expect partners(before, tree_of(second, new_name)) == partners(before, tree_of(second, old_name))
+}
+
+// The records are in two parents of this name, or in one.
+fn filed(parent: Str, halves: (List<Row>, List<Row>), is_split: Bool) -> Text {
+  lists = [halves.0, halves.1].map(rows => counted("<p row='V'>", 1, rows.map(row => row.values())))
+  if not is_split { return "<{parent}>{lists[0]}</{parent}>" }
+  "<{parent}>{lists[0]}</{parent}><{parent}>{lists[1]}</{parent}>"
+}
+
+type Rows = List<Row> where 1 <= it.size <= 4
+
+test "a parent's new name never changes its records' key" (
+  first: (Rows, Rows),
+  second: (Rows, Rows),
+  is_split: Bool,
+) {
+  before = load("<r>{filed("jan", first, is_split)}</r>")
+  keys = ["jan", "feb"].map(
+    name => Comparison(before, load("<r>{filed(name, second, is_split)}</r>")).found.keys
+  )
+  expected = keys[0].get(Kind { parent: "jan", name: "p" })
+  expect keys[1].get(Kind { parent: each("jan", "feb"), name: "p" }) == expected
 }
