@@ -40,6 +40,7 @@
 16. What an ignored field holds never decides which records the report matches.
 17. A discovered row number never pairs records that wouldn't be paired without a key. Rule 7 comes first
     where they clash, which takes named fields whose names are 1, 2, 3 and so on.
+18. With no options, another name for NEW's root never changes which records are matched.
 
 ## Other rules
 - The order of elements counts, so a reordering alone exits with 1. Under each parent, as few of the
@@ -103,7 +104,8 @@
 - Rule 4 makes one exception to that. A named field whose name is unique in the whole document, as
   most of its kind's are, is a record in its own right if its old parent has an attribute or a plain
   child for its key, or if most of that parent's children turn up again unchanged.
-- The roots always match, so a new name for the root is an edit.
+- The roots always match, so a new name for the root is an edit. Keys are discovered and records are matched as if
+  NEW's root had OLD's name, but `--key` and `--ignore` go by the names as they're written.
 - A removal or an addition shows its first 8 values, cut at 60 bytes. An edit shows its values whole.
 - A path shows a namespace only where two names would otherwise look the same.
 

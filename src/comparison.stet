@@ -3,7 +3,7 @@
 import ./changes { Change, Misfit, replay }
 import ./coverage { Given, Refusal, apply_keys, are_covers_of }
 import ./derive { changes_for, edits_all, is_called_for }
-import ./document { Document, Id }
+import ./document { Document, Id, root }
 import ./given_key { GivenKey }
 import ./keys { Discovery, are_labels_of, discover, is_key_in }
 import ./matching { pair_elements }
@@ -79,11 +79,16 @@ pub fn Comparison.with_keys(
   }
 
   given = apply_keys(keys, before, after)
-  found = discover(before, after, given)
-  pairing = pair_elements(before, after, given, found.without_row_numbers(before, after))
-  changes = changes_for(before, after, pairing)
-  check_changes(before, changes, after)
-  Comparison { before, after, given, found, pairing, changes }
+
+  // The roots always match, so nothing that decides the other matches gets to see a new name.
+  root_name: Text = after.name(root)
+  aligned = after.with_root_name(before.name(root))
+  found = discover(before, aligned, given)
+  pairing = pair_elements(before, aligned, given, found.without_row_numbers(before, aligned))
+  restored = aligned.with_root_name(root_name)
+  changes = changes_for(before, restored, pairing)
+  check_changes(before, changes, restored)
+  Comparison { before, after: restored, given, found, pairing, changes }
 }
 
 pub fn check_changes(before: Document, changes: [Change], after: Document) {

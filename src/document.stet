@@ -94,6 +94,11 @@ pub fn Document.subset(self, ids: [Id], content_of: fn(Id) -> Content) -> Docume
   Document { elements }
 }
 
+pub fn Document.with_root_name(take self, name: Str) -> Document {
+  @elements[root].content.name = name
+  self
+}
+
 pub fn load(xml: [u8]) -> Document { load_indented(xml).unindented() }
 
 // Keeps all of the white space.

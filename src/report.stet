@@ -3,7 +3,8 @@ import json
 import ./changes { Change, Update }
 import ./comparison { Comparison }
 import ./derive { numbers_in_changes }
-import ./document { Id }
+import ./document { Id, root }
+import ./fields { Field, Kind }
 import ./naming { Names, Paths }
 import ./outcome { Outcome }
 
@@ -44,7 +45,7 @@ pub fn report(comparison: Comparison) -> Text {
 
   var text = ""
   for key in comparison.given.keys { text.add(line("key", key.written)) }
-  for kind, field in comparison.found.keys {
+  for (kind, field) in discovered_keys(comparison) {
     kind_name = "{names.element(kind.parent)}/{names.element(kind.name)}"
     text.add(line("key", "{kind_name} by {names.field(field)}"))
   }
@@ -60,6 +61,31 @@ pub fn report(comparison: Comparison) -> Text {
   }
 
   text + totals.join(", ") + "\n"
+}
+
+// Lists the keys under the names that the exports give their parents, those of the kinds that
+// repeat first. Discovery knows both roots by OLD's name.
+fn discovered_keys(comparison: Comparison) -> List<(Kind, Field)> {
+  (keys, given) = (comparison.found.keys, comparison.given)
+  parent_names = Set.of(keys.map((kind, _) => kind.parent))
+  var most_siblings = Map<(Kind, Field), Int>()
+  for (tree, covers) in [
+    (comparison.before, given.old_covers),
+    (comparison.after, given.new_covers),
+  ] {
+    for parent in root..tree.size() {
+      known_as = if parent == root { comparison.before.name(root) } else { tree.name(parent) }
+      if not parent_names.has(known_as) { continue }
+      for name, records in tree.children(parent).group_by(id => tree.name(id)) {
+        field = keys.get(Kind { parent: known_as, name }) else continue
+        edit most =
+          most_siblings.get_or_insert((Kind { parent: tree.name(parent), name }, field), 0)
+        most = max(most, records.count(id => not covers.has(id)))
+      }
+    }
+  }
+
+  most_siblings.filter((_, most) => most > 0).keys().sorted_by(key => most_siblings[key] == 1)
 }
 
 // Escapes what a terminal would act on, so that a document can't forge or hide a line.
