@@ -56,6 +56,10 @@
 - An undefined entity in an attribute's default, or in a declaration that's skipped, such as a second one
   of the same name, is refused even if nothing uses it. The message says that it's in the DTD.
 - Elements are of one kind if their names and their parents' names are the same.
+- If only OLD has one kind and only NEW another, and their records have one name and a field in common, the second
+  took the first's place. Their key is chosen as if they were one kind, unless rule 9 forbids it. Several are paired
+  by their values, and then in order. If a third kind of that name is in both exports, the two also need three
+  quarters of the smaller one's values in common.
 - A field repeats if two siblings share its value, or if one of them has it twice, in either document.
 - A discovered key is an attribute, or a child with no children, that more than half of the kind's records have.
 - Of several possible keys, the one whose pairs agree on the most other values wins. That count is

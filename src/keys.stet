@@ -1,5 +1,5 @@
 // Discovers which field identifies each kind of repeated element, where no given key does.
-part proofs/keys
+part survey, proofs/keys
 
 import ./counters { counters }
 import ./coverage { Cover, Covers, Given, are_distinct }
@@ -8,6 +8,7 @@ import ./fields {
   Cell, Field, Kind, Layout, Named, Table, by_name, fields_of, has_no_clash, holds, is_of_kind,
   is_table_of, name_attributes, never_repeats, table_in, tables_of,
 }
+import ./renames { Tables, renamed_kinds }
 import ./trial { Matches, Trial }
 
 // A record's key. One that isn't certain may be unique only by chance.
@@ -203,7 +204,20 @@ const separators = ascii_set("_-.")
 const id_endings: List<Text> = ["Id", "ID", "_id", "-id"]
 
 // One document's records of a kind.
-pub data Side { tree: read Document, table: read Table, labels: [Label?], layout: Layout }
+pub data Side {
+  tree: read Document,
+  table: read Table,
+  // The kind that has these records under another parent's name, if any does.
+  stand_in: read Table,
+  labels: [Label?],
+  layout: Layout,
+  shared_names: read Set<Text>,  // The names that elements have in both documents.
+}
+
+fn Side.or_stand_in(self) -> Side {
+  is_absent = @table.records.is_empty() and @table.columns.is_empty()
+  Side { ..self, table: if is_absent { @stand_in } else { @table } }
+}
 
 fn Side.has_leaf(self) -> Bool { @table.records.any(id => @tree.children(id).is_empty()) }
 
@@ -444,14 +458,20 @@ fn choose(kind: Kind, was: Side, now: Side, namesakes: Namesakes) -> Candidate? 
     not key.field.is_value_attribute()
   }
 
+  (left, right) = (was.or_stand_in(), now.or_stand_in())
   var fields = Set.of(namesakes.keys)
   if was.layout.named.get(kind) is some(by) {
     fields = Set.of([Field.attribute(by)])  // Its parent's key may depend on that.
-  } else if was.table.has_siblings or now.table.has_siblings {
-    fields.extend(all_fields(was, now))
+  } else if left.table.has_siblings or right.table.has_siblings {
+    fields.extend(all_fields(left, right))
   }
 
-  candidates = candidates_among(fields, kind, was, now, namesakes.counters)
+  // Rule 9 holds of the kind's own records too, whatever a stand-in's are like.
+  if fields.any(field => field.is_value_attribute()) and not column_namers(was, now).is_empty() {
+    fields.retain(field => not field.is_value_attribute())
+  }
+
+  candidates = candidates_among(fields, kind, left, right, namesakes.counters)
   try candidates.max_by(candidate => candidate.rank(namesakes))
 }
 
@@ -557,10 +577,12 @@ fn choose_keys(
   add_kinds(edit new_tables, old_tables.keys())
   add_kinds(edit old_tables, new_tables.keys())
 
-  repeated = Set.of(
-    old_tables.keys().filter(kind => old_tables[kind].has_siblings or new_tables[kind].has_siblings)
+  survey = Survey(
+    Tables { tree: before, by_kind: old_tables, layout: old_layout },
+    Tables { tree: after, by_kind: new_tables, layout: new_layout },
   )
-  record_names = Set.of(repeated.map(kind => kind.name))
+  kinds = survey.kinds()
+  record_names = Set.of(kinds.filter(kind => survey.repeats(kind)).map(kind => kind.name))
   var found = Discovery {
     repeated: Set.of(
       old_tables.keys()
@@ -572,36 +594,7 @@ fn choose_keys(
     new_labels: given_labels(after, new_layout.covers),
   }
 
-  // The kinds that repeat go first, so that the others can borrow their keys.
-  kinds = old_tables.keys().sorted_by(kind => not repeated.has(kind))
-  var by_record_name = Map.of_pairs(
-    counters(old_tables, new_tables).map((name, fields) => (name, Namesakes { counters: fields }))
-  )
-
-  // Each section has its say before any has its key, so that their order doesn't matter.
-  for name, sections in kinds.group_by(kind => kind.name) {
-    if sections.size < 2 or not record_names.has(name) { continue }
-    edit namesakes = by_record_name.get_or_insert(name, Namesakes {})
-    for kind in sections {
-      was = Side {
-        tree: before,
-        table: old_tables[kind],
-        labels: found.old_labels,
-        layout: old_layout,
-      }
-
-      now = Side {
-        tree: after,
-        table: new_tables[kind],
-        labels: found.new_labels,
-        layout: new_layout,
-      }
-
-      fields = Set.of(all_fields(was, now))
-      namesakes.add_support(candidates_among(fields, kind, was, now, namesakes.counters))
-    }
-  }
-
+  var by_record_name = survey.namesakes(found)
   for at, kind in kinds {
     invariant every later in at..kinds.size { not found.keys.has(kinds[later]) }
     invariant every keyed, field in found.keys {
@@ -625,20 +618,8 @@ fn choose_keys(
     }
 
     edit namesakes = by_record_name.get_or_insert(kind.name, Namesakes {})
-    was = Side {
-      tree: before,
-      table: old_tables[kind],
-      labels: found.old_labels,
-      layout: old_layout,
-    }
-
-    now = Side {
-      tree: after,
-      table: new_tables[kind],
-      labels: found.new_labels,
-      layout: new_layout,
-    }
-
+    was = survey.side(survey.was, kind, found.old_labels)
+    now = survey.side(survey.now, kind, found.new_labels)
     key = choose(kind, was, now, namesakes) else continue
     if key.field is :attribute(by)
         and (key.field == by_name or key.names_columns)

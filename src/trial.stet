@@ -49,12 +49,15 @@ fn parents_in(side: Side) -> Parents {
   parents
 }
 
-// Adds the nearest key at or above `start` to a parent's scope.
+// Adds the nearest key at or above `start` to a parent's scope. It skips those that can't match
+// their records: row numbers, and the keys of elements whose name the other export lacks.
 fn with_owner(side: Side, parent: Parent, start: Id?) -> Parent {
   var above = start
   for _ in 0..owner_levels {
     id = above else break
-    if side.labels[id] is some(key) and not key.is_row_number {
+    if side.labels[id] is some(key)
+        and not key.is_row_number
+        and side.shared_names.has(side.tree.name(id)) {
       return Parent { ..parent, owner: id, scope: with_text(parent.scope, key.value) }
     }
 

@@ -2,7 +2,7 @@
 import random
 import ./comparison { Comparison }
 import ./document { Document, Id, load }
-import ./fields { Kind }
+import ./fields { Field, Kind }
 import ./samples { Sample, Value, tree_of }
 
 // How a store or a department is told from the others.
@@ -211,4 +211,43 @@ test "a parent's new name never changes its records' key" (
   )
   expected = keys[0].get(Kind { parent: "jan", name: "p" })
   expect keys[1].get(Kind { parent: each("jan", "feb"), name: "p" }) == expected
+}
+
+fn months(months: [(Str, Str)]) -> Document {
+  written = months.map(((name, records)) => {
+    listed = records.words().map(word => "<p a='{word[..1]}' id='{word[1..]}' on='1'/>").join("")
+    "<{name}>{listed}</{name}>"
+  })
+
+  load("<r>{written.join("")}</r>")
+}
+
+test "a month that drops out isn't taken for one that comes in, for the amounts that they share" {
+  found = Comparison(
+    months([("jan", "x1 y2"), ("feb", "x3 y4")]),
+    months([("feb", "x3 y4"), ("mar", "x5 y6")]),
+  ).found
+  expect found.keys.values() == List.filled(3, Field.attribute("id"))
+}
+
+test "each of several renamed parents is weighed against the one that has its records" {
+  lists = ["a", "b"].map(
+    list => [0, 1].map(
+      raise => [1, 2].map(n => "<p a='{list}{n + raise}' b='{list}{n}' c='{list}{n}'/>").join("")
+    )
+  )
+  stays = each("", "<z><p/><p/></z>")
+  found = Comparison(
+    load("<r><u>{lists[0][0]}</u><v>{lists[1][0]}</v>{stays}</r>"),
+    load("<r><w>{lists[1][1]}</w><x>{lists[0][1]}</x>{stays}</r>"),
+  ).found
+  expect found.keys.values() == List.filled(4, Field.attribute("b"))
+}
+
+test "an amount doesn't beat the real key under parents that were all renamed" {
+  days =
+    [1, 2, 3].map(n => "<day id='{n}'><p what='a' amount='{n}1'/><p what='b' amount='{n}2'/></day>")
+  before = "<r>{days.join("")}</r>"
+  keys = Comparison(load(before), load(before.replace("day", "date").replace("11", "5"))).found.keys
+  expect keys[Kind { parent: each("day", "date"), name: "p" }] == Field.attribute("what")
 }
