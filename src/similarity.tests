@@ -111,3 +111,56 @@ test "what two records have in common is each feature that both have, at its les
       0
     }))
 }
+
+// Records have this many values, each of this many words out of this many.
+data Shape { values: Int, words: Int, vocabulary: Int }
+
+fn Shape.value(self, edit rng: random.Rng) -> Text {
+  List.filled_by(@words, _ => "w{rng.below(@vocabulary)}").join(" ")
+}
+
+// A record lacks the values that are none. The first comes again at the end, so there is no key.
+fn list_of(records: [List<Text?>]) -> Document {
+  var xml = ""
+  for record in records + records[..1] {
+    xml.add(
+      "<p {List.filled_by(record.size, n => record[n].map(it => "a{n}='{it}'") else "").join(" ")}/>"
+    )
+  }
+
+  export(xml)
+}
+
+// This compares every record with every other.
+test "records that differ in one value are matched, if neither has another as alike" (seed: u8) {
+  set_time_limit(120s)
+  shape = each(
+    Shape { values: 10, words: 1, vocabulary: 3 },
+    Shape { values: 1, words: 8, vocabulary: 12 },
+    Shape { values: 2, words: 5, vocabulary: 4 },
+  )
+  var rng = random.new(u64(seed)), olds = List<List<Text?>>(), news = List<List<Text?>>()
+  for _ in 0..120 {
+    record: List<Text?> = List.filled_by(shape.values, _ => some(shape.value(edit rng)))
+    var edited = record
+    at = rng.below(shape.values)
+    edited[at] = if rng.below(4) == 0 { none } else { shape.value(edit rng) }
+    (was, now) = if rng.below(2) == 0 { (record, edited) } else { (edited, record) }
+    olds.push(was)
+    news.insert(rng.below(news.size + 1), now)
+  }
+
+  (before, after) = (list_of(olds), list_of(news))
+  (old_profiles, new_profiles) = (profiles(before), profiles(after))
+  scores = old_profiles.map(was => new_profiles.map(now => likeness(was, now)))
+  pairs = similar_pairs(old_profiles, new_profiles, (_, _) => true)
+  for a, was in olds {
+    b = scores[a].find_max_by(score => score) else continue
+    best = scores[a][b]
+    rivals = scores[a].count(score => score >= best) + scores.count(row => row[b] >= best) - 2
+    if best < 0.5 or rivals > 0 { continue }
+    if List.filled_by(shape.values, n => was[n] != news[b][n]).count(it => it) == 1 {
+      expect pairs.has((a, b))
+    }
+  }
+}
