@@ -41,6 +41,8 @@
 17. A discovered row number never pairs records that wouldn't be paired without a key. Rule 7 comes first
     where they clash, which takes named fields whose names are 1, 2, 3 and so on.
 18. With no options, another name for NEW's root never changes which records are matched.
+19. In a list with no key, two similar records that differ in just one value are matched if neither has
+    another as alike, whatever the list's length or order.
 
 ## Other rules
 - The order of elements counts, so a reordering alone exits with 1. Under each parent, as few of the
@@ -82,7 +84,7 @@
   at least 10 records. Any other key may be chance, so its leftovers go on to similarity. A value that comes
   back under parents with no key counts once toward the 10.
 - Records are similar if they share at least half of their values, word by word, down to 8 levels.
-  In a long list, each is only compared with the few dozen likeliest.
+  A value that only one of two records has is one value in which they differ.
 - For rule 10, a shared value is a whole one, under the same name. Common words or white space alone
   aren't enough, though with plain children they are. Two empty fields do share a value.
 - When two cells are themselves compared, their constant attributes count, unless their values differ.

@@ -1,4 +1,6 @@
 // Pairs records by how much of their content they share, for those that no key has paired.
+part near_copies
+
 import ./columns { Varying, is_constant, is_constant_attribute }
 import ./digests { with_hash, with_text }
 import ./document { Document, Id }
@@ -18,6 +20,7 @@ data Feature { hash: u64, weight: Int }
 pub type Profile {
   features: List<Feature>,
   weight: Int,
+  values: List<(Place, Str)>,
   whole_values: Set<(Place, Str)>?,
   cell: Cell?,
 }
@@ -68,6 +71,7 @@ pub fn Profile.new(
     features,
     whole_values: if has_columns { whole_values(values) } else { none },
     cell: as_cell(tree, labels, varying, record, left_out),
+    values,
   }
 }
 
@@ -288,6 +292,7 @@ fn proposals(
   free_olds: [Size],
   news: [Profile],
   free_news: [Size],
+  near: Map<Size, Set<Size>>,
 ) -> List<Proposal> {
   claim every each in result {
     each.old_at < olds.size
@@ -305,7 +310,11 @@ fn proposals(
   for n, old_at in free_olds {
     var hashes = search_order(olds[old_at])
     hashes.insert(0, old_signatures[n])
-    for new_at in candidates(old_at, hashes, old_index, new_index) {
+    var likeliest = candidates(old_at, hashes, old_index, new_index)
+
+    // They're found in the order of their hashes, which a dump's spelling would change.
+    if near.get(old_at) is some(others) { likeliest.extend(others.keys().sorted()) }
+    for new_at in likeliest {
       score = likeness(olds[old_at], news[new_at])
       if score < least_likeness or are_unrelated_rows(olds[old_at], news[new_at]) { continue }
       found.push(Proposal { likeness: score, old_at, new_at })
@@ -328,8 +337,15 @@ pub fn similar_pairs(
   var pairs = List<(Size, Size)>()
   var free_olds = List.filled_by(olds.size, at => Size(at))
   var free_news = List.filled_by(news.size, at => Size(at))
-  for _ in 0..rounds {
-    var best_first = proposals(olds, free_olds, news, free_news)
+  for round in 0..rounds {
+    is_searched = round == 0 and news.size > candidates_per_record
+    var best_first = proposals(
+      olds,
+      free_olds,
+      news,
+      free_news,
+      if is_searched { near_copies(olds, news) } else { Map() },
+    )
     best_first.sort_by(proposal => (-proposal.likeness, (proposal.old_at - proposal.new_at).abs()))
     var taken_olds = Set<Size>(), taken_news = Set<Size>()
     for Proposal { old_at, new_at, .. } in best_first {

@@ -164,3 +164,27 @@ test "records that differ in one value are matched, if neither has another as al
     }
   }
 }
+
+test "the search by words finds a value that has as much in common as any" (
+  seed: u8,
+  is_needy: Bool,
+) {
+  // Low numbers are far more common than high ones, as words are.
+  var rng = random.new(u64(seed))
+  values = List.filled_by(120, _ => {
+    text = List
+      .filled_by(1 + rng.below(6), _ => "{rng.below(1 + rng.below(1 + rng.below(40)))}")
+      .join(" ")
+    features_of([(Place { path: 0 }, text[..])])
+  })
+
+  needed = if is_needy { value_weight / 2 } else { 0 }
+  var search = WordSearch(copy values[..100])
+  for words in values[100..] {
+    best = values[..100].map(other => common_weight(words, other)).max() else 0
+    found = search.closest(words, needed)
+    if best > 0 and best >= needed {
+      expect found.map(at => common_weight(words, values[at])) == best
+    }
+  }
+}

@@ -146,3 +146,27 @@ check(
     f"5 removed, 0 added, {len(rows) - 14} edited, 0 moved",
     keys=["table/row by @sku + @site", "export/table by name + year"],
 )
+
+
+def answer(values):
+    return "<p " + " ".join(f'q{n}="{value}"' for n, value in enumerate(values)) + "/>"
+
+
+# No value is rare. The first tenth of the answers are deleted, and the rest are edited and reversed.
+answers = [[rng.randrange(5) for _ in range(20)] for _ in numbers]
+kept = answers[RECORDS // 10 :]
+check(
+    "survey",
+    export(answer(values) for values in answers),
+    export(answer([(values[0] + 1) % 5] + values[1:]) for values in reversed(kept)),
+    f"{RECORDS // 10} removed, 0 added, {len(kept)} edited, {len(kept) - 1} moved",
+)
+
+# Each record is one value, so all of them differ in just one. Only its words tell them apart.
+notes = [[f"w{rng.randrange(1000)}" for _ in range(12)] for _ in numbers]
+check(
+    "notes",
+    export(f"<p>on {' '.join(words)}</p>" for words in notes),
+    export(f"<p>on {' '.join(words[1:])} w0</p>" for words in reversed(notes)),
+    f"0 removed, 0 added, {RECORDS} edited, {RECORDS - 1} moved",
+)
