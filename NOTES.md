@@ -47,6 +47,7 @@
 ## Other rules
 - The order of elements counts, so a reordering alone exits with 1. Under each parent, as few of the
   matched children as possible are said to have moved.
+- Where a record has copies among its siblings, its edit goes to one that needn't move.
 - Comments, processing instructions, CDATA markers and the encoding don't count.
 - Indentation is no difference. It's white space with a line break, in an element that has no other
   text and isn't under `xml:space="preserve"`. All other white space counts.

@@ -158,7 +158,7 @@ fn staying(before: Document, after: Document, pairing: Pairing) -> List<Bool> {
 }
 
 // Returns a longest increasing subsequence, by patience sorting.
-fn longest_rising(ids: [Id]) -> List<Id> {
+pub fn longest_rising(ids: [Id]) -> List<Id> {
   // ends[n] is the index of the lowest id that ends a subsequence of n + 1 ids.
   var ends = List<Size>(), previous = List<Size?>()
   for at, id in ids {

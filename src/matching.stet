@@ -1,10 +1,11 @@
 // Decides which old element became which new one. The surest evidence goes first, since a pair is
-// only undone to keep a named field or a given key with its parent, or to remove a named field
-// along with its row.
+// only undone to keep a named field or a given key with its parent, to remove a named field along
+// with its row, or to put another copy in its place.
 part proofs/matching
 
 import diff
 import ./columns { Varying, varying_attributes }
+import ./copies { Token, with_fewer_moves }
 import ./coverage { Covers, Given }
 import ./digests { digests_of }
 import ./document { Document, Id }
@@ -294,8 +295,14 @@ fn Matcher.pair_children(edit self, old_row: Id, new_row: Id) {
   @pair_by_key(:given_key, old_row, new_row)
   @pair_by_key(:field, old_row, new_row)  // This comes second, since rule 7 outranks rule 13.
   spec keyed = @pairing
-  @pair_identical(olds, news)
+  unkeyed = olds.filter(id => @is_old_free(id))
+  (old_tokens, new_tokens) = @tokens(olds, news)
+  @pair_identical(olds, news, old_tokens, new_tokens)
   @pair_by_name(olds, news)
+  if unkeyed.any(id => @is_edited(id)) {
+    @trade_copies(unkeyed, @better_partners(olds, news, old_tokens, new_tokens))
+  }
+
   proof gains_keep_children(@exports(), keyed, @pairing)
 }
 
@@ -436,20 +443,27 @@ fn Matcher.take_back(edit self, old_id: Id) {
   }
 }
 
-// How a child looks when two lists of siblings are lined up.
-type Token = paired(old_id: Id) | free(digest: u64)
-
-// Siblings may be exact copies of each other, so this lines the lists up first, to pair the copies
-// that needn't move.
-fn Matcher.pair_identical(edit self, olds: [Id], news: [Id]) {
-  claim only_pairs(olds, old @pairing, @pairing)
-
+fn Matcher.tokens(self, olds: [Id], news: [Id]) -> (List<Token>, List<Token>) {
   old_tokens =
     olds.map(id => if @is_old_free(id) { Token.free(@was.digests[id]) } else { :paired(id) })
   new_tokens = news.map(id => match @pairing.old_of(id) {
     some(old_id) => Token.paired(old_id)
     none => :free(@now.digests[id])
   })
+
+  (old_tokens, new_tokens)
+}
+
+// Siblings may be exact copies of each other, so this lines the lists up first, to pair the copies
+// that needn't move.
+fn Matcher.pair_identical(
+  edit self,
+  olds: [Id],
+  news: [Id],
+  old_tokens: [Token],
+  new_tokens: [Token],
+) {
+  claim only_pairs(olds, old @pairing, @pairing)
 
   for item in diff.items(old_tokens, new_tokens) {
     invariant only_pairs(olds, old @pairing, @pairing)
@@ -528,6 +542,48 @@ fn Matcher.pair_similar(edit self, olds: [Id], news: [Id]) {
   )
 
   for (old_at, new_at) in pairs { @pairing.offer(olds[old_at], news[new_at]) }
+}
+
+fn Matcher.is_edited(self, old_id: Id) -> Bool {
+  @pairing.new_of(old_id) is some(new_id) and @was.digests[old_id] != @now.digests[new_id]
+}
+
+// Maps each old sibling to its partner, if there's a way to pair the copies with fewer moves.
+fn Matcher.better_partners(
+  self,
+  olds: [Id],
+  news: [Id],
+  old_tokens: [Token],
+  new_tokens: [Token],
+) -> Map<Id, Id> {
+  var pairs = List<(Size, Size)>()
+  for new_at, new_id in news {
+    old_id = @pairing.old_of(new_id) else continue
+    old_at = @was.tree.position(old_id)
+    if olds.get(old_at) == old_id { pairs.push((old_at, new_at)) }
+  }
+
+  better = with_fewer_moves(old_tokens, new_tokens, pairs) else return Map()
+  Map.of(better, ((old_at, new_at)) => (olds[old_at], news[new_at]))
+}
+
+// Each new pair meets the same test as the pair of copies that it replaces.
+fn Matcher.trade_copies(edit self, olds: [Id], partners: Map<Id, Id>) {
+  claim every id: Id {
+    olds.has(id) or @pairing.partner(id) == (old @pairing).partner(id)
+  }
+
+  if partners.is_empty() { return }
+  traders = olds.filter(id => @pairing.new_of(id) != partners.get(id))
+  for old_id in traders { @pairing.undo(old_id) }
+  for old_id in traders {
+    new_id = partners.get(old_id) else continue
+    if @was.digests[old_id] == @now.digests[new_id] {
+      @offer_copy(old_id, new_id)
+    } else {
+      @pair_similar([old_id], [new_id])
+    }
+  }
 }
 
 // Where records were only rearranged, one with no certain key has an exact copy to go to. So it
