@@ -1,11 +1,15 @@
 // Two documents and the changes between them. The matching is all heuristics, so its answer is
 // replayed here, and the claim says that no Comparison can skip that check.
+part proofs/comparison
+
 import ./changes { Change, Misfit, replay }
-import ./coverage { Given, Refusal, apply_keys, are_covers_of }
+import ./coverage { Covers, Given, Refusal, apply_keys, are_covers_of, are_distinct }
 import ./derive { changes_for, edits_all, is_called_for }
 import ./document { Document, Id, root }
 import ./given_key { GivenKey }
-import ./keys { Discovery, are_labels_of, discover, is_key_in }
+import ./keys {
+  Discovery, Label, are_labels_of, are_trusted, discover, is_key_in, tell_siblings_apart,
+}
 import ./matching { pair_elements }
 import ./pairing { Pairing }
 import ./pairing_rules { Exports, exports }
@@ -13,6 +17,7 @@ import ./pairing_rules { Exports, exports }
 pub type Comparison {
   pub readonly before: Document,
   pub readonly after: Document,
+  aligned: ProofOnly<Document>,  // `after`, as the keys and the matching see it.
   pub readonly given: Given,
   pub readonly found: Discovery,
   pub readonly pairing: Pairing,
@@ -21,13 +26,15 @@ pub type Comparison {
   claim leads_to(@before, @changes, @after)
   // This holds even if the replay is wrong.
   claim @changes.is_empty() == (@before == @after)
+  // Rule 18.
+  claim root < @before.size() and @aligned.is_renamed(@after, @before.name(root))
   // Rules 3 and 8.
   claim every kind, field in @found.keys {
     is_key_in(@before, kind, field, @found.layout(@given.old_covers))
-      and is_key_in(@after, kind, field, @found.layout(@given.new_covers))
+      and is_key_in(@aligned, kind, field, @found.layout(@given.new_covers))
   }
   claim are_labels_of(@before, @found.old_labels, @found.keys, @found.layout(@given.old_covers))
-  claim are_labels_of(@after, @found.new_labels, @found.keys, @found.layout(@given.new_covers))
+  claim are_labels_of(@aligned, @found.new_labels, @found.keys, @found.layout(@given.new_covers))
   claim every change in @changes { is_called_for(change, @before, @after, @pairing) }
   // Rule 7.
   claim edits_named_fields(exports(@before, @after, @found), @pairing, @changes)
@@ -36,13 +43,15 @@ pub type Comparison {
   claim exports(@before, @after, @found).keeps_children(@pairing)
   // Rule 14.
   claim exports(@before, @after, @found).have_distinct_keys()
+  claim exports(@before, @aligned, @found.without_row_numbers(@before, @aligned))
+    .have_distinct_keys()
   claim are_covers_of(@before, @given.keys, @given.old_covers)
   claim are_covers_of(@after, @given.keys, @given.new_covers)
-  // Rule 17. Rules 9 and 10 are claimed of these two functions.
-  claim identical(@found, discover(@before, @after, @given))
+  // Rules 17 and 18. Rules 9 and 10 are claimed of these two functions.
+  claim identical(@found, discover(@before, @aligned, @given))
     and identical(
       @pairing,
-      pair_elements(@before, @after, @given, @found.without_row_numbers(@before, @after)),
+      pair_elements(@before, @aligned, @given, @found.without_row_numbers(@before, @aligned)),
     )
 
 pub spec fn edits_named_fields(both: Exports, pairing: Pairing, changes: [Change]) -> Bool {
@@ -83,12 +92,27 @@ pub fn Comparison.with_keys(
   // The roots always match, so nothing that decides the other matches gets to see a new name.
   root_name: Text = after.name(root)
   aligned = after.with_root_name(before.name(root))
+  proof covers_stay_distinct(aligned, old after, before.name(root), given.new_covers)
   found = discover(before, aligned, given)
-  pairing = pair_elements(before, aligned, given, found.without_row_numbers(before, aligned))
+  trusted = found.without_row_numbers(before, aligned)
+  proof trusted_labels_differ(before, found.old_labels, trusted.old_labels)
+  proof trusted_labels_differ(aligned, found.new_labels, trusted.new_labels)
+  pairing = pair_elements(before, aligned, given, trusted)
+  spec seen = exports(before, aligned, trusted)
   restored = aligned.with_root_name(root_name)
+  proof labels_still_differ(seen.after, restored, before.name(root), found.new_labels)
+  proof rules_carry_over(seen, exports(before, restored, found), before.name(root), pairing)
   changes = changes_for(before, restored, pairing)
   check_changes(before, changes, restored)
-  Comparison { before, after: restored, given, found, pairing, changes }
+  Comparison {
+    before,
+    after: restored,
+    aligned: proof_only(seen.after),
+    given,
+    found,
+    pairing,
+    changes,
+  }
 }
 
 pub fn check_changes(before: Document, changes: [Change], after: Document) {

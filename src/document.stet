@@ -94,7 +94,22 @@ pub fn Document.subset(self, ids: [Id], content_of: fn(Id) -> Content) -> Docume
   Document { elements }
 }
 
+// This is `original`, except that its root has this name.
+pub spec fn Document.is_renamed(self, original: Document, name: Str) -> Bool {
+  @size() == original.size() and every id in 0..@size() {
+    (was, now) = (original.content(id), @content(id))
+    @parent(id) == original.parent(id)
+      and @children(id) == original.children(id)
+      and now.name == (if id == root { name } else { was.name[..] })
+      and identical(now.attributes, was.attributes)
+      and now.text == was.text
+      and now.tail == was.tail
+  }
+}
+
 pub fn Document.with_root_name(take self, name: Str) -> Document {
+  claim result.is_renamed(old self, name)
+
   @elements[root].content.name = name
   self
 }

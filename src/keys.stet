@@ -19,7 +19,7 @@ pub data Label {
   is_certain: Bool,
   names_a_column: Bool,
   is_row_number: Bool = false,
-}
+} where given is none or not is_row_number
 
 // The two ways in which labels are compared.
 pub type Basis = given_key | field
@@ -96,6 +96,9 @@ pub spec fn Discovery.layout(self, covers: Covers) -> Layout { Layout { named: @
 // A row number only names its record, so this is all that the matching gets to see. A named field
 // keeps its name even if that's a row number, since rule 7 comes first.
 pub fn Discovery.without_row_numbers(self, before: Document, after: Document) -> Discovery {
+  claim are_trusted(before, @old_labels, result.old_labels)
+  claim are_trusted(after, @new_labels, result.new_labels)
+
   Discovery {
     repeated: @repeated,
     named: @named,
@@ -105,7 +108,20 @@ pub fn Discovery.without_row_numbers(self, before: Document, after: Document) ->
   }
 }
 
+// Just the row numbers are gone, apart from those that name a named field.
+pub spec fn are_trusted(tree: Document, labels: [Label?], trusted: [Label?]) -> Bool {
+  trusted.size == labels.size and every id: Id {
+    if id < labels.size {
+      is_row_number = labels[id] is some(label) and label.is_row_number
+      trusted[id]
+        == if is_row_number and not is_named(tree, labels, id) { none } else { labels[id] }
+    }
+  }
+}
+
 fn trusted_labels(tree: Document, labels: [Label?]) -> List<Label?> {
+  claim are_trusted(tree, labels, result)
+
   List.filled_by(labels.size, id => {
     is_row_number = labels[id] is some(label) and label.is_row_number
     if is_row_number and not is_named_field(tree, labels, id) { none } else { labels[id] }
@@ -415,6 +431,12 @@ fn candidates_among(
   now: Side,
   counters: Set<Field>,
 ) -> List<Candidate> {
+  claim every candidate in result {
+    fields.has(candidate.field)
+      and has_no_clash(was.table.column(candidate.field))
+      and has_no_clash(now.table.column(candidate.field))
+  }
+
   if fields.is_empty() { return [] }
   namers = column_namers(was, now)
   var trial = Trial(was, now), candidates = List<Candidate>(), in_common = Map<(Id, Id), Int>()
