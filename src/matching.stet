@@ -466,8 +466,6 @@ fn Matcher.pair_identical(
   claim only_pairs(olds, old @pairing, @pairing)
 
   for item in diff.items(old_tokens, new_tokens) {
-    invariant only_pairs(olds, old @pairing, @pairing)
-
     if item is :same(old_at, new_at) and old_tokens[old_at] is :free(_) {
       @offer_copy(olds[old_at], news[new_at])
     }
@@ -475,15 +473,10 @@ fn Matcher.pair_identical(
 
   var waiting = Map<u64, List<Id>>()
   for id in reverse olds {
-    invariant every _, ids in waiting {
-      every waiter in ids { olds.has(waiter) }
-    }
-
     if @is_old_free(id) { waiting.get_or_insert(@was.digests[id], []).push(id) }
   }
 
   for new_id in news {
-    invariant only_pairs(olds, old @pairing, @pairing)
     invariant every _, ids in waiting {
       every waiter in ids { olds.has(waiter) }
     }

@@ -25,12 +25,6 @@ proof fn one_more_key(
   }
 
   prove every id in 0..tree.size() {
-    if is_of_kind(tree, id, kind, layout.covers) and now[id] is some(label) {
-      label.field == field and label.given is none and holds(tree, id, field, label.value, layout)
-    }
-  }
-
-  prove every id in 0..tree.size() {
     if is_of_kind(tree, id, kind, layout.covers) and now[id] is none {
       every value: Str { not holds(tree, id, field, value, layout) }
     }
