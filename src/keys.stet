@@ -223,7 +223,7 @@ const id_endings: List<Text> = ["Id", "ID", "_id", "-id"]
 pub data Side {
   tree: read Document,
   table: read Table,
-  // The kind that has these records under another parent's name, if any does.
+  // The kind that has these records under another parent's name, or else the same table.
   stand_in: read Table,
   labels: [Label?],
   layout: Layout,
@@ -279,7 +279,7 @@ data Candidate {
   hint: Hint,
   names_columns: Bool,
   is_counter: Bool,
-  values: Int,
+  values: Int,  // As in Matches.
   pairs: Int,
   compared: Int,
   agreement: Int,

@@ -338,14 +338,15 @@ pub fn similar_pairs(
   var free_olds = List.filled_by(olds.size, at => Size(at))
   var free_news = List.filled_by(news.size, at => Size(at))
   for round in 0..rounds {
-    is_searched = round == 0 and news.size > candidates_per_record
-    var best_first = proposals(
-      olds,
-      free_olds,
-      news,
-      free_news,
-      if is_searched { near_copies(olds, news) } else { Map() },
-    )
+    // In a short list, every record is a candidate anyway.
+    is_long = news.size > candidates_per_record
+    near: Map<Size, Set<Size>> = if round == 0 and is_long {
+      near_copies(olds, news)
+    } else {
+      Map()
+    }
+
+    var best_first = proposals(olds, free_olds, news, free_news, near)
     best_first.sort_by(proposal => (-proposal.likeness, (proposal.old_at - proposal.new_at).abs()))
     var taken_olds = Set<Size>(), taken_news = Set<Size>()
     for Proposal { old_at, new_at, .. } in best_first {
