@@ -1,10 +1,10 @@
 # Notes
 
 ## Open questions
-- Should exports that differ only in ignored fields exit with 0? Rule 5 forbids calling them the same, and the
-  ticket for `--ignore` doesn't lift it. So here `diff` prints `only ignored fields differ`, and exits with 1.
-- Should `--changes` leave out ignored fields? By rule 1 the list has to give the second document, so here it
-  has their changes too.
+- Should named fields whose names are 1, 2, 3 and so on count as row numbers? Rule 7 says that their new values
+  are edits, and rule 17 doesn't lift it. So here they stay paired by name.
+- May rule 19 have a limit for long texts? Records that are one text each all differ in just one value, so the
+  most alike has to be found among all of them, which can take quadratic time. Here the rule comes first.
 
 ## Rules that must always hold
 1. Replaying the changes on the first document gives a tree equal to the second, whatever keys are named
@@ -36,8 +36,10 @@
     if they're equal and their parents are matched. Rule 7 comes first where they clash, which takes a named
     field with one counterpart under its `--key` in another namespace, and one in its own under another key.
 14. No report rests on a key that two siblings share, whether it's named or discovered.
-15. A difference outside the fields that I ignore is never hidden.
-16. What an ignored field holds never decides which records the report matches.
+15. A difference outside the fields that I ignore is never hidden. Indentation is no difference, and it's told
+    after those fields are taken out.
+16. What an ignored field holds never decides which records the report matches, except through another
+    `--ignore`'s test.
 17. A discovered row number never pairs records that wouldn't be paired without a key. Rule 7 comes first
     where they clash, which takes named fields whose names are 1, 2, 3 and so on.
 18. With no options, another name for NEW's root never changes which records are matched.
@@ -51,14 +53,13 @@
 - Comments, processing instructions, CDATA markers and the encoding don't count.
 - Indentation is no difference. It's white space with a line break, in an element that has no other
   text and isn't under `xml:space="preserve"`. All other white space counts.
-- The prefix in `xsi:type` is the only one that's resolved inside a value. An `xsi:type` that has a
-  `{` of its own is shown with `{}` before it, so that it can't pass for a resolved name.
+- An `xsi:type` that has a `{` of its own is shown with `{}` before it, so that it can't pass for a resolved name.
 - An encoding that ElementTree can't read, such as Shift_JIS, is refused, and so is an external entity.
 - A DTD in another file or in a parameter entity isn't read, so its default attributes don't count. A
   document that uses an entity from it is refused, even in an attribute.
 - An undefined entity in an attribute's default, or in a declaration that's skipped, such as a second one
   of the same name, is refused even if nothing uses it. The message says that it's in the DTD.
-- Elements are of one kind if their names and their parents' names are the same.
+- Elements are of one kind if their names and their parents' names are the same. Both roots go by OLD's name.
 - If only OLD has one kind and only NEW another, and their records have one name and a field in common, the second
   took the first's place. Their key is chosen as if they were one kind, unless rule 9 forbids it. Several are paired
   by their values, and then in order. If a third kind of that name is in both exports, the two also need three
@@ -71,7 +72,7 @@
   records, then to the one that could be the key of more sections, and then to the one that's the best in more.
 - A field that's only unique among siblings pairs the records of parents that have the same keys above them, as
   many as it takes to tell those apart, up to 8. Parents that no key tells apart are lined up by their records' values.
-- A field with a name such as `row` or `index` is no key if its pairs mostly disagree.
+- A field with a name such as `row` or `index`, row number or not, is no key if its pairs mostly disagree.
 - A row number counts all the records of its name, apart from those that a `--key` covers. Each parent may start
   from 0 or from 1, and a number may have leading zeros or spaces around it. It's still a value, for similarity.
 - A field is named like an identifier if it's `id`, `uuid`, `guid`, `key`, `code`, `sku` or `isbn`, perhaps after
@@ -135,7 +136,6 @@
 
 ## Other rules for `--ignore`
 - Spaces around one are optional. A test on the element before the slash is malformed, and so is a longer path.
-- A child's test sees the export as it's written, even if another `--ignore` names the attribute that it tests.
 - Text is joined before indentation is told from other white space, and an ignored `xml:space` preserves nothing.
   Even so, exports that are equal without `--ignore` have no differences with it.
 - A position, as in `/log/e[3]` or `now first`, doesn't count ignored siblings, in a report or in a refusal.

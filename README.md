@@ -28,6 +28,21 @@ What was removed, edited or moved is named by its path in the old document. What
 place that something moved to, are named by the new one. A million elements (22 MB) take about 11
 seconds and 1.2 GB.
 
+## Discovered keys
+A key is discovered for each kind of record, which is the elements of one name under parents of one name. It only
+has to be unique among siblings, so it's found even where the parents' ids start again, or the parents have no key.
+Where keys tie, one that serves every section wins, so that a ticket is followed from `<open>` to `<closed>`.
+
+A new name for the root is one more edit, and a key has a line for each name. Further down, a parent with a new
+name is removed and added, but its records have the key that they would have had under the old name.
+
+A row number counts the records of its name in order, from 0 or 1, under every parent in both exports, and isn't
+named like an identifier. It never beats a possible key that is so named, such as `customer_id`, and that pairs
+most of OLD's records. Where it's still the key, it names records in paths, but they're matched as if they had none.
+
+In a list with no key, two similar records that differ in just one value are matched if neither has another as
+alike, whatever the list's length or order. If one of several copies is edited, the edit goes to one that needn't move.
+
 ## Naming your keys
 `diff` takes `--key` any number of times, written like the report's key lines.
 
@@ -65,7 +80,8 @@ These are refused with exit code 2, with no report and no change list, even if t
     --ignore 'row/field[@name="updated"]'
 
 Each gives an element's name, a slash, and one attribute or child. It applies to every element of that name,
-the root included. A child may have one test on an attribute. Names and tests are written as in `--key`.
+the root included. A child may have one test on an attribute. Names and tests are written as in `--key`. A test
+sees the export as it's written, even if another `--ignore` names the attribute that it tests.
 
 The report reads as if neither export had those fields. That goes for finding keys, for matching, and for the
 values shown with a removal or an addition. An ignored child goes with all that's inside it, and the text
@@ -121,6 +137,23 @@ with nothing counts as an empty field. An attribute that varies still counts, an
 saved and replayed.
 
 ## Limits
+- Indentation is never a difference, even as a whole value, so `<eol>&#10;</eol>` equals `<eol/>`. It's told after
+  ignored fields are taken out, so ignoring `xml:space`, or a child with a line break beside it, can hide a change
+  in white space.
+- Only `xsi:type` has its prefix resolved. In any other value, such as `type="t:A"`, a new prefix is an edit, and a
+  new namespace for the same prefix isn't.
+- A value that's unique by chance, such as a stamp, can become the key. An edit of it can then be a removal and an
+  addition, and a deleted row that shares it with an added one is shown as edits. `--key` avoids that.
+- Children whose name never repeats among siblings are edited, and not moved, when two parents trade them.
+- With no key, a record that changed in several values is only compared with a few dozen others: those that share
+  its rarest values, and are about as far along the list. So if more than 32 of NEW's records are left to match,
+  and none of its values is rare, it can be reported as removed and added, or as an edit of another.
+- Finding the records that differ in just one value can take quadratic time, if that value is a text of common words
+  and thousands of records are the same apart from it. Two unrelated lists of 20,000 sentences take about 4 seconds,
+  and of 60,000 about 25.
+- Named fields whose names are 1, 2, 3 and so on are still matched by name, though those are row numbers.
+- A parent's new name can change its records' key if they share no field with the old ones. It can too if under
+  three quarters of their values stayed, and another section has such records in both exports.
 - The lists of spellings are complete. `<field col="qty">` is no named field. In
   `<field name="qty" data="5"/>`, `@data` can become the key, and an edit is then a removal and an addition.
 - If no id repeats anywhere, a row that leaves one table is the row with that id that joins another,
@@ -175,11 +208,13 @@ the rules on keys, matches and edits are about the report, and not about the lis
   that it read turns OLD into NEW.
 - `--ignore` takes out just the attributes and children that it names, with all that's inside those. Everything else
   stays in its place, and the text around what's gone is joined. The report's changes are found from what's left
-  and your keys, and from nothing else. Indentation is dropped after the fields, so ignoring `xml:space`, or a child
-  with a line break beside it, can hide a change in white space.
+  and your keys, and from nothing else. Indentation is dropped after the fields.
 - A discovered key never repeats: no two siblings of one name have the same value in it, in either document, and no
   record has two values in it. Each record that has a value in the key, and that no `--key` covers, is known
-  by that value.
+  by that value. Here and below, NEW's root goes by OLD's name.
+- With no options, the name of NEW's root plays no part in choosing keys or matching records.
+- Once a key is found to be a row number, records are matched without knowing that they have it, unless they're
+  named fields. Finding that it's one is only tested.
 - A record that a `--key` covers goes to the one key that beats the others, and is known by all of its parts.
   If two siblings share a whole key, nothing is saved and no report is printed.
 - Two records that have keys under the same `--key` are never matched if those differ. They're always matched
@@ -200,9 +235,8 @@ the rules on keys, matches and edits are about the report, and not about the lis
   only the files on the command line. No proof covers the Python, whose sandbox is granted no folder.
 
 **Only tested:**
-- That a key is found, which one wins, and so which children are named fields. A field that's unique by chance,
-  such as a row number, can win, and a deleted row can then be shown as edits. REVIEWS.md has examples. Naming the
-  key with `--key` avoids that.
+- That a key is found, which one wins, and so which children are named fields. That includes row numbers losing to
+  ids, ties between sections, and parents that are renamed, have no key or have ids that start again.
 - That each `--key` and `--ignore` is read as it's written and handed to the comparison, and which elements and
   attributes its names and tests find.
 - That a good `--key` is never refused, that a misspelt one is, and that it follows a record to another parent.
@@ -210,6 +244,8 @@ the rules on keys, matches and edits are about the report, and not about the lis
   records that the report does.
 - That the right records are matched where no `--key` settles it. No proof says that a record which only
   changed place comes out as a move, or that a deleted row isn't taken for another table's row with the same key.
+- That records which differ in just one value are matched in a long list. The test compares each with every other.
+- That editing a copy brings no move.
 - That each listed spelling of a dump gives the same answer.
 - That a type beside each value is left out of the score for similarity, and so never makes cells with
   different values alike.

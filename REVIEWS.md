@@ -6,9 +6,10 @@ that start again under each parent, sections in either order, and long lists wit
 pairs with one known change, 20 came out wrong, each as a removal and an addition in place of an edit. The two that
 I looked into are bug 2. I also tried a dozen encodings, odd characters, a document inside another, a 70 MB value through
 `replay`, overwriting an export by way of `/dev/stdin` and `/dev/fd`, and a dozen large shapes, none of which took 10 s.
-No run panicked or overwrote an export. No bug here needs an option, and that review's two are still open.
+No run panicked or overwrote an export. No bug here needs an option, and that review's two were still open.
 
 ### Bugs, worst first
+All are fixed, and the commits have their causes.
 1. **If a record's values are in its children's attributes, or deeper, a row number becomes the key and hides a
    deleted row.**
 
@@ -56,6 +57,8 @@ No run panicked or overwrote an export. No bug here needs an option, and that re
      With 5 closed tickets and 95 open ones it does the same.
 
 ### For the owner to decide
+The owner has since settled these as the program has them, and README.md gives them as limits.
+
 Each of these was seen, and follows the rules as they're written.
 1. **Values that differ only in line breaks give `no differences`, and exit with 0.** `<eol>&#10;</eol>` equals
    `<eol>&#13;&#10;</eol>`, and a line break in CDATA equals `<eol/>`. `<p><b>now</b>`, a line break and
@@ -88,6 +91,7 @@ pipes, a cut file and a full disk. No run panicked or overwrote an export. Both 
 neither needs an option.
 
 ### Bugs, worst first
+Both are fixed, and the commits have their causes.
 1. **A row number beats a real id, and deleted rows are hidden as edits.** Each export has 1,000 records like
    `<c row="1"><customer_id>0</customer_id><name>N0</name><city>C0</city></c>`, with `row` counting from 1, and
    50 cities. The last five customers are deleted, and customers 2000 to 2004 are appended.
@@ -116,6 +120,8 @@ neither needs an option.
      gets three unrelated ones, and only `row` is unique, it says "0 removed, 0 added, 6 edited, 3 moved".
 
 ### For the owner to decide
+The owner has since settled these as the program has them, and README.md gives them as rules or limits.
+
 Each of these was seen, and follows the rules as they're written.
 1. **A value that's unique by chance can hide a deleted row.** Rows have `customer_id`, `name`, `city` and `age`.
    Beside Ann, who is 41, customer 2, Bob of Rome, is replaced by customer 3, Cy of Lima. Both are 30. That gives
