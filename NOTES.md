@@ -1,16 +1,11 @@
 # Notes
 
-## Open questions
-- Should named fields whose names are 1, 2, 3 and so on count as row numbers? Rule 7 says that their new values
-  are edits, and rule 17 doesn't lift it. So here they stay paired by name.
-- May rule 19 have a limit for long texts? Records that are one text each all differ in just one value, so the
-  most alike has to be found among all of them, which can take quadratic time. Here the rule comes first.
-
 ## Rules that must always hold
-1. Replaying the changes on the first document gives a tree equal to the second, whatever keys are named
-   and whatever fields are ignored.
+1. Replaying the changes on OLD gives a tree equal to NEW, whatever keys are named and whatever fields are
+   ignored. A wrong change list never passes the check.
 2. Attribute order and namespace prefixes never count as differences.
-3. A field that repeats among siblings is never chosen as their key.
+3. No report rests on a key that repeats among siblings in either export. A field that repeats, even a named
+   field, is never discovered as their key, and a `--key` that two of them share is refused.
 4. A record that only changed its place is reported as a move, and not as a removal and an addition.
    There are three limits:
    - An id that a parent has in both exports is one record, even if the old one turns up unchanged
@@ -18,32 +13,28 @@
    - A record isn't followed from inside a removed record to inside an added one if it has copies, or if
      its id is only unique among siblings.
    - An element with copies isn't followed if its name never repeats among siblings.
-5. Documents that differ are never called the same, and a wrong change list never passes the check.
-6. My exports are never overwritten, and a document can't make the command read any other file.
+5. No difference is hidden. Exports that differ are never called the same, and each difference outside the
+   ignored fields is reported. Indentation is no difference, and it's told after those fields are taken out.
+6. The exports are never overwritten, and a document can't make the command read any other file.
 7. When a record has a named field in both exports, a change to its value is reported as an edit of
    that field, unless it's ignored.
-8. A named field that repeats among siblings, in either export, is never their key.
-9. A dump's columns are never keyed by `@value`, `@val`, `@v` or `@content` when `@name`, `@key` or `@k`
-   could be their key and one of its names comes back from row to row. This doesn't bind a `--key`,
-   and the rows that one covers don't count toward it.
-10. Two rows of named fields that no key pairs, and that share no value, are never reported as one
-    edited row, unless each is the only row in its table.
-11. An attribute that's the same all down its column, such as a type beside each value, never makes
+8. Where its columns' names come back from row to row, a dump gives the same removals, additions, edits and
+   moves whether those names are in `@name`, `@key` or `@k`, and whether its values are in `@value`, `@val`, `@v`
+   or `@content`. None of those four is the columns' key when one of the three could be, and one of its names
+   comes back. That doesn't bind a `--key`, and the rows that one covers don't count toward it.
+9. Two rows of named fields that no key pairs, and that share no value, are never reported as one
+   edited row, unless each is the only row in its table.
+10. An attribute that's the same all down its column, such as a type beside each value, never makes
     cells with different values count as alike.
-12. Where the columns' names come back, a dump gives the same removals, additions, edits and moves in
-    each of rule 9's spellings of the attribute that keys its columns and the one that holds their values.
-13. Two records that have keys under the same `--key` are never matched if those differ, and always matched
+11. Two records that have keys under the same `--key` are never matched if those differ, and always matched
     if they're equal and their parents are matched. Rule 7 comes first where they clash, which takes a named
     field with one counterpart under its `--key` in another namespace, and one in its own under another key.
-14. No report rests on a key that two siblings share, whether it's named or discovered.
-15. A difference outside the fields that I ignore is never hidden. Indentation is no difference, and it's told
-    after those fields are taken out.
-16. What an ignored field holds never decides which records the report matches, except through another
+12. What an ignored field holds never decides which records the report matches, except through another
     `--ignore`'s test.
-17. A discovered row number never pairs records that wouldn't be paired without a key. Rule 7 comes first
-    where they clash, which takes named fields whose names are 1, 2, 3 and so on.
-18. With no options, another name for NEW's root never changes which records are matched.
-19. In a list with no key, two similar records that differ in just one value are matched if neither has
+13. A discovered row number never pairs records that wouldn't be paired without a key. Rule 7 comes first
+    where they clash, so named fields whose names are 1, 2, 3 and so on stay paired by name.
+14. With no options, another name for NEW's root never changes which records are matched.
+15. In a list with no key, two similar records that differ in just one value are matched if neither has
     another as alike, whatever the list's length or order.
 
 ## Other rules
@@ -61,7 +52,7 @@
   of the same name, is refused even if nothing uses it. The message says that it's in the DTD.
 - Elements are of one kind if their names and their parents' names are the same. Both roots go by OLD's name.
 - If only OLD has one kind and only NEW another, and their records have one name and a field in common, the second
-  took the first's place. Their key is chosen as if they were one kind, unless rule 9 forbids it. Several are paired
+  took the first's place. Their key is chosen as if they were one kind, unless rule 8 forbids it. Several are paired
   by their values, and then in order. If a third kind of that name is in both exports, the two also need three
   quarters of the smaller one's values in common.
 - A field repeats if two siblings share its value, or if one of them has it twice, in either document.
@@ -77,7 +68,7 @@
   from 0 or from 1, and a number may have leading zeros or spaces around it. It's still a value, for similarity.
 - A field is named like an identifier if it's `id`, `uuid`, `guid`, `key`, `code`, `sku` or `isbn`, perhaps after
   its record's name, or if it ends in `Id`, `ID`, `_id` or `-id`.
-- A name comes back if two elements of the kind that have no children share it, in one export. Rule 9
+- A name comes back if two elements of the kind that have no children share it, in one export. Rule 8
   covers borrowed keys too.
 - A `@key` or `@k` whose names come back ranks as `@name` does, and like it may be chance, so its columns
   can be renamed. If columns have two of the three, `@key` is favored, and then `@name`.
@@ -87,7 +78,7 @@
   back under parents with no key counts once toward the 10.
 - Records are similar if they share at least half of their values, word by word, down to 8 levels.
   A value that only one of two records has is one value in which they differ.
-- For rule 10, a shared value is a whole one, under the same name. Common words or white space alone
+- For rule 9, a shared value is a whole one, under the same name. Common words or white space alone
   aren't enough, though with plain children they are. Two empty fields do share a value.
 - When two cells are themselves compared, their constant attributes count, unless their values differ.
 - Tables whose rows have the same name share their columns. So `type` varies, and counts, if `id` is

@@ -143,7 +143,7 @@ pub fn is_constant_attribute(
   column_of(tree, labels, id) is some(column) and not varying.has(Attribute { column, name })
 }
 
-// A named field's name never varies, so rule 10 never takes it for a value.
+// A named field's name never varies, so rule 9 never takes it for a value.
 pub proof fn names_are_constant(
   before: Document,
   after: Document,

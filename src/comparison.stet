@@ -26,9 +26,9 @@ pub type Comparison {
   claim leads_to(@before, @changes, @after)
   // This holds even if the replay is wrong.
   claim @changes.is_empty() == (@before == @after)
-  // Rule 18.
+  // Rule 14.
   claim root < @before.size() and @aligned.is_renamed(@after, @before.name(root))
-  // Rules 3 and 8.
+  // Rule 3.
   claim every kind, field in @found.keys {
     is_key_in(@before, kind, field, @found.layout(@given.old_covers))
       and is_key_in(@aligned, kind, field, @found.layout(@given.new_covers))
@@ -38,16 +38,16 @@ pub type Comparison {
   claim every change in @changes { is_called_for(change, @before, @after, @pairing) }
   // Rule 7.
   claim edits_named_fields(exports(@before, @after, @found), @pairing, @changes)
-  // Rule 13.
+  // Rule 11.
   claim exports(@before, @after, @found).keeps_given_keys_apart(@pairing)
   claim exports(@before, @after, @found).keeps_children(@pairing)
-  // Rule 14.
+  // Rule 3.
   claim exports(@before, @after, @found).have_distinct_keys()
   claim exports(@before, @aligned, @found.without_row_numbers(@before, @aligned))
     .have_distinct_keys()
   claim are_covers_of(@before, @given.keys, @given.old_covers)
   claim are_covers_of(@after, @given.keys, @given.new_covers)
-  // Rules 17 and 18. Rules 9 and 10 are claimed of these two functions.
+  // Rules 13 and 14. Rules 8 and 9 are claimed of these two functions.
   claim identical(@found, discover(@before, @aligned, @given))
     and identical(
       @pairing,

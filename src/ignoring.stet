@@ -74,7 +74,7 @@ spec fn marks_ignored(is_gone: [Bool], whole: Document, ignores: [Ignore]) -> Bo
   every id, mark in is_gone { mark == is_ignored(whole, id, ignores) }
 }
 
-// Rules 15 and 16: all that's ignored goes, and nothing else does.
+// Rules 5 and 12: all that's ignored goes, and nothing else does.
 pub fn prune(whole: Document, ignores: [Ignore]) -> Pruned {
   claim every id in 0..whole.size() { result.origins.has(id) == not is_ignored(whole, id, ignores) }
   claim result.tree.size() == result.origins.size

@@ -470,7 +470,7 @@ fn choose(kind: Kind, was: Side, now: Side, namesakes: Namesakes) -> Candidate? 
     has_no_clash(was.table.column(key.field)) and has_no_clash(now.table.column(key.field))
   }
 
-  // Rule 9.
+  // Rule 8.
   claim if is_table_of(was.table, was.tree, kind, was.layout)
       and is_table_of(now.table, now.tree, kind, now.layout)
       and are_columns(
@@ -488,7 +488,7 @@ fn choose(kind: Kind, was: Side, now: Side, namesakes: Namesakes) -> Candidate? 
     fields.extend(all_fields(left, right))
   }
 
-  // Rule 9 holds of the kind's own records too, whatever a stand-in's are like.
+  // Rule 8 holds of the kind's own records too, whatever a stand-in's are like.
   if fields.any(field => field.is_value_attribute()) and not column_namers(was, now).is_empty() {
     fields.retain(field => not field.is_value_attribute())
   }
@@ -540,7 +540,7 @@ pub fn discover(before: Document, after: Document, given: Given = Given {}) -> D
   claim tell_siblings_apart(before, result.old_labels)
   claim tell_siblings_apart(after, result.new_labels)
 
-  // Rule 9.
+  // Rule 8.
   claim every kind, field in result.keys {
     if field.is_value_attribute() {
       not are_columns(

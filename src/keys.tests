@@ -248,7 +248,7 @@ test "@value isn't borrowed from another kind if a name comes back" {
 data Column { name: Value?, value: u8 }
 type ShortDump = List<(Column, Column)> where it.size <= 3
 
-// This counts the names in what was drawn. The proof of rule 9 takes its counts from the tables.
+// This counts the names in what was drawn. The proof of rule 8 takes its counts from the tables.
 test "columns with missing or repeated names are keyed by @name if they can be, once one comes back" (
   first: ShortDump,
   second: ShortDump,
@@ -355,7 +355,7 @@ test "a given key makes no named field where discovering it wouldn't" {
   expect not makes_a_named_field(each("p/f by @name", `p/f by @{urn:n}name`), spaced, spaced)
 }
 
-test "rule 9 doesn't bind a given key, and its records aren't named fields like the others" {
+test "rule 8 doesn't bind a given key, and its records aren't named fields like the others" {
   rows = [1, 2, 3]
     .map(n => "<p n='{n / 3}'><f name='id' value='{n}'>{n}</f><f name='b' value='x'/></p>")
     .join("")

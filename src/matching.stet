@@ -31,13 +31,13 @@ type Matcher {
   pairing: Pairing,
   is_visited: List<Bool>,
 }
-  // Rule 10 holds after every pass, including any that's added later.
+  // Rule 9 holds after every pass, including any that's added later.
   claim every old_id: Id {
     if @pairing.partner(old_id) is some(new_id) {
       exports_of(@was, @now).may_pair(@varying, @was.digests, @now.digests, old_id, new_id)
     }
   }
-  // So does the half of rule 13 that keeps records apart.
+  // So does the half of rule 11 that keeps records apart.
   claim exports_of(@was, @now).keeps_given_keys_apart(@pairing)
 
 pub fn pair_elements(before: Document, after: Document, given: Given, found: Discovery) -> Pairing {
@@ -45,7 +45,7 @@ pub fn pair_elements(before: Document, after: Document, given: Given, found: Dis
   claim exports(before, after, found).keeps_children(result)
   claim exports(before, after, found).keeps_given_keys_apart(result)
 
-  // Rule 10.
+  // Rule 9.
   claim every old_id: Id {
     if result.partner(old_id) is some(new_id) {
       exports(before, after, found).may_pair(
@@ -293,7 +293,7 @@ fn Matcher.pair_children(edit self, old_row: Id, new_row: Id) {
   (olds, news) = (copy @was.tree.children(old_row), copy @now.tree.children(new_row))
   if olds.is_empty() or news.is_empty() { return }
   @pair_by_key(:given_key, old_row, new_row)
-  @pair_by_key(:field, old_row, new_row)  // This comes second, since rule 7 outranks rule 13.
+  @pair_by_key(:field, old_row, new_row)  // This comes second, since rule 7 outranks rule 11.
   spec keyed = @pairing
   unkeyed = olds.filter(id => @is_old_free(id))
   (old_tokens, new_tokens) = @tokens(olds, news)

@@ -1,4 +1,4 @@
-// Finds the records that differ in just one value, for rule 19. Those are the same once that value
+// Finds the records that differ in just one value, for rule 15. Those are the same once that value
 // is left out, so a hash of what remains leads to them, however common each of their values is.
 part of similarity
 

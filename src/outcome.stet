@@ -31,7 +31,7 @@ pub fn Outcome.new(
       and result.changes().is_empty() == ((old before).unindented() == (old after).unindented())
   }
 
-  // Rules 15 and 16: what's shown comes from the keys and from what's left, and from nothing else.
+  // Rules 5 and 12: what's shown comes from the keys and from what's left, and from nothing else.
   claim if succeeds {
     Comparison.with_keys(
       visible(old before, old ignores),

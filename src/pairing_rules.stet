@@ -71,7 +71,7 @@ pub spec fn Exports.either_has_a_namesake(
   }
 }
 
-// Rules 7 and 13 say that these children are one if their parents are.
+// Rules 7 and 11 say that these children are one if their parents are.
 pub spec fn Exports.belong_together(
   self,
   old_row: Id,

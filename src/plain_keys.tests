@@ -121,7 +121,7 @@ fn expect_rules(keys: [PlainKey], before: Document, after: Document) {
   }
 }
 
-test "given keys are refused just when they should be, and otherwise keep rules 1 and 13" (
+test "given keys are refused just when they should be, and otherwise keep rules 1 and 11" (
   first: List<Sample>,
   second: List<Sample>,
 ) {
@@ -143,7 +143,7 @@ fn fit_for(keys: [PlainKey], samples: [Sample]) -> Document {
   tree_of(kept)
 }
 
-test "given keys keep rules 1 and 13 in documents that are much alike" (
+test "given keys keep rules 1 and 11 in documents that are much alike" (
   samples: List<Sample>,
   edits: List<(u8, Sample)>,
 ) {

@@ -16,7 +16,7 @@ proof fn trusted_labels_differ(tree: Document, labels: [Label?], trusted: [Label
   claim tell_siblings_apart(tree, trusted)
 }
 
-// Rules 7 and 13 don't look at the root's name, or at a label that the matching doesn't see.
+// Rules 7 and 11 don't look at the root's name, or at a label that the matching doesn't see.
 proof fn rules_carry_over(seen: Exports, whole: Exports, name: Str, pairing: Pairing) {
   require identical(seen.before, whole.before), seen.after.is_renamed(whole.after, name)
   require are_trusted(seen.before, whole.old_labels, seen.old_labels)
