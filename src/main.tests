@@ -25,6 +25,19 @@ fn trouble(message: Str) -> CommandResult {
   CommandResult { exit_code: 2, stderr: "xml-changes: {message}\n" }
 }
 
+// Whatever the report leaves out, the change list has to give the new export.
+fn expect_report(before: Str, after: Str, options: Str, stdout: Str) {
+  with_tool(() => {
+    write_file("old", before)
+    write_file("new", after)
+    expect run_command("diff old new {options}") == CommandResult { exit_code: 1, stdout }
+    expect run_command("diff old new {options} --changes list")
+      == CommandResult { exit_code: 1, stdout }
+    expect run_command("replay old list new")
+      == CommandResult { stdout: "the changes turn OLD into NEW\n" }
+  })
+}
+
 test "diff exits with 0, 1 or 2" with scenarios {
   with_tool(() => {
     expect run_command("diff old same") == CommandResult { stdout: "no differences\n" }
@@ -74,6 +87,33 @@ test "a list that's incomplete, misplaced or damaged fails the check" with scena
   })
 }
 
+test "a list that leaves out an edit, or edits another value, fails the check" with scenarios {
+  with_tool(() => {
+    write_file("old", `<r><p id="1" v="a"/><p id="2" v="a"/></r>`)
+    write_file("new", `<r><p id="2" v="a"/><p id="1" v="b"/></r>`)
+    write_file("list", `{"op":"move","element":2,"parent":0,"position":0}` + "\n")
+    expect run_command("replay old list new") == CommandResult {
+      exit_code: 1,
+      stdout: """
+        the changes don't turn OLD into NEW. What remains:
+        key      r/p by @id
+        edited   /r/p[@id="1"]/@v: "a" -> "b"
+        0 removed, 0 added, 1 edited, 0 moved
+
+        """,
+    }
+
+    write_file(
+      "list",
+      `{"op":"update","element":1,"part":{"attribute":"v"},"from":"z","to":"b"}` + "\n",
+    )
+    expect run_command("replay old list new") == CommandResult {
+      exit_code: 1,
+      stdout: "the changes don't fit OLD: element 1 doesn't have the value that's to be changed\n",
+    }
+  })
+}
+
 test "the change list never replaces a document" with scenarios {
   with_tool(() => {
     name = each("old", "./new")
@@ -82,6 +122,64 @@ test "the change list never replaces a document" with scenarios {
       == trouble("--changes names one of the documents")
     expect read_file(name) == contents
   })
+}
+
+test "prefixes, attribute order, comments, CDATA and indentation together are no difference"
+    with scenarios {
+  with_tool(() => {
+    xsi = "http://www.w3.org/2001/XMLSchema-instance"
+    write_file(
+      "old",
+      """
+        <?xml version="1.0"?>
+        <r xmlns="urn:a" xmlns:xsi="{xsi}" xmlns:t="urn:t">
+          <!-- made on Monday -->
+          <p id="1" b="2" xsi:type="t:A">x &amp; y</p>
+        </r>
+
+        """,
+    )
+    write_file(
+      "new",
+      "<n:r xmlns:n='urn:a' xmlns:i='{xsi}' xmlns:u='urn:t'>"
+        + `<n:p i:type="u:A" b="2" id="1"><![CDATA[x & y]]></n:p></n:r>`,
+    )
+    expect run_command("diff old new") == CommandResult { stdout: "no differences\n" }
+  })
+}
+
+test "a parent with a new name is removed and added, and its records are moved" with scenarios {
+  expect_report(
+    `<r><open><t id="1" state="new"/><t id="2" state="new"/></open></r>`,
+    `<r><active><t id="1" state="new"/><t id="2" state="held"/></active></r>`,
+    "",
+    """
+      key      open/t by @id
+      key      active/t by @id
+      removed  /r/open
+      added    /r/active
+      edited   /r/open/t[@id="2"]/@state: "new" -> "held"
+      moved    /r/open/t[@id="1"]: now first in /r/active
+      moved    /r/open/t[@id="2"]: now after t[@id="1"] in /r/active
+      1 removed, 1 added, 1 edited, 2 moved
+
+      """,
+  )
+}
+
+test "named fields whose names are 1 and 2 are paired by name" with scenarios {
+  expect_report(
+    `<r><field name="1">a</field><field name="2">b</field></r>`,
+    `<r><field name="1">b</field><field name="2">a</field></r>`,
+    "",
+    """
+      key      r/field by @name
+      edited   /r/field[@name="1"]: "a" -> "b"
+      edited   /r/field[@name="2"]: "b" -> "a"
+      0 removed, 0 added, 2 edited, 0 moved
+
+      """,
+  )
 }
 
 test "a reordered dump has its edits and one move, and they replay" with scenarios {
@@ -184,19 +282,6 @@ test "a refusal quotes the key, and leaves no report or list, even of equal expo
   })
 }
 
-// Whatever the report leaves out, the change list has to give the new export.
-fn expect_report(before: Str, after: Str, options: Str, stdout: Str) {
-  with_tool(() => {
-    write_file("old", before)
-    write_file("new", after)
-    expect run_command("diff old new {options}") == CommandResult { exit_code: 1, stdout }
-    expect run_command("diff old new {options} --changes list")
-      == CommandResult { exit_code: 1, stdout }
-    expect run_command("replay old list new")
-      == CommandResult { stdout: "the changes turn OLD into NEW\n" }
-  })
-}
-
 const stamped = `<export><c id="1"><v>5</v><exported>Mon</exported></c><c id="2"><v>6</v><exported>Mon</exported></c></export>`
 
 test "an ignored child's edits aren't reported" with scenarios {
@@ -295,6 +380,8 @@ test "the ignored lines come above the key lines" with scenarios {
 test "exports that differ only in ignored fields aren't called the same" with scenarios {
   restamped = stamped.replace("Mon", "Tue")
   expect_report(stamped, restamped, "--ignore c/exported", "only ignored fields differ\n")
+  short = stamped.replace("exported", "at")
+  expect_report(short, short.replace("Mon", "Tue"), "--ignore c/at", "only ignored fields differ\n")
 }
 
 test "equal exports have no differences, and no ignored lines" with scenarios {
