@@ -2,7 +2,8 @@
 // say nothing about which record a cell belongs to.
 import ./coverage { Given, are_covers_of }
 import ./document { Document, Id }
-import ./keys { Discovery, Label, are_labels_of, field_name, is_named }
+import ./keys { Discovery, are_labels_of }
+import ./labels { Label, field_name, is_named }
 
 // The elements of one kind that have no children. Named fields have a column for each name.
 // Given keys can leave a kind with names in two attributes, so `named_by` tells those apart.

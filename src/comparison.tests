@@ -1,6 +1,6 @@
 import random
 import ./changes { Removal, Update }
-import ./document { Content, Id, load }
+import ./document { Content, load }
 import ./key_syntax { parse_key }
 import ./plain_replay { Tree, nested }
 import ./samples {

@@ -2,85 +2,16 @@
 part survey, proofs/keys
 
 import ./counters { counters }
-import ./coverage { Cover, Covers, Given, are_distinct }
-import ./document { Document, Id, local_name }
+import ./coverage { Covers, Given, are_distinct }
+import ./document { Document, Id }
 import ./fields {
   Cell, Field, Kind, Layout, Named, Table, by_name, fields_of, has_no_clash, holds, is_of_kind,
   is_table_of, name_attributes, never_repeats, table_in, tables_of,
 }
+import ./hints { Hint, hint_for }
+import ./labels { Label, given_label, given_labels, is_named, is_named_field, tell_siblings_apart }
 import ./renames { Tables, renamed_kinds }
 import ./trial { Matches, Trial }
-
-// A record's key. One that isn't certain may be unique only by chance.
-pub data Label {
-  field: Field?,        // A given key only has one if it makes named fields.
-  given: Size? = none,  // The index of the given key.
-  value: Text,
-  is_certain: Bool,
-  names_a_column: Bool,
-  is_row_number: Bool = false,
-} where given is none or not is_row_number
-
-// The two ways in which labels are compared.
-pub type Basis = given_key | field
-
-pub fn Label.attribute(self) -> Str? {
-  if @field is some(:attribute(name)) { name[..] } else { none }
-}
-
-fn given_label(cover: Cover) -> Label? {
-  claim match result {
-    some(label) => label.given == cover.key and cover.value == label.value and label.is_certain
-    none => cover.value is none
-  }
-
-  Label {
-    field: cover.named_by.map(by => Field.attribute(by)),
-    given: cover.key,
-    value: try cover.value,
-    is_certain: true,
-    names_a_column: cover.named_by is not none,
-  }
-}
-
-fn given_labels(tree: Document, covers: Covers) -> List<Label?> {
-  claim result.size == tree.size() and every id in 0..tree.size() {
-    result[id] == if covers.get(id) is some(cover) { given_label(cover) } else { none }
-  }
-
-  var labels: List<Label?> = List.filled(tree.size(), none)
-  for id, cover in covers {
-    invariant labels.size == tree.size() and every done in 0..tree.size() {
-      labels[done]
-        == if not _rest.has(done) and covers.get(done) is some(it) { given_label(it) } else { none }
-    }
-
-    labels[id] = given_label(cover)
-  }
-
-  labels
-}
-
-pub spec fn is_named(tree: Document, labels: [Label?], id: Id) -> Bool {
-  id < min(tree.size(), labels.size)
-    and tree.children(id).is_empty()
-    and labels[id] is some(label)
-    and (label.field == by_name or label.names_a_column)
-}
-
-pub fn is_named_field(tree: Document, labels: [Label?], id: Id) -> Bool {
-  claim result == is_named(tree, labels, id)
-
-  tree.children(id).is_empty()
-    and labels[id] is some(label)
-    and (label.field == by_name or label.names_a_column)
-}
-
-// Returns a named field's name, or none for any other element.
-pub fn field_name(tree: Document, labels: [Label?], id: Id) -> Str? {
-  if not is_named_field(tree, labels, id) { return none }
-  (try labels[id]).value[..]
-}
 
 // The labels are indexed by Id.
 pub data Discovery {
@@ -172,21 +103,6 @@ pub spec fn are_labels_of(
   }
 }
 
-pub spec fn tell_siblings_apart(tree: Document, labels: [Label?]) -> Bool {
-  opaque
-  labels.size == tree.size() and every a in 0..tree.size() {
-    every b in 0..tree.size() {
-      if tree.parent(a) == tree.parent(b)
-          and labels[a] is some(first)
-          and labels[b] is some(second)
-          and (tree.name(a) == tree.name(b)
-            or (first.given is not none and first.given == second.given)) {
-        (first.value == second.value) == (a == b)
-      }
-    }
-  }
-}
-
 spec fn key_for(tree: Document, id: Id, keys: Map<Kind, Field>) -> Field? {
   if id >= tree.size() { return none }
   parent = try tree.parent(id)
@@ -195,29 +111,6 @@ spec fn key_for(tree: Document, id: Id, keys: Map<Kind, Field>) -> Field? {
 
 // A key that finds this many records in both documents is no accident, whatever it's named.
 const enough_records = 10
-
-// What a field's name suggests, from the least promising to the most.
-type Hint = position | nothing | title | reference | identifier
-
-fn hint_in(word: Str) -> Hint? {
-  match word.trim_chars(separators) {
-    "id" | "uuid" | "guid" | "key" | "code" | "sku" | "isbn" => Hint.identifier
-    "name" | "title" => Hint.title
-    "row" | "index" | "pos" | "position" | "order" | "rank" | "seq" | "sequence" => Hint.position
-    else => none
-  }
-}
-
-// The word may come after the record's own name, as in book_id.
-fn hint_for(kind: Kind, field: Field) -> Hint {
-  name = field.short_name()
-  word = name.lower_ascii()
-  hint = hint_in(word) else hint_in(word.trim_prefix(local_name(kind.name).lower_ascii()))
-  hint else if id_endings.any(ending => name.ends_with(ending)) { :reference } else { :nothing }
-}
-
-const separators = ascii_set("_-.")
-const id_endings: List<Text> = ["Id", "ID", "_id", "-id"]
 
 // One document's records of a kind.
 pub data Side {

@@ -11,7 +11,8 @@ import ./digests { digests_of }
 import ./document { Document, Id }
 import ./fields { Field, Kind, kind_of }
 import ./given_key { GivenKey }
-import ./keys { Basis, Discovery, Label, is_named, is_named_field, tell_siblings_apart }
+import ./keys { Discovery }
+import ./labels { Basis, Label, is_named, is_named_field, tell_siblings_apart }
 import ./pairing { Pairing }
 import ./pairing_rules { Exports, exports, is_only_one }
 import ./relocation { Stray, intact_names, same_keys, stray_copies, twins }

@@ -3,7 +3,7 @@ import json
 import ./document { Document, Id, local_name }
 import ./fields { Field }
 import ./given_key { GivenKey, Part, Step }
-import ./keys { Label }
+import ./labels { Label }
 
 // A namespace is only shown where two names would otherwise look the same.
 pub type Names { ambiguous_elements: Set<Text>, ambiguous_attributes: Set<Text> }

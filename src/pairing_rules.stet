@@ -1,7 +1,8 @@
 // What NOTES.md asks of a pairing, for claims to use. Nothing here runs.
 import ./columns { Varying, is_constant }
 import ./document { Document, Id, root }
-import ./keys { Basis, Discovery, Label, is_named, tell_siblings_apart }
+import ./keys { Discovery }
+import ./labels { Basis, Label, is_named, tell_siblings_apart }
 import ./pairing { Pairing }
 
 pub spec data Exports {

@@ -4,7 +4,7 @@ import random
 import ./changes { replay }
 import ./comparison { Comparison }
 import ./coverage { Refusal }
-import ./document { Content, Document, Id, Row, root }
+import ./document { Document, Id, Row, root }
 import ./key_syntax { parse_ignore, parse_key }
 import ./outcome { Outcome }
 import ./report { diff_report, report }

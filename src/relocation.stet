@@ -3,7 +3,7 @@ import ./columns { Varying }
 import ./document { Document, Id }
 import ./fields { Field }
 import ./given_key { GivenKey }
-import ./keys { Label, is_named_field }
+import ./labels { Label, is_named_field }
 import ./pairing_rules { Exports }
 import ./similarity { Profile, agree_beyond_key, mostly_agree }
 

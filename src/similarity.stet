@@ -6,7 +6,7 @@ import ./digests { with_hash, with_text }
 import ./document { Document, Id }
 import ./fields { name_attributes, value_attributes }
 import ./given_key { Spot }
-import ./keys { Label, field_name, is_named_field }
+import ./labels { Label, field_name, is_named_field }
 import ./pairing_rules { has_value, is_row }
 
 // Where a value is in its record. `path` is a hash of the way to it, in which an attribute such as

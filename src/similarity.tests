@@ -1,6 +1,6 @@
 import random
 import ./columns { varying_attributes }
-import ./document { Document, load, root }
+import ./document { load, root }
 import ./keys { discover }
 import ./samples { Sample, tree_of }
 
