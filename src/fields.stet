@@ -44,14 +44,15 @@ pub fn Field.short_name(self) -> Str {
 // A child that has children of its own has no value.
 pub data Cell { record: Id, parent: Id, value: Str? }
 
-pub data Table {
-  records: List<Id> = [],
-  has_siblings: Bool = false,
-  columns: Map<Field, List<Cell>> = Map(),
+pub type Table {
+  pub readonly records: List<Id> = [],
+  pub readonly has_siblings: Bool = false,
+  pub readonly columns: Map<Field, List<Cell>> = Map(),
 
-  // These two also count the records that are left out.
-  kind_repeats: Bool = false,
-  last_parent: Id? = none,
+  // These also count the records that are left out.
+  pub readonly kind_occurs: Bool = false,
+  pub readonly kind_repeats: Bool = false,
+  last_parent: Id? = none,  // `tables_of` tells siblings by it.
 }
 
 pub fn kind_of(tree: Document, id: Id) -> Kind? {
@@ -200,6 +201,7 @@ pub fn tables_of(tree: Document, layout: Layout) -> Map<Kind, Table> {
 
       kind = Kind { parent: tree.name(parent), name: tree.name(record) }
       edit table = tables.get_or_insert(kind, Table {})
+      table.kind_occurs = true
       has_sibling = replace(edit table.last_parent, parent) == parent
       if has_sibling { table.kind_repeats = true }
       if layout.covers.has(record) { continue }
@@ -209,6 +211,15 @@ pub fn tables_of(tree: Document, layout: Layout) -> Map<Kind, Table> {
   }
 
   tables
+}
+
+// Gives each of these kinds a table, even if it's empty.
+pub fn add_kinds(edit tables: Map<Kind, Table>, kinds: [Kind]) {
+  claim every kind: Kind {
+    identical(table_in(tables, kind), table_in(old tables, kind))
+  }
+
+  for kind in kinds { _ = tables.get_or_insert(kind, Table {}) }
 }
 
 fn Table.add(edit self, tree: Document, record: Id, parent: Id, layout: Layout) {

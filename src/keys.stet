@@ -1,16 +1,17 @@
 // Discovers which field identifies each kind of repeated element, where no given key does.
-part survey, proofs/keys
+part proofs/keys
 
 import ./counters { counters }
 import ./coverage { Covers, Given, are_distinct }
 import ./document { Document, Id }
 import ./fields {
-  Cell, Field, Kind, Layout, Named, Table, by_name, fields_of, has_no_clash, holds, is_of_kind,
-  is_table_of, name_attributes, never_repeats, table_in, tables_of,
+  Cell, Field, Kind, Layout, Named, Table, add_kinds, by_name, fields_of, has_no_clash, holds,
+  is_of_kind, is_table_of, name_attributes, never_repeats, table_in, tables_of,
 }
 import ./hints { Hint, hint_for }
 import ./labels { Label, given_label, given_labels, is_named, is_named_field, tell_siblings_apart }
-import ./renames { Tables, renamed_kinds }
+import ./renames { Tables }
+import ./survey { KindView, Survey }
 import ./trial { Matches, Trial }
 
 // The labels are indexed by Id.
@@ -112,40 +113,28 @@ spec fn key_for(tree: Document, id: Id, keys: Map<Kind, Field>) -> Field? {
 // A key that finds this many records in both documents is no accident, whatever it's named.
 const enough_records = 10
 
-// One document's records of a kind.
-pub data Side {
-  tree: read Document,
-  table: read Table,
-  // The kind that has these records under another parent's name, or else the same table.
-  stand_in: read Table,
-  labels: [Label?],
-  layout: Layout,
-  shared_names: read Set<Text>,  // The names that elements have in both documents.
+fn has_leaf(view: KindView) -> Bool {
+  view.table.records.any(id => view.tree.children(id).is_empty())
 }
-
-fn Side.or_stand_in(self) -> Side {
-  is_absent = @table.records.is_empty() and @table.columns.is_empty()
-  Side { ..self, table: if is_absent { @stand_in } else { @table } }
-}
-
-fn Side.has_leaf(self) -> Bool { @table.records.any(id => @tree.children(id).is_empty()) }
 
 // Says whether two of the records that have no children have the same name in this attribute.
-fn Side.reuses_a_name(self, by: Text) -> Bool {
+fn reuses_a_name(view: KindView, by: Text) -> Bool {
   claim every kind: Kind {
-    if is_table_of(@table, @tree, kind, @layout)
-        and name_comes_back(@tree, kind, by, @layout.covers) {
+    if is_table_of(view.table, view.tree, kind, view.layout)
+        and name_comes_back(view.tree, kind, by, view.layout.covers) {
       result
     }
   }
 
-  cells = @table.column(:attribute(by)).filter(cell => @tree.children(cell.record).is_empty())
+  cells =
+    view.table.column(:attribute(by)).filter(cell => view.tree.children(cell.record).is_empty())
   prove every kind: Kind {
-    if is_table_of(@table, @tree, kind, @layout) and cells.all_distinct(cell => cell.value) {
-      not name_comes_back(@tree, kind, by, @layout.covers)
+    if is_table_of(view.table, view.tree, kind, view.layout)
+        and cells.all_distinct(cell => cell.value) {
+      not name_comes_back(view.tree, kind, by, view.layout.covers)
     }
   } by {
-    names_differ(@tree, kind, by, @table, @layout, cells)
+    names_differ(view.tree, kind, by, view.table, view.layout, cells)
   }
 
   Set.of(cells.map(cell => cell.value)).size < cells.size
@@ -156,7 +145,7 @@ fn value_count(tree: Document, id: Id) -> Int {
   content.attributes.size + tree.children(id).size + if content.text.is_empty() { 0 } else { 1 }
 }
 
-fn values_in_common(was: Side, old_id: Id, now: Side, new_id: Id) -> Int {
+fn values_in_common(was: KindView, old_id: Id, now: KindView, new_id: Id) -> Int {
   values = Set.of(fields_of(was.tree, old_id, was.layout))
   text = was.tree.content(old_id).text
   has_same_text = not text.is_empty() and text == now.tree.content(new_id).text
@@ -184,8 +173,8 @@ fn weigh(
   field: Field,
   namers: [Text],
   is_counter: Bool,
-  was: Side,
-  now: Side,
+  was: KindView,
+  now: KindView,
   matches: Matches,
   edit in_common: Map<(Id, Id), Int>,
 ) -> Candidate {
@@ -288,10 +277,10 @@ pub spec fn are_columns(
 }
 
 // Lists the attributes that name a dump's columns.
-fn column_namers(was: Side, now: Side) -> List<Text> {
+fn column_namers(was: KindView, now: KindView) -> List<Text> {
   name_attributes.filter(
     by => can_be_key(:attribute(by), was.table, now.table)
-      and (was.reuses_a_name(by) or now.reuses_a_name(by))
+      and (reuses_a_name(was, by) or reuses_a_name(now, by))
   )
 }
 
@@ -320,8 +309,8 @@ fn Namesakes.add_support(edit self, candidates: [Candidate]) {
 fn candidates_among(
   fields: Set<Field>,
   kind: Kind,
-  was: Side,
-  now: Side,
+  was: KindView,
+  now: KindView,
   counters: Set<Field>,
 ) -> List<Candidate> {
   claim every candidate in result {
@@ -352,13 +341,13 @@ fn candidates_among(
   candidates
 }
 
-fn all_fields(was: Side, now: Side) -> List<Field> {
+fn all_fields(was: KindView, now: KindView) -> List<Field> {
   was.table.columns.keys() + now.table.columns.keys()
 }
 
 // A kind that never repeats may only borrow the key of a namesake, so that a record is still known
 // when it's alone under a new parent.
-fn choose(kind: Kind, was: Side, now: Side, namesakes: Namesakes) -> Candidate? {
+fn choose(kind: Kind, was: KindView, now: KindView, namesakes: Namesakes) -> Candidate? {
   claim if result is some(key) {
     has_no_clash(was.table.column(key.field)) and has_no_clash(now.table.column(key.field))
   }
@@ -388,6 +377,27 @@ fn choose(kind: Kind, was: Side, now: Side, namesakes: Namesakes) -> Candidate? 
 
   candidates = candidates_among(fields, kind, left, right, namesakes.counters)
   try candidates.max_by(candidate => candidate.rank(namesakes))
+}
+
+// Each section has its say before any has its key, so that their order doesn't matter.
+fn namesakes_in(survey: Survey, found: Discovery) -> Map<Text, Namesakes> {
+  var by_record_name = Map.of_pairs(
+    counters(survey.was.by_kind, survey.now.by_kind)
+      .map((name, fields) => (name, Namesakes { counters: fields }))
+  )
+  originals = survey.was.by_kind.keys().filter(kind => survey.original(kind) == kind)
+  for name, sections in originals.group_by(kind => kind.name) {
+    if sections.size < 2 or not sections.any(kind => survey.repeats(kind)) { continue }
+    edit namesakes = by_record_name.get_or_insert(name, Namesakes {})
+    for kind in sections {
+      was = survey.view(survey.was, kind, found.old_labels).or_stand_in()
+      now = survey.view(survey.now, kind, found.new_labels).or_stand_in()
+      fields = Set.of(all_fields(was, now))
+      namesakes.add_support(candidates_among(fields, kind, was, now, namesakes.counters))
+    }
+  }
+
+  by_record_name
 }
 
 // The records that have these cells were labeled with their values, and no others were touched.
@@ -509,7 +519,7 @@ fn choose_keys(
     new_labels: given_labels(after, new_layout.covers),
   }
 
-  var by_record_name = survey.namesakes(found)
+  var by_record_name = namesakes_in(survey, found)
   for at, kind in kinds {
     invariant every later in at..kinds.size { not found.keys.has(kinds[later]) }
     invariant every keyed, field in found.keys {
@@ -533,13 +543,13 @@ fn choose_keys(
     }
 
     edit namesakes = by_record_name.get_or_insert(kind.name, Namesakes {})
-    was = survey.side(survey.was, kind, found.old_labels)
-    now = survey.side(survey.now, kind, found.new_labels)
+    was = survey.view(survey.was, kind, found.old_labels)
+    now = survey.view(survey.now, kind, found.new_labels)
     key = choose(kind, was, now, namesakes) else continue
     if key.field is :attribute(by)
         and (key.field == by_name or key.names_columns)
         and record_names.has(kind.parent)
-        and (was.has_leaf() or now.has_leaf()) {
+        and (has_leaf(was) or has_leaf(now)) {
       found.named[kind] = by
     }
 
@@ -574,13 +584,4 @@ fn choose_keys(
   }
 
   found
-}
-
-// Gives each of these kinds a table, even if it's empty.
-fn add_kinds(edit tables: Map<Kind, Table>, kinds: [Kind]) {
-  claim every kind: Kind {
-    identical(table_in(tables, kind), table_in(old tables, kind))
-  }
-
-  for kind in kinds { _ = tables.get_or_insert(kind, Table {}) }
 }

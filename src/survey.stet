@@ -1,25 +1,53 @@
 // What's worked out about all the kinds, before any has its key.
-part of keys
+import ./document { Document }
+import ./fields { Kind, Layout, Table }
+import ./labels { Label }
+import ./renames { Tables, renamed_kinds }
 
 // Both documents' tables, and how they correspond.
-data Survey { was: Tables, now: Tables, renamed: Map<Kind, Kind>, shared_names: Set<Text> }
+pub type Survey {
+  pub readonly was: Tables,
+  pub readonly now: Tables,
+  renamed: Map<Kind, Kind>,
+  shared_names: Set<Text>,
+}
 
-fn Survey.new(was: Tables, now: Tables) -> Survey {
-  names = [was, now].map(
-    tables => Set.of(
-      tables.by_kind.filter_map((kind, table) => table.last_parent.map(_ => kind.name))
-    )
-  )
+pub fn Survey.new(was: Tables, now: Tables) -> Survey {
   Survey {
     was,
     now,
     renamed: renamed_kinds(was, now),
-    shared_names: names[0].intersection(names[1]),
+    shared_names: element_names(was).intersection(element_names(now)),
   }
 }
 
-fn Survey.side(self, tables: Tables, kind: Kind, labels: [Label?]) -> Side {
-  Side {
+fn element_names(tables: Tables) -> Set<Text> {
+  Set.of(tables.by_kind.filter_map((kind, table) => if table.kind_occurs {
+    some(kind.name)
+  } else {
+    none
+  }))
+}
+
+// One document's records of a kind, with all that it takes to weigh their fields.
+pub data KindView {
+  tree: read Document,
+  table: read Table,
+  // The kind that has these records under another parent's name, or else the same table.
+  stand_in: read Table,
+  labels: [Label?],
+  layout: Layout,
+  shared_names: read Set<Text>,  // The names that elements have in both documents.
+}
+
+// If this document lacks the kind, its records are looked for under their parent's other name.
+pub fn KindView.or_stand_in(self) -> KindView {
+  is_absent = @table.records.is_empty() and @table.columns.is_empty()
+  KindView { ..self, table: if is_absent { @stand_in } else { @table } }
+}
+
+pub fn Survey.view(self, tables: Tables, kind: Kind, labels: [Label?]) -> KindView {
+  KindView {
     tree: tables.tree,
     table: tables.by_kind[kind],
     stand_in: tables.by_kind[@renamed.get(kind) else kind],
@@ -30,11 +58,11 @@ fn Survey.side(self, tables: Tables, kind: Kind, labels: [Label?]) -> Side {
 }
 
 // A kind in NEW that took another's place goes by that one.
-fn Survey.original(self, kind: Kind) -> Kind {
+pub fn Survey.original(self, kind: Kind) -> Kind {
   if @was.by_kind[kind].records.is_empty() { @renamed.get(kind) else kind } else { kind }
 }
 
-fn Survey.repeats(self, kind: Kind) -> Bool {
+pub fn Survey.repeats(self, kind: Kind) -> Bool {
   [kind, @renamed.get(kind) else kind].any(
     it => @was.by_kind[it].has_siblings or @now.by_kind[it].has_siblings
   )
@@ -42,30 +70,9 @@ fn Survey.repeats(self, kind: Kind) -> Bool {
 
 // The kinds that repeat go first, so that the others can borrow their keys. One that took
 // another's place comes right after it, so that both have their labels before their children.
-fn Survey.kinds(self) -> List<Kind> {
+pub fn Survey.kinds(self) -> List<Kind> {
   @was.by_kind.keys().sorted_by(kind => {
     place = @was.by_kind.position(@original(kind)) else panic("each kind has a table")
     (not @repeats(kind), place)
   })
-}
-
-// Each section has its say before any has its key, so that their order doesn't matter.
-fn Survey.namesakes(self, found: Discovery) -> Map<Text, Namesakes> {
-  var by_record_name = Map.of_pairs(
-    counters(@was.by_kind, @now.by_kind)
-      .map((name, fields) => (name, Namesakes { counters: fields }))
-  )
-  originals = @was.by_kind.keys().filter(kind => @original(kind) == kind)
-  for name, sections in originals.group_by(kind => kind.name) {
-    if sections.size < 2 or not sections.any(kind => @repeats(kind)) { continue }
-    edit namesakes = by_record_name.get_or_insert(name, Namesakes {})
-    for kind in sections {
-      was = @side(@was, kind, found.old_labels).or_stand_in()
-      now = @side(@now, kind, found.new_labels).or_stand_in()
-      fields = Set.of(all_fields(was, now))
-      namesakes.add_support(candidates_among(fields, kind, was, now, namesakes.counters))
-    }
-  }
-
-  by_record_name
 }

@@ -4,7 +4,7 @@ import ./clues { Clues, pair_by_clues }
 import ./digests { with_text }
 import ./document { Id }
 import ./fields { Cell, Field }
-import ./keys { Side }
+import ./survey { KindView }
 
 // How far above a record to look for one with a key, as from a line through lines to its order.
 const owner_levels = 4
@@ -18,8 +18,8 @@ data Parent { records: [Id], owner: Id? = none, scope: u64 = 0 }
 type Parents = Map<Id, Parent>
 
 pub type Trial {
-  was: Side,
-  now: Side,
+  was: KindView,
+  now: KindView,
   old_parents: Parents,
   new_parents: Parents,
   old_by_new: Map<Id, Id>?,  // Parents that no key tells apart. It's worked out when it's needed.
@@ -27,7 +27,7 @@ pub type Trial {
 
 // Each scope takes in more keys for as long as two owners share it, as departments do if their ids
 // start again in each store.
-pub fn Trial.new(was: Side, now: Side) -> Trial {
+pub fn Trial.new(was: KindView, now: KindView) -> Trial {
   var old_parents = parents_in(was), new_parents = parents_in(now)
   for _ in 1..most_owners {
     shared = shared_scopes(old_parents).union(shared_scopes(new_parents))
@@ -39,11 +39,11 @@ pub fn Trial.new(was: Side, now: Side) -> Trial {
   Trial { was, now, old_parents, new_parents, old_by_new: none }
 }
 
-fn parents_in(side: Side) -> Parents {
+fn parents_in(view: KindView) -> Parents {
   var parents: Parents = Map()
-  for records in side.table.records.chunks_by(id => side.tree.parent(id)) {
-    id = side.tree.parent(records[0]) else panic("the root is of no kind")
-    parents[id] = with_owner(side, Parent { records }, id)
+  for records in view.table.records.chunks_by(id => view.tree.parent(id)) {
+    id = view.tree.parent(records[0]) else panic("the root is of no kind")
+    parents[id] = with_owner(view, Parent { records }, id)
   }
 
   parents
@@ -51,17 +51,17 @@ fn parents_in(side: Side) -> Parents {
 
 // Adds the nearest key at or above `start` to a parent's scope. It skips those that can't match
 // their records: row numbers, and the keys of elements whose name the other export lacks.
-fn with_owner(side: Side, parent: Parent, start: Id?) -> Parent {
+fn with_owner(view: KindView, parent: Parent, start: Id?) -> Parent {
   var above = start
   for _ in 0..owner_levels {
     id = above else break
-    if side.labels[id] is some(key)
+    if view.labels[id] is some(key)
         and not key.is_row_number
-        and side.shared_names.has(side.tree.name(id)) {
+        and view.shared_names.has(view.tree.name(id)) {
       return Parent { ..parent, owner: id, scope: with_text(parent.scope, key.value) }
     }
 
-    above = side.tree.parent(id)
+    above = view.tree.parent(id)
   }
 
   Parent { ..parent, owner: none }
@@ -76,18 +76,18 @@ fn shared_scopes(parents: Parents) -> Set<u64> {
   shared
 }
 
-fn widen(edit parents: Parents, side: Side, shared: Set<u64>) {
-  from side
+fn widen(edit parents: Parents, view: KindView, shared: Set<u64>) {
+  from view
 
   for _, edit parent in parents {
     if shared.has(parent.scope) and parent.owner is some(owner) {
-      parent = with_owner(side, parent, side.tree.parent(owner))
+      parent = with_owner(view, parent, view.tree.parent(owner))
     }
   }
 }
 
-fn clues_in(side: Side, parents: Parents) -> List<Clues> {
-  parents.map((_, parent) => Clues(parent.scope, side.tree, parent.records, side.layout))
+fn clues_in(view: KindView, parents: Parents) -> List<Clues> {
+  parents.map((_, parent) => Clues(parent.scope, view.tree, parent.records, view.layout))
 }
 
 fn Trial.old_parent_of(edit self, new_parent: Id) -> Id? {
