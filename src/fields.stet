@@ -286,3 +286,24 @@ pub fn never_repeats(column: [Cell]) -> Bool {
 
   true
 }
+
+// A key never repeats in either document, and most of the records have it.
+pub spec fn is_eligible(field: Field, was: Table, now: Table) -> Bool {
+  (old_cells, new_cells) = (was.column(field), now.column(field))
+  holders = old_cells.size + new_cells.size
+  holders > was.records.size + now.records.size - holders
+    and has_no_clash(old_cells)
+    and has_no_clash(new_cells)
+    and (every cell in old_cells { cell.value is not none })
+    and (every cell in new_cells { cell.value is not none })
+}
+
+pub fn can_be_key(field: Field, was: Table, now: Table) -> Bool {
+  claim result == is_eligible(field, was, now)
+
+  (old_cells, new_cells) = (was.column(field), now.column(field))
+  2 * (old_cells.size + new_cells.size) > was.records.size + now.records.size
+    and [old_cells, new_cells].all(cells => cells.all(cell => cell.value is not none))
+    and never_repeats(old_cells)
+    and never_repeats(new_cells)
+}

@@ -1,18 +1,17 @@
 // Discovers which field identifies each kind of repeated element, where no given key does.
 part proofs/keys
 
-import ./counters { counters }
+import ./candidates { Candidate, Namesakes, choose, namesakes_in }
 import ./coverage { Covers, Given, are_distinct }
 import ./document { Document, Id }
 import ./fields {
-  Cell, Field, Kind, Layout, Named, Table, add_kinds, by_name, fields_of, has_no_clash, holds,
-  is_of_kind, is_table_of, name_attributes, never_repeats, table_in, tables_of,
+  Cell, Field, Kind, Layout, Named, Table, add_kinds, by_name, has_no_clash, holds, is_of_kind,
+  is_table_of, table_in, tables_of,
 }
-import ./hints { Hint, hint_for }
 import ./labels { Label, given_label, given_labels, is_named, is_named_field, tell_siblings_apart }
+import ./named_fields { are_columns }
 import ./renames { Tables }
 import ./survey { KindView, Survey }
-import ./trial { Matches, Trial }
 
 // The labels are indexed by Id.
 pub data Discovery {
@@ -110,294 +109,8 @@ spec fn key_for(tree: Document, id: Id, keys: Map<Kind, Field>) -> Field? {
   try keys.get(Kind { parent: tree.name(parent), name: tree.name(id) })
 }
 
-// A key that finds this many records in both documents is no accident, whatever it's named.
-const enough_records = 10
-
 fn has_leaf(view: KindView) -> Bool {
   view.table.records.any(id => view.tree.children(id).is_empty())
-}
-
-// Says whether two of the records that have no children have the same name in this attribute.
-fn reuses_a_name(view: KindView, by: Text) -> Bool {
-  claim every kind: Kind {
-    if is_table_of(view.table, view.tree, kind, view.layout)
-        and name_comes_back(view.tree, kind, by, view.layout.covers) {
-      result
-    }
-  }
-
-  cells =
-    view.table.column(:attribute(by)).filter(cell => view.tree.children(cell.record).is_empty())
-  prove every kind: Kind {
-    if is_table_of(view.table, view.tree, kind, view.layout)
-        and cells.all_distinct(cell => cell.value) {
-      not name_comes_back(view.tree, kind, by, view.layout.covers)
-    }
-  } by {
-    names_differ(view.tree, kind, by, view.table, view.layout, cells)
-  }
-
-  Set.of(cells.map(cell => cell.value)).size < cells.size
-}
-
-fn value_count(tree: Document, id: Id) -> Int {
-  content = tree.content(id)
-  content.attributes.size + tree.children(id).size + if content.text.is_empty() { 0 } else { 1 }
-}
-
-fn values_in_common(was: KindView, old_id: Id, now: KindView, new_id: Id) -> Int {
-  values = Set.of(fields_of(was.tree, old_id, was.layout))
-  text = was.tree.content(old_id).text
-  has_same_text = not text.is_empty() and text == now.tree.content(new_id).text
-  fields_of(now.tree, new_id, now.layout).count(value => value.1 is not none and values.has(value))
-    + if has_same_text { 1 } else { 0 }
-}
-
-// What would come of pairing records by a field: how many pairs there'd be, and how many of their
-// `compared` other values would agree. A row number is unique too, but it pairs records that don't
-// agree.
-data Candidate {
-  field: Field,
-  hint: Hint,
-  names_columns: Bool,
-  is_counter: Bool,
-  values: Int,  // As in Matches.
-  pairs: Int,
-  compared: Int,
-  agreement: Int,
-}
-
-// Most fields pair the same records, so `in_common` remembers each pair's count.
-fn weigh(
-  kind: Kind,
-  field: Field,
-  namers: [Text],
-  is_counter: Bool,
-  was: KindView,
-  now: KindView,
-  matches: Matches,
-  edit in_common: Map<(Id, Id), Int>,
-) -> Candidate {
-  var compared = 0, agreement = 0
-  for (old_id, new_id) in matches.pairs {
-    compared += value_count(now.tree, new_id) - 1
-    agreement += in_common.get_or_insert_by(
-      (old_id, new_id),
-      () => values_in_common(was, old_id, now, new_id),
-    ) - 1
-  }
-
-  // However the columns' names are spelled, they rank as @name does, except against each other.
-  names_columns = field is :attribute(name) and namers.has(name)
-  hint = hint_for(kind, if names_columns and namers.size == 1 { by_name } else { field })
-  Candidate {
-    field,
-    hint,
-    names_columns,
-    is_counter,
-    values: matches.values,
-    pairs: matches.pairs.size,
-    compared,
-    agreement,
-  }
-}
-
-// A field that's named as an identifier loses only to one with over twice its agreement.
-fn Candidate.score(self) -> (Int, Int) {
-  (@agreement * if @hint is :identifier { 2 } else { 1 }, @pairs)
-}
-
-// A record is only followed to another section if both have the same key, so that settles a tie.
-fn Candidate.rank(self, namesakes: Namesakes) -> ((Int, Int), Support, Bool, Int, Bool) {
-  support = namesakes.support.get(@field) else Support {}
-  (@score(), support, namesakes.keys.has(@field), Int(@hint), @field is :attribute(_))
-}
-
-// Such a field would turn a reordering into edits of every record, so it's worse than no key.
-fn Candidate.is_renumbered(self) -> Bool { @hint is :position and 2 * @agreement < @compared }
-
-fn Candidate.is_named_like_an_id(self) -> Bool {
-  @hint is :identifier | :reference and not @names_columns
-}
-
-fn Candidate.is_row_number(self) -> Bool { @is_counter and not @is_named_like_an_id() }
-fn Candidate.is_certain(self) -> Bool { @is_named_like_an_id() or @values >= enough_records }
-
-// A key never repeats in either document, and most of the records have it.
-pub spec fn is_eligible(field: Field, was: Table, now: Table) -> Bool {
-  (old_cells, new_cells) = (was.column(field), now.column(field))
-  holders = old_cells.size + new_cells.size
-  holders > was.records.size + now.records.size - holders
-    and has_no_clash(old_cells)
-    and has_no_clash(new_cells)
-    and (every cell in old_cells { cell.value is not none })
-    and (every cell in new_cells { cell.value is not none })
-}
-
-fn can_be_key(field: Field, was: Table, now: Table) -> Bool {
-  claim result == is_eligible(field, was, now)
-
-  (old_cells, new_cells) = (was.column(field), now.column(field))
-  2 * (old_cells.size + new_cells.size) > was.records.size + now.records.size
-    and [old_cells, new_cells].all(cells => cells.all(cell => cell.value is not none))
-    and never_repeats(old_cells)
-    and never_repeats(new_cells)
-}
-
-// Two elements of this kind that have no children have the same name in this attribute.
-pub spec fn name_comes_back(tree: Document, kind: Kind, by: Text, covers: Covers) -> Bool {
-  opaque
-  any a in 0..tree.size() {
-    any b in 0..a {
-      is_of_kind(tree, a, kind, covers)
-        and is_of_kind(tree, b, kind, covers)
-        and tree.children(a).is_empty()
-        and tree.children(b).is_empty()
-        and tree.content(a).attributes.get(by) is some(name)
-        and tree.content(b).attributes.get(by) == name
-    }
-  }
-}
-
-// @name, @key or @k could be this kind's key, and one of its names comes back.
-pub spec fn are_columns(
-  kind: Kind,
-  before: Document,
-  was: Table,
-  after: Document,
-  now: Table,
-  old_covers: Covers,
-  new_covers: Covers,
-) -> Bool {
-  any by in name_attributes {
-    is_eligible(:attribute(by), was, now)
-      and (name_comes_back(before, kind, by, old_covers)
-        or name_comes_back(after, kind, by, new_covers))
-  }
-}
-
-// Lists the attributes that name a dump's columns.
-fn column_namers(was: KindView, now: KindView) -> List<Text> {
-  name_attributes.filter(
-    by => can_be_key(:attribute(by), was.table, now.table)
-      and (reuses_a_name(was, by) or reuses_a_name(now, by))
-  )
-}
-
-// What's known of all the kinds whose records have one name. `keys` has those chosen so far.
-data Namesakes {
-  counters: Set<Field> = Set(),
-  support: Map<Field, Support> = Map(),
-  keys: List<Field> = [],
-}
-
-// How many of those kinds a field could be the key of, and in how many no other scores better.
-data Support { serves: Int = 0, leads: Int = 0 }
-
-Support is Ordered
-
-fn Namesakes.add_support(edit self, candidates: [Candidate]) {
-  best = candidates.map(candidate => candidate.score()).max()
-  for candidate in candidates {
-    edit support = @support.get_or_insert(candidate.field, Support {})
-    support.serves += 1
-    if candidate.score() == best { support.leads += 1 }
-  }
-}
-
-// Weighs those of the fields that could be the key.
-fn candidates_among(
-  fields: Set<Field>,
-  kind: Kind,
-  was: KindView,
-  now: KindView,
-  counters: Set<Field>,
-) -> List<Candidate> {
-  claim every candidate in result {
-    fields.has(candidate.field)
-      and has_no_clash(was.table.column(candidate.field))
-      and has_no_clash(now.table.column(candidate.field))
-  }
-
-  if fields.is_empty() { return [] }
-  namers = column_namers(was, now)
-  var trial = Trial(was, now), candidates = List<Candidate>(), in_common = Map<(Id, Id), Int>()
-  for field in fields {
-    if not can_be_key(field, was.table, now.table) { continue }
-
-    // In columns such as <field name="qty" value="5"/>, @value may well pair more of them than
-    // @name does, but it would turn each edit into a removal and an addition.
-    if field.is_value_attribute() and not namers.is_empty() { continue }
-    matches = trial.matches(field)
-    candidate = weigh(kind, field, namers, counters.has(field), was, now, matches, edit in_common)
-    if not candidate.is_renumbered() { candidates.push(candidate) }
-  }
-
-  // A row number pairs each deleted row with whichever took its place, so it may well agree more.
-  if candidates.any(it => it.is_named_like_an_id() and 2 * it.pairs > was.table.records.size) {
-    candidates.retain(it => not it.is_row_number())
-  }
-
-  candidates
-}
-
-fn all_fields(was: KindView, now: KindView) -> List<Field> {
-  was.table.columns.keys() + now.table.columns.keys()
-}
-
-// A kind that never repeats may only borrow the key of a namesake, so that a record is still known
-// when it's alone under a new parent.
-fn choose(kind: Kind, was: KindView, now: KindView, namesakes: Namesakes) -> Candidate? {
-  claim if result is some(key) {
-    has_no_clash(was.table.column(key.field)) and has_no_clash(now.table.column(key.field))
-  }
-
-  // Rule 8.
-  claim if is_table_of(was.table, was.tree, kind, was.layout)
-      and is_table_of(now.table, now.tree, kind, now.layout)
-      and are_columns(
-        kind, was.tree, was.table, now.tree, now.table, was.layout.covers, now.layout.covers,
-      )
-      and result is some(key) {
-    not key.field.is_value_attribute()
-  }
-
-  (left, right) = (was.or_stand_in(), now.or_stand_in())
-  var fields = Set.of(namesakes.keys)
-  if was.layout.named.get(kind) is some(by) {
-    fields = Set.of([Field.attribute(by)])  // Its parent's key may depend on that.
-  } else if left.table.has_siblings or right.table.has_siblings {
-    fields.extend(all_fields(left, right))
-  }
-
-  // Rule 8 holds of the kind's own records too, whatever a stand-in's are like.
-  if fields.any(field => field.is_value_attribute()) and not column_namers(was, now).is_empty() {
-    fields.retain(field => not field.is_value_attribute())
-  }
-
-  candidates = candidates_among(fields, kind, left, right, namesakes.counters)
-  try candidates.max_by(candidate => candidate.rank(namesakes))
-}
-
-// Each section has its say before any has its key, so that their order doesn't matter.
-fn namesakes_in(survey: Survey, found: Discovery) -> Map<Text, Namesakes> {
-  var by_record_name = Map.of_pairs(
-    counters(survey.was.by_kind, survey.now.by_kind)
-      .map((name, fields) => (name, Namesakes { counters: fields }))
-  )
-  originals = survey.was.by_kind.keys().filter(kind => survey.original(kind) == kind)
-  for name, sections in originals.group_by(kind => kind.name) {
-    if sections.size < 2 or not sections.any(kind => survey.repeats(kind)) { continue }
-    edit namesakes = by_record_name.get_or_insert(name, Namesakes {})
-    for kind in sections {
-      was = survey.view(survey.was, kind, found.old_labels).or_stand_in()
-      now = survey.view(survey.now, kind, found.new_labels).or_stand_in()
-      fields = Set.of(all_fields(was, now))
-      namesakes.add_support(candidates_among(fields, kind, was, now, namesakes.counters))
-    }
-  }
-
-  by_record_name
 }
 
 // The records that have these cells were labeled with their values, and no others were touched.
@@ -519,7 +232,7 @@ fn choose_keys(
     new_labels: given_labels(after, new_layout.covers),
   }
 
-  var by_record_name = namesakes_in(survey, found)
+  var by_record_name = namesakes_in(survey, found.old_labels, found.new_labels)
   for at, kind in kinds {
     invariant every later in at..kinds.size { not found.keys.has(kinds[later]) }
     invariant every keyed, field in found.keys {

@@ -37,28 +37,3 @@ proof fn labels_differ(tree: Document, labels: [Label?], keys: Map<Kind, Field>,
   require are_distinct(tree, layout.covers)
   claim tell_siblings_apart(tree, labels)
 }
-
-proof fn names_differ(
-  tree: Document,
-  kind: Kind,
-  by: Text,
-  table: Table,
-  layout: Layout,
-  cells: [Cell],
-) {
-  require is_table_of(table, tree, kind, layout), cells.all_distinct(cell => cell.value)
-  require every cell in table.column(:attribute(by)) {
-    if cell.record < tree.size() and tree.children(cell.record).is_empty() { cells.has(cell) }
-  }
-
-  claim not name_comes_back(tree, kind, by, layout.covers)
-
-  prove every id in 0..tree.size() {
-    if is_of_kind(tree, id, kind, layout.covers)
-        and tree.children(id).is_empty()
-        and tree.content(id).attributes.get(by) is some(name) {
-      holds(tree, id, :attribute(by), name, layout)
-        and any cell in cells { cell.record == id and cell.value == name }
-    }
-  }
-}
