@@ -1,21 +1,21 @@
 // Weighs the fields that could be a kind's key, and chooses one.
-import ./counters { counters }
 import ./document { Document, Id }
 import ./fields { Field, Kind, by_name, can_be_key, fields_of, has_no_clash, is_table_of }
 import ./hints { Hint, hint_for }
 import ./labels { Label }
 import ./named_fields { are_columns, column_namers }
+import ./row_numbers { counting_fields }
 import ./survey { KindView, Survey }
 import ./trial { Matches, Trial }
 
 // What would come of pairing records by a field: how many pairs there'd be, and how many of their
-// `compared` other values would agree. A row number is unique too, but it pairs records that don't
-// agree.
+// `compared` other values would agree.
 pub data Candidate {
   field: Field,
   hint: Hint,
   names_columns: Bool,
-  is_counter: Bool,
+  is_named_like_an_id: Bool,
+  is_row_number: Bool,
   values: Int,  // As in Matches.
   pairs: Int,
   compared: Int,
@@ -33,23 +33,14 @@ fn Candidate.rank(self, namesakes: Namesakes) -> ((Int, Int), Support, Bool, Int
   (@score(), support, namesakes.keys.has(@field), Int(@hint), @field is :attribute(_))
 }
 
-// Such a field would turn a reordering into edits of every record, so it's worse than no key.
-fn Candidate.is_renumbered(self) -> Bool { @hint is :position and 2 * @agreement < @compared }
-
-fn Candidate.is_named_like_an_id(self) -> Bool {
-  @hint is :identifier | :reference and not @names_columns
-}
-
-pub fn Candidate.is_row_number(self) -> Bool { @is_counter and not @is_named_like_an_id() }
-
 // A key that finds this many records in both documents is no accident, whatever it's named.
 const enough_records = 10
 
-pub fn Candidate.is_certain(self) -> Bool { @is_named_like_an_id() or @values >= enough_records }
+pub fn Candidate.is_certain(self) -> Bool { @is_named_like_an_id or @values >= enough_records }
 
 // What's known of all the kinds whose records have one name. `keys` has those chosen so far.
 pub data Namesakes {
-  counters: Set<Field> = Set(),
+  counting: Set<Field> = Set(),  // The fields that count the records, in all of those kinds.
   support: Map<Field, Support> = Map(),
   keys: List<Field> = [],
 }
@@ -75,8 +66,8 @@ pub fn namesakes_in(
   new_labels: [Label?],
 ) -> Map<Text, Namesakes> {
   var by_record_name = Map.of_pairs(
-    counters(survey.was.by_kind, survey.now.by_kind)
-      .map((name, fields) => (name, Namesakes { counters: fields }))
+    counting_fields(survey.was.by_kind, survey.now.by_kind)
+      .map((name, fields) => (name, Namesakes { counting: fields }))
   )
   originals = survey.was.by_kind.keys().filter(kind => survey.original(kind) == kind)
   for name, sections in originals.group_by(kind => kind.name) {
@@ -86,7 +77,7 @@ pub fn namesakes_in(
       was = survey.view(survey.was, kind, old_labels).or_stand_in()
       now = survey.view(survey.now, kind, new_labels).or_stand_in()
       fields = Set.of(all_fields(was, now))
-      namesakes.add_support(candidates_among(fields, kind, was, now, namesakes.counters))
+      namesakes.add_support(candidates_among(fields, kind, was, now, namesakes.counting))
     }
   }
 
@@ -123,7 +114,7 @@ pub fn choose(kind: Kind, was: KindView, now: KindView, namesakes: Namesakes) ->
     fields.retain(field => not field.is_value_attribute())
   }
 
-  candidates = candidates_among(fields, kind, left, right, namesakes.counters)
+  candidates = candidates_among(fields, kind, left, right, namesakes.counting)
   try candidates.max_by(candidate => candidate.rank(namesakes))
 }
 
@@ -137,7 +128,7 @@ fn candidates_among(
   kind: Kind,
   was: KindView,
   now: KindView,
-  counters: Set<Field>,
+  counting: Set<Field>,
 ) -> List<Candidate> {
   claim every candidate in result {
     fields.has(candidate.field)
@@ -155,13 +146,25 @@ fn candidates_among(
     // @name does, but it would turn each edit into a removal and an addition.
     if field.is_value_attribute() and not namers.is_empty() { continue }
     matches = trial.matches(field)
-    candidate = weigh(kind, field, namers, counters.has(field), was, now, matches, edit in_common)
-    if not candidate.is_renumbered() { candidates.push(candidate) }
+    candidates.push(
+      weigh(kind, field, namers, counting.has(field), was, now, matches, edit in_common)
+    )
   }
 
-  // A row number pairs each deleted row with whichever took its place, so it may well agree more.
-  if candidates.any(it => it.is_named_like_an_id() and 2 * it.pairs > was.table.records.size) {
-    candidates.retain(it => not it.is_row_number())
+  without_misleading(candidates, was.table.records.size)
+}
+
+// A field that gives a record's place in its list pairs whichever records have the same place. That
+// misleads in two ways, and the score alone guards against neither.
+fn without_misleading(take candidates: List<Candidate>, old_records: Size) -> List<Candidate> {
+  // After a reordering its pairs disagree, but it may be the only candidate, and then it's worse
+  // than no key. This goes by its name, such as `rank`, whether or not it's a row number.
+  candidates.retain(it => it.hint is not :position or 2 * it.agreement >= it.compared)
+
+  // Where new rows took the places of deleted ones, a row number has more pairs than the real key,
+  // and so may agree on more values.
+  if candidates.any(it => it.is_named_like_an_id and 2 * it.pairs > old_records) {
+    candidates.retain(it => not it.is_row_number)
   }
 
   candidates
@@ -172,7 +175,7 @@ fn weigh(
   kind: Kind,
   field: Field,
   namers: [Text],
-  is_counter: Bool,
+  counts_records: Bool,
   was: KindView,
   now: KindView,
   matches: Matches,
@@ -190,11 +193,13 @@ fn weigh(
   // However the columns' names are spelled, they rank as @name does, except against each other.
   names_columns = field is :attribute(name) and namers.has(name)
   hint = hint_for(kind, if names_columns and namers.size == 1 { by_name } else { field })
+  is_named_like_an_id = hint is :identifier | :reference and not names_columns
   Candidate {
     field,
     hint,
     names_columns,
-    is_counter,
+    is_named_like_an_id,
+    is_row_number: counts_records and not is_named_like_an_id,
     values: matches.values,
     pairs: matches.pairs.size,
     compared,

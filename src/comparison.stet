@@ -7,11 +7,12 @@ import ./coverage { Covers, Given, Refusal, apply_keys, are_covers_of, are_disti
 import ./derive { changes_for, edits_all, is_called_for }
 import ./document { Document, Id, root }
 import ./given_key { GivenKey }
-import ./keys { Discovery, are_labels_of, are_trusted, discover, is_key_in }
+import ./keys { Discovery, are_labels_of, discover, is_key_in }
 import ./labels { Label, tell_siblings_apart }
 import ./matching { pair_elements }
 import ./pairing { Pairing }
 import ./pairing_rules { Exports, exports }
+import ./row_numbers { are_trusted }
 
 pub type Comparison {
   pub readonly before: Document,

@@ -2,7 +2,8 @@
 import ./document { local_name }
 import ./fields { Field, Kind }
 
-// From the least promising to the most.
+// From the least promising to the most. A name such as `row` suggests a position, but only its
+// values make a field a row number.
 pub type Hint = position | nothing | title | reference | identifier
 
 const separators = ascii_set("_-.")

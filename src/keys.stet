@@ -8,9 +8,10 @@ import ./fields {
   Cell, Field, Kind, Layout, Named, Table, add_kinds, by_name, has_no_clash, holds, is_of_kind,
   is_table_of, table_in, tables_of,
 }
-import ./labels { Label, given_label, given_labels, is_named, is_named_field, tell_siblings_apart }
+import ./labels { Label, given_label, given_labels, tell_siblings_apart }
 import ./named_fields { are_columns }
 import ./renames { Tables }
+import ./row_numbers { are_trusted, trusted_labels }
 import ./survey { KindView, Survey }
 
 // The labels are indexed by Id.
@@ -24,8 +25,7 @@ pub data Discovery {
 
 pub spec fn Discovery.layout(self, covers: Covers) -> Layout { Layout { named: @named, covers } }
 
-// A row number only names its record, so this is all that the matching gets to see. A named field
-// keeps its name even if that's a row number, since rule 7 comes first.
+// A row number only names its record, so this is all that the matching gets to see.
 pub fn Discovery.without_row_numbers(self, before: Document, after: Document) -> Discovery {
   claim are_trusted(before, @old_labels, result.old_labels)
   claim are_trusted(after, @new_labels, result.new_labels)
@@ -37,26 +37,6 @@ pub fn Discovery.without_row_numbers(self, before: Document, after: Document) ->
     old_labels: trusted_labels(before, @old_labels),
     new_labels: trusted_labels(after, @new_labels),
   }
-}
-
-// Just the row numbers are gone, apart from those that name a named field.
-pub spec fn are_trusted(tree: Document, labels: [Label?], trusted: [Label?]) -> Bool {
-  trusted.size == labels.size and every id: Id {
-    if id < labels.size {
-      is_row_number = labels[id] is some(label) and label.is_row_number
-      trusted[id]
-        == if is_row_number and not is_named(tree, labels, id) { none } else { labels[id] }
-    }
-  }
-}
-
-fn trusted_labels(tree: Document, labels: [Label?]) -> List<Label?> {
-  claim are_trusted(tree, labels, result)
-
-  List.filled_by(labels.size, id => {
-    is_row_number = labels[id] is some(label) and label.is_row_number
-    if is_row_number and not is_named_field(tree, labels, id) { none } else { labels[id] }
-  })
 }
 
 // No two siblings of this kind have the same value in the field, and none has two values in it.
@@ -137,7 +117,7 @@ fn label_records(edit labels: [Label?], table: Table, key: Candidate) {
       value,
       is_certain: key.is_certain(),
       names_a_column: key.names_columns,
-      is_row_number: key.is_row_number(),
+      is_row_number: key.is_row_number,
     }
   }
 }

@@ -1,6 +1,7 @@
 import ./coverage { apply_keys }
 import ./document { load }
 import ./key_syntax { parse_key }
+import ./labels { is_named_field }
 import ./naming { Names }
 import ./samples {
   DumpRow, Sample, Value, as_named_field, as_plain_child, as_value_attribute, dump, named_fields,
