@@ -38,6 +38,11 @@ const enough_records = 10
 
 pub fn Candidate.is_certain(self) -> Bool { @is_named_like_an_id or @values >= enough_records }
 
+pub fn Candidate.named_by(self) -> Text? {
+  :attribute(by) = @field else return none
+  if @field == by_name or @names_columns { by } else { none }
+}
+
 // What's known of all the kinds whose records have one name. `keys` has those chosen so far.
 pub data Namesakes {
   counting: Set<Field> = Set(),  // The fields that count the records, in all of those kinds.

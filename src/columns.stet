@@ -20,10 +20,7 @@ pub spec fn is_in(tree: Document, labels: [Label?], id: Id, column: Column) -> B
     and column.parent == tree.name(parent)
     and column.element == tree.name(id)
     and if is_named(tree, labels, id) and labels[id] is some(label) {
-      column.name == label.value and match label.field {
-        some(:attribute(by)) => column.named_by == by
-        else => column.named_by is none
-      }
+      column.name == label.value and label.named_by is some(by) and column.named_by == by
     } else {
       column.name is none and column.named_by is none
     }
@@ -35,7 +32,7 @@ fn column_of(tree: Document, labels: [Label?], id: Id) -> Column? {
   if not tree.children(id).is_empty() { return none }
   parent = tree.name(try tree.parent(id))
   name = field_name(tree, labels, id) else return Column { parent, element: tree.name(id) }
-  Column { parent, element: tree.name(id), name, named_by: (try labels[id]).attribute() }
+  Column { parent, element: tree.name(id), name, named_by: (try (try labels[id]).named_by)[..] }
 }
 
 // An attribute has this value wherever it's written in its column.

@@ -8,7 +8,7 @@ import ./fields {
   Cell, Field, Kind, Layout, Named, Table, add_kinds, by_name, has_no_clash, holds, is_of_kind,
   is_table_of, table_in, tables_of,
 }
-import ./labels { Label, given_label, given_labels, tell_siblings_apart }
+import ./labels { DiscoveredKey, Label, Origin, given_label, given_labels, tell_siblings_apart }
 import ./named_fields { are_columns }
 import ./renames { Tables }
 import ./row_numbers { are_trusted, trusted_labels }
@@ -74,12 +74,19 @@ pub spec fn are_labels_of(
       labels[id] == given_label(cover)
     } else if labels[id] is some(label) {
       key is some(field)
-        and label.field == field
-        and label.given is none
+        and is_discovered_in(label, field)
         and holds(tree, id, field, label.value, layout)
     } else if key is some(field) {
       every value: Str { not holds(tree, id, field, value, layout) }
     }
+  }
+}
+
+// Only the key's own attribute can name a field, and @name always does.
+spec fn is_discovered_in(label: Label, field: Field) -> Bool {
+  label.origin is :discovered(key) and key.field == field and match label.named_by {
+    some(by) => field == :attribute(by)
+    none => field != by_name
   }
 }
 
@@ -98,8 +105,7 @@ spec fn are_relabeled(was: [Label?], now: [Label?], cells: [Cell], field: Field)
   now.size == was.size and every id in 0..now.size {
     if cells.any(cell => cell.record == id) {
       now[id] is some(label)
-        and label.field == field
-        and label.given is none
+        and is_discovered_in(label, field)
         and any cell in cells { cell.record == id and cell.value == label.value }
     } else {
       now[id] == was[id]
@@ -110,15 +116,16 @@ spec fn are_relabeled(was: [Label?], now: [Label?], cells: [Cell], field: Field)
 fn label_records(edit labels: [Label?], table: Table, key: Candidate) {
   claim are_relabeled(old labels, labels, table.column(key.field), key.field)
 
+  origin = Origin.discovered(DiscoveredKey {
+    field: key.field,
+    is_certain: key.is_certain(),
+    is_row_number: key.is_row_number,
+  })
+
+  named_by = key.named_by()
   for cell in table.column(key.field) {
     value = cell.value else panic("each cell of a key has a value")
-    labels[cell.record] = Label {
-      field: key.field,
-      value,
-      is_certain: key.is_certain(),
-      names_a_column: key.names_columns,
-      is_row_number: key.is_row_number,
-    }
+    labels[cell.record] = Label { origin, value, named_by }
   }
 }
 
@@ -239,8 +246,7 @@ fn choose_keys(
     was = survey.view(survey.was, kind, found.old_labels)
     now = survey.view(survey.now, kind, found.new_labels)
     key = choose(kind, was, now, namesakes) else continue
-    if key.field is :attribute(by)
-        and (key.field == by_name or key.names_columns)
+    if key.named_by() is some(by)
         and record_names.has(kind.parent)
         and (has_leaf(was) or has_leaf(now)) {
       found.named[kind] = by

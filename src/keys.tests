@@ -179,7 +179,11 @@ fn row_keys(
       if tree.name(id) != "row" { continue }
       keys.push(
         label.map(
-          key => (names.field(key.field else panic("no key is given")), key.value, key.is_certain)
+          key => (
+            names.field(key.field() else panic("no key is given")),
+            key.value,
+            key.is_certain(),
+          )
         )
       )
     }
@@ -288,7 +292,7 @@ test "a given key replaces discovery, and is never taken for chance" {
   found = discover_beside("t/p by @row", rows, rows)
   expect found.keys.is_empty() and found.repeated.has(listed)
   expect found.old_labels[2..].map(
-    label => label.map(key => (key.given, key.value, key.is_certain))
+    label => label.map(key => (key.given(), key.value, key.is_certain()))
   ) == [(0, "2", true), (0, "1", true), none]
 }
 
@@ -346,7 +350,7 @@ test "rule 8 doesn't bind a given key, and its records aren't named fields like 
 
 fn is_row_number(before: Str, after: Str) -> Bool {
   labels = discover(load("<r>{before}</r>"), load("<r>{after}</r>")).old_labels
-  labels.any(label => label is some(key) and key.is_row_number)
+  labels.any(label => label is some(key) and key.is_row_number())
 }
 
 // Writes a section's records, given their numbers.

@@ -1,38 +1,60 @@
 // The key that each record is known by, whether it was given or discovered.
 import ./coverage { Cover, Covers }
 import ./document { Document, Id }
-import ./fields { Field, by_name }
+import ./fields { Field }
 
-// A record's key. One that isn't certain may be unique only by chance.
 pub data Label {
-  field: Field?,        // A given key only has one if it makes named fields.
-  given: Size? = none,  // The index of the given key.
+  origin: Origin,
   value: Text,
-  is_certain: Bool,
-  names_a_column: Bool,
-  is_row_number: Bool = false,
-} where given is none or not is_row_number
+  named_by: Text?,  // The attribute that makes it a named field, if it has no children.
+}
+
+// A given key is known by its index among those on the command line.
+pub type Origin = given(index: Size) | discovered(DiscoveredKey)
+
+// One that isn't certain may be unique only by chance.
+pub data DiscoveredKey { field: Field, is_certain: Bool, is_row_number: Bool }
+
+pub fn Label.given(self) -> Size? {
+  if @origin is :given(index) { index } else { none }
+}
+
+// A given key only has a field if it makes named fields.
+pub fn Label.field(self) -> Field? {
+  match @origin {
+    :given(_) => @named_by.map(by => Field.attribute(by))
+    :discovered(key) => key.field
+  }
+}
+
+// Says whether this attribute is the label's field.
+pub fn Label.is_in_attribute(self, name: Str) -> Bool {
+  match @origin {
+    :given(_) => @named_by == name
+    :discovered(key) => key.field is :attribute(held) and held == name
+  }
+}
+
+// A given key is never taken for chance.
+pub fn Label.is_certain(self) -> Bool {
+  match @origin {
+    :given(_) => true
+    :discovered(key) => key.is_certain
+  }
+}
+
+pub fn Label.is_row_number(self) -> Bool { @origin is :discovered(key) and key.is_row_number }
 
 // The two ways in which labels are compared.
 pub type Basis = given_key | field
 
-pub fn Label.attribute(self) -> Str? {
-  if @field is some(:attribute(name)) { name[..] } else { none }
-}
-
 pub fn given_label(cover: Cover) -> Label? {
   claim match result {
-    some(label) => label.given == cover.key and cover.value == label.value and label.is_certain
+    some(label) => label.given() == cover.key and cover.value == label.value and label.is_certain()
     none => cover.value is none
   }
 
-  Label {
-    field: cover.named_by.map(by => Field.attribute(by)),
-    given: cover.key,
-    value: try cover.value,
-    is_certain: true,
-    names_a_column: cover.named_by is not none,
-  }
+  Label { origin: :given(cover.key), value: try cover.value, named_by: cover.named_by }
 }
 
 pub fn given_labels(tree: Document, covers: Covers) -> List<Label?> {
@@ -57,15 +79,13 @@ pub spec fn is_named(tree: Document, labels: [Label?], id: Id) -> Bool {
   id < min(tree.size(), labels.size)
     and tree.children(id).is_empty()
     and labels[id] is some(label)
-    and (label.field == by_name or label.names_a_column)
+    and label.named_by is not none
 }
 
 pub fn is_named_field(tree: Document, labels: [Label?], id: Id) -> Bool {
   claim result == is_named(tree, labels, id)
 
-  tree.children(id).is_empty()
-    and labels[id] is some(label)
-    and (label.field == by_name or label.names_a_column)
+  tree.children(id).is_empty() and labels[id] is some(label) and label.named_by is not none
 }
 
 // Returns a named field's name, or none for any other element.
@@ -82,7 +102,7 @@ pub spec fn tell_siblings_apart(tree: Document, labels: [Label?]) -> Bool {
           and labels[a] is some(first)
           and labels[b] is some(second)
           and (tree.name(a) == tree.name(b)
-            or (first.given is not none and first.given == second.given)) {
+            or (first.given() is not none and first.given() == second.given())) {
         (first.value == second.value) == (a == b)
       }
     }

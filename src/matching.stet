@@ -151,7 +151,7 @@ fn Matcher.offer_copy(edit self, old_id: Id, new_id: Id) {
   if not @given_keys_differ(old_id, new_id) { @pairing.offer(old_id, new_id) }
 }
 
-fn Side.has_certain_key(self, id: Id) -> Bool { @labels[id] is some(label) and label.is_certain }
+fn Side.has_certain_key(self, id: Id) -> Bool { @labels[id] is some(label) and label.is_certain() }
 
 fn Side.is_of(self, kinds: Set<Kind>, id: Id) -> Bool {
   kind_of(@tree, id) is some(kind) and kinds.has(kind)
@@ -259,9 +259,11 @@ fn Matcher.is_group(self, old_id: Id, keys: [GivenKey]) -> Bool {
 // Says whether a record has a key that none of its named fields is a part of.
 fn Side.has_plain_key(self, id: Id, keys: [GivenKey]) -> Bool {
   label = @labels[id] else return false
-  at = label.given else return label.field is not some(:named(_, _, _))
-  not keys[at].spots(@tree, id)
-    .any(spot => @tree.parent(spot.element) == id and @is_named_field(spot.element))
+  match label.origin {
+    :given(index) => not keys[index].spots(@tree, id)
+      .any(spot => @tree.parent(spot.element) == id and @is_named_field(spot.element))
+    :discovered(key) => key.field is not :named(_, _, _)
+  }
 }
 
 // An element that was only given another name, such as <dev> for <test>, isn't a row.
@@ -314,8 +316,8 @@ fn Side.identity(self, basis: Basis, id: Id) -> Identity? {
 
   (name, label) = (@tree.name(id), try @labels[id])
   match basis {
-    :given_key => :given(try label.given, label.value)
-    :field => :found(name, try label.field, label.value)
+    :given_key => :given(try label.given(), label.value)
+    :field => :found(name, try label.field(), label.value)
   }
 }
 
@@ -598,17 +600,17 @@ fn Matcher.are_known_to_differ(self, old_id: Id, new_id: Id) -> Bool {
   if @awaits_its_copy(old_id) or @given_keys_differ(old_id, new_id) { return true }
   @was.labels[old_id] is some(was)
     and @now.labels[new_id] is some(now)
-    and was.is_certain
-    and was.field is not none
-    and was.field == now.field
+    and was.is_certain()
+    and was.field() is not none
+    and was.field() == now.field()
     and was.value != now.value
 }
 
 fn Matcher.given_keys_differ(self, old_id: Id, new_id: Id) -> Bool {
   @was.labels[old_id] is some(was)
     and @now.labels[new_id] is some(now)
-    and was.given is not none
-    and was.given == now.given
+    and was.given() is not none
+    and was.given() == now.given()
     and was.value != now.value
 }
 

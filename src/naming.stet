@@ -91,10 +91,11 @@ pub fn Paths.new(tree: Document, labels: [Label?], keys: [GivenKey], names: Name
 // Tells an element from its siblings, by its key if it has one.
 pub fn Paths.step(self, id: Id) -> Text {
   name = @names.element(@tree.name(id))
-  if @labels[id] is some(key) {
-    if key.given is some(at) { return name + @names.brackets(@keys[at], key.value) }
-    field = key.field else panic("a key that isn't given has a field")
-    return "{name}[{@names.field(field)}={json.quote(key.value)}]"
+  if @labels[id] is some(label) {
+    return name + match label.origin {
+      :given(index) => @names.brackets(@keys[index], label.value)
+      :discovered(key) => "[{@names.field(key.field)}={json.quote(label.value)}]"
+    }
   }
 
   if @ordinals[id] is some(ordinal) { "{name}[{ordinal}]" } else { name }

@@ -27,10 +27,10 @@ pub spec fn Exports.have_same_key(self, basis: Basis, old_id: Id, new_id: Id) ->
     and @new_labels[new_id] is some(now)
     and was.value == now.value
     and match basis {
-      :given_key => was.given is not none and was.given == now.given
+      :given_key => was.given() is not none and was.given() == now.given()
       :field => @before.name(old_id) == @after.name(new_id)
-        and was.field is not none
-        and was.field == now.field
+        and was.field() is not none
+        and was.field() == now.field()
     }
 }
 
@@ -91,8 +91,8 @@ pub spec fn Exports.given_keys_differ(self, old_id: Id, new_id: Id) -> Bool {
     and new_id < @new_labels.size
     and @old_labels[old_id] is some(was)
     and @new_labels[new_id] is some(now)
-    and was.given is not none
-    and was.given == now.given
+    and was.given() is not none
+    and was.given() == now.given()
     and was.value != now.value
 }
 

@@ -68,8 +68,8 @@ spec fn are_keys_of(tree: Document, labels: [Label?], scopes: Map<Scope, List<(S
         and labels[id] is some(label)
         and label.value == value
         and match scope {
-          :given(key) => label.given == key
-          :found(_, name, field) => tree.name(id) == name and label.field == field
+          :given(key) => label.given() == key
+          :found(_, name, field) => tree.name(id) == name and label.field() == field
         }
     }
   }
@@ -84,17 +84,14 @@ fn keys_by_scope(tree: Document, labels: [Label?]) -> Map<Scope, List<(Str, Id)>
 
     label = maybe_label else continue
     parent_name = tree.name(tree.parent(id) else panic("the root has no key"))
-    if label.given is some(key) {
-      scopes.get_or_insert(:given(key), []).push((label.value, id))
-      continue
-    }
+    match label.origin {
+      :given(index) => scopes.get_or_insert(:given(index), []).push((label.value, id))
+      :discovered(key) => for parent in [none, some(parent_name)] {
+        invariant are_keys_of(tree, labels, scopes)
 
-    field = label.field else panic("a key that isn't given has a field")
-    for parent in [none, some(parent_name)] {
-      invariant are_keys_of(tree, labels, scopes)
-
-      scope = Scope.found(parent, tree.name(id), field)
-      scopes.get_or_insert(scope, []).push((label.value, id))
+        scope = Scope.found(parent, tree.name(id), key.field)
+        scopes.get_or_insert(scope, []).push((label.value, id))
+      }
     }
   }
 

@@ -43,7 +43,7 @@ fn counts_from(start: Int, cells: [Cell]) -> Bool {
 pub spec fn are_trusted(tree: Document, labels: [Label?], trusted: [Label?]) -> Bool {
   trusted.size == labels.size and every id: Id {
     if id < labels.size {
-      is_row_number = labels[id] is some(label) and label.is_row_number
+      is_row_number = labels[id] is some(label) and label.is_row_number()
       trusted[id]
         == if is_row_number and not is_named(tree, labels, id) { none } else { labels[id] }
     }
@@ -55,7 +55,7 @@ pub fn trusted_labels(tree: Document, labels: [Label?]) -> List<Label?> {
   claim are_trusted(tree, labels, result)
 
   List.filled_by(labels.size, id => {
-    is_row_number = labels[id] is some(label) and label.is_row_number
+    is_row_number = labels[id] is some(label) and label.is_row_number()
     if is_row_number and not is_named_field(tree, labels, id) { none } else { labels[id] }
   })
 }

@@ -86,7 +86,7 @@ fn as_cell(
   content = tree.content(record)
   var constants = List<(Place, Str)>()
   for name, value in content.attributes {
-    if labels[record] is some(label) and label.attribute() == name { continue }
+    if labels[record] is some(label) and label.is_in_attribute(name) { continue }
     if left_out.has(Spot { element: record, attribute: name[..] }) { continue }
     if is_constant_attribute(tree, labels, varying, record, name) {
       constants.push((attribute_place(0, name), value[..]))

@@ -56,7 +56,7 @@ fn with_owner(view: KindView, parent: Parent, start: Id?) -> Parent {
   for _ in 0..owner_levels {
     id = above else break
     if view.labels[id] is some(key)
-        and not key.is_row_number
+        and not key.is_row_number()
         and view.shared_names.has(view.tree.name(id)) {
       return Parent { ..parent, owner: id, scope: with_text(parent.scope, key.value) }
     }

@@ -8,9 +8,9 @@ spec fn Matcher.exports(self) -> Exports { exports_of(@was, @now) }
 
 spec fn Side.has_identity(self, basis: Basis, id: Id, key: Identity) -> Bool {
   id < min(@tree.size(), @labels.size) and @labels[id] is some(label) and match key {
-    :given(at, value) => basis is :given_key and label.given == at and label.value == value
+    :given(at, value) => basis is :given_key and label.given() == at and label.value == value
     :found(name, field, value) =>
-      basis is :field and name == @tree.name(id) and label.field == field and label.value == value
+      basis is :field and name == @tree.name(id) and label.field() == field and label.value == value
   }
 }
 
