@@ -45,8 +45,32 @@ pub fn Label.is_certain(self) -> Bool {
 
 pub fn Label.is_row_number(self) -> Bool { @origin is :discovered(key) and key.is_row_number }
 
-// The two ways in which labels are compared.
+// Two keys are only comparable if they're of one family. That's the records that one given key
+// covers, or the elements of one name that have their keys in one field.
+pub type Family = given(index: Size) | field(element: Str, field: Field)
+
+// The two sorts of family. A named field that a given key covers is in one of each.
 pub type Basis = given_key | field
+
+// `element` is the name of the label's record.
+pub fn Label.family_by(self, basis: Basis, element: Str) -> Family? {
+  from element
+
+  match basis {
+    :given_key => :given(try @given())
+    :field => :field(element, try @field())
+  }
+}
+
+// Of two families, this is the given key's.
+pub fn Label.main_family(self, element: Str) -> Family {
+  from element
+
+  match @origin {
+    :given(index) => :given(index)
+    :discovered(key) => :field(element, key.field)
+  }
+}
 
 pub fn given_label(cover: Cover) -> Label? {
   claim match result {

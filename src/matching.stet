@@ -9,10 +9,10 @@ import ./copies { Token, with_fewer_moves }
 import ./coverage { Covers, Given }
 import ./digests { digests_of }
 import ./document { Document, Id }
-import ./fields { Field, Kind, kind_of }
+import ./fields { Kind, kind_of }
 import ./given_key { GivenKey }
 import ./keys { Discovery }
-import ./labels { Basis, Label, is_named, is_named_field, tell_siblings_apart }
+import ./labels { Basis, Family, Label, is_named, is_named_field, tell_siblings_apart }
 import ./pairing { Pairing }
 import ./pairing_rules { Exports, exports, is_only_one }
 import ./relocation { Stray, intact_names, same_keys, stray_copies, twins }
@@ -133,7 +133,9 @@ fn Matcher.changes_cover(self, old_id: Id, new_id: Id) -> Bool {
 }
 
 fn Side.certain_key(self, id: Id) -> Identity? {
-  if @has_certain_key(id) { @identity(:given_key, id) else @identity(:field, id) } else { none }
+  label = try @labels[id]
+  if not label.is_certain() { return none }
+  Identity { family: label.main_family(@tree.name(id)), value: label.value }
 }
 
 fn Side.certain_keys(self) -> Set<Identity> {
@@ -148,7 +150,7 @@ fn Matcher.offer_copy(edit self, old_id: Id, new_id: Id) {
   require @was.digests[old_id] == @now.digests[new_id]
 
   // The same hash doesn't prove that they're copies.
-  if not @given_keys_differ(old_id, new_id) { @pairing.offer(old_id, new_id) }
+  if not @keys_differ(:given_key, old_id, new_id) { @pairing.offer(old_id, new_id) }
 }
 
 fn Side.has_certain_key(self, id: Id) -> Bool { @labels[id] is some(label) and label.is_certain() }
@@ -309,16 +311,13 @@ fn Matcher.pair_children(edit self, old_row: Id, new_row: Id) {
   proof gains_keep_children(@exports(), keyed, @pairing)
 }
 
-type Identity = given(key: Size, value: Str) | found(name: Str, field: Field, value: Str)
+data Identity { family: Family, value: Str }
 
 fn Side.identity(self, basis: Basis, id: Id) -> Identity? {
   claim every key: Identity { (result == key) == @has_identity(basis, id, key) }
 
-  (name, label) = (@tree.name(id), try @labels[id])
-  match basis {
-    :given_key => :given(try label.given(), label.value)
-    :field => :found(name, try label.field(), label.value)
-  }
+  label = try @labels[id]
+  Identity { family: try label.family_by(basis, @tree.name(id)), value: label.value }
 }
 
 fn Side.children_by_key(self, basis: Basis, row: Id) -> Map<Identity, Id> {
@@ -597,20 +596,15 @@ fn Matcher.trusts_key(self, old_id: Id, new_id: Id) -> Bool {
 
 // Records whose keys differ are different records, unless the key is only a guess.
 fn Matcher.are_known_to_differ(self, old_id: Id, new_id: Id) -> Bool {
-  if @awaits_its_copy(old_id) or @given_keys_differ(old_id, new_id) { return true }
-  @was.labels[old_id] is some(was)
-    and @now.labels[new_id] is some(now)
-    and was.is_certain()
-    and was.field() is not none
-    and was.field() == now.field()
-    and was.value != now.value
+  @awaits_its_copy(old_id)
+    or @keys_differ(:given_key, old_id, new_id)
+    or (@was.has_certain_key(old_id) and @keys_differ(:field, old_id, new_id))
 }
 
-fn Matcher.given_keys_differ(self, old_id: Id, new_id: Id) -> Bool {
-  @was.labels[old_id] is some(was)
-    and @now.labels[new_id] is some(now)
-    and was.given() is not none
-    and was.given() == now.given()
+fn Matcher.keys_differ(self, basis: Basis, old_id: Id, new_id: Id) -> Bool {
+  @was.identity(basis, old_id) is some(was)
+    and @now.identity(basis, new_id) is some(now)
+    and was.family == now.family
     and was.value != now.value
 }
 

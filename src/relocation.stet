@@ -1,9 +1,8 @@
 // Finds the elements that can be recognized anywhere in a document, and so under a new parent.
 import ./columns { Varying }
 import ./document { Document, Id }
-import ./fields { Field }
 import ./given_key { GivenKey }
-import ./labels { Label, is_named_field }
+import ./labels { Family, Label, is_named_field }
 import ./pairing_rules { Exports }
 import ./similarity { Profile, agree_beyond_key, mostly_agree }
 
@@ -57,9 +56,9 @@ pub fn intact_names(
   Set.of(balances.filter((_, balance) => balance == 0).keys())
 }
 
-// Records whose keys are compared with each other. With no parent, it has all those of one name
-// whose key was discovered.
-type Scope = given(key: Size) | found(parent: Str?, name: Str, field: Field)
+// The records among which a key has to be unique: a whole family, or those under parents of one
+// name.
+data Scope { family: Family, parent: Str? = none }
 
 spec fn are_keys_of(tree: Document, labels: [Label?], scopes: Map<Scope, List<(Str, Id)>>) -> Bool {
   every scope, keys in scopes {
@@ -67,9 +66,9 @@ spec fn are_keys_of(tree: Document, labels: [Label?], scopes: Map<Scope, List<(S
       id < min(tree.size(), labels.size)
         and labels[id] is some(label)
         and label.value == value
-        and match scope {
-          :given(key) => label.given() == key
-          :found(_, name, field) => tree.name(id) == name and label.field() == field
+        and match scope.family {
+          :given(index) => label.given() == index
+          :field(name, field) => tree.name(id) == name and label.field() == field
         }
     }
   }
@@ -83,15 +82,13 @@ fn keys_by_scope(tree: Document, labels: [Label?]) -> Map<Scope, List<(Str, Id)>
     invariant are_keys_of(tree, labels, scopes)
 
     label = maybe_label else continue
-    parent_name = tree.name(tree.parent(id) else panic("the root has no key"))
-    match label.origin {
-      :given(index) => scopes.get_or_insert(:given(index), []).push((label.value, id))
-      :discovered(key) => for parent in [none, some(parent_name)] {
-        invariant are_keys_of(tree, labels, scopes)
+    family = label.main_family(tree.name(id))
+    scopes.get_or_insert(Scope { family }, []).push((label.value, id))
 
-        scope = Scope.found(parent, tree.name(id), key.field)
-        scopes.get_or_insert(scope, []).push((label.value, id))
-      }
+    // A given key says which records it covers. A discovered one may be unique in just one kind.
+    if label.origin is :discovered(_) {
+      parent = tree.name(tree.parent(id) else panic("the root has no key"))
+      scopes.get_or_insert(Scope { family, parent }, []).push((label.value, id))
     }
   }
 
@@ -123,16 +120,18 @@ pub fn same_keys(
     if 2 * old_unique <= olds.size or 2 * new_unique <= news.size { continue }
     never_repeats = old_unique == olds.size and new_unique == news.size
     for (old_id, new_id) in singletons(old_holders, new_holders) {
-      is_one_record = never_repeats or is_named_field(before, old_labels, old_id) or match scope {
-        :given(at) => mostly_agree(
-          Profile(before, old_labels, varying, old_id, given_keys[at].spots(before, old_id)),
-          Profile(after, new_labels, varying, new_id, given_keys[at].spots(after, new_id)),
-        )
-        :found(_, _, _) => agree_beyond_key(
-          Profile(before, old_labels, varying, old_id),
-          Profile(after, new_labels, varying, new_id),
-        )
-      }
+      is_one_record = never_repeats
+        or is_named_field(before, old_labels, old_id)
+        or match scope.family {
+          :given(at) => mostly_agree(
+            Profile(before, old_labels, varying, old_id, given_keys[at].spots(before, old_id)),
+            Profile(after, new_labels, varying, new_id, given_keys[at].spots(after, new_id)),
+          )
+          :field(_, _) => agree_beyond_key(
+            Profile(before, old_labels, varying, old_id),
+            Profile(after, new_labels, varying, new_id),
+          )
+        }
 
       if is_one_record { pairs.push((old_id, new_id)) }
     }

@@ -7,11 +7,13 @@ spec fn exports_of(was: Side, now: Side) -> Exports {
 spec fn Matcher.exports(self) -> Exports { exports_of(@was, @now) }
 
 spec fn Side.has_identity(self, basis: Basis, id: Id, key: Identity) -> Bool {
-  id < min(@tree.size(), @labels.size) and @labels[id] is some(label) and match key {
-    :given(at, value) => basis is :given_key and label.given() == at and label.value == value
-    :found(name, field, value) =>
-      basis is :field and name == @tree.name(id) and label.field() == field and label.value == value
-  }
+  id < min(@tree.size(), @labels.size)
+    and @labels[id] is some(label)
+    and label.value == key.value
+    and match key.family {
+      :given(index) => basis is :given_key and label.given() == index
+      :field(name, field) => basis is :field and name == @tree.name(id) and label.field() == field
+    }
 }
 
 spec fn Matcher.has_visited(self, id: Id) -> Bool { id < @is_visited.size and @is_visited[id] }
