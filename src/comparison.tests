@@ -646,6 +646,15 @@ test "where some given keys repeat, a record is followed if most of its values b
   expect changes.starts_with(if is_followed { "move 2" } else { "remove 2" })
 }
 
+test "an empty key beside an attribute counts against a record if it's discovered, but not if it's given" {
+  (same, record) = ("<p><id>0</id></p>", "<p><id u='g'/><a>1</a><b>1</b></p>")
+  rest = "<p><id u='kg'>2</id><a>1</a><b>1</b></p><p><id>3</id><a>1</a><b>1</b></p>"
+  before = "<g id='a'>{record}{same}</g><g id='b'>{same}{rest}</g>"
+  after = "<g id='a'>{same}</g><g id='b'>{record.replace("<b>1", "<b>2")}{same}{rest}</g>"
+  expect outline(before, after).starts_with("remove 2")
+  expect outline(before, after, ["g/p by id"]) == "move 2, update 5"
+}
+
 fn p_of(form: Str, values: Str) -> Text {
   "<p>{values.words().map(word => spelled(form, word[..1], word[2..])).join("")}</p>"
 }

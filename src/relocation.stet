@@ -4,7 +4,7 @@ import ./document { Document, Id }
 import ./given_key { GivenKey }
 import ./labels { Family, Label, is_named_field }
 import ./pairing_rules { Exports }
-import ./similarity { Profile, agree_beyond_key, mostly_agree }
+import ./similarity { Profile, mostly_agree }
 
 // Pairs the elements whose value occurs exactly once on each side, in the order of the old ones.
 fn singletons<T: Key + Copy>(olds: Map<T, Id?>, news: Map<T, Id?>) -> List<(Id, Id)> {
@@ -120,20 +120,22 @@ pub fn same_keys(
     if 2 * old_unique <= olds.size or 2 * new_unique <= news.size { continue }
     never_repeats = old_unique == olds.size and new_unique == news.size
     for (old_id, new_id) in singletons(old_holders, new_holders) {
-      is_one_record = never_repeats
-        or is_named_field(before, old_labels, old_id)
-        or match scope.family {
-          :given(at) => mostly_agree(
-            Profile(before, old_labels, varying, old_id, given_keys[at].spots(before, old_id)),
-            Profile(after, new_labels, varying, new_id, given_keys[at].spots(after, new_id)),
-          )
-          :field(_, _) => agree_beyond_key(
-            Profile(before, old_labels, varying, old_id),
-            Profile(after, new_labels, varying, new_id),
-          )
-        }
+      if never_repeats or is_named_field(before, old_labels, old_id) {
+        pairs.push((old_id, new_id))
+        continue
+      }
 
-      if is_one_record { pairs.push((old_id, new_id)) }
+      // A given key may have parts that are missing or too deep to count, so its weight isn't
+      // known, and it's left out. A discovered key stays in, and counts as one value. Leaving that
+      // out too would change some answers, since an empty key beside an attribute weighs nothing.
+      (old_spots, new_spots, key_values) = match scope.family {
+        :given(at) => (given_keys[at].spots(before, old_id), given_keys[at].spots(after, new_id), 0)
+        :field(_, _) => ([], [], 1)
+      }
+
+      was = Profile(before, old_labels, varying, old_id, old_spots)
+      now = Profile(after, new_labels, varying, new_id, new_spots)
+      if mostly_agree(was, now, key_values) { pairs.push((old_id, new_id)) }
     }
   }
 

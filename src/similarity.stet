@@ -222,15 +222,10 @@ fn likeness(a: Profile, b: Profile) -> F64 {
 }
 
 // Says whether two records with the same key share most of their other values, if they have any.
-pub fn agree_beyond_key(a: Profile, b: Profile) -> Bool {
+// `key_values` is how many of each profile's values are the key's.
+pub fn mostly_agree(a: Profile, b: Profile, key_values: Size) -> Bool {
   (common, unshared) = overlap(a, b)
-  unshared == 0 or unshared < 2 * (common - value_weight)
-}
-
-// Says the same of two profiles that leave the key out.
-pub fn mostly_agree(a: Profile, b: Profile) -> Bool {
-  (common, unshared) = overlap(a, b)
-  unshared == 0 or unshared < 2 * common
+  unshared == 0 or unshared < 2 * (common - key_values * value_weight)
 }
 
 const least_likeness = 0.5
