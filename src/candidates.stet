@@ -1,9 +1,9 @@
 // Weighs the fields that could be a kind's key, and chooses one.
 import ./document { Document, Id }
-import ./fields { Field, Kind, by_name, can_be_key, fields_of, has_no_clash, is_table_of }
+import ./fields { Field, Kind, can_be_key, fields_of, has_no_clash, is_table_of }
 import ./hints { Hint, hint_for }
 import ./labels { Label }
-import ./named_fields { are_columns, column_namers }
+import ./named_fields { are_columns, by_name, column_namers, is_value_attribute }
 import ./row_numbers { counting_fields }
 import ./survey { KindView, Survey }
 import ./trial { Matches, Trial }
@@ -13,7 +13,7 @@ import ./trial { Matches, Trial }
 pub data Candidate {
   field: Field,
   hint: Hint,
-  names_columns: Bool,
+  name_comes_back: Bool,  // The field is @name, @key or @k, and one of its names comes back.
   is_named_like_an_id: Bool,
   is_row_number: Bool,
   values: Int,  // As in Matches.
@@ -37,11 +37,6 @@ fn Candidate.rank(self, namesakes: Namesakes) -> ((Int, Int), Support, Bool, Int
 const enough_records = 10
 
 pub fn Candidate.is_certain(self) -> Bool { @is_named_like_an_id or @values >= enough_records }
-
-pub fn Candidate.named_by(self) -> Text? {
-  :attribute(by) = @field else return none
-  if @field == by_name or @names_columns { by } else { none }
-}
 
 // What's known of all the kinds whose records have one name. `keys` has those chosen so far.
 pub data Namesakes {
@@ -103,20 +98,20 @@ pub fn choose(kind: Kind, was: KindView, now: KindView, namesakes: Namesakes) ->
         kind, was.tree, was.table, now.tree, now.table, was.layout.covers, now.layout.covers,
       )
       and result is some(key) {
-    not key.field.is_value_attribute()
+    not is_value_attribute(key.field)
   }
 
   (left, right) = (was.or_stand_in(), now.or_stand_in())
   var fields = Set.of(namesakes.keys)
-  if was.layout.named.get(kind) is some(by) {
+  if was.layout.named_by.get(kind) is some(by) {
     fields = Set.of([Field.attribute(by)])  // Its parent's key may depend on that.
   } else if left.table.has_siblings or right.table.has_siblings {
     fields.extend(all_fields(left, right))
   }
 
   // Rule 8 holds of the kind's own records too, whatever a stand-in's are like.
-  if fields.any(field => field.is_value_attribute()) and not column_namers(was, now).is_empty() {
-    fields.retain(field => not field.is_value_attribute())
+  if fields.any(field => is_value_attribute(field)) and not column_namers(was, now).is_empty() {
+    fields.retain(field => not is_value_attribute(field))
   }
 
   candidates = candidates_among(fields, kind, left, right, namesakes.counting)
@@ -149,7 +144,7 @@ fn candidates_among(
 
     // In columns such as <field name="qty" value="5"/>, @value may well pair more of them than
     // @name does, but it would turn each edit into a removal and an addition.
-    if field.is_value_attribute() and not namers.is_empty() { continue }
+    if is_value_attribute(field) and not namers.is_empty() { continue }
     matches = trial.matches(field)
     candidates.push(
       weigh(kind, field, namers, counting.has(field), was, now, matches, edit in_common)
@@ -196,13 +191,13 @@ fn weigh(
   }
 
   // However the columns' names are spelled, they rank as @name does, except against each other.
-  names_columns = field is :attribute(name) and namers.has(name)
-  hint = hint_for(kind, if names_columns and namers.size == 1 { by_name } else { field })
-  is_named_like_an_id = hint is :identifier | :reference and not names_columns
+  name_comes_back = field is :attribute(name) and namers.has(name)
+  hint = hint_for(kind, if name_comes_back and namers.size == 1 { by_name } else { field })
+  is_named_like_an_id = hint is :identifier | :reference and not name_comes_back
   Candidate {
     field,
     hint,
-    names_columns,
+    name_comes_back,
     is_named_like_an_id,
     is_row_number: counts_records and not is_named_like_an_id,
     values: matches.values,

@@ -3,7 +3,8 @@
 import ./coverage { Given, are_covers_of }
 import ./document { Document, Id }
 import ./keys { Discovery, are_labels_of }
-import ./labels { Label, field_name, is_named }
+import ./labels { Label }
+import ./named_fields { field_name, is_named }
 
 // The elements of one kind that have no children. Named fields have a column for each name.
 // Given keys can leave a kind with names in two attributes, so `named_by` tells those apart.

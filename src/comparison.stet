@@ -45,6 +45,7 @@ pub type Comparison {
   claim exports(@before, @after, @found).have_distinct_keys()
   claim exports(@before, @aligned, @found.without_row_numbers(@before, @aligned))
     .have_distinct_keys()
+  claim are_distinct(@before, @given.old_covers) and are_distinct(@aligned, @given.new_covers)
   claim are_covers_of(@before, @given.keys, @given.old_covers)
   claim are_covers_of(@after, @given.keys, @given.new_covers)
   // Rules 13 and 14. Rules 8 and 9 are claimed of these two functions.

@@ -5,7 +5,7 @@ import ./key_syntax { parse_key }
 import ./plain_replay { Tree, nested }
 import ./samples {
   DumpRow, Line, Name, Sample, Value, as_named_field, as_plain_child, as_value_attribute, dump,
-  named_fields, order_lines, rows_of, spelled, table_of, tree_of,
+  columns_of, order_lines, rows_of, spelled, table_of, tree_of,
 }
 
 test "the changes replay, and there are none just when the trees are equal" (
@@ -190,7 +190,7 @@ test "records that are dealt to other parents are only moved, though they have c
   deals: List<Deal>,
   seed: u64,
 ) {
-  form = each("<p x='X' y='Y'/>", "<p><x>X</x><y>Y</y></p>", "<p>{named_fields("x=X y=Y")}</p>")
+  form = each("<p x='X' y='Y'/>", "<p><x>X</x><y>Y</y></p>", "<p>{columns_of("x=X y=Y")}</p>")
   all = deals + [Deal { x: 0, y: 0, from: 0, to: 0 }, Deal { x: 1, y: 1, from: 0, to: 0 }]
   records = all.map(deal => form.replace("X", "{deal.x}").replace("Y", "{deal.y}"))
   expect_only_moves(records, all.map(deal => (deal.from, deal.to)), seed)
@@ -375,7 +375,7 @@ test "a dump's edits are just the changed values of rows with the same id, where
   expect edits.size == expected.size and expected.all(change => edits.has(change))
 }
 
-fn record(id: Str, settings: Str) -> Text { "<p id='{id}'>{named_fields(settings)}</p>" }
+fn record(id: Str, settings: Str) -> Text { "<p id='{id}'>{columns_of(settings)}</p>" }
 
 test "a named field that's gone isn't followed to a record that had one already" {
   (before, after) = (record("a", "k=0 x=1") + record("b", "k=0 x=2"), record("b", "k=0 x=1"))
@@ -395,7 +395,7 @@ test "unchanged named fields that trade parents are moved, though they're alike"
 }
 
 test "a renamed root keeps its named fields, though an element with its old name has them too" {
-  fields = named_fields("x=1 y=2")
+  fields = columns_of("x=1 y=2")
   comparison = Comparison(load("<r>{fields}</r>"), load("<s>{fields}<r>{fields}</r></s>"))
   expect comparison.pairing.new_of(1) == 1 and comparison.pairing.new_of(2) == 2
 }
@@ -478,12 +478,12 @@ test "records that are known by @name are still followed from a removed group to
     table_of(["a=1", "b=2", "c=3", "d=4", "x=1"]),
   ) == 4
 
-  (dev, live) = (named_fields("host=a port=1"), named_fields("host=b port=2"))
+  (dev, live) = (columns_of("host=a port=1"), columns_of("host=b port=2"))
   expect move_count("<dev>{dev}</dev><live>{live}</live>", "<qa>{dev}</qa><live>{live}</live>") == 2
 }
 
 test "settings that are put in a wrapper are still moved, though one was edited" {
-  settings = "<s>{named_fields("x=1 y=2 z=3")}</s>"
+  settings = "<s>{columns_of("x=1 y=2 z=3")}</s>"
   expect outline(settings, "<w>{settings.replace("3", "4")}</w>")
     == "remove 1, add to 0, add to 5, move 2, move 3, move 4, update 4"
 }
@@ -523,8 +523,8 @@ test "rows that share only words, or the spaces between their fields, aren't one
       as_named_field("name", "Bob Lee") + as_named_field("city", "New Delhi"),
     ),
     (
-      " {named_fields("name=Ann")} {named_fields("city=Oslo")} ",
-      " {named_fields("name=Bob")} {named_fields("city=Rome")} ",
+      " {columns_of("name=Ann")} {columns_of("city=Oslo")} ",
+      " {columns_of("name=Bob")} {columns_of("city=Rome")} ",
     ),
   )
   others = rows_of(["name=Cy city=Lima", "name=Cy city=Lima"])
@@ -533,7 +533,7 @@ test "rows that share only words, or the spaces between their fields, aren't one
 }
 
 test "words still count once rows have a value in common" {
-  row = "<row>{named_fields("a=1")}{as_named_field("b", "w x")}{as_named_field("c", "y x")}</row>"
+  row = "<row>{columns_of("a=1")}{as_named_field("b", "w x")}{as_named_field("c", "y x")}</row>"
   others = rows_of(["a=1 b=2 c=3", "a=1 b=2 c=3"])
   expect outline(row + others, row.replace(" x", " z") + others) == "update 3, update 4"
 }
@@ -730,16 +730,16 @@ test "records that are dealt to other parents are only moved, whichever a given 
 }
 
 test "a named field stays with its row, though the row's fields go to another key" {
-  rest = [2, 3].map(n => "<p id='{n}' t='b'>{named_fields("x=0 y=0")}</p>").join("")
+  rest = [2, 3].map(n => "<p id='{n}' t='b'>{columns_of("x=0 y=0")}</p>").join("")
   expect outline(
-    "<p id='1' t='a'>{named_fields("x=1 y=2")}</p>{rest}",
-    "<p id='1' t='b'>{named_fields("x=2 y=1")}</p>{rest}",
+    "<p id='1' t='a'>{columns_of("x=1 y=2")}</p>{rest}",
+    "<p id='1' t='b'>{columns_of("x=2 y=1")}</p>{rest}",
     [`p[@t="a"]/field by @name`],
   ) == "update 1, update 2, update 3"
 }
 
 test "a field that a given key names is never renamed" {
-  before = named_fields("size=9 colour=red")
+  before = columns_of("size=9 colour=red")
   after = before.replace("colour", "color")
   expect outline(before, after) == "update 2"
   expect outline(before, after, ["r/field by @name"]) == "remove 2, add to 0"
@@ -759,7 +759,7 @@ test "a shared value is no move between rows whose given key is one of their nam
 
 test "a given field's name is no value, though fields that are named by @k have it too" {
   others = "<p><field k='x' name='z'/><field k='y' name='z'/></p>".repeat(2)
-  (copies, row) = ("<p t='a'/>", "<p t='a'>{named_fields("x=1 y=1")}</p>")
+  (copies, row) = ("<p t='a'/>", "<p t='a'>{columns_of("x=1 y=1")}</p>")
   expect outline(row + copies + others, row.replace("1", "2") + copies + others, [
     `p[@t="a"]/field by @name`,
   ]) == "remove 1, add to 0, add to 11, add to 11"
@@ -780,7 +780,7 @@ test "a column can still be renamed, however many rows with no key have it" {
 }
 
 test "named fields whose names are row numbers are still edited in place" {
-  expect outline(named_fields("1=a 2=b"), named_fields("1=b 2=a")) == "update 1, update 2"
+  expect outline(columns_of("1=a 2=b"), columns_of("1=b 2=a")) == "update 1, update 2"
   expect outline("<p name='1'><a/><b/></p><p name='2'><c/><d/></p>", "<p name='1'><c/><d/></p>")
     == "remove 1, update 4"
 }

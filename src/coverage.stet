@@ -1,7 +1,7 @@
 // Applies the given keys to two exports, and refuses one that can't identify its records.
 import ./document { Document, Id }
-import ./fields { Kind, kind_of }
 import ./given_key { GivenKey, whole_key }
+import ./named_fields { Reused, named_by_given_key, reused_names }
 import ./naming { Names, Paths }
 
 // A record goes to the given key with this index. It has no value if it lacks every part.
@@ -120,27 +120,6 @@ fn has_nothing_to_do(key: GivenKey, trees: [read Document]) -> Bool {
   has_parents and are_empty
 }
 
-// Two elements of a kind that have no children have the same name in an attribute, in one export.
-type Reused = Set<(Kind, Text)>
-
-fn reused_names(keys: [GivenKey], trees: [read Document]) -> Reused {
-  var reused: Reused = Set()
-  for by in Set.of(keys.filter_map(key => key.name_attribute())) {
-    if by == "name" { continue }
-    for tree in trees {
-      var seen = Set<(Kind, Str)>()
-      for id, element in tree.elements {
-        if not element.children.is_empty() { continue }
-        name = element.content.attributes.get(by) else continue
-        kind = kind_of(tree, id) else continue
-        if seen.has((kind, name[..])) { reused.add((kind, by)) } else { seen.add((kind, name[..])) }
-      }
-    }
-  }
-
-  reused
-}
-
 data Source { tree: read Document, export: Export }
 
 fn Source.covers(self, keys: [GivenKey], reused: Reused) -> Covers {
@@ -175,7 +154,11 @@ fn Source.covers(self, keys: [GivenKey], reused: Reused) -> Covers {
 
       key = @key_for(id, keys, nearby) else continue
       value = @value(id, keys[key])
-      covers[id] = Cover { key, value, named_by: @named_by(id, keys[key], value, reused) }
+      covers[id] = Cover {
+        key,
+        value,
+        named_by: named_by_given_key(@tree, id, keys[key], value, reused),
+      }
     }
   }
 
@@ -225,13 +208,6 @@ fn Source.value(self, id: Id, key: GivenKey) -> Text? {
   whole_key(key.values(@tree, id)) catch e {
     fail @refusal(key, "{@names().part(e.part)} finds {e.finds} in {@place(id)}")
   }
-}
-
-// As in discovery, @key and @k only make named fields if one of their names comes back.
-fn Source.named_by(self, id: Id, key: GivenKey, value: Text?, reused: Reused) -> Text? {
-  by = try key.name_attribute()
-  if value is none or @tree.content(id).attributes.get(by) != value { return none }
-  if by == "name" or reused.has((try kind_of(@tree, id), by)) { by } else { none }
 }
 
 fn Source.check_distinct(self, covers: Covers, keys: [GivenKey]) {

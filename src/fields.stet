@@ -7,30 +7,17 @@ pub data Kind { parent: Text, name: Text }
 
 pub type Field = attribute(Text) | child(Text) | named(element: Text, by: Text, name: Text)
 
-// The key that makes a child with no children a named field, as in <field name="qty">5</field>.
-pub const by_name: Field = :attribute("name")
-
-// @key and @k do the same, if one of their names comes back under another parent.
-pub const name_attributes: List<Text> = ["name", "key", "k"]
-
-// The kinds that have named fields, each with the attribute that holds their names.
-pub type Named = Map<Kind, Text>
+// Kinds of named fields (see named_fields.stet), each with the attribute that holds their names.
+pub type NamedBy = Map<Kind, Text>
 
 // What's settled about a document before its tables are laid out. They leave out the records that a
 // given key covers.
-pub data Layout { named: read Named, covers: read Covers }
+pub data Layout { named_by: read NamedBy, covers: read Covers }
 
 // Returns the attribute that would hold a child's name, if it were a named field.
-fn Layout.naming(self, tree: Document, parent: Id, child: Id) -> Str? {
+fn Layout.child_named_by(self, tree: Document, parent: Id, child: Id) -> Str? {
   if @covers.get(child) is some(cover) { return (try cover.named_by)[..] }
-  (try @named.get(Kind { parent: tree.name(parent), name: tree.name(child) }))[..]
-}
-
-// The attributes that can hold a cell's value in place of its text.
-pub const value_attributes: List<Text> = ["value", "val", "v", "content"]
-
-pub fn Field.is_value_attribute(self) -> Bool {
-  self is :attribute(name) and value_attributes.has(name)
+  (try @named_by.get(Kind { parent: tree.name(parent), name: tree.name(child) }))[..]
 }
 
 // Returns what a person would call the field.
@@ -81,17 +68,17 @@ pub spec fn holds(tree: Document, id: Id, field: Field, value: Str, layout: Layo
 spec fn gives(tree: Document, id: Id, child: Id, field: Field, value: Str, layout: Layout) -> Bool {
   if id >= tree.size() or child >= tree.size() { return false }
   content = tree.content(child)
-  naming: Text? = match layout.covers.get(child) {
+  named_by: Text? = match layout.covers.get(child) {
     some(cover) => cover.named_by
-    none => layout.named.get(Kind { parent: tree.name(id), name: content.name })
+    none => layout.named_by.get(Kind { parent: tree.name(id), name: content.name })
   }
 
-  is_named = naming is some(attribute) and content.attributes.has(attribute)
+  is_named = named_by is some(attribute) and content.attributes.has(attribute)
   tree.children(child).is_empty() and content.text == value and match field {
     :attribute(_) => false
     :child(element) => content.name == element and not is_named
     :named(element, by, name) =>
-      content.name == element and naming == by and content.attributes.get(by) == name
+      content.name == element and named_by == by and content.attributes.get(by) == name
   }
 }
 
@@ -122,7 +109,7 @@ pub fn fields_of(tree: Document, id: Id, layout: Layout) -> List<(Field, Str?)> 
 
     value: Str? = if tree.children(child).is_empty() { tree.content(child).text[..] } else { none }
     element = tree.name(child)
-    if layout.naming(tree, id, child) is some(by)
+    if layout.child_named_by(tree, id, child) is some(by)
         and tree.content(child).attributes.get(by) is some(name) {
       fields.push((:named(element, by, name), value))
 

@@ -1,7 +1,7 @@
 // A key that the user named with --key. The code calls it given, since "named" is for named fields.
 import json
 import ./document { Content, Document, Id }
-import ./fields { name_attributes }
+import ./named_fields { name_attributes }
 
 // With no uri, it matches in any namespace. An empty one stands for no namespace.
 pub data Name { uri: Text? = none, local: Text }

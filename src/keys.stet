@@ -5,11 +5,11 @@ import ./candidates { Candidate, Namesakes, choose, namesakes_in }
 import ./coverage { Covers, Given, are_distinct }
 import ./document { Document, Id }
 import ./fields {
-  Cell, Field, Kind, Layout, Named, Table, add_kinds, by_name, has_no_clash, holds, is_of_kind,
+  Cell, Field, Kind, Layout, NamedBy, Table, add_kinds, has_no_clash, holds, is_of_kind,
   is_table_of, table_in, tables_of,
 }
 import ./labels { DiscoveredKey, Label, Origin, given_label, given_labels, tell_siblings_apart }
-import ./named_fields { are_columns }
+import ./named_fields { are_columns, by_name, is_value_attribute, named_by_discovered_key }
 import ./renames { Tables }
 import ./row_numbers { are_trusted, trusted_labels }
 import ./survey { KindView, Survey }
@@ -17,13 +17,15 @@ import ./survey { KindView, Survey }
 // The labels are indexed by Id.
 pub data Discovery {
   repeated: Set<Kind>,
-  named: Named,  // Only those whose named fields may be their parents' keys.
+  named_by: NamedBy,  // Only the kinds whose named fields may be their parents' keys.
   keys: Map<Kind, Field>,
   old_labels: List<Label?>,
   new_labels: List<Label?>,
 }
 
-pub spec fn Discovery.layout(self, covers: Covers) -> Layout { Layout { named: @named, covers } }
+pub spec fn Discovery.layout(self, covers: Covers) -> Layout {
+  Layout { named_by: @named_by, covers }
+}
 
 // A row number only names its record, so this is all that the matching gets to see.
 pub fn Discovery.without_row_numbers(self, before: Document, after: Document) -> Discovery {
@@ -32,7 +34,7 @@ pub fn Discovery.without_row_numbers(self, before: Document, after: Document) ->
 
   Discovery {
     repeated: @repeated,
-    named: @named,
+    named_by: @named_by,
     keys: @keys,
     old_labels: trusted_labels(before, @old_labels),
     new_labels: trusted_labels(after, @new_labels),
@@ -122,7 +124,7 @@ fn label_records(edit labels: [Label?], table: Table, key: Candidate) {
     is_row_number: key.is_row_number,
   })
 
-  named_by = key.named_by()
+  named_by = named_by_discovered_key(key.field, key.name_comes_back)
   for cell in table.column(key.field) {
     value = cell.value else panic("each cell of a key has a value")
     labels[cell.record] = Label { origin, value, named_by }
@@ -145,7 +147,7 @@ pub fn discover(before: Document, after: Document, given: Given = Given {}) -> D
 
   // Rule 8.
   claim every kind, field in result.keys {
-    if field.is_value_attribute() {
+    if is_value_attribute(field) {
       not are_columns(
         kind,
         before,
@@ -158,34 +160,33 @@ pub fn discover(before: Document, after: Document, given: Given = Given {}) -> D
     }
   }
 
-  var named: Named = Map()
+  var named_by: NamedBy = Map()
   loop {
-    old_layout = Layout { named, covers: given.old_covers }
-    new_layout = Layout { named, covers: given.new_covers }
-    found = choose_keys(before, after, old_layout, new_layout)
+    old_layout = Layout { named_by, covers: given.old_covers }
+    new_layout = Layout { named_by, covers: given.new_covers }
+    round = choose_keys(before, after, old_layout, new_layout)
 
     // True labels of a key that never repeats can't be the same for two siblings.
-    proof labels_differ(before, found.old_labels, found.keys, old_layout)
-    proof labels_differ(after, found.new_labels, found.keys, new_layout)
-    if found.named.all((kind, _) => named.has(kind)) { return Discovery { ..found, named } }
-    for kind, by in found.named { named[kind] = by }
+    proof labels_differ(before, round.found.old_labels, round.found.keys, old_layout)
+    proof labels_differ(after, round.found.new_labels, round.found.keys, new_layout)
+    if round.turned_up.all((kind, _) => named_by.has(kind)) { return take round.found }
+    for kind, by in round.turned_up { named_by[kind] = by }
   }
 }
 
-fn choose_keys(
-  before: Document,
-  after: Document,
-  old_layout: Layout,
-  new_layout: Layout,
-) -> Discovery {
-  claim every kind, field in result.keys {
+// One choice of all the keys. `turned_up` has the named fields that the next round would lay out.
+data Round { found: Discovery, turned_up: NamedBy }
+
+fn choose_keys(before: Document, after: Document, old_layout: Layout, new_layout: Layout) -> Round {
+  claim identical(result.found.named_by, old_layout.named_by)
+  claim every kind, field in result.found.keys {
     is_key_in(before, kind, field, old_layout) and is_key_in(after, kind, field, new_layout)
   }
 
-  claim are_labels_of(before, result.old_labels, result.keys, old_layout)
-  claim are_labels_of(after, result.new_labels, result.keys, new_layout)
-  claim every kind, field in result.keys {
-    if field.is_value_attribute() {
+  claim are_labels_of(before, result.found.old_labels, result.found.keys, old_layout)
+  claim are_labels_of(after, result.found.new_labels, result.found.keys, new_layout)
+  claim every kind, field in result.found.keys {
+    if is_value_attribute(field) {
       not are_columns(
         kind,
         before,
@@ -213,12 +214,13 @@ fn choose_keys(
       old_tables.keys()
         .filter(kind => old_tables[kind].kind_repeats or new_tables[kind].kind_repeats)
     ),
-    named: Map(),
+    named_by: old_layout.named_by,
     keys: Map(),
     old_labels: given_labels(before, old_layout.covers),
     new_labels: given_labels(after, new_layout.covers),
   }
 
+  var turned_up: NamedBy = Map()
   var by_record_name = namesakes_in(survey, found.old_labels, found.new_labels)
   for at, kind in kinds {
     invariant every later in at..kinds.size { not found.keys.has(kinds[later]) }
@@ -229,7 +231,7 @@ fn choose_keys(
     invariant are_labels_of(before, found.old_labels, found.keys, old_layout)
     invariant are_labels_of(after, found.new_labels, found.keys, new_layout)
     invariant every keyed, field in found.keys {
-      if field.is_value_attribute() {
+      if is_value_attribute(field) {
         not are_columns(
           keyed,
           before,
@@ -246,10 +248,12 @@ fn choose_keys(
     was = survey.view(survey.was, kind, found.old_labels)
     now = survey.view(survey.now, kind, found.new_labels)
     key = choose(kind, was, now, namesakes) else continue
-    if key.named_by() is some(by)
+
+    // Only a record has a key, so the named fields of other elements needn't be laid out.
+    if named_by_discovered_key(key.field, key.name_comes_back) is some(by)
         and record_names.has(kind.parent)
         and (has_leaf(was) or has_leaf(now)) {
-      found.named[kind] = by
+      turned_up[kind] = by
     }
 
     spec earlier = found
@@ -282,5 +286,5 @@ fn choose_keys(
     )
   }
 
-  found
+  Round { found, turned_up }
 }

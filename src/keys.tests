@@ -1,10 +1,10 @@
 import ./coverage { apply_keys }
 import ./document { load }
 import ./key_syntax { parse_key }
-import ./labels { is_named_field }
+import ./named_fields { is_named_field }
 import ./naming { Names }
 import ./samples {
-  DumpRow, Sample, Value, as_named_field, as_plain_child, as_value_attribute, dump, named_fields,
+  DumpRow, Sample, Value, as_named_field, as_plain_child, as_value_attribute, dump, columns_of,
   tree_of,
 }
 
@@ -113,7 +113,7 @@ test "no named field that repeats among siblings is their key" (
 }
 
 test "a named field is ruled out if one record has it twice, or has children in it" {
-  good = "<p>{named_fields("id=1 qty=5")}</p><p>{named_fields("id=2 qty=5")}</p>"
+  good = "<p>{columns_of("id=1 qty=5")}</p><p>{columns_of("id=2 qty=5")}</p>"
   expect key_of(good, good) == :named("field", "name", "id")
   bad = each(
     good.replace("id'>2", "id'>2</field><field name='id'>3"),
@@ -151,7 +151,7 @@ test "named fields that only turn up once an outer record has its key can be key
   // which, so that's better evidence than @name has.
   inner = "<q><f name='id' at='N-old-a'>N</f><f name='x' at='N-old-b'>M</f></q>"
   rows = [1, 2, 3].map(
-    n => "<p>{named_fields("id={n} qty=5")}{inner.replace("N", "{n}").replace("M", "{n % 3 + 1}")}</p>"
+    n => "<p>{columns_of("id={n} qty=5")}{inner.replace("N", "{n}").replace("M", "{n % 3 + 1}")}</p>"
   )
   before = "<r>{rows.join("")}<p><q/><q/></p></r>"
   after = "<r>{rows[1]}{rows[2]}{rows[0]}<p><q/><q/></p></r>"
@@ -159,8 +159,8 @@ test "named fields that only turn up once an outer record has its key can be key
     .replace("2-new-a", "1-old-a")
     .replace("3-new-b", "1-old-b")
   (q, f) = (Kind { parent: "p", name: "q" }, Kind { parent: "q", name: "f" })
-  layout = Layout { named: Map(), covers: Map() }
-  expect choose_keys(load(before), load(after), layout, layout).keys[f] == :attribute("at")
+  layout = Layout { named_by: Map(), covers: Map() }
+  expect choose_keys(load(before), load(after), layout, layout).found.keys[f] == :attribute("at")
   keys = discover(load(before), load(after)).keys
   expect keys[f] == by_name and keys[q] == :named("f", "name", "id")
 }

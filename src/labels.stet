@@ -1,6 +1,6 @@
 // The key that each record is known by, whether it was given or discovered.
 import ./coverage { Cover, Covers }
-import ./document { Document, Id }
+import ./document { Document }
 import ./fields { Field }
 
 pub data Label {
@@ -97,25 +97,6 @@ pub fn given_labels(tree: Document, covers: Covers) -> List<Label?> {
   }
 
   labels
-}
-
-pub spec fn is_named(tree: Document, labels: [Label?], id: Id) -> Bool {
-  id < min(tree.size(), labels.size)
-    and tree.children(id).is_empty()
-    and labels[id] is some(label)
-    and label.named_by is not none
-}
-
-pub fn is_named_field(tree: Document, labels: [Label?], id: Id) -> Bool {
-  claim result == is_named(tree, labels, id)
-
-  tree.children(id).is_empty() and labels[id] is some(label) and label.named_by is not none
-}
-
-// Returns a named field's name, or none for any other element.
-pub fn field_name(tree: Document, labels: [Label?], id: Id) -> Str? {
-  if not is_named_field(tree, labels, id) { return none }
-  (try labels[id]).value[..]
 }
 
 pub spec fn tell_siblings_apart(tree: Document, labels: [Label?]) -> Bool {

@@ -12,7 +12,8 @@ import ./document { Document, Id }
 import ./fields { Kind, kind_of }
 import ./given_key { GivenKey }
 import ./keys { Discovery }
-import ./labels { Basis, Family, Label, is_named, is_named_field, tell_siblings_apart }
+import ./labels { Basis, Family, Label, tell_siblings_apart }
+import ./named_fields { is_named, is_named_field }
 import ./pairing { Pairing }
 import ./pairing_rules { Exports, exports, is_only_one }
 import ./relocation { Stray, intact_names, same_keys, stray_copies, twins }

@@ -2,7 +2,8 @@
 import ./columns { Varying, is_constant }
 import ./document { Document, Id, root }
 import ./keys { Discovery }
-import ./labels { Basis, Label, is_named, tell_siblings_apart }
+import ./labels { Basis, Label, tell_siblings_apart }
+import ./named_fields { is_named }
 import ./pairing { Pairing }
 
 pub spec data Exports {

@@ -2,7 +2,8 @@
 import ./columns { Varying }
 import ./document { Document, Id }
 import ./given_key { GivenKey }
-import ./labels { Family, Label, is_named_field }
+import ./labels { Family, Label }
+import ./named_fields { is_named_field }
 import ./pairing_rules { Exports }
 import ./similarity { Profile, mostly_agree }
 

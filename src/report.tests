@@ -1,6 +1,6 @@
 import ./document { load }
 import ./key_syntax { parse_key }
-import ./samples { Sample, named_fields, rows_of, table_of, table_spelled, tree_of }
+import ./samples { Sample, columns_of, rows_of, table_of, table_spelled, tree_of }
 
 fn report_of(before: Str, after: Str, keys: [Str] = []) -> Text {
   report(Comparison.with_keys(load(before), load(after), keys.map(key => parse_key(key))))
@@ -202,7 +202,7 @@ test "equal values under different names aren't shared" {
 }
 
 test "a named field that's renamed under its parent is edited" {
-  before = "<settings>{named_fields("size=9 colour=red")}</settings>"
+  before = "<settings>{columns_of("size=9 colour=red")}</settings>"
   expect report_of(before, before.replace("colour", "color")) == """
     key      settings/field by @name
     edited   /settings/field[@name="colour"]/@name: "colour" -> "color"

@@ -2,7 +2,8 @@
 // where a record is and not which one it is, so it may name records but never matches them.
 import ./document { Document, Id }
 import ./fields { Cell, Field, Kind, Table }
-import ./labels { Label, is_named, is_named_field }
+import ./labels { Label }
+import ./named_fields { is_named, is_named_field }
 
 // Maps each name to the fields that count its records under every parent, in both exports. Ids that
 // happen to start at 1 in one section don't count records if they go on in another.

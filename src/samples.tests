@@ -36,11 +36,11 @@ pub fn as_value_attribute(name: Str, value: Str) -> Text {
 pub fn as_plain_child(name: Str, value: Str) -> Text { "<{name}>{value}</{name}>" }
 
 // Writes the named fields that are given as in "id=1 qty=5".
-pub fn named_fields(settings: Str) -> Text {
+pub fn columns_of(settings: Str) -> Text {
   settings.words().map(word => as_named_field(word.cut('=').0, word.cut('=').1 else "")).join("")
 }
 
-pub fn rows_of(rows: [Str]) -> Text { rows.map(row => "<row>{named_fields(row)}</row>\n").join("") }
+pub fn rows_of(rows: [Str]) -> Text { rows.map(row => "<row>{columns_of(row)}</row>\n").join("") }
 
 pub fn table_of(rows: [Str]) -> Text { "<t>\n{rows_of(rows)}</t>\n" }
 

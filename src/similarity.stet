@@ -4,9 +4,9 @@ part near_copies
 import ./columns { Varying, is_constant, is_constant_attribute }
 import ./digests { with_hash, with_text }
 import ./document { Document, Id }
-import ./fields { name_attributes, value_attributes }
 import ./given_key { Spot }
-import ./labels { Label, field_name, is_named_field }
+import ./labels { Label }
+import ./named_fields { field_name, is_named_field, name_attributes, value_attributes }
 import ./pairing_rules { has_value, is_row }
 
 // Where a value is in its record. `path` is a hash of the way to it, in which an attribute such as

@@ -71,6 +71,10 @@ pub fn Survey.repeats(self, kind: Kind) -> Bool {
 // The kinds that repeat go first, so that the others can borrow their keys. One that took
 // another's place comes right after it, so that both have their labels before their children.
 pub fn Survey.kinds(self) -> List<Kind> {
+  claim every at, kind in result {
+    every earlier in 0..at { result[earlier] != kind }
+  }
+
   @was.by_kind.keys().sorted_by(kind => {
     place = @was.by_kind.position(@original(kind)) else panic("each kind has a table")
     (not @repeats(kind), place)
