@@ -2,6 +2,7 @@
 import ./digests { with_hash, with_text }
 import ./document { Document, Id }
 import ./fields { Layout, fields_of }
+import ./holders { singletons, sole_holders }
 
 // A hash of each value in a group's records. Only groups of one family are paired.
 pub data Clues { family: u64, hashes: List<u64> }
@@ -67,25 +68,15 @@ fn in_order(olds: Free, news: Free, hash_of: fn(Clues) -> u64) -> List<(Size, Si
 // Lists the pairs that alone have some value, those with the most such values first.
 fn by_votes(olds: Free, news: Free) -> List<(Size, Size)> {
   var votes = Map<(Size, Size), Int>()
-  new_holders = sole_holders(news)
-  for hash, old_holder in sole_holders(olds) {
-    if old_holder is some(old_at) and new_holders.get(hash) is some(some(new_at)) {
-      votes.increment((old_at, new_at))
-    }
-  }
-
+  for pair in singletons(holders_in(olds), holders_in(news)) { votes.increment(pair) }
   votes.keys().sorted_by(pair => (-votes[pair], pair))
 }
 
-// Maps each value to the group that has it, or to none if several do.
-fn sole_holders(groups: Free) -> Map<u64, Size?> {
-  var holders = Map<u64, Size?>()
+fn holders_in(groups: Free) -> Map<u64, Size?> {
+  var items = List<(u64, Size)>()
   for at, clues in groups {
-    for hash in clues.hashes {
-      edit holder = holders.get_or_insert(hash, at)
-      if holder != at { holder = none }
-    }
+    for hash in clues.hashes { items.push((hash, at)) }
   }
 
-  holders
+  sole_holders(items)
 }

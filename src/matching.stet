@@ -19,15 +19,15 @@ import ./pairing_rules { Exports, exports, is_only_one }
 import ./relocation { Stray, intact_names, same_keys, stray_copies, twins }
 import ./similarity { Profile, similar_pairs }
 
-data Side { tree: read Document, covers: read Covers, labels: [Label?], digests: List<u64> }
+data LabeledTree { tree: read Document, covers: read Covers, labels: [Label?], digests: List<u64> }
 
 // A record has the name of a kind that repeats. A named field is only a column, unless it has the
 // name of those that are known by their keys throughout the document.
 data Records { names: Set<Text>, keyed_names: Set<Text>, intact_names: Set<Text> }
 
 type Matcher {
-  was: Side,
-  now: Side,
+  was: LabeledTree,
+  now: LabeledTree,
   varying: Varying,
   records: Records,
   pairing: Pairing,
@@ -60,14 +60,14 @@ pub fn pair_elements(before: Document, after: Document, given: Given, found: Dis
     }
   }
 
-  was = Side {
+  was = LabeledTree {
     tree: before,
     covers: given.old_covers,
     labels: found.old_labels,
     digests: digests_of(before),
   }
 
-  now = Side {
+  now = LabeledTree {
     tree: after,
     covers: given.new_covers,
     labels: found.new_labels,
@@ -133,17 +133,17 @@ fn Matcher.changes_cover(self, old_id: Id, new_id: Id) -> Bool {
   @was.covers.get(old_id)?.key != @now.covers.get(new_id)?.key
 }
 
-fn Side.certain_key(self, id: Id) -> Identity? {
+fn LabeledTree.certain_key(self, id: Id) -> Identity? {
   label = try @labels[id]
   if not label.is_certain() { return none }
   Identity { family: label.main_family(@tree.name(id)), value: label.value }
 }
 
-fn Side.certain_keys(self) -> Set<Identity> {
+fn LabeledTree.certain_keys(self) -> Set<Identity> {
   Set.of(List.filled_by(@tree.size(), id => @certain_key(id)).filter_map(key => key))
 }
 
-fn Side.has_key_among(self, keys: Set<Identity>, id: Id) -> Bool {
+fn LabeledTree.has_key_among(self, keys: Set<Identity>, id: Id) -> Bool {
   @certain_key(id) is some(key) and keys.has(key)
 }
 
@@ -154,9 +154,11 @@ fn Matcher.offer_copy(edit self, old_id: Id, new_id: Id) {
   if not @keys_differ(:given_key, old_id, new_id) { @pairing.offer(old_id, new_id) }
 }
 
-fn Side.has_certain_key(self, id: Id) -> Bool { @labels[id] is some(label) and label.is_certain() }
+fn LabeledTree.has_certain_key(self, id: Id) -> Bool {
+  @labels[id] is some(label) and label.is_certain()
+}
 
-fn Side.is_of(self, kinds: Set<Kind>, id: Id) -> Bool {
+fn LabeledTree.is_of(self, kinds: Set<Kind>, id: Id) -> Bool {
   kind_of(@tree, id) is some(kind) and kinds.has(kind)
 }
 
@@ -192,12 +194,12 @@ fn Matcher.pair_stray_copies(edit self) {
   for (old_id, new_id) in stray_copies(olds, news) { @offer_copy(old_id, new_id) }
 }
 
-fn Side.is_record(self, records: Records, id: Id) -> Bool {
+fn LabeledTree.is_record(self, records: Records, id: Id) -> Bool {
   name = @tree.name(id)
   records.names.has(name) and (records.keyed_names.has(name) or not @is_named_field(id))
 }
 
-fn Side.strays(self, records: Records, is_free: fn(Id) -> Bool) -> List<Stray> {
+fn LabeledTree.strays(self, records: Records, is_free: fn(Id) -> Bool) -> List<Stray> {
   sizes = @tree.subtree_sizes()
   var strays = List<Stray>(), goes_with_a_record = List.filled(@tree.size(), false)
   for id in 0..@tree.size() {
@@ -233,7 +235,12 @@ fn Matcher.undo_chance_moves(edit self, keyed: Set<Id>, repeated: Set<Kind>, key
 }
 
 // No pair is new, and each that's gone is a named field's, where neither parent has a partner.
-spec fn lost_only_orphans(was: Side, now: Side, earlier: Pairing, later: Pairing) -> Bool {
+spec fn lost_only_orphans(
+  was: LabeledTree,
+  now: LabeledTree,
+  earlier: Pairing,
+  later: Pairing,
+) -> Bool {
   every old_id: Id {
     if later.partner(old_id) != earlier.partner(old_id) {
       later.partner(old_id) is none
@@ -260,7 +267,7 @@ fn Matcher.is_group(self, old_id: Id, keys: [GivenKey]) -> Bool {
 }
 
 // Says whether a record has a key that none of its named fields is a part of.
-fn Side.has_plain_key(self, id: Id, keys: [GivenKey]) -> Bool {
+fn LabeledTree.has_plain_key(self, id: Id, keys: [GivenKey]) -> Bool {
   label = @labels[id] else return false
   match label.origin {
     :given(index) => not keys[index].spots(@tree, id)
@@ -314,14 +321,14 @@ fn Matcher.pair_children(edit self, old_row: Id, new_row: Id) {
 
 data Identity { family: Family, value: Str }
 
-fn Side.identity(self, basis: Basis, id: Id) -> Identity? {
+fn LabeledTree.identity(self, basis: Basis, id: Id) -> Identity? {
   claim every key: Identity { (result == key) == @has_identity(basis, id, key) }
 
   label = try @labels[id]
   Identity { family: try label.family_by(basis, @tree.name(id)), value: label.value }
 }
 
-fn Side.children_by_key(self, basis: Basis, row: Id) -> Map<Identity, Id> {
+fn LabeledTree.children_by_key(self, basis: Basis, row: Id) -> Map<Identity, Id> {
   proved require tell_siblings_apart(@tree, @labels)
   claim every key, id in result { @tree.is_child(id, row) and @has_identity(basis, id, key) }
   claim every id in @tree.children(row) {
@@ -397,7 +404,7 @@ fn Matcher.pair_by_key(edit self, basis: Basis, old_row: Id, new_row: Id) {
   }
 }
 
-fn Side.is_named_field(self, id: Id) -> Bool { is_named_field(@tree, @labels, id) }
+fn LabeledTree.is_named_field(self, id: Id) -> Bool { is_named_field(@tree, @labels, id) }
 
 // Pairs two children by their key, even if one was followed elsewhere before their parents matched.
 fn Matcher.insist(edit self, old_id: Id, new_id: Id) {

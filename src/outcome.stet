@@ -48,9 +48,9 @@ pub fn Outcome.new(
   was = prune(before, ignores)
   now = prune(after, ignores)
   shown = Comparison.with_keys(was.tree.unindented(), now.tree.unindented(), keys)
-  old_side = Side { whole: before.unindented(), origins: was.origins, is_gone: was.is_gone }
-  new_side = Side { whole: after.unindented(), origins: now.origins, is_gone: now.is_gone }
-  whole_changes = changes_between(old_side, new_side, shown.pairing)
+  old_export = WholeExport { tree: before.unindented(), origins: was.origins, is_gone: was.is_gone }
+  new_export = WholeExport { tree: after.unindented(), origins: now.origins, is_gone: now.is_gone }
+  whole_changes = changes_between(old_export, new_export, shown.pairing)
   Outcome { ignores, shown, whole_changes }
 }
 
@@ -59,35 +59,36 @@ pub fn Outcome.changes(self) -> [Change] {
   if @whole_changes is some(list) { list } else { @shown.changes }
 }
 
-data Side { whole: Document, origins: [Id], is_gone: [Bool] }
+// An export with its ignored fields. `origins` has its Id for each element that the report sees.
+data WholeExport { tree: Document, origins: [Id], is_gone: [Bool] }
 
-fn Side.gone_children(self, id: Id) -> Map<Str, List<Id>> {
-  @whole.children(id).filter(child => @is_gone[child]).group_by(child => @whole.name(child))
+fn WholeExport.gone_children(self, id: Id) -> Map<Str, List<Id>> {
+  @tree.children(id).filter(child => @is_gone[child]).group_by(child => @tree.name(child))
 }
 
-fn changes_between(before: Side, after: Side, shown: Pairing) -> List<Change> {
-  claim leads_to(before.whole, result, after.whole)
-  claim result.is_empty() == (before.whole == after.whole)
+fn changes_between(before: WholeExport, after: WholeExport, shown: Pairing) -> List<Change> {
+  claim leads_to(before.tree, result, after.tree)
+  claim result.is_empty() == (before.tree == after.tree)
 
   // Joining can turn white space into indentation, so `shown` may not pair equal exports in full.
-  changes: List<Change> = if before.whole == after.whole {
+  changes: List<Change> = if before.tree == after.tree {
     []
   } else {
-    changes_for(before.whole, after.whole, widened(shown, before, after))
+    changes_for(before.tree, after.tree, widened(shown, before, after))
   }
 
-  check_changes(before.whole, changes, after.whole)
+  check_changes(before.tree, changes, after.tree)
   changes
 }
 
 // Keeps the report's pairs. Under each pair, the ignored children of one name are paired in order.
-fn widened(shown: Pairing, before: Side, after: Side) -> Pairing {
-  var pairing = Pairing(before.whole, after.whole)
+fn widened(shown: Pairing, before: WholeExport, after: WholeExport) -> Pairing {
+  var pairing = Pairing(before.tree, after.tree)
   for id, origin in before.origins {
     if shown.new_of(id) is some(partner) { pairing.offer(origin, after.origins[partner]) }
   }
 
-  for old_id in 0..before.whole.size() {
+  for old_id in 0..before.tree.size() {
     new_id = pairing.new_of(old_id) else continue
     candidates = after.gone_children(new_id)
     for name, old_children in before.gone_children(old_id) {

@@ -2,33 +2,11 @@
 import ./columns { Varying }
 import ./document { Document, Id }
 import ./given_key { GivenKey }
+import ./holders { singletons, sole_holders }
 import ./labels { Family, Label }
 import ./named_fields { is_named_field }
 import ./pairing_rules { Exports }
 import ./similarity { Profile, mostly_agree }
-
-// Pairs the elements whose value occurs exactly once on each side, in the order of the old ones.
-fn singletons<T: Key + Copy>(olds: Map<T, Id?>, news: Map<T, Id?>) -> List<(Id, Id)> {
-  claim every (old_id, new_id) in result {
-    any value, holder in olds { holder == old_id and (news.get(value) else none) == new_id }
-  }
-
-  olds.filter_map((value, old_id) => (try old_id, try (try news.get(value))))
-}
-
-// Maps each value to the element that has it, or to none if several do.
-fn sole_holders<T: Key + Copy>(items: [(T, Id)]) -> Map<T, Id?> {
-  claim every value, holder in result {
-    if holder is some(id) { items.has((value, id)) }
-  }
-
-  var holders = Map<T, Id?>()
-  for (value, id) in items {
-    holders[value] = if holders.has(value) { none } else { id }
-  }
-
-  holders
-}
 
 // Pairs the subtrees that are the same in both documents, and have no other copy in either.
 pub fn twins(old_digests: [u64], new_digests: [u64]) -> List<(Id, Id)> {

@@ -22,11 +22,11 @@ pub type Profile {
   weight: Int,
   values: List<(Place, Str)>,
   whole_values: Set<(Place, Str)>?,
-  cell: Cell?,
+  cell: CellProfile?,
 }
 
 // A record that's itself a cell: a hash of its value, and the features of its constant attributes.
-data Cell { value: u64, constants: List<Feature> }
+data CellProfile { value: u64, constants: List<Feature> }
 
 pub spec fn Profile.describes(
   self,
@@ -82,7 +82,7 @@ fn as_cell(
   varying: Varying,
   record: Id,
   left_out: [Spot],
-) -> Cell? {
+) -> CellProfile? {
   content = tree.content(record)
   var constants = List<(Place, Str)>()
   for name, value in content.attributes {
@@ -99,7 +99,7 @@ fn as_cell(
     if content.attributes.get(name) is some(held) { value = with_text(value, held) }
   }
 
-  Cell { value, constants: features_of(constants) }
+  CellProfile { value, constants: features_of(constants) }
 }
 
 // Lists a record's values, apart from the constant attributes of the cells that it holds.

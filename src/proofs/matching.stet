@@ -1,12 +1,12 @@
 part of matching
 
-spec fn exports_of(was: Side, now: Side) -> Exports {
+spec fn exports_of(was: LabeledTree, now: LabeledTree) -> Exports {
   Exports { before: was.tree, after: now.tree, old_labels: was.labels, new_labels: now.labels }
 }
 
 spec fn Matcher.exports(self) -> Exports { exports_of(@was, @now) }
 
-spec fn Side.has_identity(self, basis: Basis, id: Id, key: Identity) -> Bool {
+spec fn LabeledTree.has_identity(self, basis: Basis, id: Id, key: Identity) -> Bool {
   id < min(@tree.size(), @labels.size)
     and @labels[id] is some(label)
     and label.value == key.value
