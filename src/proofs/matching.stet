@@ -83,6 +83,27 @@ spec fn only_pairs(olds: [Id], earlier: Pairing, later: Pairing) -> Bool {
   }
 }
 
+// No pair is new, and each that's gone is a named field's, where neither parent has a partner.
+spec fn lost_only_orphans(
+  was: LabeledTree,
+  now: LabeledTree,
+  earlier: Pairing,
+  later: Pairing,
+) -> Bool {
+  every old_id: Id {
+    if later.partner(old_id) != earlier.partner(old_id) {
+      later.partner(old_id) is none
+        and earlier.partner(old_id) is some(new_id)
+        and is_named(was.tree, was.labels, old_id)
+        and every old_row: Id {
+          if later.partner(old_row) is some(new_row) {
+            not was.tree.is_child(old_id, old_row) and not now.tree.is_child(new_id, new_row)
+          }
+        }
+    }
+  }
+}
+
 proof fn gains_keep_children(both: Exports, earlier: Pairing, later: Pairing) {
   require loses_none(earlier, later)
   claim every row: Id {
