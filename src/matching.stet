@@ -23,7 +23,11 @@ data LabeledTree { tree: read Document, covers: read Covers, labels: [Label?], d
 
 // A record has the name of a kind that repeats. A named field is only a column, unless it has the
 // name of those that are known by their keys throughout the document.
-data Records { names: Set<Text>, keyed_names: Set<Text>, intact_names: Set<Text> }
+data Records {
+  names: Set<Text>,
+  keyed_names: Set<Text>,
+  intact_names: Set<Text>,  // Both exports hold the very same elements of these names.
+}
 
 type Matcher {
   was: LabeledTree,
@@ -84,17 +88,29 @@ pub fn pair_elements(before: Document, after: Document, given: Given, found: Dis
 
   is_visited = List.filled(before.size(), false)
   var matcher = Matcher { was, now, varying, records, pairing: Pairing(before, after), is_visited }
+
+  // What can be recognized anywhere goes first, before a sibling that looks like it can take it.
+  // That's a record whose key is unique in the document, and then one that's unchanged and has no
+  // copy. Those are called twins.
   for (old_id, new_id) in keyed {
     if matcher.trusts_key(old_id, new_id) { matcher.pairing.offer(old_id, new_id) }
   }
 
   unchanged = twins(matcher.was.digests, matcher.now.digests)
   matcher.pair_twin_records(unchanged, found.repeated)
+
+  // This pairs most of the document, from the roots and from each pair so far.
   matcher.descend()
+
+  // What's left would be removed or added, so weaker evidence will do: first the other twins, and
+  // then records that have copies. Each of those passes only pairs the top of a subtree, so a
+  // descent follows to pair what's inside it, before a later pass takes that for a stray.
   matcher.pair_stray_twins(unchanged)
   matcher.descend()
   matcher.pair_stray_copies()
   matcher.descend()
+
+  // This has to know which rows are removed and which are added, so it comes last.
   matcher.undo_chance_moves(Set.of(keyed.map(pair => pair.0)), found.repeated, given.keys)
   take matcher.pairing
 }
@@ -136,6 +152,7 @@ fn Matcher.keys_differ(self, basis: Basis, old_id: Id, new_id: Id) -> Bool {
 fn Matcher.is_old_free(self, id: Id) -> Bool { @pairing.new_of(id) is none }
 fn Matcher.is_new_free(self, id: Id) -> Bool { @pairing.old_of(id) is none }
 
+// A record's key, in a form that's equal for two records just if they have the same one.
 data Identity { family: Family, value: Str }
 
 fn LabeledTree.identity(self, basis: Basis, id: Id) -> Identity? {

@@ -1,9 +1,8 @@
 // Undoes the moves of named fields that two unrelated rows only happen to share.
 part of matching
 
-// A named field that a removed row and an added one happen to share is no move. Which rows those
-// are is only known at the end. `keyed` has the old elements whose key is unique in the whole
-// document.
+// A named field that a removed row and an added one happen to share is no move. `keyed` has the old
+// elements whose key is unique in the whole document.
 fn Matcher.undo_chance_moves(edit self, keyed: Set<Id>, repeated: Set<Kind>, keys: [GivenKey]) {
   claim lost_only_orphans(@was, @now, old @pairing, @pairing)
 

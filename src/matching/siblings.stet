@@ -2,7 +2,7 @@
 part of matching
 
 // Pairs the children of each new pair. A parent's Id is below its children's, so one pass reaches
-// them all.
+// them all. It skips the pairs that an earlier pass has visited.
 fn Matcher.descend(edit self) {
   proved require @exports().have_distinct_keys() and @visits_hold()
   claim @visits_hold() and @exports().keeps_children(@pairing)
