@@ -4,8 +4,8 @@ import ./document { Content, load }
 import ./key_syntax { parse_key }
 import ./plain_replay { Tree, nested }
 import ./samples {
-  DumpRow, Line, Name, Sample, Value, as_named_field, as_plain_child, as_value_attribute, dump,
-  columns_of, order_lines, rows_of, spelled, table_of, tree_of,
+  DumpRow, Line, Name, Sample, Value, child_form, columns_of, dump, order_lines, rows_of, spelled,
+  table_of, text_form, tree_of, value_form,
 }
 
 test "the changes replay, and there are none just when the trees are equal" (
@@ -301,7 +301,7 @@ test "a named field that a record has in both exports stays, and is edited if it
   first: List<DumpRow>,
   second: List<DumpRow>,
 ) {
-  comparison = Comparison(load(dump(first, as_named_field)), load(dump(second, as_named_field)))
+  comparison = Comparison(load(dump(first, text_form)), load(dump(second, text_form)))
   (before, after) = (comparison.before, comparison.after)
   for old_row in 0..before.size() {
     if before.name(old_row) != "row" { continue }
@@ -411,8 +411,8 @@ test "a named field that leaves a row for another is moved" {
   expect outline(before, table_of(["id=1 qty=5 y=1", "id=2 qty=5 x=1"])) == "move 9, move 5"
 }
 
-fn compare_lines(first: [Line], second: [Line], column: fn(Str, Str) -> Text) -> Comparison {
-  Comparison(load(order_lines(first, column)), load(order_lines(second, column)))
+fn compare_lines(first: [Line], second: [Line], form: Str) -> Comparison {
+  Comparison(load(order_lines(first, form)), load(order_lines(second, form)))
 }
 
 // Lists each old row that was matched, with its partner.
@@ -431,21 +431,16 @@ test "rows with no key are matched just as they would be with plain children" (
   first: List<Line>,
   second: List<Line>,
 ) {
-  expect matched_rows(compare_lines(first, second, as_named_field))
-    == matched_rows(compare_lines(first, second, as_plain_child))
+  expect matched_rows(compare_lines(first, second, text_form))
+    == matched_rows(compare_lines(first, second, child_form))
 }
 
 test "rows with no key and no value in common are never one edited row" (
   first: List<Line>,
   second: List<Line>,
 ) {
-  (words, space, has_attribute) =
-    each(("", "", false), ("", "", true), (" and so on", "", false), ("", " ", false))
-  comparison = compare_lines(first, second, (name, value) => {
-    if has_attribute { return as_value_attribute(name, value) }
-    as_named_field(name, value + words) + space
-  })
-
+  form: Text = each(text_form, value_form, text_form.replace("V", "V and so on"), "{text_form} ")
+  comparison = compare_lines(first, second, form)
   (before, after) = (comparison.before, comparison.after)
   for (old_row, new_row) in matched_rows(comparison) {
     expect before.children(old_row)
@@ -490,7 +485,7 @@ test "settings that are put in a wrapper are still moved, though one was edited"
 
 // Puts `key` at the end of each row's start tag, with a number in place of N.
 fn with_keys(lines: [Line], key: Str, first_number: Int) -> Document {
-  parts = order_lines(lines, as_named_field).split_text("<row").list()
+  parts = order_lines(lines, text_form).split_text("<row").list()
   var xml: Text = parts[0]
   for n in 1..parts.size {
     xml.add("<row{key.replace("N", "{first_number + n}")}{parts[n]}")
@@ -519,8 +514,8 @@ test "no field goes from a removed row to an added one, whatever the rows are kn
 test "rows that share only words, or the spaces between their fields, aren't one edited row" {
   (old_row, new_row) = each(
     (
-      as_named_field("name", "Ann Lee") + as_named_field("city", "New York"),
-      as_named_field("name", "Bob Lee") + as_named_field("city", "New Delhi"),
+      spelled(text_form, "name", "Ann Lee") + spelled(text_form, "city", "New York"),
+      spelled(text_form, "name", "Bob Lee") + spelled(text_form, "city", "New Delhi"),
     ),
     (
       " {columns_of("name=Ann")} {columns_of("city=Oslo")} ",
@@ -533,7 +528,8 @@ test "rows that share only words, or the spaces between their fields, aren't one
 }
 
 test "words still count once rows have a value in common" {
-  row = "<row>{columns_of("a=1")}{as_named_field("b", "w x")}{as_named_field("c", "y x")}</row>"
+  row =
+    "<row>{columns_of("a=1")}{spelled(text_form, "b", "w x")}{spelled(text_form, "c", "y x")}</row>"
   others = rows_of(["a=1 b=2 c=3", "a=1 b=2 c=3"])
   expect outline(row + others, row.replace(" x", " z") + others) == "update 3, update 4"
 }
@@ -550,12 +546,12 @@ test "a deleted row isn't moved to another table that has just reached its id" {
 data Span { purged: Value, size: Value }
 
 // Both tables have the id 0, and the second is much the longer.
-fn counted_tables(spans: (Span, Span), column: fn(Str, Str) -> Text) -> Document {
+fn counted_tables(spans: (Span, Span), form: Str) -> Document {
   var xml = ""
   for (table, span, step) in [("users", spans.0, 1), ("products", spans.1, 9)] {
     rows = List.filled_by(span.size * step + 1, n => {
       id = if n == 0 { 0 } else { span.purged + n }
-      "<row>{column("id", "{id}")}{column("name", "{table}{id / 2}")}{column("on", "1")}</row>"
+      "<row>{columns_of("id={id} name={table}{id / 2} on=1", form)}</row>"
     })
 
     xml.add("<t id='{table}'>{rows.join("")}</t>")
@@ -569,8 +565,7 @@ test "tables that each count their own ids never trade rows" (
   second: (Span, Span),
 ) {
   form = each("<field name='N' T>V</field>", "<N T>V</N>").replace("T", each("", "type='text'"))
-  trees =
-    [first, second].map(spans => counted_tables(spans, (name, value) => spelled(form, name, value)))
+  trees = [first, second].map(spans => counted_tables(spans, form))
   comparison = Comparison(trees[0], trees[1])
   for (old_row, new_row) in matched_rows(comparison) {
     old_table = trees[0].parent(old_row) else panic("a row is in a table")
@@ -655,9 +650,7 @@ test "an empty key beside an attribute counts against a record if it's discovere
   expect outline(before, after, ["g/p by id"]) == "move 2, update 5"
 }
 
-fn p_of(form: Str, values: Str) -> Text {
-  "<p>{values.words().map(word => spelled(form, word[..1], word[2..])).join("")}</p>"
-}
+fn p_of(form: Str, values: Str) -> Text { "<p>{columns_of(values, form)}</p>" }
 
 // Deals records to four groups, whose ids may overlap. A fifth leaves only @id fit to be the key.
 fn grouped(deals: [(Value, Value, Sample)]) -> Text {

@@ -4,8 +4,7 @@ import ./key_syntax { parse_key }
 import ./named_fields { is_named_field }
 import ./naming { Names }
 import ./samples {
-  DumpRow, Sample, Value, as_named_field, as_plain_child, as_value_attribute, dump, columns_of,
-  tree_of,
+  DumpRow, Sample, Value, child_form, columns_of, dump, text_form, tree_of, value_form,
 }
 
 fn key_of(before: Str, after: Str) -> Field? {
@@ -109,7 +108,7 @@ test "no named field that repeats among siblings is their key" (
   first: List<DumpRow>,
   second: List<DumpRow>,
 ) {
-  expect_no_key_repeats([load(dump(first, as_named_field)), load(dump(second, as_named_field))])
+  expect_no_key_repeats([load(dump(first, text_form)), load(dump(second, text_form))])
 }
 
 test "a named field is ruled out if one record has it twice, or has children in it" {
@@ -166,12 +165,8 @@ test "named fields that only turn up once an outer record has its key can be key
 }
 
 // Lists each row's key, with its field as the report writes it, for both documents.
-fn row_keys(
-  first: [DumpRow],
-  second: [DumpRow],
-  column: fn(Str, Str) -> Text,
-) -> List<(Text, Text, Bool)?> {
-  (before, after) = (load(dump(first, column)), load(dump(second, column)))
+fn row_keys(first: [DumpRow], second: [DumpRow], form: Str) -> List<(Text, Text, Bool)?> {
+  (before, after) = (load(dump(first, form)), load(dump(second, form)))
   (found, names) = (discover(before, after), Names(before, after))
   var keys = List<(Text, Text, Bool)?>()
   for (tree, labels) in [(before, found.old_labels), (after, found.new_labels)] {
@@ -196,8 +191,8 @@ test "a named field fares as a plain child of that name does" (
   first: List<DumpRow>,
   second: List<DumpRow>,
 ) {
-  plain = row_keys(first, second, as_plain_child)
-  expect row_keys(first, second, as_named_field) == plain.map(
+  plain = row_keys(first, second, child_form)
+  expect row_keys(first, second, text_form) == plain.map(
     key => key.map(((name, value, is_certain)) => ("field[@name=\"{name}\"]", value, is_certain))
   )
 }
@@ -207,9 +202,7 @@ test "a dump's columns are keyed by @name once a name comes back" (
   second: List<DumpRow>,
 ) {
   // No row has a value twice, so @value could be the key too.
-  trees = [first, second].map(
-    rows => load(dump(rows, (name, value) => as_value_attribute(name, name + value)))
-  )
+  trees = [first, second].map(rows => load(dump(rows, value_form.replace("V", "NV"))))
   if first.size > 1 or second.size > 1 {
     expect discover(trees[0], trees[1]).keys[Kind { parent: "row", name: "field" }] == by_name
   }

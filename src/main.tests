@@ -1,6 +1,6 @@
 // These tests run the real main, and the real ElementTree, on a simulated machine.
 import server/scenarios { CommandResult, read_file, run_command, write_file }
-import ./samples { table_of, table_spelled }
+import ./samples { table_of }
 
 fn with_tool(scene: fn()) {
   files = [
@@ -207,8 +207,8 @@ test "a reordered dump has its edits and one move, and they replay" with scenari
 test "a field that's named by @key can be its row's key, and the changes replay" with scenarios {
   with_tool(() => {
     form = "<entry key='N'>V</entry>"
-    write_file("old", table_spelled(form, ["id=1 qty=5", "id=2 qty=5", "id=3 qty=6"]))
-    write_file("new", table_spelled(form, ["id=2 qty=6", "id=3 qty=5", "id=4 qty=5"]))
+    write_file("old", table_of(["id=1 qty=5", "id=2 qty=5", "id=3 qty=6"], form))
+    write_file("new", table_of(["id=2 qty=6", "id=3 qty=5", "id=4 qty=5"], form))
     expect run_command("diff old new --changes list") == CommandResult {
       exit_code: 1,
       stdout: """

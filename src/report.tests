@@ -1,6 +1,8 @@
 import ./document { load }
 import ./key_syntax { parse_key }
-import ./samples { Sample, columns_of, rows_of, table_of, table_spelled, tree_of }
+import ./samples {
+  Sample, child_form, columns_of, rows_of, table_of, text_form, tree_of, value_form,
+}
 
 fn report_of(before: Str, after: Str, keys: [Str] = []) -> Text {
   report(Comparison.with_keys(load(before), load(after), keys.map(key => parse_key(key))))
@@ -160,8 +162,8 @@ test "a deleted row and an inserted one aren't one edited row, though no column 
     """
 }
 
-fn ending_in(last: Str) -> Text {
-  table_of(["order=1 sku=A qty=5", "order=1 sku=B qty=5", last])
+fn ending_in(last: Str, form: Str = text_form) -> Text {
+  table_of(["order=1 sku=A qty=5", "order=1 sku=B qty=5", last], form)
 }
 
 test "the names of a row's fields aren't values that it shares" {
@@ -221,17 +223,15 @@ test "a value that a removed row and an added one share is no move, though they 
     """
 }
 
-// Rewrites each named field as <field name='qty' value='5'/>.
-fn with_value_attributes(xml: Str) -> Text {
-  xml.replace("'>", "' value='").replace("</field>", "'/>")
-}
-
 test "columns that are written with @value are keyed by @name" {
-  before = with_value_attributes(table_of([
-    "host=alpha port=80 user=ann timeout=5",
-    "host=beta port=81 user=bob timeout=6",
-    "host=gamma port=82 user=cy timeout=7",
-  ]))
+  before = table_of(
+    [
+      "host=alpha port=80 user=ann timeout=5",
+      "host=beta port=81 user=bob timeout=6",
+      "host=gamma port=82 user=cy timeout=7",
+    ],
+    value_form,
+  )
   expect report_of(before, before.replace("'6'", "'60'")) == """
     key      row/field by @name
     edited   /t/row[2]/field[@name="timeout"]/@value: "6" -> "60"
@@ -241,11 +241,9 @@ test "columns that are written with @value are keyed by @name" {
 }
 
 test "a named field's @value counts for its row's similarity" {
-  after = table_of(["order=1 sku=A qty=5", "order=1 sku=B qty=6", "order=3 sku=C qty=9"])
-  expect report_of(
-    with_value_attributes(ending_in("order=2 sku=A qty=7")),
-    with_value_attributes(after),
-  ) == """
+  after =
+    table_of(["order=1 sku=A qty=5", "order=1 sku=B qty=6", "order=3 sku=C qty=9"], value_form)
+  expect report_of(ending_in("order=2 sku=A qty=7", value_form), after) == """
     key      row/field by @name
     removed  /t/row[3]: field@name="order" field@value="2" field@name="sku" field@value="A" field@name="qty" field@value="7"
     added    /t/row[3]: field@name="order" field@value="3" field@name="sku" field@value="C" field@name="qty" field@value="9"
@@ -256,9 +254,10 @@ test "a named field's @value counts for its row's similarity" {
 }
 
 fn bob_replaced_by_cy(form: Str) -> Text {
-  before = table_spelled(form, [
-    "who=Ann city=Oslo", "who=Ann city=Bern", "who=Di city=Oslo", "who=Bob city=Rome",
-  ])
+  before = table_of(
+    ["who=Ann city=Oslo", "who=Ann city=Bern", "who=Di city=Oslo", "who=Bob city=Rome"],
+    form,
+  )
   report_of(before, before.replace("Bob", "Cy").replace("Rome", "Lima"))
 }
 
@@ -282,12 +281,15 @@ test "the types of a row's plain children aren't values that it shares" {
 }
 
 test "an attribute that varies down its column is a value that rows share" {
-  before = table_spelled("<field name='N' type='text'>V</field>", [
-    "who=Ann city=Oslo fee=5",
-    "who=Ann city=Bern fee=5",
-    "who=Di city=Oslo fee=6",
-    "who=Bob city=Rome fee=7",
-  ])
+  before = table_of(
+    [
+      "who=Ann city=Oslo fee=5",
+      "who=Ann city=Bern fee=5",
+      "who=Di city=Oslo fee=6",
+      "who=Bob city=Rome fee=7",
+    ],
+    "<field name='N' type='text'>V</field>",
+  )
     .replace("'fee' type='text'", "'fee' type='int' unit='EUR'")
     .replace("EUR'>7", "USD'>7")
   expect report_of(before, before.replace("Rome", "Lima").replace("7", "9")) == """
@@ -300,11 +302,10 @@ test "an attribute that varies down its column is a value that rows share" {
 }
 
 test "columns that are written with @val are keyed by @name" {
-  before = table_spelled("<field name='N' val='V'/>", [
-    "host=alpha port=80 timeout=5",
-    "host=beta port=81 timeout=6",
-    "host=gamma port=82 timeout=7",
-  ])
+  before = table_of(
+    ["host=alpha port=80 timeout=5", "host=beta port=81 timeout=6", "host=gamma port=82 timeout=7"],
+    "<field name='N' val='V'/>",
+  )
     .replace("row>", "server>")
     .replace("t>", "r>")
   expect report_of(before, before.replace("'6'", "'60'")) == """
@@ -316,11 +317,10 @@ test "columns that are written with @val are keyed by @name" {
 }
 
 test "columns that are written with @k and @v are named fields" {
-  before = table_spelled("<tag k='N' v='V'/>", [
-    "who=Ann city=Oslo qty=5",
-    "who=Di city=Bern qty=6",
-    "who=Bob city=Rome qty=7",
-  ])
+  before = table_of(
+    ["who=Ann city=Oslo qty=5", "who=Di city=Bern qty=6", "who=Bob city=Rome qty=7"],
+    "<tag k='N' v='V'/>",
+  )
   after = before.replace("6", "8").replace("Bob", "Cy").replace("Rome", "Lima")
   expect report_of(before, after) == """
     key      row/tag by @k
@@ -348,15 +348,14 @@ test "records whose @key never comes back aren't named fields" {
 
 // Writes a table whose rows are given as in "id=1 who=Ann", with each column as `form` is.
 fn named_table(name: Str, form: Str, rows: [Str]) -> Text {
-  table_spelled(form, rows).replace("<t>", "<table name='{name}'>").replace("</t>", "</table>")
+  "<table name='{name}'>{rows_of(rows, form)}</table>"
 }
 
 test "given keys head the key lines, and one with a test beats one with none" {
-  form = "<field name='N' value='V'/>"
-  before = named_table("users", form, ["id=1 who=Ann", "id=2 who=Bob"])
-    + named_table("stock", form, ["sku=A site=N qty=10", "sku=A site=S qty=20"])
-  after = named_table("users", form, ["id=1 who=Ann", "id=2 who=Rob"])
-    + named_table("stock", form, ["sku=A site=N qty=20", "sku=A site=S qty=10"])
+  before = named_table("users", value_form, ["id=1 who=Ann", "id=2 who=Bob"])
+    + named_table("stock", value_form, ["sku=A site=N qty=10", "sku=A site=S qty=20"])
+  after = named_table("users", value_form, ["id=1 who=Ann", "id=2 who=Rob"])
+    + named_table("stock", value_form, ["sku=A site=N qty=20", "sku=A site=S qty=10"])
   keys: List<Str> = [
     `table/row by field[@name="id"]/@value`,
     `table[@name="stock"]/row by field[@name="sku"]/@value + field[@name="site"]/@value`,
@@ -379,8 +378,8 @@ test "a row isn't followed by its given key to a table that the key doesn't cove
     ["id=1 who=Ann", "id=2 who=Bob", "id=3 who=Cy"],
     ["id=3 total=30", "id=4 total=40", "id=5 total=50"],
   )
-  before = named_table("users", "<N>V</N>", users[..2]) + named_table("orders", "<N>V</N>", orders)
-  after = named_table("users", "<N>V</N>", users) + named_table("orders", "<N>V</N>", orders[1..])
+  before = named_table("users", child_form, users[..2]) + named_table("orders", child_form, orders)
+  after = named_table("users", child_form, users) + named_table("orders", child_form, orders[1..])
   expect report_of("<db>{before}</db>", "<db>{after}</db>", [`table[@name="orders"]/row by id`])
     == """
       key      table[@name="orders"]/row by id

@@ -26,41 +26,28 @@ pub fn tree_of(samples: [Sample], root_name: Str = "r") -> Document {
 // A row of a database dump, in one of two tables. It lacks the columns that are none.
 pub data DumpRow { is_archived: Bool, id: Value?, qty: Value?, index: Value?, mail: Value? }
 
-// Writes a column as <field name="qty">5</field>.
-pub fn as_named_field(name: Str, value: Str) -> Text { "<field name='{name}'>{value}</field>" }
-
-pub fn as_value_attribute(name: Str, value: Str) -> Text {
-  "<field name='{name}' value='{value}'/>"
-}
-
-pub fn as_plain_child(name: Str, value: Str) -> Text { "<{name}>{value}</{name}>" }
-
-// Writes the named fields that are given as in "id=1 qty=5".
-pub fn columns_of(settings: Str) -> Text {
-  settings.words().map(word => as_named_field(word.cut('=').0, word.cut('=').1 else "")).join("")
-}
-
-pub fn rows_of(rows: [Str]) -> Text { rows.map(row => "<row>{columns_of(row)}</row>\n").join("") }
-
-pub fn table_of(rows: [Str]) -> Text { "<t>\n{rows_of(rows)}</t>\n" }
-
-// Like table_of, but each column is written as `form` is, with its name for N and its value for V.
-pub fn table_spelled(form: Str, rows: [Str]) -> Text {
-  var xml = "<t>"
-  for row in rows {
-    cells = row.words().map(word => spelled(form, word.cut('=').0, word.cut('=').1 else ""))
-    xml.add("<row>{cells.join("")}</row>")
-  }
-
-  xml + "</t>"
-}
+// The usual forms of a column. A form has N for the column's name, and V for its value.
+pub const text_form = "<field name='N'>V</field>"
+pub const value_form = "<field name='N' value='V'/>"
+pub const child_form = "<N>V</N>"
 
 pub fn spelled(form: Str, name: Str, value: Str) -> Text {
   form.replace("N", name).replace("V", value)
 }
 
+// Writes the columns that are given as in "id=1 qty=5".
+pub fn columns_of(settings: Str, form: Str = text_form) -> Text {
+  settings.words().map(word => spelled(form, word.cut('=').0, word.cut('=').1 else "")).join("")
+}
+
+pub fn rows_of(rows: [Str], form: Str = text_form) -> Text {
+  rows.map(row => "<row>{columns_of(row, form)}</row>\n").join("")
+}
+
+pub fn table_of(rows: [Str], form: Str = text_form) -> Text { "<t>\n{rows_of(rows, form)}</t>\n" }
+
 // Each row also has two columns that never change, so that `field` always repeats.
-pub fn dump(rows: [DumpRow], column: fn(Str, Str) -> Text) -> Text {
+pub fn dump(rows: [DumpRow], form: Str) -> Text {
   var tables: List<Text> = ["", ""]
   for row in rows {
     var columns = ""
@@ -70,10 +57,10 @@ pub fn dump(rows: [DumpRow], column: fn(Str, Str) -> Text) -> Text {
       ("index", row.index),
       ("mail", row.mail),
     ] {
-      if value is some(number) { columns.add(column(name, "{number}")) }
+      if value is some(number) { columns.add(spelled(form, name, "{number}")) }
     }
 
-    columns.add(column("unit", "ea") + column("bin", "1"))
+    columns.add(columns_of("unit=ea bin=1", form))
     tables[if row.is_archived { 1 } else { 0 }].add("<row>{columns}</row>")
   }
 
@@ -84,14 +71,13 @@ pub fn dump(rows: [DumpRow], column: fn(Str, Str) -> Text) -> Text {
 pub data Line { is_archived: Bool, order: Value, sku: Value, qty: Value, note: Value? }
 
 // Each table begins with two copies of a row, so no column is a key. A note of 0 is left empty.
-pub fn order_lines(lines: [Line], column: fn(Str, Str) -> Text) -> Text {
-  copies = "<row>{column("order", "x")}{column("sku", "x")}{column("qty", "x")}</row>".repeat(2)
+pub fn order_lines(lines: [Line], form: Str) -> Text {
+  copies = "<row>{columns_of("order=x sku=x qty=x", form)}</row>".repeat(2)
   var tables: List<Text> = [copies, copies]
   for line in lines {
-    var columns = column("order", "{line.order}") + column("sku", "{line.sku}")
-    columns.add(column("qty", "{line.qty}"))
+    var columns = columns_of("order={line.order} sku={line.sku} qty={line.qty}", form)
     if line.note is some(note) {
-      columns.add(column("note", if note == 0 { "" } else { "{note}" }))
+      columns.add(spelled(form, "note", if note == 0 { "" } else { "{note}" }))
     }
 
     tables[if line.is_archived { 1 } else { 0 }].add("<row>{columns}</row>")

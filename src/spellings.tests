@@ -2,7 +2,7 @@
 import random
 import ./comparison { Comparison }
 import ./document { Id, load }
-import ./samples { DumpRow, Line, Value, dump, order_lines, spelled, table_spelled }
+import ./samples { DumpRow, Line, Value, dump, order_lines, table_of }
 
 // Lists what each old element became, which settles the removals, additions, edits and moves.
 fn partners(exports: [Text]) -> List<Id?> {
@@ -15,10 +15,8 @@ type Rows = dumped(List<DumpRow>, List<DumpRow>) | ordered(List<Line>, List<Line
 
 fn Rows.partners(self, form: Str) -> List<Id?> {
   partners(match self {
-    :dumped(first, second) =>
-      [first, second].map(rows => dump(rows, (name, value) => spelled(form, name, value)))
-    :ordered(first, second) =>
-      [first, second].map(rows => order_lines(rows, (name, value) => spelled(form, name, value)))
+    :dumped(first, second) => [first, second].map(rows => dump(rows, form))
+    :ordered(first, second) => [first, second].map(rows => order_lines(rows, form))
   })
 }
 
@@ -78,7 +76,7 @@ test "each spelling of a dump gives the same answer, if its names come back" (
 
 test "a column that's renamed is edited in each spelling" {
   form = form_of(each(NameAttribute.all), each(none, some(each(ValueAttribute.all))))
-  before = table_spelled(form, ["size=1 fit=a colour=red", "size=2 fit=b colour=tan"])
+  before = table_of(["size=1 fit=a colour=red", "size=2 fit=b colour=tan"], form)
   expect partners([before, before.replace("colour", "color")])
     == List.filled_by(9, id => some(Id(id)))
 }
@@ -103,7 +101,7 @@ test "each spelling of a long dump gives the same answer, though its values are 
   var rng = random.new(u64(seed))
   tables = [crowded_rows(edit rng), crowded_rows(edit rng)]
   answers = [form_of(name, value), form_of(:name, :value)].map(
-    form => partners(tables.map(rows => table_spelled(form, rows.map(row => row[..]))))
+    form => partners(tables.map(rows => table_of(rows.map(row => row[..]), form)))
   )
   expect answers[0] == answers[1]
 }
