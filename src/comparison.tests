@@ -1,7 +1,7 @@
 import random
+import ./answers { compare, ids_in, outline, partners }
 import ./changes { Removal, Update }
 import ./document { Content, load }
-import ./key_syntax { parse_key }
 import ./plain_replay { Tree, nested }
 import ./samples {
   DumpRow, Line, Name, Sample, Value, child_form, columns_of, dump, order_lines, rows_of, spelled,
@@ -41,20 +41,6 @@ test "the check rejects a list that's incomplete or doesn't fit" {
   expect leads_to(before, [:remove(Removal { element: 1 })], after)
   expect not leads_to(before, [], after)
   expect not leads_to(after, [:remove(Removal { element: 1 })], after)
-}
-
-// Names each change and the old element that it's about, or the parent for an addition.
-fn outline(before: Str, after: Str, keys: [Str] = []) -> Text {
-  given = keys.map(key => parse_key(key))
-  lines = Comparison.with_keys(load("<r>{before}</r>"), load("<r>{after}</r>"), given).changes
-    .map(change => match change {
-      :update(update) => "update {update.element}"
-      :add(addition) => "add to {addition.parent}"
-      :remove(removal) => "remove {removal.element}"
-      :move(placement) => "move {placement.element}"
-    })
-
-  lines.join(", ")
 }
 
 test "a key follows its record through a move and an edit" {
@@ -164,8 +150,7 @@ fn expect_only_moves(records: [Text], homes: [(Value, Value)], seed: u64) {
   group_names = each("g g g g", "g g h h", "a b c d").words().list()
   before = dealt(records, homes.map(home => home.0), group_names, edit rng)
   after = dealt(records, homes.map(home => home.1), group_names, edit rng)
-  expect Comparison(load("<r>{before}</r>"), load("<r>{after}</r>")).changes
-    .all(change => change is :move(_))
+  expect compare("<r>{before}</r>", "<r>{after}</r>").changes.all(change => change is :move(_))
 }
 
 test "records that are dealt to other parents are only moved" (
@@ -415,24 +400,12 @@ fn compare_lines(first: [Line], second: [Line], form: Str) -> Comparison {
   Comparison(load(order_lines(first, form)), load(order_lines(second, form)))
 }
 
-// Lists each old row that was matched, with its partner.
-fn matched_rows(comparison: Comparison) -> List<(Id, Id)> {
-  var pairs = List<(Id, Id)>()
-  for id, element in comparison.before.elements {
-    if element.content.name == "row" and comparison.pairing.new_of(id) is some(new_id) {
-      pairs.push((id, new_id))
-    }
-  }
-
-  pairs
-}
-
 test "rows with no key are matched just as they would be with plain children" (
   first: List<Line>,
   second: List<Line>,
 ) {
-  expect matched_rows(compare_lines(first, second, text_form))
-    == matched_rows(compare_lines(first, second, child_form))
+  expect partners(compare_lines(first, second, text_form), "row")
+    == partners(compare_lines(first, second, child_form), "row")
 }
 
 test "rows with no key and no value in common are never one edited row" (
@@ -442,15 +415,15 @@ test "rows with no key and no value in common are never one edited row" (
   form: Text = each(text_form, value_form, text_form.replace("V", "V and so on"), "{text_form} ")
   comparison = compare_lines(first, second, form)
   (before, after) = (comparison.before, comparison.after)
-  for (old_row, new_row) in matched_rows(comparison) {
+  for old_row in ids_in(comparison.before, "row") {
+    new_row = comparison.pairing.new_of(old_row) else continue
     expect before.children(old_row)
       .any(old_id => after.children(new_row).any(id => before.content(old_id) == after.content(id)))
   }
 }
 
 fn move_count(before: Str, after: Str) -> Int {
-  Comparison(load("<r>{before}</r>"), load("<r>{after}</r>")).changes
-    .count(change => change is :move(_))
+  compare("<r>{before}</r>", "<r>{after}</r>").changes.count(change => change is :move(_))
 }
 
 test "a shared value is no move between rows that have an attribute for their key" {
@@ -567,7 +540,8 @@ test "tables that each count their own ids never trade rows" (
   form = each("<field name='N' T>V</field>", "<N T>V</N>").replace("T", each("", "type='text'"))
   trees = [first, second].map(spans => counted_tables(spans, form))
   comparison = Comparison(trees[0], trees[1])
-  for (old_row, new_row) in matched_rows(comparison) {
+  for old_row in ids_in(comparison.before, "row") {
+    new_row = comparison.pairing.new_of(old_row) else continue
     old_table = trees[0].parent(old_row) else panic("a row is in a table")
     expect comparison.pairing.new_of(old_table) == trees[1].parent(new_row)
   }

@@ -1,12 +1,12 @@
-// Tests --ignore on drawn documents, against a plain model of the ticket. The model mustn't call
-// ignoring or given_key.
+// Tests --ignore on drawn documents, against a plain model of what README.md and NOTES.md say of
+// it. The model mustn't call ignoring or given_key.
 import random
+import ./answers { outcome_of, partners }
 import ./changes { replay }
 import ./comparison { Comparison }
 import ./coverage { Refusal }
 import ./document { Document, Id, Row, root }
-import ./key_syntax { parse_ignore, parse_key }
-import ./outcome { Outcome }
+import ./key_syntax { parse_key }
 import ./report { diff_report, report }
 import ./samples { Name, Sample, Value, tree_of }
 
@@ -67,20 +67,6 @@ fn without(ignores: [PlainIgnore], tree: Document) -> Document {
   Document.of_rows(rows_left(ignores, tree, root, 0))
 }
 
-fn outcome_of(
-  before: Document,
-  after: Document,
-  ignores: [PlainIgnore],
-  keys: [Str] = [],
-) -> Outcome {
-  Outcome(
-    before,
-    after,
-    keys.map(key => parse_key(key)),
-    ignores.map(it => parse_ignore(it.written())),
-  )
-}
-
 fn edited(samples: [Sample], edits: [(u8, Sample)]) -> Document {
   var list = copy samples
   for (place, sample) in edits.first_items(4) { list.insert(Int(place) % (list.size + 1), sample) }
@@ -94,13 +80,14 @@ test "a report reads as if neither export had the ignored fields, and the change
 ) {
   ignores = drawn.first_items(3)
   (before, after) = (edited(samples, edits.last_items(1)), edited(samples, edits))
+  options = ignores.map(it => it.written())
   keys: List<Str> = each([], ["r/a by @id + @x"])
   plain = Comparison.with_keys(
     without(ignores, before),
     without(ignores, after),
     keys.map(key => parse_key(key)),
   ) catch Refusal(expected) {
-    _ = outcome_of(before, after, ignores, keys) catch Refusal(refusal) {
+    _ = outcome_of(before, after, options, keys) catch Refusal(refusal) {
       expect refusal == expected
       return
     }
@@ -108,7 +95,7 @@ test "a report reads as if neither export had the ignored fields, and the change
     panic("the key was accepted")
   }
 
-  outcome = outcome_of(before, after, ignores, keys)
+  outcome = outcome_of(before, after, options, keys)
   expect replay(before, outcome.changes()) == after
   expect diff_report(outcome)
     == if before == after {
@@ -145,12 +132,13 @@ test "what an ignored field holds never decides which records are matched" (
   var rng = random.new(seed)
   ignores = drawn.first_items(3)
   (before, after) = (tree_of(samples), edited(samples, edits))
-  first = outcome_of(before, after, ignores).shown
+  options = ignores.map(it => it.written())
+  first = outcome_of(before, after, options).shown
   second = outcome_of(
     restamped(ignores, before, edit rng),
     restamped(ignores, after, edit rng),
-    ignores,
+    options,
   ).shown
-  for id in 0..first.before.size() { expect first.pairing.new_of(id) == second.pairing.new_of(id) }
+  expect partners(first) == partners(second)
   expect report(first) == report(second)
 }

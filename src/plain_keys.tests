@@ -1,5 +1,5 @@
-// Tests given keys on drawn documents, against a plain model of the ticket. The model mustn't call
-// given_key or coverage.
+// Tests given keys on drawn documents, against a plain model of what README.md and NOTES.md say of
+// --key. The model mustn't call given_key or coverage.
 import ./changes { replay }
 import ./comparison { Comparison }
 import ./coverage { Refusal }

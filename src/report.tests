@@ -1,11 +1,6 @@
-import ./document { load }
-import ./key_syntax { parse_key }
+import ./answers { report_of }
 import ./samples {
   Sample, child_form, columns_of, rows_of, table_of, text_form, tree_of, value_form,
-}
-
-fn report_of(before: Str, after: Str, keys: [Str] = []) -> Text {
-  report(Comparison.with_keys(load(before), load(after), keys.map(key => parse_key(key))))
 }
 
 expect report_of(`<r b="2" a="1"/>`, `<r a="1" b="2"/>`) == "no differences\n"

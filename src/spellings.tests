@@ -1,30 +1,26 @@
 // The way that a column is written mustn't change the answer.
 import random
+import ./answers { compare, partners }
 import ./comparison { Comparison }
-import ./document { Id, load }
+import ./document { Id }
 import ./samples { DumpRow, Line, Value, dump, order_lines, table_of }
-
-// Lists what each old element became, which settles the removals, additions, edits and moves.
-fn partners(exports: [Text]) -> List<Id?> {
-  comparison = Comparison(load(exports[0]), load(exports[1]))
-  List.filled_by(comparison.before.size(), id => comparison.pairing.new_of(id))
-}
 
 // A dump's rows often have a key, and order lines never do.
 type Rows = dumped(List<DumpRow>, List<DumpRow>) | ordered(List<Line>, List<Line>)
 
-fn Rows.partners(self, form: Str) -> List<Id?> {
-  partners(match self {
-    :dumped(first, second) => [first, second].map(rows => dump(rows, form))
-    :ordered(first, second) => [first, second].map(rows => order_lines(rows, form))
-  })
+fn Rows.compared(self, form: Str) -> Comparison {
+  match self {
+    :dumped(first, second) => compare(dump(first, form), dump(second, form))
+    :ordered(first, second) => compare(order_lines(first, form), order_lines(second, form))
+  }
 }
 
 const types = "null='no' type='text'"
 
 test "a type beside each value changes nothing" (rows: Rows) {
   form = each("<N T>V</N>", "<f name='N' T>V</f>", "<f name='N' value='V' T/>")
-  expect rows.partners(form.replace("T", types)) == rows.partners(form.replace("T", ""))
+  expect partners(rows.compared(form.replace("T", types)))
+    == partners(rows.compared(form.replace("T", "")))
 }
 
 // Each list begins with two copies of a tag, so the tags have no key.
@@ -35,8 +31,9 @@ fn tag_list(form: Str, tags: [(Value, Value)]) -> Text {
 
 fn expect_types_change_nothing(first: [(Value, Value)], second: [(Value, Value)]) {
   form = each("<tag T>V</tag>", "<tag v='V' T/>")
-  expect partners([first, second].map(tags => tag_list(form.replace("T", types), tags)))
-    == partners([first, second].map(tags => tag_list(form.replace("T", ""), tags)))
+  (typed, plain) = (form.replace("T", types), form.replace("T", ""))
+  expect partners(compare(tag_list(typed, first), tag_list(typed, second)))
+    == partners(compare(tag_list(plain, first), tag_list(plain, second)))
 }
 
 test "a type changes nothing when the cells are themselves compared" (
@@ -70,14 +67,14 @@ test "each spelling of a dump gives the same answer, if its names come back" (
   // A caption could key the columns just as well as their names do.
   start = each("<f ", "<f caption='N' ")
   usual = form_of(:name, value.map(_ => ValueAttribute.value))
-  expect rows.partners(form_of(name, value).replace("<f ", start))
-    == rows.partners(usual.replace("<f ", start))
+  expect partners(rows.compared(form_of(name, value).replace("<f ", start)))
+    == partners(rows.compared(usual.replace("<f ", start)))
 }
 
 test "a column that's renamed is edited in each spelling" {
   form = form_of(each(NameAttribute.all), each(none, some(each(ValueAttribute.all))))
   before = table_of(["size=1 fit=a colour=red", "size=2 fit=b colour=tan"], form)
-  expect partners([before, before.replace("colour", "color")])
+  expect partners(compare(before, before.replace("colour", "color")))
     == List.filled_by(9, id => some(Id(id)))
 }
 
@@ -100,8 +97,10 @@ test "each spelling of a long dump gives the same answer, though its values are 
 ) {
   var rng = random.new(u64(seed))
   tables = [crowded_rows(edit rng), crowded_rows(edit rng)]
-  answers = [form_of(name, value), form_of(:name, :value)].map(
-    form => partners(tables.map(rows => table_of(rows.map(row => row[..]), form)))
-  )
+  answers = [form_of(name, value), form_of(:name, :value)].map(form => {
+    written = tables.map(rows => table_of(rows.map(row => row[..]), form))
+    partners(compare(written[0], written[1]))
+  })
+
   expect answers[0] == answers[1]
 }

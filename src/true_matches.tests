@@ -1,5 +1,6 @@
 // Makes NEW from OLD by changes that are known, and expects each record to be matched with itself.
 import random
+import ./answers { compare, ids_in, partners }
 import ./comparison { Comparison }
 import ./document { Document, Id, load }
 import ./fields { Field, Kind }
@@ -83,15 +84,6 @@ fn counted(form: Str, start: Int, records: [Text]) -> Text {
     .join("")
 }
 
-// Lists what each old p became, by their places among the p's.
-fn matched_places(before: Str, after: Str) -> List<Int?> {
-  comparison = Comparison(load(before), load(after))
-  places = [comparison.before, comparison.after].map(
-    tree => List.filled_by(tree.size(), id => Id(id)).filter(id => tree.name(id) == "p")
-  )
-  places[0].map(id => places[1].find(try comparison.pairing.new_of(id)))
-}
-
 data Row { a: Value, b: Value, c: Value }
 
 fn Row.values(self) -> Text { "<a>{@a}</a><b>{@b}</b><c>{@c}</c>" }
@@ -113,8 +105,8 @@ test "records with a row number are matched as they are when no field can be the
       copies + (kept + rest).map(row => row.values()),
     )
   )
-  without_key = matched_places("<r>{lists[0]}{spoilers}</r>", "<r>{lists[1]}{spoilers}</r>")
-  expect matched_places("<r>{lists[0]}</r>", "<r>{lists[1]}</r>")
+  without_key = partners(compare("<r>{lists[0]}{spoilers}</r>", "<r>{lists[1]}{spoilers}</r>"), "p")
+  expect partners(compare("<r>{lists[0]}</r>", "<r>{lists[1]}</r>"), "p")
     == without_key[..without_key.size - 2]
 }
 
@@ -131,8 +123,9 @@ test "customers are matched by their ids if most are still there, whatever their
     "<customer_id>{id}</customer_id><on>1</on>" + if has_names { "<who>N{id}</who>" } else { "" }
   })))
 
-  expect matched_places("<r>{lists[0]}</r>", "<r>{lists[1]}</r>")
-    == old_ids.map(id => new_ids.find(id))
+  comparison = compare("<r>{lists[0]}</r>", "<r>{lists[1]}</r>")
+  new_records = ids_in(comparison.after, "p")
+  expect partners(comparison, "p") == old_ids.map(id => new_ids.find(id).map(at => new_records[at]))
 }
 
 // What keeps a section's titles from being as good a key as its numbers.
@@ -177,11 +170,6 @@ test "a ticket is followed to another section, in whichever order the sections c
   expect Comparison(trees[0], trees[1]).pairing.new_of(ids[0]) == ids[1]
 }
 
-fn partners(before: Document, after: Document) -> List<Id?> {
-  pairing = Comparison(before, after).pairing
-  List.filled_by(before.size(), id => pairing.new_of(id))
-}
-
 test "another name for NEW's root never changes which elements are matched" (
   first: List<Sample>,
   second: List<Sample>,
@@ -189,7 +177,8 @@ test "another name for NEW's root never changes which elements are matched" (
   // Other elements are named a and b too.
   (old_name, new_name) = each(("r", "s"), ("r", "a"), ("a", "b"), ("a", "s"))
   before = tree_of(first, old_name)
-  expect partners(before, tree_of(second, new_name)) == partners(before, tree_of(second, old_name))
+  expect partners(Comparison(before, tree_of(second, new_name)))
+    == partners(Comparison(before, tree_of(second, old_name)))
 }
 
 // The records are in two parents of this name, or in one.
