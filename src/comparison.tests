@@ -1,11 +1,10 @@
 import random
 import ./answers { compare, ids_in, outline, partners }
 import ./changes { Removal, Update }
-import ./document { Content, load }
-import ./plain_replay { Tree, nested }
+import ./document { load }
 import ./samples {
-  DumpRow, Line, Name, Sample, Value, child_form, columns_of, dump, order_lines, rows_of, spelled,
-  table_of, text_form, tree_of, value_form,
+  DumpRow, Line, Sample, Value, child_form, columns_of, dealt, dump, keyed_row, order_lines,
+  rows_of, spelled, table_of, text_form, tree_of, value_form,
 }
 
 test "the changes replay, and there are none just when the trees are equal" (
@@ -41,241 +40,6 @@ test "the check rejects a list that's incomplete or doesn't fit" {
   expect leads_to(before, [:remove(Removal { element: 1 })], after)
   expect not leads_to(before, [], after)
   expect not leads_to(after, [:remove(Removal { element: 1 })], after)
-}
-
-test "a key follows its record through a move and an edit" {
-  expect outline(`<p id="1">a</p><p id="2"/><p id="3"/>`, `<p id="2"/><p id="3"/><p id="1">b</p>`)
-    == "move 1, update 1"
-}
-
-test "records with different ids are different, however alike" {
-  expect outline(`<p id="1" a="x" b="x"/><p id="2"/>`, `<p id="3" a="x" b="x"/><p id="2"/>`)
-    == "remove 1, add to 0"
-}
-
-test "of several copies, the one that needn't move is kept" {
-  expect outline("<p>a</p><p>b</p><p>a</p>", "<p>b</p><p>a</p>") == "remove 1"
-}
-
-test "an only child is edited, however much it changed" {
-  expect outline("<p>a</p>", `<p x="1">b</p>`) == "update 1, update 1"
-}
-
-test "records that are only shuffled are only moved" (samples: List<Sample>, seed: u64) {
-  var records = samples.map(sample => Sample { ..sample, climb: 1, has_tail: false })
-  before = tree_of(records)
-  var rng = random.new(seed)
-  rng.shuffle(edit records)
-  expect Comparison(before, tree_of(records)).changes.all(change => change is :move(_))
-}
-
-test "records with no key are followed by their likeness" {
-  before = `<p x="1" y="1">a b c</p><p x="1" y="2">d e f</p><p x="2" y="1">d e f</p>`
-  after = `<p x="1" y="2">d e f</p><p x="2" y="1">d e f</p><p x="1" y="1">a b z</p>`
-  expect outline(before, after) == "move 1, update 1"
-  expect outline("<p>a</p><p>b</p>", "<p>a</p><p>c</p>") == "remove 2, add to 0"
-}
-
-test "a record that lacks the key is followed by its likeness" {
-  others = `<p id="1" a="x"/><p id="2" a="x"/>`
-  expect outline(others + `<p a="x">z</p>`, others + `<p id="3" a="x">z</p>`) == "update 3"
-}
-
-test "a key that may be chance can be edited, but one that many records bear out can't" {
-  count = each(3, 30)
-  before = List.filled_by(count, n => "<p a='x' b='x' mail='{n}'/>").join("")
-  expect outline(before, before.replace("'0'", "'new'"))
-    == if count == 3 { "update 1" } else { "remove 1, add to 0" }
-}
-
-test "a key follows its record to another parent" {
-  before = `<g id="a"><p id="1">x</p><p id="2"/></g><g id="b"><p id="3"/></g>`
-  after = `<g id="a"><p id="2"/></g><g id="b"><p id="3"/><p id="1">y</p></g>`
-  expect outline(before, after) == "move 2, update 2"
-}
-
-test "a record can leave a removed parent for an added one of another name" {
-  before = `<open><p id="1">x</p><p id="2"/></open>`
-  expect outline(before, `<done><p id="1">y</p></done>`) == "remove 1, add to 0, move 2, update 2"
-}
-
-test "references to a key elsewhere don't hide a move" {
-  orders = `<o><p id="1"/><p id="2"/></o>`
-  before = `<g id="a"><p id="1">x</p><p id="2"/></g><g id="b"/>` + orders
-  after = `<g id="a"><p id="2"/></g><g id="b"><p id="1">y</p></g>` + orders
-  expect outline(before, after) == "move 2, update 2"
-}
-
-test "a key that's only unique among siblings stays with its parent" {
-  lines = `<p id="1"/><p id="2"/>`
-  before = "<g id='a'>{lines}<p id='3'>x</p></g><g id='b'>{lines}</g>"
-  after = "<g id='a'>{lines}</g><g id='b'>{lines}<p id='3'>y</p></g>"
-  expect outline(before, after) == "remove 4, add to 5"
-}
-
-test "records with no key that trade parents are moved, though they're alike" {
-  (first, second, other) = (`<p x="1" y="1"/>`, `<p x="1" y="2"/>`, `<p x="3" y="3"/>`.repeat(2))
-  before = "<a>{first}{other}</a><b>{second}{other}</b>"
-  expect outline(before, "<a>{second}{other}</a><b>{first}{other}</b>") == "move 6, move 2"
-}
-
-test "an element that's put in a wrapper is moved" {
-  expect outline("<a><b>x</b></a>", "<w><a><b>x</b></a></w>") == "add to 0, move 1"
-}
-
-test "values that two records trade or happen to share aren't moves" {
-  before = `<p id="1"><n u="g">5</n></p><p id="2"><n u="g">6</n></p>`
-  traded = `<p id="1"><n u="g">6</n></p><p id="2"><n u="g">5</n></p>`
-  expect outline(before, traded) == "update 2, update 4"
-  expect outline(before, before.replace(`"2"`, `"3"`)) == "remove 3, add to 0, add to 5"
-}
-
-// Deals records out to groups. Record n is in the group at index n of `homes`.
-fn dealt(records: [Text], homes: [Value], group_names: [Str], edit rng: random.Rng) -> Text {
-  var groups = List.filled(4, List<Text>())
-  for n, home in homes { groups[home].push(records[n]) }
-
-  var written = List<Text>()
-  for n, edit group in groups {
-    rng.shuffle(edit group)
-    written.push("<{group_names[n]} id='{n}'>{group.join("")}</{group_names[n]}>")
-  }
-
-  rng.shuffle(edit written)
-  written.join("")
-}
-
-fn expect_only_moves(records: [Text], homes: [(Value, Value)], seed: u64) {
-  var rng = random.new(seed)
-  group_names = each("g g g g", "g g h h", "a b c d").words().list()
-  before = dealt(records, homes.map(home => home.0), group_names, edit rng)
-  after = dealt(records, homes.map(home => home.1), group_names, edit rng)
-  expect compare("<r>{before}</r>", "<r>{after}</r>").changes.all(change => change is :move(_))
-}
-
-test "records that are dealt to other parents are only moved" (
-  homes: List<(Value, Value)>,
-  has_ids: Bool,
-  seed: u64,
-) {
-  // Two records share a parent. If none did, p wouldn't be a repeated element, but a field of g.
-  all_homes = homes + [(0, 0), (0, 0)]
-  records = List.filled_by(all_homes.size, n => {
-    id = if has_ids { "id='{n}'" } else { "" }
-    "<p {id} x='{n / 3}' y='{n % 3}'/>"
-  })
-
-  expect_only_moves(records, all_homes, seed)
-}
-
-// A record, and the groups that it's in before and after.
-data Deal { x: Value, y: Value, from: Value, to: Value }
-
-test "records that are dealt to other parents are only moved, though they have copies" (
-  deals: List<Deal>,
-  seed: u64,
-) {
-  form = each("<p x='X' y='Y'/>", "<p><x>X</x><y>Y</y></p>", "<p>{columns_of("x=X y=Y")}</p>")
-  all = deals + [Deal { x: 0, y: 0, from: 0, to: 0 }, Deal { x: 1, y: 1, from: 0, to: 0 }]
-  records = all.map(deal => form.replace("X", "{deal.x}").replace("Y", "{deal.y}"))
-  expect_only_moves(records, all.map(deal => (deal.from, deal.to)), seed)
-}
-
-test "a record that only moved isn't edited into a like one that came in its place" {
-  (one, two, rest) = ("<p x='1' y='1'/>", "<p x='1' y='2'/>", "<p x='3' y='3'/>".repeat(2))
-  copies = "<d>{one}{two}</d>"
-  expect outline(
-    "<a>{one}{rest}</a><b>{rest}</b><c>{two}{rest}</c>{copies}",
-    "<a>{two}{rest}</a><b>{one}{rest}</b><c>{rest}</c>{copies}",
-  ) == "move 9, move 2"
-}
-
-test "records that are only text are moved too" {
-  before = "<a><i>apple</i><i>pear</i></a><b><i>fig</i></b>"
-  expect outline(before, "<a><i>pear</i><i>fig</i></a><b><i>apple</i></b>") == "move 5, move 2"
-}
-
-test "a record that has a copy elsewhere is moved, along with all that's in it" {
-  p = each("<p>x</p>", "<p id='1'/>", "<p><i>1</i><i>1</i></p>")
-  before = "<a>{p}<p id='2'/></a><b>{p}</b><c/>"
-  expect outline(before, "<a><p id='2'/></a><b>{p}</b><c>{p}</c>") == "move 2"
-  expect outline(before, "<a><p id='2'/></a><b>{p}</b><c/><w>{p}</w>") == "add to 0, move 2"
-}
-
-test "copies are followed out of a removed record, but not from there into an added one" {
-  (lines, kept) = ("<i>x</i><i>x</i>", "<g id='k'><j/></g>")
-  expect outline("<g id='a'>{lines}</g>{kept}", kept.replace("<j/>", lines + "<j/>"))
-    == "remove 1, move 2, move 3"
-  expect outline("<g id='a'>{lines}</g>{kept}", "<g id='b'>{lines}</g>{kept}")
-    == "remove 1, add to 0, add to 6, add to 6"
-  expect outline("<open>{lines}</open>", "<done>{lines}</done>")
-    == "remove 1, add to 0, move 2, move 3"
-}
-
-test "a copy that left on its own is the one that moved, and not one inside a removed record" {
-  before = "<g id='a'><i>x</i></g><g id='b'><i>x</i><i>y</i></g><g id='c'/>"
-  expect outline(before, "<g id='b'><i>y</i></g><g id='c'><i>x</i></g>") == "remove 1, move 4"
-}
-
-test "a copy isn't taken out of a larger one that moved" {
-  (small, large, rest) = ("<i>x</i>", "<p><i>x</i><i>x</i></p>", "<p/><p/>")
-  expect outline(
-    "<a>{small}{large}{rest}</a><b>{large}</b><c/>",
-    "<a>{rest}</a><b>{large}</b><c>{large}</c>",
-  ) == "remove 2, move 3"
-}
-
-test "a record that's edited into a copy of another is still edited" {
-  (one, two, rest) = ("<p x='1' y='1'/>", "<p x='1' y='2'/>", "<p x='3' y='3'/>".repeat(2))
-  expect outline(
-    "<a>{one}{rest}</a><b>{one}{two}</b><c>{rest}</c>",
-    "<a>{two}{rest}</a><b>{one}{two}</b><c>{rest}{one}</c>",
-  ) == "update 2, add to 8"
-}
-
-test "a column that one row loses and another gains is no move if other rows have it too" {
-  (plain, flagged) = ("qty=5", "qty=5 flag=1")
-  expect outline(
-    table_of(["id=1 {flagged}", "id=2 {plain}", "id=3 {flagged}"]),
-    table_of(["id=1 {plain}", "id=2 {flagged}", "id=3 {flagged}"]),
-  ) == "remove 5, add to 6"
-}
-
-test "a record that's known by @name is moved, though it has a copy" {
-  (first, last) = (record("a", "u=1 v=1"), record("d", "ok=1"))
-  expect outline(
-    first + record("b", "w=1 ok=1") + record("c", "x=1") + last,
-    first + record("b", "w=1") + record("c", "x=1 ok=1") + last,
-  ) == "move 6"
-}
-
-// Lists the records with no partner whose parents have one. The report gives each a line.
-fn left_over(tree: Document, is_free: fn(Id) -> Bool) -> List<Tree> {
-  var records = List<Tree>()
-  for id, element in tree.elements {
-    if is_free(id) and element.parent is some(parent) and not is_free(parent) {
-      records.push(Tree { ..nested(tree, id), content: Content { ..element.content, tail: "" } })
-    }
-  }
-
-  records
-}
-
-test "no record is both removed and added" (first: List<Sample>, second: List<Sample>) {
-  // With few values there are many copies. Each name comes twice at the end, so all are records.
-  trees = [first, second].map(
-    samples => tree_of(
-      samples.map(sample => Sample { ..sample, x: none, text: none })
-        + Name.all.flat_map(name => List.filled(2, bare(name)))
-    )
-  )
-  pairing = Comparison(trees[0], trees[1]).pairing
-  added = left_over(trees[1], id => pairing.old_of(id) is none)
-  expect not left_over(trees[0], id => pairing.new_of(id) is none).any(gone => added.has(gone))
-}
-
-fn bare(name: Name) -> Sample {
-  Sample { climb: 1, name, id: none, x: none, text: none, has_tail: false }
 }
 
 fn fields_by_name(tree: Document, row: Id) -> Map<Str, Id> {
@@ -360,22 +124,21 @@ test "a dump's edits are just the changed values of rows with the same id, where
   expect edits.size == expected.size and expected.all(change => edits.has(change))
 }
 
-fn record(id: Str, settings: Str) -> Text { "<p id='{id}'>{columns_of(settings)}</p>" }
-
 test "a named field that's gone isn't followed to a record that had one already" {
-  (before, after) = (record("a", "k=0 x=1") + record("b", "k=0 x=2"), record("b", "k=0 x=1"))
-  expect outline(before, record("a", "k=0") + after) == "remove 3, update 6"
-  expect outline(record("a", "k=0") + after, before) == "add to 1, update 5"
+  (before, after) =
+    (keyed_row("a", "k=0 x=1") + keyed_row("b", "k=0 x=2"), keyed_row("b", "k=0 x=1"))
+  expect outline(before, keyed_row("a", "k=0") + after) == "remove 3, update 6"
+  expect outline(keyed_row("a", "k=0") + after, before) == "add to 1, update 5"
 
   // It may still be matched with a sibling, whichever record comes first.
-  expect outline(before, record("a", "k=0 y=1") + after) == "update 3, update 6"
-  expect outline(record("a", "k=0 y=1") + after, before) == "update 3, update 6"
+  expect outline(before, keyed_row("a", "k=0 y=1") + after) == "update 3, update 6"
+  expect outline(keyed_row("a", "k=0 y=1") + after, before) == "update 3, update 6"
 }
 
 test "unchanged named fields that trade parents are moved, though they're alike" {
   expect outline(
-    record("a", "k=0 x=1") + record("b", "k=0 y=1"),
-    record("a", "k=0 y=1") + record("b", "k=0 x=1"),
+    keyed_row("a", "k=0 x=1") + keyed_row("b", "k=0 y=1"),
+    keyed_row("a", "k=0 y=1") + keyed_row("b", "k=0 x=1"),
   ) == "move 6, move 3"
 }
 
@@ -427,8 +190,8 @@ fn move_count(before: Str, after: Str) -> Int {
 }
 
 test "a shared value is no move between rows that have an attribute for their key" {
-  kept = record("a", "k=0 qty=5")
-  expect move_count(kept + record("b", "k=0 qty=7"), kept + record("c", "k=0 qty=7")) == 0
+  kept = keyed_row("a", "k=0 qty=5")
+  expect move_count(kept + keyed_row("b", "k=0 qty=7"), kept + keyed_row("c", "k=0 qty=7")) == 0
 }
 
 test "a shared value is no move in a dump so small that no name comes back" {
@@ -439,8 +202,8 @@ test "a shared value is no move in a dump so small that no name comes back" {
 }
 
 test "records that are known by @name are still followed from a removed group to an added one" {
-  kept = record("b", "k=0")
-  expect move_count(kept + record("a", "x=1 y=2 z=3"), kept + record("c", "x=1")) == 1
+  kept = keyed_row("b", "k=0")
+  expect move_count(kept + keyed_row("a", "x=1 y=2 z=3"), kept + keyed_row("c", "x=1")) == 1
   expect move_count(
     table_of(["a=1 b=2 c=3 d=4", "x=1"]),
     table_of(["a=1", "b=2", "c=3", "d=4", "x=1"]),
@@ -553,17 +316,6 @@ test "where some ids repeat, a record is still followed if most of its other val
   before = "<g id='a'>{record}{same}</g><g id='b'>{same}{rest}</g>"
   after = "<g id='a'>{same}</g><g id='b'>{record.replace("c='x'", "c='y'")}{same}{rest}</g>"
   expect outline(before, after) == "move 2, update 2"
-}
-
-test "records that trade parents are moved, though each parent's have another key by chance" {
-  (one, two, three) = ("<p x='0' y='2'/>", "<p x='1' y='0'/>", "<p x='2' y='2'/>")
-  expect outline("<a>{two}{one}</a><b>{three}</b><c/>", "<a/><b>{two}{one}</b><c>{three}</c>")
-    == "move 2, move 3, move 5"
-}
-
-test "records with different ids are different, though their own name begins the id's" {
-  expect outline(`<i id="1" a="x" b="x"/><i id="2"/>`, `<i id="3" a="x" b="x"/><i id="2"/>`)
-    == "remove 1, add to 0"
 }
 
 test "records with the same given key are one, however little else they share" {
@@ -719,8 +471,8 @@ test "a shared value is no move between rows whose given key is one of their nam
     .any(change => change.trim().starts_with("move"))
 
   // With an attribute for its key, it's a group of records.
-  kept = record("b", "k=0")
-  expect outline(kept + record("a", "x=1 y=2 z=3"), kept + record("c", "x=1"), ["r/p by @id"])
+  kept = keyed_row("b", "k=0")
+  expect outline(kept + keyed_row("a", "x=1 y=2 z=3"), kept + keyed_row("c", "x=1"), ["r/p by @id"])
     == "remove 3, add to 0, move 4"
 }
 

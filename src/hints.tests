@@ -1,3 +1,5 @@
+import ./answers { outline }
+
 test "a field's name suggests the same, whatever its record is named" {
   (word, hint) = each(
     ("id", Hint.identifier),
@@ -18,4 +20,9 @@ test "a field's name suggests the same, whatever its record is named" {
       expect fields.all(field => hint_for(kind, field) == hint)
     }
   }
+}
+
+test "records with different ids are different, though their own name begins the id's" {
+  expect outline(`<i id="1" a="x" b="x"/><i id="2"/>`, `<i id="3" a="x" b="x"/><i id="2"/>`)
+    == "remove 1, add to 0"
 }

@@ -1,4 +1,5 @@
 // Generated documents. They have few names and values, so that two of them have much in common.
+import random
 import ./document { Content, Document, Row }
 
 pub type Name = a | b | id
@@ -84,4 +85,22 @@ pub fn order_lines(lines: [Line], form: Str) -> Text {
   }
 
   "<db><t id='live'>{tables[0]}</t><t id='archive'>{tables[1]}</t></db>"
+}
+
+// Writes a record that has an @id, and the named fields that are given as in "qty=5".
+pub fn keyed_row(id: Str, settings: Str) -> Text { "<p id='{id}'>{columns_of(settings)}</p>" }
+
+// Deals records out to groups. Record n is in the group at index n of `homes`.
+pub fn dealt(records: [Text], homes: [Value], group_names: [Str], edit rng: random.Rng) -> Text {
+  var groups = List.filled(4, List<Text>())
+  for n, home in homes { groups[home].push(records[n]) }
+
+  var written = List<Text>()
+  for n, edit group in groups {
+    rng.shuffle(edit group)
+    written.push("<{group_names[n]} id='{n}'>{group.join("")}</{group_names[n]}>")
+  }
+
+  rng.shuffle(edit written)
+  written.join("")
 }
