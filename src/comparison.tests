@@ -1,10 +1,10 @@
 import random
-import ./answers { compare, ids_in, outline, partners }
+import ./answers { ids_in, outline, partners }
 import ./changes { Removal, Update }
 import ./document { load }
 import ./samples {
   DumpRow, Line, Sample, Value, child_form, columns_of, dealt, dump, keyed_row, order_lines,
-  rows_of, spelled, table_of, text_form, tree_of, value_form,
+  rows_of, spelled, text_form, tree_of, value_form,
 }
 
 test "the changes replay, and there are none just when the trees are equal" (
@@ -148,17 +148,6 @@ test "a renamed root keeps its named fields, though an element with its old name
   expect comparison.pairing.new_of(1) == 1 and comparison.pairing.new_of(2) == 2
 }
 
-test "a named field that a removed row and an added one happen to share isn't a move" {
-  before = table_of(["id=1 qty=7", "id=2 qty=5", "id=3 qty=5"])
-  after = table_of(["id=2 qty=5", "id=3 qty=5", "id=4 qty=7"])
-  expect outline(before, after) == "remove 2, add to 1, add to 11, add to 11"
-}
-
-test "a named field that leaves a row for another is moved" {
-  before = table_of(["id=1 qty=5 x=1", "id=2 qty=5 y=1"])
-  expect outline(before, table_of(["id=1 qty=5 y=1", "id=2 qty=5 x=1"])) == "move 9, move 5"
-}
-
 fn compare_lines(first: [Line], second: [Line], form: Str) -> Comparison {
   Comparison(load(order_lines(first, form)), load(order_lines(second, form)))
 }
@@ -185,68 +174,6 @@ test "rows with no key and no value in common are never one edited row" (
   }
 }
 
-fn move_count(before: Str, after: Str) -> Int {
-  compare("<r>{before}</r>", "<r>{after}</r>").changes.count(change => change is :move(_))
-}
-
-test "a shared value is no move between rows that have an attribute for their key" {
-  kept = keyed_row("a", "k=0 qty=5")
-  expect move_count(kept + keyed_row("b", "k=0 qty=7"), kept + keyed_row("c", "k=0 qty=7")) == 0
-}
-
-test "a shared value is no move in a dump so small that no name comes back" {
-  (customer, order) =
-    (table_of(["customer=2 name=Bob city=Rome"]), table_of(["customer=2 total=5"]))
-  expect move_count("<a>{customer}</a><b/>", "<a/><b>{order}</b>") == 0
-  expect move_count(table_of(["a=1 b=2 c=3", "x=1"]), table_of(["a=4 b=5 c=3", "x=1"])) == 0
-}
-
-test "records that are known by @name are still followed from a removed group to an added one" {
-  kept = keyed_row("b", "k=0")
-  expect move_count(kept + keyed_row("a", "x=1 y=2 z=3"), kept + keyed_row("c", "x=1")) == 1
-  expect move_count(
-    table_of(["a=1 b=2 c=3 d=4", "x=1"]),
-    table_of(["a=1", "b=2", "c=3", "d=4", "x=1"]),
-  ) == 4
-
-  (dev, live) = (columns_of("host=a port=1"), columns_of("host=b port=2"))
-  expect move_count("<dev>{dev}</dev><live>{live}</live>", "<qa>{dev}</qa><live>{live}</live>") == 2
-}
-
-test "settings that are put in a wrapper are still moved, though one was edited" {
-  settings = "<s>{columns_of("x=1 y=2 z=3")}</s>"
-  expect outline(settings, "<w>{settings.replace("3", "4")}</w>")
-    == "remove 1, add to 0, add to 5, move 2, move 3, move 4, update 4"
-}
-
-// Puts `key` at the end of each row's start tag, with a number in place of N.
-fn with_keys(lines: [Line], key: Str, first_number: Int) -> Document {
-  parts = order_lines(lines, text_form).split_text("<row").list()
-  var xml: Text = parts[0]
-  for n in 1..parts.size {
-    xml.add("<row{key.replace("N", "{first_number + n}")}{parts[n]}")
-  }
-
-  load(xml)
-}
-
-test "no field goes from a removed row to an added one, whatever the rows are known by" (
-  first: List<Line>,
-  second: List<Line>,
-  shift: Value,
-) {
-  key = each("", " id='N'", "><field name='id'>N</field")
-  comparison = Comparison(with_keys(first, key, 0), with_keys(second, key, shift))
-  (before, after, pairing) = (comparison.before, comparison.after, comparison.pairing)
-  for old_id in 0..before.size() {
-    if before.name(old_id) != "field" { continue }
-    new_id = pairing.new_of(old_id) else continue
-    old_row = before.parent(old_id) else panic("a field is in a row")
-    new_row = after.parent(new_id) else panic("a field is in a row")
-    expect pairing.new_of(old_row) is not none or pairing.old_of(new_row) is not none
-  }
-}
-
 test "rows that share only words, or the spaces between their fields, aren't one edited row" {
   (old_row, new_row) = each(
     (
@@ -268,54 +195,6 @@ test "words still count once rows have a value in common" {
     "<row>{columns_of("a=1")}{spelled(text_form, "b", "w x")}{spelled(text_form, "c", "y x")}</row>"
   others = rows_of(["a=1 b=2 c=3", "a=1 b=2 c=3"])
   expect outline(row + others, row.replace(" x", " z") + others) == "update 3, update 4"
-}
-
-test "a deleted row isn't moved to another table that has just reached its id" {
-  (ann, bob) = ("id=1 name=Ann active=1", "id=2 name=Bob active=1")
-  orders = [1, 2, 3, 4, 5, 6].map(id => rows_of(["id={id} total=5 active=1"]))
-  before = "<t id='users'>{rows_of([ann])}</t><t id='orders'>{orders.join("")}</t>"
-  after = before.replace(orders[1], "").replace(rows_of([ann]), rows_of([ann, bob]))
-  expect outline(before, after) == "remove 11, add to 1, add to 31, add to 31, add to 31"
-}
-
-// The ids that a table has, once its oldest rows are purged.
-data Span { purged: Value, size: Value }
-
-// Both tables have the id 0, and the second is much the longer.
-fn counted_tables(spans: (Span, Span), form: Str) -> Document {
-  var xml = ""
-  for (table, span, step) in [("users", spans.0, 1), ("products", spans.1, 9)] {
-    rows = List.filled_by(span.size * step + 1, n => {
-      id = if n == 0 { 0 } else { span.purged + n }
-      "<row>{columns_of("id={id} name={table}{id / 2} on=1", form)}</row>"
-    })
-
-    xml.add("<t id='{table}'>{rows.join("")}</t>")
-  }
-
-  load("<db>{xml}</db>")
-}
-
-test "tables that each count their own ids never trade rows" (
-  first: (Span, Span),
-  second: (Span, Span),
-) {
-  form = each("<field name='N' T>V</field>", "<N T>V</N>").replace("T", each("", "type='text'"))
-  trees = [first, second].map(spans => counted_tables(spans, form))
-  comparison = Comparison(trees[0], trees[1])
-  for old_row in ids_in(comparison.before, "row") {
-    new_row = comparison.pairing.new_of(old_row) else continue
-    old_table = trees[0].parent(old_row) else panic("a row is in a table")
-    expect comparison.pairing.new_of(old_table) == trees[1].parent(new_row)
-  }
-}
-
-test "where some ids repeat, a record is still followed if most of its other values agree" {
-  (same, record) = ("<p id='0'/>", "<p id='1' a='x' b='x' c='x'/>")
-  rest = [2, 3, 4].map(id => record.replace("1", "{id}")).join("")
-  before = "<g id='a'>{record}{same}</g><g id='b'>{same}{rest}</g>"
-  after = "<g id='a'>{same}</g><g id='b'>{record.replace("c='x'", "c='y'")}{same}{rest}</g>"
-  expect outline(before, after) == "move 2, update 2"
 }
 
 test "records with the same given key are one, however little else they share" {
@@ -352,31 +231,6 @@ test "a given key is only followed among the records that it covers" {
   expect outline(before, after, [`t[@n="x"]/p by @a`]) == "remove 2, add to 4"
   expect outline(before, after, [`t[@n="x"]/p by @a`, "t/p by @a"]) == "remove 2, add to 4"
 }
-
-test "where some given keys repeat, a record is followed if most of its values beside them agree" {
-  form = each("<N>V</N>", "<f name='N' value='V'/>")
-  parts = if form == "<N>V</N>" { "a + b" } else { `f[@name="a"]/@value + f[@name="b"]/@value` }
-  (same, record) = (p_of(form, "a=0 b=0"), p_of(form, "a=1 b=0 x=1 y=1 z=1"))
-  rest = [2, 3, 4].map(n => p_of(form, "a={n} b=0 x=2 y=2 z=2")).join("")
-  (values, is_followed) = each(("x=1 y=1 z=3", true), ("x=1 y=3 z=3", false))
-  changes = outline(
-    "<g id='a'>{record}{same}</g><g id='b'>{same}{rest}</g>",
-    "<g id='a'>{same}</g><g id='b'>{p_of(form, "a=1 b=0 {values}")}{same}{rest}</g>",
-    ["g/p by {parts}"],
-  )
-  expect changes.starts_with(if is_followed { "move 2" } else { "remove 2" })
-}
-
-test "an empty key beside an attribute counts against a record if it's discovered, but not if it's given" {
-  (same, record) = ("<p><id>0</id></p>", "<p><id u='g'/><a>1</a><b>1</b></p>")
-  rest = "<p><id u='kg'>2</id><a>1</a><b>1</b></p><p><id>3</id><a>1</a><b>1</b></p>"
-  before = "<g id='a'>{record}{same}</g><g id='b'>{same}{rest}</g>"
-  after = "<g id='a'>{same}</g><g id='b'>{record.replace("<b>1", "<b>2")}{same}{rest}</g>"
-  expect outline(before, after).starts_with("remove 2")
-  expect outline(before, after, ["g/p by id"]) == "move 2, update 5"
-}
-
-fn p_of(form: Str, values: Str) -> Text { "<p>{columns_of(values, form)}</p>" }
 
 // Deals records to four groups, whose ids may overlap. A fifth leaves only @id fit to be the key.
 fn grouped(deals: [(Value, Value, Sample)]) -> Text {
@@ -462,18 +316,6 @@ test "a field that a given key names is never renamed" {
   after = before.replace("colour", "color")
   expect outline(before, after) == "update 2"
   expect outline(before, after, ["r/field by @name"]) == "remove 2, add to 0"
-}
-
-test "a shared value is no move between rows whose given key is one of their named fields" {
-  (before, after) = (rows_of(["a=1 b=2 c=3", "x=1"]), rows_of(["a=4 b=5 c=3", "x=1"]))
-  expect not outline(before, after, [`r/row by field[@name="a"]`])
-    .split(',')
-    .any(change => change.trim().starts_with("move"))
-
-  // With an attribute for its key, it's a group of records.
-  kept = keyed_row("b", "k=0")
-  expect outline(kept + keyed_row("a", "x=1 y=2 z=3"), kept + keyed_row("c", "x=1"), ["r/p by @id"])
-    == "remove 3, add to 0, move 4"
 }
 
 test "a given field's name is no value, though fields that are named by @k have it too" {

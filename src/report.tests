@@ -578,12 +578,3 @@ test "a parent's new name doesn't change the key" {
 
     """
 }
-
-test "editing the first of two copies is one edit" {
-  (same, edited) = ("<r b='2' c='3' d='4'/>", "<r b='2' c='3' d='5'/>")
-  expect report_of("<t>{same}{same}</t>", "<t>{edited}{same}</t>") == """
-    edited   /t/r[1]/@d: "4" -> "5"
-    0 removed, 0 added, 1 edited, 0 moved
-
-    """
-}

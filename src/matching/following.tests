@@ -87,6 +87,11 @@ test "a copy isn't taken out of a larger one that moved" {
   ) == "remove 2, move 3"
 }
 
+test "what's inside a moved element goes with it, and isn't taken for a copy that was removed" {
+  (copied, box) = ("<i>x</i>", "<w><i>x</i><i>x</i></w>")
+  expect outline("<a>{copied}</a><b>{box}</b><c/>", "<a/><b/><c>{box}</c>") == "remove 2, move 4"
+}
+
 test "a record that's edited into a copy of another is still edited" {
   (one, two, rest) = ("<p x='1' y='1'/>", "<p x='1' y='2'/>", "<p x='3' y='3'/>".repeat(2))
   expect outline(
