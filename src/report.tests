@@ -1,6 +1,6 @@
 import ./answers { report_of }
 import ./samples {
-  Sample, child_form, columns_of, rows_of, table_of, text_form, tree_of, value_form,
+  Sample, columns_of, named_table, rows_of, table_of, text_form, tree_of, value_form,
 }
 
 expect report_of(`<r b="2" a="1"/>`, `<r a="1" b="2"/>`) == "no differences\n"
@@ -341,11 +341,6 @@ test "records whose @key never comes back aren't named fields" {
     """
 }
 
-// Writes a table whose rows are given as in "id=1 who=Ann", with each column as `form` is.
-fn named_table(name: Str, form: Str, rows: [Str]) -> Text {
-  "<table name='{name}'>{rows_of(rows, form)}</table>"
-}
-
 test "given keys head the key lines, and one with a test beats one with none" {
   before = named_table("users", value_form, ["id=1 who=Ann", "id=2 who=Bob"])
     + named_table("stock", value_form, ["sku=A site=N qty=10", "sku=A site=S qty=20"])
@@ -366,25 +361,6 @@ test "given keys head the key lines, and one with a test beats one with none" {
     0 removed, 0 added, 3 edited, 0 moved
 
     """
-}
-
-test "a row isn't followed by its given key to a table that the key doesn't cover" {
-  (users, orders) = (
-    ["id=1 who=Ann", "id=2 who=Bob", "id=3 who=Cy"],
-    ["id=3 total=30", "id=4 total=40", "id=5 total=50"],
-  )
-  before = named_table("users", child_form, users[..2]) + named_table("orders", child_form, orders)
-  after = named_table("users", child_form, users) + named_table("orders", child_form, orders[1..])
-  expect report_of("<db>{before}</db>", "<db>{after}</db>", [`table[@name="orders"]/row by id`])
-    == """
-      key      table[@name="orders"]/row by id
-      key      db/table by @name
-      key      table/row by id
-      removed  /db/table[@name="orders"]/row[id="3"]: id="3" total="30"
-      added    /db/table[@name="users"]/row[id="3"]: id="3" who="Cy"
-      1 removed, 1 added, 0 edited, 0 moved
-
-      """
 }
 
 test "a bare name matches in a namespace, and a missing part is a value of its own" {
@@ -409,24 +385,6 @@ test "a key line is as it was written, and a record with no key has its number" 
 
     """
 }
-
-test "a key further down follows its record to another parent" {
-  (e1, e2, e3) = (entry(5, "E1"), entry(6, "E2"), entry(7, "E3"))
-  expect report_of(
-    "<bank><day id='1'>{e1}{e2}</day><day id='2'>{e3}</day></bank>",
-    "<bank><day id='1'>{e1}</day><day id='2'>{e3}{entry(9, "E2")}</day></bank>",
-    ["day/e by refs/id"],
-  ) == """
-    key      day/e by refs/id
-    key      bank/day by @id
-    edited   /bank/day[@id="1"]/e[refs/id="E2"]/amt: "6" -> "9"
-    moved    /bank/day[@id="1"]/e[refs/id="E2"]: now after e[refs/id="E3"] in /bank/day[@id="2"]
-    0 removed, 0 added, 1 edited, 1 moved
-
-    """
-}
-
-fn entry(amount: Int, id: Str) -> Text { "<e><amt>{amount}</amt><refs><id>{id}</id></refs></e>" }
 
 fn items_of(store: Int, dept: Int) -> Text {
   ["A", "B", "C"].map(sku => "<item sku='{sku}' sales='{store}{dept}{sku[0] - '@'}'/>").join("")

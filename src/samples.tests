@@ -104,3 +104,8 @@ pub fn dealt(records: [Text], homes: [Value], group_names: [Str], edit rng: rand
   rng.shuffle(edit written)
   written.join("")
 }
+
+// Writes a table whose rows are given as in "id=1 who=Ann", with each column as `form` is.
+pub fn named_table(name: Str, form: Str, rows: [Str]) -> Text {
+  "<table name='{name}'>{rows_of(rows, form)}</table>"
+}
