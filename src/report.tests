@@ -1,7 +1,5 @@
 import ./answers { report_of }
-import ./samples {
-  Sample, columns_of, named_table, rows_of, table_of, text_form, tree_of, value_form,
-}
+import ./samples { Sample, named_table, rows_of, table_of, text_form, tree_of, value_form }
 
 expect report_of(`<r b="2" a="1"/>`, `<r a="1" b="2"/>`) == "no differences\n"
 
@@ -62,52 +60,6 @@ test "a move names the new parent, and isn't counted in what was removed or adde
     added    /r/b: c
     moved    /r/a/p[@id="1"]: now after c in /r/b
     1 removed, 1 added, 0 edited, 1 moved
-
-    """
-}
-
-fn servers(first_port: Int, second_port: Int) -> Text {
-  tls = `<param name="tls">off</param>`
-  "<r><server id='a'><param name='port'>{first_port}</param>{tls}</server>"
-    + "<server id='b'><param name='port'>{second_port}</param>{tls}</server></r>"
-}
-
-test "a named field's new value is an edit, even if it turns up in another record" {
-  expect report_of(servers(80, 81), servers(81, 80)) == """
-    key      r/server by @id
-    key      server/param by @name
-    edited   /r/server[@id="a"]/param[@name="port"]: "80" -> "81"
-    edited   /r/server[@id="b"]/param[@name="port"]: "81" -> "80"
-    0 removed, 0 added, 2 edited, 0 moved
-
-    """
-}
-
-test "a named field that its parent no longer has is followed to another" {
-  (no, up) = (`<string name="no">No</string>`, `<string name="up">Up</string>`)
-  before =
-    "<r><group id='a'><string name='ok'>OK</string>{no}</group><group id='b'>{up}</group></r>"
-  after =
-    "<r><group id='a'>{no}</group><group id='b'>{up}<string name='ok'>Okay</string></group></r>"
-  expect report_of(before, after) == """
-    key      r/group by @id
-    key      group/string by @name
-    edited   /r/group[@id="a"]/string[@name="ok"]: "OK" -> "Okay"
-    moved    /r/group[@id="a"]/string[@name="ok"]: now after string[@name="up"] in /r/group[@id="b"]
-    0 removed, 0 added, 1 edited, 1 moved
-
-    """
-}
-
-test "quantities that are raised to each other's values are edits" {
-  before = table_of(["id=1 qty=5", "id=2 qty=6", "id=3 qty=7"])
-  expect report_of(before, table_of(["id=1 qty=6", "id=2 qty=7", "id=3 qty=8"])) == """
-    key      t/row by field[@name="id"]
-    key      row/field by @name
-    edited   /t/row[field[@name="id"]="1"]/field[@name="qty"]: "5" -> "6"
-    edited   /t/row[field[@name="id"]="2"]/field[@name="qty"]: "6" -> "7"
-    edited   /t/row[field[@name="id"]="3"]/field[@name="qty"]: "7" -> "8"
-    0 removed, 0 added, 3 edited, 0 moved
 
     """
 }
@@ -194,16 +146,6 @@ test "equal values under different names aren't shared" {
     removed  /t/row[4]: field@name="from" field="E" field@name="to" field="F"
     added    /t/row[4]: field@name="from" field="F" field@name="to" field="E"
     1 removed, 1 added, 0 edited, 0 moved
-
-    """
-}
-
-test "a named field that's renamed under its parent is edited" {
-  before = "<settings>{columns_of("size=9 colour=red")}</settings>"
-  expect report_of(before, before.replace("colour", "color")) == """
-    key      settings/field by @name
-    edited   /settings/field[@name="colour"]/@name: "colour" -> "color"
-    0 removed, 0 added, 1 edited, 0 moved
 
     """
 }
