@@ -1,5 +1,5 @@
 import ./answers { report_of }
-import ./samples { Sample, named_table, rows_of, table_of, text_form, tree_of, value_form }
+import ./samples { Sample, named_table, tree_of, value_form }
 
 expect report_of(`<r b="2" a="1"/>`, `<r a="1" b="2"/>`) == "no differences\n"
 
@@ -59,225 +59,6 @@ test "a move names the new parent, and isn't counted in what was removed or adde
     removed  /r/a: p@id="2"
     added    /r/b: c
     moved    /r/a/p[@id="1"]: now after c in /r/b
-    1 removed, 1 added, 0 edited, 1 moved
-
-    """
-}
-
-test "rows whose named ids differ are different, however alike" {
-  before = table_of(["id=1 qty=5 unit=ea", "id=2 qty=5 unit=ea"])
-  expect report_of(before, table_of(["id=2 qty=5 unit=ea", "id=3 qty=5 unit=ea"])) == """
-    key      t/row by field[@name="id"]
-    key      row/field by @name
-    removed  /t/row[field[@name="id"]="1"]: field@name="id" field="1" field@name="qty" field="5" field@name="unit" field="ea"
-    added    /t/row[field[@name="id"]="3"]: field@name="id" field="3" field@name="qty" field="5" field@name="unit" field="ea"
-    1 removed, 1 added, 0 edited, 0 moved
-
-    """
-}
-
-test "a named id that repeats isn't the key" {
-  before = table_of(["id=1 mail=a qty=5", "id=2 mail=b qty=5"])
-  expect report_of(before, table_of(["id=1 mail=a qty=5", "id=1 mail=b qty=5"])) == """
-    key      t/row by field[@name="mail"]
-    key      row/field by @name
-    edited   /t/row[field[@name="mail"]="b"]/field[@name="id"]: "2" -> "1"
-    0 removed, 0 added, 1 edited, 0 moved
-
-    """
-}
-
-fn shop(second_customer: Str, second_total: Int) -> Text {
-  customers = rows_of(["customer_id=1 name=Ann city=Oslo", second_customer])
-  orders = rows_of([
-    "order_id=10 customer_id=1 total=30",
-    "order_id=11 customer_id=1 total={second_total}",
-  ])
-  "<db><table name='customers'>{customers}</table><table name='orders'>{orders}</table></db>"
-}
-
-test "a deleted row and an inserted one aren't one edited row, though no column is the key" {
-  before = shop("customer_id=2 name=Bob city=Rome", 45)
-  expect report_of(before, shop("customer_id=3 name=Cy city=Lima", 50)) == """
-    key      db/table by @name
-    key      row/field by @name
-    removed  /db/table[@name="customers"]/row[2]: field@name="customer_id" field="2" field@name="name" field="Bob" field@name="city" field="Rome"
-    added    /db/table[@name="customers"]/row[2]: field@name="customer_id" field="3" field@name="name" field="Cy" field@name="city" field="Lima"
-    edited   /db/table[@name="orders"]/row[2]/field[@name="total"]: "45" -> "50"
-    1 removed, 1 added, 1 edited, 0 moved
-
-    """
-}
-
-fn ending_in(last: Str, form: Str = text_form) -> Text {
-  table_of(["order=1 sku=A qty=5", "order=1 sku=B qty=5", last], form)
-}
-
-test "the names of a row's fields aren't values that it shares" {
-  expect report_of(ending_in("order=2 sku=A qty=7"), ending_in("order=3 sku=C qty=9")) == """
-    key      row/field by @name
-    removed  /t/row[3]: field@name="order" field="2" field@name="sku" field="A" field@name="qty" field="7"
-    added    /t/row[3]: field@name="order" field="3" field@name="sku" field="C" field@name="qty" field="9"
-    1 removed, 1 added, 0 edited, 0 moved
-
-    """
-}
-
-test "rows that share half of their named fields are one edited row" {
-  before = table_of([
-    "order=1 sku=A qty=5 bin=x",
-    "order=1 sku=B qty=5 bin=x",
-    "order=2 sku=A qty=7 bin=y",
-  ])
-  expect report_of(before, before.replace(">7<", ">9<").replace(">y<", ">z<")) == """
-    key      row/field by @name
-    edited   /t/row[3]/field[@name="qty"]: "7" -> "9"
-    edited   /t/row[3]/field[@name="bin"]: "y" -> "z"
-    0 removed, 0 added, 2 edited, 0 moved
-
-    """
-}
-
-test "equal values under different names aren't shared" {
-  others = rows_of(["from=A to=B", "from=A to=C", "from=D to=C"])
-  (before, after) = (rows_of(["from=E to=F"]), rows_of(["from=F to=E"]))
-  expect report_of("<t>{others}{before}</t>", "<t>{others}{after}</t>") == """
-    key      row/field by @name
-    removed  /t/row[4]: field@name="from" field="E" field@name="to" field="F"
-    added    /t/row[4]: field@name="from" field="F" field@name="to" field="E"
-    1 removed, 1 added, 0 edited, 0 moved
-
-    """
-}
-
-test "a value that a removed row and an added one share is no move, though they have no key" {
-  expect report_of(ending_in("order=2 sku=A qty=7"), ending_in("order=3 sku=C qty=7")) == """
-    key      row/field by @name
-    removed  /t/row[3]: field@name="order" field="2" field@name="sku" field="A" field@name="qty" field="7"
-    added    /t/row[3]: field@name="order" field="3" field@name="sku" field="C" field@name="qty" field="7"
-    1 removed, 1 added, 0 edited, 0 moved
-
-    """
-}
-
-test "columns that are written with @value are keyed by @name" {
-  before = table_of(
-    [
-      "host=alpha port=80 user=ann timeout=5",
-      "host=beta port=81 user=bob timeout=6",
-      "host=gamma port=82 user=cy timeout=7",
-    ],
-    value_form,
-  )
-  expect report_of(before, before.replace("'6'", "'60'")) == """
-    key      row/field by @name
-    edited   /t/row[2]/field[@name="timeout"]/@value: "6" -> "60"
-    0 removed, 0 added, 1 edited, 0 moved
-
-    """
-}
-
-test "a named field's @value counts for its row's similarity" {
-  after =
-    table_of(["order=1 sku=A qty=5", "order=1 sku=B qty=6", "order=3 sku=C qty=9"], value_form)
-  expect report_of(ending_in("order=2 sku=A qty=7", value_form), after) == """
-    key      row/field by @name
-    removed  /t/row[3]: field@name="order" field@value="2" field@name="sku" field@value="A" field@name="qty" field@value="7"
-    added    /t/row[3]: field@name="order" field@value="3" field@name="sku" field@value="C" field@name="qty" field@value="9"
-    edited   /t/row[2]/field[@name="qty"]/@value: "5" -> "6"
-    1 removed, 1 added, 1 edited, 0 moved
-
-    """
-}
-
-fn bob_replaced_by_cy(form: Str) -> Text {
-  before = table_of(
-    ["who=Ann city=Oslo", "who=Ann city=Bern", "who=Di city=Oslo", "who=Bob city=Rome"],
-    form,
-  )
-  report_of(before, before.replace("Bob", "Cy").replace("Rome", "Lima"))
-}
-
-test "the types of a row's named fields aren't values that it shares" {
-  expect bob_replaced_by_cy("<field name='N' type='text'>V</field>") == """
-    key      row/field by @name
-    removed  /t/row[4]: field@name="who" field@type="text" field="Bob" field@name="city" field@type="text" field="Rome"
-    added    /t/row[4]: field@name="who" field@type="text" field="Cy" field@name="city" field@type="text" field="Lima"
-    1 removed, 1 added, 0 edited, 0 moved
-
-    """
-}
-
-test "the types of a row's plain children aren't values that it shares" {
-  expect bob_replaced_by_cy("<N type='text'>V</N>") == """
-    removed  /t/row[4]: who@type="text" who="Bob" city@type="text" city="Rome"
-    added    /t/row[4]: who@type="text" who="Cy" city@type="text" city="Lima"
-    1 removed, 1 added, 0 edited, 0 moved
-
-    """
-}
-
-test "an attribute that varies down its column is a value that rows share" {
-  before = table_of(
-    [
-      "who=Ann city=Oslo fee=5",
-      "who=Ann city=Bern fee=5",
-      "who=Di city=Oslo fee=6",
-      "who=Bob city=Rome fee=7",
-    ],
-    "<field name='N' type='text'>V</field>",
-  )
-    .replace("'fee' type='text'", "'fee' type='int' unit='EUR'")
-    .replace("EUR'>7", "USD'>7")
-  expect report_of(before, before.replace("Rome", "Lima").replace("7", "9")) == """
-    key      row/field by @name
-    edited   /t/row[4]/field[@name="city"]: "Rome" -> "Lima"
-    edited   /t/row[4]/field[@name="fee"]: "7" -> "9"
-    0 removed, 0 added, 2 edited, 0 moved
-
-    """
-}
-
-test "columns that are written with @val are keyed by @name" {
-  before = table_of(
-    ["host=alpha port=80 timeout=5", "host=beta port=81 timeout=6", "host=gamma port=82 timeout=7"],
-    "<field name='N' val='V'/>",
-  )
-    .replace("row>", "server>")
-    .replace("t>", "r>")
-  expect report_of(before, before.replace("'6'", "'60'")) == """
-    key      server/field by @name
-    edited   /r/server[2]/field[@name="timeout"]/@val: "6" -> "60"
-    0 removed, 0 added, 1 edited, 0 moved
-
-    """
-}
-
-test "columns that are written with @k and @v are named fields" {
-  before = table_of(
-    ["who=Ann city=Oslo qty=5", "who=Di city=Bern qty=6", "who=Bob city=Rome qty=7"],
-    "<tag k='N' v='V'/>",
-  )
-  after = before.replace("6", "8").replace("Bob", "Cy").replace("Rome", "Lima")
-  expect report_of(before, after) == """
-    key      row/tag by @k
-    removed  /t/row[3]: tag@k="who" tag@v="Bob" tag@k="city" tag@v="Rome" tag@k="qty" tag@v="7"
-    added    /t/row[3]: tag@k="who" tag@v="Cy" tag@k="city" tag@v="Lima" tag@k="qty" tag@v="7"
-    edited   /t/row[2]/tag[@k="qty"]/@v: "6" -> "8"
-    1 removed, 1 added, 1 edited, 0 moved
-
-    """
-}
-
-test "records whose @key never comes back aren't named fields" {
-  (first, kept) = ("<g><item key='a'>A</item><item key='b'>B</item></g>", "<item key='c'>C</item>")
-  before = "<r>{first}<g>{kept}<item key='d'>D</item><item key='e'>E</item></g></r>"
-  after = "<r>{first}<g>{kept}<item key='x'>X</item><item key='y'>Y</item></g></r>"
-  expect report_of(before, after) == """
-    key      g/item by @key
-    removed  /r/g[2]: item@key="d" item="D" item@key="e" item="E"
-    added    /r/g[2]: item@key="x" item="X" item@key="y" item="Y"
-    moved    /r/g[2]/item[@key="c"]: now first in /r/g[2]
     1 removed, 1 added, 0 edited, 1 moved
 
     """

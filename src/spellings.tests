@@ -1,9 +1,9 @@
 // The way that a column is written mustn't change the answer.
 import random
-import ./answers { compare, partners }
+import ./answers { compare, partners, report_of }
 import ./comparison { Comparison }
 import ./document { Id }
-import ./samples { DumpRow, Line, Value, dump, order_lines, table_of }
+import ./samples { DumpRow, Line, Value, dump, order_lines, table_of, value_form }
 
 // A dump's rows often have a key, and order lines never do.
 type Rows = dumped(List<DumpRow>, List<DumpRow>) | ordered(List<Line>, List<Line>)
@@ -103,4 +103,66 @@ test "each spelling of a long dump gives the same answer, though its values are 
   })
 
   expect answers[0] == answers[1]
+}
+
+test "columns that are written with @value are keyed by @name" {
+  before = table_of(
+    [
+      "host=alpha port=80 user=ann timeout=5",
+      "host=beta port=81 user=bob timeout=6",
+      "host=gamma port=82 user=cy timeout=7",
+    ],
+    value_form,
+  )
+  expect report_of(before, before.replace("'6'", "'60'")) == """
+    key      row/field by @name
+    edited   /t/row[2]/field[@name="timeout"]/@value: "6" -> "60"
+    0 removed, 0 added, 1 edited, 0 moved
+
+    """
+}
+
+test "columns that are written with @val are keyed by @name" {
+  before = table_of(
+    ["host=alpha port=80 timeout=5", "host=beta port=81 timeout=6", "host=gamma port=82 timeout=7"],
+    "<field name='N' val='V'/>",
+  )
+    .replace("row>", "server>")
+    .replace("t>", "r>")
+  expect report_of(before, before.replace("'6'", "'60'")) == """
+    key      server/field by @name
+    edited   /r/server[2]/field[@name="timeout"]/@val: "6" -> "60"
+    0 removed, 0 added, 1 edited, 0 moved
+
+    """
+}
+
+test "columns that are written with @k and @v are named fields" {
+  before = table_of(
+    ["who=Ann city=Oslo qty=5", "who=Di city=Bern qty=6", "who=Bob city=Rome qty=7"],
+    "<tag k='N' v='V'/>",
+  )
+  after = before.replace("6", "8").replace("Bob", "Cy").replace("Rome", "Lima")
+  expect report_of(before, after) == """
+    key      row/tag by @k
+    removed  /t/row[3]: tag@k="who" tag@v="Bob" tag@k="city" tag@v="Rome" tag@k="qty" tag@v="7"
+    added    /t/row[3]: tag@k="who" tag@v="Cy" tag@k="city" tag@v="Lima" tag@k="qty" tag@v="7"
+    edited   /t/row[2]/tag[@k="qty"]/@v: "6" -> "8"
+    1 removed, 1 added, 1 edited, 0 moved
+
+    """
+}
+
+test "records whose @key never comes back aren't named fields" {
+  (first, kept) = ("<g><item key='a'>A</item><item key='b'>B</item></g>", "<item key='c'>C</item>")
+  before = "<r>{first}<g>{kept}<item key='d'>D</item><item key='e'>E</item></g></r>"
+  after = "<r>{first}<g>{kept}<item key='x'>X</item><item key='y'>Y</item></g></r>"
+  expect report_of(before, after) == """
+    key      g/item by @key
+    removed  /r/g[2]: item@key="d" item="D" item@key="e" item="E"
+    added    /r/g[2]: item@key="x" item="X" item@key="y" item="Y"
+    moved    /r/g[2]/item[@key="c"]: now first in /r/g[2]
+    1 removed, 1 added, 0 edited, 1 moved
+
+    """
 }
