@@ -1,8 +1,11 @@
 // The ways in which the tests ask for the program's answer. Keys and ignores are given as they're
 // written on the command line.
 import ./comparison { Comparison }
+import ./coverage { apply_keys }
 import ./document { Document, Id, load }
+import ./fields { Field, Kind }
 import ./key_syntax { parse_ignore, parse_key }
+import ./keys { Discovery, discover }
 import ./outcome { Outcome }
 import ./report { report }
 
@@ -40,4 +43,16 @@ pub fn ids_in(tree: Document, name: Str? = none) -> List<Id> {
 // moves.
 pub fn partners(comparison: Comparison, name: Str? = none) -> List<Id?> {
   ids_in(comparison.before, name).map(id => comparison.pairing.new_of(id))
+}
+
+// Puts each export in an <r>, and returns the key of r/p.
+pub fn key_of(before: Str, after: Str) -> Field? {
+  found = discover(load("<r>{before}</r>"), load("<r>{after}</r>"))
+  try found.keys.get(Kind { parent: "r", name: "p" })
+}
+
+// Discovers the keys of the records that a given key leaves.
+pub fn discover_beside(key: Str, before: Str, after: Str) -> Discovery {
+  (was, now) = (load("<r>{before}</r>"), load("<r>{after}</r>"))
+  discover(was, now, apply_keys([parse_key(key)], was, now))
 }
