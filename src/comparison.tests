@@ -1,6 +1,7 @@
+import ./answers { partners, report_of }
 import ./changes { Removal }
 import ./document { load }
-import ./samples { Sample, tree_of }
+import ./samples { Sample, numbered, tree_of }
 
 test "the changes replay, and there are none just when the trees are equal" (
   first: List<Sample>,
@@ -35,4 +36,28 @@ test "the check rejects a list that's incomplete or doesn't fit" {
   expect leads_to(before, [:remove(Removal { element: 1 })], after)
   expect not leads_to(before, [], after)
   expect not leads_to(after, [:remove(Removal { element: 1 })], after)
+}
+
+test "a new name for the root is just one more edit" {
+  rest: List<Str> = ["sku=B site=Y", "sku=A site=Z", "sku=C site=X"]
+  expect report_of(numbered("jan", ["sku=A site=X"] + rest), numbered("feb", rest)) == """
+    removed  /jan/p[1]: @row="1" @site="X" @sku="A"
+    edited   /jan/name(): "jan" -> "feb"
+    edited   /jan/p[2]/@row: "2" -> "1"
+    edited   /jan/p[3]/@row: "3" -> "2"
+    edited   /jan/p[4]/@row: "4" -> "3"
+    1 removed, 0 added, 4 edited, 0 moved
+
+    """
+}
+
+test "another name for NEW's root never changes which elements are matched" (
+  first: List<Sample>,
+  second: List<Sample>,
+) {
+  // Other elements are named a and b too.
+  (old_name, new_name) = each(("r", "s"), ("r", "a"), ("a", "b"), ("a", "s"))
+  before = tree_of(first, old_name)
+  expect partners(Comparison(before, tree_of(second, new_name)))
+    == partners(Comparison(before, tree_of(second, old_name)))
 }

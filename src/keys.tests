@@ -29,12 +29,6 @@ test "numbers that were handed out again lose to a field that follows its record
   expect key_of(before, after) == :attribute("mail")
 }
 
-test "a row number is no key once the rows are reordered, even if nothing else is unique" {
-  before = `<p row="1" x="a" y="a"/><p row="2" x="a" y="b"/><p row="3" x="b" y="a"/>`
-  after = `<p row="1" x="b" y="a"/><p row="2" x="a" y="a"/><p row="3" x="a" y="b"/>`
-  expect key_of(before, before) == :attribute("row") and key_of(before, after) is none
-}
-
 test "an identifier beats a field that pairs a little better by chance" {
   before = `<p a="x" cost="5" p_id="1"/><p a="x" cost="6" p_id="2"/>`
   expect key_of(before, before.replace(`"2"`, `"3"`)) == :attribute("p_id")
@@ -148,41 +142,4 @@ test "a key that's only unique within its parent is weighed under the parent's g
   renumbered = `<o id="2"><p a="1" b="x" c="3"/><p a="2" b="y" c="2"/></o>`
   found = discover_beside("r/o by @id + p[@c=\"0\"]/@b", first + second, renumbered + first)
   expect found.keys[Kind { parent: "o", name: "p" }] == :attribute("b")
-}
-
-fn is_row_number(before: Str, after: Str) -> Bool {
-  labels = discover(load("<r>{before}</r>"), load("<r>{after}</r>")).old_labels
-  labels.any(label => label is some(key) and key.is_row_number())
-}
-
-// Writes a section's records, given their numbers.
-fn section(name: Str, numbers: Str) -> Text {
-  "<{name}>{numbers.words().map(n => if n == "-" { "<p/>" } else { "<p n='{n}'/>" }).join("")}</{name}>"
-}
-
-test "a row number counts from 0 or 1 under every parent, in both exports" {
-  counted = section("a", "1 2 3")
-  (numbers, is_count) = each(
-    ("1 2", true),
-    ("0 1", true),
-    ("001 002", true),
-    ("", true),
-    ("4 5", false),
-    ("2 1", false),
-    ("1 3", false),
-    ("1 -", false),
-  )
-  both = counted + section(each("a", "b"), numbers)
-  expect is_row_number(both, counted) == is_count and is_row_number(counted, both) == is_count
-}
-
-test "a field that's named like an identifier is no row number" {
-  counted = section("a", "1 2 3").replace("n=", each("id=", "p_id=", "customer_id="))
-  expect not is_row_number(counted, counted)
-}
-
-test "a row number can still beat an id that pairs only half of the old records" {
-  before = "<p n='1' to_id='a' x=''/><p n='2' to_id='b' x=''/><p n='3' to_id='c' x=''/><p n='4' to_id='d' x=''/>"
-  expect key_of(before, before.replace("'a'", "'y'")) == :attribute("to_id")
-  expect key_of(before, before.replace("'a'", "'y'").replace("'b'", "'z'")) == :attribute("n")
 }

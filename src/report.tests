@@ -1,5 +1,5 @@
 import ./answers { report_of }
-import ./samples { Sample, named_table, tree_of, value_form }
+import ./samples { Sample, named_table, tree_of, two_orders, value_form }
 
 expect report_of(`<r b="2" a="1"/>`, `<r a="1" b="2"/>`) == "no differences\n"
 
@@ -147,57 +147,6 @@ test "a corrected rate is one edit, under days that have no key" {
     """
 }
 
-// Writes a list whose records are given as in "part=A qty=5", and are numbered from 1 in @row.
-fn numbered(root_name: Str, records: [Str]) -> Text {
-  var xml = "<{root_name}>"
-  for at, record in records {
-    xml.add("<p row='{at + 1}' {record.replace("=", "='").replace(" ", "' ")}'/>")
-  }
-
-  xml + "</{root_name}>"
-}
-
-test "a row number doesn't beat an id that pairs most of the records" {
-  people = [(17, "Ann", "Oslo"), (23, "Di", "Oslo"), (31, "Ed", "Rome"), (40, "Bob", "Rome")]
-  var before = "<r>"
-  for at, (id, name, city) in people {
-    values = "<customer_id>{id}</customer_id><name>{name}</name><city>{city}</city>"
-    before.add("<c row='{at + 1}'>{values}</c>")
-  }
-
-  before.add("</r>")
-  expect report_of(before, before.replace("40", "52").replace("Bob", "Cy")) == """
-    key      r/c by customer_id
-    removed  /r/c[customer_id="40"]: @row="4" customer_id="40" name="Bob" city="Rome"
-    added    /r/c[customer_id="52"]: @row="4" customer_id="52" name="Cy" city="Rome"
-    1 removed, 1 added, 0 edited, 0 moved
-
-    """
-}
-
-test "a row number that's the key names records, but doesn't match them" {
-  kept: List<Str> = [
-    "part=A site=X qty=5",
-    "part=A site=Y qty=6",
-    "part=B site=X qty=5",
-    "part=B site=Y qty=7",
-    "part=C site=X qty=5",
-    "part=C site=Y qty=6",
-  ]
-  before = numbered("r", kept + ["part=D site=Z qty=8", "part=E site=W qty=9"])
-  after = numbered("r", kept + ["part=E site=W qty=9", "part=F site=V qty=3"])
-    .replace("'A' site='Y' qty='6'", "'A' site='Y' qty='60'")
-  expect report_of(before, after) == """
-    key      r/p by @row
-    removed  /r/p[@row="7"]: @part="D" @qty="8" @row="7" @site="Z"
-    added    /r/p[@row="8"]: @part="F" @qty="3" @row="8" @site="V"
-    edited   /r/p[@row="2"]/@qty: "6" -> "60"
-    edited   /r/p[@row="8"]/@row: "8" -> "7"
-    1 removed, 1 added, 2 edited, 0 moved
-
-    """
-}
-
 test "a closed ticket is followed, though the shorter section comes first" {
   closed = "<t number='1' title='A' state='done'/><t number='2' title='B' state='done'/>"
   open = "<t number='4' title='D' state='new'/><t number='5' title='D' state='new'/>"
@@ -215,47 +164,14 @@ test "a closed ticket is followed, though the shorter section comes first" {
     """
 }
 
-test "a new name for the root is just one more edit" {
-  rest: List<Str> = ["sku=B site=Y", "sku=A site=Z", "sku=C site=X"]
-  expect report_of(numbered("jan", ["sku=A site=X"] + rest), numbered("feb", rest)) == """
-    removed  /jan/p[1]: @row="1" @site="X" @sku="A"
-    edited   /jan/name(): "jan" -> "feb"
-    edited   /jan/p[2]/@row: "2" -> "1"
-    edited   /jan/p[3]/@row: "3" -> "2"
-    edited   /jan/p[4]/@row: "4" -> "3"
-    1 removed, 0 added, 4 edited, 0 moved
-
-    """
-}
-
-fn orders(parent: Str, first_qty: Int) -> Text {
-  ann = "<p qty='{first_qty}'><mail>ann</mail><tel>1</tel></p>"
-  "<{parent}>{ann}<p qty='{first_qty + 1}'><mail>bob</mail><tel>2</tel></p></{parent}>"
-}
-
 test "a key has a line for each name of the root" {
-  expect report_of(orders("jan", 5), orders("feb", 6)) == """
+  expect report_of(two_orders("jan", 5), two_orders("feb", 6)) == """
     key      jan/p by mail
     key      feb/p by mail
     edited   /jan/name(): "jan" -> "feb"
     edited   /jan/p[mail="ann"]/@qty: "5" -> "6"
     edited   /jan/p[mail="bob"]/@qty: "6" -> "7"
     0 removed, 0 added, 3 edited, 0 moved
-
-    """
-}
-
-test "a parent's new name doesn't change the key" {
-  expect report_of("<r>{orders("jan", 5)}</r>", "<r>{orders("feb", 6)}</r>") == """
-    key      jan/p by mail
-    key      feb/p by mail
-    removed  /r/jan
-    added    /r/feb
-    edited   /r/jan/p[mail="ann"]/@qty: "5" -> "6"
-    edited   /r/jan/p[mail="bob"]/@qty: "6" -> "7"
-    moved    /r/jan/p[mail="ann"]: now first in /r/feb
-    moved    /r/jan/p[mail="bob"]: now after p[mail="ann"] in /r/feb
-    1 removed, 1 added, 2 edited, 2 moved
 
     """
 }

@@ -109,3 +109,29 @@ pub fn dealt(records: [Text], homes: [Value], group_names: [Str], edit rng: rand
 pub fn named_table(name: Str, form: Str, rows: [Str]) -> Text {
   "<table name='{name}'>{rows_of(rows, form)}</table>"
 }
+
+// Each record begins as `form` does, with its row number for V.
+pub fn counted(form: Str, start: Int, records: [Text]) -> Text {
+  List
+    .filled_by(records.size, at => form.replace("V", "{start + at}") + records[at] + "</p>")
+    .join("")
+}
+
+pub data Triple { a: Value, b: Value, c: Value }
+
+pub fn Triple.values(self) -> Text { "<a>{@a}</a><b>{@b}</b><c>{@c}</c>" }
+
+// Writes a list whose records are given as in "part=A qty=5", and are numbered from 1 in @row.
+pub fn numbered(root_name: Str, records: [Str]) -> Text {
+  var xml = "<{root_name}>"
+  for at, record in records {
+    xml.add("<p row='{at + 1}' {record.replace("=", "='").replace(" ", "' ")}'/>")
+  }
+
+  xml + "</{root_name}>"
+}
+
+pub fn two_orders(parent: Str, first_qty: Int) -> Text {
+  ann = "<p qty='{first_qty}'><mail>ann</mail><tel>1</tel></p>"
+  "<{parent}>{ann}<p qty='{first_qty + 1}'><mail>bob</mail><tel>2</tel></p></{parent}>"
+}
