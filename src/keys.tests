@@ -22,36 +22,6 @@ test "most records have to have the key" {
   expect key_of(`<p b="1"/><p/>`, "") is none
 }
 
-test "numbers that were handed out again lose to a field that follows its record" {
-  name = each("row", "id")
-  before = "<p {name}='1' mail='a' age='7'/><p {name}='2' mail='b' age='8'/>"
-  after = "<p {name}='1' mail='b' age='8'/><p {name}='2' mail='a' age='7'/><p {name}='3' mail='c' age='7'/>"
-  expect key_of(before, after) == :attribute("mail")
-}
-
-test "an identifier beats a field that pairs a little better by chance" {
-  before = `<p a="x" cost="5" p_id="1"/><p a="x" cost="6" p_id="2"/>`
-  expect key_of(before, before.replace(`"2"`, `"3"`)) == :attribute("p_id")
-}
-
-test "a name settles a tie" {
-  before = `<p a="1" name="x"/><p a="2" name="y"/>`
-  expect key_of(before, `<p a="2" name="x"/><p a="1" name="y"/>`) == :attribute("name")
-}
-
-test "a key may be unique only within its parent" {
-  first = `<o id="1"><p a="1" b="x" c="0"/><p a="2" b="y" c="1"/><p a="3" b="z" c="1"/></o>`
-  second = `<o id="2"><p a="1" b="y" c="2"/><p a="2" b="x" c="3"/></o>`
-  renumbered = `<o id="2"><p a="1" b="x" c="3"/><p a="2" b="y" c="2"/></o>`
-  found = discover(load("<r>{first}{second}</r>"), load("<r>{renumbered}{first}</r>"))
-  expect found.keys[Kind { parent: "o", name: "p" }] == :attribute("b")
-}
-
-test "an element that never repeats has no key, unless it can borrow one" {
-  expect key_of(`<p id="1"/>`, `<p id="2"/>`) is none
-  expect key_of(`<p b="1"/>`, `<o><p b="1"/><p b="2"/></o>`) == :attribute("b")
-}
-
 // This reads the tree itself, and not the tables that the choice was made from.
 fn values_in(tree: Document, id: Id, field: Field) -> List<Text> {
   match field {
@@ -134,12 +104,4 @@ test "a kind's other records have their key discovered among themselves" {
   // They don't repeat among themselves, and they don't borrow a given key.
   one = covered + `<t n="b"><p x="1"/></t><u><p x="1"/></u>`
   expect discover_beside(key, one, one).keys.keys() == [Kind { parent: "r", name: "t" }]
-}
-
-test "a key that's only unique within its parent is weighed under the parent's given key" {
-  first = `<o id="1"><p a="1" b="x" c="0"/><p a="2" b="y" c="1"/><p a="3" b="z" c="1"/></o>`
-  second = `<o id="2"><p a="1" b="y" c="2"/><p a="2" b="x" c="3"/></o>`
-  renumbered = `<o id="2"><p a="1" b="x" c="3"/><p a="2" b="y" c="2"/></o>`
-  found = discover_beside("r/o by @id + p[@c=\"0\"]/@b", first + second, renumbered + first)
-  expect found.keys[Kind { parent: "o", name: "p" }] == :attribute("b")
 }

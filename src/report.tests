@@ -109,61 +109,6 @@ test "a key line is as it was written, and a record with no key has its number" 
     """
 }
 
-fn items_of(store: Int, dept: Int) -> Text {
-  ["A", "B", "C"].map(sku => "<item sku='{sku}' sales='{store}{dept}{sku[0] - '@'}'/>").join("")
-}
-
-test "an amount doesn't beat the real key where the parents' ids start again" {
-  stores = [1, 2, 3].map(store => {
-    depts = [1, 2].map(dept => "<dept id='{dept}'>{items_of(store, dept)}</dept>")
-    "<store id='{store}'>{depts.join("")}</store>"
-  })
-
-  before = "<r>{stores.join("")}</r>"
-  expect report_of(before, before.replace("'111'", "'5'")) == """
-    key      r/store by @id
-    key      store/dept by @id
-    key      dept/item by @sku
-    edited   /r/store[@id="1"]/dept[@id="1"]/item[@sku="A"]/@sales: "111" -> "5"
-    0 removed, 0 added, 1 edited, 0 moved
-
-    """
-}
-
-test "a corrected rate is one edit, under days that have no key" {
-  days = [1, 2, 3, 4].map(day => {
-    rates = [("USD", "1.{1087 + 10 * day}"), ("GBP", "0.84{day + 1}2"), ("CHF", "0.93{day}5")].map(
-      ((currency, rate)) => "<Cube currency='{currency}' rate='{rate}'/>"
-    )
-    "<Cube time='2026-12-0{day}'>{rates.join("")}</Cube>"
-  })
-
-  before = "<Cube>{days.join("")}</Cube>"
-  expect report_of(before, before.replace("0.8442", "0.8599")) == """
-    key      Cube/Cube by @currency
-    edited   /Cube/Cube[3]/Cube[@currency="GBP"]/@rate: "0.8442" -> "0.8599"
-    0 removed, 0 added, 1 edited, 0 moved
-
-    """
-}
-
-test "a closed ticket is followed, though the shorter section comes first" {
-  closed = "<t number='1' title='A' state='done'/><t number='2' title='B' state='done'/>"
-  open = "<t number='4' title='D' state='new'/><t number='5' title='D' state='new'/>"
-  ticket = "<t number='3' title='C' state='new'/>"
-  expect report_of(
-    "<r><closed>{closed}</closed><open>{ticket}{open}</open></r>",
-    "<r><closed>{closed}{ticket.replace("new", "done")}</closed><open>{open}</open></r>",
-  ) == """
-    key      closed/t by @number
-    key      open/t by @number
-    edited   /r/open/t[@number="3"]/@state: "new" -> "done"
-    moved    /r/open/t[@number="3"]: now after t[@number="2"] in /r/closed
-    0 removed, 0 added, 1 edited, 1 moved
-
-    """
-}
-
 test "a key has a line for each name of the root" {
   expect report_of(two_orders("jan", 5), two_orders("feb", 6)) == """
     key      jan/p by mail

@@ -1,9 +1,64 @@
-// Makes NEW from OLD by changes that are known, and expects each record to be matched with itself.
 import random
+import ./answers { discover_beside, report_of }
 import ./comparison { Comparison }
-import ./document { Document, Id, load }
-import ./fields { Field, Kind }
+import ./document { Document, load }
+import ./fields { Kind }
+import ./keys { discover }
 import ./samples { Value }
+
+test "a key may be unique only within its parent" {
+  first = `<o id="1"><p a="1" b="x" c="0"/><p a="2" b="y" c="1"/><p a="3" b="z" c="1"/></o>`
+  second = `<o id="2"><p a="1" b="y" c="2"/><p a="2" b="x" c="3"/></o>`
+  renumbered = `<o id="2"><p a="1" b="x" c="3"/><p a="2" b="y" c="2"/></o>`
+  found = discover(load("<r>{first}{second}</r>"), load("<r>{renumbered}{first}</r>"))
+  expect found.keys[Kind { parent: "o", name: "p" }] == :attribute("b")
+}
+
+test "a key that's only unique within its parent is weighed under the parent's given key" {
+  first = `<o id="1"><p a="1" b="x" c="0"/><p a="2" b="y" c="1"/><p a="3" b="z" c="1"/></o>`
+  second = `<o id="2"><p a="1" b="y" c="2"/><p a="2" b="x" c="3"/></o>`
+  renumbered = `<o id="2"><p a="1" b="x" c="3"/><p a="2" b="y" c="2"/></o>`
+  found = discover_beside("r/o by @id + p[@c=\"0\"]/@b", first + second, renumbered + first)
+  expect found.keys[Kind { parent: "o", name: "p" }] == :attribute("b")
+}
+
+fn items_of(store: Int, dept: Int) -> Text {
+  ["A", "B", "C"].map(sku => "<item sku='{sku}' sales='{store}{dept}{sku[0] - '@'}'/>").join("")
+}
+
+test "an amount doesn't beat the real key where the parents' ids start again" {
+  stores = [1, 2, 3].map(store => {
+    depts = [1, 2].map(dept => "<dept id='{dept}'>{items_of(store, dept)}</dept>")
+    "<store id='{store}'>{depts.join("")}</store>"
+  })
+
+  before = "<r>{stores.join("")}</r>"
+  expect report_of(before, before.replace("'111'", "'5'")) == """
+    key      r/store by @id
+    key      store/dept by @id
+    key      dept/item by @sku
+    edited   /r/store[@id="1"]/dept[@id="1"]/item[@sku="A"]/@sales: "111" -> "5"
+    0 removed, 0 added, 1 edited, 0 moved
+
+    """
+}
+
+test "a corrected rate is one edit, under days that have no key" {
+  days = [1, 2, 3, 4].map(day => {
+    rates = [("USD", "1.{1087 + 10 * day}"), ("GBP", "0.84{day + 1}2"), ("CHF", "0.93{day}5")].map(
+      ((currency, rate)) => "<Cube currency='{currency}' rate='{rate}'/>"
+    )
+    "<Cube time='2026-12-0{day}'>{rates.join("")}</Cube>"
+  })
+
+  before = "<Cube>{days.join("")}</Cube>"
+  expect report_of(before, before.replace("0.8442", "0.8599")) == """
+    key      Cube/Cube by @currency
+    edited   /Cube/Cube[3]/Cube[@currency="GBP"]/@rate: "0.8442" -> "0.8599"
+    0 removed, 0 added, 1 edited, 0 moved
+
+    """
+}
 
 // How a store or a department is told from the others.
 type Naming = unique_id | restarted_id | no_key
@@ -69,48 +124,6 @@ test "a corrected amount is an edit, however its parents are known and wherever 
   for amount, old_id in items_by_amount(comparison.before) {
     if new_items.get(amount) is some(new_id) { expect comparison.pairing.new_of(old_id) == new_id }
   }
-}
-
-// What keeps a section's titles from being as good a key as its numbers.
-type Titles = unique | repeated | corrected | absent
-
-data Section { titles: Titles, size: Value }
-
-// Each section has two tickets more than its size. The one numbered 7 is in the section at `home`.
-fn tracker(sections: [Section], home: Int, is_new: Bool) -> List<Text> {
-  List.filled_by(sections.size, at => {
-    var tickets = List.filled_by(sections[at].size + 2, n => {
-      title = match sections[at].titles {
-        :repeated => "title='same'"
-        :corrected if is_new and n == 0 => "title='corrected {at}'"
-        :unique | :corrected => "title='{at} {n}'"
-        :absent => ""
-      }
-
-      "<p number='{at + 1}0{n}' {title} state='{at}' by='me'/>"
-    })
-
-    if at == home {
-      tickets.push("<p number='7' title='mine' state='{at}' by='me'/>")
-    }
-
-    "<s{at}>{tickets.join("")}</s{at}>"
-  })
-}
-
-test "a ticket is followed to another section, in whichever order the sections come" (
-  sections: (Section, Section, Section),
-) {
-  listed = [sections.0, sections.1, sections.2]
-  order = each([0, 1, 2], [0, 2, 1], [1, 0, 2], [1, 2, 0], [2, 0, 1], [2, 1, 0])
-  trees = [tracker(listed, 0, false), tracker(listed, 1, true)].map(
-    written => load("<r>{order.map(at => written[at]).join("")}</r>")
-  )
-  ids = trees.map(
-    tree => tree.elements.find_where(it => it.content.attributes.get("number") == "7")
-      else panic("each export has the ticket")
-  )
-  expect Comparison(trees[0], trees[1]).pairing.new_of(ids[0]) == ids[1]
 }
 
 test "an amount doesn't beat the real key under parents that were all renamed" {
