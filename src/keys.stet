@@ -86,7 +86,7 @@ pub spec fn are_labels_of(
 
 // Only the key's own attribute can name a field, and @name always does.
 spec fn is_discovered_in(label: Label, field: Field) -> Bool {
-  label.origin is :discovered(key) and key.field == field and match label.named_by {
+  label.given() is none and label.field() == field and match label.named_by {
     some(by) => field == :attribute(by)
     none => field != by_name
   }

@@ -3,6 +3,7 @@ import ./coverage { Cover, Covers }
 import ./document { Document }
 import ./fields { Field }
 
+// A record's key, and its value in it.
 pub data Label {
   origin: Origin,
   value: Text,
@@ -21,6 +22,8 @@ pub fn Label.given(self) -> Size? {
 
 // A given key only has a field if it makes named fields.
 pub fn Label.field(self) -> Field? {
+  claim if @origin is :given(_) and @named_by is some(by) { result == Field.attribute(by) }
+
   match @origin {
     :given(_) => @named_by.map(by => Field.attribute(by))
     :discovered(key) => key.field
@@ -62,7 +65,7 @@ pub fn Label.family_by(self, basis: Basis, element: Str) -> Family? {
   }
 }
 
-// Of two families, this is the given key's.
+// Returns the given key's family if there is one, and else the field's.
 pub fn Label.main_family(self, element: Str) -> Family {
   from element
 
@@ -74,7 +77,10 @@ pub fn Label.main_family(self, element: Str) -> Family {
 
 pub fn given_label(cover: Cover) -> Label? {
   claim match result {
-    some(label) => label.given() == cover.key and cover.value == label.value and label.is_certain()
+    some(label) => label.given() == cover.key
+      and cover.value == label.value
+      and label.is_certain()
+      and not label.is_row_number()
     none => cover.value is none
   }
 

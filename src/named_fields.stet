@@ -99,7 +99,7 @@ fn reuses_a_name(tree: Document, ids: [Id], by: Str) -> Bool {
 // The kinds in which a name comes back in either export, each with the attribute that holds it.
 pub type Reused = Set<(Kind, Text)>
 
-// Only looks at the attributes for which the given keys need to know.
+// Only looks at a @key or a @k that's the whole of a given key.
 pub fn reused_names(keys: [GivenKey], trees: [read Document]) -> Reused {
   var reused: Reused = Set()
   for by in Set.of(keys.filter_map(key => key.name_attribute())) {

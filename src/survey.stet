@@ -21,12 +21,10 @@ pub fn Survey.new(was: Tables, now: Tables) -> Survey {
   }
 }
 
+// A kind has a table even if only the other document has it.
 fn element_names(tables: Tables) -> Set<Text> {
-  Set.of(tables.by_kind.filter_map((kind, table) => if table.kind_occurs {
-    some(kind.name)
-  } else {
-    none
-  }))
+  occurring = tables.by_kind.keys().filter(kind => tables.by_kind[kind].kind_occurs)
+  Set.of(occurring.map(kind => kind.name))
 }
 
 // One document's records of a kind, with all that it takes to weigh their fields.
