@@ -118,11 +118,11 @@ spec fn are_relabeled(was: [Label?], now: [Label?], cells: [Cell], field: Field)
 fn label_records(edit labels: [Label?], table: Table, key: Candidate) {
   claim are_relabeled(old labels, labels, table.column(key.field), key.field)
 
-  origin = Origin.discovered(DiscoveredKey {
+  origin = Origin.discovered(Frozen.of(DiscoveredKey {
     field: key.field,
     is_certain: key.is_certain(),
     is_row_number: key.is_row_number,
-  })
+  }))
 
   named_by = named_by_discovered_key(key.field, key.name_comes_back)
   for cell in table.column(key.field) {

@@ -10,8 +10,9 @@ pub data Label {
   named_by: Text?,  // The attribute that makes it a named field, if it has no children.
 }
 
-// A given key is known by its index among those on the command line.
-pub type Origin = given(index: Size) | discovered(DiscoveredKey)
+// A given key is known by its index among those on the command line. A discovered one is shared by
+// all the labels of its kind.
+pub type Origin = given(index: Size) | discovered(Frozen<DiscoveredKey>)
 
 // One that isn't certain may be unique only by chance.
 pub data DiscoveredKey { field: Field, is_certain: Bool, is_row_number: Bool }
