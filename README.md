@@ -1,12 +1,21 @@
 # xml-changes
 
-Compares two XML exports as trees. It discovers which attribute or child identifies each kind of
-repeated record, so that a move is reported as a move, and it falls back on similarity where there's
-no key. Python's xml.etree.ElementTree reads the documents, in a sandbox.
+Two XML exports of the same data can differ on every line after a tool reorders them. This command compares them
+as trees, and tells you what was removed, added, edited and moved. Attribute order, namespace prefixes and
+indentation never count as differences.
 
-## Using it
-`stet build` writes tmp/main, which needs the folder main.foreign beside it. Building takes Python
-3.11 or later, and a C compiler.
+## Records, kinds and keys
+- A **record** is an element that repeats, such as a book. Its **fields** are its attributes and its children.
+- A **kind** is all the elements of one name under parents of one name, such as `shelf/book`.
+- A **key** is the field that tells a record from its siblings, such as `isbn`.
+
+The command discovers a key for each kind, and matches the two exports' records by it. Records with no key are
+matched if they're similar, which means that they share at least half of their values. A row number, which only
+counts the records, may name them in the report, but they're matched as if they had no key.
+
+## Comparing two exports
+`stet build` writes tmp/main, which needs the folder main.foreign beside it. Building takes a C compiler and Python
+3.11 or later, whose xml.etree.ElementTree reads the exports in a sandbox.
 
     $ tmp/main diff examples/old.xml examples/new.xml --changes tmp/changes.jsonl
     key      catalog/shelf by @name
@@ -21,241 +30,161 @@ no key. Python's xml.etree.ElementTree reads the documents, in a sandbox.
     $ tmp/main replay examples/old.xml tmp/changes.jsonl examples/new.xml
     the changes turn OLD into NEW
 
-Both commands exit with 0 if the trees are the same, 1 if they aren't, and 2 for trouble such as a
-file that isn't XML. A failed replay prints what still differs, or the change that doesn't fit.
+The first export is called OLD, and the second NEW. Additions and the ends of moves are named by their paths in
+NEW, and everything else by its path in OLD. `--changes` also saves the changes, and `replay` checks that they
+turn OLD into NEW. Both commands exit with 0 if the trees are the same, 1 if they aren't, and 2 for trouble such
+as a file that isn't XML.
 
-What was removed, edited or moved is named by its path in the old document. What was added, and the
-place that something moved to, are named by the new one. A million elements (22 MB) take about 11
-seconds and 1.2 GB.
-
-## Discovered keys
-A key is discovered for each kind of record, which is the elements of one name under parents of one name. It only
-has to be unique among siblings, so it's found even where the parents' ids start again, or the parents have no key.
-Where keys tie, one that serves every section wins, so that a ticket is followed from `<open>` to `<closed>`.
-
-A new name for the root is one more edit, and a key has a line for each name. Further down, a parent with a new
-name is removed and added, but its records have the key that they would have had under the old name.
-
-A row number counts the records of its name in order, from 0 or 1, under every parent in both exports, and isn't
-named like an identifier. It never beats a possible key that is so named, such as `customer_id`, and that pairs
-most of OLD's records. Where it's still the key, it names records in paths, but they're matched as if they had none.
-
-In a list with no key, two similar records that differ in just one value are matched if neither has another as
-alike, whatever the list's length or order. If one of several copies is edited, the edit goes to one that needn't move.
-
-## Naming your keys
-`diff` takes `--key` any number of times, written like the report's key lines.
+## Naming a key
+If the report's key is the wrong one, or it takes several fields to identify a record, give `diff` a `--key` for
+that kind. You can give any number of them.
 
     --key 'prices/p by @sku + @cur'
     --key 'day/e by refs/id'
     --key 'table[@name="stock"]/row by field[@name="sku"]/@value'
 
-A part is the record's attribute, or a path down through children to an attribute or to a childless
-element's text. The parent and each child step may have one test on an attribute, with its value quoted as
-in reports. A bare name matches in any namespace, and `{uri}local` in just that one. Prefixes aren't accepted.
+Each part is an attribute, or a path down to an attribute or to a childless element's text. The parent and each
+child may have one test on an attribute. A bare name matches in any namespace, and `{uri}local` in just that one.
+A key that's malformed or misspelt, or that two siblings share, is refused with exit code 2.
 
-Keys are compared exactly, part by part, and a missing part isn't an empty one. A record that lacks every
-part has no key, and is matched by similarity. A path has a bracket for each part, as in
-`p[@sku="A"][not(@cur)]`.
-
-A key covers its kind, even one that never repeats. With a test on the parent it covers only the records of
-such parents, and there it beats a key with no test. The kind's other records have their key discovered among
-themselves. A key is never taken for chance, and it follows a record to another parent as a discovered `@id`
-would, among the records that it covers. Naming `@name`, `@key` or `@k` alone makes named fields where
-discovering it would. `replay` needs no keys.
-
-These are refused with exit code 2, with no report and no change list, even if the exports are equal:
-- A key that's malformed.
-- Two keys that cover one record, where neither beats the other.
-- Two siblings with the same whole key, in either export.
-- A record in which a part finds two things, or an element with children.
-- A part that none of the key's records has in either export. A key is still accepted if its parents exist
-  and all have no children, or if its records all go to keys that beat it.
-
-## Ignoring fields
-`diff` takes `--ignore` any number of times, for fields such as the time of the export.
+## Ignoring a field
+`--ignore` leaves out a field that you don't care about, such as the time of the export. It takes an element's name,
+a slash, and one attribute or child, which are written as in `--key`. You can give any number of them too.
 
     --ignore 'c/exported'
     --ignore 'export/@at'
     --ignore 'row/field[@name="updated"]'
 
-Each gives an element's name, a slash, and one attribute or child. It applies to every element of that name,
-the root included. A child may have one test on an attribute. Names and tests are written as in `--key`. A test
-sees the export as it's written, even if another `--ignore` names the attribute that it tests.
+The report then reads as if neither export had those fields. That doesn't make two exports the same, so if nothing
+else differs, `diff` prints `only ignored fields differ` and exits with 1. The saved changes include the ignored
+fields, so that they still turn OLD into NEW. `replay` takes neither option.
 
-The report reads as if neither export had those fields. That goes for finding keys, for matching, and for the
-values shown with a removal or an addition. An ignored child goes with all that's inside it, and the text
-around it is joined. A report that lists changes begins with a line for each `--ignore`.
+## The change list
+Each line of the saved file is a JSON object, whose `op` is `remove`, `update`, `move` or `add`. Elements are
+numbered from 0 in the order that they start in OLD. NOTES.md has the whole format.
 
-    ignored  c/exported
-    key      export/c by @id
-    edited   /export/c[@id="2"]/v: "6" -> "7"
-    0 removed, 0 added, 1 edited, 0 moved
+    {"op":"update","element":0,"part":"text","from":"","to":"t"}
+    {"op":"move","element":3,"parent":0,"position":0}
 
-One that finds nothing, or overlaps another, is accepted. One that's malformed is refused with exit code 2.
-A `--key` doesn't see ignored fields, so a part that names one is refused as if it were misspelt.
-
-Ignoring a field doesn't make two exports the same. If nothing else differs, `diff` prints
-`only ignored fields differ`, and exits with 1. The list that `--changes` writes has the changes to ignored
-fields too, so that it turns OLD into NEW, and `replay` takes no `--ignore`.
-
-## Named fields
-A database dump writes each column as `<field name="qty">5</field>`. A child like that, with no
-children of its own and `@name` for its key, is a named field. So is one whose key is `@key` or `@k`,
-if one of those names turns up in two rows of the same export. Paths spell its own attribute, as in
-`entry[@key="id"]`. If one row has two `<field name="tag">`, in either export, then `@name` repeats, so
-no `field` in any `row` is a named field.
-
-If two matched elements both have a named field of the same name, a new value in it is an edit, even
-if that value also turns up in another record. A named field can be its parent's key, and is chosen or
-ruled out just as a plain child of that name would be. It can be ignored too, and then its edits aren't reported.
+## Database dumps
+A dump writes each column as `<field name="qty">5</field>`. A childless element whose key is `@name` is called a
+**named field**, and counts as a plain `<qty>` would. It can be its row's key, and a new value in it is an edit.
 
     key      t/row by field[@name="id"]
     key      row/field by @name
     edited   /t/row[field[@name="id"]="1"]/field[@name="qty"]: "5" -> "6"
 
-Columns may also be written `<field name="qty" value="5"/>`, or `<tag k="qty" v="5"/>`. If `@name`, `@key`
-or `@k` could be their key, and one of its names comes back in that way, then none of `@value`, `@val`,
-`@v` and `@content` is their key. Each of those spellings then gives the same removals, additions, edits
-and moves.
-
-Rows that no key pairs are compared for similarity, and there too a named field counts as a plain
-child of that name would. Its text and its attributes that vary are values, but its name isn't, and equal
-values under different names aren't shared. Two such rows with no whole value in common are a removal
-and an addition, unless each is the only row in its table.
-
-A value that a removed row and an added one happen to share is no move, whether or not the rows have a
-key. Records with names of their own, such as the strings of a string table, are still followed from a
-removed group to an added one. NOTES.md says how they're told from columns.
-
-## Types beside values
-A column is the elements of one name, under parents of one name, that have no children. Named fields
-have a column for each name. An attribute that has just one value wherever it's written in its column,
-in both exports, such as `type="text"`, is left out when the records that hold the column are compared
-for similarity. That includes deciding whether to follow a record to another parent. A cell that's left
-with nothing counts as an empty field. An attribute that varies still counts, and both sorts are shown,
-saved and replayed.
+The name may also be in `@key` or `@k`, if one of those names comes back in another row of the same export. The
+value may also be in `@value`, `@val`, `@v` or `@content`. An attribute that's the same all down its column, such as
+`type="text"`, doesn't make rows similar.
 
 ## Limits
-- Indentation is never a difference, even as a whole value, so `<eol>&#10;</eol>` equals `<eol/>`. It's told after
-  ignored fields are taken out, so ignoring `xml:space`, or a child with a line break beside it, can hide a change
-  in white space.
-- Only `xsi:type` has its prefix resolved. In any other value, such as `type="t:A"`, a new prefix is an edit, and a
-  new namespace for the same prefix isn't.
-- A value that's unique by chance, such as a stamp, can become the key. An edit of it can then be a removal and an
-  addition, and a deleted row that shares it with an added one is shown as edits. `--key` avoids that.
-- Children whose name never repeats among siblings are edited, and not moved, when two parents trade them.
-- With no key, a record that changed in several values is only compared with a few dozen others: those that share
-  its rarest values, and are about as far along the list. So if more than 32 of NEW's records are left to match,
-  and none of its values is rare, it can be reported as removed and added, or as an edit of another.
-- Finding the records that differ in just one value can take quadratic time, if that value is a text of common words
-  and thousands of records are the same apart from it. Two unrelated lists of 20,000 sentences take about 4 seconds,
-  and of 60,000 about 25.
-- Named fields whose names are 1, 2, 3 and so on are still matched by name, though those are row numbers.
-- A parent's new name can change its records' key if they share no field with the old ones. It can too if under
-  three quarters of their values stayed, and another section has such records in both exports.
-- The lists of spellings are complete. `<field col="qty">` is no named field. In
-  `<field name="qty" data="5"/>`, `@data` can become the key, and an edit is then a removal and an addition.
-- If no id repeats anywhere, a row that leaves one table is the row with that id that joins another,
-  even if they have nothing else in common.
-- An id that a parent has in both exports is one record, even if the old one turns up unchanged elsewhere.
-- An unchanged record isn't followed from inside a removed record to inside an added one if it has copies,
-  or if its id is only unique among siblings. It's removed and added with them.
-- An unchanged element with copies isn't followed if its name never repeats among siblings, since it's
-  taken for a field.
+**A difference isn't shown.**
+- Indentation is white space with a line break, in an element that has no other text and isn't under
+  `xml:space="preserve"`. It's no difference even as a whole value, so `<eol>&#10;</eol>` equals `<eol/>`. Ignoring
+  `xml:space`, or a child with a line break beside it, can turn other white space into indentation.
+- Only `xsi:type` has its prefix resolved. In any other value, such as `type="t:A"`, a new namespace for the same
+  prefix isn't an edit, and a new prefix is one.
+
+**An edit is shown as a removal and an addition.** A `--key` that names the real key mends all but the last.
+- A value that's unique by chance, such as a time stamp, can become the key. It can also make a deleted record and an
+  added one look like one edited record. `--ignore` helps here too.
+- A parent's new name can change its records' key if they share no field with the old ones. It can too if under three
+  quarters of their values stayed, and a parent of a third name has such records in both exports.
+- With no key, a record that changed in several values is only compared with a few dozen others. If more than 32 of
+  NEW's records are left to match and none of its values is rare, it can be missed, or be taken for another.
 - Rows of named fields that no key pairs need a whole value in common. Shared words aren't enough.
-- Rows that all have just one column have no named fields, unless a `--key` makes them.
+- Dumps are only recognized in the spellings above. `<field col="qty">` is no named field, and in
+  `<field name="qty" data="5"/>`, `@data` can become the key.
+- A name only comes back within one kind. With `<entry key="host">` once in `<dev>` and once in `<live>`, those
+  aren't named fields, and a new name for one is a removal and an addition.
+
+**A deleted record and an added one are shown as one record.**
+- If no id repeats anywhere, a row that leaves one table is taken for the row with its id that joins another, even if
+  they have nothing else in common. A `--key` with a test for each table keeps them apart.
+- A row number still counts as a value, so two of them can make different short records similar. You can `--ignore` them.
 - A record that's only attributes may be matched on a constant one. `<p a="x" mail="1"/>` can be edited into
-  `<p a="x" mail="2"/>`, though every `p` has `a="x"`.
-- A name only comes back within one kind. With `<entry key="host">` once in `<dev>` and once in `<live>`,
-  those aren't named fields.
-- For a `--key` that names `@key` or `@k`, a name may come back anywhere in the kind, even among records that
-  the key doesn't cover.
-- A record that goes to a key with a test doesn't vouch for the key that's beaten. So `table/row by id` is
-  refused if it's left with some rows, and none of those has an `id`.
+  `<p a="x" mail="2"/>`, though every `p` has `a="x"`. A `--key` on `@mail` prevents that.
+- Rows that all have just one column have no named fields, so shared words can be enough to match them. A `--key`
+  such as `row/field by @name` makes the column a named field.
 
-## The change list
-Each line is a JSON object. Elements are numbered from 0 in the order that they start in the old
-document, and added ones are numbered on from there. A `position` is the element's index among its
-siblings once every change is made. A name in a namespace is written `{uri}local`.
+**A move is shown as edits, or as a removal and an addition.**
+- An id that a parent has in both exports is one record, even if the old one turns up unchanged elsewhere.
+- An unchanged record isn't followed from inside a removed record to inside an added one if it has copies, or if its
+  id is only unique among siblings.
+- Children whose name never repeats among siblings are edited when two parents trade them. If they have a key, a
+  `--key` follows them.
+- Such a child isn't followed to another parent if it has copies, even if it's unchanged.
+- Named fields whose names are 1, 2, 3 and so on are paired by name, though those are row numbers.
 
-    {"op":"remove","element":2}
-    {"op":"update","element":0,"part":{"attribute":"x"},"from":"1"}
-    {"op":"update","element":0,"part":"text","from":"","to":"t"}
-    {"op":"move","element":3,"parent":0,"position":0}
-    {"op":"add","element":4,"parent":0,"position":2,"content":{"name":"d","attributes":{"y":"2"},"text":"","tail":""}}
+**A `--key` does something unexpected.**
+- For a key of `@key` or `@k`, a name may come back anywhere in the kind, even among records that the key doesn't cover.
+- A key with a test beats one with none, and the beaten key is judged by the records that it has left. So
+  `table/row by id` is refused if it's left with some rows, and none of those has an `id`.
 
-A `part` may also be `"name"`, or `"tail"` for the text after the end tag. `from` or `to` is left out
-where an attribute is absent. A removal takes with it all that hasn't moved out of the element.
+**It's slow.**
+- Matching can take quadratic time if thousands of records have no key, and differ only in a text of common words. Two
+  unrelated lists of 20,000 twelve-word sentences took 4 seconds, and two of 60,000 took 30.
 
-## How sure it is
-All of this is about the trees as they're loaded, less their indentation. That's white space with a line break, in
-an element that has no other text and isn't under `xml:space="preserve"`. So a value that's only a line break
-equals an empty one. Loading, and telling indentation from other text, are only tested.
+## Speed
+These are times for `diff --changes` from `stet build`, on a machine with four cores. Each export had 200,000 keyed
+records of five elements, so a million elements, with 10 records removed, 10 added and about 200 edited.
 
-**Checked on every run,** whatever keys are named and whatever fields are ignored:
-- Replaying the changes on OLD gives a tree equal to NEW.
-- The list of changes is empty when the trees are equal, and only then.
+| The records | Each file | Time | Peak memory |
+|-|-|-|-|
+| Four plain children | 16 MB | 16 to 17 seconds | 1.0 GB |
+| The same, with NEW shuffled | 16 MB | 17 seconds | 1.1 GB |
+| Four named fields | 26 MB | 29 to 30 seconds | 1.3 GB |
 
-With `--ignore`, the report's changes are checked in the same way, on what's left of the exports. It's proved
-that no comparison skips those checks. If one failed, the command would panic before it printed or wrote anything.
-The replay itself is only tested, against two others that share no logic with it. One is in Python, and
-replays the saved file on ElementTree's own trees.
+## What is proved, and what is only tested
+All of this is about the trees as they're loaded, without their indentation.
 
-**Proved.** The proofs cover the changes that are found, and not how they're printed or saved. With `--ignore`,
-the rules on keys, matches and edits are about the report, and not about the list that `--changes` writes.
+**Two things are checked on every run,** whatever the options. Replaying the changes on OLD gives a tree equal to
+NEW, and the list of changes is empty just when the trees are equal. With `--ignore`, the report's changes are also
+checked on what's left of the exports. It's proved that no comparison skips those checks, and if one failed, the
+command would panic before it printed or wrote anything.
+
+**These are proved,** of the changes that are found and not of how they're printed or saved. With `--ignore`, the
+rules on keys, matches and edits are about the report.
 - `diff` only exits with 0 if the trees are equal, ignored fields included. `replay` only exits with 0 if the list
   that it read turns OLD into NEW.
-- `--ignore` takes out just the attributes and children that it names, with all that's inside those. Everything else
-  stays in its place, and the text around what's gone is joined. The report's changes are found from what's left
-  and your keys, and from nothing else. Indentation is dropped after the fields.
-- A discovered key never repeats: no two siblings of one name have the same value in it, in either document, and no
-  record has two values in it. Each record that has a value in the key, and that no `--key` covers, is known
-  by that value. Here and below, NEW's root goes by OLD's name.
-- With no options, the name of NEW's root plays no part in choosing keys or matching records.
-- Once a key is found to be a row number, records are matched without knowing that they have it, unless they're
-  named fields. Finding that it's one is only tested.
-- A record that a `--key` covers goes to the one key that beats the others, and is known by all of its parts.
-  If two siblings share a whole key, nothing is saved and no report is printed.
-- Two records that have keys under the same `--key` are never matched if those differ. They're always matched
-  if the keys are equal and their parents are matched. The one exception is a named field whose name is used in two
-  namespaces, under two keys: it goes to the field of that name in its own namespace.
-- No element is matched with two others. A matched element is never listed as removed, and its edits
-  are just the values that differ.
+- No element is matched with two others. A matched element is never listed as removed, and its edits are just the
+  values that differ.
+- No two siblings share a value in a discovered key, and no record has two values in it. Each record that has a value
+  in it is known by that value, unless a `--key` covers it. NEW's root goes by OLD's name here, and with no options
+  its own name plays no part in choosing keys or matching records.
+- Once a key is found to be a row number, records are matched without it, unless they're named fields.
+- A record that a `--key` covers goes to the one key that beats the others, and is known by all of its parts. If two
+  siblings share a whole key, nothing is saved and no report is printed.
+- Two records that have keys under the same `--key` are never matched if those differ. They're always matched if the
+  keys are equal and their parents are matched, except that a named field goes first to the one of its name in its
+  own namespace.
+- `--ignore` takes out just the fields that it names, with all that's inside them, and joins the text around them. The
+  report's changes are found from what's left and from your keys, and from nothing else.
 - If two matched rows both have a named field of the same name, a new value in it is an edit.
-- None of `@value`, `@val`, `@v` and `@content` is discovered as the key if `@name`, `@key` or `@k` could be,
-  and one of its names comes back among the records that no `--key` covers. The counting that says whether
-  it could is only tested.
-- Two rows of named fields with no whole value in common are only matched if they have the same key, or are
-  exact copies, or each is the only row in its table. An empty field counts as a value. A field's name
-  doesn't, and nor does any attribute that's the same all down its column. That the value has to be under
-  the same name is only tested, and so is the hash that finds copies.
-- The only file that's saved is the one after `--changes`, and only after finding that it's neither
-  OLD nor NEW. That doesn't cover another program swapping the files in between. The Stet code reads
-  only the files on the command line. No proof covers the Python, whose sandbox is granted no folder.
+- `@value`, `@val`, `@v` and `@content` are never discovered as the key if `@name`, `@key` or `@k` could be, and one
+  of its names comes back among the records that no `--key` covers.
+- Two rows of named fields with no whole value in common are only matched if they have the same key, or have the same
+  hash, as copies do, or each is the only row in its table. An empty field counts as a value. A field's name doesn't,
+  and nor does an attribute that's the same all down its column.
+- The only file that's saved is the one after `--changes`, and only after finding that it's neither OLD nor NEW,
+  though another program could swap the files in between. The Stet code reads only the files on the command line.
 
-**Only tested:**
-- That a key is found, which one wins, and so which children are named fields. That includes row numbers losing to
-  ids, ties between sections, and parents that are renamed, have no key or have ids that start again.
-- That each `--key` and `--ignore` is read as it's written and handed to the comparison, and which elements and
-  attributes its names and tests find.
-- That a good `--key` is never refused, that a misspelt one is, and that it follows a record to another parent.
-- That with `--ignore` the report reads as if neither export had those fields, and that the change list pairs the
-  records that the report does.
-- That the right records are matched where no `--key` settles it. No proof says that a record which only
-  changed place comes out as a move, or that a deleted row isn't taken for another table's row with the same key.
-- That records which differ in just one value are matched in a long list. The test compares each with every other.
-- That editing a copy brings no move.
-- That each listed spelling of a dump gives the same answer.
-- That a type beside each value is left out of the score for similarity, and so never makes cells with
-  different values alike.
-- That a value shared by a removed row and an added one is no move.
-- That loading loses nothing that counts, that attribute order and prefixes never count, and that
-  entities can't read other files or expand without limit.
-- That the report shows each change that was found, and words it rightly. That goes for
-  `only ignored fields differ` too.
-- Writing the change list and reading it back.
+**These are only tested.**
+- Loading loses nothing that counts, tells indentation from other text, and ignores attribute order and prefixes.
+  Entities can't read other files or expand without limit. No proof covers the Python, whose sandbox has no folder.
+- The replay is right. It's tested against two others that share no logic with it, one of them in Python.
+- The right key is found. That includes counting the records that have a field, and telling which fields are row
+  numbers and which children are named fields.
+- The right records are matched where no `--key` settles it. No proof says that a record which only changed place is
+  a move, that editing a copy brings no move, or that records which differ in one value are matched in a long list.
+- Each `--key` and `--ignore` is read as it's written, and finds the right elements. A good key is accepted and follows
+  its records to other parents, and a misspelt one is refused.
+- With `--ignore`, the report reads as if the fields weren't there, and the saved changes pair the same records.
+- Each spelling of a dump gives the same answer, and a type beside each value never makes different values alike. Rows
+  only share a value under the same name, and a value that a removed row and an added one share is no move.
+- The report shows each change and words it rightly, and the change list is written and read back correctly.
 
-Nothing proves that a comparison ends, or never panics.
+Nothing proves that a comparison ends, or that it never panics.
 
-NOTES.md has the finer rules, such as which white space counts.
+NOTES.md has the finer rules, and AGENTS.md is a guide to the code.
